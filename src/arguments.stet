@@ -1,0 +1,40 @@
+// Reads the arguments of commands. Each function takes words in lower case, and refuses anything
+// else with a message that says what it expected.
+import ./dates { Instant, Offset }
+import ./names { Name }
+import ./refusal { Refusal }
+import ./zones { Change, Zone }
+
+pub fn expected(what: Str) -> Refusal { Refusal(:bad, "expected {what}") }
+
+pub fn name(word: Str) -> Name {
+  Name.of(word) else fail expected("a name of up to 64 letters, digits and - _ . /")
+}
+
+pub fn instant(word: Str) -> Instant {
+  dates.parse_instant(word) else fail expected("a time in UTC such as 2027-03-28T01:00Z")
+}
+
+fn offset(word: Str) -> Offset {
+  dates.parse_offset(word) else fail expected("an offset from -18:00 to +18:00")
+}
+
+// Reads OFFSET [INSTANT OFFSET]...
+pub fn zone(first: Str, rest: [Str]) -> Zone {
+  first_offset = offset(first)
+  var changes = List<Change>()
+  for pair in rest.chunks(2) {
+    [at, to] = pair else fail expected("an offset after each time")
+    changes.push(Change { at: instant(at), offset: offset(to) })
+  }
+
+  if changes.size > zones.max_changes {
+    fail Refusal(:full, "a zone can have at most {zones.max_changes} changes")
+  }
+
+  if not zones.is_table(first_offset, changes) {
+    fail expected("changes in order of time, each moving the clocks by less than 24 hours")
+  }
+
+  Zone { first_offset, changes }
+}

@@ -1,0 +1,59 @@
+// Days and times as plain numbers, and how they're written. Nothing is finer than a minute.
+import time
+
+pub const minutes_per_day = 1_440
+
+// 9998-12-31. Stopping a year short of what time.Date holds leaves room for a run to end.
+pub const last_day = 2_932_531
+
+pub type Day = Int where 0 <= it <= last_day                    // Days since 1970-01-01.
+pub type TimeOfDay = Int where 0 <= it < minutes_per_day        // Minutes since midnight.
+pub type Offset = Int where -18 * 60 <= it <= 18 * 60           // Minutes ahead of UTC.
+pub type Instant = Int where -1_000_000 <= it <= 4_223_000_000  // Minutes since 1970, in UTC.
+
+// ## Reading
+
+// Reads 2027-03-28.
+pub fn parse_day(text: Str) -> Day? { Day.of((try time.Date.parse(text)).day_number()) }
+
+// Reads 02:30.
+pub fn parse_time(text: Str) -> TimeOfDay? {
+  if text.size != "HH:MM".size { return none }
+  clock = try time.TimeOfDay.parse(text)
+  Int(clock.hour) * 60 + clock.minute
+}
+
+// Reads +01:00 or -03:30.
+pub fn parse_offset(text: Str) -> Offset? {
+  if text.strip_prefix("+") is some(ahead) { return Offset.of(try parse_time(ahead)) }
+  behind = try parse_time(try text.strip_prefix("-"))
+  Offset.of(-behind)
+}
+
+// Reads 2027-03-28T01:00Z, in either case.
+pub fn parse_instant(text: Str) -> Instant? {
+  upper = text.upper_ascii()
+  (day, clock) = (try upper.strip_suffix("Z")).cut('T')
+  (try parse_day(day)) * minutes_per_day + (try parse_time(try clock))
+}
+
+// ## Writing
+
+pub fn date_of(day: time.DayNumber) -> time.Date { time.Date.from_day_number(day) }
+
+pub fn format_time(minutes: TimeOfDay) -> Text {
+  "{(minutes / 60).zero_pad(2)}:{(minutes % 60).zero_pad(2)}"
+}
+
+pub fn format_offset(offset: Offset) -> Text {
+  sign = if offset < 0 { "-" } else { "+" }
+  "{sign}{format_time(offset.abs())}"
+}
+
+pub fn format_instant(instant: Instant) -> Text { "{format_reading(instant)}Z" }
+
+// Writes what a clock shows, which is given in minutes since it showed 1970-01-01T00:00.
+pub fn format_reading(reading: Int) -> Text {
+  day = reading.floor_div(minutes_per_day)
+  "{date_of(day)}T{format_time(reading.floor_mod(minutes_per_day))}"
+}

@@ -1,0 +1,22 @@
+// The commands that read what's saved. Each reply comes from one snapshot.
+import ./dates { format_instant, format_offset }
+import ./protocol { Query }
+import ./reply
+import ./state { State }
+import ./zones { Zone }
+
+pub fn answer(state: State, query: Query) -> Text {
+  match query {
+    :zones => reply.listing(state.zones.all().keys().map(name => "ZONE {name}"))
+    :zone(name) => reply.listing(zone_lines(state.zone(name).zone))
+  }
+}
+
+fn zone_lines(zone: Zone) -> List<Text> {
+  var lines: List<Text> = ["OFFSET {format_offset(zone.first_offset)}"]
+  for change in zone.changes {
+    lines.push("CHANGE {format_instant(change.at)} {format_offset(change.offset)}")
+  }
+
+  lines
+}

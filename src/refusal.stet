@@ -1,0 +1,13 @@
+// Why a request was turned down. The client gets "ERR", the code's name and the message.
+
+pub type Code =
+  | unknown  // There's no such command.
+  | bad      // An argument is malformed or out of range.
+  | missing  // What the command names doesn't exist.
+  | full     // A quota is used up.
+  | down     // The change could not be saved.
+  | unsure   // Saving failed partway, so the change may have been saved.
+
+pub data Refusal { code: Code, message: Text }
+
+pub fn Refusal.new(code: Code, message: Str) -> Refusal { Refusal { code, message } }
