@@ -5,8 +5,19 @@ with scenarios
 
 const london = "ZONE london +00:00 2027-03-28T01:00Z +01:00 2027-10-31T01:00Z +00:00"
 
+// Starts the server, and logs in on the connections "ann" and "bob".
 fn with_server(scenario: fn()) {
-  scenarios.run(main, settings: ["--listen", "127.0.0.1:8090"], scenario)
+  operators = "OPERATORS=ann:{token_of("ann")},bob:{token_of("bob")}"
+  scenarios.run(main, settings: ["--listen", "127.0.0.1:8090", operators], () => {
+    for operator in ["ann", "bob"] { log_in(operator) }
+    scenario()
+  })
+}
+
+fn token_of(operator: Str) -> Text { "Token-For-Tests-{operator}" }
+
+fn log_in(operator: Str) {
+  expect send(operator, "LOGIN {token_of(operator)}") == "OK {operator}"
 }
 
 // Sends a request on the named connection, which stays open. Returns the reply, which is empty if
@@ -27,11 +38,34 @@ fn status(connection: Str, request: Str) -> Text {
 
 // ## Connections
 
-test "a line that isn't a command closes the connection, and the lines after it aren't run" {
+test "a stranger's line that isn't a command closes the connection, and later lines aren't run" {
   with_server(() => {
     reply = write_bytes("stranger", "HELLO\nZONES\n", 1s)
     expect reply.bytes() == "ERR unknown that isn't a command\n"
     expect reply.is_closed()
+  })
+}
+
+test "an operator's typing mistake doesn't close the connection" {
+  with_server(() => {
+    expect status("ann", "ZOENS") == "ERR unknown"
+    expect status("ann", "\r\nZONES\r") == "OK"
+    expect write_bytes("ann", "QUIT\n", 1s).is_closed()
+  })
+}
+
+test "a wrong token closes the connection" {
+  with_server(() => {
+    reply = write_bytes("stranger", "LOGIN {token_of("ann").lower_ascii()}\n{london}\n", 1s)
+    expect reply.bytes() == "ERR denied that isn't an operator's token\n"
+    expect reply.is_closed()
+  })
+}
+
+test "only an operator can change anything" {
+  with_server(() => {
+    for request in [london] { expect status("stranger", request) == "ERR denied" }
+    expect send("stranger", "ZONES") == "OK"
   })
 }
 

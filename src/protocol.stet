@@ -4,7 +4,7 @@ import ./names { Name }
 import ./refusal { Refusal }
 import ./zones { Zone }
 
-pub type Request = query(Query) | update(Update)
+pub type Request = quit | login(token: Text) | query(Query) | update(Update)
 
 // Reads what's saved.
 pub type Query = zones | zone(Name)
@@ -17,6 +17,8 @@ pub fn parse(line: [u8]) -> Request {
   lower = text.lower_ascii()
   words = lower.words().list()
   match words {
+    ["quit"] => :quit
+    ["login", _] => :login(text.words().list()[1])  // A token keeps its case.
     ["zones"] => :query(:zones)
     ["zone", name] => :query(:zone(arguments.name(name)))
     ["zone", name, offset, ..] =>

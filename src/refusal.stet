@@ -2,6 +2,7 @@
 
 pub type Code =
   | unknown  // There's no such command.
+  | denied   // The client has not logged in.
   | bad      // An argument is malformed or out of range.
   | missing  // What the command names doesn't exist.
   | full     // A quota is used up.

@@ -1,9 +1,11 @@
 // Handles one connection. A change gets its reply only once it's safely on disk.
 import error
 import net
+import server/auth_throttle
+import server/config
 import server/listener
 import server/rules
-import ./protocol { Update }
+import ./protocol { Request, Update }
 import ./queries
 import ./refusal { Refusal }
 import ./reply
@@ -17,19 +19,20 @@ pub const options: listener.Options = listener.Options {
   shutdown_timeout: 4s,
 }
 
-pub fn handle_connection(edit connection: listener.Connection) {
-  loop {
+// What a connection remembers between requests.
+type Session { operator: Text? = none, is_over: Bool = false }
+
+pub fn handle_connection(edit connection: listener.Connection, tokens: config.Tokens) {
+  var session = Session {}
+  while not session.is_over {
     connection.mark_idle()  // A shutdown doesn't wait for a connection that is between requests.
     line = connection.read_line(max_line_size)
     if line.trim().is_empty() { continue }
-    text = respond(line) catch e {
+    text = session.respond(edit connection, tokens, protocol.parse(line)) catch e {
       match e {
-        Refusal(refusal) => {
-          // The client may be speaking another protocol, so its later lines mustn't run.
-          if refusal.code is :unknown { return connection.send(reply.refused(refusal)) }
-          reply.refused(refusal)
-        }
+        Refusal(refusal) => session.refuse(refusal)
         error.Error(failure) => unsaved(failure)
+        listener.EndReason(reason) => fail reason
       }
     }
 
@@ -37,14 +40,49 @@ pub fn handle_connection(edit connection: listener.Connection) {
   }
 }
 
-fn respond(line: [u8]) -> Text {
-  match protocol.parse(line) {
+fn Session.respond(
+  edit self,
+  edit connection: listener.Connection,
+  tokens: config.Tokens,
+  request: Request,
+) -> Text {
+  match request {
+    :quit => {
+      @is_over = true
+      reply.ok()
+    }
+    :login(token) => @log_in(connection.socket, token, tokens)
     :query(query) => queries.answer(database.state(), query)
     :update(update) => {
+      _ = @require_operator()
+      connection.flush()
       database.change(rules.no_caller(), (state, _) => apply(edit state, update))
       reply.ok()
     }
   }
+}
+
+fn Session.log_in(edit self, socket: net.Conn, token: Str, tokens: config.Tokens) -> Text {
+  problem = match auth_throttle.verify_token_text(socket, token, tokens) {
+    :valid(name) => {
+      @operator = name
+      return reply.ok(name)
+    }
+    :invalid => "that isn't an operator's token"
+    :try_later => "too many wrong tokens, so try later"
+  }
+
+  @is_over = true
+  fail Refusal(:denied, problem)
+}
+
+fn Session.require_operator(self) -> Text { @operator else fail Refusal(:denied, "LOGIN first") }
+
+fn Session.refuse(edit self, refusal: Refusal) -> Text {
+  // A stranger may be speaking another protocol, so its later lines mustn't run. An operator has
+  // only made a typing mistake.
+  if refusal.code is :unknown and @operator is none { @is_over = true }
+  reply.refused(refusal)
 }
 
 fn apply(edit state: State, update: Update) {
