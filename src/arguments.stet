@@ -1,6 +1,7 @@
 // Reads the arguments of commands. Each function takes words in lower case, and refuses anything
 // else with a message that says what it expected.
-import ./dates { Instant, Offset }
+import ./calendars { Label }
+import ./dates { Day, Instant, Offset }
 import ./names { Name }
 import ./refusal { Refusal }
 import ./zones { Change, Zone }
@@ -9,6 +10,15 @@ pub fn expected(what: Str) -> Refusal { Refusal(:bad, "expected {what}") }
 
 pub fn name(word: Str) -> Name {
   Name.of(word) else fail expected("a name of up to 64 letters, digits and - _ . /")
+}
+
+// A label is the one argument that's read in its original case.
+pub fn label(words: [Str]) -> Label {
+  Label.of(words.join(" ")) else fail expected("a label of up to 100 bytes, with no control codes")
+}
+
+pub fn day(word: Str) -> Day {
+  dates.parse_day(word) else fail expected("a date such as 2027-12-25, from 1970 to 9998")
 }
 
 pub fn instant(word: Str) -> Instant {

@@ -64,7 +64,10 @@ test "a wrong token closes the connection" {
 
 test "only an operator can change anything" {
   with_server(() => {
-    for request in [london] { expect status("stranger", request) == "ERR denied" }
+    for request in [london, "HOLIDAY uk 2027-12-25", "DELETE HOLIDAY uk 2027-12-25"] {
+      expect status("stranger", request) == "ERR denied"
+    }
+
     expect send("stranger", "ZONES") == "OK"
   })
 }
@@ -106,5 +109,28 @@ test "a change that can't be saved isn't visible" {
     set_disk_fault(:full)
     expect status("ann", london) == "ERR down"
     expect send("reader", "ZONES") == "OK"
+  })
+}
+
+// ## Calendars
+
+test "holidays are added, renamed and deleted, and are listed in order" {
+  with_server(() => {
+    for request in [
+      "HOLIDAY uk 2027-12-28",
+      "HOLIDAY uk 2027-12-27 Xmas",
+      "HOLIDAY uk 2027-12-27 Christmas Day",
+      "HOLIDAY uk 2027-01-01 New Year",
+      "DELETE HOLIDAY uk 2027-01-01",
+    ] {
+      expect send("ann", request) == "OK"
+    }
+
+    expect send("reader", "CALENDARS") == "CALENDAR uk\nOK"
+    expect send("reader", "CALENDAR uk")
+      == "HOLIDAY 2027-12-27 Christmas Day\nHOLIDAY 2027-12-28\nOK"
+    expect status("ann", "DELETE HOLIDAY uk 2027-01-01") == "ERR missing"
+    expect status("ann", "HOLIDAY uk 2027-02-29") == "ERR bad"
+    expect status("ann", "HOLIDAY uk 2027-02-28 \u{1b}[2J") == "ERR bad"
   })
 }

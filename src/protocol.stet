@@ -1,5 +1,7 @@
 // Turns a line into a request.
 import ./arguments
+import ./calendars { Label }
+import ./dates { Day }
 import ./names { Name }
 import ./refusal { Refusal }
 import ./zones { Zone }
@@ -7,22 +9,30 @@ import ./zones { Zone }
 pub type Request = quit | login(token: Text) | query(Query) | update(Update)
 
 // Reads what's saved.
-pub type Query = zones | zone(Name)
+pub type Query = zones | zone(Name) | calendars | calendar(Name)
 
 // Changes what's saved at once, with no draft.
-pub type Update = | put_zone(Name, Zone)
+pub type Update = put_zone(Name, Zone) | add_holiday(Name, Day, Label) | delete_holiday(Name, Day)
 
 pub fn parse(line: [u8]) -> Request {
   text = line.utf8() else fail Refusal(:unknown, "that isn't UTF-8")
   lower = text.lower_ascii()
   words = lower.words().list()
+  as_typed = text.words().list()
   match words {
     ["quit"] => :quit
-    ["login", _] => :login(text.words().list()[1])  // A token keeps its case.
+    ["login", _] => :login(as_typed[1])
     ["zones"] => :query(:zones)
     ["zone", name] => :query(:zone(arguments.name(name)))
     ["zone", name, offset, ..] =>
       :update(:put_zone(arguments.name(name), arguments.zone(offset, words[3..])))
+    ["calendars"] => :query(:calendars)
+    ["calendar", name] => :query(:calendar(arguments.name(name)))
+    ["holiday", name, day, ..] => :update(
+      :add_holiday(arguments.name(name), arguments.day(day), arguments.label(as_typed[3..]))
+    )
+    ["delete", "holiday", name, day] =>
+      :update(:delete_holiday(arguments.name(name), arguments.day(day)))
     else => fail Refusal(:unknown, "that isn't a command")
   }
 }

@@ -1,5 +1,6 @@
 // The commands that read what's saved. Each reply comes from one snapshot.
-import ./dates { format_instant, format_offset }
+import ./calendars { Calendar }
+import ./dates { date_of, format_instant, format_offset }
 import ./protocol { Query }
 import ./reply
 import ./state { State }
@@ -9,6 +10,8 @@ pub fn answer(state: State, query: Query) -> Text {
   match query {
     :zones => reply.listing(state.zones.all().keys().map(name => "ZONE {name}"))
     :zone(name) => reply.listing(zone_lines(state.zone(name).zone))
+    :calendars => reply.listing(state.calendars.all().keys().map(name => "CALENDAR {name}"))
+    :calendar(name) => reply.listing(calendar_lines(state.calendar(name).calendar))
   }
 }
 
@@ -19,4 +22,8 @@ fn zone_lines(zone: Zone) -> List<Text> {
   }
 
   lines
+}
+
+fn calendar_lines(calendar: Calendar) -> List<Text> {
+  calendar.holidays.map((day, label) => Text("HOLIDAY {date_of(day)} {label}".trim_end())).sorted()
 }

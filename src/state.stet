@@ -1,20 +1,25 @@
 // What's saved, and the changes that can be made to it.
 import server/saved_state
 import server/store
+import ./calendars { Calendar, Label }
+import ./dates { Day }
 import ./names { Name }
 import ./refusal { Refusal }
 import ./zones { Zone }
 
 const max_zones = 1_000
+const max_calendars = 1_000
 
 // Each change takes the next revision, so a higher one is always later, even across tables.
 pub type Revision = Int
 
 pub data SavedZone { revision: Revision, zone: Zone }
+pub data SavedCalendar { revision: Revision, calendar: Calendar }
 
 pub type State {
   pub readonly revision: Revision = 0,
   pub readonly zones: store.Table<Name, SavedZone> = store.Table(max_rows: max_zones),
+  pub readonly calendars: store.Table<Name, SavedCalendar> = store.Table(max_rows: max_calendars),
 }
 
 pub State is store.Tables
@@ -49,4 +54,33 @@ pub fn State.put_zone(edit self, name: Name, zone: Zone) {
 
   revision = @next_revision()
   @zones.put(name, SavedZone { revision, zone })
+}
+
+// ## Calendars
+
+pub fn State.calendar(self, name: Name) -> SavedCalendar {
+  @calendars.get(name) else fail Refusal(:missing, "there's no calendar {name}")
+}
+
+// The first holiday creates the calendar.
+pub fn State.add_holiday(edit self, name: Name, day: Day, label: Label) {
+  if @calendars.size() >= max_calendars and not @calendars.has(name) {
+    fail Refusal(:full, "there can be at most {max_calendars} calendars")
+  }
+
+  var calendar = @calendars.get(name)?.calendar else Calendar {}
+  if calendar.holidays.get(day) == label { return }
+  calendar.add(day, label)
+  @put_calendar(name, calendar)
+}
+
+pub fn State.delete_holiday(edit self, name: Name, day: Day) {
+  var calendar = @calendar(name).calendar
+  calendar.remove(day)
+  @put_calendar(name, calendar)
+}
+
+fn State.put_calendar(edit self, name: Name, take calendar: Calendar) {
+  revision = @next_revision()
+  @calendars.put(name, SavedCalendar { revision, calendar })
 }

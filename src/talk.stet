@@ -88,6 +88,8 @@ fn Session.refuse(edit self, refusal: Refusal) -> Text {
 fn apply(edit state: State, update: Update) {
   match update {
     :put_zone(name, zone) => state.put_zone(name, zone)
+    :add_holiday(name, day, label) => state.add_holiday(name, day, label)
+    :delete_holiday(name, day) => state.delete_holiday(name, day)
   }
 }
 
