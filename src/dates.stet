@@ -11,6 +11,25 @@ pub type TimeOfDay = Int where 0 <= it < minutes_per_day        // Minutes since
 pub type Offset = Int where -18 * 60 <= it <= 18 * 60           // Minutes ahead of UTC.
 pub type Instant = Int where -1_000_000 <= it <= 4_223_000_000  // Minutes since 1970, in UTC.
 
+pub type Weekday = mon | tue | wed | thu | fri | sat | sun
+pub type Month = jan | feb | mar | apr | may | jun | jul | aug | sep | oct | nov | dec
+
+// Both ends are included.
+pub data Span { first: Day, last: Day } where first <= last
+
+pub fn date_of(day: time.DayNumber) -> time.Date { time.Date.from_day_number(day) }
+
+pub fn weekday_of(day: Day) -> Weekday { Weekday.all[date_of(day).weekday() - 1] }
+
+pub fn month_of(day: Day) -> Month { Month.all[date_of(day).month - 1] }
+
+// The whole month that a day is in.
+pub fn month_around(day: Day) -> Span {
+  date = date_of(day)
+  first = day - (date.day - 1)
+  Span { first, last: first + time.days_in_month(date.year, date.month) - 1 }
+}
+
 // ## Reading
 
 // Reads 2027-03-28.
@@ -38,8 +57,6 @@ pub fn parse_instant(text: Str) -> Instant? {
 }
 
 // ## Writing
-
-pub fn date_of(day: time.DayNumber) -> time.Date { time.Date.from_day_number(day) }
 
 pub fn format_time(minutes: TimeOfDay) -> Text {
   "{(minutes / 60).zero_pad(2)}:{(minutes % 60).zero_pad(2)}"

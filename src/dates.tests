@@ -18,3 +18,16 @@ test "what's written reads back the same" (day: Day, minutes: TimeOfDay, offset:
   expect parse_instant(format_instant(instant)) == instant
   expect parse_offset(format_offset(offset)) == offset
 }
+
+expect weekday_of(0) == :thu and month_of(0) == :jan and month_of(last_day) == :dec
+
+// The calendar repeats every 400 years, so this tries every kind of month.
+test "the month around a day runs from one first of the month to just before the next" {
+  for day in 0..146_097 {
+    month = month_around(day)
+    expect date_of(month.first) == date_of(day).with_day(1)
+    expect date_of(month.last + 1) == date_of(month.first).plus_months(1)
+  }
+
+  expect month_around(last_day).last == last_day
+}
