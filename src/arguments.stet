@@ -1,9 +1,11 @@
 // Reads the arguments of commands. Each function takes words in lower case, and refuses anything
 // else with a message that says what it expected.
+import time
 import ./calendars { Label }
-import ./dates { Day, Instant, Offset }
+import ./dates { Day, Instant, Offset, Span, Weekday }
 import ./names { Name }
 import ./refusal { Refusal }
+import ./schedules { RunTime }
 import ./zones { Change, Zone }
 
 pub fn expected(what: Str) -> Refusal { Refusal(:bad, "expected {what}") }
@@ -19,6 +21,30 @@ pub fn label(words: [Str]) -> Label {
 
 pub fn day(word: Str) -> Day {
   dates.parse_day(word) else fail expected("a date such as 2027-12-25, from 1970 to 9998")
+}
+
+pub fn span(first_word: Str, last_word: Str) -> Span {
+  first = day(first_word)
+  last = day(last_word)
+  if last < first { fail expected("the earlier date first") }
+  Span { first, last }
+}
+
+pub fn weekdays(list: Str) -> List<Weekday> {
+  var named = List<Weekday>()
+  for word in list.split(',') {
+    named.push(Weekday.from_name(word) else fail expected("days of the week such as sat,sun"))
+  }
+
+  Weekday.all.filter(weekday => named.has(weekday))
+}
+
+pub fn run_time(word: Str) -> RunTime {
+  problem = expected("whole minutes, such as 45m or 1h30m, from 1m to 744h")
+  length = time.parse_duration(word) else fail problem
+  minutes = RunTime.of(length.seconds() / 60) else fail problem
+  if length != 1m * minutes { fail problem }
+  minutes
 }
 
 pub fn instant(word: Str) -> Instant {

@@ -17,6 +17,10 @@ pub type Month = jan | feb | mar | apr | may | jun | jul | aug | sep | oct | nov
 // Both ends are included.
 pub data Span { first: Day, last: Day } where first <= last
 
+pub fn Span.size(self) -> Size { @last - @first + 1 }
+
+pub fn Span.has(self, day: Int) -> Bool { @first <= day <= @last }
+
 pub fn date_of(day: time.DayNumber) -> time.Date { time.Date.from_day_number(day) }
 
 pub fn weekday_of(day: Day) -> Weekday { Weekday.all[date_of(day).weekday() - 1] }
@@ -57,6 +61,8 @@ pub fn parse_instant(text: Str) -> Instant? {
 }
 
 // ## Writing
+
+pub fn format_span(span: Span) -> Text { "{date_of(span.first)} {date_of(span.last)}" }
 
 pub fn format_time(minutes: TimeOfDay) -> Text {
   "{(minutes / 60).zero_pad(2)}:{(minutes % 60).zero_pad(2)}"

@@ -36,6 +36,13 @@ fn status(connection: Str, request: Str) -> Text {
   }
 }
 
+// Sends requests that must all succeed.
+fn send_all(connection: Str, requests: [Str]) {
+  for request in requests {
+    expect (request, status(connection, request)) == (request, "OK")
+  }
+}
+
 // ## Connections
 
 test "a stranger's line that isn't a command closes the connection, and later lines aren't run" {
@@ -64,7 +71,7 @@ test "a wrong token closes the connection" {
 
 test "only an operator can change anything" {
   with_server(() => {
-    for request in [london, "HOLIDAY uk 2027-12-25", "DELETE HOLIDAY uk 2027-12-25"] {
+    for request in [london, "HOLIDAY uk 2027-12-25", "DELETE HOLIDAY uk 2027-12-25", "OPEN job"] {
       expect status("stranger", request) == "ERR denied"
     }
 
@@ -132,5 +139,68 @@ test "holidays are added, renamed and deleted, and are listed in order" {
     expect status("ann", "DELETE HOLIDAY uk 2027-01-01") == "ERR missing"
     expect status("ann", "HOLIDAY uk 2027-02-29") == "ERR bad"
     expect status("ann", "HOLIDAY uk 2027-02-28 \u{1b}[2J") == "ERR bad"
+  })
+}
+
+// ## Drafts
+
+test "SHOW lists the commands that rebuild a draft" {
+  with_server(() => {
+    send_all("ann", [
+      london,
+      "HOLIDAY uk 2027-12-27",
+      "OPEN payroll",
+      "set zone London",
+      "SET SPAN 2027-01-01 2027-12-31",
+      "SET DURATION 1h30m",
+      "SET WEEKEND sat,fri,sat",
+      "ADD CALENDAR uk",
+      "ADD CALENDAR uk",
+      "ADD EXCLUDED 2027-08-01 2027-08-09",
+      "DROP EXCLUDED 2027-08-08",
+      "ADD CANCELED 2027-06-30",
+    ])
+
+    shown = send("ann", "SHOW")
+    expect shown == """
+      SET ZONE london
+      SET SPAN 2027-01-01 2027-12-31
+      SET DURATION 90m
+      SET WEEKEND fri,sat
+      ADD CALENDAR uk
+      ADD EXCLUDED 2027-08-01 2027-08-07
+      ADD EXCLUDED 2027-08-09
+      ADD CANCELED 2027-06-30
+      OK payroll
+      """
+
+    expect send("bob", "OPEN payroll") == "OK new"
+    send_all("bob", shown.lines().filter(line => not line.starts_with("OK")))
+    expect send("bob", "SHOW") == shown
+  })
+}
+
+test "an edit that's refused leaves the draft as it was" {
+  with_server(() => {
+    expect status("ann", "SET DURATION 5m") == "ERR mode"
+    expect send("ann", "OPEN job") == "OK new"
+    for (request, code) in [
+      ("OPEN other", "mode"),
+      ("SET ZONE nowhere", "missing"),
+      ("ADD CALENDAR nowhere", "missing"),
+      ("DROP CANCELED 2027-01-01", "missing"),
+      ("SET SPAN 2027-01-02 2027-01-01", "bad"),
+      ("SET SPAN 2027-01-01 2037-12-31", "full"),
+      ("SET DURATION 90s", "bad"),
+      ("SET DURATION 0m", "bad"),
+      ("SET DURATION 745h", "bad"),
+      ("SET WEEKEND sat,", "bad"),
+      ("ADD EXCLUDED 1970-01-01 9998-12-31", "full"),
+    ] {
+      expect (request, status("ann", request)) == (request, "ERR {code}")
+    }
+
+    expect send("ann", "SHOW") == "SET WEEKEND sat,sun\nOK job"
+    send_all("ann", ["CLOSE", "OPEN other"])
   })
 }

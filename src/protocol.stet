@@ -4,15 +4,20 @@ import ./calendars { Label }
 import ./dates { Day }
 import ./names { Name }
 import ./refusal { Refusal }
+import ./schedule_text
+import ./schedules { Edit }
 import ./zones { Zone }
 
-pub type Request = quit | login(token: Text) | query(Query) | update(Update)
+pub type Request = quit | login(token: Text) | query(Query) | update(Update) | draft(DraftCommand)
 
 // Reads what's saved.
 pub type Query = zones | zone(Name) | calendars | calendar(Name)
 
 // Changes what's saved at once, with no draft.
 pub type Update = put_zone(Name, Zone) | add_holiday(Name, Day, Label) | delete_holiday(Name, Day)
+
+// Works on this connection's draft.
+pub type DraftCommand = open(Name) | close | show | change(Edit)
 
 pub fn parse(line: [u8]) -> Request {
   text = line.utf8() else fail Refusal(:unknown, "that isn't UTF-8")
@@ -33,6 +38,12 @@ pub fn parse(line: [u8]) -> Request {
     )
     ["delete", "holiday", name, day] =>
       :update(:delete_holiday(arguments.name(name), arguments.day(day)))
+    ["open", name] => :draft(:open(arguments.name(name)))
+    ["close"] => :draft(:close)
+    ["show"] => :draft(:show)
+    ["set", ..] => :draft(:change(schedule_text.parse_setting(words[1..])))
+    ["add", ..] => :draft(:change(:add(schedule_text.parse_part(words[1..]))))
+    ["drop", ..] => :draft(:change(:drop(schedule_text.parse_part(words[1..]))))
     else => fail Refusal(:unknown, "that isn't a command")
   }
 }

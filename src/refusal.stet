@@ -4,6 +4,7 @@ pub type Code =
   | unknown  // There's no such command.
   | denied   // The client has not logged in.
   | bad      // An argument is malformed or out of range.
+  | mode     // The command needs a draft or a preview, or needs there to be none.
   | missing  // What the command names doesn't exist.
   | full     // A quota is used up.
   | down     // The change could not be saved.

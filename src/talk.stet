@@ -5,6 +5,7 @@ import server/auth_throttle
 import server/config
 import server/listener
 import server/rules
+import ./editor { Editor }
 import ./protocol { Request, Update }
 import ./queries
 import ./refusal { Refusal }
@@ -20,7 +21,7 @@ pub const options: listener.Options = listener.Options {
 }
 
 // What a connection remembers between requests.
-type Session { operator: Text? = none, is_over: Bool = false }
+type Session { operator: Text? = none, editor: Editor = Editor(), is_over: Bool = false }
 
 pub fn handle_connection(edit connection: listener.Connection, tokens: config.Tokens) {
   var session = Session {}
@@ -58,6 +59,10 @@ fn Session.respond(
       connection.flush()
       database.change(rules.no_caller(), (state, _) => apply(edit state, update))
       reply.ok()
+    }
+    :draft(command) => {
+      _ = @require_operator()
+      @editor.run(database.state(), command)
     }
   }
 }

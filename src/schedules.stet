@@ -1,0 +1,94 @@
+// What an operator builds, and the edits that build it.
+import ./dates { Day, Span, Weekday }
+import ./names { Name }
+import ./refusal { Refusal }
+
+pub const max_span_days = 3_660
+const max_calendars = 16
+const max_exception_days = 4_000
+
+// How long a run takes, in minutes, up to 31 days.
+pub type RunTime = Int where 1 <= it <= 31 * dates.minutes_per_day
+
+// The first three have no default, since a wrong guess would give a preview that looks right.
+pub data Schedule {
+  zone: Name? = none,
+  span: Span? = none,
+  duration: RunTime? = none,
+  weekend: List<Weekday> = [:sat, :sun],
+  calendars: List<Name> = [],
+  excluded: Set<Day> = Set(),  // These count as holidays, so runs move off them.
+  canceled: Set<Day> = Set(),  // Runs that land on these are dropped, and nothing moves.
+}
+
+// Something that a schedule can have several of.
+pub type Part = calendar(Name) | excluded(Span) | canceled(Span)
+
+pub type Edit =
+  | set_zone(Name)
+  | set_span(Span)
+  | set_duration(RunTime)
+  | set_weekend(List<Weekday>)
+  | add(Part)
+  | drop(Part)
+
+// An edit that's refused changes nothing.
+pub fn Schedule.apply(edit self, change: Edit) {
+  match change {
+    :set_zone(name) => @zone = name
+    :set_span(span) => {
+      if span.size() > max_span_days { fail too_many(max_span_days, "days in its span") }
+      @span = span
+    }
+    :set_duration(minutes) => @duration = minutes
+    :set_weekend(weekdays) => @weekend = weekdays
+    :add(part) => @add(part)
+    :drop(part) => @drop(part)
+  }
+}
+
+// Adding what's already there does nothing.
+fn Schedule.add(edit self, part: Part) {
+  match part {
+    :calendar(name) => add_item(edit @calendars, name, max_calendars, "calendars")
+    :excluded(span) => add_days(edit @excluded, span, "excluded days")
+    :canceled(span) => add_days(edit @canceled, span, "canceled days")
+  }
+}
+
+fn Schedule.drop(edit self, part: Part) {
+  match part {
+    :calendar(name) => drop_item(edit @calendars, name)
+    :excluded(span) => drop_days(edit @excluded, span)
+    :canceled(span) => drop_days(edit @canceled, span)
+  }
+}
+
+fn add_item<T: Equal + Copy>(edit items: List<T>, take item: T, limit: Size, what: Str) {
+  if items.has(item) { return }
+  if items.size >= limit { fail too_many(limit, what) }
+  items.push(item)
+}
+
+fn drop_item<T: Equal>(edit items: List<T>, item: T) {
+  _ = items.remove(items.find(item) else fail not_in_draft())
+}
+
+fn add_days(edit days: Set<Day>, span: Span, what: Str) {
+  if days.count(day => not span.has(day)) + span.size() > max_exception_days {
+    fail too_many(max_exception_days, what)
+  }
+
+  for day in span.first..=span.last { days.add(day) }
+}
+
+fn drop_days(edit days: Set<Day>, span: Span) {
+  if not days.any(day => span.has(day)) { fail not_in_draft() }
+  days.retain(day => not span.has(day))
+}
+
+fn too_many(limit: Size, what: Str) -> Refusal {
+  Refusal(:full, "a schedule can have at most {limit} {what}")
+}
+
+fn not_in_draft() -> Refusal { Refusal(:missing, "the draft doesn't have that") }
