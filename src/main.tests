@@ -79,6 +79,12 @@ test "only an operator can change anything" {
   })
 }
 
+test "HELP lists the commands" {
+  with_server(() => {
+    expect send("stranger", "HELP").contains("\n# ADD|DROP RULE")
+  })
+}
+
 // ## Zones
 
 test "a zone survives a power failure" {
@@ -154,6 +160,9 @@ test "SHOW lists the commands that rebuild a draft" {
       "SET SPAN 2027-01-01 2027-12-31",
       "SET DURATION 1h30m",
       "SET WEEKEND sat,fri,sat",
+      "ADD RULE weekly thu,mon AT 09:00",
+      "ADD RULE monthly last workday AT 18:00",
+      "DROP RULE weekly mon,thu AT 09:00",
       "ADD CALENDAR uk",
       "ADD CALENDAR uk",
       "ADD EXCLUDED 2027-08-01 2027-08-09",
@@ -167,6 +176,7 @@ test "SHOW lists the commands that rebuild a draft" {
       SET SPAN 2027-01-01 2027-12-31
       SET DURATION 90m
       SET WEEKEND fri,sat
+      ADD RULE monthly last workday AT 18:00
       ADD CALENDAR uk
       ADD EXCLUDED 2027-08-01 2027-08-07
       ADD EXCLUDED 2027-08-09

@@ -11,7 +11,7 @@ import ./zones { Zone }
 pub type Request = quit | login(token: Text) | query(Query) | update(Update) | draft(DraftCommand)
 
 // Reads what's saved.
-pub type Query = zones | zone(Name) | calendars | calendar(Name)
+pub type Query = help | zones | zone(Name) | calendars | calendar(Name)
 
 // Changes what's saved at once, with no draft.
 pub type Update = put_zone(Name, Zone) | add_holiday(Name, Day, Label) | delete_holiday(Name, Day)
@@ -27,6 +27,7 @@ pub fn parse(line: [u8]) -> Request {
   match words {
     ["quit"] => :quit
     ["login", _] => :login(as_typed[1])
+    ["help"] => :query(:help)
     ["zones"] => :query(:zones)
     ["zone", name] => :query(:zone(arguments.name(name)))
     ["zone", name, offset, ..] =>

@@ -6,8 +6,11 @@ import ./reply
 import ./state { State }
 import ./zones { Zone }
 
+const help: Str = embed "help.txt"
+
 pub fn answer(state: State, query: Query) -> Text {
   match query {
+    :help => reply.listing(help.lines().map(line => "# {line}"))
     :zones => reply.listing(state.zones.all().keys().map(name => "ZONE {name}"))
     :zone(name) => reply.listing(zone_lines(state.zone(name).zone))
     :calendars => reply.listing(state.calendars.all().keys().map(name => "CALENDAR {name}"))

@@ -2,6 +2,7 @@
 // it.
 import ./arguments { expected }
 import ./dates { Day, Span, date_of }
+import ./rule_text
 import ./schedules { Edit, Part, Schedule }
 
 // ## Reading
@@ -21,12 +22,13 @@ pub fn parse_setting(words: [Str]) -> Edit {
 // Reads the words after ADD or DROP.
 pub fn parse_part(words: [Str]) -> Part {
   match words {
+    ["rule", ..] => :rule(rule_text.parse(words[1..]))
     ["calendar", name] => :calendar(arguments.name(name))
     ["excluded", day] => :excluded(arguments.span(day, day))
     ["excluded", first, last] => :excluded(arguments.span(first, last))
     ["canceled", day] => :canceled(arguments.span(day, day))
     ["canceled", first, last] => :canceled(arguments.span(first, last))
-    else => fail expected("CALENDAR name, EXCLUDED first [last] or CANCELED first [last]")
+    else => fail expected("RULE, CALENDAR, EXCLUDED or CANCELED, as HELP shows them")
   }
 }
 
@@ -39,6 +41,7 @@ pub fn commands_for(schedule: Schedule) -> List<Text> {
   if schedule.duration is some(minutes) { lines.push("SET DURATION {minutes}m") }
   weekend = schedule.weekend.map(weekday => weekday.name).join(",")
   lines.push("SET WEEKEND {if weekend.is_empty() { "none" } else { weekend }}")
+  for rule in schedule.rules { lines.push("ADD RULE {rule_text.format(rule)}") }
   for name in schedule.calendars { lines.push("ADD CALENDAR {name}") }
   for span in stretches(schedule.excluded) { lines.push("ADD EXCLUDED {format_days(span)}") }
   for span in stretches(schedule.canceled) { lines.push("ADD CANCELED {format_days(span)}") }

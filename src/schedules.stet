@@ -2,8 +2,10 @@
 import ./dates { Day, Span, Weekday }
 import ./names { Name }
 import ./refusal { Refusal }
+import ./repeats { Rule }
 
 pub const max_span_days = 3_660
+const max_rules = 32
 const max_calendars = 16
 const max_exception_days = 4_000
 
@@ -16,13 +18,14 @@ pub data Schedule {
   span: Span? = none,
   duration: RunTime? = none,
   weekend: List<Weekday> = [:sat, :sun],
+  rules: List<Rule> = [],
   calendars: List<Name> = [],
   excluded: Set<Day> = Set(),  // These count as holidays, so runs move off them.
   canceled: Set<Day> = Set(),  // Runs that land on these are dropped, and nothing moves.
 }
 
 // Something that a schedule can have several of.
-pub type Part = calendar(Name) | excluded(Span) | canceled(Span)
+pub type Part = rule(Rule) | calendar(Name) | excluded(Span) | canceled(Span)
 
 pub type Edit =
   | set_zone(Name)
@@ -50,6 +53,7 @@ pub fn Schedule.apply(edit self, change: Edit) {
 // Adding what's already there does nothing.
 fn Schedule.add(edit self, part: Part) {
   match part {
+    :rule(rule) => add_item(edit @rules, rule, max_rules, "rules")
     :calendar(name) => add_item(edit @calendars, name, max_calendars, "calendars")
     :excluded(span) => add_days(edit @excluded, span, "excluded days")
     :canceled(span) => add_days(edit @canceled, span, "canceled days")
@@ -58,6 +62,7 @@ fn Schedule.add(edit self, part: Part) {
 
 fn Schedule.drop(edit self, part: Part) {
   match part {
+    :rule(rule) => drop_item(edit @rules, rule)
     :calendar(name) => drop_item(edit @calendars, name)
     :excluded(span) => drop_days(edit @excluded, span)
     :canceled(span) => drop_days(edit @canceled, span)

@@ -1,0 +1,16 @@
+-- Anyone
+HELP, QUIT, LOGIN token
+ZONES, ZONE name, CALENDARS, CALENDAR name
+-- Operators: these are saved at once
+ZONE name +00:00 [2027-03-28T01:00Z +01:00]...
+HOLIDAY calendar 2027-12-25 [label]
+DELETE HOLIDAY calendar 2027-12-25
+-- Operators: the draft
+OPEN name, SHOW, CLOSE
+SET ZONE name, SET SPAN first last, SET DURATION 1h30m, SET WEEKEND sat,sun|none
+ADD|DROP RULE pattern [IN mar,sep] AT 09:00,17:30 [OR previous|next]
+  daily, workdays, weekly mon,thu, every 14 days from 2027-01-04, once 2027-03-05,
+  monthly 25 day, monthly last workday, monthly -2 workday, monthly 2 tue
+ADD|DROP CALENDAR name
+ADD|DROP EXCLUDED first [last]    days that count as holidays
+ADD|DROP CANCELED first [last]    days whose runs are dropped, and not moved
