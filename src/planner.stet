@@ -1,0 +1,115 @@
+// Works out when a job's runs start.
+import ./dates { Day, Instant, Span, TimeOfDay, minutes_per_day }
+import ./refusal { Refusal }
+import ./repeats { Rule }
+import ./workdays { Workdays }
+import ./zones { Zone }
+
+pub const max_runs = 50_000
+
+// A schedule with its zone and its calendars looked up.
+pub data Job { rules: List<Rule>, span: Span, canceled: Set<Day>, workdays: Workdays, zone: Zone }
+
+// Whether a rule calls for a run on this day, at this time.
+pub spec fn Job.calls_for(self, day: Day, time: TimeOfDay) -> Bool {
+  @span.has(day)
+    and not @canceled.has(day)
+    and any rule in @rules { rule.times.has(time) and rule.fires_on(day, @workdays) }
+}
+
+// Whether this is the start of a run that a rule calls for.
+pub spec fn Job.is_start(self, start: Instant) -> Bool {
+  any day: Day, time: TimeOfDay { @calls_for(day, time) and start == @zone.resolve(day, time) }
+}
+
+// Returns the starts of the runs after `now`. Runs that fall on the same instant become one.
+pub fn Job.starts_after(self, now: Instant) -> List<Instant> {
+  claim if succeeds {
+    every i in 1..result.size { result[i - 1] < result[i] }
+  }
+
+  // No run is made up, and none is lost.
+  claim if succeeds {
+    every start in result { start > now and @is_start(start) }
+  }
+
+  claim if succeeds {
+    every day: Day, time: TimeOfDay {
+      if @calls_for(day, time) and @zone.resolve(day, time) > now {
+        result.has(@zone.resolve(day, time))
+      }
+    }
+  }
+
+  // By the zone's own clocks, no run starts on an excluded day.
+  claim if succeeds {
+    every start in result, day in @workdays.excluded { @zone.day_at(start) != day }
+  }
+
+  var starts = List<Instant>()
+  for day in @span.first..@span.last + 1 {
+    invariant every start in starts { start > now and @is_start(start) }
+    invariant every done: Day, time: TimeOfDay {
+      if done < day and @calls_for(done, time) and @zone.resolve(done, time) > now {
+        starts.has(@zone.resolve(done, time))
+      }
+    }
+
+    starts.append(@starts_on(day, now))
+    if starts.size > max_runs {
+      fail Refusal(:full, "a timetable can have at most {max_runs} runs, so shorten the span")
+    }
+  }
+
+  starts.sort()
+  starts.dedup()
+  starts
+}
+
+fn Job.starts_on(self, day: Day, now: Instant) -> List<Instant> {
+  claim every start in result { start > now and @is_start(start) }
+  claim every time: TimeOfDay {
+    if @calls_for(day, time) and @zone.resolve(day, time) > now {
+      result.has(@zone.resolve(day, time))
+    }
+  }
+
+  // This saves work on a span that began long ago. No zone is as much as a day behind UTC.
+  if (day + 2) * minutes_per_day <= now { return [] }
+  @times_on(day).map(time => @zone.resolve(day, time)).filter(start => start > now)
+}
+
+// Returns the times that the rules call for on a day, before the clocks have had their say.
+pub fn Job.times_on(self, day: Day) -> List<TimeOfDay> {
+  claim every time: TimeOfDay { result.has(time) == @calls_for(day, time) }
+
+  if not @span.has(day) or @canceled.has(day) { return [] }
+  var times = List<TimeOfDay>()
+  for rule in @rules {
+    if rule.fires_on(day, @workdays) { times.extend(rule.times) }
+  }
+
+  times.sort()
+  times.dedup()
+  times
+}
+
+// A daily job runs exactly once on each day that isn't excluded, whatever the clocks do that day.
+pub proof fn daily_job_runs_once(job: Job, now: Instant, day: Day, time: TimeOfDay) {
+  require job.rules.size == 1
+
+  spec rule = job.rules[0]
+
+  require rule.pattern is :daily, rule.move is :stay, rule.months is none, rule.times == [time]
+  require job.span.has(day), not job.canceled.has(day), not job.workdays.excluded.has(day)
+  require job.zone.resolve(day, time) > now, job.starts_after(now) succeeds
+
+  spec starts = job.starts_after(now)
+  claim any start in starts { job.zone.day_at(start) == day }
+  claim every i, a in starts, j, b in starts {
+    if job.zone.day_at(a) == day and job.zone.day_at(b) == day { i == j }
+  }
+
+  prove job.calls_for(day, time)
+  prove starts.has(job.zone.resolve(day, time))
+}
