@@ -19,6 +19,10 @@ pub fn label(words: [Str]) -> Label {
   Label.of(words.join(" ")) else fail expected("a label of up to 100 bytes, with no control codes")
 }
 
+pub fn number(word: Str) -> Size {
+  Size.of(word.to_int() else fail expected("a number")) else fail expected("a number, from 0 up")
+}
+
 pub fn day(word: Str) -> Day {
   dates.parse_day(word) else fail expected("a date such as 2027-12-25, from 1970 to 9998")
 }

@@ -23,6 +23,9 @@ pub fn Span.has(self, day: Int) -> Bool { @first <= day <= @last }
 
 pub fn date_of(day: time.DayNumber) -> time.Date { time.Date.from_day_number(day) }
 
+// The minute that a moment is in.
+pub fn instant_of(moment: Moment) -> Instant { moment.seconds().floor_div(60) }
+
 pub fn weekday_of(day: Day) -> Weekday { Weekday.all[date_of(day).weekday() - 1] }
 
 pub fn month_of(day: Day) -> Month { Month.all[date_of(day).month - 1] }

@@ -1,13 +1,21 @@
 // One operator's draft. It belongs to their connection, and nobody else sees it.
+import cores
+import server/listener
+import ./dates
 import ./names { Name }
-import ./protocol { DraftCommand }
+import ./pages
+import ./preview { Preview }
+import ./protocol { DraftCommand, Turn }
 import ./refusal { Refusal }
 import ./reply
 import ./schedule_text
 import ./schedules { Edit, Schedule }
 import ./state { State }
 
-type Draft { name: Name, schedule: Schedule }
+type Draft { name: Name, schedule: Schedule, viewer: Viewer? = none }
+
+// A draft is in preview mode while it has one of these.
+type Viewer { preview: Frozen<Preview>, page: Int }
 
 pub type Editor { draft: Draft? = none }
 
@@ -28,7 +36,17 @@ pub fn Editor.run(edit self, state: State, command: DraftCommand) -> Text {
       edit draft = @draft else fail no_draft()
       check_names(state, change)
       draft.schedule.apply(change)
+      draft.viewer = none  // The preview was of the draft as it used to be.
       reply.ok()
+    }
+    :preview => {
+      edit draft = @draft else fail no_draft()
+      draft.start_preview(state)
+    }
+    :turn(turn) => {
+      edit draft = @draft else fail no_draft()
+      edit viewer = draft.viewer else fail no_preview()
+      viewer.turn(turn)
     }
   }
 }
@@ -37,6 +55,30 @@ fn Editor.open(edit self, name: Name) -> Text {
   if @draft is some(draft) { fail Refusal(:mode, "CLOSE the draft of {draft.name} first") }
   @draft = Draft { name, schedule: Schedule {} }
   reply.ok("new")
+}
+
+fn Draft.start_preview(edit self, state: State) -> Text {
+  @viewer = none
+  sources = state.sources_for(@schedule)
+  now = dates.instant_of(Clock.now())
+
+  // A large preview takes a while, and other connections mustn't wait for it.
+  preview = cores.compute(() => Frozen.of(Preview(@name, @schedule, sources, now)))
+    else fail listener.EndReason.aborted
+  @viewer = Viewer { preview, page: 1 }
+  pages.render(preview.value, 1)
+}
+
+fn Viewer.turn(edit self, turn: Turn) -> Text {
+  page = match turn {
+    :next => @page + 1
+    :back => @page - 1
+    :to_page(number) => number
+  }
+
+  text = pages.render(@preview.value, page)
+  @page = page
+  text
 }
 
 // Catches a misspelled name as soon as it's typed.
@@ -49,3 +91,5 @@ fn check_names(state: State, change: Edit) {
 }
 
 fn no_draft() -> Refusal { Refusal(:mode, "OPEN a schedule first") }
+
+fn no_preview() -> Refusal { Refusal(:mode, "PREVIEW the draft first") }

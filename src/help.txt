@@ -14,3 +14,5 @@ ADD|DROP RULE pattern [IN mar,sep] AT 09:00,17:30 [OR previous|next]
 ADD|DROP CALENDAR name
 ADD|DROP EXCLUDED first [last]    days that count as holidays
 ADD|DROP CANCELED first [last]    days whose runs are dropped, and not moved
+-- Operators: the preview, which any edit ends
+PREVIEW, NEXT, BACK, PAGE number

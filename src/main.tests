@@ -1,17 +1,24 @@
 // These tests run the real main on a simulated network, disk and clock.
-import server/scenarios { power_loss, set_disk_fault, start, write_bytes }
+import time
+import server/scenarios { checkpoint, move_clock, power_loss, set_disk_fault, start, write_bytes }
 
 with scenarios
 
 const london = "ZONE london +00:00 2027-03-28T01:00Z +01:00 2027-10-31T01:00Z +00:00"
 
-// Starts the server, and logs in on the connections "ann" and "bob".
+// Starts the server at the beginning of 2027, and logs in on the connections "ann" and "bob".
 fn with_server(scenario: fn()) {
   operators = "OPERATORS=ann:{token_of("ann")},bob:{token_of("bob")}"
   scenarios.run(main, settings: ["--listen", "127.0.0.1:8090", operators], () => {
+    set_clock("2027-01-01T00:00:00Z")
     for operator in ["ann", "bob"] { log_in(operator) }
     scenario()
   })
+}
+
+fn set_clock(text: Str) {
+  wanted = time.parse(text) else panic("bad time")
+  move_clock(wanted - Moment.from_ms(checkpoint().at))
 }
 
 fn token_of(operator: Str) -> Text { "Token-For-Tests-{operator}" }
@@ -42,6 +49,21 @@ fn send_all(connection: Str, requests: [Str]) {
     expect (request, status(connection, request)) == (request, "OK")
   }
 }
+
+// Opens a schedule of half-hour runs in London, for 2027 unless the edits say otherwise.
+fn draft(operator: Str, name: Str, edits: [Str]) {
+  send_all(operator, [london, "OPEN {name}", "SET ZONE london"])
+  send_all(operator, ["SET SPAN 2027-01-01 2027-12-31", "SET DURATION 30m"])
+  send_all(operator, edits)
+}
+
+// Returns the lines of a reply that begin with a word.
+fn lines_of(reply: Str, word: Str) -> List<Text> {
+  reply.lines().filter(line => line.starts_with("{word} ")).map(line => Text(line))
+}
+
+// Returns the lines that begin with a word, from the first page of a new preview.
+fn previewed(operator: Str, word: Str) -> List<Text> { lines_of(send(operator, "PREVIEW"), word) }
 
 // ## Connections
 
@@ -212,5 +234,74 @@ test "an edit that's refused leaves the draft as it was" {
 
     expect send("ann", "SHOW") == "SET WEEKEND sat,sun\nOK job"
     send_all("ann", ["CLOSE", "OPEN other"])
+  })
+}
+
+// ## Previews
+
+test "a daily job runs once on the days when its hour is skipped and repeated" {
+  with_server(() => {
+    draft("ann", "job", ["ADD RULE daily AT 01:30", "SET SPAN 2027-03-27 2027-03-29"])
+    expect previewed("ann", "RUN") == [
+      "RUN 2027-03-27T01:30Z 2027-03-27T02:00Z sat 2027-03-27T01:30+00:00",
+      "RUN 2027-03-28T01:00Z 2027-03-28T01:30Z sun 2027-03-28T02:00+01:00 skipped-time=01:30",
+      "RUN 2027-03-29T00:30Z 2027-03-29T01:00Z mon 2027-03-29T01:30+01:00",
+    ]
+
+    send_all("ann", ["SET SPAN 2027-10-30 2027-11-01"])
+    expect previewed("ann", "RUN") == [
+      "RUN 2027-10-30T00:30Z 2027-10-30T01:00Z sat 2027-10-30T01:30+01:00",
+      "RUN 2027-10-31T00:30Z 2027-10-31T01:00Z sun 2027-10-31T01:30+01:00 repeated-time",
+      "RUN 2027-11-01T01:30Z 2027-11-01T02:00Z mon 2027-11-01T01:30+00:00",
+    ]
+  })
+}
+
+test "a moved run passes the weekend, both calendars' holidays and the draft's own exceptions" {
+  with_server(() => {
+    draft("ann", "job", [
+      "HOLIDAY uk 2027-12-24",
+      "HOLIDAY bank 2027-12-27",
+      "ADD CALENDAR uk",
+      "ADD CALENDAR bank",
+      "ADD EXCLUDED 2027-12-28",
+      "ADD RULE monthly 24 day IN dec AT 09:00 OR next",
+    ])
+    expect previewed("ann", "RUN") == [
+      "RUN 2027-12-29T09:00Z 2027-12-29T09:30Z wed 2027-12-29T09:00+00:00 moved-from=2027-12-24",
+    ]
+
+    send_all("ann", ["ADD CANCELED 2027-12-29"])
+    expect previewed("ann", "RUN") == []
+  })
+}
+
+test "the pages go forward and back, and stop at each end" {
+  with_server(() => {
+    draft("ann", "job", ["ADD RULE weekly mon AT 09:00"])
+    first = send("ann", "PREVIEW")
+    expect lines_of(first, "RUN").size == 20 and first.contains("page=1/3 runs=52")
+    expect status("ann", "BACK") == "ERR missing"
+    second = send("ann", "NEXT")
+    expect second.starts_with("RUN 2027-05-24T08:00Z")
+    expect lines_of(send("ann", "PAGE 3"), "RUN").size == 12
+    for request in ["NEXT", "PAGE 0", "PAGE 4"] { expect status("ann", request) == "ERR missing" }
+    expect send("ann", "BACK") == second
+
+    // An edit ends the preview.
+    send_all("ann", ["SET DURATION 1h"])
+    expect status("ann", "NEXT") == "ERR mode"
+  })
+}
+
+test "a preview needs a zone, a span and a duration" {
+  with_server(() => {
+    send_all("ann", [london, "OPEN job"])
+    for request in ["SET ZONE london", "SET SPAN 2027-01-01 2027-12-31", "SET DURATION 1h"] {
+      expect send("ann", "PREVIEW") == "ERR incomplete SET {request.words().list()[1]} first"
+      send_all("ann", [request])
+    }
+
+    expect status("ann", "PREVIEW") == "OK"
   })
 }

@@ -17,7 +17,9 @@ pub type Query = help | zones | zone(Name) | calendars | calendar(Name)
 pub type Update = put_zone(Name, Zone) | add_holiday(Name, Day, Label) | delete_holiday(Name, Day)
 
 // Works on this connection's draft.
-pub type DraftCommand = open(Name) | close | show | change(Edit)
+pub type DraftCommand = open(Name) | close | show | change(Edit) | preview | turn(Turn)
+
+pub type Turn = next | back | to_page(Int)
 
 pub fn parse(line: [u8]) -> Request {
   text = line.utf8() else fail Refusal(:unknown, "that isn't UTF-8")
@@ -45,6 +47,10 @@ pub fn parse(line: [u8]) -> Request {
     ["set", ..] => :draft(:change(schedule_text.parse_setting(words[1..])))
     ["add", ..] => :draft(:change(:add(schedule_text.parse_part(words[1..]))))
     ["drop", ..] => :draft(:change(:drop(schedule_text.parse_part(words[1..]))))
+    ["preview"] => :draft(:preview)
+    ["next"] => :draft(:turn(:next))
+    ["back"] => :draft(:turn(:back))
+    ["page", number] => :draft(:turn(:to_page(arguments.number(number))))
     else => fail Refusal(:unknown, "that isn't a command")
   }
 }

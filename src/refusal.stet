@@ -1,14 +1,15 @@
 // Why a request was turned down. The client gets "ERR", the code's name and the message.
 
 pub type Code =
-  | unknown  // There's no such command.
-  | denied   // The client has not logged in.
-  | bad      // An argument is malformed or out of range.
-  | mode     // The command needs a draft or a preview, or needs there to be none.
-  | missing  // What the command names doesn't exist.
-  | full     // A quota is used up.
-  | down     // The change could not be saved.
-  | unsure   // Saving failed partway, so the change may have been saved.
+  | unknown     // There's no such command.
+  | denied      // The client has not logged in.
+  | bad         // An argument is malformed or out of range.
+  | mode        // The command needs a draft or a preview, or needs there to be none.
+  | missing     // What the command names doesn't exist.
+  | incomplete  // The draft lacks a setting that a preview needs.
+  | full        // A quota is used up.
+  | down        // The change could not be saved.
+  | unsure      // Saving failed partway, so the change may have been saved.
 
 pub data Refusal { code: Code, message: Text }
 

@@ -4,7 +4,9 @@ import server/store
 import ./calendars { Calendar, Label }
 import ./dates { Day }
 import ./names { Name }
+import ./preview { Sources }
 import ./refusal { Refusal }
+import ./schedules { Schedule }
 import ./zones { Zone }
 
 const max_zones = 1_000
@@ -83,4 +85,12 @@ pub fn State.delete_holiday(edit self, name: Name, day: Day) {
 fn State.put_calendar(edit self, name: Name, take calendar: Calendar) {
   revision = @next_revision()
   @calendars.put(name, SavedCalendar { revision, calendar })
+}
+
+// ## Schedules
+
+pub fn State.sources_for(self, schedule: Schedule) -> Sources {
+  zone = @zone(schedule.zone else fail Refusal(:incomplete, "SET ZONE first"))
+  calendars = schedule.calendars.map(name => @calendar(name))
+  Sources { zone: zone.zone, calendars: calendars.map(saved => saved.calendar) }
 }

@@ -62,6 +62,7 @@ fn Session.respond(
     }
     :draft(command) => {
       _ = @require_operator()
+      connection.flush()
       @editor.run(database.state(), command)
     }
   }

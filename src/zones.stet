@@ -40,6 +40,14 @@ pub fn Zone.day_at(self, instant: Instant) -> Int {
   @reading_at(instant).floor_div(minutes_per_day)
 }
 
+// Whether the clocks go back and show this instant's time again later.
+pub fn Zone.is_shown_again(self, instant: Instant) -> Bool {
+  @changes.any(change => {
+    again = @reading_at(instant) - change.offset
+    again > instant and @offset_at(again) == change.offset
+  })
+}
+
 // Returns the one instant at which a job that's set for this day and time runs. That's the first
 // time that the clocks reach it, even if they do so by jumping past it. But if they jump into the
 // next day, it's the minute before the jump.

@@ -1,0 +1,48 @@
+// Writes a preview a page at a time.
+import ./dates { Day, Instant, date_of, minutes_per_day }
+import ./planner { Job }
+import ./preview { Preview }
+import ./refusal { Refusal }
+import ./reply
+
+const page_size = 20
+
+// Pages count from 1. An empty list has one page.
+pub fn render(preview: Preview, page: Int) -> Text {
+  starts = preview.timetable.starts
+  page_count = max(starts.size.ceil_div(page_size), 1)
+  if page < 1 or page > page_count { fail Refusal(:missing, "the pages are 1 to {page_count}") }
+  lines =
+    starts[(page - 1) * page_size..].first_items(page_size).map(start => run_line(preview, start))
+  reply.listing(lines, "page={page}/{page_count} runs={starts.size}")
+}
+
+fn run_line(preview: Preview, start: Instant) -> Text {
+  zone = preview.job.zone
+  day: Day = zone.day_at(start)
+  local =
+    "{dates.format_reading(zone.reading_at(start))}{dates.format_offset(zone.offset_at(start))}"
+  var line = "RUN {preview.timetable.format_run(start)} {dates.weekday_of(day).name} {local}"
+  for flag in timing_flags(preview.job, day, start) { line.add(" {flag}") }
+  line
+}
+
+// Says why a run isn't simply where its rule puts it.
+fn timing_flags(job: Job, day: Day, start: Instant) -> List<Text> {
+  var flags = List<Text>()
+  times = job.times_on(day).filter(time => job.zone.resolve(day, time) == start)
+  for rule in job.rules {
+    if not rule.times.any(time => times.has(time)) { continue }
+    if rule.moved_from(day, job.workdays) is some(due) {
+      flags.push_unique("moved-from={date_of(due)}")
+    }
+  }
+
+  for time in times {
+    is_skipped = job.zone.reading_at(start) != day * minutes_per_day + time
+    if is_skipped { flags.push("skipped-time={dates.format_time(time)}") }
+  }
+
+  if job.zone.is_shown_again(start) { flags.push("repeated-time") }
+  flags
+}

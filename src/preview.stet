@@ -1,0 +1,57 @@
+// A draft's runs, worked out once and then fixed. Its pages are all read from this one value.
+import ./calendars { Calendar }
+import ./dates { Day, Instant }
+import ./names { Name }
+import ./planner { Job }
+import ./refusal { Refusal }
+import ./schedules { Schedule }
+import ./timetables { Timetable }
+import ./workdays { Workdays }
+import ./zones { Zone }
+
+// What a preview reads from the store, all at one moment.
+pub data Sources { zone: Zone, calendars: List<Calendar> }
+
+pub type Preview {
+  pub readonly name: Name,
+  pub readonly schedule: Schedule,
+  pub readonly job: Job,
+  pub readonly timetable: Timetable,
+}
+
+pub fn Preview.new(name: Name, schedule: Schedule, sources: Sources, now: Instant) -> Preview {
+  // No run starts on a holiday in any of the calendars, or on a day that the draft excludes.
+  claim if succeeds {
+    every start in result.timetable.starts, day: Day {
+      if sources.zone.day_at(start) == day { not is_excluded(day, schedule, sources.calendars) }
+    }
+  }
+
+  span = schedule.span else fail Refusal(:incomplete, "SET SPAN first")
+  duration = schedule.duration else fail Refusal(:incomplete, "SET DURATION first")
+  job = Job {
+    rules: schedule.rules,
+    span,
+    canceled: schedule.canceled,
+    workdays: Workdays {
+      weekend: schedule.weekend,
+      excluded: excluded_days(schedule, sources.calendars),
+    },
+    zone: sources.zone,
+  }
+
+  timetable = Timetable { span, duration, starts: job.starts_after(now) }
+  Preview { name, schedule, job, timetable }
+}
+
+spec fn is_excluded(day: Day, schedule: Schedule, calendars: [Calendar]) -> Bool {
+  schedule.excluded.has(day) or any calendar in calendars { calendar.holidays.has(day) }
+}
+
+fn excluded_days(schedule: Schedule, calendars: [Calendar]) -> Set<Day> {
+  claim every day: Day { result.has(day) == is_excluded(day, schedule, calendars) }
+
+  var days = copy schedule.excluded
+  for calendar in calendars { days.extend(calendar.holidays.keys()) }
+  days
+}
