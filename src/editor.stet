@@ -10,9 +10,9 @@ import ./refusal { Refusal }
 import ./reply
 import ./schedule_text
 import ./schedules { Edit, Schedule }
-import ./state { State }
+import ./state { Acceptance, Revision, State }
 
-type Draft { name: Name, schedule: Schedule, viewer: Viewer? = none }
+type Draft { name: Name, base: Revision?, schedule: Schedule, viewer: Viewer? = none }
 
 // A draft is in preview mode while it has one of these.
 type Viewer { preview: Frozen<Preview>, page: Int }
@@ -23,7 +23,7 @@ pub fn Editor.new() -> Editor { Editor {} }
 
 pub fn Editor.run(edit self, state: State, command: DraftCommand) -> Text {
   match command {
-    :open(name) => @open(name)
+    :open(name) => @open(state, name)
     :close => {
       _ = @draft.take() else fail no_draft()
       reply.ok()
@@ -51,10 +51,21 @@ pub fn Editor.run(edit self, state: State, command: DraftCommand) -> Text {
   }
 }
 
-fn Editor.open(edit self, name: Name) -> Text {
+fn Editor.open(edit self, state: State, name: Name) -> Text {
   if @draft is some(draft) { fail Refusal(:mode, "CLOSE the draft of {draft.name} first") }
-  @draft = Draft { name, schedule: Schedule {} }
-  reply.ok("new")
+  published = state.schedules.get(name) else {
+    @draft = Draft { name, base: none, schedule: Schedule {} }
+    return reply.ok("new")
+  }
+
+  @draft = Draft { name, base: published.version, schedule: published.schedule.value }
+  reply.ok("version={published.version}")
+}
+
+pub fn Editor.acceptance(self, operator: Str) -> Acceptance {
+  draft = @draft else fail no_draft()
+  viewer = draft.viewer else fail no_preview()
+  Acceptance { preview: viewer.preview, base: draft.base, operator }
 }
 
 fn Draft.start_preview(edit self, state: State) -> Text {

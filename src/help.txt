@@ -1,6 +1,7 @@
 -- Anyone
 HELP, QUIT, LOGIN token
-ZONES, ZONE name, CALENDARS, CALENDAR name
+ZONES, ZONE name, CALENDARS, CALENDAR name, SCHEDULES
+TIMETABLE name [2027-03-01T00:00Z [count]]    the published runs, or those after a time
 -- Operators: these are saved at once
 ZONE name +00:00 [2027-03-28T01:00Z +01:00]...
 HOLIDAY calendar 2027-12-25 [label]
@@ -16,3 +17,4 @@ ADD|DROP EXCLUDED first [last]    days that count as holidays
 ADD|DROP CANCELED first [last]    days whose runs are dropped, and not moved
 -- Operators: the preview, which any edit ends
 PREVIEW, NEXT, BACK, PAGE number
+ACCEPT    publishes what was previewed, and closes the draft

@@ -1,6 +1,9 @@
 // These tests run the real main on a simulated network, disk and clock.
+import tasks
 import time
-import server/scenarios { checkpoint, move_clock, power_loss, set_disk_fault, start, write_bytes }
+import server/scenarios {
+  checkpoint, close, move_clock, power_loss, set_disk_fault, start, write_bytes,
+}
 
 with scenarios
 
@@ -65,6 +68,24 @@ fn lines_of(reply: Str, word: Str) -> List<Text> {
 // Returns the lines that begin with a word, from the first page of a new preview.
 fn previewed(operator: Str, word: Str) -> List<Text> { lines_of(send(operator, "PREVIEW"), word) }
 
+fn publish(operator: Str, name: Str, edits: [Str]) {
+  draft(operator, name, edits)
+  send_all(operator, ["PREVIEW", "ACCEPT"])
+}
+
+// Pages through a new preview, and returns each run's line as far as its start and its end.
+fn previewed_times(operator: Str) -> List<Text> {
+  var lines = List<Text>(), page = send(operator, "PREVIEW")
+  while not page.starts_with("ERR") {
+    for line in lines_of(page, "RUN") { lines.push(line.words().list()[..3].join(" ")) }
+    page = send(operator, "NEXT")
+  }
+
+  lines
+}
+
+fn published_times(name: Str) -> List<Text> { lines_of(send("reader", "TIMETABLE {name}"), "RUN") }
+
 // ## Connections
 
 test "a stranger's line that isn't a command closes the connection, and later lines aren't run" {
@@ -93,7 +114,13 @@ test "a wrong token closes the connection" {
 
 test "only an operator can change anything" {
   with_server(() => {
-    for request in [london, "HOLIDAY uk 2027-12-25", "DELETE HOLIDAY uk 2027-12-25", "OPEN job"] {
+    for request in [
+      london,
+      "HOLIDAY uk 2027-12-25",
+      "DELETE HOLIDAY uk 2027-12-25",
+      "OPEN job",
+      "ACCEPT",
+    ] {
       expect status("stranger", request) == "ERR denied"
     }
 
@@ -303,5 +330,108 @@ test "a preview needs a zone, a span and a duration" {
     }
 
     expect status("ann", "PREVIEW") == "OK"
+  })
+}
+
+// ## Publishing
+
+test "the published times are exactly those previewed, even after a power failure" {
+  with_server(() => {
+    draft("ann", "job", ["ADD RULE daily AT 01:30", "ADD RULE monthly last workday AT 18:00"])
+    expect status("ann", "ACCEPT") == "ERR mode"
+    times = previewed_times("ann")
+    expect status("reader", "TIMETABLE job") == "ERR missing"
+    expect send("ann", "ACCEPT") == "OK version=2 runs=377"
+    expect status("ann", "SHOW") == "ERR mode"
+
+    power_loss()
+    start([])
+    close("reader")  // That connection died with the old process.
+    expect times.size == 377 and published_times("job") == times
+    expect send("reader", "TIMETABLE job 2027-01-29T01:30Z 2") == """
+      RUN 2027-01-29T18:00Z 2027-01-29T18:30Z
+      RUN 2027-01-30T01:30Z 2027-01-30T02:00Z
+      OK version=2 runs=377 through=2027-12-31
+      """
+  })
+}
+
+test "a preview can't be accepted once its zone or its calendar has changed" {
+  with_server(() => {
+    draft("ann", "job", ["HOLIDAY uk 2027-12-27", "ADD CALENDAR uk", "ADD RULE daily AT 09:00"])
+    send_all("ann", ["PREVIEW"])
+    send_all("bob", [
+      each("HOLIDAY uk 2027-05-03", "DELETE HOLIDAY uk 2027-12-27", "ZONE london +01:00"),
+    ])
+    expect status("ann", "ACCEPT") == "ERR stale"
+
+    // What the preview didn't use doesn't matter, and nor does loading the same data again.
+    send_all("bob", [london, "HOLIDAY uk 2027-12-27"])
+    send_all("ann", ["PREVIEW"])
+    send_all("bob", [london, "HOLIDAY uk 2027-12-27", "HOLIDAY us 2027-07-05"])
+    expect status("ann", "ACCEPT") == "OK"
+  })
+}
+
+test "a preview can't be accepted once its first run has passed, or after an edit" {
+  with_server(() => {
+    draft("ann", "job", ["ADD RULE daily AT 00:30", "PREVIEW", "ADD CANCELED 2027-06-01"])
+    expect status("ann", "ACCEPT") == "ERR mode"
+    send_all("ann", ["PREVIEW"])
+    set_clock("2027-01-01T00:30:00Z")
+    expect status("ann", "ACCEPT") == "ERR stale"
+    send_all("ann", ["PREVIEW", "ACCEPT"])
+    expect published_times("job")[0] == "RUN 2027-01-02T00:30Z 2027-01-02T01:00Z"
+  })
+}
+
+test "a new holiday leaves a timetable as it was published, and marks it outdated" {
+  with_server(() => {
+    publish("ann", "job", ["HOLIDAY uk 2027-12-27", "ADD CALENDAR uk", "ADD RULE daily AT 09:00"])
+    line = "SCHEDULE job version=3 runs=364 through=2027-12-31 accepted=2027-01-01T00:00Z by=ann"
+    expect send("reader", "SCHEDULES") == "{line}\nOK"
+    times = published_times("job")
+
+    send_all("bob", ["HOLIDAY uk 2027-05-03"])
+    expect send("reader", "SCHEDULES") == "{line} outdated\nOK"
+    expect published_times("job") == times
+
+    expect send("bob", "OPEN job") == "OK version=3"
+    send_all("bob", ["PREVIEW"])
+    expect send("bob", "ACCEPT") == "OK version=5 runs=363"
+    expect send("reader", "SCHEDULES").ends_with("by=bob\nOK")
+  })
+}
+
+test "when two operators accept the same schedule at once, one wins and the other is told" {
+  with_server(() => {
+    if each(true, false) { publish("ann", "job", []) }
+    operators: List<Text> = ["ann", "bob"]
+    var previews = List<List<Text>>()
+    for i, operator in operators {
+      draft(operator, "job", ["ADD RULE once 2027-03-0{i + 1} AT 09:00"])
+      previews.push(previewed_times(operator))
+    }
+
+    replies = simulate(only: [], () => tasks.map(operators, operator => status(operator, "ACCEPT")))
+    expect replies.sorted() == ["ERR conflict", "OK"]
+    expect published_times("job") == previews[if replies[0] == "OK" { 0 } else { 1 }]
+  })
+}
+
+test "whatever fails, a timetable is replaced whole or not at all, and a confirmed one is kept" {
+  with_server(() => {
+    publish("ann", "job", ["ADD RULE monthly 1 day AT 09:00"])
+    before = published_times("job")
+    send_all("ann", ["OPEN job", "ADD RULE once 2027-03-05 AT 09:00"])
+    after = previewed_times("ann")
+    reply = simulate(() => status("ann", "ACCEPT"))
+
+    found = lines_of(send("later", "TIMETABLE job"), "RUN")
+    match reply {
+      "OK" => expect found == after
+      "ERR down" => expect found == before
+      else => expect found == before or found == after
+    }
   })
 }

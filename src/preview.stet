@@ -1,4 +1,5 @@
-// A draft's runs, worked out once and then fixed. Its pages are all read from this one value.
+// A draft's runs, worked out once and then fixed. Its pages are all read from this one value,
+// and accepting it publishes the same timetable, without working anything out again.
 import ./calendars { Calendar }
 import ./dates { Day, Instant }
 import ./names { Name }
@@ -9,14 +10,15 @@ import ./timetables { Timetable }
 import ./workdays { Workdays }
 import ./zones { Zone }
 
-// What a preview reads from the store, all at one moment.
-pub data Sources { zone: Zone, calendars: List<Calendar> }
+// What a preview reads from the store, all at one moment. If any of it changes, so do `revisions`.
+pub data Sources { zone: Zone, calendars: List<Calendar>, revisions: List<Int> }
 
 pub type Preview {
   pub readonly name: Name,
   pub readonly schedule: Schedule,
   pub readonly job: Job,
-  pub readonly timetable: Timetable,
+  pub readonly timetable: Frozen<Timetable>,
+  pub readonly revisions: List<Int>,
 }
 
 pub fn Preview.new(name: Name, schedule: Schedule, sources: Sources, now: Instant) -> Preview {
@@ -41,7 +43,7 @@ pub fn Preview.new(name: Name, schedule: Schedule, sources: Sources, now: Instan
   }
 
   timetable = Timetable { span, duration, starts: job.starts_after(now) }
-  Preview { name, schedule, job, timetable }
+  Preview { name, schedule, job, timetable: Frozen.of(timetable), revisions: sources.revisions }
 }
 
 spec fn is_excluded(day: Day, schedule: Schedule, calendars: [Calendar]) -> Bool {

@@ -1,17 +1,33 @@
 // Turns a line into a request.
 import ./arguments
 import ./calendars { Label }
-import ./dates { Day }
+import ./dates { Day, Instant }
 import ./names { Name }
 import ./refusal { Refusal }
 import ./schedule_text
 import ./schedules { Edit }
 import ./zones { Zone }
 
-pub type Request = quit | login(token: Text) | query(Query) | update(Update) | draft(DraftCommand)
+pub type Request =
+  | quit
+  | login(token: Text)
+  | query(Query)
+  | update(Update)
+  | draft(DraftCommand)
+  | accept
 
 // Reads what's saved.
-pub type Query = help | zones | zone(Name) | calendars | calendar(Name)
+pub type Query =
+  | help
+  | zones
+  | zone(Name)
+  | calendars
+  | calendar(Name)
+  | schedules
+  | timetable(Name, Window)
+
+// The part of a timetable that a client wants.
+pub data Window { after: Instant? = none, limit: Size? = none }
 
 // Changes what's saved at once, with no draft.
 pub type Update = put_zone(Name, Zone) | add_holiday(Name, Day, Label) | delete_holiday(Name, Day)
@@ -36,6 +52,8 @@ pub fn parse(line: [u8]) -> Request {
       :update(:put_zone(arguments.name(name), arguments.zone(offset, words[3..])))
     ["calendars"] => :query(:calendars)
     ["calendar", name] => :query(:calendar(arguments.name(name)))
+    ["schedules"] => :query(:schedules)
+    ["timetable", name, ..] => :query(:timetable(arguments.name(name), parse_window(words[2..])))
     ["holiday", name, day, ..] => :update(
       :add_holiday(arguments.name(name), arguments.day(day), arguments.label(as_typed[3..]))
     )
@@ -51,6 +69,16 @@ pub fn parse(line: [u8]) -> Request {
     ["next"] => :draft(:turn(:next))
     ["back"] => :draft(:turn(:back))
     ["page", number] => :draft(:turn(:to_page(arguments.number(number))))
+    ["accept"] => :accept
     else => fail Refusal(:unknown, "that isn't a command")
+  }
+}
+
+fn parse_window(words: [Str]) -> Window {
+  match words {
+    [] => Window {}
+    [after] => Window { after: arguments.instant(after) }
+    [after, limit] => Window { after: arguments.instant(after), limit: arguments.number(limit) }
+    else => fail arguments.expected("at most a time and a number of runs")
   }
 }

@@ -1,12 +1,14 @@
 // The commands that read what's saved. Each reply comes from one snapshot.
 import ./calendars { Calendar }
-import ./dates { date_of, format_instant, format_offset }
-import ./protocol { Query }
+import ./dates { Instant, date_of, format_instant, format_offset }
+import ./names { Name }
+import ./protocol { Query, Window }
 import ./reply
-import ./state { State }
+import ./state { Published, State }
 import ./zones { Zone }
 
 const help: Str = embed "help.txt"
+const bytes_per_run = 200
 
 pub fn answer(state: State, query: Query) -> Text {
   match query {
@@ -15,7 +17,44 @@ pub fn answer(state: State, query: Query) -> Text {
     :zone(name) => reply.listing(zone_lines(state.zone(name).zone))
     :calendars => reply.listing(state.calendars.all().keys().map(name => "CALENDAR {name}"))
     :calendar(name) => reply.listing(calendar_lines(state.calendar(name).calendar))
+    :schedules =>
+      reply.listing(state.schedules.all().keys().map(name => schedule_line(state, name)))
+    :timetable(name, window) => timetable_reply(state.published(name), window)
   }
+}
+
+// Returns about how much memory it takes to answer, if that's more than a little.
+pub fn memory_for(state: State, query: Query) -> Size {
+  :timetable(name, window) = query else return 0
+  starts_in(state.published(name), window).size * bytes_per_run
+}
+
+fn schedule_line(state: State, name: Name) -> Text {
+  published = state.published(name)
+  accepted = "accepted={format_instant(published.accepted_at)} by={published.accepted_by}"
+  flag = if state.is_outdated(published) { " outdated" } else { "" }
+  "SCHEDULE {name} {describe(published)} {accepted}{flag}"
+}
+
+fn timetable_reply(published: Published, window: Window) -> Text {
+  lines = starts_in(published, window).map(start => "RUN {published.timetable.format_run(start)}")
+  reply.listing(lines, describe(published))
+}
+
+fn starts_in(published: Published, window: Window) -> [Instant] {
+  timetable = published.timetable
+  starts = if window.after is some(after) {
+    timetable.starts_after(after)
+  } else {
+    timetable.starts[..]
+  }
+
+  starts.first_items(window.limit else starts.size)
+}
+
+fn describe(published: Published) -> Text {
+  timetable = published.timetable
+  "version={published.version} runs={timetable.starts.size} through={date_of(timetable.span.last)}"
 }
 
 fn zone_lines(zone: Zone) -> List<Text> {

@@ -7,6 +7,8 @@ pub type Code =
   | mode        // The command needs a draft or a preview, or needs there to be none.
   | missing     // What the command names doesn't exist.
   | incomplete  // The draft lacks a setting that a preview needs.
+  | stale       // The preview is out of date.
+  | conflict    // Somebody else has changed the schedule since the draft was opened.
   | full        // A quota is used up.
   | down        // The change could not be saved.
   | unsure      // Saving failed partway, so the change may have been saved.

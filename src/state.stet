@@ -2,15 +2,17 @@
 import server/saved_state
 import server/store
 import ./calendars { Calendar, Label }
-import ./dates { Day }
+import ./dates { Day, Instant }
 import ./names { Name }
-import ./preview { Sources }
+import ./preview { Preview, Sources }
 import ./refusal { Refusal }
 import ./schedules { Schedule }
+import ./timetables { Timetable }
 import ./zones { Zone }
 
 const max_zones = 1_000
 const max_calendars = 1_000
+const max_schedules = 1_000
 
 // Each change takes the next revision, so a higher one is always later, even across tables.
 pub type Revision = Int
@@ -18,10 +20,20 @@ pub type Revision = Int
 pub data SavedZone { revision: Revision, zone: Zone }
 pub data SavedCalendar { revision: Revision, calendar: Calendar }
 
+// A schedule and its timetable are one row, so they're only ever saved together.
+pub data Published {
+  version: Revision,
+  accepted_by: Text,
+  accepted_at: Instant,
+  schedule: Frozen<Schedule>,
+  timetable: Frozen<Timetable>,
+}
+
 pub type State {
   pub readonly revision: Revision = 0,
   pub readonly zones: store.Table<Name, SavedZone> = store.Table(max_rows: max_zones),
   pub readonly calendars: store.Table<Name, SavedCalendar> = store.Table(max_rows: max_calendars),
+  pub readonly schedules: store.Table<Name, Published> = store.Table(max_rows: max_schedules),
 }
 
 pub State is store.Tables
@@ -30,7 +42,24 @@ pub State is saved_state.Stored {
   // This runs after every change, and nothing is saved if a rule is broken.
   fn rules(before: State, after: State, edit tx: saved_state.Tx) {
     tx.guard_rule("the revision never goes back", after.revision >= before.revision)
+
+    // This is how an out-of-date preview is noticed.
+    is_new = after.zones.all_changes(before.zones, (_, _, row) => is_after(row?.revision, before))
+      and after.calendars.all_changes(
+        before.calendars,
+        (_, _, row) => is_after(row?.revision, before),
+      )
+      and after.schedules.all_changes(
+        before.schedules,
+        (_, _, row) => is_after(row?.version, before),
+      )
+    tx.guard_rule("a row that changes gets a new revision", is_new)
   }
+}
+
+// A row that has been removed has no revision.
+fn is_after(revision: Revision?, before: State) -> Bool {
+  revision is not some(number) or number > before.revision
 }
 
 pub const database = saved_state.Database<State>.new()
@@ -92,5 +121,78 @@ fn State.put_calendar(edit self, name: Name, take calendar: Calendar) {
 pub fn State.sources_for(self, schedule: Schedule) -> Sources {
   zone = @zone(schedule.zone else fail Refusal(:incomplete, "SET ZONE first"))
   calendars = schedule.calendars.map(name => @calendar(name))
-  Sources { zone: zone.zone, calendars: calendars.map(saved => saved.calendar) }
+  Sources {
+    zone: zone.zone,
+    calendars: calendars.map(saved => saved.calendar),
+    revisions: [zone.revision] + calendars.map(saved => saved.revision),
+  }
+}
+
+pub fn State.published(self, name: Name) -> Published {
+  @schedules.get(name) else fail Refusal(:missing, "there's no schedule {name}")
+}
+
+// Whether a schedule's zone or one of its calendars has changed since it was accepted.
+pub fn State.is_outdated(self, published: Published) -> Bool {
+  schedule = published.schedule
+  schedule.calendars.any(name => @calendar(name).revision > published.version)
+    or (schedule.zone is some(name) and @zone(name).revision > published.version)
+}
+
+// An operator's request to publish a preview. `base` is the version that the draft was opened from.
+pub data Acceptance { preview: Frozen<Preview>, base: Revision?, operator: Text }
+
+// Returns the new version.
+pub fn State.publish(edit self, acceptance: Acceptance, now: Instant) -> Revision {
+  spec previewed = acceptance.preview
+
+  // What's published is exactly what was previewed, and no other schedule is touched.
+  claim if succeeds {
+    @schedules.row(previewed.name) is some(row)
+      and identical(row.timetable, previewed.timetable)
+      and identical(row.schedule.value, previewed.schedule)
+      and row.version == result
+  }
+
+  claim @schedules.differs_only_at(old @schedules, previewed.name)
+
+  // It replaces only the version that the operator began from, and has no run that's already past.
+  claim if succeeds {
+    (old @schedules).row(previewed.name)?.version == acceptance.base
+  }
+
+  claim if succeeds {
+    every start in previewed.timetable.starts { start > now }
+  }
+
+  Acceptance { preview, base, operator } = acceptance
+  if @schedules.get(preview.name)?.version != base {
+    fail Refusal(:conflict, "{preview.name} has changed since you opened it, so CLOSE and OPEN it")
+  }
+
+  @check_current(preview.value, now)
+  if base is none and @schedules.size() >= max_schedules {
+    fail Refusal(:full, "there can be at most {max_schedules} schedules")
+  }
+
+  version = @next_revision()
+  @schedules.put(preview.name, Published {
+    version,
+    accepted_by: operator,
+    accepted_at: now,
+    schedule: Frozen.of(preview.schedule),
+    timetable: preview.timetable,
+  })
+
+  version
+}
+
+fn State.check_current(self, preview: Preview, now: Instant) {
+  if @sources_for(preview.schedule).revisions != preview.revisions {
+    fail Refusal(:stale, "something that the preview used has changed, so PREVIEW again")
+  }
+
+  if preview.timetable.starts.first() is some(start) and start <= now {
+    fail Refusal(:stale, "the first run's time has passed, so PREVIEW again")
+  }
 }

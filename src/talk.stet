@@ -5,6 +5,7 @@ import server/auth_throttle
 import server/config
 import server/listener
 import server/rules
+import ./dates
 import ./editor { Editor }
 import ./protocol { Request, Update }
 import ./queries
@@ -53,7 +54,10 @@ fn Session.respond(
       reply.ok()
     }
     :login(token) => @log_in(connection.socket, token, tokens)
-    :query(query) => queries.answer(database.state(), query)
+    :query(query) => {
+      connection.reserve_memory(queries.memory_for(database.state(), query))
+      queries.answer(database.state(), query)
+    }
     :update(update) => {
       _ = @require_operator()
       connection.flush()
@@ -64,6 +68,16 @@ fn Session.respond(
       _ = @require_operator()
       connection.flush()
       @editor.run(database.state(), command)
+    }
+    :accept => {
+      acceptance = @editor.acceptance(@require_operator())
+      connection.flush()
+      version = database.change(rules.no_caller(), (state, tx) => {
+        state.publish(acceptance, dates.instant_of(tx.now))
+      })
+
+      @editor = Editor()
+      reply.ok("version={version} runs={acceptance.preview.timetable.starts.size}")
     }
   }
 }

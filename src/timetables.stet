@@ -9,3 +9,7 @@ pub data Timetable { span: Span, duration: RunTime, starts: List<Instant> }
 pub fn Timetable.format_run(self, start: Instant) -> Text {
   "{format_instant(start)} {format_instant(start + @duration)}"
 }
+
+pub fn Timetable.starts_after(self, instant: Instant) -> [Instant] {
+  @starts[@starts.partition_point(start => start <= instant)..]
+}
