@@ -3,7 +3,7 @@ import cores
 import server/listener
 import ./dates
 import ./names { Name }
-import ./pages
+import ./pages { Listing }
 import ./preview { Preview }
 import ./protocol { DraftCommand, Turn }
 import ./refusal { Refusal }
@@ -15,7 +15,7 @@ import ./state { Acceptance, Revision, State }
 type Draft { name: Name, base: Revision?, schedule: Schedule, viewer: Viewer? = none }
 
 // A draft is in preview mode while it has one of these.
-type Viewer { preview: Frozen<Preview>, page: Int }
+type Viewer { preview: Frozen<Preview>, listing: Listing = :runs, page: Int = 1 }
 
 pub type Editor { draft: Draft? = none }
 
@@ -34,7 +34,7 @@ pub fn Editor.run(edit self, state: State, command: DraftCommand) -> Text {
     }
     :change(change) => {
       edit draft = @draft else fail no_draft()
-      check_names(state, change)
+      draft.check_names(state, change)
       draft.schedule.apply(change)
       draft.viewer = none  // The preview was of the draft as it used to be.
       reply.ok()
@@ -62,41 +62,45 @@ fn Editor.open(edit self, state: State, name: Name) -> Text {
   reply.ok("version={published.version}")
 }
 
-pub fn Editor.acceptance(self, operator: Str) -> Acceptance {
+pub fn Editor.acceptance(self, operator: Str, allows_overlaps: Bool) -> Acceptance {
   draft = @draft else fail no_draft()
   viewer = draft.viewer else fail no_preview()
-  Acceptance { preview: viewer.preview, base: draft.base, operator }
+  Acceptance { preview: viewer.preview, base: draft.base, operator, allows_overlaps }
 }
 
 fn Draft.start_preview(edit self, state: State) -> Text {
   @viewer = none
-  sources = state.sources_for(@schedule)
+  sources = state.sources_for(@name, @schedule)
   now = dates.instant_of(Clock.now())
 
   // A large preview takes a while, and other connections mustn't wait for it.
   preview = cores.compute(() => Frozen.of(Preview(@name, @schedule, sources, now)))
     else fail listener.EndReason.aborted
-  @viewer = Viewer { preview, page: 1 }
-  pages.render(preview.value, 1)
+  @viewer = Viewer { preview }
+  pages.render(preview.value, :runs, 1)
 }
 
 fn Viewer.turn(edit self, turn: Turn) -> Text {
-  page = match turn {
-    :next => @page + 1
-    :back => @page - 1
-    :to_page(number) => number
+  (listing, page) = match turn {
+    :next => (@listing, @page + 1)
+    :back => (@listing, @page - 1)
+    :to_page(number) => (@listing, number)
+    :to_listing(other) => (other, 1)
   }
 
-  text = pages.render(@preview.value, page)
+  text = pages.render(@preview.value, listing, page)
+  @listing = listing
   @page = page
   text
 }
 
 // Catches a misspelled name as soon as it's typed.
-fn check_names(state: State, change: Edit) {
+fn Draft.check_names(self, state: State, change: Edit) {
   match change {
     :set_zone(name) => _ = state.zone(name)
     :add(:calendar(name)) => _ = state.calendar(name)
+    :add(:avoid(name)) if name == @name => fail Refusal(:bad, "a job can't avoid itself")
+    :add(:avoid(name)) => _ = state.published(name)
     else => {}
   }
 }

@@ -13,8 +13,9 @@ ADD|DROP RULE pattern [IN mar,sep] AT 09:00,17:30 [OR previous|next]
   daily, workdays, weekly mon,thu, every 14 days from 2027-01-04, once 2027-03-05,
   monthly 25 day, monthly last workday, monthly -2 workday, monthly 2 tue
 ADD|DROP CALENDAR name
+ADD|DROP AVOID name               a published job that shouldn't run with this one
 ADD|DROP EXCLUDED first [last]    days that count as holidays
 ADD|DROP CANCELED first [last]    days whose runs are dropped, and not moved
 -- Operators: the preview, which any edit ends
-PREVIEW, NEXT, BACK, PAGE number
-ACCEPT    publishes what was previewed, and closes the draft
+PREVIEW, NEXT, BACK, PAGE number, LIST runs|overlaps
+ACCEPT [ANYWAY]    publishes what was previewed, and closes the draft

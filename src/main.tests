@@ -247,6 +247,8 @@ test "an edit that's refused leaves the draft as it was" {
       ("OPEN other", "mode"),
       ("SET ZONE nowhere", "missing"),
       ("ADD CALENDAR nowhere", "missing"),
+      ("ADD AVOID nothing", "missing"),
+      ("ADD AVOID job", "bad"),
       ("DROP CANCELED 2027-01-01", "missing"),
       ("SET SPAN 2027-01-02 2027-01-01", "bad"),
       ("SET SPAN 2027-01-01 2037-12-31", "full"),
@@ -433,5 +435,72 @@ test "whatever fails, a timetable is replaced whole or not at all, and a confirm
       "ERR down" => expect found == before
       else => expect found == before or found == after
     }
+  })
+}
+
+// ## Overlaps
+
+test "runs that share any time are flagged, and runs that only touch aren't" {
+  with_server(() => {
+    publish("bob", "backup", ["ADD RULE once 2027-01-05 AT 00:00"])
+    publish("bob", "unrelated", ["ADD RULE daily AT 00:00"])
+    draft("ann", "job", [
+      "ADD AVOID backup",
+      "ADD RULE once 2027-01-04 AT 23:30,23:31",
+      "ADD RULE once 2027-01-05 AT 00:29,00:30",
+      "PREVIEW",
+    ])
+    expect lines_of(send("ann", "LIST overlaps"), "RUN") == [
+      "RUN 2027-01-04T23:31Z 2027-01-05T00:01Z mon 2027-01-04T23:31+00:00"
+        + " overlaps=backup@2027-01-05T00:00Z previous-still-running",
+      "RUN 2027-01-05T00:29Z 2027-01-05T00:59Z tue 2027-01-05T00:29+00:00"
+        + " overlaps=backup@2027-01-05T00:00Z",
+    ]
+
+    expect status("ann", "ACCEPT") == "ERR overlaps"
+    expect status("reader", "TIMETABLE job") == "ERR missing"
+    expect status("ann", "ACCEPT ANYWAY") == "OK"
+  })
+}
+
+test "an overlap is found in the weeks when only one zone has changed its clocks" {
+  with_server(() => {
+    publish("bob", "backup", [
+      "ZONE new-york -05:00 2027-03-14T07:00Z -04:00 2027-11-07T06:00Z -05:00",
+      "SET ZONE new-york",
+      "ADD RULE daily AT 09:00",
+    ])
+    draft("ann", "job", ["ADD AVOID backup", "ADD RULE weekly mon AT 13:00", "PREVIEW"])
+    expect lines_of(send("ann", "LIST overlaps"), "RUN").map(line => Text(line[4..14]))
+      == ["2027-03-15", "2027-03-22", "2027-11-01"]
+  })
+}
+
+test "a job is checked against those that avoid it, too" {
+  with_server(() => {
+    publish("bob", "backup", ["ADD RULE daily AT 01:00"])
+    publish("ann", "job", ["ADD AVOID backup", "ADD RULE once 2027-02-01 AT 09:00"])
+    send_all("bob", ["OPEN backup", "ADD RULE daily AT 09:15", "PREVIEW"])
+    expect send("bob", "LIST overlaps").contains(" overlaps=job@2027-02-01T09:00Z\nOK")
+  })
+}
+
+test "when two rivals are moved to the same time at once, only one is accepted" {
+  with_server(() => {
+    publish("bob", "backup", [])
+    send_all("bob", ["OPEN backup"])
+    if each(true, false) { publish("ann", "job", ["ADD AVOID backup"]) }
+    draft("ann", "job", ["ADD AVOID backup"])
+    operators: List<Text> = ["ann", "bob"]
+    for operator in operators {
+      send_all(operator, ["ADD RULE once 2027-02-01 AT 09:00", "PREVIEW"])
+    }
+
+    replies = simulate(only: [], () => {
+      tasks.map(operators, operator => status(operator, "ACCEPT ANYWAY"))
+    })
+
+    expect replies.sorted() == ["ERR stale", "OK"]
+    expect send(operators[if replies[0] == "OK" { 1 } else { 0 }], "PREVIEW").contains("overlaps=1")
   })
 }

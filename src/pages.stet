@@ -7,14 +7,31 @@ import ./reply
 
 const page_size = 20
 
+// The lists that a preview has.
+pub type Listing = runs | overlaps
+
 // Pages count from 1. An empty list has one page.
-pub fn render(preview: Preview, page: Int) -> Text {
-  starts = preview.timetable.starts
-  page_count = max(starts.size.ceil_div(page_size), 1)
+pub fn render(preview: Preview, listing: Listing, page: Int) -> Text {
+  page_count = max(size_of(preview, listing).ceil_div(page_size), 1)
   if page < 1 or page > page_count { fail Refusal(:missing, "the pages are 1 to {page_count}") }
-  lines =
-    starts[(page - 1) * page_size..].first_items(page_size).map(start => run_line(preview, start))
-  reply.listing(lines, "page={page}/{page_count} runs={starts.size}")
+  lines = match listing {
+    :runs => on_page(preview.timetable.starts, page).map(start => run_line(preview, start))
+    :overlaps => on_page(preview.overlapping, page).map(start => run_line(preview, start))
+  }
+
+  sizes = Listing.all.map(each => "{each.name}={size_of(preview, each)}").join(" ")
+  reply.listing(lines, "list={listing.name} page={page}/{page_count} {sizes}")
+}
+
+fn size_of(preview: Preview, listing: Listing) -> Size {
+  match listing {
+    :runs => preview.timetable.starts.size
+    :overlaps => preview.overlapping.size
+  }
+}
+
+fn on_page<T>(items: [T], page: Int) -> [T] {
+  items[(page - 1) * page_size..].first_items(page_size)
 }
 
 fn run_line(preview: Preview, start: Instant) -> Text {
@@ -24,7 +41,23 @@ fn run_line(preview: Preview, start: Instant) -> Text {
     "{dates.format_reading(zone.reading_at(start))}{dates.format_offset(zone.offset_at(start))}"
   var line = "RUN {preview.timetable.format_run(start)} {dates.weekday_of(day).name} {local}"
   for flag in timing_flags(preview.job, day, start) { line.add(" {flag}") }
+  for flag in overlap_flags(preview, start) { line.add(" {flag}") }
   line
+}
+
+fn overlap_flags(preview: Preview, start: Instant) -> List<Text> {
+  var flags = List<Text>()
+  end: Instant = start + preview.timetable.duration
+  for rival in preview.rivals {
+    other = rival.timetable.first_run_during(start, end) else continue
+    flags.push("overlaps={rival.name}@{dates.format_instant(other)}")
+  }
+
+  if preview.timetable.first_run_during(start, end) != start {
+    flags.push("previous-still-running")
+  }
+
+  flags
 }
 
 // Says why a run isn't simply where its rule puts it.

@@ -5,19 +5,29 @@ import ./dates { Day, Instant }
 import ./names { Name }
 import ./planner { Job }
 import ./refusal { Refusal }
-import ./schedules { Schedule }
+import ./schedules { RunTime, Schedule }
 import ./timetables { Timetable }
 import ./workdays { Workdays }
 import ./zones { Zone }
 
+// A published job that shouldn't run at the same time as the draft.
+pub data Rival { name: Name, timetable: Frozen<Timetable> }
+
 // What a preview reads from the store, all at one moment. If any of it changes, so do `revisions`.
-pub data Sources { zone: Zone, calendars: List<Calendar>, revisions: List<Int> }
+pub data Sources {
+  zone: Zone,
+  calendars: List<Calendar>,
+  rivals: List<Rival>,
+  revisions: List<Int>,
+}
 
 pub type Preview {
   pub readonly name: Name,
   pub readonly schedule: Schedule,
   pub readonly job: Job,
   pub readonly timetable: Frozen<Timetable>,
+  pub readonly rivals: List<Rival>,
+  pub readonly overlapping: List<Instant>,  // The starts of the runs that overlap a rival's.
   pub readonly revisions: List<Int>,
 }
 
@@ -26,6 +36,15 @@ pub fn Preview.new(name: Name, schedule: Schedule, sources: Sources, now: Instan
   claim if succeeds {
     every start in result.timetable.starts, day: Day {
       if sources.zone.day_at(start) == day { not is_excluded(day, schedule, sources.calendars) }
+    }
+  }
+
+  // A run counts as an overlap exactly when it shares some time with a rival's run.
+  claim if succeeds {
+    every start: Instant {
+      result.overlapping.has(start)
+        == (result.timetable.starts.has(start)
+          and meets_any(start, result.timetable.duration, sources.rivals))
     }
   }
 
@@ -43,7 +62,28 @@ pub fn Preview.new(name: Name, schedule: Schedule, sources: Sources, now: Instan
   }
 
   timetable = Timetable { span, duration, starts: job.starts_after(now) }
-  Preview { name, schedule, job, timetable: Frozen.of(timetable), revisions: sources.revisions }
+  overlapping = timetable.starts.filter(start => overlaps(start, duration, sources.rivals))
+  Preview {
+    name,
+    schedule,
+    job,
+    timetable: Frozen.of(timetable),
+    rivals: sources.rivals,
+    overlapping,
+    revisions: sources.revisions,
+  }
+}
+
+spec fn meets_any(start: Int, duration: Int, rivals: [Rival]) -> Bool {
+  any rival in rivals, other in rival.timetable.starts {
+    max(start, other) < min(start + duration, other + rival.timetable.duration)
+  }
+}
+
+fn overlaps(start: Instant, duration: RunTime, rivals: [Rival]) -> Bool {
+  claim result == meets_any(start, duration, rivals)
+
+  rivals.any(rival => rival.timetable.first_run_during(start, start + duration) is not none)
 }
 
 spec fn is_excluded(day: Day, schedule: Schedule, calendars: [Calendar]) -> Bool {

@@ -3,6 +3,7 @@ import ./arguments
 import ./calendars { Label }
 import ./dates { Day, Instant }
 import ./names { Name }
+import ./pages { Listing }
 import ./refusal { Refusal }
 import ./schedule_text
 import ./schedules { Edit }
@@ -14,7 +15,7 @@ pub type Request =
   | query(Query)
   | update(Update)
   | draft(DraftCommand)
-  | accept
+  | accept(allows_overlaps: Bool)
 
 // Reads what's saved.
 pub type Query =
@@ -35,7 +36,7 @@ pub type Update = put_zone(Name, Zone) | add_holiday(Name, Day, Label) | delete_
 // Works on this connection's draft.
 pub type DraftCommand = open(Name) | close | show | change(Edit) | preview | turn(Turn)
 
-pub type Turn = next | back | to_page(Int)
+pub type Turn = next | back | to_page(Int) | to_listing(Listing)
 
 pub fn parse(line: [u8]) -> Request {
   text = line.utf8() else fail Refusal(:unknown, "that isn't UTF-8")
@@ -69,7 +70,9 @@ pub fn parse(line: [u8]) -> Request {
     ["next"] => :draft(:turn(:next))
     ["back"] => :draft(:turn(:back))
     ["page", number] => :draft(:turn(:to_page(arguments.number(number))))
-    ["accept"] => :accept
+    ["list", which] => :draft(:turn(:to_listing(parse_listing(which))))
+    ["accept"] => :accept(false)
+    ["accept", "anyway"] => :accept(true)
     else => fail Refusal(:unknown, "that isn't a command")
   }
 }
@@ -81,4 +84,9 @@ fn parse_window(words: [Str]) -> Window {
     [after, limit] => Window { after: arguments.instant(after), limit: arguments.number(limit) }
     else => fail arguments.expected("at most a time and a number of runs")
   }
+}
+
+fn parse_listing(word: Str) -> Listing {
+  Listing.from_name(word)
+    else fail arguments.expected("one of {Listing.all.map(each => each.name).join(", ")}")
 }

@@ -24,11 +24,12 @@ pub fn parse_part(words: [Str]) -> Part {
   match words {
     ["rule", ..] => :rule(rule_text.parse(words[1..]))
     ["calendar", name] => :calendar(arguments.name(name))
+    ["avoid", name] => :avoid(arguments.name(name))
     ["excluded", day] => :excluded(arguments.span(day, day))
     ["excluded", first, last] => :excluded(arguments.span(first, last))
     ["canceled", day] => :canceled(arguments.span(day, day))
     ["canceled", first, last] => :canceled(arguments.span(first, last))
-    else => fail expected("RULE, CALENDAR, EXCLUDED or CANCELED, as HELP shows them")
+    else => fail expected("RULE, CALENDAR, AVOID, EXCLUDED or CANCELED, as HELP shows them")
   }
 }
 
@@ -43,6 +44,7 @@ pub fn commands_for(schedule: Schedule) -> List<Text> {
   lines.push("SET WEEKEND {if weekend.is_empty() { "none" } else { weekend }}")
   for rule in schedule.rules { lines.push("ADD RULE {rule_text.format(rule)}") }
   for name in schedule.calendars { lines.push("ADD CALENDAR {name}") }
+  for name in schedule.avoided { lines.push("ADD AVOID {name}") }
   for span in stretches(schedule.excluded) { lines.push("ADD EXCLUDED {format_days(span)}") }
   for span in stretches(schedule.canceled) { lines.push("ADD CANCELED {format_days(span)}") }
 

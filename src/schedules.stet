@@ -7,6 +7,7 @@ import ./repeats { Rule }
 pub const max_span_days = 3_660
 const max_rules = 32
 const max_calendars = 16
+const max_avoided = 64
 const max_exception_days = 4_000
 
 // How long a run takes, in minutes, up to 31 days.
@@ -20,12 +21,13 @@ pub data Schedule {
   weekend: List<Weekday> = [:sat, :sun],
   rules: List<Rule> = [],
   calendars: List<Name> = [],
+  avoided: List<Name> = [],    // The jobs that shouldn't run at the same time as this one.
   excluded: Set<Day> = Set(),  // These count as holidays, so runs move off them.
   canceled: Set<Day> = Set(),  // Runs that land on these are dropped, and nothing moves.
 }
 
 // Something that a schedule can have several of.
-pub type Part = rule(Rule) | calendar(Name) | excluded(Span) | canceled(Span)
+pub type Part = rule(Rule) | calendar(Name) | avoid(Name) | excluded(Span) | canceled(Span)
 
 pub type Edit =
   | set_zone(Name)
@@ -55,6 +57,7 @@ fn Schedule.add(edit self, part: Part) {
   match part {
     :rule(rule) => add_item(edit @rules, rule, max_rules, "rules")
     :calendar(name) => add_item(edit @calendars, name, max_calendars, "calendars")
+    :avoid(name) => add_item(edit @avoided, name, max_avoided, "jobs to avoid")
     :excluded(span) => add_days(edit @excluded, span, "excluded days")
     :canceled(span) => add_days(edit @canceled, span, "canceled days")
   }
@@ -64,6 +67,7 @@ fn Schedule.drop(edit self, part: Part) {
   match part {
     :rule(rule) => drop_item(edit @rules, rule)
     :calendar(name) => drop_item(edit @calendars, name)
+    :avoid(name) => drop_item(edit @avoided, name)
     :excluded(span) => drop_days(edit @excluded, span)
     :canceled(span) => drop_days(edit @canceled, span)
   }

@@ -4,7 +4,7 @@ import server/store
 import ./calendars { Calendar, Label }
 import ./dates { Day, Instant }
 import ./names { Name }
-import ./preview { Preview, Sources }
+import ./preview { Preview, Rival, Sources }
 import ./refusal { Refusal }
 import ./schedules { Schedule }
 import ./timetables { Timetable }
@@ -118,14 +118,28 @@ fn State.put_calendar(edit self, name: Name, take calendar: Calendar) {
 
 // ## Schedules
 
-pub fn State.sources_for(self, schedule: Schedule) -> Sources {
+pub fn State.sources_for(self, name: Name, schedule: Schedule) -> Sources {
   zone = @zone(schedule.zone else fail Refusal(:incomplete, "SET ZONE first"))
-  calendars = schedule.calendars.map(name => @calendar(name))
+  calendars = schedule.calendars.map(calendar => @calendar(calendar))
+  rivals = @rivals_of(name, schedule)
   Sources {
     zone: zone.zone,
     calendars: calendars.map(saved => saved.calendar),
-    revisions: [zone.revision] + calendars.map(saved => saved.revision),
+    rivals: rivals.map(((other, published)) => Rival {
+      name: other,
+      timetable: published.timetable,
+    }),
+    revisions: [zone.revision]
+      + calendars.map(saved => saved.revision)
+      + rivals.map(((_, published)) => published.version),
   }
+}
+
+// Two jobs shouldn't run together if either of them says so.
+fn State.rivals_of(self, name: Name, schedule: Schedule) -> List<(Name, Published)> {
+  @schedules.all().to_list().filter(((other, published)) => {
+    other != name and (schedule.avoided.has(other) or published.schedule.avoided.has(name))
+  })
 }
 
 pub fn State.published(self, name: Name) -> Published {
@@ -140,7 +154,12 @@ pub fn State.is_outdated(self, published: Published) -> Bool {
 }
 
 // An operator's request to publish a preview. `base` is the version that the draft was opened from.
-pub data Acceptance { preview: Frozen<Preview>, base: Revision?, operator: Text }
+pub data Acceptance {
+  preview: Frozen<Preview>,
+  base: Revision?,
+  operator: Text,
+  allows_overlaps: Bool,
+}
 
 // Returns the new version.
 pub fn State.publish(edit self, acceptance: Acceptance, now: Instant) -> Revision {
@@ -165,12 +184,21 @@ pub fn State.publish(edit self, acceptance: Acceptance, now: Instant) -> Revisio
     every start in previewed.timetable.starts { start > now }
   }
 
-  Acceptance { preview, base, operator } = acceptance
+  // An overlap is only published if the operator said so.
+  claim if succeeds {
+    previewed.overlapping.is_empty() or acceptance.allows_overlaps
+  }
+
+  Acceptance { preview, base, operator, allows_overlaps } = acceptance
   if @schedules.get(preview.name)?.version != base {
     fail Refusal(:conflict, "{preview.name} has changed since you opened it, so CLOSE and OPEN it")
   }
 
   @check_current(preview.value, now)
+  if not preview.overlapping.is_empty() and not allows_overlaps {
+    fail Refusal(:overlaps, "see LIST OVERLAPS, and then edit the draft or ACCEPT ANYWAY")
+  }
+
   if base is none and @schedules.size() >= max_schedules {
     fail Refusal(:full, "there can be at most {max_schedules} schedules")
   }
@@ -188,7 +216,7 @@ pub fn State.publish(edit self, acceptance: Acceptance, now: Instant) -> Revisio
 }
 
 fn State.check_current(self, preview: Preview, now: Instant) {
-  if @sources_for(preview.schedule).revisions != preview.revisions {
+  if @sources_for(preview.name, preview.schedule).revisions != preview.revisions {
     fail Refusal(:stale, "something that the preview used has changed, so PREVIEW again")
   }
 

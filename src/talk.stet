@@ -69,8 +69,8 @@ fn Session.respond(
       connection.flush()
       @editor.run(database.state(), command)
     }
-    :accept => {
-      acceptance = @editor.acceptance(@require_operator())
+    :accept(allows_overlaps) => {
+      acceptance = @editor.acceptance(@require_operator(), allows_overlaps)
       connection.flush()
       version = database.change(rules.no_caller(), (state, tx) => {
         state.publish(acceptance, dates.instant_of(tx.now))

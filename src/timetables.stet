@@ -13,3 +13,15 @@ pub fn Timetable.format_run(self, start: Instant) -> Text {
 pub fn Timetable.starts_after(self, instant: Instant) -> [Instant] {
   @starts[@starts.partition_point(start => start <= instant)..]
 }
+
+// Returns the start of the first run that's in progress at any time from `from` until `until`. A
+// run is over at its end, so one can start as another ends.
+pub fn Timetable.first_run_during(self, from: Instant, until: Instant) -> Instant? {
+  claim (result is not none) == any start in @starts { start < until and from < start + @duration }
+  claim if result is some(start) {
+    @starts.has(start) and start < until and from < start + @duration
+  }
+
+  start = try @starts.get(@starts.partition_point(each => each + @duration <= from))
+  if start < until { start } else { none }
+}
