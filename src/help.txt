@@ -17,5 +17,5 @@ ADD|DROP AVOID name               a published job that shouldn't run with this o
 ADD|DROP EXCLUDED first [last]    days that count as holidays
 ADD|DROP CANCELED first [last]    days whose runs are dropped, and not moved
 -- Operators: the preview, which any edit ends
-PREVIEW, NEXT, BACK, PAGE number, LIST runs|overlaps
+PREVIEW, NEXT, BACK, PAGE number, LIST runs|overlaps|dropped|removed
 ACCEPT [ANYWAY]    publishes what was previewed, and closes the draft

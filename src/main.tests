@@ -504,3 +504,40 @@ test "when two rivals are moved to the same time at once, only one is accepted" 
     expect send(operators[if replies[0] == "OK" { 1 } else { 0 }], "PREVIEW").contains("overlaps=1")
   })
 }
+
+// ## Runs that won't happen
+
+test "the preview lists each run that's dropped, and why" {
+  with_server(() => {
+    draft("ann", "job", [
+      "SET SPAN 2027-01-02 2027-07-31",
+      "ADD RULE monthly 31 day IN feb,mar,may,jul AT 09:00 OR next",
+      "ADD RULE once 2027-01-03 AT 09:00 OR previous",
+      "ADD RULE weekly tue AT 12:00",
+      "ADD EXCLUDED 2027-01-05",
+      "ADD EXCLUDED 2027-05-31",
+      "ADD CANCELED 2027-03-31 2027-04-01",
+      "PREVIEW",
+    ])
+    expect send("ann", "LIST dropped") == """
+      DROPPED 2027-01-03 sun moved-out-of-span
+      DROPPED 2027-01-05 tue excluded-day
+      DROPPED 2027-02-28 sun no-such-day-this-month
+      DROPPED 2027-03-31 wed canceled
+      DROPPED 2027-07-31 sat moved-out-of-span
+      OK list=dropped page=1/1 runs=30 overlaps=0 dropped=5 removed=0
+      """
+  })
+}
+
+test "the preview lists the upcoming published runs that a draft would take away" {
+  with_server(() => {
+    publish("ann", "job", ["ADD RULE monthly last workday AT 18:00"])
+    set_clock("2027-10-30T00:00:00Z")
+    send_all("ann", ["OPEN job", "SET SPAN 2027-12-01 2028-01-31", "PREVIEW"])
+    expect send("ann", "LIST removed") == """
+      REMOVED 2027-11-30T18:00Z
+      OK list=removed page=1/1 runs=2 overlaps=0 dropped=0 removed=1
+      """
+  })
+}

@@ -1,5 +1,6 @@
 // Writes a preview a page at a time.
 import ./dates { Day, Instant, date_of, minutes_per_day }
+import ./dropped { Dropped }
 import ./planner { Job }
 import ./preview { Preview }
 import ./refusal { Refusal }
@@ -8,7 +9,7 @@ import ./reply
 const page_size = 20
 
 // The lists that a preview has.
-pub type Listing = runs | overlaps
+pub type Listing = runs | overlaps | dropped | removed
 
 // Pages count from 1. An empty list has one page.
 pub fn render(preview: Preview, listing: Listing, page: Int) -> Text {
@@ -17,6 +18,8 @@ pub fn render(preview: Preview, listing: Listing, page: Int) -> Text {
   lines = match listing {
     :runs => on_page(preview.timetable.starts, page).map(start => run_line(preview, start))
     :overlaps => on_page(preview.overlapping, page).map(start => run_line(preview, start))
+    :dropped => on_page(preview.dropped, page).map(run => dropped_line(run))
+    :removed => on_page(preview.removed, page).map(start => "REMOVED {dates.format_instant(start)}")
   }
 
   sizes = Listing.all.map(each => "{each.name}={size_of(preview, each)}").join(" ")
@@ -27,11 +30,17 @@ fn size_of(preview: Preview, listing: Listing) -> Size {
   match listing {
     :runs => preview.timetable.starts.size
     :overlaps => preview.overlapping.size
+    :dropped => preview.dropped.size
+    :removed => preview.removed.size
   }
 }
 
 fn on_page<T>(items: [T], page: Int) -> [T] {
   items[(page - 1) * page_size..].first_items(page_size)
+}
+
+fn dropped_line(run: Dropped) -> Text {
+  "DROPPED {date_of(run.day)} {dates.weekday_of(run.day).name} {run.reason.word}"
 }
 
 fn run_line(preview: Preview, start: Instant) -> Text {

@@ -2,6 +2,7 @@
 // and accepting it publishes the same timetable, without working anything out again.
 import ./calendars { Calendar }
 import ./dates { Day, Instant }
+import ./dropped { Dropped }
 import ./names { Name }
 import ./planner { Job }
 import ./refusal { Refusal }
@@ -13,11 +14,13 @@ import ./zones { Zone }
 // A published job that shouldn't run at the same time as the draft.
 pub data Rival { name: Name, timetable: Frozen<Timetable> }
 
-// What a preview reads from the store, all at one moment. If any of it changes, so do `revisions`.
+// What a preview reads from the store, all at one moment. `revisions` are those of the zone, the
+// calendars and the rivals.
 pub data Sources {
   zone: Zone,
   calendars: List<Calendar>,
   rivals: List<Rival>,
+  replaced: Frozen<Timetable>?,  // The timetable that's published now.
   revisions: List<Int>,
 }
 
@@ -28,6 +31,8 @@ pub type Preview {
   pub readonly timetable: Frozen<Timetable>,
   pub readonly rivals: List<Rival>,
   pub readonly overlapping: List<Instant>,  // The starts of the runs that overlap a rival's.
+  pub readonly dropped: List<Dropped>,
+  pub readonly removed: List<Instant>,  // The published runs that accepting would take away.
   pub readonly revisions: List<Int>,
 }
 
@@ -63,9 +68,16 @@ pub fn Preview.new(name: Name, schedule: Schedule, sources: Sources, now: Instan
 
   timetable = Timetable { span, duration, starts: job.starts_after(now) }
   overlapping = timetable.starts.filter(start => overlaps(start, duration, sources.rivals))
+  removed: List<Instant> = match sources.replaced {
+    some(replaced) => replaced.starts_after(now).filter(start => not timetable.has_start(start))
+    none => []
+  }
+
   Preview {
     name,
     schedule,
+    dropped: dropped.find(job, sources.zone.day_at(now)),
+    removed,
     job,
     timetable: Frozen.of(timetable),
     rivals: sources.rivals,

@@ -16,8 +16,11 @@ pub data Rule {
 
 // The months are those in which a run is due, and not those that it's moved into.
 pub fn Rule.is_due(self, day: Day, workdays: Workdays) -> Bool {
-  if @months is some(months) and not months.has(dates.month_of(day)) { return false }
-  @pattern.is_due(day, workdays)
+  @applies_in(day) and @pattern.is_due(day, workdays)
+}
+
+pub fn Rule.applies_in(self, day: Day) -> Bool {
+  @months is not some(months) or months.has(dates.month_of(day))
 }
 
 // Whether a run that's due on one day belongs on another.

@@ -129,6 +129,7 @@ pub fn State.sources_for(self, name: Name, schedule: Schedule) -> Sources {
       name: other,
       timetable: published.timetable,
     }),
+    replaced: @schedules.get(name)?.timetable,
     revisions: [zone.revision]
       + calendars.map(saved => saved.revision)
       + rivals.map(((_, published)) => published.version),

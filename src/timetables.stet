@@ -25,3 +25,7 @@ pub fn Timetable.first_run_during(self, from: Instant, until: Instant) -> Instan
   start = try @starts.get(@starts.partition_point(each => each + @duration <= from))
   if start < until { start } else { none }
 }
+
+pub fn Timetable.has_start(self, instant: Instant) -> Bool {
+  @starts.get(@starts.partition_point(start => start < instant)) == instant
+}
