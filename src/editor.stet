@@ -1,16 +1,17 @@
 // One operator's draft. It belongs to their connection, and nobody else sees it.
 import cores
 import server/listener
-import ./dates
+import ./dates { Instant }
 import ./names { Name }
 import ./pages { Listing }
-import ./preview { Preview }
+import ./preview { Preview, Sources }
 import ./protocol { DraftCommand, Turn }
 import ./refusal { Refusal }
 import ./reply
 import ./schedule_text
 import ./schedules { Edit, Schedule }
 import ./state { Acceptance, Revision, State }
+import ./warnings
 
 type Draft { name: Name, base: Revision?, schedule: Schedule, viewer: Viewer? = none }
 
@@ -74,10 +75,22 @@ fn Draft.start_preview(edit self, state: State) -> Text {
   now = dates.instant_of(Clock.now())
 
   // A large preview takes a while, and other connections mustn't wait for it.
-  preview = cores.compute(() => Frozen.of(Preview(@name, @schedule, sources, now)))
+  (preview, text) = cores.compute(() => first_page(@name, @schedule, sources, now))
     else fail listener.EndReason.aborted
   @viewer = Viewer { preview }
-  pages.render(preview.value, :runs, 1)
+  text
+}
+
+fn first_page(
+  name: Name,
+  schedule: Schedule,
+  sources: Sources,
+  now: Instant,
+) -> (Frozen<Preview>, Text) {
+  preview = Preview(name, schedule, sources, now)
+  notes = warnings.find(preview, sources, now).map(warning => "NOTE {warning}\n").join("")
+  text = notes + pages.render(preview, :runs, 1)
+  (Frozen.of(preview), text)
 }
 
 fn Viewer.turn(edit self, turn: Turn) -> Text {

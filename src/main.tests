@@ -541,3 +541,34 @@ test "the preview lists the upcoming published runs that a draft would take away
       """
   })
 }
+
+// ## Warnings
+
+test "the preview says when a zone, a calendar or a rival runs out before the span does" {
+  with_server(() => {
+    publish("bob", "backup", [])
+    draft("ann", "job", ["HOLIDAY uk 2027-12-27", "ADD CALENDAR uk", "ADD AVOID backup"])
+    expect previewed("ann", "NOTE") == []
+
+    send_all("ann", ["SET SPAN 2026-01-01 2028-01-01"])
+    expect previewed("ann", "NOTE") == [
+      "NOTE the zone has no clock changes in 2028",
+      "NOTE calendar uk has no holidays in 2028",
+      "NOTE backup ends on 2027-12-31, so later overlaps with it aren't checked",
+    ]
+  })
+}
+
+test "the preview says when a job that has run today would run again" {
+  with_server(() => {
+    publish("ann", "job", ["ADD RULE daily AT 09:00,21:00"])
+    set_clock("2027-01-05T09:30:00Z")
+    send_all("ann", ["OPEN job"])
+    expect previewed("ann", "NOTE") == []
+
+    send_all("ann", ["DROP RULE daily AT 09:00,21:00", "ADD RULE daily AT 10:00,21:00"])
+    expect previewed("ann", "NOTE") == [
+      "NOTE today's run at 2027-01-05T10:00Z is new, and the job already had one at 2027-01-05T09:00Z",
+    ]
+  })
+}
