@@ -2,6 +2,7 @@
 HELP, QUIT, LOGIN token
 ZONES, ZONE name, CALENDARS, CALENDAR name, SCHEDULES
 TIMETABLE name [2027-03-01T00:00Z [count]]    the published runs, or those after a time
+WATCH name version    waits for a different version, or for your next line
 -- Operators: these are saved at once
 ZONE name +00:00 [2027-03-28T01:00Z +01:00]...
 HOLIDAY calendar 2027-12-25 [label]

@@ -2,7 +2,7 @@
 import tasks
 import time
 import server/scenarios {
-  checkpoint, close, move_clock, power_loss, set_disk_fault, start, write_bytes,
+  checkpoint, close, move_clock, power_loss, send_sigterm, set_disk_fault, start, write_bytes,
 }
 
 with scenarios
@@ -570,5 +570,41 @@ test "the preview says when a job that has run today would run again" {
     expect previewed("ann", "NOTE") == [
       "NOTE today's run at 2027-01-05T10:00Z is new, and the job already had one at 2027-01-05T09:00Z",
     ]
+  })
+}
+
+// ## Following a timetable
+
+fn receive(connection: Str) -> Text { write_bytes(connection, "", 1s).bytes().utf8_lossy() }
+
+test "a watcher is told when its schedule is published, and not about other changes" {
+  with_server(() => {
+    expect send("follower", "WATCH job 0") == ""
+    publish("bob", "other", [])
+    expect receive("follower") == ""
+    publish("ann", "job", [])
+    expect receive("follower") == "OK version=3\n"
+
+    // One that has fallen behind is told at once.
+    expect send("follower", "WATCH job 0") == "OK version=3"
+  })
+}
+
+test "a watcher's next line ends the wait, and is then answered" {
+  with_server(() => {
+    expect send("follower", "WATCH job 0") == ""
+    expect send("follower", "ZONES") == "OK version=0\nOK"
+  })
+}
+
+test "a shutdown doesn't wait for a watcher or an open draft" {
+  with_server(() => {
+    send_all("ann", ["OPEN job"])
+    expect send("follower", "WATCH job 0") == ""
+    since = checkpoint()
+    send_sigterm()
+    expect since.exit_codes() == [0]
+    expect checkpoint().at - since.at < 3_000
+    expect receive("follower") == "BYE the server is stopping\n"
   })
 }

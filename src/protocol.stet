@@ -12,6 +12,7 @@ import ./zones { Zone }
 pub type Request =
   | quit
   | login(token: Text)
+  | watch(Name, known_version: Size)
   | query(Query)
   | update(Update)
   | draft(DraftCommand)
@@ -55,6 +56,7 @@ pub fn parse(line: [u8]) -> Request {
     ["calendar", name] => :query(:calendar(arguments.name(name)))
     ["schedules"] => :query(:schedules)
     ["timetable", name, ..] => :query(:timetable(arguments.name(name), parse_window(words[2..])))
+    ["watch", name, version] => :watch(arguments.name(name), arguments.number(version))
     ["holiday", name, day, ..] => :update(
       :add_holiday(arguments.name(name), arguments.day(day), arguments.label(as_typed[3..]))
     )

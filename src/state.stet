@@ -147,6 +147,9 @@ pub fn State.published(self, name: Name) -> Published {
   @schedules.get(name) else fail Refusal(:missing, "there's no schedule {name}")
 }
 
+// Returns 0 for a schedule that isn't published.
+pub fn State.version_of(self, name: Name) -> Revision { @schedules.get(name)?.version else 0 }
+
 // Whether a schedule's zone or one of its calendars has changed since it was accepted.
 pub fn State.is_outdated(self, published: Published) -> Bool {
   schedule = published.schedule

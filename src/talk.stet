@@ -7,6 +7,7 @@ import server/listener
 import server/rules
 import ./dates
 import ./editor { Editor }
+import ./names { Name }
 import ./protocol { Request, Update }
 import ./queries
 import ./refusal { Refusal }
@@ -22,13 +23,18 @@ pub const options: listener.Options = listener.Options {
 }
 
 // What a connection remembers between requests.
-type Session { operator: Text? = none, editor: Editor = Editor(), is_over: Bool = false }
+type Session {
+  operator: Text? = none,
+  editor: Editor = Editor(),
+  next_line: List<u8>? = none,
+  is_over: Bool = false,
+}
 
 pub fn handle_connection(edit connection: listener.Connection, tokens: config.Tokens) {
   var session = Session {}
   while not session.is_over {
     connection.mark_idle()  // A shutdown doesn't wait for a connection that is between requests.
-    line = connection.read_line(max_line_size)
+    line = session.next_line.take() else connection.read_line(max_line_size)
     if line.trim().is_empty() { continue }
     text = session.respond(edit connection, tokens, protocol.parse(line)) catch e {
       match e {
@@ -54,6 +60,7 @@ fn Session.respond(
       reply.ok()
     }
     :login(token) => @log_in(connection.socket, token, tokens)
+    :watch(name, known_version) => @watch(edit connection, name, known_version)
     :query(query) => {
       connection.reserve_memory(queries.memory_for(database.state(), query))
       queries.answer(database.state(), query)
@@ -79,6 +86,21 @@ fn Session.respond(
       @editor = Editor()
       reply.ok("version={version} runs={acceptance.preview.timetable.starts.size}")
     }
+  }
+}
+
+// Replies with the schedule's version once that's not the one that the client knows, or as soon as
+// the client sends another line, which is kept as its next request.
+fn Session.watch(edit self, edit connection: listener.Connection, name: Name, known: Size) -> Text {
+  loop {
+    version = database.state().version_of(name)
+    if version != known or @next_line is not none { return reply.ok("version={version}") }
+    news = database.watch(state => state.version_of(name) != known) catch _ {
+      fail listener.EndReason.aborted
+    }
+
+    connection.mark_idle()
+    @next_line = connection.read_line_or(max_line_size, news.key, () => news.is_due())
   }
 }
 
