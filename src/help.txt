@@ -6,7 +6,7 @@ WATCH name version    waits for a different version, or for your next line
 -- Operators: these are saved at once
 ZONE name +00:00 [2027-03-28T01:00Z +01:00]...
 HOLIDAY calendar 2027-12-25 [label]
-DELETE HOLIDAY calendar 2027-12-25
+DELETE HOLIDAY calendar 2027-12-25, DELETE ZONE|CALENDAR|SCHEDULE name
 -- Operators: the draft
 OPEN name, SHOW, CLOSE
 SET ZONE name, SET SPAN first last, SET DURATION 1h30m, SET WEEKEND sat,sun|none

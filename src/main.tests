@@ -118,6 +118,9 @@ test "only an operator can change anything" {
       london,
       "HOLIDAY uk 2027-12-25",
       "DELETE HOLIDAY uk 2027-12-25",
+      "DELETE ZONE london",
+      "DELETE CALENDAR uk",
+      "DELETE SCHEDULE job",
       "OPEN job",
       "ACCEPT",
     ] {
@@ -606,5 +609,40 @@ test "a shutdown doesn't wait for a watcher or an open draft" {
     expect since.exit_codes() == [0]
     expect checkpoint().at - since.at < 3_000
     expect receive("follower") == "BYE the server is stopping\n"
+  })
+}
+
+// ## Deleting
+
+test "nothing can be deleted while it's in use" {
+  with_server(() => {
+    publish("ann", "job", ["HOLIDAY uk 2027-12-27", "ADD CALENDAR uk", "ADD RULE daily AT 09:00"])
+    deletions: List<Str> = ["DELETE SCHEDULE job", "DELETE CALENDAR uk", "DELETE ZONE london"]
+    for request in deletions { expect status("bob", request) == "ERR busy" }
+
+    send_all("ann", ["OPEN job", "DROP RULE daily AT 09:00", "PREVIEW", "ACCEPT"])
+    expect send("follower", "WATCH job 4") == ""
+    send_all("bob", deletions)
+    for request in deletions { expect status("bob", request) == "ERR missing" }
+    expect receive("follower") == "OK version=0\n"
+  })
+}
+
+test "a preview can't be accepted once its calendar is deleted, even if the name is used again" {
+  with_server(() => {
+    draft("ann", "job", ["HOLIDAY uk 2027-12-27", "ADD CALENDAR uk", "PREVIEW"])
+    send_all("bob", ["DELETE CALENDAR uk"])
+    expect status("ann", "ACCEPT") == "ERR stale"
+    send_all("bob", ["HOLIDAY uk 2027-12-28"])
+    expect status("ann", "ACCEPT") == "ERR stale"
+  })
+}
+
+test "the preview says when a job to avoid has been deleted" {
+  with_server(() => {
+    publish("bob", "backup", [])
+    draft("ann", "job", ["ADD AVOID backup", "DELETE SCHEDULE backup"])
+    expect previewed("ann", "NOTE")
+      == ["NOTE backup isn't published, so overlaps with it aren't checked"]
   })
 }

@@ -32,7 +32,13 @@ pub type Query =
 pub data Window { after: Instant? = none, limit: Size? = none }
 
 // Changes what's saved at once, with no draft.
-pub type Update = put_zone(Name, Zone) | add_holiday(Name, Day, Label) | delete_holiday(Name, Day)
+pub type Update =
+  | put_zone(Name, Zone)
+  | add_holiday(Name, Day, Label)
+  | delete_holiday(Name, Day)
+  | delete_zone(Name)
+  | delete_calendar(Name)
+  | delete_schedule(Name)
 
 // Works on this connection's draft.
 pub type DraftCommand = open(Name) | close | show | change(Edit) | preview | turn(Turn)
@@ -62,6 +68,9 @@ pub fn parse(line: [u8]) -> Request {
     )
     ["delete", "holiday", name, day] =>
       :update(:delete_holiday(arguments.name(name), arguments.day(day)))
+    ["delete", "zone", name] => :update(:delete_zone(arguments.name(name)))
+    ["delete", "calendar", name] => :update(:delete_calendar(arguments.name(name)))
+    ["delete", "schedule", name] => :update(:delete_schedule(arguments.name(name)))
     ["open", name] => :draft(:open(arguments.name(name)))
     ["close"] => :draft(:close)
     ["show"] => :draft(:show)

@@ -54,6 +54,16 @@ pub State is saved_state.Stored {
         (_, _, row) => is_after(row?.version, before),
       )
     tx.guard_rule("a row that changes gets a new revision", is_new)
+
+    is_kept = after.zones.all_changes(
+      before.zones,
+      (name, _, row) => row is not none or after.user_of_zone(name) is none,
+    )
+      and after.calendars.all_changes(
+        before.calendars,
+        (name, _, row) => row is not none or after.user_of_calendar(name) is none,
+      )
+    tx.guard_rule("a zone or a calendar that's in use isn't deleted", is_kept)
   }
 }
 
@@ -87,6 +97,16 @@ pub fn State.put_zone(edit self, name: Name, zone: Zone) {
   @zones.put(name, SavedZone { revision, zone })
 }
 
+pub fn State.delete_zone(edit self, name: Name) {
+  _ = @zone(name)
+  if @user_of_zone(name) is some(user) { fail Refusal(:busy, "{user} uses that zone") }
+  @zones.remove(name)
+}
+
+fn State.user_of_zone(self, name: Name) -> Name? {
+  @first_schedule_where(schedule => schedule.zone == name)
+}
+
 // ## Calendars
 
 pub fn State.calendar(self, name: Name) -> SavedCalendar {
@@ -116,7 +136,34 @@ fn State.put_calendar(edit self, name: Name, take calendar: Calendar) {
   @calendars.put(name, SavedCalendar { revision, calendar })
 }
 
+pub fn State.delete_calendar(edit self, name: Name) {
+  _ = @calendar(name)
+  if @user_of_calendar(name) is some(user) { fail Refusal(:busy, "{user} uses that calendar") }
+  @calendars.remove(name)
+}
+
+fn State.user_of_calendar(self, name: Name) -> Name? {
+  @first_schedule_where(schedule => schedule.calendars.has(name))
+}
+
 // ## Schedules
+
+fn State.first_schedule_where(self, test: fn(Schedule) -> Bool) -> Name? {
+  for row in @schedules.all() {
+    if test(row.value().schedule.value) { return row.key() }
+  }
+
+  none
+}
+
+// Upcoming runs can only be taken away by a draft, whose preview lists them.
+pub fn State.delete_schedule(edit self, name: Name, now: Instant) {
+  if not @published(name).timetable.starts_after(now).is_empty() {
+    fail Refusal(:busy, "{name} has upcoming runs, so accept a draft with no rules first")
+  }
+
+  @schedules.remove(name)
+}
 
 pub fn State.sources_for(self, name: Name, schedule: Schedule) -> Sources {
   zone = @zone(schedule.zone else fail Refusal(:incomplete, "SET ZONE first"))
@@ -220,9 +267,12 @@ pub fn State.publish(edit self, acceptance: Acceptance, now: Instant) -> Revisio
 }
 
 fn State.check_current(self, preview: Preview, now: Instant) {
-  if @sources_for(preview.name, preview.schedule).revisions != preview.revisions {
-    fail Refusal(:stale, "something that the preview used has changed, so PREVIEW again")
+  changed = Refusal(:stale, "something that the preview used has changed, so PREVIEW again")
+  sources = @sources_for(preview.name, preview.schedule) catch Refusal { code: :missing, .. } {
+    fail changed
   }
+
+  if sources.revisions != preview.revisions { fail changed }
 
   if preview.timetable.starts.first() is some(start) and start <= now {
     fail Refusal(:stale, "the first run's time has passed, so PREVIEW again")

@@ -68,7 +68,7 @@ fn Session.respond(
     :update(update) => {
       _ = @require_operator()
       connection.flush()
-      database.change(rules.no_caller(), (state, _) => apply(edit state, update))
+      database.change(rules.no_caller(), (state, tx) => apply(edit state, update, tx.now))
       reply.ok()
     }
     :draft(command) => {
@@ -127,11 +127,14 @@ fn Session.refuse(edit self, refusal: Refusal) -> Text {
   reply.refused(refusal)
 }
 
-fn apply(edit state: State, update: Update) {
+fn apply(edit state: State, update: Update, now: Moment) {
   match update {
     :put_zone(name, zone) => state.put_zone(name, zone)
     :add_holiday(name, day, label) => state.add_holiday(name, day, label)
     :delete_holiday(name, day) => state.delete_holiday(name, day)
+    :delete_zone(name) => state.delete_zone(name)
+    :delete_calendar(name) => state.delete_calendar(name)
+    :delete_schedule(name) => state.delete_schedule(name, dates.instant_of(now))
   }
 }
 
