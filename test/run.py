@@ -1,0 +1,128 @@
+#!/usr/bin/env python3
+# Runs the built server: the largest schedule, many readers during a republish, a kill and a SIGTERM.
+# The test runner sets PROGRAM and PORT.
+import datetime
+import os
+import socket
+import subprocess
+import threading
+
+PORT = int(os.environ["PORT"])
+TOKEN = "token-for-the-test-script"
+FIRST = datetime.date(3000, 1, 1)  # The real clock is running, so everything is far ahead.
+
+
+class Client:
+    def __init__(self, log_in=False):
+        self.socket = socket.create_connection(("127.0.0.1", PORT), timeout=50)
+        self.lines = self.socket.makefile("r")
+        if log_in:
+            self.ask(f"LOGIN {TOKEN}")
+
+    def ask(self, request, status="OK"):
+        """Returns the reply's lines of data, and its last line."""
+        self.socket.sendall(f"{request}\n".encode())
+        data = []
+        for line in self.lines:
+            if line.startswith(("OK", "ERR")):
+                assert line.startswith(status), f"{request[:80]}: {line}"
+                return data, line.strip()
+            data.append(line.strip())
+        raise AssertionError(f"{request[:80]}: the connection closed")
+
+
+def start_server():
+    server = subprocess.Popen(
+        [os.environ["PROGRAM"], "--listen", f"127.0.0.1:{PORT}", "--data", "data"],
+        env={**os.environ, "OPERATORS": f"ann:{TOKEN}"},
+        stdout=subprocess.PIPE,
+    )
+    assert server.stdout.readline().startswith(b"listening")
+    return server
+
+
+def day(number):
+    return FIRST + datetime.timedelta(days=number)
+
+
+def times(count, step):
+    return ",".join(f"{i * step // 60:02}:{i * step % 60:02}" for i in range(count))
+
+
+def draft_largest(operator):
+    """Fills every quota of a schedule, and gives it 50,000 runs."""
+    changes = " ".join(f"{day(i * 18)}T01:00Z +0{(i + 1) % 2}:00" for i in range(200))
+    operator.ask(f"ZONE busy +00:00 {changes}")
+    operator.ask(f"ZONE busy +00:00 {changes} {day(9000)}T01:00Z +02:00", "ERR full")
+    for number in range(1000):
+        operator.ask(f"HOLIDAY c0 {day(4000 + number)} {'x' * 100}")
+    operator.ask(f"HOLIDAY c0 {day(9000)}", "ERR full")
+
+    operator.ask("OPEN largest")
+    for request in ["SET ZONE busy", f"SET SPAN {day(0)} {day(3659)}", "SET DURATION 744h"]:
+        operator.ask(request)
+    for number in range(17):
+        operator.ask(f"HOLIDAY c{number} {day(4000)}")
+        operator.ask(f"ADD CALENDAR c{number}", "OK" if number < 16 else "ERR full")
+
+    # 3,125 days are left, with 16 runs on each.
+    operator.ask(f"ADD EXCLUDED {day(3400)} {day(7399)}")
+    operator.ask(f"ADD CANCELED {day(-3725)} {day(274)}")
+    operator.ask(f"ADD RULE daily AT {times(16, 90)}")
+    for position in range(1, 32):
+        operator.ask(f"ADD RULE monthly -{position} day AT {times(16, 90)} OR previous")
+    operator.ask("ADD RULE daily AT 00:01", "ERR full")
+
+
+def previewed_times(operator):
+    lines, summary = operator.ask("PREVIEW")
+    assert "page=1/2500 runs=50000" in summary, summary
+    for _ in range(2499):
+        lines += operator.ask("NEXT")[0]
+    return [" ".join(line.split()[:3]) for line in lines if line.startswith("RUN")]
+
+
+def check_readers_during_republish(operator, before):
+    """Each reader gets all of one version or all of the other."""
+    for request in ["OPEN largest", "SET DURATION 1m"]:
+        operator.ask(request)
+    after = previewed_times(operator)
+    verdicts = []
+
+    def read():
+        lines = Client().ask("TIMETABLE largest")[0]
+        verdicts.append(lines == before or lines == after)
+
+    readers = [threading.Thread(target=read) for _ in range(20)]
+    for index, reader in enumerate(readers):
+        reader.start()
+        if index == 10:
+            operator.ask("ACCEPT")
+    for reader in readers:
+        reader.join()
+    assert verdicts == [True] * 20
+    assert Client().ask("TIMETABLE largest")[0] == after
+
+
+def main():
+    server = start_server()
+    try:
+        operator = Client(log_in=True)
+        draft_largest(operator)
+        previewed = previewed_times(operator)
+        operator.ask("ACCEPT")
+
+        server.kill()
+        server.wait()
+        server = start_server()
+        assert Client().ask("TIMETABLE largest")[0] == previewed
+        check_readers_during_republish(Client(log_in=True), previewed)
+
+        server.terminate()
+        assert server.wait(timeout=20) == 0
+    finally:
+        server.kill()
+
+
+if __name__ == "__main__":
+    main()
