@@ -101,7 +101,9 @@ fn Viewer.turn(edit self, turn: Turn) -> Text {
     :to_listing(other) => (other, 1)
   }
 
-  text = pages.render(@preview.value, listing, page)
+  // Finding where a run was moved from can mean searching a long stretch of holidays.
+  text = cores.compute(() => pages.render(@preview.value, listing, page))
+    else fail listener.EndReason.aborted
   @listing = listing
   @page = page
   text

@@ -6,7 +6,7 @@ import ./dropped { Dropped }
 import ./names { Name }
 import ./planner { Job }
 import ./refusal { Refusal }
-import ./schedules { RunTime, Schedule }
+import ./schedules { Schedule }
 import ./timetables { Timetable }
 import ./workdays { Workdays }
 import ./zones { Zone }
@@ -67,7 +67,7 @@ pub fn Preview.new(name: Name, schedule: Schedule, sources: Sources, now: Instan
   }
 
   timetable = Timetable { span, duration, starts: job.starts_after(now) }
-  overlapping = timetable.starts.filter(start => overlaps(start, duration, sources.rivals))
+  overlapping = overlapping_starts(timetable, sources.rivals)
   removed: List<Instant> = match sources.replaced {
     some(replaced) => replaced.starts_after(now).filter(start => not timetable.has_start(start))
     none => []
@@ -92,10 +92,28 @@ spec fn meets_any(start: Int, duration: Int, rivals: [Rival]) -> Bool {
   }
 }
 
-fn overlaps(start: Instant, duration: RunTime, rivals: [Rival]) -> Bool {
-  claim result == meets_any(start, duration, rivals)
+// Taking one rival at a time keeps its timetable in the processor's cache.
+fn overlapping_starts(timetable: Timetable, rivals: [Rival]) -> List<Instant> {
+  claim every start: Instant {
+    result.has(start)
+      == (timetable.starts.has(start) and meets_any(start, timetable.duration, rivals))
+  }
 
-  rivals.any(rival => rival.timetable.first_run_during(start, start + duration) is not none)
+  var clear = copy timetable.starts
+  for done, rival in rivals {
+    invariant every start: Instant {
+      clear.has(start)
+        == (timetable.starts.has(start)
+          and not meets_any(start, timetable.duration, rivals[..done]))
+    }
+
+    clear.retain(
+      start => rival.timetable.first_run_during(start, start + timetable.duration) is none
+    )
+  }
+
+  clear_set = Set.of(clear)
+  timetable.starts.filter(start => not clear_set.has(start))
 }
 
 spec fn is_excluded(day: Day, schedule: Schedule, calendars: [Calendar]) -> Bool {

@@ -16,7 +16,7 @@ pub fn answer(state: State, query: Query) -> Text {
     :zones => reply.listing(state.zones.all().keys().map(name => "ZONE {name}"))
     :zone(name) => reply.listing(zone_lines(state.zone(name).zone))
     :calendars => reply.listing(state.calendars.all().keys().map(name => "CALENDAR {name}"))
-    :calendar(name) => reply.listing(calendar_lines(state.calendar(name).calendar))
+    :calendar(name) => reply.listing(calendar_lines(state.calendar(name).calendar.value))
     :schedules =>
       reply.listing(state.schedules.all().keys().map(name => schedule_line(state, name)))
     :timetable(name, window) => timetable_reply(state.published(name), window)

@@ -18,7 +18,7 @@ const max_schedules = 1_000
 pub type Revision = Int
 
 pub data SavedZone { revision: Revision, zone: Zone }
-pub data SavedCalendar { revision: Revision, calendar: Calendar }
+pub data SavedCalendar { revision: Revision, calendar: Frozen<Calendar> }
 
 // A schedule and its timetable are one row, so they're only ever saved together.
 pub data Published {
@@ -119,21 +119,21 @@ pub fn State.add_holiday(edit self, name: Name, day: Day, label: Label) {
     fail Refusal(:full, "there can be at most {max_calendars} calendars")
   }
 
-  var calendar = @calendars.get(name)?.calendar else Calendar {}
+  var calendar = @calendars.get(name)?.calendar.value else Calendar {}
   if calendar.holidays.get(day) == label { return }
   calendar.add(day, label)
   @put_calendar(name, calendar)
 }
 
 pub fn State.delete_holiday(edit self, name: Name, day: Day) {
-  var calendar = @calendar(name).calendar
+  var calendar = @calendar(name).calendar.value
   calendar.remove(day)
   @put_calendar(name, calendar)
 }
 
 fn State.put_calendar(edit self, name: Name, take calendar: Calendar) {
   revision = @next_revision()
-  @calendars.put(name, SavedCalendar { revision, calendar })
+  @calendars.put(name, SavedCalendar { revision, calendar: Frozen.of(calendar) })
 }
 
 pub fn State.delete_calendar(edit self, name: Name) {
@@ -171,7 +171,7 @@ pub fn State.sources_for(self, name: Name, schedule: Schedule) -> Sources {
   rivals = @rivals_of(name, schedule)
   Sources {
     zone: zone.zone,
-    calendars: calendars.map(saved => saved.calendar),
+    calendars: calendars.map(saved => saved.calendar.value),
     rivals: rivals.map(((other, published)) => Rival {
       name: other,
       timetable: published.timetable,

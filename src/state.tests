@@ -31,7 +31,7 @@ test "a row can't change without a new revision" {
   })
 
   expect not is_allowed(state => {
-    _ = state.calendars.update("uk", row => row.calendar.add(2, ""))
+    _ = state.calendars.update("uk", row => { row.calendar = Frozen.of(Calendar {}) })
   })
 
   expect not is_allowed(state => {

@@ -1,0 +1,71 @@
+#!/usr/bin/env python3
+# Fills the store with the largest timetables and calendars, and prints how long the slowest commands
+# take. Run it in an empty folder, with PROGRAM and PORT set as for test/run.py.
+import os
+import sys
+import time
+
+sys.path.insert(0, os.path.join(os.path.dirname(os.path.abspath(__file__)), "..", "test"))
+from run import Client, day, start_server, times
+
+
+def timed(client, request):
+    began = time.monotonic()
+    summary = client.ask(request)[1]
+    print(f"{time.monotonic() - began:6.2f} s  {request}: {summary}", flush=True)
+
+
+def draft(operator, name, edits):
+    for request in [f"OPEN {name}", "SET ZONE utc", f"SET SPAN {day(0)} {day(3124)}", "SET DURATION 1m"]:
+        operator.ask(request)
+    for request in edits:
+        operator.ask(request)
+
+
+def main():
+    server = start_server()
+    try:
+        operator = Client(log_in=True)
+        operator.ask("ZONE utc +00:00")
+        for number in range(16_000):
+            operator.ask(f"HOLIDAY c{number // 1000} {day(4000 + number * 7)} {'x' * 100}")
+        calendars = [f"ADD CALENDAR c{number}" for number in range(16)]
+
+        # Every job avoids the hub, and none overlaps it, so no search ends early.
+        hub_rule = f"ADD RULE daily AT {times(16, 90).replace('0,', '5,')[:-1]}5"
+        draft(operator, "hub", ["PREVIEW", "ACCEPT"])
+        for number in range(999):
+            rule = f"ADD RULE daily AT {times(16, 90)}"
+            draft(operator, f"job{number}", calendars + [rule, "ADD AVOID hub", "PREVIEW", "ACCEPT"])
+        draft(operator, "extra", ["PREVIEW"])
+        operator.ask("ACCEPT", "ERR full")
+        operator.ask("CLOSE")
+
+        draft(operator, "hub", [hub_rule])
+        for request in ["PREVIEW", "NEXT", "ACCEPT", "SCHEDULES", "TIMETABLE hub", "CALENDAR c0"]:
+            timed(operator, request)
+
+        # The only working day of each week is a holiday for 300 years, so runs move a long way.
+        working = day(4000).strftime("%a").lower()
+        weekend = ",".join(name for name in "mon tue wed thu fri sat sun".split() if name != working)
+        draft(operator, "hub", calendars + [f"SET WEEKEND {weekend}", f"SET SPAN {day(3993)} {day(4100)}"])
+        operator.ask(hub_rule.replace("ADD", "DROP"))
+        operator.ask(f"ADD RULE weekly {working} AT {times(288, 5)}")
+        for position in range(1, 32):
+            operator.ask(f"ADD RULE monthly {position} workday AT {times(288, 5)} OR previous")
+        for request in ["PREVIEW", "NEXT"]:
+            timed(operator, request)
+
+        print([line for line in open(f"/proc/{server.pid}/status") if line.startswith("VmHWM")])
+        server.kill()
+        server.wait()
+        began = time.monotonic()
+        server = start_server()
+        print(f"{time.monotonic() - began:6.2f} s  restart")
+        assert len(Client().ask("SCHEDULES")[0]) == 1000
+    finally:
+        server.kill()
+
+
+if __name__ == "__main__":
+    main()
