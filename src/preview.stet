@@ -37,6 +37,26 @@ pub type Preview {
 }
 
 pub fn Preview.new(name: Name, schedule: Schedule, sources: Sources, now: Instant) -> Preview {
+  // The timetable is the plan for this draft's own rules, span, zone and days off.
+  claim if succeeds {
+    result.timetable.starts == result.job.starts_after(now)
+      and result.timetable.duration == schedule.duration
+  }
+
+  claim if succeeds {
+    result.job.rules == schedule.rules
+      and result.job.span == schedule.span
+      and result.job.zone == sources.zone
+      and identical(result.job.canceled, schedule.canceled)
+      and result.job.workdays.weekend == schedule.weekend
+  }
+
+  claim if succeeds {
+    every day: Day {
+      result.job.workdays.excluded.has(day) == is_excluded(day, schedule, sources.calendars)
+    }
+  }
+
   // No run starts on a holiday in any of the calendars, or on a day that the draft excludes.
   claim if succeeds {
     every start in result.timetable.starts, day: Day {
