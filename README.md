@@ -80,7 +80,7 @@ These hold for every table of clock changes, and for any preview that isn't refu
 - A job with one daily rule and one time has exactly one run on each upcoming day of its span that isn't excluded or canceled.
 - No run starts on a holiday in the calendars that the preview was given, or on a day that the draft excludes. A moved run lands on the nearest working day in its direction.
 - A preview's timetable has every upcoming run that its rules call for, once each and in order, and no others.
-- `monthly last workday` is due on just the working day that no other follows before the month's end. Finding that end, and the days on which the other patterns are due, is only tested.
+- `monthly last workday` is due on just the working day that no other follows before the month's end. Finding that end, `IN`, and the days on which the other patterns are due are only tested.
 - A run is counted as an overlap exactly when it shares time with a run of one of the jobs that the preview was given. Finding those jobs and calendars is only tested.
 - An accepted draft stores the very timetable that its preview holds, with no run that's already past, and changes no other schedule. It only replaces the version that it was opened from, and only has overlaps if the operator allowed them.
 

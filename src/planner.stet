@@ -12,7 +12,7 @@ pub data Job { rules: List<Rule>, span: Span, canceled: Set<Day>, workdays: Work
 
 // Whether a rule calls for a run on this day, at this time.
 pub spec fn Job.calls_for(self, day: Day, time: TimeOfDay) -> Bool {
-  @span.has(day)
+  @span.first <= day <= @span.last
     and not @canceled.has(day)
     and any rule in @rules { rule.times.has(time) and rule.fires_on(day, @workdays) }
 }
