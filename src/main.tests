@@ -646,3 +646,30 @@ test "the preview says when a job to avoid has been deleted" {
       == ["NOTE backup isn't published, so overlaps with it aren't checked"]
   })
 }
+
+// ## Extremes
+
+test "the longest run can start in the last minute of the last day, in the furthest zone" {
+  with_server(() => {
+    draft("ann", "job", [
+      "ZONE far +05:00 9998-12-31T23:59Z -18:00",
+      "SET ZONE far",
+      "SET SPAN 9998-12-31 9998-12-31",
+      "SET DURATION 744h",
+      "ADD RULE daily AT 23:59 OR previous",
+    ])
+    expect previewed("ann", "RUN")
+      == ["RUN 9998-12-31T18:59Z 9999-01-31T18:59Z thu 9998-12-31T23:59+05:00 repeated-time"]
+
+    send_all("ann", ["ZONE far -18:00", "PREVIEW", "ACCEPT"])
+    expect published_times("job") == ["RUN 9999-01-01T17:59Z 9999-02-01T17:59Z"]
+  })
+}
+
+test "a span that's over, or has no working day, has no runs" {
+  with_server(() => {
+    edit_to_try = each("SET SPAN 1970-01-01 1970-01-31", "SET WEEKEND mon,tue,wed,thu,fri,sat,sun")
+    draft("ann", "job", ["ADD RULE daily AT 00:00 OR next", edit_to_try])
+    expect send("ann", "PREVIEW").starts_with("OK list=runs page=1/1 runs=0 ")
+  })
+}
