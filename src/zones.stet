@@ -78,6 +78,7 @@ fn Zone.first_to_reach(self, day: Day, time: TimeOfDay) -> Instant {
   wanted = day * minutes_per_day + time
   var candidate: Instant = wanted - @first_offset
   for i, change in @changes {
+    // The candidate is the answer if the clocks make none of the remaining changes.
     invariant candidate + offset_before(@first_offset, @changes, i) >= wanted
     invariant if i > 0 { candidate >= @changes[i - 1].at }
     invariant every earlier: Instant {
