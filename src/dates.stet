@@ -26,12 +26,29 @@ pub fn date_of(day: time.DayNumber) -> time.Date { time.Date.from_day_number(day
 // The minute that a moment is in.
 pub fn instant_of(moment: Moment) -> Instant { moment.seconds().floor_div(60) }
 
-pub fn weekday_of(day: Day) -> Weekday { Weekday.all[date_of(day).weekday() - 1] }
+pub fn weekday_of(day: Day) -> Weekday {
+  // Day 0 was a Thursday.
+  claim Int(result) == (Int(Weekday.thu) + day) % 7
 
-pub fn month_of(day: Day) -> Month { Month.all[date_of(day).month - 1] }
+  Weekday.all[date_of(day).weekday() - 1]
+}
+
+pub fn month_of(day: Day) -> Month {
+  claim Int(result) - Int(Month.jan) == time.date_of_epoch_day(day).month - 1
+
+  Month.all[date_of(day).month - 1]
+}
+
+pub spec fn in_same_month(a: Day, b: Day) -> Bool {
+  time.date_of_epoch_day(a).year == time.date_of_epoch_day(b).year
+    and time.date_of_epoch_day(a).month == time.date_of_epoch_day(b).month
+}
 
 // The whole month that a day is in.
 pub fn month_around(day: Day) -> Span {
+  claim result.has(day)
+  claim every other: Day { result.has(other) == in_same_month(day, other) }
+
   date = date_of(day)
   first = day - (date.day - 1)
   Span { first, last: first + time.days_in_month(date.year, date.month) - 1 }

@@ -1,5 +1,6 @@
 // Works out when a job's runs start.
 import ./dates { Day, Instant, Span, TimeOfDay, minutes_per_day }
+import ./patterns { is_last_workday }
 import ./refusal { Refusal }
 import ./repeats { Rule }
 import ./workdays { Workdays }
@@ -94,22 +95,73 @@ pub fn Job.times_on(self, day: Day) -> List<TimeOfDay> {
   times
 }
 
-// A daily job runs exactly once on each day that isn't excluded, whatever the clocks do that day.
+// ## What an operator can count on
+
+// A job with one rule and one time runs exactly once on each upcoming day that the rule fires on,
+// and on no other, whatever the clocks do that day.
+pub proof fn job_runs_once(job: Job, now: Instant, day: Day, time: TimeOfDay) {
+  require job.has_one_time(time), job.is_open(day, time, now), job.starts_after(now) succeeds
+
+  spec starts = job.starts_after(now)
+  claim job.runs_on(starts, day) == job.rules[0].fires_on(day, job.workdays)
+  claim job.runs_at_most_once_on(starts, day)
+
+  if job.rules[0].fires_on(day, job.workdays) {
+    prove job.calls_for(day, time)
+    prove starts.has(job.zone.resolve(day, time))
+  }
+}
+
+// A `daily` or `workdays` job runs once on each working day of its months, even if runs from the
+// days off around it are moved there too. A daily one that stays put runs at the weekend as well.
 pub proof fn daily_job_runs_once(job: Job, now: Instant, day: Day, time: TimeOfDay) {
-  require job.rules.size == 1
+  require job.has_one_time(time), job.is_open(day, time, now), job.starts_after(now) succeeds
 
   spec rule = job.rules[0]
 
-  require rule.pattern is :daily, rule.move is :stay, rule.months is none, rule.times == [time]
-  require job.span.has(day), not job.canceled.has(day), not job.workdays.excluded.has(day)
-  require job.zone.resolve(day, time) > now, job.starts_after(now) succeeds
+  require rule.pattern is :daily | :workdays, rule.applies_in(day)
+  require job.workdays.is_working(day)
+    or (rule.pattern is :daily and rule.move is :stay and not job.workdays.excluded.has(day))
 
   spec starts = job.starts_after(now)
-  claim any start in starts { job.zone.day_at(start) == day }
-  claim every i, a in starts, j, b in starts {
-    if job.zone.day_at(a) == day and job.zone.day_at(b) == day { i == j }
-  }
+  claim job.runs_on(starts, day) and job.runs_at_most_once_on(starts, day)
 
-  prove job.calls_for(day, time)
-  prove starts.has(job.zone.resolve(day, time))
+  job_runs_once(job, now, day, time)
+  prove rule.fires_unmoved(day, job.workdays)
+}
+
+// A job for the last working day of the month runs once on that day, and on no other, whichever way
+// it would be moved.
+pub proof fn month_end_job_runs_once(job: Job, now: Instant, day: Day, time: TimeOfDay) {
+  require job.has_one_time(time), job.is_open(day, time, now), job.starts_after(now) succeeds
+
+  spec rule = job.rules[0]
+
+  require rule.pattern is :monthly(-1, :workday)
+
+  spec starts = job.starts_after(now)
+  claim job.runs_on(starts, day) == (rule.applies_in(day) and is_last_workday(day, job.workdays))
+  claim job.runs_at_most_once_on(starts, day)
+
+  job_runs_once(job, now, day, time)
+  prove rule.moved_from(day, job.workdays) is none
+}
+
+spec fn Job.has_one_time(self, time: TimeOfDay) -> Bool {
+  @rules.size == 1 and @rules[0].times == [time]
+}
+
+// Whether a run on this day, at this time, would be upcoming, in the span and not canceled.
+spec fn Job.is_open(self, day: Day, time: TimeOfDay, now: Instant) -> Bool {
+  @span.has(day) and not @canceled.has(day) and @zone.resolve(day, time) > now
+}
+
+spec fn Job.runs_on(self, starts: [Instant], day: Day) -> Bool {
+  any start in starts { @zone.day_at(start) == day }
+}
+
+spec fn Job.runs_at_most_once_on(self, starts: [Instant], day: Day) -> Bool {
+  every i, a in starts, j, b in starts {
+    if @zone.day_at(a) == day and @zone.day_at(b) == day { i == j }
+  }
 }

@@ -16,6 +16,12 @@ pub data Rule {
 
 // The months are those in which a run is due, and not those that it's moved into.
 pub fn Rule.is_due(self, day: Day, workdays: Workdays) -> Bool {
+  claim result
+    == (@pattern.is_due(day, workdays) and match @months {
+      some(months) => any month in months { Int(month) + 1 == dates.date_of(day).month }
+      none => true
+    })
+
   @applies_in(day) and @pattern.is_due(day, workdays)
 }
 
