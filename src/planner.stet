@@ -23,11 +23,24 @@ pub spec fn Job.is_start(self, start: Instant) -> Bool {
   any day: Day, time: TimeOfDay { @calls_for(day, time) and start == @zone.resolve(day, time) }
 }
 
+// Whether these are upcoming runs, in order and each once.
+pub spec fn Job.are_upcoming(self, starts: [Instant], now: Instant) -> Bool {
+  (every i in 1..starts.size { starts[i - 1] < starts[i] })
+    and every start in starts { start > now and @is_start(start) }
+}
+
+// Whether more runs are to come than a timetable has room for.
+pub spec fn Job.is_too_large(self, now: Instant) -> Bool {
+  any starts: List<Instant> { starts.size > 50_000 and @are_upcoming(starts, now) }
+}
+
 // Returns the starts of the runs after `now`. Runs that fall on the same instant become one.
 pub fn Job.starts_after(self, now: Instant) -> List<Instant> {
   claim if succeeds {
     every i in 1..result.size { result[i - 1] < result[i] }
   }
+
+  claim if fails { @is_too_large(now) } else { result.size <= 50_000 }
 
   // No run is made up, and none is lost.
   claim if succeeds {
@@ -49,7 +62,8 @@ pub fn Job.starts_after(self, now: Instant) -> List<Instant> {
 
   var starts = List<Instant>()
   for day in @span.first..@span.last + 1 {
-    invariant every start in starts { start > now and @is_start(start) }
+    invariant starts.size <= max_runs and @are_upcoming(starts, now)
+    invariant every start in starts { @zone.day_at(start) < day }
     invariant every done: Day, time: TimeOfDay {
       if done < day and @calls_for(done, time) and @zone.resolve(done, time) > now {
         starts.has(@zone.resolve(done, time))
@@ -57,18 +71,18 @@ pub fn Job.starts_after(self, now: Instant) -> List<Instant> {
     }
 
     starts.append(@starts_on(day, now))
+    prove @are_upcoming(starts, now)
     if starts.size > max_runs {
       fail Refusal(:full, "a timetable can have at most {max_runs} runs, so shorten the span")
     }
   }
 
-  starts.sort()
-  starts.dedup()
   starts
 }
 
 fn Job.starts_on(self, day: Day, now: Instant) -> List<Instant> {
-  claim every start in result { start > now and @is_start(start) }
+  claim @are_upcoming(result, now)
+  claim every start in result { @zone.day_at(start) == day }
   claim every time: TimeOfDay {
     if @calls_for(day, time) and @zone.resolve(day, time) > now {
       result.has(@zone.resolve(day, time))
@@ -77,7 +91,10 @@ fn Job.starts_on(self, day: Day, now: Instant) -> List<Instant> {
 
   // This saves work on a span that began long ago. No zone is as much as a day behind UTC.
   if (day + 2) * minutes_per_day <= now { return [] }
-  @times_on(day).map(time => @zone.resolve(day, time)).filter(start => start > now)
+  var starts = @times_on(day).map(time => @zone.resolve(day, time)).filter(start => start > now)
+  starts.sort()
+  starts.dedup()  // The times that a clock change skips all run at once.
+  starts
 }
 
 // Returns the times that the rules call for on a day, before the clocks have had their say.

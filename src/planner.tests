@@ -35,6 +35,14 @@ test "a job can have as many runs as the limit, and no more" {
   }
 }
 
+test "runs that the clocks merge count once toward the limit" {
+  // On day 201 the clocks skip all 250 times, so they give one run.
+  rule = Rule { pattern: :daily, times: List.filled_by(250, i => i) }
+  zone = Zone { first_offset: 0, changes: [Change { at: 201 * 1_440, offset: 300 }] }
+  job = Job { ..job_of([rule], Span { first: 1, last: 201 }), zone }
+  expect job.starts_after(1_440).size == max_runs
+}
+
 // ## A slow model
 // It pushes each run from its due day a day at a time, and then watches a clock a minute at a time.
 
