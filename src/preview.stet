@@ -14,14 +14,16 @@ import ./zones { Zone }
 // A published job that shouldn't run at the same time as the draft.
 pub data Rival { name: Name, timetable: Frozen<Timetable> }
 
-// What a preview reads from the store, all at one moment. `revisions` are those of the zone, the
-// calendars and the rivals.
+// The revision of each saved row that a preview depends on.
+pub data Revisions { zone: Int, calendars: List<Int>, rivals: List<(Name, Int)> }
+
+// What a preview reads from the store, all at one moment.
 pub data Sources {
   zone: Zone,
   calendars: List<Calendar>,
   rivals: List<Rival>,
   replaced: Frozen<Timetable>?,  // The timetable that's published now.
-  revisions: List<Int>,
+  revisions: Revisions,
 }
 
 pub type Preview {
@@ -33,7 +35,7 @@ pub type Preview {
   pub readonly overlapping: List<Instant>,  // The starts of the runs that overlap a rival's.
   pub readonly dropped: List<Dropped>,
   pub readonly removed: List<Instant>,  // The published runs that accepting would take away.
-  pub readonly revisions: List<Int>,
+  pub readonly revisions: Revisions,
 }
 
 pub fn Preview.new(name: Name, schedule: Schedule, sources: Sources, now: Instant) -> Preview {

@@ -4,7 +4,7 @@ import server/store
 import ./calendars { Calendar, Label }
 import ./dates { Day, Instant }
 import ./names { Name }
-import ./preview { Preview, Rival, Sources }
+import ./preview { Preview, Revisions, Rival, Sources }
 import ./refusal { Refusal }
 import ./schedules { Schedule }
 import ./timetables { Timetable }
@@ -165,7 +165,62 @@ pub fn State.delete_schedule(edit self, name: Name, now: Instant) {
   @schedules.remove(name)
 }
 
+// Whether a published job mustn't run with this draft, because either of them says so.
+spec fn State.is_rival(self, other: Name, name: Name, schedule: Schedule) -> Bool {
+  other != name
+    and @schedules.row(other) is some(published)
+    and (schedule.avoided.has(other) or published.schedule.avoided.has(name))
+}
+
+// Whether the draft's zone and all of its calendars are saved.
+spec fn State.has_sources(self, schedule: Schedule) -> Bool {
+  schedule.zone is some(zone)
+    and @zones.row(zone) is not none
+    and every calendar in schedule.calendars { @calendars.row(calendar) is not none }
+}
+
+spec fn State.supplies_zone(self, schedule: Schedule, sources: Sources) -> Bool {
+  schedule.zone is some(name)
+    and @zones.row(name) is some(saved)
+    and saved.zone == sources.zone
+    and saved.revision == sources.revisions.zone
+}
+
+spec fn State.supplies_calendars(self, schedule: Schedule, sources: Sources) -> Bool {
+  sources.calendars.size == schedule.calendars.size
+    and sources.revisions.calendars.size == schedule.calendars.size
+    and every i, name in schedule.calendars {
+      @calendars.row(name) is some(saved)
+        and identical(saved.calendar.value, sources.calendars[i])
+        and saved.revision == sources.revisions.calendars[i]
+    }
+}
+
+spec fn State.supplies_rivals(self, name: Name, schedule: Schedule, sources: Sources) -> Bool {
+  sources.revisions.rivals.size == sources.rivals.size
+    and (every i, rival in sources.rivals {
+      @is_rival(rival.name, name, schedule)
+        and @schedules.row(rival.name) is some(published)
+        and identical(published.timetable, rival.timetable)
+        and sources.revisions.rivals[i] == (rival.name, published.version)
+    })
+    and every other: Name {
+      if @is_rival(other, name, schedule) {
+        any rival in sources.rivals { rival.name == other }
+      }
+    }
+}
+
 pub fn State.sources_for(self, name: Name, schedule: Schedule) -> Sources {
+  claim succeeds == @has_sources(schedule)
+
+  // It hands over the draft's zone, each of its calendars and each of its rivals, as they're saved,
+  // and nothing else.
+  claim if succeeds { @supplies_zone(schedule, result) }
+  claim if succeeds { @supplies_calendars(schedule, result) }
+  claim if succeeds { @supplies_rivals(name, schedule, result) }
+  claim if succeeds { identical(result.replaced, @schedules.row(name)?.timetable) }
+
   zone = @zone(schedule.zone else fail Refusal(:incomplete, "SET ZONE first"))
   calendars = schedule.calendars.map(calendar => @calendar(calendar))
   rivals = @rivals_of(name, schedule)
@@ -177,14 +232,25 @@ pub fn State.sources_for(self, name: Name, schedule: Schedule) -> Sources {
       timetable: published.timetable,
     }),
     replaced: @schedules.get(name)?.timetable,
-    revisions: [zone.revision]
-      + calendars.map(saved => saved.revision)
-      + rivals.map(((_, published)) => published.version),
+    revisions: Revisions {
+      zone: zone.revision,
+      calendars: calendars.map(saved => saved.revision),
+      rivals: rivals.map(((other, published)) => (other, published.version)),
+    },
   }
 }
 
-// Two jobs shouldn't run together if either of them says so.
 fn State.rivals_of(self, name: Name, schedule: Schedule) -> List<(Name, Published)> {
+  claim every (other, published) in result {
+    @is_rival(other, name, schedule) and identical(@schedules.row(other), some(published))
+  }
+
+  claim every other: Name {
+    if @is_rival(other, name, schedule) {
+      any rival in result { rival.0 == other }
+    }
+  }
+
   @schedules.all().to_list().filter(((other, published)) => {
     other != name and (schedule.avoided.has(other) or published.schedule.avoided.has(name))
   })
