@@ -1,7 +1,7 @@
 // A draft's runs, worked out once and then fixed. Its pages are all read from this one value,
 // and accepting it publishes the same timetable, without working anything out again.
 import ./calendars { Calendar }
-import ./dates { Day, Instant }
+import ./dates { Day, Instant, Span }
 import ./dropped { Dropped }
 import ./names { Name }
 import ./planner { Job }
@@ -39,10 +39,23 @@ pub type Preview {
 }
 
 pub fn Preview.new(name: Name, schedule: Schedule, sources: Sources, now: Instant) -> Preview {
+  claim if succeeds {
+    result.name == name
+      and identical(result.schedule, schedule)
+      and identical(result.rivals, sources.rivals)
+      and result.revisions == sources.revisions
+  }
+
+  // A draft is only refused if it lacks a setting or has too many runs.
+  claim if fails and schedule.span is some(span) and schedule.duration is not none {
+    job_for(schedule, span, sources).is_too_large(now)
+  }
+
   // The timetable is the plan for this draft's own rules, span, zone and days off.
   claim if succeeds {
     result.timetable.starts == result.job.starts_after(now)
       and result.timetable.duration == schedule.duration
+      and result.timetable.span == schedule.span
   }
 
   claim if succeeds {
@@ -75,19 +88,20 @@ pub fn Preview.new(name: Name, schedule: Schedule, sources: Sources, now: Instan
     }
   }
 
-  span = schedule.span else fail Refusal(:incomplete, "SET SPAN first")
-  duration = schedule.duration else fail Refusal(:incomplete, "SET DURATION first")
-  job = Job {
-    rules: schedule.rules,
-    span,
-    canceled: schedule.canceled,
-    workdays: Workdays {
-      weekend: schedule.weekend,
-      excluded: excluded_days(schedule, sources.calendars),
-    },
-    zone: sources.zone,
+  // It lists just the upcoming published runs that it doesn't have.
+  claim if succeeds {
+    every start: Instant {
+      result.removed.has(start)
+        == (start > now
+          and sources.replaced is some(replaced)
+          and replaced.starts.has(start)
+          and not result.timetable.starts.has(start))
+    }
   }
 
+  span = schedule.span else fail Refusal(:incomplete, "SET SPAN first")
+  duration = schedule.duration else fail Refusal(:incomplete, "SET DURATION first")
+  job = job_for(schedule, span, sources)
   timetable = Timetable { span, duration, starts: job.starts_after(now) }
   overlapping = overlapping_starts(timetable, sources.rivals)
   removed: List<Instant> = match sources.replaced {
@@ -105,6 +119,19 @@ pub fn Preview.new(name: Name, schedule: Schedule, sources: Sources, now: Instan
     rivals: sources.rivals,
     overlapping,
     revisions: sources.revisions,
+  }
+}
+
+fn job_for(schedule: Schedule, span: Span, sources: Sources) -> Job {
+  Job {
+    rules: schedule.rules,
+    span,
+    canceled: schedule.canceled,
+    workdays: Workdays {
+      weekend: schedule.weekend,
+      excluded: excluded_days(schedule, sources.calendars),
+    },
+    zone: sources.zone,
   }
 }
 

@@ -278,6 +278,20 @@ pub data Acceptance {
   allows_overlaps: Bool,
 }
 
+spec fn State.is_current(self, preview: Preview) -> Bool {
+  @sources_for(preview.name, preview.schedule) returns sources
+    and sources.revisions == preview.revisions
+}
+
+spec fn State.is_ready_for(self, acceptance: Acceptance, now: Instant) -> Bool {
+  preview = acceptance.preview
+  @is_current(preview.value)
+    and @schedules.row(preview.name)?.version == acceptance.base
+    and (every start in preview.timetable.starts { start > now })
+    and (preview.overlapping.is_empty() or acceptance.allows_overlaps)
+    and (acceptance.base is not none or @schedules.size() < 1_000)
+}
+
 // Returns the new version.
 pub fn State.publish(edit self, acceptance: Acceptance, now: Instant) -> Revision {
   spec previewed = acceptance.preview
@@ -305,6 +319,13 @@ pub fn State.publish(edit self, acceptance: Acceptance, now: Instant) -> Revisio
   claim if succeeds {
     previewed.overlapping.is_empty() or acceptance.allows_overlaps
   }
+
+  // It's refused if a row that the preview used has another revision, or if its rivals differ.
+  claim if succeeds { (old self).is_current(previewed.value) }
+
+  // It's refused for no other reason, unless the store is full, and a refusal changes nothing.
+  claim if (old self).is_ready_for(acceptance, now) { succeeds }
+  claim if fails { identical(self, old self) }
 
   Acceptance { preview, base, operator, allows_overlaps } = acceptance
   if @schedules.get(preview.name)?.version != base {

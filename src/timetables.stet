@@ -11,6 +11,8 @@ pub fn Timetable.format_run(self, start: Instant) -> Text {
 }
 
 pub fn Timetable.starts_after(self, instant: Instant) -> [Instant] {
+  claim result == @starts.filter(start => start > instant)
+
   @starts[@starts.partition_point(start => start <= instant)..]
 }
 
@@ -27,5 +29,7 @@ pub fn Timetable.first_run_during(self, from: Instant, until: Instant) -> Instan
 }
 
 pub fn Timetable.has_start(self, instant: Instant) -> Bool {
+  claim result == @starts.has(instant)
+
   @starts.get(@starts.partition_point(start => start < instant)) == instant
 }
