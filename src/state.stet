@@ -41,7 +41,8 @@ pub State is store.Tables
 pub State is saved_state.Stored {
   // This runs after every change, and nothing is saved if a rule is broken.
   fn rules(before: State, after: State, edit tx: saved_state.Tx) {
-    tx.guard_rule("the revision never goes back", after.revision >= before.revision)
+    kept_order = tx.keeps_rule("the revision never goes back", after.revision >= before.revision)
+    proved require kept_order
 
     // This is how an out-of-date preview is noticed.
     is_new = after.zones.all_changes(before.zones, (_, _, row) => is_after(row?.revision, before))
@@ -53,7 +54,8 @@ pub State is saved_state.Stored {
         before.schedules,
         (_, _, row) => is_after(row?.version, before),
       )
-    tx.guard_rule("a row that changes gets a new revision", is_new)
+    kept_revisions = tx.keeps_rule("a row that changes gets a new revision", is_new)
+    proved require kept_revisions
 
     is_kept = after.zones.all_changes(
       before.zones,
@@ -63,7 +65,30 @@ pub State is saved_state.Stored {
         before.calendars,
         (name, _, row) => row is not none or after.user_of_calendar(name) is none,
       )
-    tx.guard_rule("a zone or a calendar that's in use isn't deleted", is_kept)
+    kept_in_use = tx.keeps_rule("a zone or a calendar that's in use isn't deleted", is_kept)
+    proved require kept_in_use
+
+    has_sources = after.schedules.all_changes(
+      before.schedules,
+      (_, _, row) => row is not some(published) or after.has_sources(published.schedule.value),
+    )
+    kept_sources = tx.keeps_rule("a published schedule's zone and calendars exist", has_sources)
+    proved require kept_sources
+
+    // Nobody has previewed what a new zone or a new holiday would do to a timetable.
+    is_separate = after.schedules.all_changes(before.schedules, (_, _, _) => false)
+      or (after.zones.all_changes(before.zones, (_, _, _) => false)
+        and after.calendars.all_changes(before.calendars, (_, _, _) => false))
+    kept_timetables = tx.keeps_rule("saving a zone or a calendar changes no timetable", is_separate)
+    proved require kept_timetables
+
+    now = dates.instant_of(tx.now)
+    is_over = after.schedules.all_changes(before.schedules, (_, was, row) => {
+      row is not none or was is not some(gone) or gone.timetable.starts.all(start => start <= now)
+    })
+
+    kept_runs = tx.keeps_rule("a schedule with upcoming runs isn't deleted", is_over)
+    proved require kept_runs
   }
 }
 
@@ -173,10 +198,10 @@ spec fn State.is_rival(self, other: Name, name: Name, schedule: Schedule) -> Boo
 }
 
 // Whether the draft's zone and all of its calendars are saved.
-spec fn State.has_sources(self, schedule: Schedule) -> Bool {
+fn State.has_sources(self, schedule: Schedule) -> Bool {
   schedule.zone is some(zone)
-    and @zones.row(zone) is not none
-    and every calendar in schedule.calendars { @calendars.row(calendar) is not none }
+    and @zones.has(zone)
+    and schedule.calendars.all(calendar => @calendars.has(calendar))
 }
 
 spec fn State.supplies_zone(self, schedule: Schedule, sources: Sources) -> Bool {

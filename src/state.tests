@@ -1,24 +1,30 @@
 // These tests break each rule in `State.rules` on purpose, which the commands never do.
-import ./helpers { span }
+import ./helpers { day, span }
+import ./repeats { Rule }
 
 const utc = Zone { first_offset: 0, changes: [] }
 
+fn State.accept(edit self, schedule: Schedule) {
+  preview = Frozen.of(Preview("job", schedule, @sources_for("job", schedule), 0))
+  base = @schedules.get("job")?.version
+  _ = @publish(Acceptance { preview, base, operator: "ann", allows_overlaps: false }, 0)
+}
+
 // Returns whether the rules allow this edit, starting from a job that uses a zone and a calendar.
-fn is_allowed(make_edit: fn(edit State) fails Refusal) -> Bool {
+// Its last run is at 00:00 on 31 January 2027.
+fn is_allowed(make_edit: fn(edit State) fails Refusal, now: Moment = Moment.epoch()) -> Bool {
   var before = State {}
   before.put_zone("utc", utc)
   before.add_holiday("uk", 1, "")
-  schedule = Schedule {
+  before.accept(Schedule {
     zone: "utc",
     span: span("2027-01-01", "2027-01-31"),
     duration: 1,
+    rules: [Rule { pattern: :daily, times: [0] }],
     calendars: ["uk"],
-  }
+  })
 
-  preview = Frozen.of(Preview("job", schedule, before.sources_for("job", schedule), 0))
-  _ = before.publish(Acceptance { preview, base: none, operator: "ann", allows_overlaps: false }, 0)
-
-  var after = copy before, tx = saved_state.fake_tx("", Moment.epoch())
+  var after = copy before, tx = saved_state.fake_tx("", now)
   make_edit(edit after)
   saved_state.run_rules(before, after, edit tx)
   tx.broken_rule is none
@@ -44,4 +50,39 @@ test "a row can't change without a new revision" {
 test "a zone or a calendar that's in use can't be deleted" {
   expect not is_allowed(state => state.zones.remove("utc"))
   expect not is_allowed(state => state.calendars.remove("uk"))
+}
+
+test "a schedule can't be saved with a zone or a calendar that doesn't exist" {
+  for (zone, calendar, allowed) in [
+    ("utc", "uk", true),
+    ("mars", "uk", false),
+    ("utc", "us", false),
+  ] {
+    expect allowed == is_allowed(state => {
+      var row = state.published("job")
+      row.version = state.next_revision()
+      row.schedule = Frozen.of(Schedule { ..row.schedule.value, zone, calendars: [calendar] })
+      state.schedules.put("job", row)
+    })
+  }
+}
+
+test "a change that saves a zone or a holiday can't also replace a timetable" {
+  expect is_allowed(state => state.accept(state.published("job").schedule.value))
+  is_zone = each(true, false)
+  expect not is_allowed(state => {
+    if is_zone {
+      state.put_zone("utc", Zone { ..utc, first_offset: 60 })
+    } else {
+      state.add_holiday("uk", day("2027-01-05"), "")
+    }
+
+    state.accept(state.published("job").schedule.value)
+  })
+}
+
+test "a schedule can't be deleted until its last run has begun" {
+  last_run = dates.date_of(day("2027-01-31")).start_of_day()
+  expect not is_allowed(state => state.schedules.remove("job"), last_run - 1s)
+  expect is_allowed(state => state.schedules.remove("job"), last_run)
 }

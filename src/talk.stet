@@ -128,6 +128,12 @@ fn Session.refuse(edit self, refusal: Refusal) -> Text {
 }
 
 fn apply(edit state: State, update: Update, now: Moment) {
+  // Only deleting a schedule touches what's published, and then only that one.
+  claim match update {
+    :delete_schedule(name) => state.schedules.differs_only_at(old state.schedules, name)
+    else => identical(state.schedules, old state.schedules)
+  }
+
   match update {
     :put_zone(name, zone) => state.put_zone(name, zone)
     :add_holiday(name, day, label) => state.add_holiday(name, day, label)
