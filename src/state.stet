@@ -1,4 +1,6 @@
 // What's saved, and the changes that can be made to it.
+part freshness
+
 import server/saved_state
 import server/store
 import ./calendars { Calendar, Label }
@@ -89,6 +91,12 @@ pub State is saved_state.Stored {
 
     kept_runs = tx.keeps_rule("a schedule with upcoming runs isn't deleted", is_over)
     proved require kept_runs
+
+    // The proofs in freshness.stet start from these.
+    if not tx.skips_proof {
+      proved require after.follows(before)
+      proved require if before.is_valid() { after.is_valid() }
+    }
   }
 }
 

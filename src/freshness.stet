@@ -1,0 +1,152 @@
+// Why comparing revisions is enough. A preview is made from one state and accepted in a later one,
+// and these proofs carry what it promised across to the later one. None of this runs.
+part of state
+
+// No row has a revision that's still to be given out.
+spec fn State.is_valid(self) -> Bool {
+  every name: Name {
+    (@zones.row(name) is not some(zone) or zone.revision <= @revision)
+      and (@calendars.row(name) is not some(calendar) or calendar.revision <= @revision)
+      and (@schedules.row(name) is not some(published) or published.version <= @revision)
+  }
+}
+
+// Each row is either as it was in the earlier state, or has a revision that was given out since.
+spec fn State.follows(self, earlier: State) -> Bool {
+  @revision >= earlier.revision
+    and (every name: Name {
+      if @zones.row(name) is some(row) and row.revision <= earlier.revision {
+        identical(earlier.zones.row(name), some(row))
+      }
+    })
+    and (every name: Name {
+      if @calendars.row(name) is some(row) and row.revision <= earlier.revision {
+        identical(earlier.calendars.row(name), some(row))
+      }
+    })
+    and every name: Name {
+      if @schedules.row(name) is some(row) and row.version <= earlier.revision {
+        identical(earlier.schedules.row(name), some(row))
+      }
+    }
+}
+
+// `State.rules` proves that each change keeps the state valid, and follows the state before it. So
+// by these two, every state of a server is valid, and follows itself and all the earlier ones.
+pub proof fn new_state_is_valid() { claim State {}.is_valid() }
+
+pub proof fn changes_add_up(first: State, second: State, third: State) {
+  claim first.follows(first)
+  claim if second.follows(first) and third.follows(second) { third.follows(first) }
+}
+
+// Whether a run of a preview starts on a saved holiday of its draft, by its saved zone's clocks.
+spec fn State.has_run_on_holiday(self, preview: Preview) -> Bool {
+  any start in preview.timetable.starts, name in preview.schedule.calendars, day: Day {
+    preview.schedule.zone is some(zone)
+      and @zones.row(zone)?.zone.day_at(start) == day
+      and @calendars.row(name) is some(saved)
+      and saved.calendar.holidays.has(day)
+  }
+}
+
+// Whether a run of a preview shares some time with a published run of a rival.
+spec fn State.has_overlap(self, preview: Preview) -> Bool {
+  any start in preview.timetable.starts, other: Name {
+    @is_rival(other, preview.name, preview.schedule)
+      and @schedules.row(other) is some(rival)
+      and any theirs in rival.timetable.starts {
+        start < theirs + rival.timetable.duration and theirs < start + preview.timetable.duration
+      }
+  }
+}
+
+// If a preview's revisions are still current, so is everything that it was given.
+proof fn same_revisions_same_sources(
+  earlier: State,
+  later: State,
+  name: Name,
+  schedule: Schedule,
+  given: Sources,
+  current: Sources,
+) {
+  require earlier.is_valid(), later.follows(earlier), given.revisions == current.revisions
+  require earlier.supplies_zone(schedule, given), later.supplies_zone(schedule, current)
+  require earlier.supplies_calendars(schedule, given), later.supplies_calendars(schedule, current)
+  require earlier.supplies_rivals(name, schedule, given)
+  require later.supplies_rivals(name, schedule, current)
+
+  claim later.supplies_zone(schedule, given)
+  claim later.supplies_calendars(schedule, given)
+  claim later.supplies_rivals(name, schedule, given)
+}
+
+// Previews a draft in one state and accepts it in a later one, whatever has been saved in between.
+pub fn accepted_preview_is_current(
+  earlier: State,
+  edit later: State,
+  name: Name,
+  schedule: Schedule,
+  previewed_at: Instant,
+  accepted_at: Instant,
+  base: Revision?,
+  allows_overlaps: Bool,
+) -> ProofOnly<Bool> fails nothing {
+  proved require earlier.is_valid() and later.follows(earlier)
+  claim result
+
+  given = earlier.sources_for(name, schedule) catch _ { return proof_only(true) }
+  preview = Preview(name, schedule, given, previewed_at) catch _ { return proof_only(true) }
+  spec shown = preview
+  acceptance = Acceptance { preview: Frozen.of(preview), base, operator: "", allows_overlaps }
+  found = copy later
+  _ = later.publish(acceptance, accepted_at) catch _ { return proof_only(true) }
+  current = found.sources_for(name, schedule) catch _ { return proof_only(false) }
+  proof same_revisions_same_sources(earlier, found, name, schedule, given, current)
+
+  prove not found.has_run_on_holiday(shown)
+  prove allows_overlaps or not found.has_overlap(shown)
+  proof_only(
+    found.supplies_zone(schedule, given)
+      and found.supplies_calendars(schedule, given)
+      and found.supplies_rivals(name, schedule, given)
+      and not found.has_run_on_holiday(shown)
+      and (allows_overlaps or not found.has_overlap(shown))
+  )
+}
+
+// A draft only replaces the very row that it was opened from.
+pub proof fn same_version_same_schedule(opened: State, later: State, name: Name) {
+  require opened.is_valid(), later.follows(opened)
+  require later.schedules.row(name)?.version == opened.schedules.row(name)?.version
+
+  claim identical(later.schedules.row(name), opened.schedules.row(name))
+}
+
+// A new preview is accepted, unless it has overlaps that aren't allowed or the store is full.
+pub fn new_preview_is_accepted(
+  edit state: State,
+  name: Name,
+  schedule: Schedule,
+  now: Instant,
+  allows_overlaps: Bool,
+) -> ProofOnly<Bool> fails nothing {
+  claim result
+
+  sources = state.sources_for(name, schedule) catch _ { return proof_only(true) }
+  preview = Preview(name, schedule, sources, now) catch _ { return proof_only(true) }
+  base = state.schedules.get(name)?.version
+  spec has_excuse = (state.has_overlap(preview) and not allows_overlaps)
+    or (base is none and state.schedules.size() >= 1_000)
+  prove state.is_current(preview)
+  prove every start in preview.timetable.starts { start > now }
+  if preview.overlapping.first() is some(start) {
+    prove preview.overlapping.has(start)
+    prove state.has_overlap(preview)
+  }
+
+  acceptance = Acceptance { preview: Frozen.of(preview), base, operator: "", allows_overlaps }
+  prove has_excuse or state.is_ready_for(acceptance, now)
+  _ = state.publish(acceptance, now) catch _ { return proof_only(has_excuse) }
+  proof_only(true)
+}
