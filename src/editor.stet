@@ -14,6 +14,10 @@ import ./state { Acceptance, Revision, State }
 import ./warnings
 
 type Draft { name: Name, base: Revision?, schedule: Schedule, viewer: Viewer? = none }
+  // The preview that's shown, and so the one that's accepted, is of the draft as it is now.
+  claim if @viewer is some(viewer) {
+    viewer.preview.name == @name and identical(viewer.preview.schedule, @schedule)
+  }
 
 // A draft is in preview mode while it has one of these.
 type Viewer { preview: Frozen<Preview>, listing: Listing = :runs, page: Int = 1 }
@@ -35,9 +39,7 @@ pub fn Editor.run(edit self, state: State, command: DraftCommand) -> Text {
     }
     :change(change) => {
       edit draft = @draft else fail no_draft()
-      draft.check_names(state, change)
-      draft.schedule.apply(change)
-      draft.viewer = none  // The preview was of the draft as it used to be.
+      draft.change(state, change)
       reply.ok()
     }
     :preview => {
@@ -64,9 +66,22 @@ fn Editor.open(edit self, state: State, name: Name) -> Text {
 }
 
 pub fn Editor.acceptance(self, operator: Str, allows_overlaps: Bool) -> Acceptance {
+  claim succeeds == (@draft?.viewer is not none)
+  claim if succeeds and @draft is some(draft) and draft.viewer is some(viewer) {
+    identical(result.preview, viewer.preview)
+      and result.base == draft.base
+      and result.allows_overlaps == allows_overlaps
+  }
+
   draft = @draft else fail no_draft()
   viewer = draft.viewer else fail no_preview()
   Acceptance { preview: viewer.preview, base: draft.base, operator, allows_overlaps }
+}
+
+fn Draft.change(edit self, state: State, change: Edit) {
+  @check_names(state, change)
+  @schedule.apply(change)
+  @viewer = none  // The preview was of the draft as it used to be.
 }
 
 fn Draft.start_preview(edit self, state: State) -> Text {
@@ -94,6 +109,16 @@ fn first_page(
 }
 
 fn Viewer.turn(edit self, turn: Turn) -> Text {
+  // Turning a page shows that page of the same preview, and a turn that's refused stays put.
+  claim identical(@preview, old @preview)
+  claim if succeeds {
+    result == pages.render(@preview.value, @listing, @page)
+  } else {
+    @listing == old @listing and @page == old @page
+  }
+
+  claim if succeeds and turn is :next { @listing == old @listing and @page == old @page + 1 }
+
   (listing, page) = match turn {
     :next => (@listing, @page + 1)
     :back => (@listing, @page - 1)

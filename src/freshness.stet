@@ -45,8 +45,7 @@ spec fn State.has_run_on_holiday(self, preview: Preview) -> Bool {
   any start in preview.timetable.starts, name in preview.schedule.calendars, day: Day {
     preview.schedule.zone is some(zone)
       and @zones.row(zone)?.zone.day_at(start) == day
-      and @calendars.row(name) is some(saved)
-      and saved.calendar.holidays.has(day)
+      and @is_holiday(name, day)
   }
 }
 

@@ -37,8 +37,36 @@ pub type Edit =
   | add(Part)
   | drop(Part)
 
-// An edit that's refused changes nothing.
 pub fn Schedule.apply(edit self, change: Edit) {
+  claim if fails { identical(self, old self) }
+
+  // An excluded day, a calendar or a job to avoid stays in the draft until it's dropped.
+  claim if succeeds {
+    every day: Day {
+      @excluded.has(day) == match change {
+        :add(:excluded(span)) if span.has(day) => true
+        :drop(:excluded(span)) if span.has(day) => false
+        else => (old @excluded).has(day)
+      }
+    }
+  }
+
+  claim if succeeds {
+    every name: Name {
+      if change == :add(:calendar(name)) or (old @calendars).has(name) {
+        @calendars.has(name) or change == :drop(:calendar(name))
+      }
+    }
+  }
+
+  claim if succeeds {
+    every name: Name {
+      if change == :add(:avoid(name)) or (old @avoided).has(name) {
+        @avoided.has(name) or change == :drop(:avoid(name))
+      }
+    }
+  }
+
   match change {
     :set_zone(name) => @zone = name
     :set_span(span) => {

@@ -119,6 +119,9 @@ pub fn State.zone(self, name: Name) -> SavedZone {
 }
 
 pub fn State.put_zone(edit self, name: Name, zone: Zone) {
+  claim if succeeds { @zones.row(name)?.zone == zone }
+  claim @zones.differs_only_at(old @zones, name)
+
   if @zones.get(name) is some(saved) {
     // Loading the same table again mustn't make anything look out of date.
     if saved.zone == zone { return }
@@ -146,8 +149,20 @@ pub fn State.calendar(self, name: Name) -> SavedCalendar {
   @calendars.get(name) else fail Refusal(:missing, "there's no calendar {name}")
 }
 
+spec fn State.is_holiday(self, name: Name, day: Day) -> Bool {
+  @calendars.row(name) is some(saved) and saved.calendar.holidays.has(day)
+}
+
 // The first holiday creates the calendar.
 pub fn State.add_holiday(edit self, name: Name, day: Day, label: Label) {
+  claim if succeeds {
+    every each: Day {
+      @is_holiday(name, each) == (each == day or (old self).is_holiday(name, each))
+    }
+  }
+
+  claim @calendars.differs_only_at(old @calendars, name)
+
   if @calendars.size() >= max_calendars and not @calendars.has(name) {
     fail Refusal(:full, "there can be at most {max_calendars} calendars")
   }
@@ -159,6 +174,14 @@ pub fn State.add_holiday(edit self, name: Name, day: Day, label: Label) {
 }
 
 pub fn State.delete_holiday(edit self, name: Name, day: Day) {
+  claim if succeeds {
+    every each: Day {
+      @is_holiday(name, each) == (each != day and (old self).is_holiday(name, each))
+    }
+  }
+
+  claim @calendars.differs_only_at(old @calendars, name)
+
   var calendar = @calendar(name).calendar.value
   calendar.remove(day)
   @put_calendar(name, calendar)
