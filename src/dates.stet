@@ -84,7 +84,31 @@ pub fn parse_instant(text: Str) -> Instant? {
 
 pub fn format_span(span: Span) -> Text { "{date_of(span.first)} {date_of(span.last)}" }
 
+// Whether a reader would take this text for this time of day, as in 02:30.
+spec fn reads_as_time(text: [u8], minutes: Int) -> Bool {
+  text.size == 5
+    and text[2] == ':'
+    and text[0].is_digit()
+    and text[1].is_digit()
+    and text[3] is '0'..='5'
+    and text[4].is_digit()
+    and minutes < minutes_per_day
+    and minutes
+      == (text[0] - '0') * 600 + (text[1] - '0') * 60 + (text[3] - '0') * 10 + (text[4] - '0')
+}
+
+// Whether a reader would take this text for this instant, as in 2027-03-28T01:00Z.
+pub spec fn reads_as(text: [u8], instant: Int) -> Bool {
+  text.size == 17
+    and text[10] == 'T'
+    and text[16] == 'Z'
+    and time.parsed_date(text[..10]) is some(date)
+    and reads_as_time(text[11..16], instant - time.epoch_day(date) * minutes_per_day)
+}
+
 pub fn format_time(minutes: TimeOfDay) -> Text {
+  claim reads_as_time(result, minutes)
+
   "{(minutes / 60).zero_pad(2)}:{(minutes % 60).zero_pad(2)}"
 }
 
@@ -93,10 +117,21 @@ pub fn format_offset(offset: Offset) -> Text {
   "{sign}{format_time(offset.abs())}"
 }
 
-pub fn format_instant(instant: Instant) -> Text { "{format_reading(instant)}Z" }
+pub fn format_instant(instant: Instant) -> Text {
+  claim reads_as(result, instant)
+  claim not result.has('\n')
+
+  "{format_reading(instant)}Z"
+}
 
 // Writes what a clock shows, which is given in minutes since it showed 1970-01-01T00:00.
 pub fn format_reading(reading: Int) -> Text {
+  claim result.size == 16 and result[10] == 'T' and not result.has('\n')
+  claim time.parsed_date(result[..10]) is some(date)
+    and reads_as_time(result[11..], reading - time.epoch_day(date) * minutes_per_day)
+
   day = reading.floor_div(minutes_per_day)
+  proof time.date_round_trip_from_day(day)
+  proof time.date_text_round_trip(time.date_of_epoch_day(day), "")
   "{date_of(day)}T{format_time(reading.floor_mod(minutes_per_day))}"
 }

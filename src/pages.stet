@@ -48,7 +48,7 @@ fn run_line(preview: Preview, start: Instant) -> Text {
   day: Day = zone.day_at(start)
   local =
     "{dates.format_reading(zone.reading_at(start))}{dates.format_offset(zone.offset_at(start))}"
-  var line = "RUN {preview.timetable.format_run(start)} {dates.weekday_of(day).name} {local}"
+  var line = "{preview.timetable.format_run(start)} {dates.weekday_of(day).name} {local}"
   for flag in timing_flags(preview.job, day, start) { line.add(" {flag}") }
   for flag in overlap_flags(preview, start) { line.add(" {flag}") }
   line

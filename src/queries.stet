@@ -11,6 +11,15 @@ const help: Str = embed "help.txt"
 const bytes_per_run = 200
 
 pub fn answer(state: State, query: Query) -> Text {
+  // TIMETABLE gives each published run in its window once, in order, and no other line of data.
+  claim if query is :timetable(name, window) {
+    if state.schedules.row(name) is some(row) {
+      succeeds and row.timetable.are_lines_for(reply.data_lines(result), wanted(row, window))
+    } else {
+      fails
+    }
+  }
+
   match query {
     :help => reply.listing(help.lines().map(line => "# {line}"))
     :zones => reply.listing(state.zones.all().keys().map(name => "ZONE {name}"))
@@ -36,12 +45,23 @@ fn schedule_line(state: State, name: Name) -> Text {
   "SCHEDULE {name} {describe(published)} {accepted}{flag}"
 }
 
+// The runs that a client asks for.
+spec fn wanted(published: Published, window: Window) -> [Instant] {
+  all = published.timetable.starts
+  later = if window.after is some(after) { all.filter(start => start > after) } else { all }
+  if window.limit is some(limit) and limit < later.size { later[..limit] } else { later }
+}
+
 fn timetable_reply(published: Published, window: Window) -> Text {
-  lines = starts_in(published, window).map(start => "RUN {published.timetable.format_run(start)}")
+  claim published.timetable.are_lines_for(reply.data_lines(result), wanted(published, window))
+
+  lines = starts_in(published, window).map(start => published.timetable.format_run(start))
   reply.listing(lines, describe(published))
 }
 
 fn starts_in(published: Published, window: Window) -> [Instant] {
+  claim result == wanted(published, window)
+
   timetable = published.timetable
   starts = if window.after is some(after) {
     timetable.starts_after(after)
@@ -53,6 +73,8 @@ fn starts_in(published: Published, window: Window) -> [Instant] {
 }
 
 fn describe(published: Published) -> Text {
+  claim not result.has('\n')
+
   timetable = published.timetable
   "version={published.version} runs={timetable.starts.size} through={date_of(timetable.span.last)}"
 }
