@@ -85,6 +85,19 @@ fn Draft.change(edit self, state: State, change: Edit) {
 }
 
 fn Draft.start_preview(edit self, state: State) -> Text {
+  // It's made from what's saved, and the reply ends with its first page.
+  claim before first_page(_, _, given, _) {
+    state.sources_for(old @name, old @schedule) returns saved and identical(given, saved)
+  }
+
+  claim if succeeds {
+    @viewer is some(viewer)
+      and viewer.listing is :runs
+      and viewer.page == 1
+      and pages.render(viewer.preview.value, :runs, 1) returns page
+      and result.ends_with(page)
+  }
+
   @viewer = none
   sources = state.sources_for(@name, @schedule)
   now = dates.instant_of(Clock.now())
@@ -102,6 +115,11 @@ fn first_page(
   sources: Sources,
   now: Instant,
 ) -> (Frozen<Preview>, Text) {
+  claim if succeeds {
+    identical(result.0.value, Preview(name, schedule, sources, now))
+      and result.1.ends_with(pages.render(result.0.value, :runs, 1))
+  }
+
   preview = Preview(name, schedule, sources, now)
   notes = warnings.find(preview, sources, now).map(warning => "NOTE {warning}\n").join("")
   text = notes + pages.render(preview, :runs, 1)

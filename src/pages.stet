@@ -11,19 +11,67 @@ const page_size = 20
 // The lists that a preview has.
 pub type Listing = runs | overlaps | dropped | removed
 
+// The items on a page, counting from 1.
+spec fn page_of(starts: [Instant], page: Int) -> [Instant] {
+  from = min(max(page - 1, 0) * page_size, starts.size)
+  starts[from..min(from + page_size, starts.size)]
+}
+
+// The pages up to this one, one after another.
+spec fn pages_through(starts: [Instant], page: Int) -> [Instant] {
+  if page < 1 { [] } else { pages_through(starts, page - 1) + page_of(starts, page) }
+}
+
+spec fn has_page(size: Int, page: Int) -> Bool { page == 1 or 0 < (page - 1) * page_size < size }
+
+// Someone who turns the pages until there's no next one has seen each item once, in order.
+pub proof fn pages_give_every_run_once(starts: [Instant], last: Int) {
+  require has_page(starts.size, last), not has_page(starts.size, last + 1)
+
+  claim pages_through(starts, last) == starts
+
+  pages_are_a_prefix(starts, last)
+}
+
+proof fn pages_are_a_prefix(starts: [Instant], page: Int) {
+  require page >= 0
+
+  claim pages_through(starts, page) == starts[..min(page * page_size, starts.size)]
+}
+
 // Pages count from 1. An empty list has one page.
 pub fn render(preview: Preview, listing: Listing, page: Int) -> Text {
+  spec timetable = preview.timetable
+  claim if listing is :runs { succeeds == has_page(timetable.starts.size, page) }
+  claim if listing is :overlaps { succeeds == has_page(preview.overlapping.size, page) }
+
+  // A page has one line for each of its runs, and no other line of data.
+  claim if succeeds and listing is :runs {
+    timetable.are_lines_for(reply.data_lines(result), page_of(timetable.starts, page))
+  }
+
+  claim if succeeds and listing is :overlaps {
+    timetable.are_lines_for(reply.data_lines(result), page_of(preview.overlapping, page))
+  }
+
   page_count = max(size_of(preview, listing).ceil_div(page_size), 1)
   if page < 1 or page > page_count { fail Refusal(:missing, "the pages are 1 to {page_count}") }
   lines = match listing {
-    :runs => on_page(preview.timetable.starts, page).map(start => run_line(preview, start))
-    :overlaps => on_page(preview.overlapping, page).map(start => run_line(preview, start))
+    :runs => run_lines(preview, on_page(preview.timetable.starts, page))
+    :overlaps => run_lines(preview, on_page(preview.overlapping, page))
     :dropped => on_page(preview.dropped, page).map(run => dropped_line(run))
     :removed => on_page(preview.removed, page).map(start => "REMOVED {dates.format_instant(start)}")
   }
 
-  sizes = Listing.all.map(each => "{each.name}={size_of(preview, each)}").join(" ")
-  reply.listing(lines, "list={listing.name} page={page}/{page_count} {sizes}")
+  reply.listing(lines, summary(preview, listing, page, page_count))
+}
+
+fn summary(preview: Preview, listing: Listing, page: Int, page_count: Int) -> Text {
+  claim not result.has('\n')
+
+  var text = "list={listing.name} page={page}/{page_count}"
+  for each in Listing.all { text.add(" {each.name}={size_of(preview, each)}") }
+  text
 }
 
 fn size_of(preview: Preview, listing: Listing) -> Size {
@@ -43,7 +91,18 @@ fn dropped_line(run: Dropped) -> Text {
   "DROPPED {date_of(run.day)} {dates.weekday_of(run.day).name} {run.reason.word}"
 }
 
+fn run_lines(preview: Preview, starts: [Instant]) -> List<Text> {
+  claim result.size == starts.size
+  claim every i, line in result {
+    preview.timetable.is_line_for(line, starts[i]) and not line.has('\n')
+  }
+
+  starts.map(start => run_line(preview, start))
+}
+
 fn run_line(preview: Preview, start: Instant) -> Text {
+  claim preview.timetable.is_line_for(result, start) and not result.has('\n')
+
   zone = preview.job.zone
   day: Day = zone.day_at(start)
   local =
@@ -55,6 +114,8 @@ fn run_line(preview: Preview, start: Instant) -> Text {
 }
 
 fn overlap_flags(preview: Preview, start: Instant) -> List<Text> {
+  claim every flag in result { not flag.has('\n') }
+
   var flags = List<Text>()
   end: Instant = start + preview.timetable.duration
   for rival in preview.rivals {
@@ -71,6 +132,8 @@ fn overlap_flags(preview: Preview, start: Instant) -> List<Text> {
 
 // Says why a run isn't simply where its rule puts it.
 fn timing_flags(job: Job, day: Day, start: Instant) -> List<Text> {
+  claim every flag in result { not flag.has('\n') }
+
   var flags = List<Text>()
   times = job.times_on(day).filter(time => job.zone.resolve(day, time) == start)
   for rule in job.rules {
