@@ -11,6 +11,9 @@ import server/saved_state
 import ./state { database }
 import ./talk
 
+// Every change goes through the one function that checks who is asking.
+claim never uses saved_state.Database.change except [talk.Session.respond]
+
 data Options is cli.Cli {
   listen: net.Address,  // where clients connect
   data: cli.File?,      // the folder that holds what's saved (data by default)

@@ -5,6 +5,7 @@ import server/auth_throttle
 import server/config
 import server/listener
 import server/rules
+import server/saved_state
 import ./dates
 import ./editor { Editor }
 import ./names { Name }
@@ -54,6 +55,17 @@ fn Session.respond(
   tokens: config.Tokens,
   request: Request,
 ) -> Text {
+  // Only an operator saves anything, and is only told that it's done once it's on disk.
+  claim before saved_state.Database.change(_, _, _) { old @operator is not none }
+  claim if succeeds and request is :update(_) | :accept(_) {
+    saved_state.Database.change returned _
+  }
+
+  // Only a valid token makes an operator.
+  claim if @operator != old @operator {
+    any auth_throttle.verify_token_text(_, _, _) returned :valid(name) { @operator == name }
+  }
+
   match request {
     :quit => {
       @is_over = true
