@@ -1,0 +1,347 @@
+// Compares every page of a preview with a slow model, which shares no code with the program. It
+// pushes each run from its due day a day at a time, and then watches a clock until the run is due.
+import time
+import ./calendars { Calendar }
+import ./dates { Month, Span, Weekday }
+import ./helpers { day }
+import ./patterns { Kind, Pattern, Position }
+import ./preview { Revisions, Rival, Sources }
+import ./repeats { Move, Rule }
+import ./schedules { Schedule }
+import ./timetables { Timetable }
+import ./zones { Change, Zone }
+
+// ## What's drawn
+
+// Between them, the spans take in the end of a year and months of each length.
+table Season | first: Str {
+  winter     | "2027-01-22"
+  spring     | "2027-04-23"
+  new_year   | "2027-11-27"
+  leap_year  | "2028-01-28"
+}
+
+const span_days = 40
+
+type Nearby = Int where -6 <= it < span_days + 6  // A day, counting from the span's first.
+type HalfHour = Int where 0 <= it < 48
+type HalfHours = Int where -23 <= it <= 23
+type Length = Int where 1 <= it <= 60
+type Nth = Int where -5 <= it <= 5 and it != 0
+type Times = List<HalfHour> where 1 <= it.size <= 3
+
+type Repeat =
+  | daily
+  | workdays
+  | weekly(List<Weekday>)
+  | monthly(Position, Kind)
+  | nth_weekday(Nth, Weekday)
+  | spaced(Length, Nearby)
+  | once(Nearby)
+
+data DrawnRule { repeat: Repeat, move: Move, times: Times, months_off: List<Month>? }
+type DrawnRules = List<DrawnRule> where 1 <= it.size <= 3
+
+// A published job that starts at even intervals. It's in half hours, apart from `extra_minute`.
+data Neighbor { first: HalfHour, gap: Length, duration: Length, extra_minute: Bool }
+
+data Sample {
+  season: Season,
+  rules: DrawnRules,
+  weekend: List<Weekday>,
+  excluded: List<Nearby>,
+  holidays: [List<Nearby>; 2],
+  canceled: List<Nearby>,
+  duration: Length,
+  offsets: [HalfHours; 3],
+  change: (Nearby, HalfHour),
+  hours_between_changes: u8,
+  now: (Nearby, HalfHour)?,
+  rivals: [Neighbor; 2],
+  replaced: Neighbor,
+}
+
+fn Sample.first(self) -> Int { day(@season.first) }
+
+fn Sample.instant(self, at: (Nearby, HalfHour)) -> Int { (@first() + at.0) * 1_440 + at.1 * 30 }
+
+fn Sample.now_instant(self) -> Int { @now.map(at => @instant(at)) else 0 }
+
+fn Sample.change_at(self, index: Size) -> Int {
+  @instant(@change) + index * (Int(@hours_between_changes) + 1) * 60
+}
+
+fn Sample.starts_of(self, neighbor: Neighbor) -> List<Int> {
+  List.filled_by(40, i => @instant((0, neighbor.first)) + i * neighbor.gap * 30)
+}
+
+fn Neighbor.minutes(self) -> Int {
+  @duration * 30 + if @extra_minute { 1 } else { 0 }
+}
+
+// ## The model
+
+// Its days count from the first of the span, and `days` has those from `-margin` on.
+data Model { sample: Sample, first: Int, days: List<ModelDay> }
+data ModelDay { date: time.Date, is_excluded: Bool, is_working: Bool }
+
+// One run that a rule calls for.
+data Call { rule: Int, due: Int, landed: Int, minutes: Int, start: Int }
+
+const margin = 60
+
+fn Model.new(sample: Sample) -> Model {
+  first = sample.first()
+  days = List.filled_by(span_days + 2 * margin, i => {
+    date = time.Date.from_day_number(first + i - margin)
+    is_excluded =
+      (sample.excluded + sample.holidays[0] + sample.holidays[1]).any(n => n == i - margin)
+    is_weekend = sample.weekend.any(weekday => Int(weekday) + 1 == date.weekday())
+    ModelDay { date, is_excluded, is_working: not is_excluded and not is_weekend }
+  })
+
+  Model { sample, first, days }
+}
+
+fn Model.on(self, n: Int) -> ModelDay { @days[n + margin] }
+
+fn Model.clock(self, instant: Int) -> Int {
+  passed = [0, 1].count(i => @sample.change_at(i) <= instant)
+  instant + @sample.offsets[passed] * 30
+}
+
+fn Model.applies(self, rule: DrawnRule, n: Int) -> Bool {
+  rule.months_off is not some(off) or not off.any(month => Int(month) + 1 == @on(n).date.month)
+}
+
+// Returns the day that a monthly rule picks in the month of day `n`.
+fn Model.pick(self, position: Int, kind: Kind, n: Int) -> Int? {
+  days = List.filled_by(61, i => n + i - 30).filter(each => {
+    @on(each).date.month == @on(n).date.month and match kind {
+      :day => true
+      :workday => @on(each).is_working
+      :weekday(weekday) => @on(each).date.weekday() == Int(weekday) + 1
+    }
+  })
+
+  days.get(if position > 0 { position - 1 } else { days.size + position })
+}
+
+fn Model.is_due(self, rule: DrawnRule, n: Int) -> Bool {
+  @applies(rule, n) and match rule.repeat {
+    :daily => true
+    :workdays => @on(n).is_working
+    :weekly(weekdays) => weekdays.any(weekday => Int(weekday) + 1 == @on(n).date.weekday())
+    :monthly(position, kind) => @pick(position, kind, n) == n
+    :nth_weekday(position, weekday) => @pick(position, :weekday(weekday), n) == n
+    :spaced(gap, from) => List.filled_by(70, i => from + i * gap).has(n)
+    :once(only) => n == only
+  }
+}
+
+// Returns none if the run is pushed far outside the span.
+fn Model.push(self, due: Int, move: Move) -> Int? {
+  var landed = due
+  while move is not :stay and not @on(landed).is_working {
+    landed += if move is :next { 1 } else { -1 }
+    if landed.abs() >= margin { return none }
+  }
+
+  landed
+}
+
+// Clocks only change on the half hour, so it's enough to look then.
+fn Model.watch_clock(self, n: Int, minutes: Int) -> Int {
+  midnight = (@first + n) * 1_440
+  var instant = midnight - 1_440
+  while @clock(instant) < midnight + minutes { instant += 30 }
+  if @clock(instant) >= midnight + 1_440 { instant - 1 } else { instant }
+}
+
+// Returns the upcoming runs that the rules call for, and the lines for the runs that are dropped.
+fn Model.plan(self) -> (List<Call>, List<Text>) {
+  var calls = List<Call>(), dropped = Set<(Int, Text)>()
+  for index, rule in @sample.rules {
+    for due in -14..span_days + 14 {
+      if @ends_month_with_no_run(rule, due) { dropped.add((due, "no-such-day-this-month")) }
+      if not @is_due(rule, due) { continue }
+      landed = @push(due, rule.move) else -margin
+      if landed < 0 or landed >= span_days {
+        dropped.add((due, "moved-out-of-span"))
+      } else if @on(landed).is_excluded {
+        dropped.add((due, "excluded-day"))
+      } else if @sample.canceled.any(n => n == landed) {
+        dropped.add((landed, "canceled"))
+      } else {
+        for half_hour in rule.times {
+          minutes = half_hour * 30
+          calls.push(Call {
+            rule: index,
+            due,
+            landed,
+            minutes,
+            start: @watch_clock(landed, minutes),
+          })
+        }
+      }
+    }
+  }
+
+  now = @sample.now_instant()
+  today = @clock(now).floor_div(1_440) - @first
+  lines = dropped.keys()
+    .filter(((n, _)) => max(today, 0) <= n < span_days)
+    .map(((n, why)) => { "DROPPED {@on(n).date} {@weekday(n)} {why}" })
+
+  (calls.filter(call => call.start > now), lines.sorted())
+}
+
+fn Model.ends_month_with_no_run(self, rule: DrawnRule, n: Int) -> Bool {
+  @on(n + 1).date.day == 1 and @applies(rule, n) and match rule.repeat {
+    :monthly(position, kind) => @pick(position, kind, n) is none
+    :nth_weekday(position, weekday) => @pick(position, :weekday(weekday), n) is none
+    else => false
+  }
+}
+
+fn Model.weekday(self, n: Int) -> Text {
+  "montuewedthufrisatsun"[(@on(n).date.weekday() - 1) * 3..][..3]
+}
+
+// `calls` are all those that start at this instant.
+fn Model.flags(self, start: Int, calls: [Call], starts: [Int]) -> List<Text> {
+  var flags = Set<Text>()
+  for call in calls {
+    moved = calls.filter(other => other.rule == call.rule and other.due != other.landed)
+    if moved.min_by(other => (other.due - other.landed).abs()) is some(nearest) {
+      flags.add("moved-from={@on(nearest.due).date}")
+    }
+
+    if @clock(start).floor_mod(1_440) != call.minutes {
+      flags.add("skipped-time={hours_and_minutes(call.minutes)}")
+    }
+  }
+
+  for i in 1..=48 {
+    if @clock(start + i * 30) == @clock(start) { flags.add("repeated-time") }
+  }
+
+  length = @sample.duration * 30
+  if starts.any(other => other < start < other + length) { flags.add("previous-still-running") }
+  for i, rival in @sample.rivals {
+    theirs = @sample.starts_of(rival)
+    if theirs.first_where(at => max(at, start) < min(at + rival.minutes(), start + length))
+        is some(at) {
+      flags.add("overlaps=rival{i}@{reading(at)}Z")
+    }
+  }
+
+  flags.keys().sorted()
+}
+
+fn Model.run_line(self, start: Int, calls: [Call], starts: [Int]) -> Text {
+  offset = @clock(start) - start
+  local =
+    "{reading(@clock(start))}{if offset < 0 { "-" } else { "+" }}{hours_and_minutes(offset.abs())}"
+  end = start + @sample.duration * 30
+  line = "RUN {reading(start)}Z {reading(end)}Z {@weekday(calls[0].landed)} {local}"
+  line + @flags(start, calls, starts).map(flag => " {flag}").join("")
+}
+
+fn reading(minutes: Int) -> Text { time.format(Moment.from_seconds(minutes * 60))[..16] }
+
+fn hours_and_minutes(minutes: Int) -> Text { reading(minutes)[11..] }
+
+// ## The real thing
+
+fn Sample.days(self, nearby: [Nearby]) -> List<Day> { nearby.map(n => Day(@first() + n)) }
+
+fn Sample.span(self) -> Span { Span { first: @first(), last: @first() + span_days - 1 } }
+
+fn Sample.rule(self, drawn: DrawnRule) -> Rule {
+  pattern: Pattern = match drawn.repeat {
+    :daily => :daily
+    :workdays => :workdays
+    :weekly(weekdays) => :weekly(weekdays)
+    :monthly(position, kind) => :monthly(position, kind)
+    :nth_weekday(position, weekday) => :monthly(position, :weekday(weekday))
+    :spaced(gap, from) => :spaced(gap, @first() + from)
+    :once(only) => :once(@first() + only)
+  }
+
+  Rule {
+    pattern,
+    times: drawn.times.map(half_hour => dates.TimeOfDay(half_hour * 30)),
+    months: drawn.months_off.map(off => Month.all.filter(month => not off.has(month))),
+    move: drawn.move,
+  }
+}
+
+fn Sample.timetable(self, neighbor: Neighbor) -> Frozen<Timetable> {
+  starts = @starts_of(neighbor).map(start => Instant(start))
+  Frozen.of(Timetable { span: @span(), duration: neighbor.minutes(), starts })
+}
+
+fn Sample.preview(self) -> Preview {
+  schedule = Schedule {
+    span: @span(),
+    duration: @duration * 30,
+    weekend: @weekend,
+    rules: @rules.map(drawn => @rule(drawn)),
+    excluded: Set.of(@days(@excluded)),
+    canceled: Set.of(@days(@canceled)),
+  }
+
+  sources = Sources {
+    zone: Zone {
+      first_offset: @offsets[0] * 30,
+      changes: List.filled_by(2, i => Change { at: @change_at(i), offset: @offsets[i + 1] * 30 }),
+    },
+    calendars: @holidays.map(nearby => {
+      var calendar = Calendar {}
+      for holiday in @days(nearby) { calendar.holidays[holiday] = "" }
+      calendar
+    }),
+    rivals: List.filled_by(2, i => Rival { name: "rival{i}", timetable: @timetable(@rivals[i]) }),
+    replaced: @timetable(@replaced),
+    revisions: Revisions { zone: 0, calendars: [], rivals: [] },
+  }
+
+  Preview("job", schedule, sources, @now_instant())
+}
+
+// Turns pages until there are no more. A line's flags are sorted, since their order isn't fixed.
+fn all_lines(preview: Preview, listing: Listing) -> List<Text> {
+  var found = List<Text>(), page = 1
+  loop {
+    text = render(preview, listing, page) catch _ { return found }
+    for line in text.lines().filter(each => not each.starts_with("OK ")) {
+      var words = line.words().list()
+      if words.size > 5 { words[5..].sort() }
+      found.push(words.join(" "))
+    }
+
+    page += 1
+  }
+}
+
+test "a preview's runs, flags and lists agree with a slow model" (sample: Sample) {
+  model = Model(sample)
+  (calls, dropped) = model.plan()
+  starts = Set.of(calls.map(call => call.start)).keys().sorted()
+  runs =
+    starts.map(start => model.run_line(start, calls.filter(call => call.start == start), starts))
+  removed = sample.starts_of(sample.replaced)
+    .filter(start => start > sample.now_instant() and not starts.has(start))
+    .map(start => "REMOVED {reading(start)}Z")
+  overlaps = runs.filter(line => line.contains(" overlaps="))
+
+  preview = sample.preview()
+  expect all_lines(preview, :runs) == runs
+  expect all_lines(preview, :overlaps) == overlaps
+  expect all_lines(preview, :dropped).sorted() == dropped
+  expect all_lines(preview, :removed) == removed
+  expect render(preview, :runs, 1).ends_with(
+    " runs={runs.size} overlaps={overlaps.size} dropped={dropped.size} removed={removed.size}\n"
+  )
+}
