@@ -131,6 +131,44 @@ test "only an operator can change anything" {
   })
 }
 
+// Returns all that a stranger is told while Ann has this token, and these edits in her draft.
+fn seen_by_stranger(token: Str, edits: [Str]) -> List<Text> {
+  var replies = List<Text>()
+  scenarios.run(main, settings: ["--listen", "127.0.0.1:8090", "OPERATORS=ann:{token}"], () => {
+    set_clock("2027-01-01T00:00:00Z")
+    send_all("ann", ["LOGIN {token}"])
+    publish("ann", "job", ["ADD RULE once 2027-03-01 AT 09:00"])
+    send_all("ann", edits)
+    for i, request in [
+      "HELP",
+      "ZONES",
+      "CALENDARS",
+      "SCHEDULES",
+      "TIMETABLE job",
+      "TIMETABLE plan",
+      "WATCH plan 1",
+      "OPEN job",
+      "SHOW",
+      "PREVIEW",
+      "NEXT",
+      "ACCEPT",
+      "LOGIN",
+      "LOGIN {token_of("an")}",
+    ] {
+      replies.push(send("stranger{i}", request))
+    }
+  })
+
+  replies
+}
+
+test "a stranger learns nothing of a token or a draft" {
+  name = each("job", "plan")
+  edits: List<Text> = ["OPEN {name}", "ADD RULE daily AT 10:00", "SET DURATION 5m"]
+  expect seen_by_stranger(token_of("ann"), edits.map(line => line[..]))
+    == seen_by_stranger("Quite-Another-Token-Altogether", [])
+}
+
 test "HELP lists the commands" {
   with_server(() => {
     expect send("stranger", "HELP").contains("\n# ADD|DROP RULE")
@@ -361,6 +399,24 @@ test "the published times are exactly those previewed, even after a power failur
   })
 }
 
+test "a follower that asks for a few runs at a time gets each run once" {
+  with_server(() => {
+    publish("ann", "job", ["ADD RULE monthly last sun AT 01:30,01:31"])
+    count = each(1, 5, 23, 24)
+    var found = List<Text>(), after = "1970-01-01T00:00Z"
+    loop {
+      lines = lines_of(send("reader", "TIMETABLE job {after} {count}"), "RUN")
+      expect lines.size == min(count, 23 - found.size)
+      after = (lines.last() else break).words().list()[1]
+      found.extend(lines)
+    }
+
+    expect found == published_times("job")
+    expect lines_of(send("reader", "TIMETABLE job 2027-01-31T01:30Z"), "RUN") == found[1..]
+    expect lines_of(send("reader", "TIMETABLE job 2027-01-31T01:29Z 0"), "RUN") == []
+  })
+}
+
 test "a preview can't be accepted once its zone or its calendar has changed" {
   with_server(() => {
     draft("ann", "job", ["HOLIDAY uk 2027-12-27", "ADD CALENDAR uk", "ADD RULE daily AT 09:00"])
@@ -421,6 +477,25 @@ test "when two operators accept the same schedule at once, one wins and the othe
     replies = simulate(only: [], () => tasks.map(operators, operator => status(operator, "ACCEPT")))
     expect replies.sorted() == ["ERR conflict", "OK"]
     expect published_times("job") == previews[if replies[0] == "OK" { 0 } else { 1 }]
+  })
+}
+
+test "when a holiday is saved during an ACCEPT, the timetable is refused or marked outdated" {
+  with_server(() => {
+    draft("ann", "job", ["HOLIDAY uk 2027-12-27", "ADD CALENDAR uk", "ADD RULE daily AT 09:00"])
+    times = previewed_times("ann")
+    (accepted, saved) = simulate(
+      only: [],
+      () => tasks.all(() => status("ann", "ACCEPT"), () => status("bob", "HOLIDAY uk 2027-05-03")),
+    )
+
+    expect saved == "OK"
+    if accepted == "OK" {
+      expect published_times("job") == times
+      expect send("reader", "SCHEDULES").ends_with(" outdated\nOK")
+    } else {
+      expect accepted == "ERR stale" and send("reader", "SCHEDULES") == "OK"
+    }
   })
 }
 
@@ -671,5 +746,154 @@ test "a span that's over, or has no working day, has no runs" {
     edit_to_try = each("SET SPAN 1970-01-01 1970-01-31", "SET WEEKEND mon,tue,wed,thu,fri,sat,sun")
     draft("ann", "job", ["ADD RULE daily AT 00:00 OR next", edit_to_try])
     expect send("ann", "PREVIEW").starts_with("OK list=runs page=1/1 runs=0 ")
+  })
+}
+
+// ## A plain model
+// Two operators edit two jobs, which run at 09:00 on the first three days of March. The model has
+// no revisions. It marks a preview as stale when something that it used changes.
+
+type Operator = ann | bob
+type JobName = payroll | backup
+type CalendarName = uk | us
+type MarchDay = Int where 1 <= it <= 3
+data Choices { job: JobName, uses_uk: Bool, uses_us: Bool, avoids_other: Bool }
+
+type Action =
+  | add_holiday(CalendarName, MarchDay)
+  | delete_holiday(CalendarName, MarchDay)
+  | save_zone(is_ahead: Bool)
+  | preview(Operator, Choices)
+  | accept(Operator, anyway: Bool)
+  | lose_power
+
+type Actions = List<Action> where it.size <= 4
+
+data Plan { choices: Choices, times: List<Text>, is_stale: Bool = false, is_beaten: Bool = false }
+
+data Office {
+  holidays: Set<(CalendarName, MarchDay)> = Set(),
+  is_ahead: Bool = false,
+  previews: Map<Operator, Plan> = Map(),
+  published: Map<JobName, Plan> = Map(),
+}
+
+fn Choices.has(self, calendar: CalendarName) -> Bool {
+  if calendar is :uk { @uses_uk } else { @uses_us }
+}
+
+fn Choices.other(self) -> JobName {
+  if @job is :payroll { :backup } else { :payroll }
+}
+
+fn Office.mark_stale(edit self, is_affected: fn(Choices) -> Bool) {
+  for _, edit plan in @previews { plan.is_stale = plan.is_stale or is_affected(plan.choices) }
+  for _, edit plan in @published { plan.is_stale = plan.is_stale or is_affected(plan.choices) }
+}
+
+fn Office.preview(edit self, operator: Operator, wanted: Choices) {
+  choices = Choices {
+    ..wanted,
+    avoids_other: wanted.avoids_other and @published.has(wanted.other()),
+  }
+
+  who = operator.name
+  _ = send(who, "CLOSE")
+  send_all(who, ["OPEN {choices.job.name}", "SET ZONE here", "SET SPAN 2027-03-01 2027-03-03"])
+  send_all(who, ["SET DURATION 30m", "ADD RULE daily AT 09:00"])
+  for (is_wanted, part) in [
+    (choices.uses_uk, "CALENDAR uk"),
+    (choices.uses_us, "CALENDAR us"),
+    (choices.avoids_other, if choices.job is :payroll { "AVOID backup" } else { "AVOID payroll" }),
+  ] {
+    if is_wanted { send_all(who, ["ADD {part}"]) } else { _ = send(who, "DROP {part}") }
+  }
+
+  hour = if @is_ahead { "08" } else { "09" }
+  times = [1, 2, 3]
+    .filter(day => not @holidays.any(((calendar, off)) => off == day and choices.has(calendar)))
+    .map(day => "RUN 2027-03-0{day}T{hour}:00Z 2027-03-0{day}T{hour}:30Z")
+  expect previewed_times(who) == times
+  @previews[operator] = Plan { choices, times }
+}
+
+// Returns the status that an ACCEPT should get.
+fn Office.accept(edit self, operator: Operator, anyway: Bool) -> Text {
+  plan = @previews.get(operator) else return "ERR mode"
+  if plan.is_beaten { return "ERR conflict" }
+  if plan.is_stale { return "ERR stale" }
+  overlaps = @published.get(plan.choices.other()) is some(other)
+    and (plan.choices.avoids_other or other.choices.avoids_other)
+    and plan.times.any(line => other.times.has(line))
+  if overlaps and not anyway { return "ERR overlaps" }
+
+  job = plan.choices.job
+  is_avoiding = plan.choices.avoids_other or @published.get(job)?.choices.avoids_other == true
+  @published[job] = plan
+  _ = @previews.swap_remove(operator)
+  for _, edit open in @previews {
+    if open.choices.job == job {
+      open.is_beaten = true
+    } else if is_avoiding or open.choices.avoids_other {
+      open.is_stale = true
+    }
+  }
+
+  "OK"
+}
+
+fn Office.act(edit self, action: Action) {
+  match action {
+    :add_holiday(calendar, day) => {
+      send_all("ann", ["HOLIDAY {calendar.name} 2027-03-0{day}"])
+      if @holidays.add((calendar, day)) { @mark_stale(choices => choices.has(calendar)) }
+    }
+    :delete_holiday(calendar, day) => {
+      reply = status("bob", "DELETE HOLIDAY {calendar.name} 2027-03-0{day}")
+      expect reply == if @holidays.has((calendar, day)) { "OK" } else { "ERR missing" }
+      if reply == "OK" { @mark_stale(choices => choices.has(calendar)) }
+      @holidays.swap_remove((calendar, day))
+    }
+    :save_zone(is_ahead) => {
+      send_all("bob", ["ZONE here {if is_ahead { "+01:00" } else { "+00:00" }}"])
+      if is_ahead != @is_ahead { @mark_stale(_ => true) }
+      @is_ahead = is_ahead
+    }
+    :preview(operator, choices) => @preview(operator, choices)
+    :accept(operator, anyway) => {
+      expected = @accept(operator, anyway)
+      expect status(operator.name, if anyway { "ACCEPT ANYWAY" } else { "ACCEPT" }) == expected
+    }
+    :lose_power => {
+      power_loss()
+      start([])
+      for connection in ["ann", "bob", "reader"] { close(connection) }
+      for operator in Operator.all { log_in(operator.name) }
+      @previews.clear()
+    }
+  }
+}
+
+// Each round previews both drafts, acts, and then tries both, or an ACCEPT would seldom be reached.
+data Round { drafts: [Choices; 2], between: Actions, anyway: [Bool; 2] }
+
+test "the server agrees with a plain model" (rounds: [Round; 3]) {
+  with_server(() => {
+    send_all("ann", ["ZONE here +00:00", "HOLIDAY uk 2027-12-27", "HOLIDAY us 2027-07-05"])
+    var office = Office {}
+    for round in rounds {
+      previews = Operator.all.map(who => Action.preview(who, round.drafts[Int(who)]))
+      accepts = Operator.all.map(who => Action.accept(who, round.anyway[Int(who)]))
+      for action in previews + round.between + accepts {
+        office.act(action)
+        listed = send("reader", "SCHEDULES")
+        for job in JobName.all {
+          plan = office.published.get(job)
+          expect published_times(job.name) == (plan?.times else [])
+          expect lines_of(listed, "SCHEDULE {job.name}").map(line => line.ends_with(" outdated"))
+            == if plan is some(found) { [found.is_stale] } else { List<Bool>() }
+        }
+      }
+    }
   })
 }
