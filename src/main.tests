@@ -280,6 +280,14 @@ test "SHOW lists the commands that rebuild a draft" {
   })
 }
 
+test "SHOW lists the jobs to avoid, and a week with no weekend" {
+  with_server(() => {
+    publish("bob", "backup", [])
+    send_all("ann", ["OPEN job", "SET WEEKEND none", "ADD AVOID backup"])
+    expect send("ann", "SHOW") == "SET WEEKEND none\nADD AVOID backup\nOK job"
+  })
+}
+
 test "an edit that's refused leaves the draft as it was" {
   with_server(() => {
     expect status("ann", "SET DURATION 5m") == "ERR mode"
@@ -738,6 +746,16 @@ test "the longest run can start in the last minute of the last day, in the furth
 
     send_all("ann", ["ZONE far -18:00", "PREVIEW", "ACCEPT"])
     expect published_times("job") == ["RUN 9999-01-01T17:59Z 9999-02-01T17:59Z"]
+  })
+}
+
+test "a rule can have 288 times, and a line 8,192 bytes" {
+  with_server(() => {
+    times = List.filled_by(289, i => "0{i / 60}:{(i % 60).zero_pad(2)}")
+    send_all("ann", ["OPEN job", "ADD RULE daily AT {times[..288].join(",")}"])
+    expect status("ann", "ADD RULE daily AT {times.join(",")}") == "ERR full"
+    expect send("ann", "ZONES".pad_end(8_192)) == "OK"
+    expect send("ann", "ZONES".pad_end(8_193)) == "BYE a line can have at most 8192 bytes"
   })
 }
 

@@ -1,12 +1,12 @@
-// These tests break each rule in `State.rules` on purpose, which the commands never do.
+// Most of these tests break a rule in `State.rules` on purpose, which the commands never do.
 import ./helpers { day, span }
 import ./repeats { Rule }
 
 const utc = Zone { first_offset: 0, changes: [] }
 
-fn State.accept(edit self, schedule: Schedule) {
-  preview = Frozen.of(Preview("job", schedule, @sources_for("job", schedule), 0))
-  base = @schedules.get("job")?.version
+fn State.accept(edit self, name: Name, schedule: Schedule) {
+  preview = Frozen.of(Preview(name, schedule, @sources_for(name, schedule), 0))
+  base = @schedules.get(name)?.version
   _ = @publish(Acceptance { preview, base, operator: "ann", allows_overlaps: false }, 0)
 }
 
@@ -16,7 +16,7 @@ fn is_allowed(make_edit: fn(edit State) fails Refusal, now: Moment = Moment.epoc
   var before = State {}
   before.put_zone("utc", utc)
   before.add_holiday("uk", 1, "")
-  before.accept(Schedule {
+  before.accept("job", Schedule {
     zone: "utc",
     span: span("2027-01-01", "2027-01-31"),
     duration: 1,
@@ -68,7 +68,7 @@ test "a schedule can't be saved with a zone or a calendar that doesn't exist" {
 }
 
 test "a change that saves a zone or a holiday can't also replace a timetable" {
-  expect is_allowed(state => state.accept(state.published("job").schedule.value))
+  expect is_allowed(state => state.accept("job", state.published("job").schedule.value))
   is_zone = each(true, false)
   expect not is_allowed(state => {
     if is_zone {
@@ -77,7 +77,7 @@ test "a change that saves a zone or a holiday can't also replace a timetable" {
       state.add_holiday("uk", day("2027-01-05"), "")
     }
 
-    state.accept(state.published("job").schedule.value)
+    state.accept("job", state.published("job").schedule.value)
   })
 }
 
@@ -85,4 +85,23 @@ test "a schedule can't be deleted until its last run has begun" {
   last_run = dates.date_of(day("2027-01-31")).start_of_day()
   expect not is_allowed(state => state.schedules.remove("job"), last_run - 1s)
   expect is_allowed(state => state.schedules.remove("job"), last_run)
+}
+
+test "a full store refuses a new name, and still takes changes to what it has" {
+  var state = State {}
+  schedule = Schedule { zone: "0", span: span("2027-01-01", "2027-01-01"), duration: 1 }
+  for i in 0..1_000 {
+    state.put_zone("{i}", utc)
+    state.add_holiday("{i}", 1, "")
+    state.accept("{i}", schedule)
+  }
+
+  expect state.put_zone("new", utc) fails Refusal { code: :full, .. }
+  expect state.add_holiday("new", 1, "") fails Refusal { code: :full, .. }
+  expect state.accept("new", schedule) fails Refusal { code: :full, .. }
+
+  state.put_zone("0", Zone { ..utc, first_offset: 60 })
+  state.add_holiday("0", 2, "")
+  state.accept("0", schedule)
+  expect state.revision == 3_003
 }
