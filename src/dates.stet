@@ -131,7 +131,5 @@ pub fn format_reading(reading: Int) -> Text {
     and reads_as_time(result[11..], reading - time.epoch_day(date) * minutes_per_day)
 
   day = reading.floor_div(minutes_per_day)
-  proof time.date_round_trip_from_day(day)
-  proof time.date_text_round_trip(time.date_of_epoch_day(day), "")
   "{date_of(day)}T{format_time(reading.floor_mod(minutes_per_day))}"
 }

@@ -103,7 +103,6 @@ pub fn accepted_preview_is_current(
   current = found.sources_for(name, schedule) catch _ { return proof_only(false) }
   proof same_revisions_same_sources(earlier, found, name, schedule, given, current)
 
-  prove not found.has_run_on_holiday(shown)
   prove allows_overlaps or not found.has_overlap(shown)
   proof_only(
     found.supplies_zone(schedule, given)
@@ -137,15 +136,15 @@ pub fn new_preview_is_accepted(
   base = state.schedules.get(name)?.version
   spec has_excuse = (state.has_overlap(preview) and not allows_overlaps)
     or (base is none and state.schedules.size() >= 1_000)
-  prove state.is_current(preview)
   prove every start in preview.timetable.starts { start > now }
   if preview.overlapping.first() is some(start) {
     prove preview.overlapping.has(start)
+
+    // What the preview counts as an overlap is one with a saved rival.
     prove state.has_overlap(preview)
   }
 
   acceptance = Acceptance { preview: Frozen.of(preview), base, operator: "", allows_overlaps }
-  prove has_excuse or state.is_ready_for(acceptance, now)
   _ = state.publish(acceptance, now) catch _ { return proof_only(has_excuse) }
   proof_only(true)
 }

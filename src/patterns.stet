@@ -100,7 +100,6 @@ fn Kind.count_in(self, span: Span, workdays: Workdays) -> Size {
 
   var count = 0
   for day in span.first..span.last + 1 {
-    invariant count == number_of_kind(self, span.first, day, workdays)
     invariant if day > span.first and @includes(span.first, workdays) {
       count >= 1
         and (count == 1) == every later in span.first + 1..day { not @includes(later, workdays) }

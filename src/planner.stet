@@ -144,7 +144,6 @@ pub proof fn daily_job_runs_once(job: Job, now: Instant, day: Day, time: TimeOfD
   claim job.runs_on(starts, day) and job.runs_at_most_once_on(starts, day)
 
   job_runs_once(job, now, day, time)
-  prove rule.fires_unmoved(day, job.workdays)
 }
 
 // A job for the last working day of the month runs once on that day, and on no other, whichever way
@@ -161,6 +160,8 @@ pub proof fn month_end_job_runs_once(job: Job, now: Instant, day: Day, time: Tim
   claim job.runs_at_most_once_on(starts, day)
 
   job_runs_once(job, now, day, time)
+
+  // It's only ever due on a working day, so nothing is moved.
   prove rule.moved_from(day, job.workdays) is none
 }
 

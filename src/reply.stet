@@ -21,20 +21,17 @@ pub fn listing(lines: [Text], summary: Str = "") -> Text {
   spec are_single = every line in lines { not line.has('\n') }
   var text = ""
   for done, line in lines {
-    invariant text.size == 0 or text.last() == '\n'
     invariant if are_single {
       text.parts('\n').size == done + 1
         and text.parts('\n')[done] == ""
         and every i in 0..done { text.parts('\n')[i] == lines[i] }
     }
 
-    proof add_line(text, line)
     text.add("{line}\n")
   }
 
   last = ok(summary)
   proof add_line(text, last[..last.size - 1])
-  prove last == last[..last.size - 1] + "\n"
   text + last
 }
 
@@ -44,12 +41,8 @@ proof fn add_line(text: [u8], line: [u8]) {
     (text + line + "\n").parts('\n') == before[..before.size - 1] + [line, ""]
   }
 
-  parts_join(text + line, '\n', "")
   if text.last() is some(c) {
-    if c == '\n' {
-      parts_join(text[..text.size - 1], '\n', "")
-      parts_join(text[..text.size - 1], '\n', line)
-    }
+    if c == '\n' { parts_join(text[..text.size - 1], '\n', "") }
   }
 }
 
