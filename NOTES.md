@@ -21,7 +21,9 @@
 - A published timetable never changes by itself. A new holiday only marks it `outdated`, and it ends with its span, until somebody accepts a new draft.
 - A preview is out of date once its zone, one of its calendars or a rival's timetable has changed, or its first run's minute has begun.
 - A draft is lost when its connection closes, which it does after an hour of silence. So does a connection that's waiting in `WATCH`.
-- Runs that fall on the same minute become one.
+- Runs that fall on the same minute become one, and count once toward the limit.
+- A draft that's accepted after today's run may add another run today. The preview warns of it, and doesn't refuse.
+- The dropped runs are listed from today on. A run that's moved back to a time that has passed isn't in any list.
 - A month that has no 31st, or no fifth Friday, has no run. The preview lists it as dropped.
 - A run belongs to the span that it lands in. `IN` names the months in which it's due, before it's moved.
 - A run is over at its end, so one that starts as another ends doesn't overlap it. Durations are real time, whatever the clocks do.

@@ -75,15 +75,39 @@ A working day is one that's neither excluded nor at the weekend. With `OR previo
 A run's flags are `moved-from=DATE`, `skipped-time=HH:MM`, `repeated-time`, `overlaps=JOB@START` and `previous-still-running`.
 
 ## What's proved
-These hold for every table of clock changes, and for any preview that isn't refused as too large.
+The proofs cover calls that return, and take the store's word for what its tables do.
+
+**When runs start,** for every table of clock changes:
 - A run starts on its own local day, when the clocks first reach its time. If they jump from before that time into the next day, it starts in the minute before the jump.
-- A job with one daily rule and one time has exactly one run on each upcoming day of its span that isn't excluded or canceled.
-- No run starts on a holiday in the calendars that the preview was given, or on a day that the draft excludes. A moved run lands on the nearest working day in its direction.
-- A preview's timetable has every upcoming run that its rules call for, once each and in order, and no others.
-- `monthly last workday` is due on just the working day that no other follows before the month's end. Finding that end, `IN`, and the days on which the other patterns are due are only tested.
-- A run is counted as an overlap exactly when it shares time with a run of one of the jobs that the preview was given. Finding those jobs and calendars is only tested.
-- An accepted draft stores the very timetable that its preview holds, with no run that's already past, and changes no other schedule. It only replaces the version that it was opened from, and only has overlaps if the operator allowed them.
+- Each pattern, with or without `IN`, is due on just the days that it names. A moved run lands on the nearest working day in its direction.
+- A preview's timetable has every upcoming run that its rules call for, once each and in order, and no others. None starts on an excluded day.
+- Take a job with one rule and one time, and a day in its span that isn't canceled and whose time is still to come. The job never has two runs that day, and in the rule's months:
+  - a `daily` or `workdays` job has one run on each working day, whatever its `OR` says
+  - a `daily` job with no `OR` also has one at the weekend, unless that day is excluded
+  - a `monthly last workday` job has one on the month's last working day, and none on any other.
 
-Two rules are checked on every change: whatever changes gets a new revision, and a zone or a calendar that's in use isn't deleted.
+These are about one timetable. A draft that's accepted after today's run can add another that day, and the preview only warns of it.
 
-The rest is only tested. That includes reading commands, writing the pages and the timetable, the flags and notes, logging in, refusing a preview whose zone, calendars or rivals have changed, and surviving a crash. The planner is also compared with a slow model. test/run.py runs the built server with the largest schedule, and slow/full_store.py fills the whole store.
+**Previewing and accepting:**
+- A preview is of the draft as it is now. It's given the saved zone, each of the draft's calendars and each rival, whichever of the two jobs names the other. It's only refused if its zone, its span, its duration or a calendar is missing, or it has over 50,000 runs.
+- A run counts as an overlap exactly when it shares time with a rival's run. A published run counts as removed exactly when it's upcoming and the draft lacks it.
+- An accepted draft stores the very timetable that its preview holds, with no run that's already past, and changes no other schedule. It only replaces the version that it was opened from.
+- Whatever was saved since the preview, it's only accepted if its zone, calendars and rivals are still those that it was given. So no run is then on a saved holiday, and an overlap with a saved rival needs `ANYWAY` (src/freshness.stet).
+- A preview is accepted if it has the same rivals, none of those rows has a new revision, its schedule's version is the same, its runs are all to come, any overlaps are allowed and there's room. A refusal changes nothing.
+
+**What people read:**
+- The pages of `LIST runs`, taken together, have one `RUN` line for each run, in order, whose text gives its start and its end. Those of `LIST overlaps` do the same for the overlapping runs. The rest of each line is only tested.
+- `TIMETABLE` has one such line for each published run, or for each in its window, and no other line of data.
+
+**What's saved:**
+- Only a connection that gave a valid token saves anything, and it gets `OK` only once the store has confirmed the change.
+- Saving or deleting a zone, a holiday or a calendar leaves every published timetable as it was.
+- Whatever changes gets a new revision. A published schedule's zone and calendars exist, and a schedule with upcoming runs isn't deleted. These rules and the one above are also checked on every change.
+- A holiday stays in its calendar when others are saved or deleted. An excluded day, a calendar or a job to avoid stays in a draft until it's dropped, and an edit that's refused changes nothing.
+
+## What's only tested
+- Reading commands, the other edits of a draft, and passing each request and its reply between the connection and the proved functions. That includes the time now, and the version that `OPEN` remembers.
+- A run's local time and flags, the counts after `OK`, the list of dropped runs, the `REMOVED` lines, the notes, `outdated`, `SHOW` and `WATCH`.
+- Surviving a crash or a full disk, operators who act at the same time, and that a stranger learns nothing of a token or a draft.
+
+src/pages.tests compares every page of a preview with a slow model, and src/main.tests compares the server with a plain one. test/run.py runs the built server with the largest schedule, and slow/full_store.py fills the whole store.
