@@ -88,6 +88,10 @@ pub fn Preview.new(name: Name, schedule: Schedule, sources: Sources, now: Instan
     }
   }
 
+  claim if succeeds {
+    every i in 1..result.overlapping.size { result.overlapping[i - 1] < result.overlapping[i] }
+  }
+
   // It lists just the upcoming published runs that it doesn't have.
   claim if succeeds {
     every start: Instant {
@@ -147,6 +151,8 @@ fn overlapping_starts(timetable: Timetable, rivals: [Rival]) -> List<Instant> {
     result.has(start)
       == (timetable.starts.has(start) and meets_any(start, timetable.duration, rivals))
   }
+
+  claim every i in 1..result.size { result[i - 1] < result[i] }
 
   var clear = copy timetable.starts
   for done, rival in rivals {
