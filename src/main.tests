@@ -454,6 +454,23 @@ test "a preview can't be accepted once its first run has passed, or after an edi
   })
 }
 
+test "a preview can't be accepted once a run that it would take away has begun" {
+  with_server(() => {
+    publish("ann", "job", ["ADD RULE daily AT 01:30"])
+    set_clock("2027-01-01T00:55:00Z")
+    send_all("ann", ["OPEN job", "DROP RULE daily AT 01:30", "ADD RULE daily AT 03:00"])
+    expect previewed("ann", "NOTE") == []
+
+    set_clock("2027-01-01T01:30:00Z")
+    expect status("ann", "ACCEPT") == "ERR stale"
+    expect previewed("ann", "NOTE") == [
+      "NOTE today's run at 2027-01-01T03:00Z is new, and the job already had one at 2027-01-01T01:30Z",
+    ]
+
+    expect status("ann", "ACCEPT") == "OK"
+  })
+}
+
 test "a new holiday leaves a timetable as it was published, and marks it outdated" {
   with_server(() => {
     publish("ann", "job", ["HOLIDAY uk 2027-12-27", "ADD CALENDAR uk", "ADD RULE daily AT 09:00"])
