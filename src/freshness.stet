@@ -60,6 +60,11 @@ spec fn State.has_overlap(self, preview: Preview) -> Bool {
   }
 }
 
+// Whether a published run of a job begins after one instant, and by another.
+spec fn State.has_run_between(self, name: Name, after: Instant, until: Instant) -> Bool {
+  @schedules.row(name) is some(row) and any start in row.timetable.starts { after < start <= until }
+}
+
 // If a preview's revisions are still current, so is everything that it was given.
 proof fn same_revisions_same_sources(
   earlier: State,
@@ -103,6 +108,8 @@ pub fn accepted_preview_is_current(
   current = found.sources_for(name, schedule) catch _ { return proof_only(false) }
   proof same_revisions_same_sources(earlier, found, name, schedule, given, current)
 
+  // A draft is opened before it's previewed, so a base that's still current was current then too.
+  spec was_current = earlier.schedules.row(name)?.version == base
   prove allows_overlaps or not found.has_overlap(shown)
   proof_only(
     found.supplies_zone(schedule, given)
@@ -110,6 +117,7 @@ pub fn accepted_preview_is_current(
       and found.supplies_rivals(name, schedule, given)
       and not found.has_run_on_holiday(shown)
       and (allows_overlaps or not found.has_overlap(shown))
+      and not (was_current and found.has_run_between(name, previewed_at, accepted_at))
   )
 }
 
