@@ -19,7 +19,7 @@
 ## Other rules
 - Accepting a draft replaces the whole timetable with the draft's upcoming runs. The earlier version isn't kept, so a run that's in progress under it no longer counts for overlaps.
 - A published timetable never changes by itself. A new holiday only marks it `outdated`, and it ends with its span, until somebody accepts a new draft.
-- A preview is out of date once its zone, one of its calendars or a rival's timetable has changed, or its first run's minute has begun.
+- A preview is out of date once its zone, one of its calendars or a rival's timetable has changed, or once one of its runs, or a published run that it would take away, has begun.
 - A draft is lost when its connection closes, which it does after an hour of silence. So does a connection that's waiting in `WATCH`.
 - Runs that fall on the same minute become one, and count once toward the limit.
 - A draft that's accepted after today's run may add another run today. The preview warns of it, and doesn't refuse.

@@ -93,7 +93,8 @@ These are about one timetable. A draft that's accepted after today's run can add
 - A run counts as an overlap exactly when it shares time with a rival's run. A published run counts as removed exactly when it's upcoming and the draft lacks it.
 - An accepted draft stores the very timetable that its preview holds, with no run that's already past, and changes no other schedule. It only replaces the version that it was opened from.
 - Whatever was saved since the preview, it's only accepted if its zone, calendars and rivals are still those that it was given. So no run is then on a saved holiday, and an overlap with a saved rival needs `ANYWAY` (src/freshness.stet).
-- A preview is accepted if it has the same rivals, none of those rows has a new revision, its schedule's version is the same, its runs are all to come, any overlaps are allowed and there's room. A refusal changes nothing.
+- It's not accepted if one of the job's published runs has begun since the preview.
+- A preview is accepted if it has the same rivals, none of those rows has a new revision, its schedule's version is the same, its runs and those that it takes away are all to come, any overlaps are allowed and there's room. A refusal changes nothing.
 
 **What people read:**
 - The pages of `LIST runs`, taken together, have one `RUN` line for each run, in order, whose text gives its start and its end. Those of `LIST overlaps` do the same for the overlapping runs. The rest of each line is only tested.

@@ -344,6 +344,7 @@ spec fn State.is_ready_for(self, acceptance: Acceptance, now: Instant) -> Bool {
   @is_current(preview.value)
     and @schedules.row(preview.name)?.version == acceptance.base
     and (every start in preview.timetable.starts { start > now })
+    and (every start in preview.removed { start > now })
     and (preview.overlapping.is_empty() or acceptance.allows_overlaps)
     and (acceptance.base is not none or @schedules.size() < 1_000)
 }
@@ -369,6 +370,11 @@ pub fn State.publish(edit self, acceptance: Acceptance, now: Instant) -> Revisio
 
   claim if succeeds {
     every start in previewed.timetable.starts { start > now }
+  }
+
+  // The runs that the preview said it would take away haven't begun.
+  claim if succeeds {
+    every start in previewed.removed { start > now }
   }
 
   // An overlap is only published if the operator said so.
@@ -419,5 +425,9 @@ fn State.check_current(self, preview: Preview, now: Instant) {
 
   if preview.timetable.starts.first() is some(start) and start <= now {
     fail Refusal(:stale, "the first run's time has passed, so PREVIEW again")
+  }
+
+  if preview.removed.any(start => start <= now) {
+    fail Refusal(:stale, "a run that this would take away has begun, so PREVIEW again")
   }
 }
