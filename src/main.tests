@@ -588,6 +588,38 @@ test "a job is checked against those that avoid it, too" {
   })
 }
 
+test "a run that's in progress still counts once its schedule is accepted again" {
+  with_server(() => {
+    publish("bob", "backup", ["ADD RULE daily AT 01:00", "SET DURATION 8h"])
+    set_clock("2027-01-01T02:00:00Z")
+    send_all("bob", ["OPEN backup", "SET DURATION 1h", "PREVIEW", "ACCEPT"])
+    power_loss()
+    start([])
+    close("ann")
+    log_in("ann")
+
+    draft("ann", "job", ["ADD AVOID backup", "ADD RULE once 2027-01-01 AT 08:30,09:00"])
+    expect previewed("ann", "RUN") == [
+      "RUN 2027-01-01T08:30Z 2027-01-01T09:00Z fri 2027-01-01T08:30+00:00"
+        + " overlaps=backup@2027-01-01T01:00Z",
+      "RUN 2027-01-01T09:00Z 2027-01-01T09:30Z fri 2027-01-01T09:00+00:00",
+    ]
+
+    expect status("ann", "ACCEPT") == "ERR overlaps"
+  })
+}
+
+test "a run is flagged if one of the published version is still going" {
+  with_server(() => {
+    publish("ann", "job", ["ADD RULE once 2027-01-01 AT 23:00", "SET DURATION 8h"])
+    set_clock("2027-01-02T01:00:00Z")
+    send_all("ann", ["OPEN job", "ADD RULE once 2027-01-02 AT 03:00"])
+    expect previewed("ann", "RUN") == [
+      "RUN 2027-01-02T03:00Z 2027-01-02T11:00Z sat 2027-01-02T03:00+00:00 previous-still-running",
+    ]
+  })
+}
+
 test "when two rivals are moved to the same time at once, only one is accepted" {
   with_server(() => {
     publish("bob", "backup", [])
@@ -671,6 +703,18 @@ test "the preview says when a job that has run today would run again" {
 
     send_all("ann", ["DROP RULE daily AT 09:00,21:00", "ADD RULE daily AT 10:00,21:00"])
     expect previewed("ann", "NOTE") == [
+      "NOTE today's run at 2027-01-05T10:00Z is new, and the job already had one at 2027-01-05T09:00Z",
+    ]
+  })
+}
+
+test "the preview still says so if the job has been accepted again since it ran" {
+  with_server(() => {
+    publish("ann", "job", ["ADD RULE daily AT 09:00"])
+    set_clock("2027-01-05T09:45:00Z")
+    send_all("ann", ["OPEN job", "ADD EXCLUDED 2027-05-03", "PREVIEW", "ACCEPT"])
+    send_all("bob", ["OPEN job", "DROP RULE daily AT 09:00", "ADD RULE daily AT 10:00"])
+    expect previewed("bob", "NOTE") == [
       "NOTE today's run at 2027-01-05T10:00Z is new, and the job already had one at 2027-01-05T09:00Z",
     ]
   })
