@@ -976,3 +976,91 @@ test "the server agrees with a plain model" (rounds: [Round; 3]) {
     }
   })
 }
+
+// ## A diary of runs
+// Two rivals are accepted again and again as the days pass. The diary is what a follower would have
+// kept: each run that has begun, under whatever version, and each that's to come. Its times are in
+// hours since 2027 began in UTC, and the jobs' clocks are five hours behind that.
+
+type Hour = Int where 0 <= it < 24
+type RunHours = Int where 1 <= it <= 60
+type Pause = Int where 0 <= it <= 12
+
+data Entry { job: JobName, start: Int, end: Int }
+data Diary { now: Int = 0, entries: List<Entry> = [] }
+
+// A job is given one daily run, or none. The pauses come before the preview and before the ACCEPT.
+data Rewrite { job: JobName, at: Hour?, hours: RunHours, pauses: [Pause; 2] }
+
+fn timestamp(hour: Int) -> Text {
+  "2027-01-{(hour / 24 + 1).zero_pad(2)}T{(hour % 24).zero_pad(2)}:00"
+}
+
+fn local_day(hour: Int) -> Int { (hour - 5).floor_div(24) }
+
+fn Entry.meets(self, other: Entry) -> Bool { @start < other.end and other.start < @end }
+
+fn Diary.wait(edit self, hours: Int) {
+  @now += hours
+  set_clock("{timestamp(@now)}:30Z")
+}
+
+// Previews the new draft, checks what it says, and returns its runs.
+fn Diary.preview(self, rewrite: Rewrite) -> List<Entry> {
+  job = rewrite.job
+  _ = send("ann", "CLOSE")
+  send_all("ann", ["OPEN {job.name}", "SET DURATION {rewrite.hours}h"])
+  for line in lines_of(send("ann", "SHOW"), "ADD RULE") { send_all("ann", ["DROP{line[3..]}"]) }
+  var runs = List<Entry>()
+  if rewrite.at is some(hour) {
+    send_all("ann", ["ADD RULE daily AT {hour.zero_pad(2)}:00"])
+    for day in 0..10 {
+      first = day * 24 + hour + 5
+      if first > @now {
+        runs.push(Entry { job, start: first, end: first + rewrite.hours })
+      }
+    }
+  }
+
+  page = send("ann", "PREVIEW")
+  lines = lines_of(page, "RUN")
+  begun = @entries.filter(entry => entry.job == job and entry.start <= @now)
+  expect lines.map(line => Text(line[4..20])) == runs.map(run => timestamp(run.start))
+  for i, run in runs {
+    met = @entries.filter(entry => entry.job != job and entry.meets(run))
+    expect lines[i].contains(" overlaps=") == not met.is_empty()
+    expect met.is_empty() or met.any(entry => lines[i].contains("@{timestamp(entry.start)}Z"))
+    expect lines[i].contains(" previous-still-running")
+      == (begun + runs[..i]).any(entry => entry.meets(run))
+  }
+
+  expect page.contains(" overlaps={lines.count(line => line.contains(" overlaps="))} ")
+  is_second_today = runs.any(run => {
+    begun.any(entry => local_day(entry.start) == local_day(run.start))
+      and not @entries.any(entry => entry.job == job and entry.start == run.start)
+  })
+
+  expect page.contains("NOTE today's run") == is_second_today
+  runs
+}
+
+test "however often jobs are accepted, a preview allows for every run that has begun" (
+  rewrites: [Rewrite; 8],
+) {
+  with_server(() => {
+    setup: List<Str> = ["ZONE west -05:00", "SET ZONE west", "SET SPAN 2027-01-01 2027-01-10"]
+    publish("ann", "backup", setup)
+    publish("ann", "payroll", setup + ["ADD AVOID backup"])
+    var diary = Diary {}
+    for rewrite in rewrites {
+      diary.wait(rewrite.pauses[0])
+      runs = diary.preview(rewrite)
+      replaced = diary.entries.filter(entry => entry.job == rewrite.job and entry.start > diary.now)
+      diary.wait(rewrite.pauses[1])
+      is_stale = (runs + replaced).any(entry => entry.start <= diary.now)
+      expect status("ann", "ACCEPT ANYWAY") == if is_stale { "ERR stale" } else { "OK" }
+      if is_stale { continue }
+      diary.entries = diary.entries.filter(entry => not replaced.has(entry)) + runs
+    }
+  })
+}
