@@ -17,7 +17,7 @@
 7. Once I'm told that a timetable is published, it survives a crash, and nobody ever reads half of it.
 
 ## Other rules
-- Accepting a draft replaces the whole timetable with the draft's upcoming runs. The earlier version isn't kept, so a run that's in progress under it no longer counts for overlaps.
+- Accepting a draft replaces the whole timetable with the draft's upcoming runs. A run that began under an earlier version leaves `TIMETABLE`, but still counts for overlaps, `previous-still-running` and the warning of a second run today.
 - A published timetable never changes by itself. A new holiday only marks it `outdated`, and it ends with its span, until somebody accepts a new draft.
 - A preview is out of date once its zone, one of its calendars or a rival's timetable has changed, or once one of its runs, or a published run that it would take away, has begun.
 - A draft is lost when its connection closes, which it does after an hour of silence. So does a connection that's waiting in `WATCH`.

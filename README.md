@@ -90,7 +90,7 @@ These are about one timetable. A draft that's accepted after today's run can add
 
 **Previewing and accepting:**
 - A preview is of the draft as it is now. It's given the saved zone, each of the draft's calendars and each rival, whichever of the two jobs names the other. It's only refused if its zone, its span, its duration or a calendar is missing, or it has over 50,000 runs.
-- A run counts as an overlap exactly when it shares time with a rival's run. A published run counts as removed exactly when it's upcoming and the draft lacks it.
+- A run counts as an overlap exactly when it shares time with a rival's run, even one that began before that rival was last accepted. A published run counts as removed exactly when it's upcoming and the draft lacks it.
 - An accepted draft stores the very timetable that its preview holds, with no run that's already past, and changes no other schedule. It only replaces the version that it was opened from.
 - Whatever was saved since the preview, it's only accepted if its zone, calendars and rivals are still those that it was given. So no run is then on a saved holiday, and an overlap with a saved rival needs `ANYWAY` (src/freshness.stet).
 - It's not accepted if one of the job's published runs has begun since the preview.
@@ -111,4 +111,4 @@ These are about one timetable. A draft that's accepted after today's run can add
 - A run's local time and flags, the counts after `OK`, the list of dropped runs, the `REMOVED` lines, the notes, `outdated`, `SHOW` and `WATCH`.
 - Surviving a crash or a full disk, operators who act at the same time, and that a stranger learns nothing of a token or a draft.
 
-src/pages.tests compares every page of a preview with a slow model, and src/main.tests compares the server with a plain one. test/run.py runs the built server with the largest schedule, and slow/full_store.py fills the whole store.
+src/pages.tests compares every page of a preview with a slow model. src/main.tests compares the server with a plain one, and with a diary of runs as the days pass. test/run.py runs the built server with the largest schedule, and slow/full_store.py fills the whole store.

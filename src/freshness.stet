@@ -54,9 +54,7 @@ spec fn State.has_overlap(self, preview: Preview) -> Bool {
   any start in preview.timetable.starts, other: Name {
     @is_rival(other, preview.name, preview.schedule)
       and @schedules.row(other) is some(rival)
-      and any theirs in rival.timetable.starts {
-        start < theirs + rival.timetable.duration and theirs < start + preview.timetable.duration
-      }
+      and rival.timetable.is_busy(start, start + preview.timetable.duration)
   }
 }
 

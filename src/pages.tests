@@ -228,6 +228,12 @@ fn Model.flags(self, start: Int, calls: [Call], starts: [Int]) -> List<Text> {
 
   length = @sample.duration * 30
   if starts.any(other => other < start < other + length) { flags.add("previous-still-running") }
+  for other in @sample.starts_of(@sample.replaced) {
+    if other <= @sample.now_instant() and start < other + @sample.replaced.minutes() {
+      flags.add("previous-still-running")
+    }
+  }
+
   for i, rival in @sample.rivals {
     theirs = @sample.starts_of(rival)
     if theirs.first_where(at => max(at, start) < min(at + rival.minutes(), start + length))

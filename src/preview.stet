@@ -72,6 +72,11 @@ pub fn Preview.new(name: Name, schedule: Schedule, sources: Sources, now: Instan
     }
   }
 
+  // It remembers the job's runs that have begun.
+  claim if succeeds {
+    result.timetable.earlier_runs == (sources.replaced?.runs_begun_by(now) else [])
+  }
+
   // No run starts on a holiday in any of the calendars, or on a day that the draft excludes.
   claim if succeeds {
     every start in result.timetable.starts, day: Day {
@@ -106,7 +111,13 @@ pub fn Preview.new(name: Name, schedule: Schedule, sources: Sources, now: Instan
   span = schedule.span else fail Refusal(:incomplete, "SET SPAN first")
   duration = schedule.duration else fail Refusal(:incomplete, "SET DURATION first")
   job = job_for(schedule, span, sources)
-  timetable = Timetable { span, duration, starts: job.starts_after(now) }
+  timetable = Timetable {
+    span,
+    duration,
+    starts: job.starts_after(now),
+    earlier_runs: sources.replaced?.runs_begun_by(now) else [],
+  }
+
   overlapping = overlapping_starts(timetable, sources.rivals)
   removed: List<Instant> = match sources.replaced {
     some(replaced) => replaced.starts_after(now).filter(start => not timetable.has_start(start))
@@ -140,9 +151,7 @@ fn job_for(schedule: Schedule, span: Span, sources: Sources) -> Job {
 }
 
 spec fn meets_any(start: Int, duration: Int, rivals: [Rival]) -> Bool {
-  any rival in rivals, other in rival.timetable.starts {
-    max(start, other) < min(start + duration, other + rival.timetable.duration)
-  }
+  any rival in rivals { rival.timetable.is_busy(start, start + duration) }
 }
 
 // Taking one rival at a time keeps its timetable in the processor's cache.

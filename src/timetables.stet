@@ -2,8 +2,26 @@
 import ./dates { Instant, Span, format_instant }
 import ./schedules { RunTime }
 
-pub data Timetable { span: Span, duration: RunTime, starts: List<Instant> }
-  where every i in 1..starts.size { starts[i - 1] < starts[i] }
+pub data Run { start: Instant, duration: RunTime }
+
+pub data Timetable {
+  span: Span,
+  duration: RunTime,
+  starts: List<Instant>,
+
+  // Of the runs that began under earlier versions, the latest and any that outlast it. Followers
+  // aren't given these, but previews have to allow for them.
+  earlier_runs: List<Run> = [],
+} where every i in 1..starts.size { starts[i - 1] < starts[i] }
+
+fn Run.end(self) -> Int { @start + @duration }
+
+// Whether any run, of this version or an earlier one, is in progress at some time from `from` until
+// `until`.
+pub spec fn Timetable.is_busy(self, from: Int, until: Int) -> Bool {
+  (any start in @starts { start < until and from < start + @duration })
+    or any run in @earlier_runs { run.start < until and from < run.start + run.duration }
+}
 
 // Whether a line is RUN, this run's start and its end, with any other words after those.
 pub spec fn Timetable.is_line_for(self, line: [u8], start: Int) -> Bool {
@@ -33,12 +51,34 @@ pub fn Timetable.starts_after(self, instant: Instant) -> [Instant] {
   @starts[@starts.partition_point(start => start <= instant)..]
 }
 
+// Returns what the next version keeps as its earlier runs.
+pub fn Timetable.runs_begun_by(self, now: Instant) -> List<Run> {
+  // From now on, they take up just the time that all the runs that have begun do.
+  claim every minute: Instant {
+    if minute > now {
+      (any run in result { run.start <= minute < run.start + run.duration })
+        == ((any start in @starts { start <= now and minute < start + @duration })
+          or any run in @earlier_runs { run.start <= minute < run.start + run.duration })
+    }
+  }
+
+  begun = @starts[..@starts.partition_point(start => start <= now)]
+  latest = Run { start: begun.last() else return @earlier_runs, duration: @duration }
+  @earlier_runs.filter(run => run.end() > latest.end()) + [latest]
+}
+
 // Returns the start of the first run that's in progress at any time from `from` until `until`. A
 // run is over at its end, so one can start as another ends.
 pub fn Timetable.first_run_during(self, from: Instant, until: Instant) -> Instant? {
-  claim (result is not none) == any start in @starts { start < until and from < start + @duration }
+  claim (result is not none) == @is_busy(from, until)
   claim if result is some(start) {
-    @starts.has(start) and start < until and from < start + @duration
+    start < until
+      and ((@starts.has(start) and from < start + @duration)
+        or any run in @earlier_runs { run.start == start and from < start + run.duration })
+  }
+
+  if @earlier_runs.first_where(run => run.start < until and from < run.end()) is some(run) {
+    return run.start
   }
 
   start = try @starts.get(@starts.partition_point(each => each + @duration <= from))

@@ -57,11 +57,11 @@ fn second_run_today(preview: Preview, sources: Sources, now: Instant) -> List<Te
   zone = sources.zone
   today = zone.day_at(now)
   earlier =
-    replaced.starts.last_where(start => start <= now and zone.day_at(start) == today) else return []
+    preview.timetable.earlier_runs.last_where(run => zone.day_at(run.start) == today) else return []
   added = preview.timetable.starts.first_where(
     start => zone.day_at(start) == today and not replaced.has_start(start)
   ) else return []
   [
-    "today's run at {format_instant(added)} is new, and the job already had one at {format_instant(earlier)}",
+    "today's run at {format_instant(added)} is new, and the job already had one at {format_instant(earlier.start)}",
   ]
 }
