@@ -1,6 +1,11 @@
 # Notes
 
 ## Open questions
+- **Should a draft be refused if it runs a job a second time?** If the job has run today and the draft adds another run today, the preview warns, and a plain `ACCEPT` goes through. Across days there's no warning at all: if a month-end job ran on Friday because Monday was a holiday, and that holiday is then deleted, the next draft runs it on Monday too. Either could need `ANYWAY` instead.
+- **Should a run that's moved back to a time that has passed be listed as dropped?** It isn't, since it may well have run. So a new job that's due tomorrow, on a holiday, can lose that run without a word. If the run was already published for tomorrow, it's listed as removed.
+- **May a schedule be deleted while its last run is still going?** Yes, and its runs then stop counting, for overlaps and for a new schedule of the same name. The deletion could be refused until the run ends, which can take 31 days.
+- **Should `TIMETABLE` keep a run that has just begun?** No, it has just the previewed runs. So if a draft is accepted at 09:00, a follower that hasn't yet started the 09:00 run won't find it there.
+- **Should a zone say how far its table goes?** It doesn't, so the preview only warns of a whole year with no changes. A table that has March's change and lacks October's puts the winter's runs an hour out, with no note.
 - **When does a job run if the clocks skip its time?** SPEC.md only says that it runs once that day. It runs as soon as the clocks have changed, so 02:30 becomes 03:00. If they jump into the next day, it runs in the minute before they do. A repeated time runs the first time round.
 - **Should an overlap stop a draft from being accepted?** SPEC.md only says to flag it. A plain `ACCEPT` is refused, and `ACCEPT ANYWAY` goes through.
 - **Is the weekend excluded?** No. A daily job runs at the weekend, but a run is never moved onto it, and it has no working days.
@@ -22,8 +27,7 @@
 - A preview is out of date once its zone, one of its calendars or a rival's timetable has changed, or once one of its runs, or a published run that it would take away, has begun.
 - A draft is lost when its connection closes, which it does after an hour of silence. So does a connection that's waiting in `WATCH`.
 - Runs that fall on the same minute become one, and count once toward the limit.
-- A draft that's accepted after today's run may add another run today. The preview warns of it, and doesn't refuse.
-- The dropped runs are listed from today on. A run that's moved back to a time that has passed isn't in any list.
+- The dropped runs are listed from today on.
 - A month that has no 31st, or no fifth Friday, has no run. The preview lists it as dropped.
 - A run belongs to the span that it lands in. `IN` names the months in which it's due, before it's moved.
 - A run is over at its end, so one that starts as another ends doesn't overlap it. Durations are real time, whatever the clocks do.

@@ -86,14 +86,14 @@ The proofs cover calls that return, and take the store's word for what its table
   - a `daily` job with no `OR` also has one at the weekend, unless that day is excluded
   - a `monthly last workday` job has one on the month's last working day, and none on any other.
 
-These are about one timetable. A draft that's accepted after today's run can add another that day, and the preview only warns of it.
+These are about one timetable. A draft that's accepted after today's run can add another that day, and the preview only warns of it. NOTES.md has the other ways in which a new draft can repeat or lose a run.
 
 **Previewing and accepting:**
 - A preview is of the draft as it is now. It's given the saved zone, each of the draft's calendars and each rival, whichever of the two jobs names the other. It's only refused if its zone, its span, its duration or a calendar is missing, or it has over 50,000 runs.
 - A run counts as an overlap exactly when it shares time with a rival's run, even one that began before that rival was last accepted. A published run counts as removed exactly when it's upcoming and the draft lacks it.
 - An accepted draft stores the very timetable that its preview holds, with no run that's already past, and changes no other schedule. It only replaces the version that it was opened from.
 - Whatever was saved since the preview, it's only accepted if its zone, calendars and rivals are still those that it was given. So no run is then on a saved holiday, and an overlap with a saved rival needs `ANYWAY` (src/freshness.stet).
-- It's not accepted if one of the job's published runs has begun since the preview.
+- A preview isn't accepted if one of the job's published runs has begun since it was made.
 - A preview is accepted if it has the same rivals, none of those rows has a new revision, its schedule's version is the same, its runs and those that it takes away are all to come, any overlaps are allowed and there's room. A refusal changes nothing.
 
 **What people read:**
