@@ -40,10 +40,6 @@ proof fn add_line(text: [u8], line: [u8]) {
   claim if (text.size == 0 or text.last() == '\n') and not line.has('\n') {
     (text + line + "\n").parts('\n') == before[..before.size - 1] + [line, ""]
   }
-
-  if text.last() is some(c) {
-    if c == '\n' { parts_join(text[..text.size - 1], '\n', "") }
-  }
 }
 
 pub fn refused(refusal: Refusal) -> Text { "ERR {refusal.code.name} {refusal.message}\n" }
