@@ -720,6 +720,115 @@ test "the preview still says so if the job has been accepted again since it ran"
   })
 }
 
+// ## Runs that a draft would repeat or miss
+// 31 May 2030 is a Friday.
+
+const friday_off = "HOLIDAY uk 2030-05-31"
+
+// Opens a schedule of 45-minute runs in UTC, with the calendar uk.
+fn draft_in_2030(name: Str, edits: [Str]) {
+  send_all("ann", ["ZONE utc +00:00", "HOLIDAY uk 2030-12-25", "OPEN {name}", "SET ZONE utc"])
+  send_all("ann", ["SET DURATION 45m", "ADD CALENDAR uk"])
+  send_all("ann", edits)
+}
+
+fn publish_pay(edits: [Str]) {
+  set_clock("2030-04-01T00:00:00Z")
+  draft_in_2030("pay", ["SET SPAN 2030-04-01 2030-06-30", "ADD RULE monthly last workday AT 18:00"])
+  send_all("ann", edits + ["PREVIEW", "ACCEPT"])
+}
+
+// Publishes a job for 09:00 each day in May. At a time on the 15th, opens it and changes its hour.
+fn move_daily_job(at: Str, to: Str) {
+  set_clock("2030-05-01T00:00:00Z")
+  draft_in_2030("job", ["SET SPAN 2030-05-01 2030-05-31", "ADD RULE daily AT 09:00"])
+  send_all("ann", ["PREVIEW", "ACCEPT"])
+  set_clock("2030-05-15T{at}:00Z")
+  send_all("ann", ["OPEN job", "DROP RULE daily AT 09:00", "ADD RULE daily AT {to}"])
+}
+
+// Returns a new preview's notes, and then its counts.
+fn notes_and_counts() -> List<Text> {
+  page = send("ann", "PREVIEW")
+  lines_of(page, "NOTE") + lines_of(page, "OK").map(line => line.words().list()[3..].join(" "))
+}
+
+fn published_starts(name: Str) -> List<Text> {
+  published_times(name).map(line => Text(line[4..21]))
+}
+
+test "a month-end job that has run needs ANYWAY to run again when its holiday is deleted" {
+  with_server(() => {
+    publish_pay([friday_off])
+    if each(false, true) {
+      set_clock("2030-05-30T19:00:00Z")
+      send_all("ann", ["OPEN pay", "PREVIEW", "ACCEPT"])
+      power_loss()
+      start([])
+      close("ann")
+      log_in("ann")
+    }
+
+    set_clock("2030-05-30T20:00:00Z")
+    send_all("ann", ["DELETE {friday_off}", "OPEN pay"])
+    expect notes_and_counts() == [
+      "NOTE the run at 2030-05-31T18:00Z may repeat the one at 2030-05-30T18:00Z",
+      "runs=2 overlaps=0 dropped=0 removed=0",
+    ]
+
+    before = send("reader", "TIMETABLE pay")
+    expect status("ann", "ACCEPT") == "ERR repeats"
+    expect send("reader", "TIMETABLE pay") == before
+
+    send_all("ann", ["ACCEPT ANYWAY", "OPEN pay"])
+    expect published_starts("pay") == ["2030-05-31T18:00Z", "2030-06-28T18:00Z"]
+    expect previewed("ann", "NOTE") == []
+  })
+}
+
+test "canceling the day of a repeated run cures it" {
+  with_server(() => {
+    publish_pay([friday_off])
+    set_clock("2030-05-30T20:00:00Z")
+    send_all("ann", ["DELETE {friday_off}", "OPEN pay", "ADD CANCELED 2030-05-31"])
+    expect notes_and_counts() == ["runs=1 overlaps=0 dropped=1 removed=0"]
+    expect status("ann", "ACCEPT") == "OK"
+    expect published_starts("pay") == ["2030-06-28T18:00Z"]
+  })
+}
+
+test "a second run today needs ANYWAY, and has just its own note" {
+  with_server(() => {
+    move_daily_job("10:00", "15:00")
+    expect previewed("ann", "NOTE") == [
+      "NOTE today's run at 2030-05-15T15:00Z is new, and the job already had one at 2030-05-15T09:00Z",
+    ]
+
+    expect status("ann", "ACCEPT") == "ERR repeats"
+    expect status("ann", "ACCEPT ANYWAY") == "OK"
+  })
+}
+
+test "a run that's still to come can be moved to later in its day" {
+  with_server(() => {
+    move_daily_job("08:00", "15:00")
+    expect notes_and_counts() == ["runs=17 overlaps=0 dropped=0 removed=17"]
+    expect status("ann", "ACCEPT") == "OK"
+  })
+}
+
+test "a new span, or canceling the day of the last run, repeats nothing" {
+  with_server(() => {
+    publish_pay([])
+    set_clock("2030-07-01T09:00:00Z")
+    send_all("ann", ["OPEN pay", "SET SPAN 2030-07-01 2030-07-31"])
+    if each(false, true) { send_all("ann", ["ADD CANCELED 2030-06-28"]) }
+    expect notes_and_counts() == ["runs=1 overlaps=0 dropped=0 removed=0"]
+    expect status("ann", "ACCEPT") == "OK"
+    expect published_starts("pay") == ["2030-07-31T18:00Z"]
+  })
+}
+
 // ## Following a timetable
 
 fn receive(connection: Str) -> Text { write_bytes(connection, "", 1s).bytes().utf8_lossy() }
