@@ -1173,3 +1173,91 @@ test "however often jobs are accepted, a preview allows for every run that has b
     }
   })
 }
+
+// ## A month's end
+// Holidays come and go in the last days of May 2030, and after each change an operator previews a
+// month-end job and tries a plain ACCEPT. The model knows nothing of how the server decides. It
+// only asks whether May's run has happened, and whether the draft's is still to come. Its times are
+// in hours since Monday the 27th began, by the job's clocks.
+
+table MonthEnd | pattern: Str           | move: Str {
+  last_workday | "monthly last workday" | ""
+  day_before   | "monthly -2 workday"   | ""
+  moved_back   | "monthly last day"     | " OR previous"
+  moved_on     | "monthly 31 day"       | " OR next"
+}
+
+type LateMayDay = Int where 29 <= it <= 31
+type HoursAhead = Int where -11 <= it <= 13
+type Wait = Int where 0 <= it <= 40
+
+// After a wait, a day is made a holiday, or stops being one.
+data Toggle { wait: Wait, day: LateMayDay }
+
+data Payroll { rule: MonthEnd, at: Hour, ahead: HoursAhead }
+
+fn Payroll.in_utc(self, hour: Int) -> Text {
+  monday = time.parse("2030-05-27T00:00:00Z") else panic("bad time")
+  time.format(monday + 1h * (hour - @ahead))[..16]
+}
+
+fn Payroll.may_run(self, holidays: Set<Int>) -> Int {
+  working = [27, 28, 29, 30, 31].filter(day => not holidays.has(day))
+  day = match @rule {
+    :last_workday | :moved_back => working[working.size - 1]
+    :day_before => working[working.size - 2]
+    :moved_on => if holidays.has(31) { 34 } else { 31 }  // That's Monday 3 June.
+  }
+
+  (day - 27) * 24 + @at
+}
+
+test "however its holidays change, a plain ACCEPT never repeats a month-end run" (
+  payroll: Payroll,
+  first_holidays: List<LateMayDay>,
+  toggles: [Toggle; 8],
+) {
+  with_server(() => {
+    var holidays = Set.of(first_holidays.map(day => Int(day)))
+    for day in holidays { send_all("ann", ["HOLIDAY uk 2030-05-{day}"]) }
+    sign = if payroll.ahead < 0 { "-" } else { "+" }
+    publish_pay([
+      "ZONE here {sign}{payroll.ahead.abs().zero_pad(2)}:00",
+      "SET ZONE here",
+      "SET SPAN 2030-04-01 2030-07-31",
+      "DROP RULE monthly last workday AT 18:00",
+      "ADD RULE {payroll.rule.pattern} AT {payroll.at.zero_pad(2)}:00{payroll.rule.move}",
+    ])
+
+    var now = 24, published = payroll.may_run(holidays)
+    for toggle in toggles {
+      now += toggle.wait
+      set_clock("{payroll.in_utc(now)}:30Z")
+      holiday = "HOLIDAY uk 2030-05-{toggle.day}"
+      if holidays.add(toggle.day) {
+        send_all("bob", [holiday])
+      } else {
+        holidays.swap_remove(toggle.day)
+        send_all("bob", ["DELETE {holiday}"])
+      }
+
+      _ = send("ann", "CLOSE")
+      send_all("ann", ["OPEN pay"])
+      notes = previewed("ann", "NOTE")
+      drafted = payroll.may_run(holidays)
+      if published <= now < drafted {
+        expect notes == [
+          "NOTE the run at {payroll.in_utc(drafted)}Z may repeat the one at {payroll.in_utc(published)}Z",
+        ]
+
+        expect status("ann", "ACCEPT") == "ERR repeats"
+      } else if published <= now {
+        expect status("ann", "ACCEPT") == "OK"
+      } else if now < drafted {
+        expect notes == [] and status("ann", "ACCEPT") == "OK"
+        expect published_starts("pay")[0] == "{payroll.in_utc(drafted)}Z"
+        published = drafted
+      }
+    }
+  })
+}
