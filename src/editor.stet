@@ -65,17 +65,17 @@ fn Editor.open(edit self, state: State, name: Name) -> Text {
   reply.ok("version={published.version}")
 }
 
-pub fn Editor.acceptance(self, operator: Str, allows_overlaps: Bool) -> Acceptance {
+pub fn Editor.acceptance(self, operator: Str, said_anyway: Bool) -> Acceptance {
   claim succeeds == (@draft?.viewer is not none)
   claim if succeeds and @draft is some(draft) and draft.viewer is some(viewer) {
     identical(result.preview, viewer.preview)
       and result.base == draft.base
-      and result.allows_overlaps == allows_overlaps
+      and result.said_anyway == said_anyway
   }
 
   draft = @draft else fail no_draft()
   viewer = draft.viewer else fail no_preview()
-  Acceptance { preview: viewer.preview, base: draft.base, operator, allows_overlaps }
+  Acceptance { preview: viewer.preview, base: draft.base, operator, said_anyway }
 }
 
 fn Draft.change(edit self, state: State, change: Edit) {

@@ -92,7 +92,7 @@ pub fn accepted_preview_is_current(
   previewed_at: Instant,
   accepted_at: Instant,
   base: Revision?,
-  allows_overlaps: Bool,
+  said_anyway: Bool,
 ) -> ProofOnly<Bool> fails nothing {
   proved require earlier.is_valid() and later.follows(earlier)
   claim result
@@ -100,7 +100,7 @@ pub fn accepted_preview_is_current(
   given = earlier.sources_for(name, schedule) catch _ { return proof_only(true) }
   preview = Preview(name, schedule, given, previewed_at) catch _ { return proof_only(true) }
   spec shown = preview
-  acceptance = Acceptance { preview: Frozen.of(preview), base, operator: "", allows_overlaps }
+  acceptance = Acceptance { preview: Frozen.of(preview), base, operator: "", said_anyway }
   found = copy later
   _ = later.publish(acceptance, accepted_at) catch _ { return proof_only(true) }
   current = found.sources_for(name, schedule) catch _ { return proof_only(false) }
@@ -108,13 +108,13 @@ pub fn accepted_preview_is_current(
 
   // A draft is opened before it's previewed, so a base that's still current was current then too.
   spec was_current = earlier.schedules.row(name)?.version == base
-  prove allows_overlaps or not found.has_overlap(shown)
+  prove said_anyway or not found.has_overlap(shown)
   proof_only(
     found.supplies_zone(schedule, given)
       and found.supplies_calendars(schedule, given)
       and found.supplies_rivals(name, schedule, given)
       and not found.has_run_on_holiday(shown)
-      and (allows_overlaps or not found.has_overlap(shown))
+      and (said_anyway or not found.has_overlap(shown))
       and not (was_current and found.has_run_between(name, previewed_at, accepted_at))
   )
 }
@@ -127,21 +127,22 @@ pub proof fn same_version_same_schedule(opened: State, later: State, name: Name)
   claim identical(later.schedules.row(name), opened.schedules.row(name))
 }
 
-// A new preview is accepted, unless it has overlaps that aren't allowed or the store is full.
+// A new preview is accepted, unless it needs an ANYWAY that wasn't said or the store is full.
 pub fn new_preview_is_accepted(
   edit state: State,
   name: Name,
   schedule: Schedule,
   now: Instant,
-  allows_overlaps: Bool,
+  said_anyway: Bool,
 ) -> ProofOnly<Bool> fails nothing {
   claim result
 
   sources = state.sources_for(name, schedule) catch _ { return proof_only(true) }
   preview = Preview(name, schedule, sources, now) catch _ { return proof_only(true) }
   base = state.schedules.get(name)?.version
-  spec has_excuse = (state.has_overlap(preview) and not allows_overlaps)
-    or (base is none and state.schedules.size() >= 1_000)
+  spec needs_anyway = state.has_overlap(preview) or preview.repeat is not none
+  spec has_excuse =
+    (needs_anyway and not said_anyway) or (base is none and state.schedules.size() >= 1_000)
   prove every start in preview.timetable.starts { start > now }
   if preview.overlapping.first() is some(start) {
     prove preview.overlapping.has(start)
@@ -150,7 +151,7 @@ pub fn new_preview_is_accepted(
     prove state.has_overlap(preview)
   }
 
-  acceptance = Acceptance { preview: Frozen.of(preview), base, operator: "", allows_overlaps }
+  acceptance = Acceptance { preview: Frozen.of(preview), base, operator: "", said_anyway }
   _ = state.publish(acceptance, now) catch _ { return proof_only(has_excuse) }
   proof_only(true)
 }

@@ -467,7 +467,8 @@ test "a preview can't be accepted once a run that it would take away has begun" 
       "NOTE today's run at 2027-01-01T03:00Z is new, and the job already had one at 2027-01-01T01:30Z",
     ]
 
-    expect status("ann", "ACCEPT") == "OK"
+    expect status("ann", "ACCEPT") == "ERR repeats"
+    expect status("ann", "ACCEPT ANYWAY") == "OK"
   })
 }
 

@@ -1,6 +1,7 @@
 // A draft's runs, worked out once and then fixed. Its pages are all read from this one value,
 // and accepting it publishes the same timetable, without working anything out again.
 import ./calendars { Calendar }
+import ./changeover { Repeat }
 import ./dates { Day, Instant, Span }
 import ./dropped { Dropped }
 import ./names { Name }
@@ -35,6 +36,7 @@ pub type Preview {
   pub readonly overlapping: List<Instant>,  // The starts of the runs that overlap a rival's.
   pub readonly dropped: List<Dropped>,
   pub readonly removed: List<Instant>,  // The published runs that accepting would take away.
+  pub readonly repeat: Repeat?,
   pub readonly revisions: Revisions,
 }
 
@@ -124,11 +126,17 @@ pub fn Preview.new(name: Name, schedule: Schedule, sources: Sources, now: Instan
     none => []
   }
 
+  repeat: Repeat? = match sources.replaced {
+    some(replaced) => changeover.find_repeat(job, timetable, replaced.value, now)
+    none => none
+  }
+
   Preview {
     name,
     schedule,
     dropped: dropped.find(job, sources.zone.day_at(now)),
     removed,
+    repeat,
     job,
     timetable: Frozen.of(timetable),
     rivals: sources.rivals,

@@ -16,7 +16,7 @@ pub type Request =
   | query(Query)
   | update(Update)
   | draft(DraftCommand)
-  | accept(allows_overlaps: Bool)
+  | accept(said_anyway: Bool)
 
 // Reads what's saved.
 pub type Query =

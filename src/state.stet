@@ -327,12 +327,7 @@ pub fn State.is_outdated(self, published: Published) -> Bool {
 }
 
 // An operator's request to publish a preview. `base` is the version that the draft was opened from.
-pub data Acceptance {
-  preview: Frozen<Preview>,
-  base: Revision?,
-  operator: Text,
-  allows_overlaps: Bool,
-}
+pub data Acceptance { preview: Frozen<Preview>, base: Revision?, operator: Text, said_anyway: Bool }
 
 spec fn State.is_current(self, preview: Preview) -> Bool {
   @sources_for(preview.name, preview.schedule) returns sources
@@ -345,7 +340,8 @@ spec fn State.is_ready_for(self, acceptance: Acceptance, now: Instant) -> Bool {
     and @schedules.row(preview.name)?.version == acceptance.base
     and (every start in preview.timetable.starts { start > now })
     and (every start in preview.removed { start > now })
-    and (preview.overlapping.is_empty() or acceptance.allows_overlaps)
+    and (preview.overlapping.is_empty() or acceptance.said_anyway)
+    and (preview.repeat is none or acceptance.said_anyway)
     and (acceptance.base is not none or @schedules.size() < 1_000)
 }
 
@@ -377,9 +373,9 @@ pub fn State.publish(edit self, acceptance: Acceptance, now: Instant) -> Revisio
     every start in previewed.removed { start > now }
   }
 
-  // An overlap is only published if the operator said so.
-  claim if succeeds {
-    previewed.overlapping.is_empty() or acceptance.allows_overlaps
+  // An overlap or a repeat is only published if the operator said so.
+  claim if succeeds and not acceptance.said_anyway {
+    previewed.overlapping.is_empty() and previewed.repeat is none
   }
 
   // It's refused if a row that the preview used has another revision, or if its rivals differ.
@@ -389,16 +385,13 @@ pub fn State.publish(edit self, acceptance: Acceptance, now: Instant) -> Revisio
   claim if (old self).is_ready_for(acceptance, now) { succeeds }
   claim if fails { identical(self, old self) }
 
-  Acceptance { preview, base, operator, allows_overlaps } = acceptance
+  Acceptance { preview, base, operator, said_anyway } = acceptance
   if @schedules.get(preview.name)?.version != base {
     fail Refusal(:conflict, "{preview.name} has changed since you opened it, so CLOSE and OPEN it")
   }
 
   @check_current(preview.value, now)
-  if not preview.overlapping.is_empty() and not allows_overlaps {
-    fail Refusal(:overlaps, "see LIST OVERLAPS, and then edit the draft or ACCEPT ANYWAY")
-  }
-
+  if not said_anyway { check_harmless(preview.value) }
   if base is none and @schedules.size() >= max_schedules {
     fail Refusal(:full, "there can be at most {max_schedules} schedules")
   }
@@ -429,5 +422,16 @@ fn State.check_current(self, preview: Preview, now: Instant) {
 
   if preview.removed.any(start => start <= now) {
     fail Refusal(:stale, "a run that this would take away has begun, so PREVIEW again")
+  }
+}
+
+// Refuses what an operator has to say ANYWAY to.
+fn check_harmless(preview: Preview) {
+  if not preview.overlapping.is_empty() {
+    fail Refusal(:overlaps, "see LIST OVERLAPS, and then edit the draft or ACCEPT ANYWAY")
+  }
+
+  if preview.repeat is not none {
+    fail Refusal(:repeats, "see the preview's NOTE, and then edit the draft or ACCEPT ANYWAY")
   }
 }

@@ -7,7 +7,7 @@ const utc = Zone { first_offset: 0, changes: [] }
 fn State.accept(edit self, name: Name, schedule: Schedule) {
   preview = Frozen.of(Preview(name, schedule, @sources_for(name, schedule), 0))
   base = @schedules.get(name)?.version
-  _ = @publish(Acceptance { preview, base, operator: "ann", allows_overlaps: false }, 0)
+  _ = @publish(Acceptance { preview, base, operator: "ann", said_anyway: false }, 0)
 }
 
 // Returns whether the rules allow this edit, starting from a job that uses a zone and a calendar.

@@ -88,8 +88,8 @@ fn Session.respond(
       connection.flush()
       @editor.run(database.state(), command)
     }
-    :accept(allows_overlaps) => {
-      acceptance = @editor.acceptance(@require_operator(), allows_overlaps)
+    :accept(said_anyway) => {
+      acceptance = @editor.acceptance(@require_operator(), said_anyway)
       connection.flush()
       version = database.change(rules.no_caller(), (state, tx) => {
         state.publish(acceptance, dates.instant_of(tx.now))

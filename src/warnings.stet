@@ -1,11 +1,9 @@
-// Points out what could make a preview misleading. None of these stops a draft from being accepted.
+// Writes a preview's notes, which point out what its runs alone don't show.
 import ./dates { Instant, date_of, format_instant, minutes_per_day }
 import ./preview { Preview, Sources }
 
 pub fn find(preview: Preview, sources: Sources, now: Instant) -> List<Text> {
-  missing_years(preview, sources, now)
-    + unchecked_rivals(preview)
-    + second_run_today(preview, sources, now)
+  missing_years(preview, sources, now) + unchecked_rivals(preview) + repeated_run(preview)
 }
 
 // A calendar or a table of clock changes that has run out looks just like a year with none.
@@ -51,17 +49,12 @@ fn unchecked_rivals(preview: Preview) -> List<Text> {
   warnings
 }
 
-// Moving a job to later in the day, after it has run, would run it again.
-fn second_run_today(preview: Preview, sources: Sources, now: Instant) -> List<Text> {
-  replaced = sources.replaced else return []
-  zone = sources.zone
-  today = zone.day_at(now)
-  earlier =
-    preview.timetable.earlier_runs.last_where(run => zone.day_at(run.start) == today) else return []
-  added = preview.timetable.starts.first_where(
-    start => zone.day_at(start) == today and not replaced.has_start(start)
-  ) else return []
-  [
-    "today's run at {format_instant(added)} is new, and the job already had one at {format_instant(earlier.start)}",
-  ]
+fn repeated_run(preview: Preview) -> List<Text> {
+  repeat = preview.repeat else return []
+  (start, earlier) = (format_instant(repeat.start), format_instant(repeat.earlier))
+  if repeat.is_today {
+    ["today's run at {start} is new, and the job already had one at {earlier}"]
+  } else {
+    ["the run at {start} may repeat the one at {earlier}"]
+  }
 }
