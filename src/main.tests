@@ -830,6 +830,61 @@ test "a new span, or canceling the day of the last run, repeats nothing" {
   })
 }
 
+const thursday_passed = "NOTE the run at 2030-05-30T18:00Z has passed, and the job didn't run then"
+
+fn dropped_lines() -> List<Text> { lines_of(send("ann", "LIST dropped"), "DROPPED") }
+
+test "a month-end run that a new holiday moves to a time that has passed needs ANYWAY to be lost" {
+  with_server(() => {
+    publish_pay([])
+    set_clock("2030-05-30T20:00:00Z")
+    send_all("ann", [friday_off, "OPEN pay"])
+    before = send("reader", "TIMETABLE pay")
+    for now in ["2030-05-30T20:00:00Z", "2030-05-31T09:00:00Z"] {
+      set_clock(now)
+      expect notes_and_counts() == [thursday_passed, "runs=1 overlaps=0 dropped=1 removed=1"]
+      expect status("ann", "ACCEPT") == "ERR misses"
+      expect dropped_lines() == ["DROPPED 2030-05-30 thu time-passed"]
+      expect send("reader", "TIMETABLE pay") == before
+    }
+
+    expect status("ann", "ACCEPT ANYWAY") == "OK"
+    expect published_starts("pay") == ["2030-06-28T18:00Z"]
+  })
+}
+
+test "a month-end run that's moved to a time that's still to come is just published" {
+  with_server(() => {
+    publish_pay([])
+    set_clock("2030-05-30T17:00:00Z")
+    send_all("ann", [friday_off, "OPEN pay"])
+    expect notes_and_counts() == ["runs=2 overlaps=0 dropped=0 removed=1"]
+    expect status("ann", "ACCEPT") == "OK"
+    expect published_starts("pay") == ["2030-05-30T18:00Z", "2030-06-28T18:00Z"]
+  })
+}
+
+test "a new job's run that's moved to a time that has passed is listed, and needs no ANYWAY" {
+  with_server(() => {
+    set_clock("2030-05-30T20:00:00Z")
+    draft_in_2030("job", [friday_off, "SET SPAN 2030-05-01 2030-05-31"])
+    send_all("ann", ["ADD RULE monthly 31 day AT 18:00 OR previous"])
+    expect notes_and_counts() == [thursday_passed, "runs=0 overlaps=0 dropped=1 removed=0"]
+    expect dropped_lines() == ["DROPPED 2030-05-30 thu time-passed"]
+    expect status("ann", "ACCEPT") == "OK"
+  })
+}
+
+test "moving today's run to an hour that has passed needs ANYWAY" {
+  with_server(() => {
+    move_daily_job("08:00", "07:00")
+    expect previewed("ann", "NOTE")
+      == ["NOTE the run at 2030-05-15T07:00Z has passed, and the job didn't run then"]
+    expect dropped_lines() == ["DROPPED 2030-05-15 wed time-passed"]
+    expect status("ann", "ACCEPT") == "ERR misses"
+  })
+}
+
 // ## Following a timetable
 
 fn receive(connection: Str) -> Text { write_bytes(connection, "", 1s).bytes().utf8_lossy() }
