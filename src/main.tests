@@ -1268,7 +1268,7 @@ fn Payroll.may_run(self, holidays: Set<Int>) -> Int {
   (day - 27) * 24 + @at
 }
 
-test "however its holidays change, a plain ACCEPT never repeats a month-end run" (
+test "however its holidays change, a plain ACCEPT never repeats or loses a month-end run" (
   payroll: Payroll,
   first_holidays: List<LateMayDay>,
   toggles: [Toggle; 8],
@@ -1313,6 +1313,10 @@ test "however its holidays change, a plain ACCEPT never repeats a month-end run"
         expect notes == [] and status("ann", "ACCEPT") == "OK"
         expect published_starts("pay")[0] == "{payroll.in_utc(drafted)}Z"
         published = drafted
+      } else {
+        expect notes
+          == ["NOTE the run at {payroll.in_utc(drafted)}Z has passed, and the job didn't run then"]
+        expect status("ann", "ACCEPT") == "ERR misses"
       }
     }
   })
