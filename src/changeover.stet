@@ -7,6 +7,10 @@ import ./timetables { Timetable }
 // A new run that may do the work of an earlier one again.
 pub data Repeat { start: Instant, earlier: Instant, is_today: Bool }
 
+// A run of the draft whose time has passed, with no run of the job on that day or since. It's lost
+// if the draft also has nothing on the day of the next published run, which it may have come from.
+pub data Miss { start: Instant, is_lost: Bool }
+
 pub fn find_repeat(job: Job, draft: Timetable, published: Timetable, now: Instant) -> Repeat? {
   second_run_today(job, draft, published, now) else moved_after_running(job, draft, published)
 }
@@ -34,4 +38,16 @@ fn moved_after_running(job: Job, draft: Timetable, published: Timetable) -> Repe
   }
 
   Repeat { start: first, earlier: last.start, is_today: false }
+}
+
+pub fn find_miss(job: Job, draft: Timetable, next_published: Instant?, now: Instant) -> Miss? {
+  zone = job.zone
+  start = try job.latest_start_by(now)
+  if draft.earlier_runs.last() is some(last) and zone.day_at(start) <= zone.day_at(last.start) {
+    return none
+  }
+
+  is_lost = next_published is some(next)
+    and not draft.starts.any(upcoming => zone.day_at(upcoming) == zone.day_at(next))
+  Miss { start, is_lost }
 }

@@ -1,5 +1,5 @@
 // Finds the runs that an operator might expect and won't get, so that a preview can list them.
-import ./dates { Day }
+import ./dates { Day, Instant }
 import ./planner { Job }
 import ./repeats { Rule }
 
@@ -8,18 +8,22 @@ pub table Reason | word: Str {
   canceled       | "canceled"
   moved_out      | "moved-out-of-span"
   no_such_day    | "no-such-day-this-month"  // This is listed on the month's last day.
+  time_passed    | "time-passed"
 }
 
 pub data Dropped { day: Day, reason: Reason }
 
-// Lists them in order, from `today` to the end of the span.
-pub fn find(job: Job, today: Int) -> List<Dropped> {
+// Lists them in order, from `today` to the end of the span. A run that was missed is listed
+// whatever its day.
+pub fn find(job: Job, today: Int, missed: Instant?) -> List<Dropped> {
+  missed_day = missed.map(start => job.zone.day_at(start))
   days = List.filled_by(job.span.size(), i => Day(job.span.first + i))
   first_working = days.first_where(day => job.workdays.is_working(day))
   last_working = days.last_where(day => job.workdays.is_working(day))
 
   var found = List<Dropped>()
   for day in days {
+    if missed_day == day { found.push(Dropped { day, reason: :time_passed }) }
     if day < today { continue }
     var reasons = List<Reason>()
     for rule in job.rules {

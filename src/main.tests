@@ -987,9 +987,15 @@ test "a rule can have 288 times, and a line 8,192 bytes" {
 
 test "a span that's over, or has no working day, has no runs" {
   with_server(() => {
-    edit_to_try = each("SET SPAN 1970-01-01 1970-01-31", "SET WEEKEND mon,tue,wed,thu,fri,sat,sun")
+    (edit_to_try, note) = each(
+      (
+        "SET SPAN 1970-01-01 1970-01-31",
+        "NOTE the run at 1970-01-30T00:00Z has passed, and the job didn't run then\n",
+      ),
+      ("SET WEEKEND mon,tue,wed,thu,fri,sat,sun", ""),
+    )
     draft("ann", "job", ["ADD RULE daily AT 00:00 OR next", edit_to_try])
-    expect send("ann", "PREVIEW").starts_with("OK list=runs page=1/1 runs=0 ")
+    expect send("ann", "PREVIEW").starts_with("{note}OK list=runs page=1/1 runs=0 ")
   })
 }
 
@@ -1280,7 +1286,7 @@ test "however its holidays change, a plain ACCEPT never repeats or loses a month
     publish_pay([
       "ZONE here {sign}{payroll.ahead.abs().zero_pad(2)}:00",
       "SET ZONE here",
-      "SET SPAN 2030-04-01 2030-07-31",
+      "SET SPAN 2030-04-02 2030-07-31",  // March's run can move to 1 April.
       "DROP RULE monthly last workday AT 18:00",
       "ADD RULE {payroll.rule.pattern} AT {payroll.at.zero_pad(2)}:00{payroll.rule.move}",
     ])

@@ -158,7 +158,8 @@ fn Model.watch_clock(self, n: Int, minutes: Int) -> Int {
   if @clock(instant) >= midnight + 1_440 { instant - 1 } else { instant }
 }
 
-// Returns the upcoming runs that the rules call for, and the lines for the runs that are dropped.
+// Returns the runs that the rules call for, past or to come, and the lines for the runs that are
+// dropped.
 fn Model.plan(self) -> (List<Call>, List<Text>) {
   var calls = List<Call>(), dropped = Set<(Int, Text)>()
   for index, rule in @sample.rules {
@@ -187,13 +188,24 @@ fn Model.plan(self) -> (List<Call>, List<Text>) {
     }
   }
 
-  now = @sample.now_instant()
-  today = @clock(now).floor_div(1_440) - @first
+  today = @day_at(@sample.now_instant())
   lines = dropped.keys()
     .filter(((n, _)) => max(today, 0) <= n < span_days)
     .map(((n, why)) => { "DROPPED {@on(n).date} {@weekday(n)} {why}" })
 
-  (calls.filter(call => call.start > now), lines.sorted())
+  (calls, lines)
+}
+
+fn Model.day_at(self, instant: Int) -> Int { @clock(instant).floor_div(1_440) - @first }
+
+fn Model.last_run(self) -> Int? {
+  @sample.starts_of(@sample.replaced).filter(start => start <= @sample.now_instant()).max()
+}
+
+// Returns the latest run whose time has passed, if the job hasn't run on its day or since.
+fn Model.missed(self, calls: [Call]) -> Call? {
+  latest = try calls.filter(call => call.start <= @sample.now_instant()).max_by(call => call.start)
+  if @last_run() is some(last) and latest.landed <= @day_at(last) { none } else { latest }
 }
 
 fn Model.ends_month_with_no_run(self, rule: DrawnRule, n: Int) -> Bool {
@@ -333,7 +345,13 @@ fn all_lines(preview: Preview, listing: Listing) -> List<Text> {
 
 test "a preview's runs, flags and lists agree with a slow model" (sample: Sample) {
   model = Model(sample)
-  (calls, dropped) = model.plan()
+  (all_calls, never_run) = model.plan()
+  calls = all_calls.filter(call => call.start > sample.now_instant())
+  var dropped = never_run
+  if model.missed(all_calls) is some(call) {
+    dropped.push("DROPPED {model.on(call.landed).date} {model.weekday(call.landed)} time-passed")
+  }
+
   starts = Set.of(calls.map(call => call.start)).keys().sorted()
   runs =
     starts.map(start => model.run_line(start, calls.filter(call => call.start == start), starts))
@@ -345,7 +363,7 @@ test "a preview's runs, flags and lists agree with a slow model" (sample: Sample
   preview = sample.preview()
   expect all_lines(preview, :runs) == runs
   expect all_lines(preview, :overlaps) == overlaps
-  expect all_lines(preview, :dropped).sorted() == dropped
+  expect all_lines(preview, :dropped).sorted() == dropped.sorted()
   expect all_lines(preview, :removed) == removed
   expect render(preview, :runs, 1).ends_with(
     " runs={runs.size} overlaps={overlaps.size} dropped={dropped.size} removed={removed.size}\n"

@@ -97,6 +97,18 @@ fn Job.starts_on(self, day: Day, now: Instant) -> List<Instant> {
   starts
 }
 
+// Returns the start of the latest run whose time has passed.
+pub fn Job.latest_start_by(self, now: Instant) -> Instant? {
+  for day in reverse @span.first..@span.last + 1 {
+    // This saves work on the days to come. No zone is as much as a day ahead of UTC.
+    if (day - 1) * minutes_per_day > now { continue }
+    passed = @times_on(day).map(time => @zone.resolve(day, time)).filter(start => start <= now)
+    if passed.max() is some(start) { return start }
+  }
+
+  none
+}
+
 // Returns the times that the rules call for on a day, before the clocks have had their say.
 pub fn Job.times_on(self, day: Day) -> List<TimeOfDay> {
   claim every time: TimeOfDay { result.has(time) == @calls_for(day, time) }

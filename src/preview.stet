@@ -1,7 +1,7 @@
 // A draft's runs, worked out once and then fixed. Its pages are all read from this one value,
 // and accepting it publishes the same timetable, without working anything out again.
 import ./calendars { Calendar }
-import ./changeover { Repeat }
+import ./changeover { Miss, Repeat }
 import ./dates { Day, Instant, Span }
 import ./dropped { Dropped }
 import ./names { Name }
@@ -37,6 +37,7 @@ pub type Preview {
   pub readonly dropped: List<Dropped>,
   pub readonly removed: List<Instant>,  // The published runs that accepting would take away.
   pub readonly repeat: Repeat?,
+  pub readonly miss: Miss?,
   pub readonly revisions: Revisions,
 }
 
@@ -131,18 +132,25 @@ pub fn Preview.new(name: Name, schedule: Schedule, sources: Sources, now: Instan
     none => none
   }
 
+  miss = changeover.find_miss(job, timetable, sources.replaced?.starts_after(now).first(), now)
   Preview {
     name,
     schedule,
-    dropped: dropped.find(job, sources.zone.day_at(now)),
+    dropped: dropped.find(job, sources.zone.day_at(now), miss?.start),
     removed,
     repeat,
+    miss,
     job,
     timetable: Frozen.of(timetable),
     rivals: sources.rivals,
     overlapping,
     revisions: sources.revisions,
   }
+}
+
+// Whether it can be accepted without ANYWAY.
+pub spec fn Preview.is_harmless(self) -> Bool {
+  @overlapping.is_empty() and @repeat is none and @miss?.is_lost != true
 }
 
 fn job_for(schedule: Schedule, span: Span, sources: Sources) -> Job {

@@ -11,6 +11,7 @@ pub type Code =
   | conflict    // Somebody else has changed the schedule since the draft was opened.
   | overlaps    // The preview has overlaps, and the operator didn't say ANYWAY.
   | repeats     // The draft may run the job a second time, and the operator didn't say ANYWAY.
+  | misses      // The draft may lose a run, and the operator didn't say ANYWAY.
   | busy        // What's to be deleted is still in use.
   | full        // A quota is used up.
   | down        // The change could not be saved.

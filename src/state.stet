@@ -340,8 +340,7 @@ spec fn State.is_ready_for(self, acceptance: Acceptance, now: Instant) -> Bool {
     and @schedules.row(preview.name)?.version == acceptance.base
     and (every start in preview.timetable.starts { start > now })
     and (every start in preview.removed { start > now })
-    and (preview.overlapping.is_empty() or acceptance.said_anyway)
-    and (preview.repeat is none or acceptance.said_anyway)
+    and (preview.is_harmless() or acceptance.said_anyway)
     and (acceptance.base is not none or @schedules.size() < 1_000)
 }
 
@@ -373,10 +372,8 @@ pub fn State.publish(edit self, acceptance: Acceptance, now: Instant) -> Revisio
     every start in previewed.removed { start > now }
   }
 
-  // An overlap or a repeat is only published if the operator said so.
-  claim if succeeds and not acceptance.said_anyway {
-    previewed.overlapping.is_empty() and previewed.repeat is none
-  }
+  // An overlap, a repeat or a lost run is only published if the operator said so.
+  claim if succeeds { previewed.is_harmless() or acceptance.said_anyway }
 
   // It's refused if a row that the preview used has another revision, or if its rivals differ.
   claim if succeeds { (old self).is_current(previewed.value) }
@@ -433,5 +430,9 @@ fn check_harmless(preview: Preview) {
 
   if preview.repeat is not none {
     fail Refusal(:repeats, "see the preview's NOTE, and then edit the draft or ACCEPT ANYWAY")
+  }
+
+  if preview.miss?.is_lost == true {
+    fail Refusal(:misses, "see LIST DROPPED, and then edit the draft or ACCEPT ANYWAY")
   }
 }

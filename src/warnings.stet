@@ -3,7 +3,10 @@ import ./dates { Instant, date_of, format_instant, minutes_per_day }
 import ./preview { Preview, Sources }
 
 pub fn find(preview: Preview, sources: Sources, now: Instant) -> List<Text> {
-  missing_years(preview, sources, now) + unchecked_rivals(preview) + repeated_run(preview)
+  missing_years(preview, sources, now)
+    + unchecked_rivals(preview)
+    + repeated_run(preview)
+    + missed_run(preview)
 }
 
 // A calendar or a table of clock changes that has run out looks just like a year with none.
@@ -57,4 +60,9 @@ fn repeated_run(preview: Preview) -> List<Text> {
   } else {
     ["the run at {start} may repeat the one at {earlier}"]
   }
+}
+
+fn missed_run(preview: Preview) -> List<Text> {
+  miss = preview.miss else return []
+  ["the run at {format_instant(miss.start)} has passed, and the job didn't run then"]
 }
