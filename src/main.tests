@@ -885,6 +885,35 @@ test "moving today's run to an hour that has passed needs ANYWAY" {
   })
 }
 
+test "the refusals come in order: stale, overlaps, repeats and then misses" {
+  with_server(() => {
+    publish_pay([])
+    draft_in_2030("backup", ["SET SPAN 2030-04-01 2030-06-30", "ADD RULE once 2030-06-28 AT 18:00"])
+    send_all("ann", ["PREVIEW", "ACCEPT"])
+
+    // April's run was on what's now a holiday, May's is moved into the past, and one is added.
+    set_clock("2030-05-30T20:00:00Z")
+    send_all("ann", ["OPEN pay", "ADD EXCLUDED 2030-04-30", "ADD AVOID backup"])
+    send_all("ann", ["ADD RULE once 2030-06-03 AT 09:00", "PREVIEW", friday_off])
+    expect status("ann", "ACCEPT") == "ERR stale"
+    expect previewed("ann", "NOTE") == [
+      "NOTE the run at 2030-06-03T09:00Z may repeat the one at 2030-04-30T18:00Z",
+      thursday_passed,
+    ]
+
+    for (code, cure) in [
+      ("overlaps", "DROP AVOID backup"),
+      ("repeats", "DROP EXCLUDED 2030-04-30"),
+      ("misses", "ADD CANCELED 2030-05-30"),
+    ] {
+      expect status("ann", "ACCEPT") == "ERR {code}"
+      send_all("ann", [cure, "PREVIEW"])
+    }
+
+    expect status("ann", "ACCEPT") == "OK"
+  })
+}
+
 // ## Following a timetable
 
 fn receive(connection: Str) -> Text { write_bytes(connection, "", 1s).bytes().utf8_lossy() }

@@ -9,6 +9,7 @@ import ./preview { Revisions, Rival, Sources }
 import ./repeats { Move, Rule }
 import ./schedules { Schedule }
 import ./timetables { Timetable }
+import ./warnings
 import ./zones { Change, Zone }
 
 // ## What's drawn
@@ -208,6 +209,36 @@ fn Model.missed(self, calls: [Call]) -> Call? {
   if @last_run() is some(last) and latest.landed <= @day_at(last) { none } else { latest }
 }
 
+// Whether the rules give a run on a day, which may be canceled or outside the span.
+fn Model.has_rule_for(self, n: Int) -> Bool {
+  not @on(n).is_excluded and @sample.rules.any(rule => {
+    List
+      .filled_by(span_days + 28, i => i - 14)
+      .any(due => @is_due(rule, due) and @push(due, rule.move) == n)
+  })
+}
+
+// Returns the note of a run that may be a repeat. `starts` are the draft's upcoming runs.
+fn Model.repeat_note(self, starts: [Int]) -> Text? {
+  today = @day_at(@sample.now_instant())
+  published = @sample.starts_of(@sample.replaced)
+  added = starts.filter(start => not published.has(start))
+  last = try @last_run()
+  if @day_at(last) == today and added.first_where(start => @day_at(start) == today) is some(start) {
+    return "today's run at {reading(start)}Z is new, and the job already had one at {reading(last)}Z"
+  }
+
+  first = try starts.first()
+  if not added.has(first) or @has_rule_for(@day_at(last)) { return none }
+  "the run at {reading(first)}Z may repeat the one at {reading(last)}Z"
+}
+
+fn Model.empties_next_day(self, starts: [Int]) -> Bool {
+  @sample.starts_of(@sample.replaced).first_where(start => start > @sample.now_instant())
+      is some(next)
+    and starts.all(start => @day_at(start) != @day_at(next))
+}
+
 fn Model.ends_month_with_no_run(self, rule: DrawnRule, n: Int) -> Bool {
   @on(n + 1).date.day == 1 and @applies(rule, n) and match rule.repeat {
     :monthly(position, kind) => @pick(position, kind, n) is none
@@ -300,17 +331,8 @@ fn Sample.timetable(self, neighbor: Neighbor) -> Frozen<Timetable> {
   Frozen.of(Timetable { span: @span(), duration: neighbor.minutes(), starts })
 }
 
-fn Sample.preview(self) -> Preview {
-  schedule = Schedule {
-    span: @span(),
-    duration: @duration * 30,
-    weekend: @weekend,
-    rules: @rules.map(drawn => @rule(drawn)),
-    excluded: Set.of(@days(@excluded)),
-    canceled: Set.of(@days(@canceled)),
-  }
-
-  sources = Sources {
+fn Sample.sources(self) -> Sources {
+  Sources {
     zone: Zone {
       first_offset: @offsets[0] * 30,
       changes: List.filled_by(2, i => Change { at: @change_at(i), offset: @offsets[i + 1] * 30 }),
@@ -324,8 +346,20 @@ fn Sample.preview(self) -> Preview {
     replaced: @timetable(@replaced),
     revisions: Revisions { zone: 0, calendars: [], rivals: [] },
   }
+}
 
-  Preview("job", schedule, sources, @now_instant())
+fn Sample.preview(self) -> Preview {
+  schedule = Schedule {
+    span: @span(),
+    duration: @duration * 30,
+    weekend: @weekend,
+    rules: @rules.map(drawn => @rule(drawn)),
+    calendars: ["uk", "us"],
+    excluded: Set.of(@days(@excluded)),
+    canceled: Set.of(@days(@canceled)),
+  }
+
+  Preview("job", schedule, @sources(), @now_instant())
 }
 
 // Turns pages until there are no more. A line's flags are sorted, since their order isn't fixed.
@@ -368,4 +402,23 @@ test "a preview's runs, flags and lists agree with a slow model" (sample: Sample
   expect render(preview, :runs, 1).ends_with(
     " runs={runs.size} overlaps={overlaps.size} dropped={dropped.size} removed={removed.size}\n"
   )
+}
+
+test "the notes of a repeated or a missed run agree with the slow model" (
+  drawn: Sample,
+  now: (Nearby, HalfHour),
+) {
+  sample = Sample { ..drawn, now }
+  model = Model(sample)
+  (calls, _) = model.plan()
+  starts = calls.map(call => call.start).filter(start => start > sample.now_instant()).sorted()
+  repeat = model.repeat_note(starts)
+  missed = model.missed(calls)
+    .map(call => "the run at {reading(call.start)}Z has passed, and the job didn't run then")
+
+  preview = sample.preview()
+  notes = warnings.find(preview, sample.sources(), sample.now_instant())
+  expect notes.filter(note => note.contains("run at ")) == [repeat, missed].filter_map(note => note)
+  expect (preview.repeat is none) == (repeat is none)
+  expect preview.miss?.is_lost == missed.map(_ => model.empties_next_day(starts))
 }
