@@ -966,6 +966,27 @@ test "nothing can be deleted while it's in use" {
   })
 }
 
+test "a schedule can't be deleted while a run is going, even one of an earlier version" {
+  with_server(() => {
+    set_clock("2030-05-15T00:00:00Z")
+    draft_in_2030("backup", ["SET SPAN 2030-05-15 2030-05-15", "SET DURATION 8h"])
+    send_all("ann", ["ADD RULE once 2030-05-15 AT 01:00", "PREVIEW", "ACCEPT"])
+    set_clock("2030-05-15T02:00:00Z")
+    expect status("bob", "DELETE SCHEDULE backup") == "ERR busy"
+
+    if each(true, false) {
+      set_clock("2030-05-15T03:00:00Z")
+      send_all("ann", ["OPEN backup", "DROP RULE once 2030-05-15 AT 01:00", "SET DURATION 1m"])
+      send_all("ann", ["PREVIEW", "ACCEPT"])
+    }
+
+    set_clock("2030-05-15T08:59:00Z")
+    expect status("bob", "DELETE SCHEDULE backup") == "ERR busy"
+    set_clock("2030-05-15T09:00:00Z")
+    expect status("bob", "DELETE SCHEDULE backup") == "OK"
+  })
+}
+
 test "a preview can't be accepted once its calendar is deleted, even if the name is used again" {
   with_server(() => {
     draft("ann", "job", ["HOLIDAY uk 2027-12-27", "ADD CALENDAR uk", "PREVIEW"])
