@@ -86,10 +86,10 @@ pub State is saved_state.Stored {
 
     now = dates.instant_of(tx.now)
     is_over = after.schedules.all_changes(before.schedules, (_, was, row) => {
-      row is not none or was is not some(gone) or gone.timetable.starts.all(start => start <= now)
+      row is not none or was is not some(gone) or gone.timetable.is_over(now)
     })
 
-    kept_runs = tx.keeps_rule("a schedule with upcoming runs isn't deleted", is_over)
+    kept_runs = tx.keeps_rule("a schedule isn't deleted until its runs are over", is_over)
     proved require kept_runs
 
     // The proofs in freshness.stet start from these.

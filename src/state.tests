@@ -81,10 +81,10 @@ test "a change that saves a zone or a holiday can't also replace a timetable" {
   })
 }
 
-test "a schedule can't be deleted until its last run has begun" {
-  last_run = dates.date_of(day("2027-01-31")).start_of_day()
-  expect not is_allowed(state => state.schedules.remove("job"), last_run - 1s)
-  expect is_allowed(state => state.schedules.remove("job"), last_run)
+test "a schedule can't be deleted until its last run is over" {
+  end = dates.date_of(day("2027-01-31")).start_of_day() + 1m
+  expect not is_allowed(state => state.schedules.remove("job"), end - 1s)
+  expect is_allowed(state => state.schedules.remove("job"), end)
 }
 
 test "a full store refuses a new name, and still takes changes to what it has" {

@@ -85,6 +85,14 @@ pub fn Timetable.first_run_during(self, from: Instant, until: Instant) -> Instan
   if start < until { start } else { none }
 }
 
+// Whether every run, of this version or an earlier one, has ended.
+pub fn Timetable.is_over(self, now: Instant) -> Bool {
+  // Nothing that starts from now on could overlap it.
+  claim result == every until: Int { not @is_busy(now, until) }
+
+  @starts.all(start => start + @duration <= now) and @earlier_runs.all(run => run.end() <= now)
+}
+
 pub fn Timetable.has_start(self, instant: Instant) -> Bool {
   claim result == @starts.has(instant)
 
