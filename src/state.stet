@@ -212,12 +212,15 @@ fn State.first_schedule_where(self, test: fn(Schedule) -> Bool) -> Name? {
   none
 }
 
-// Upcoming runs can only be taken away by a draft, whose preview lists them.
+// Upcoming runs can only be taken away by a draft, whose preview lists them. One that has begun has
+// to be kept until it ends, since other jobs' previews allow for it.
 pub fn State.delete_schedule(edit self, name: Name, now: Instant) {
-  if not @published(name).timetable.starts_after(now).is_empty() {
+  timetable = @published(name).timetable
+  if not timetable.starts_after(now).is_empty() {
     fail Refusal(:busy, "{name} has upcoming runs, so accept a draft with no rules first")
   }
 
+  if not timetable.is_over(now) { fail Refusal(:busy, "{name} has a run that's still going") }
   @schedules.remove(name)
 }
 
