@@ -695,6 +695,18 @@ test "the preview says when a zone, a calendar or a rival runs out before the sp
   })
 }
 
+test "the preview says when a zone has only one of a year's clock changes" {
+  with_server(() => {
+    half = "ZONE half +00:00 2030-03-31T01:00Z +01:00"
+    draft_in_2030("job", [half, "SET ZONE half", "SET SPAN 2030-04-01 2030-06-30"])
+    expect previewed("ann", "NOTE") == ["NOTE the zone has only one clock change in 2030"]
+    expect status("ann", "ACCEPT") == "OK"
+
+    send_all("ann", ["{half} 2030-10-27T01:00Z +00:00", "OPEN job"])
+    expect previewed("ann", "NOTE") == []
+  })
+}
+
 test "the preview says when a job that has run today would run again" {
   with_server(() => {
     publish("ann", "job", ["ADD RULE daily AT 09:00,21:00"])
