@@ -707,6 +707,34 @@ test "the preview says when a zone has only one of a year's clock changes" {
   })
 }
 
+type ChangeCount = Int where 0 <= it <= 3
+
+// The counts are for 2026 to 2029. The span began last year, and ends next year.
+test "each year that's left of the span gets a note unless it has two or more clock changes" (
+  counts: [ChangeCount; 4],
+) {
+  with_server(() => {
+    var table = "ZONE drawn +00:00", ahead = 0, notes = List<Text>()
+    for i, count in counts {
+      year = 2026 + i
+      for at in ["01-01T00:00Z", "12-31T23:58Z", "12-31T23:59Z"][..count] {
+        ahead = 1 - ahead
+        table.add(" {year}-{at} +0{ahead}:00")
+      }
+
+      if year < 2027 or year > 2028 or counts.all(each_count => each_count == 0) { continue }
+      if count == 0 { notes.push("NOTE the zone has no clock changes in {year}") }
+      if count == 1 {
+        notes.push("NOTE the zone has only one clock change in {year}")
+      }
+    }
+
+    draft("ann", "job", [table, "SET ZONE drawn", "SET SPAN 2026-06-01 2028-06-01"])
+    expect previewed("ann", "NOTE") == notes
+    expect status("ann", "ACCEPT") == "OK"
+  })
+}
+
 test "the preview says when a job that has run today would run again" {
   with_server(() => {
     publish("ann", "job", ["ADD RULE daily AT 09:00,21:00"])
