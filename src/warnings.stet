@@ -15,9 +15,10 @@ fn missing_years(preview: Preview, sources: Sources, now: Instant) -> List<Text>
   span = preview.timetable.span
   for year in year_of(max(span.first, sources.zone.day_at(now)))..=year_of(span.last) {
     changes = sources.zone.changes
-    has_change = changes.any(change => year_of(change.at.floor_div(minutes_per_day)) == year)
-    if not changes.is_empty() and not has_change {
-      warnings.push("the zone has no clock changes in {year}")
+    match changes.count(change => year_of(change.at.floor_div(minutes_per_day)) == year) {
+      0 if not changes.is_empty() => warnings.push("the zone has no clock changes in {year}")
+      1 => warnings.push("the zone has only one clock change in {year}")
+      else => {}
     }
 
     for i, calendar in sources.calendars {
