@@ -55,7 +55,7 @@ pub fn Timetable.starts_after(self, instant: Instant) -> [Instant] {
 pub fn Timetable.runs_begun_by(self, now: Instant) -> List<Run> {
   // From now on, they take up just the time that all the runs that have begun do.
   claim every minute: Instant {
-    if minute > now {
+    if minute >= now {
       (any run in result { run.start <= minute < run.start + run.duration })
         == ((any start in @starts { start <= now and minute < start + @duration })
           or any run in @earlier_runs { run.start <= minute < run.start + run.duration })
@@ -90,6 +90,8 @@ pub fn Timetable.is_over(self, now: Instant) -> Bool {
   // Nothing that starts from now on could overlap it.
   claim result == every until: Int { not @is_busy(now, until) }
 
+  prove every start in @starts { start + @duration <= now or @is_busy(now, start + 1) }
+  prove every run in @earlier_runs { run.end() <= now or @is_busy(now, run.start + 1) }
   @starts.all(start => start + @duration <= now) and @earlier_runs.all(run => run.end() <= now)
 }
 
