@@ -1,16 +1,8 @@
 # Notes
 
 ## Open questions
-- **Should a draft be refused if it runs a job a second time?** If the job has run today and the draft adds another run today, the preview warns, and a plain `ACCEPT` goes through. Across days there's no warning at all: if a month-end job ran on Friday because Monday was a holiday, and that holiday is then deleted, the next draft runs it on Monday too. Either could need `ANYWAY` instead.
-- **Should a run that's moved back to a time that has passed be listed as dropped?** It isn't, since it may well have run. So a new job that's due tomorrow, on a holiday, can lose that run without a word. If the run was already published for tomorrow, it's listed as removed.
-- **May a schedule be deleted while its last run is still going?** Yes, and its runs then stop counting, for overlaps and for a new schedule of the same name. The deletion could be refused until the run ends, which can take 31 days.
-- **Should `TIMETABLE` keep a run that has just begun?** No, it has just the previewed runs. So if a draft is accepted at 09:00, a follower that hasn't yet started the 09:00 run won't find it there.
-- **Should a zone say how far its table goes?** It doesn't, so the preview only warns of a whole year with no changes. A table that has March's change and lacks October's puts the winter's runs an hour out, with no note.
-- **When does a job run if the clocks skip its time?** SPEC.md only says that it runs once that day. It runs as soon as the clocks have changed, so 02:30 becomes 03:00. If they jump into the next day, it runs in the minute before they do. A repeated time runs the first time round.
-- **Should an overlap stop a draft from being accepted?** SPEC.md only says to flag it. A plain `ACCEPT` is refused, and `ACCEPT ANYWAY` goes through.
-- **Is the weekend excluded?** No. A daily job runs at the weekend, but a run is never moved onto it, and it has no working days.
-- **Should a timetable extend itself?** No, since nobody would have previewed the new times. Somebody has to accept a longer span before it ends.
-- **Who may edit?** SPEC.md doesn't say. Editing takes an operator's token, and anyone who can connect may read.
+- **Should a month-end job with several times a day need `ANYWAY` to lose some of them?** The check for a lost run goes by days. So if Friday is made a holiday between its 09:00 run and its 18:00 one, the second is listed as removed, with no note, and a plain `ACCEPT` goes through. Rule 9 would cover that if the check went by runs, but then moving any run that has happened to later that day would warn.
+- **Should a deleted schedule's last run be remembered?** It isn't, so a new schedule of the same name has never run, and can repeat that run with no note.
 
 ## Rules that must always hold
 1. The times that are published are exactly the times that I previewed.
@@ -20,18 +12,28 @@
 5. If my job would run at the same time as one that it must avoid, the preview says so.
 6. I can't accept a preview that's out of date, or overwrite a colleague's work without knowing.
 7. Once I'm told that a timetable is published, it survives a crash, and nobody ever reads half of it.
+8. No change of holidays gives my month-end job a second run in a month, unless I say `ANYWAY`.
+9. If a new holiday moves my month-end run to a time in the span that has passed, the preview says so, and I must say `ANYWAY`.
+10. A run that has begun counts for overlaps until it ends.
 
 ## Other rules
-- Accepting a draft replaces the whole timetable with the draft's upcoming runs. A run that began under an earlier version leaves `TIMETABLE`, but still counts for overlaps, `previous-still-running` and the warning of a second run today.
-- A published timetable never changes by itself. A new holiday only marks it `outdated`, and it ends with its span, until somebody accepts a new draft.
+- A job whose time the clocks skip runs as soon as they've changed, so 02:30 becomes 03:00. If they jump into the next day, it runs in the minute before they do. A repeated time runs the first time round.
+- The weekend isn't excluded. A daily job runs then, but a run is never moved onto it, and it has no working days.
+- Editing takes an operator's token, and anyone who can connect may read.
+- An overlap stops a plain `ACCEPT`, and `ACCEPT ANYWAY` goes through.
+- The refusals of an `ACCEPT` come in this order: `conflict`, `stale`, `overlaps`, `repeats`, `misses` and `full`. Each changes nothing, and leaves the preview open.
+- `TIMETABLE` has just the previewed runs, so it lacks one that began in the minute of the `ACCEPT`.
+- Accepting a draft replaces the whole timetable with the draft's upcoming runs. A run that began under an earlier version leaves `TIMETABLE`, but still counts for overlaps and `previous-still-running`, and as the job's last run.
+- A published timetable never changes or extends itself. A new holiday only marks it `outdated`, and it ends with its span, until somebody accepts a new draft.
 - A preview is out of date once its zone, one of its calendars or a rival's timetable has changed, or once one of its runs, or a published run that it would take away, has begun.
 - A draft is lost when its connection closes, which it does after an hour of silence. So does a connection that's waiting in `WATCH`.
 - Runs that fall on the same minute become one, and count once toward the limit.
-- The dropped runs are listed from today on.
+- The dropped runs are listed from today on, apart from the one that's `time-passed`.
 - A month that has no 31st, or no fifth Friday, has no run. The preview lists it as dropped.
 - A run belongs to the span that it lands in. `IN` names the months in which it's due, before it's moved.
 - A run is over at its end, so one that starts as another ends doesn't overlap it. Durations are real time, whatever the clocks do.
-- A schedule can only be deleted once it has no upcoming runs, and a zone or a calendar once no published schedule uses it.
+- A schedule can only be deleted once it has no upcoming runs and every run that has begun, under any version, is over, and a zone or a calendar once no published schedule uses it.
+- The notes on a zone's table are for each year that's left of the span. A change belongs to its year in UTC, and a table with no changes at all gets no note.
 - A clock change moves the clocks by less than 24 hours, so no date is skipped. Offsets are within 18 hours of UTC, and dates are from 1970 to 9998.
 - A wrong token closes the connection. So does an unknown command, before logging in.
 - The server has room for 1,000 each of schedules, zones and calendars. A zone has up to 200 changes, a calendar 1,000 holidays, and a line 8,192 bytes.

@@ -55,7 +55,7 @@ A request is one line, and only tokens and labels keep their case. A reply is an
 |-|-|
 | `ZONE name offset [time offset]…` | Saves a whole table: the first offset, and then each change, in UTC. `ZONE utc +00:00` has none. |
 | `HOLIDAY calendar date [label]` | Saves a holiday, and creates the calendar if it's new. |
-| `DELETE HOLIDAY calendar date`, `DELETE ZONE\|CALENDAR\|SCHEDULE name` | |
+| `DELETE HOLIDAY calendar date`, `DELETE ZONE\|CALENDAR\|SCHEDULE name` | A schedule is `busy` until all of its runs are over. |
 | `OPEN name`, `SHOW`, `CLOSE` | Start a draft, print the commands that rebuild it, or discard it. |
 | `SET ZONE name`, `SET SPAN first last`, `SET DURATION 1h30m` | A preview needs all three. |
 | `SET WEEKEND fri,sat\|none` | It's `sat,sun` at first. |
@@ -66,13 +66,37 @@ A request is one line, and only tokens and labels keep their case. A reply is an
 | `ADD\|DROP AVOID name` | A published job that shouldn't run with this one. It applies both ways. |
 | `PREVIEW`, `NEXT`, `BACK`, `PAGE n` | Page through the upcoming runs. `NOTE` lines warn of gaps, such as a calendar that has run out. Any edit ends the preview. |
 | `LIST runs\|overlaps\|dropped\|removed` | Page through all runs, those that overlap, those that won't happen, or the published ones that the draft takes away. |
-| `ACCEPT [ANYWAY]` | Publishes the preview and closes the draft. With overlaps, it needs `ANYWAY`. |
+| `ACCEPT [ANYWAY]` | Publishes the preview and closes the draft. With an overlap, a repeat or a lost run, it needs `ANYWAY`. |
 
 The patterns are `daily`, `workdays`, `weekly mon,thu`, `every 14 days from DATE`, `once DATE` and `monthly N KIND`. N is 1 to 31, `last`, or negative to count from the end, and KIND is `day`, `workday` or a day of the week.
 
 A working day is one that's neither excluded nor at the weekend. With `OR previous` or `OR next`, a run that's due on any other day moves to the nearest working day in that direction. Without it, the run stays put at the weekend, and is dropped on an excluded day.
 
 A run's flags are `moved-from=DATE`, `skipped-time=HH:MM`, `repeated-time`, `overlaps=JOB@START` and `previous-still-running`.
+
+## Changing a job that has run
+A changed holiday can move a run that has happened to a later day, or one that's still to come into the past. So a preview compares the draft with the job's *last run*, which is its latest that has begun, under any version. A run is *new* if the published timetable lacks it, and days are those of the draft's zone.
+
+| When | The `NOTE` | A plain `ACCEPT` gets |
+|-|-|-|
+| The job has run today, and the draft has a new run today | `today's run at START is new, and the job already had one at LAST` | `ERR repeats` |
+| Otherwise, the draft's first run is new, and its rules give no run on the day of the last run, whatever its span and its canceled days | `the run at START may repeat the one at LAST` | `ERR repeats` |
+| The draft's latest run whose time has passed is on a later day than the last run, or the job has never run. `LIST dropped` has it as `time-passed` | `the run at START has passed, and the job didn't run then` | `ERR misses`, if the draft also has no upcoming run on the day of the next published one |
+
+`ACCEPT ANYWAY` publishes just the previewed runs, so it doesn't make up for a lost one. There are two cures:
+- To skip a repeat, cancel its day, as in `ADD CANCELED 2030-05-31`. Canceling the day of a run that has passed says that you don't want it.
+- To make up for a lost run, add a `once` rule for a time that's still to come, on a day that isn't excluded, as in `ADD RULE once 2030-05-30 AT 21:00`. That still needs `ANYWAY` if the next published run's day is left empty.
+
+These checks are simple, and have limits:
+- They sometimes warn of a harmless change of rules, such as moving a weekly job from Monday to Tuesday.
+- They can miss a case in a job with several rules, or several times a day. Another run can be the last, the first or the latest to have passed, or can fill the day that a run has left. So read `LIST removed` as well.
+- A run that's moved all the way back to the day of the last run, as by a whole month of holidays, is only listed as removed.
+- Deleting a schedule forgets its last run.
+
+## Clock changes and followers
+The console can't know whether a table of clock changes is complete. The preview notes a year of the span that has no change, or only one, unless the table has none at all. Neither note stops an `ACCEPT`. Check the table against its source.
+
+`TIMETABLE` has only the previewed runs, so a new version lacks those that began before it was accepted. A follower should read ahead, and start any run that fell due before it saw the new version.
 
 ## What's proved
 The proofs cover calls that return, and take the store's word for what its tables do.
@@ -86,7 +110,7 @@ The proofs cover calls that return, and take the store's word for what its table
   - a `daily` job with no `OR` also has one at the weekend, unless that day is excluded
   - a `monthly last workday` job has one on the month's last working day, and none on any other.
 
-These are about one timetable. A draft that's accepted after today's run can add another that day, and the preview only warns of it. NOTES.md has the other ways in which a new draft can repeat or lose a run.
+These are about one timetable.
 
 **Previewing and accepting:**
 - A preview is of the draft as it is now. It's given the saved zone, each of the draft's calendars and each rival, whichever of the two jobs names the other. It's only refused if its zone, its span, its duration or a calendar is missing, or it has over 50,000 runs.
@@ -94,7 +118,7 @@ These are about one timetable. A draft that's accepted after today's run can add
 - An accepted draft stores the very timetable that its preview holds, with no run that's already past, and changes no other schedule. It only replaces the version that it was opened from.
 - Whatever was saved since the preview, it's only accepted if its zone, calendars and rivals are still those that it was given. So no run is then on a saved holiday, and an overlap with a saved rival needs `ANYWAY` (src/freshness.stet).
 - A preview isn't accepted if one of the job's published runs has begun since it was made.
-- A preview is accepted if it has the same rivals, none of those rows has a new revision, its schedule's version is the same, its runs and those that it takes away are all to come, any overlaps are allowed and there's room. A refusal changes nothing.
+- A preview is accepted if it has the same rivals, none of those rows has a new revision, its schedule's version is the same, its runs and those that it takes away are all to come, and there's room. If it has found an overlap, a repeat or a lost run, it's only accepted with `ANYWAY`. A refusal changes nothing.
 
 **What people read:**
 - The pages of `LIST runs`, taken together, have one `RUN` line for each run, in order, whose text gives its start and its end. Those of `LIST overlaps` do the same for the overlapping runs. The rest of each line is only tested.
@@ -103,12 +127,12 @@ These are about one timetable. A draft that's accepted after today's run can add
 **What's saved:**
 - Only a connection that gave a valid token saves anything, and it gets `OK` only once the store has confirmed the change.
 - Saving or deleting a zone, a holiday or a calendar leaves every published timetable as it was.
-- Whatever changes gets a new revision. A published schedule's zone and calendars exist, and a schedule with upcoming runs isn't deleted. These rules and the one above are also checked on every change.
+- Whatever changes gets a new revision. A published schedule's zone and calendars exist, and a schedule isn't deleted until all of its runs, under any version, are over. These rules and the one above are also checked on every change.
 - A holiday stays in its calendar when others are saved or deleted. An excluded day, a calendar or a job to avoid stays in a draft until it's dropped, and an edit that's refused changes nothing.
 
 ## What's only tested
 - Reading commands, the other edits of a draft, and passing each request and its reply between the connection and the proved functions. That includes the time now, and the version that `OPEN` remembers.
-- A run's local time and flags, the counts after `OK`, the list of dropped runs, the `REMOVED` lines, the notes, `outdated`, `SHOW` and `WATCH`.
+- A run's local time and flags, the counts after `OK`, finding a repeat or a lost run, the list of dropped runs, the `REMOVED` lines, the notes, `outdated`, `SHOW` and `WATCH`.
 - Surviving a crash or a full disk, operators who act at the same time, and that a stranger learns nothing of a token or a draft.
 
-src/pages.tests compares every page of a preview with a slow model. src/main.tests compares the server with a plain one, and with a diary of runs as the days pass. test/run.py runs the built server with the largest schedule, and slow/full_store.py fills the whole store.
+src/pages.tests compares every page of a preview with a slow model. src/main.tests compares the server with a plain one, with a diary of runs as the days pass, and with a month-end job whose holidays come and go. test/run.py runs the built server with the largest schedule, and slow/full_store.py fills the whole store.

@@ -20,3 +20,4 @@ ADD|DROP CANCELED first [last]    days whose runs are dropped, and not moved
 -- Operators: the preview, which any edit ends
 PREVIEW, NEXT, BACK, PAGE number, LIST runs|overlaps|dropped|removed
 ACCEPT [ANYWAY]    publishes what was previewed, and closes the draft
+  ANYWAY allows an overlap, a run that may be a repeat, or a run that's lost
