@@ -110,7 +110,11 @@ The proofs cover calls that return, and take the store's word for what its table
   - a `daily` job with no `OR` also has one at the weekend, unless that day is excluded
   - a `monthly last workday` job has one on the month's last working day, and none on any other.
 
-These are about one timetable.
+Those are about one timetable. **From one version to the next,** whatever the holidays are now:
+- Take a job whose one rule is `monthly last workday` at one time, and whose last run was at that time in the same zone. If a draft has a new run in the month of that run, a repeat is found.
+- If the day of the next published run is now excluded, and the draft calls for a run whose time has passed, on a later day than the last run or with no last run, a lost run is found. That holds for any rules.
+
+Other repeats and lost runs are only tested, and so is that a harmless change isn't taken for one.
 
 **Previewing and accepting:**
 - A preview is of the draft as it is now. It's given the saved zone, each of the draft's calendars and each rival, whichever of the two jobs names the other. It's only refused if its zone, its span, its duration or a calendar is missing, or it has over 50,000 runs.
@@ -132,7 +136,7 @@ These are about one timetable.
 
 ## What's only tested
 - Reading commands, the other edits of a draft, and passing each request and its reply between the connection and the proved functions. That includes the time now, and the version that `OPEN` remembers.
-- A run's local time and flags, the counts after `OK`, finding a repeat or a lost run, the list of dropped runs, the `REMOVED` lines, the notes, `outdated`, `SHOW` and `WATCH`.
+- A run's local time and flags, the counts after `OK`, the list of dropped runs, the `REMOVED` lines, the notes, `outdated`, `SHOW` and `WATCH`.
 - Surviving a crash or a full disk, operators who act at the same time, and that a stranger learns nothing of a token or a draft.
 
 src/pages.tests compares every page of a preview with a slow model. src/main.tests compares the server with a plain one, with a diary of runs as the days pass, and with a month-end job whose holidays come and go. test/run.py runs the built server with the largest schedule, and slow/full_store.py fills the whole store.

@@ -1,6 +1,7 @@
 // What can go wrong where a draft takes over from the runs that its job has already had. Days are
 // those of the draft's zone.
-import ./dates { Day, Instant }
+import ./dates { Day, Instant, TimeOfDay }
+import ./patterns { is_last_workday }
 import ./planner { Job }
 import ./timetables { Timetable }
 
@@ -50,4 +51,72 @@ pub fn find_miss(job: Job, draft: Timetable, next_published: Instant?, now: Inst
   is_lost = next_published is some(next)
     and not draft.starts.any(upcoming => zone.day_at(upcoming) == zone.day_at(next))
   Miss { start, is_lost }
+}
+
+// ## What an operator can count on
+
+// Whether a job's only run is at this time on the last working day of the month.
+spec fn is_month_end(job: Job, time: TimeOfDay) -> Bool {
+  job.rules.size == 1
+    and job.rules[0].times == [time]
+    and job.rules[0].pattern is :monthly(-1, :workday)
+}
+
+// Whatever its holidays are now, a month-end job gets no new run in the month of its last one
+// without that being found as a repeat.
+pub proof fn second_run_in_month_is_found(
+  job: Job,
+  draft: Timetable,
+  published: Timetable,
+  now: Instant,
+  time: TimeOfDay,
+  ran_on: Day,
+  day: Day,
+) {
+  spec start = job.zone.resolve(day, time)
+
+  require is_month_end(job, time), job.are_upcoming(draft.starts, now)
+  require draft.earlier_runs.last() is some(last)
+    and last.start == job.zone.resolve(ran_on, time)
+    and last.start <= now
+  require dates.in_same_month(ran_on, day), draft.starts.has(start), not published.starts.has(start)
+
+  claim find_repeat(job, draft, published, now) is not none
+
+  spec rule = job.rules[0]
+  prove every other: Day { rule.moved_from(other, job.workdays) is none }
+  prove every other: Day {
+    if rule.fires_on(other, job.workdays) { is_last_workday(other, job.workdays) }
+  }
+
+  prove is_last_workday(day, job.workdays)
+  prove not rule.fires_on(ran_on, job.workdays)
+  spec first = draft.starts[0]
+  prove job.is_start(first)
+  prove ran_on <= job.zone.day_at(first) <= day
+  spec first_day = Day(job.zone.day_at(first))
+  prove dates.month_around(day).has(ran_on)
+  prove dates.month_around(day).has(first_day)
+  prove is_last_workday(first_day, job.workdays)
+  prove first == start
+}
+
+// If a run is moved from a day that's now a holiday to a time that has passed, on a later day than
+// the last run, it's found to be lost. That holds for any rules.
+pub proof fn run_moved_into_past_is_found(
+  job: Job,
+  draft: Timetable,
+  next_published: Instant,
+  now: Instant,
+  day: Day,
+  time: TimeOfDay,
+) {
+  require job.starts_after(now) returns starts and draft.starts == starts
+  require any holiday in job.workdays.excluded { job.zone.day_at(next_published) == holiday }
+  require job.calls_for(day, time), job.zone.resolve(day, time) <= now
+  require draft.earlier_runs.last() is not some(last) or job.zone.day_at(last.start) < day
+
+  claim find_miss(job, draft, next_published, now) is some(miss)
+    and miss.is_lost
+    and job.zone.resolve(day, time) <= miss.start <= now
 }

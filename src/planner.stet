@@ -99,7 +99,18 @@ fn Job.starts_on(self, day: Day, now: Instant) -> List<Instant> {
 
 // Returns the start of the latest run whose time has passed.
 pub fn Job.latest_start_by(self, now: Instant) -> Instant? {
+  claim if result is some(start) { start <= now and @is_start(start) }
+  claim every day: Day, time: TimeOfDay {
+    if @calls_for(day, time) and @zone.resolve(day, time) <= now {
+      result is some(start) and @zone.resolve(day, time) <= start
+    }
+  }
+
   for day in reverse @span.first..@span.last + 1 {
+    invariant every done: Day, time: TimeOfDay {
+      if done >= day and @calls_for(done, time) { @zone.resolve(done, time) > now }
+    }
+
     // This saves work on the days to come. No zone is as much as a day ahead of UTC.
     if (day - 1) * minutes_per_day > now { continue }
     passed = @times_on(day).map(time => @zone.resolve(day, time)).filter(start => start <= now)

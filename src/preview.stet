@@ -80,6 +80,24 @@ pub fn Preview.new(name: Name, schedule: Schedule, sources: Sources, now: Instan
     result.timetable.earlier_runs == (sources.replaced?.runs_begun_by(now) else [])
   }
 
+  // It's checked against those runs and the published ones.
+  claim if succeeds {
+    result.repeat == match sources.replaced {
+      some(replaced) =>
+        changeover.find_repeat(result.job, result.timetable.value, replaced.value, now)
+      none => none
+    }
+  }
+
+  claim if succeeds {
+    result.miss == changeover.find_miss(
+      result.job,
+      result.timetable.value,
+      sources.replaced?.starts_after(now).first(),
+      now,
+    )
+  }
+
   // No run starts on a holiday in any of the calendars, or on a day that the draft excludes.
   claim if succeeds {
     every start in result.timetable.starts, day: Day {

@@ -62,6 +62,15 @@ pub fn Timetable.runs_begun_by(self, now: Instant) -> List<Run> {
     }
   }
 
+  // The last of them is the job's last run.
+  claim every start in @starts {
+    if start <= now {
+      result.last() is some(last) and @starts.has(last.start) and start <= last.start <= now
+    }
+  }
+
+  claim if @starts.all(start => start > now) { result == @earlier_runs }
+
   begun = @starts[..@starts.partition_point(start => start <= now)]
   latest = Run { start: begun.last() else return @earlier_runs, duration: @duration }
   @earlier_runs.filter(run => run.end() > latest.end()) + [latest]
