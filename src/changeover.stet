@@ -83,20 +83,18 @@ pub proof fn second_run_in_month_is_found(
 
   claim find_repeat(job, draft, published, now) is not none
 
+  // The month has one last working day. So the rules no longer give the last run, and the new one
+  // is the draft's first.
   spec rule = job.rules[0]
-  prove every other: Day { rule.moved_from(other, job.workdays) is none }
   prove every other: Day {
     if rule.fires_on(other, job.workdays) { is_last_workday(other, job.workdays) }
   }
 
-  prove is_last_workday(day, job.workdays)
   prove not rule.fires_on(ran_on, job.workdays)
   spec first = draft.starts[0]
   prove job.is_start(first)
   prove ran_on <= job.zone.day_at(first) <= day
   spec first_day = Day(job.zone.day_at(first))
-  prove dates.month_around(day).has(ran_on)
-  prove dates.month_around(day).has(first_day)
   prove is_last_workday(first_day, job.workdays)
   prove first == start
 }
