@@ -1,7 +1,7 @@
 # Notes
 
 ## Open questions
-- **Should a month-end job with several times a day need `ANYWAY` to lose some of them?** The check for a lost run goes by days. So if Friday is made a holiday between its 09:00 run and its 18:00 one, the second is listed as removed, with no note, and a plain `ACCEPT` goes through. Rule 9 would cover that if the check went by runs, but then moving any run that has happened to later that day would warn.
+- **Should a run that's moved back to the day of the last run, or before it, need `ANYWAY`?** The check for a lost run goes by days. So if Friday is made a holiday between a month-end job's 09:00 run and its 18:00 one, the second is listed as removed, with no note, and a plain `ACCEPT` goes through. So it is if a whole month of holidays moves a run back to the day of the last one. Those are the known exceptions to rule 9 for a job with one rule.
 - **Should a deleted schedule's last run be remembered?** It isn't, so a new schedule of the same name has never run, and can repeat that run with no note.
 
 ## Rules that must always hold

@@ -90,7 +90,7 @@ A changed holiday can move a run that has happened to a later day, or one that's
 These checks are simple, and have limits:
 - They sometimes warn of a harmless change of rules, such as moving a weekly job from Monday to Tuesday.
 - They can miss a case in a job with several rules, or several times a day. Another run can be the last, the first or the latest to have passed, or can fill the day that a run has left. So read `LIST removed` as well.
-- A run that's moved all the way back to the day of the last run, as by a whole month of holidays, is only listed as removed.
+- A run that's moved back to the day of the last run or before it, as by a whole month of holidays, is only listed as removed.
 - Deleting a schedule forgets its last run.
 
 ## Clock changes and followers
