@@ -1,8 +1,7 @@
 # Notes
 
 ## Open questions
-- **Should a run that's moved back to the day of the last run, or before it, need `ANYWAY`?** The check for a lost run goes by days. So if Friday is made a holiday between a month-end job's 09:00 run and its 18:00 one, the second is listed as removed, with no note, and a plain `ACCEPT` goes through. So it is if a whole month of holidays moves a run back to the day of the last one. Those are the known exceptions to rule 9 for a job with one rule.
-- **Should a deleted schedule's last run be remembered?** It isn't, so a new schedule of the same name has never run, and can repeat that run with no note.
+None.
 
 ## Rules that must always hold
 1. The times that are published are exactly the times that I previewed.
@@ -13,8 +12,10 @@
 6. I can't accept a preview that's out of date, or overwrite a colleague's work without knowing.
 7. Once I'm told that a timetable is published, it survives a crash, and nobody ever reads half of it.
 8. No change of holidays gives my month-end job a second run in a month, unless I say `ANYWAY`.
-9. If a new holiday moves my month-end run to a time in the span that has passed, the preview says so, and I must say `ANYWAY`.
+9. If a new holiday moves my month-end run to a time in the span that has passed, on a later day than the job's last run or before it has ever run, the preview says so, and I must say `ANYWAY`. With several rules, another run can hide it.
 10. A run that has begun counts for overlaps until it ends.
+11. A refresh is published whole or not at all, for any reader and after any crash, with just the times that it previewed.
+12. A refresh never makes two rivals newly overlap, unless I say `ANYWAY`.
 
 ## Other rules
 - A job whose time the clocks skip runs as soon as they've changed, so 02:30 becomes 03:00. If they jump into the next day, it runs in the minute before they do. A repeated time runs the first time round.
@@ -22,11 +23,17 @@
 - Editing takes an operator's token, and anyone who can connect may read.
 - An overlap stops a plain `ACCEPT`, and `ACCEPT ANYWAY` goes through.
 - The refusals of an `ACCEPT` come in this order: `conflict`, `stale`, `overlaps`, `repeats`, `misses` and `full`. Each changes nothing, and leaves the preview open.
+- The check for a lost run goes by days. A run that's moved back to the day of the last run, or before it, is listed as removed, with no note, and a plain `ACCEPT` goes through. That happens if Friday is made a holiday between a month-end job's 09:00 run and its 18:00 one, or if a whole month is holidays.
+- A deleted schedule's last run isn't remembered, so a new schedule of the same name can repeat it with no note.
 - `TIMETABLE` has just the previewed runs, so it lacks one that began in the minute of the `ACCEPT`.
 - Accepting a draft replaces the whole timetable with the draft's upcoming runs. A run that began under an earlier version leaves `TIMETABLE`, but still counts for overlaps and `previous-still-running`, and as the job's last run.
-- A published timetable never changes or extends itself. A new holiday only marks it `outdated`, and it ends with its span, until somebody accepts a new draft.
-- A preview is out of date once its zone, one of its calendars or a rival's timetable has changed, or once one of its runs, or a published run that it would take away, has begun.
-- A draft is lost when its connection closes, which it does after an hour of silence. So does a connection that's waiting in `WATCH`.
+- A published timetable never changes or extends itself. A new holiday only marks it `outdated`, until somebody accepts a draft or a refresh of it. It ends with its span, which a refresh doesn't extend.
+- A preview is out of date once its zone, one of its calendars or a rival's timetable has changed, or once one of its runs, or a published run that it would take away, has begun. In a refresh, an unchanged job's runs may begin without that.
+- A refresh's rivals are checked as they were before any of it is published, so its own new versions don't make it out of date. Each changed job gets a version of its own, in order of name.
+- A `REFRESH` that finds nothing outdated also discards the refresh that was open.
+- In a refresh, `NEXT`, `BACK` and `PAGE` turn whichever list was shown last. `LIST runs`, `overlaps`, `dropped` and `removed` are of the job that was viewed last, even after `LIST changes`, and are `ERR mode` until one has been.
+- Zones and holidays can be saved while a refresh is open, as they can with a draft.
+- A draft or a refresh is lost when its connection closes, which it does after an hour of silence. So does a connection that's waiting in `WATCH`.
 - Runs that fall on the same minute become one, and count once toward the limit.
 - The dropped runs are listed from today on, apart from the one that's `time-passed`.
 - A month that has no 31st, or no fifth Friday, has no run. The preview lists it as dropped.
