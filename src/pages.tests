@@ -340,7 +340,7 @@ fn Sample.sources(self) -> Sources {
     calendars: @holidays.map(nearby => {
       var calendar = Calendar {}
       for holiday in @days(nearby) { calendar.holidays[holiday] = "" }
-      calendar
+      Frozen.of(calendar)
     }),
     rivals: List.filled_by(2, i => Rival { name: "rival{i}", timetable: @timetable(@rivals[i]) }),
     replaced: @timetable(@replaced),

@@ -21,7 +21,7 @@ pub data Revisions { zone: Int, calendars: List<Int>, rivals: List<(Name, Int)> 
 // What a preview reads from the store, all at one moment.
 pub data Sources {
   zone: Zone,
-  calendars: List<Calendar>,
+  calendars: List<Frozen<Calendar>>,
   rivals: List<Rival>,
   replaced: Frozen<Timetable>?,  // The timetable that's published now.
   revisions: Revisions,
@@ -129,16 +129,7 @@ pub fn Preview.new(name: Name, schedule: Schedule, sources: Sources, now: Instan
     }
   }
 
-  span = schedule.span else fail Refusal(:incomplete, "SET SPAN first")
-  duration = schedule.duration else fail Refusal(:incomplete, "SET DURATION first")
-  job = job_for(schedule, span, sources)
-  timetable = Timetable {
-    span,
-    duration,
-    starts: job.starts_after(now),
-    earlier_runs: sources.replaced?.runs_begun_by(now) else [],
-  }
-
+  (job, timetable) = plan(schedule, sources, now)
   overlapping = overlapping_starts(timetable, sources.rivals)
   removed: List<Instant> = match sources.replaced {
     some(replaced) => replaced.starts_after(now).filter(start => not timetable.has_start(start))
@@ -169,6 +160,21 @@ pub fn Preview.new(name: Name, schedule: Schedule, sources: Sources, now: Instan
 // Whether it can be accepted without ANYWAY.
 pub spec fn Preview.is_harmless(self) -> Bool {
   @overlapping.is_empty() and @repeat is none and @miss?.is_lost != true
+}
+
+// Works out the runs that a preview would have, which don't depend on its rivals.
+pub fn plan(schedule: Schedule, sources: Sources, now: Instant) -> (Job, Timetable) {
+  span = schedule.span else fail Refusal(:incomplete, "SET SPAN first")
+  duration = schedule.duration else fail Refusal(:incomplete, "SET DURATION first")
+  job = job_for(schedule, span, sources)
+  timetable = Timetable {
+    span,
+    duration,
+    starts: job.starts_after(now),
+    earlier_runs: sources.replaced?.runs_begun_by(now) else [],
+  }
+
+  (job, timetable)
 }
 
 fn job_for(schedule: Schedule, span: Span, sources: Sources) -> Job {
@@ -214,11 +220,11 @@ fn overlapping_starts(timetable: Timetable, rivals: [Rival]) -> List<Instant> {
   timetable.starts.filter(start => not clear_set.has(start))
 }
 
-spec fn is_excluded(day: Day, schedule: Schedule, calendars: [Calendar]) -> Bool {
+spec fn is_excluded(day: Day, schedule: Schedule, calendars: [Frozen<Calendar>]) -> Bool {
   schedule.excluded.has(day) or any calendar in calendars { calendar.holidays.has(day) }
 }
 
-fn excluded_days(schedule: Schedule, calendars: [Calendar]) -> Set<Day> {
+fn excluded_days(schedule: Schedule, calendars: [Frozen<Calendar>]) -> Set<Day> {
   claim every day: Day { result.has(day) == is_excluded(day, schedule, calendars) }
 
   var days = copy schedule.excluded

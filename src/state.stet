@@ -250,7 +250,7 @@ spec fn State.supplies_calendars(self, schedule: Schedule, sources: Sources) -> 
     and sources.revisions.calendars.size == schedule.calendars.size
     and every i, name in schedule.calendars {
       @calendars.row(name) is some(saved)
-        and identical(saved.calendar.value, sources.calendars[i])
+        and identical(saved.calendar, sources.calendars[i])
         and saved.revision == sources.revisions.calendars[i]
     }
 }
@@ -285,7 +285,7 @@ pub fn State.sources_for(self, name: Name, schedule: Schedule) -> Sources {
   rivals = @rivals_of(name, schedule)
   Sources {
     zone: zone.zone,
-    calendars: calendars.map(saved => saved.calendar.value),
+    calendars: calendars.map(saved => saved.calendar),
     rivals: rivals.map(((other, published)) => Rival {
       name: other,
       timetable: published.timetable,
