@@ -1,4 +1,6 @@
-// One operator's draft. It belongs to their connection, and nobody else sees it.
+// One operator's draft or refresh. It belongs to their connection, and nobody else sees it.
+part review
+
 import cores
 import server/listener
 import ./dates { Instant }
@@ -6,6 +8,8 @@ import ./names { Name }
 import ./pages { Listing }
 import ./preview { Preview, Sources }
 import ./protocol { DraftCommand, Turn }
+import ./refresh { Refresh }
+import ./refresh_pages
 import ./refusal { Refusal }
 import ./reply
 import ./schedule_text
@@ -22,15 +26,20 @@ type Draft { name: Name, base: Revision?, schedule: Schedule, viewer: Viewer? = 
 // A draft is in preview mode while it has one of these.
 type Viewer { preview: Frozen<Preview>, listing: Listing = :runs, page: Int = 1 }
 
-pub type Editor { draft: Draft? = none }
+pub type Editor { draft: Draft? = none, review: Review? = none }
+  claim @draft is none or @review is none
 
 pub fn Editor.new() -> Editor { Editor {} }
 
 pub fn Editor.run(edit self, state: State, command: DraftCommand) -> Text {
+  if @review is not none and command is :open(_) | :show | :change(_) | :preview {
+    fail Refusal(:mode, "ACCEPT or CLOSE the refresh first")
+  }
+
   match command {
     :open(name) => @open(state, name)
     :close => {
-      _ = @draft.take() else fail no_draft()
+      if @draft.take() is none and @review.take() is none { fail no_draft() }
       reply.ok()
     }
     :show => {
@@ -51,11 +60,16 @@ pub fn Editor.run(edit self, state: State, command: DraftCommand) -> Text {
       edit viewer = draft.viewer else fail no_preview()
       viewer.turn(turn)
     }
+    :refresh(names) => @start_refresh(state, names)
   }
 }
 
-fn Editor.open(edit self, state: State, name: Name) -> Text {
+fn Editor.check_no_draft(self) {
   if @draft is some(draft) { fail Refusal(:mode, "CLOSE the draft of {draft.name} first") }
+}
+
+fn Editor.open(edit self, state: State, name: Name) -> Text {
+  @check_no_draft()
   published = state.schedules.get(name) else {
     @draft = Draft { name, base: none, schedule: Schedule {} }
     return reply.ok("new")

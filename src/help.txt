@@ -21,3 +21,6 @@ ADD|DROP CANCELED first [last]    days whose runs are dropped, and not moved
 PREVIEW, NEXT, BACK, PAGE number, LIST runs|overlaps|dropped|removed
 ACCEPT [ANYWAY]    publishes what was previewed, and closes the draft
   ANYWAY allows an overlap, a run that may be a repeat, or a run that's lost
+-- Operators: a refresh, in place of a draft
+REFRESH [name]...    previews these schedules together, or all that are outdated
+CLOSE                discards it

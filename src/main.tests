@@ -122,6 +122,7 @@ test "only an operator can change anything" {
       "DELETE CALENDAR uk",
       "DELETE SCHEDULE job",
       "OPEN job",
+      "REFRESH",
       "ACCEPT",
     ] {
       expect status("stranger", request) == "ERR denied"
@@ -172,6 +173,7 @@ test "a stranger learns nothing of a token or a draft" {
 test "HELP lists the commands" {
   with_server(() => {
     expect send("stranger", "HELP").contains("\n# ADD|DROP RULE")
+    expect send("stranger", "HELP").contains("\n# REFRESH [name]")
   })
 }
 
@@ -951,6 +953,145 @@ test "the refusals come in order: stale, overlaps, repeats and then misses" {
     }
 
     expect status("ann", "ACCEPT") == "OK"
+  })
+}
+
+// ## Refreshing
+
+// Publishes a job for May and June 2030, which uses uk unless the edits say otherwise.
+fn publish_for_summer(name: Str, rule: Str, edits: [Str] = []) {
+  draft_in_2030(name, ["SET SPAN 2030-05-01 2030-06-30", "ADD RULE {rule}"])
+  send_all("ann", edits + ["PREVIEW", "ACCEPT ANYWAY"])
+}
+
+// Starts the server on 30 April 2030, and publishes pay, ledger and report.
+fn with_three_jobs(scenario: fn()) {
+  with_server(() => {
+    set_clock("2030-04-30T12:00:00Z")
+    publish_for_summer("pay", "monthly last workday AT 18:00")
+    publish_for_summer("ledger", "monthly -2 workday AT 18:00", ["ADD AVOID pay"])
+    publish_for_summer("report", "weekly mon AT 09:00")
+    scenario()
+  })
+}
+
+fn take_friday_off(at: Str = "2030-05-15T12:00") {
+  set_clock("{at}:00Z")
+  send_all("bob", [friday_off])
+}
+
+fn outdated_jobs() -> List<Text> {
+  lines_of(send("reader", "SCHEDULES"), "SCHEDULE")
+    .filter(line => line.ends_with(" outdated"))
+    .map(line => Text(line.words().list()[1]))
+}
+
+const three_jobs_refreshed = """
+  JOB ledger added=1 removed=1 new-overlaps=0 notes=0
+  JOB pay added=1 removed=1 new-overlaps=0 notes=0
+  JOB report added=0 removed=0 new-overlaps=0 notes=0
+  OK jobs=3 changed=2
+  """
+
+test "REFRESH previews the outdated jobs together, and saves nothing" {
+  with_three_jobs(() => {
+    expect send("ann", "REFRESH") == "OK jobs=0 changed=0"
+    expect status("ann", "CLOSE") == "ERR mode"
+
+    take_friday_off()
+    before = send("reader", "SCHEDULES")
+    expect send("ann", "REFRESH") == three_jobs_refreshed
+    expect send("reader", "SCHEDULES") == before
+  })
+}
+
+test "REFRESH takes each named job once, and judges any other by its published runs" {
+  with_three_jobs(() => {
+    expect send("ann", "REFRESH report")
+      == "JOB report added=0 removed=0 new-overlaps=0 notes=0\nOK jobs=1 changed=0"
+
+    take_friday_off()
+    expect send("ann", "REFRESH pay pay")
+      == "JOB pay added=1 removed=1 new-overlaps=1 notes=0\nOK jobs=1 changed=1"
+    expect send("ann", "refresh report PAY ledger") == three_jobs_refreshed
+  })
+}
+
+test "an overlap is new for both jobs if either of its runs is added" {
+  with_three_jobs(() => {
+    publish_for_summer("audit", "weekly thu AT 18:30 OR previous", ["ADD AVOID pay"])
+    take_friday_off()
+    moved = each(0, 1)
+    if moved == 1 { send_all("bob", ["HOLIDAY uk 2030-05-30"]) }
+    expect send("ann", "REFRESH") == """
+      JOB audit added={moved} removed={moved} new-overlaps=1 notes=0
+      JOB ledger added=1 removed=1 new-overlaps=0 notes=0
+      JOB pay added=1 removed=1 new-overlaps=1 notes=0
+      JOB report added=0 removed=0 new-overlaps=0 notes=0
+      OK jobs=4 changed={2 + moved}
+      """
+  })
+}
+
+test "an overlap that's already published isn't new" {
+  with_three_jobs(() => {
+    publish_for_summer("sweep", "weekly mon AT 09:30", ["DROP CALENDAR uk", "ADD AVOID report"])
+    take_friday_off()
+    expect send("ann", "REFRESH") == three_jobs_refreshed
+  })
+}
+
+test "a rival's run that has begun counts in a refresh, even one of an earlier version" {
+  with_three_jobs(() => {
+    publish_for_summer("backup", "once 2030-05-29 AT 20:00", ["SET DURATION 24h", "ADD AVOID pay"])
+    take_friday_off(at: "2030-05-29T21:00")
+    if each(true, false) { send_all("ann", ["OPEN backup", "PREVIEW", "ACCEPT"]) }
+    expect send("ann", "REFRESH backup ledger pay").lines()[2]
+      == "JOB pay added=1 removed=1 new-overlaps=1 notes=0"
+  })
+}
+
+test "a refresh says which jobs would lose a run" {
+  with_three_jobs(() => {
+    take_friday_off(at: "2030-05-30T20:00")
+    expect send("ann", "REFRESH") == """
+      JOB ledger added=0 removed=0 new-overlaps=0 notes=0
+      JOB pay added=0 removed=1 new-overlaps=0 notes=1 misses
+      JOB report added=0 removed=0 new-overlaps=0 notes=0
+      OK jobs=3 changed=1
+      """
+  })
+}
+
+test "a connection has a draft or a refresh, and never both" {
+  with_three_jobs(() => {
+    take_friday_off()
+    send_all("ann", ["OPEN pay"])
+    expect status("ann", "REFRESH") == "ERR mode"
+    send_all("ann", ["CLOSE", "REFRESH"])
+    expect status("ann", "REFRESH pay nosuch") == "ERR missing"
+    for request in ["OPEN pay", "SHOW", "SET DURATION 1h", "ADD AVOID pay", "PREVIEW", "NEXT"] {
+      expect (request, status("ann", request)) == (request, "ERR mode")
+    }
+
+    if each(true, false) {
+      send_all("ann", ["CLOSE"])
+    } else {
+      close("ann")
+      log_in("ann")
+    }
+
+    expect status("ann", "ACCEPT") == "ERR mode"
+    expect outdated_jobs() == ["ledger", "pay", "report"]
+    send_all("ann", ["OPEN pay"])
+  })
+}
+
+test "a REFRESH that finds nothing outdated discards the one that was open" {
+  with_three_jobs(() => {
+    send_all("ann", ["REFRESH pay"])
+    expect send("ann", "REFRESH") == "OK jobs=0 changed=0"
+    expect status("ann", "CLOSE") == "ERR mode"
   })
 }
 

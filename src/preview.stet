@@ -195,7 +195,7 @@ spec fn meets_any(start: Int, duration: Int, rivals: [Rival]) -> Bool {
 }
 
 // Taking one rival at a time keeps its timetable in the processor's cache.
-fn overlapping_starts(timetable: Timetable, rivals: [Rival]) -> List<Instant> {
+pub fn overlapping_starts(timetable: Timetable, rivals: [Rival]) -> List<Instant> {
   claim every start: Instant {
     result.has(start)
       == (timetable.starts.has(start) and meets_any(start, timetable.duration, rivals))

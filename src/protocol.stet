@@ -40,8 +40,15 @@ pub type Update =
   | delete_calendar(Name)
   | delete_schedule(Name)
 
-// Works on this connection's draft.
-pub type DraftCommand = open(Name) | close | show | change(Edit) | preview | turn(Turn)
+// Works on this connection's draft, or its refresh.
+pub type DraftCommand =
+  | open(Name)
+  | close
+  | show
+  | change(Edit)
+  | preview
+  | turn(Turn)
+  | refresh(List<Name>)
 
 pub type Turn = next | back | to_page(Int) | to_listing(Listing)
 
@@ -78,6 +85,7 @@ pub fn parse(line: [u8]) -> Request {
     ["add", ..] => :draft(:change(:add(schedule_text.parse_part(words[1..]))))
     ["drop", ..] => :draft(:change(:drop(schedule_text.parse_part(words[1..]))))
     ["preview"] => :draft(:preview)
+    ["refresh", ..] => :draft(:refresh(words[1..].map(name => arguments.name(name))))
     ["next"] => :draft(:turn(:next))
     ["back"] => :draft(:turn(:back))
     ["page", number] => :draft(:turn(:to_page(arguments.number(number))))

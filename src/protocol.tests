@@ -8,6 +8,7 @@ const commands: List<Str> = [
   "ADD RULE monthly -2 workday IN jan AT 09:00 OR next",
   "ADD RULE every 14 days from 2027-01-04 AT 09:00",
   "PAGE 2",
+  "REFRESH a b",
 ]
 
 test "a damaged command is read or refused, and never panics" (

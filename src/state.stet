@@ -1,5 +1,5 @@
 // What's saved, and the changes that can be made to it.
-part freshness
+part freshness, refreshing
 
 import server/saved_state
 import server/store
@@ -7,6 +7,7 @@ import ./calendars { Calendar, Label }
 import ./dates { Day, Instant }
 import ./names { Name }
 import ./preview { Preview, Revisions, Rival, Sources }
+import ./refresh { Subject }
 import ./refusal { Refusal }
 import ./schedules { Schedule }
 import ./timetables { Timetable }
