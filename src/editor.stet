@@ -56,11 +56,16 @@ pub fn Editor.run(edit self, state: State, command: DraftCommand) -> Text {
       draft.start_preview(state)
     }
     :turn(turn) => {
+      if edit @review is some(review) { return review.turn(turn) }
       edit draft = @draft else fail no_draft()
       edit viewer = draft.viewer else fail no_preview()
       viewer.turn(turn)
     }
     :refresh(names) => @start_refresh(state, names)
+    :view(name) => {
+      edit review = @review else fail no_refresh()
+      review.view(name)
+    }
   }
 }
 
@@ -135,10 +140,11 @@ fn first_page(
   }
 
   preview = Preview(name, schedule, sources, now)
-  notes = warnings.find(preview, sources, now).map(warning => "NOTE {warning}\n").join("")
-  text = notes + pages.render(preview, :runs, 1)
+  text = note_lines(warnings.find(preview, sources, now)) + pages.render(preview, :runs, 1)
   (Frozen.of(preview), text)
 }
+
+fn note_lines(notes: [Text]) -> Text { notes.map(note => "NOTE {note}\n").join("") }
 
 fn Viewer.turn(edit self, turn: Turn) -> Text {
   // Turning a page shows that page of the same preview, and a turn that's refused stays put.

@@ -23,4 +23,5 @@ ACCEPT [ANYWAY]    publishes what was previewed, and closes the draft
   ANYWAY allows an overlap, a run that may be a repeat, or a run that's lost
 -- Operators: a refresh, in place of a draft
 REFRESH [name]...    previews these schedules together, or all that are outdated
+VIEW name            one job's preview, for NEXT, BACK, PAGE and LIST
 CLOSE                discards it

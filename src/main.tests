@@ -123,6 +123,7 @@ test "only an operator can change anything" {
       "DELETE SCHEDULE job",
       "OPEN job",
       "REFRESH",
+      "VIEW job",
       "ACCEPT",
     ] {
       expect status("stranger", request) == "ERR denied"
@@ -1013,6 +1014,9 @@ test "REFRESH takes each named job once, and judges any other by its published r
     take_friday_off()
     expect send("ann", "REFRESH pay pay")
       == "JOB pay added=1 removed=1 new-overlaps=1 notes=0\nOK jobs=1 changed=1"
+    expect lines_of(send("ann", "VIEW pay"), "RUN")[0]
+      .ends_with(" overlaps=ledger@2030-05-30T18:00Z")
+    expect status("ann", "VIEW ledger") == "ERR missing"
     expect send("ann", "refresh report PAY ledger") == three_jobs_refreshed
   })
 }
@@ -1038,6 +1042,8 @@ test "an overlap that's already published isn't new" {
     publish_for_summer("sweep", "weekly mon AT 09:30", ["DROP CALENDAR uk", "ADD AVOID report"])
     take_friday_off()
     expect send("ann", "REFRESH") == three_jobs_refreshed
+    expect send("ann", "VIEW report")
+      .ends_with("\nOK list=runs page=1/1 runs=6 overlaps=6 dropped=0 removed=0")
   })
 }
 
@@ -1060,6 +1066,44 @@ test "a refresh says which jobs would lose a run" {
       JOB report added=0 removed=0 new-overlaps=0 notes=0
       OK jobs=3 changed=1
       """
+    expect send("ann", "VIEW pay").starts_with("{thursday_passed}\n")
+  })
+}
+
+test "VIEW shows a job as the REFRESH worked it out, whatever has happened since" {
+  with_three_jobs(() => {
+    take_friday_off()
+    expect status("ann", "VIEW pay") == "ERR mode"
+    send_all("ann", ["REFRESH"])
+    for request in ["NEXT", "BACK", "PAGE 1", "LIST runs"] {
+      expect status("ann", request) == "ERR mode"
+    }
+
+    set_clock("2030-06-01T00:00:00Z")
+    send_all("bob", ["HOLIDAY uk 2030-06-28"])
+    expect send("ann", "VIEW pay") == """
+      RUN 2030-05-30T18:00Z 2030-05-30T18:45Z thu 2030-05-30T18:00+00:00
+      RUN 2030-06-28T18:00Z 2030-06-28T18:45Z fri 2030-06-28T18:00+00:00
+      OK list=runs page=1/1 runs=2 overlaps=0 dropped=0 removed=1
+      """
+    expect lines_of(send("ann", "LIST removed"), "REMOVED") == ["REMOVED 2030-05-31T18:00Z"]
+  })
+}
+
+test "a viewed job keeps its page through a refusal, until another REFRESH replaces it" {
+  with_three_jobs(() => {
+    publish_for_summer("daily", "daily AT 06:00")
+    take_friday_off()
+    send_all("ann", ["REFRESH"])
+    first = send("ann", "VIEW daily")
+    expect send("ann", "NEXT").contains("list=runs page=2/3 runs=45 ")
+    for request in ["VIEW nosuch", "REFRESH pay nosuch", "PAGE 4"] {
+      expect status("ann", request) == "ERR missing"
+    }
+
+    expect send("ann", "BACK") == first
+    send_all("ann", ["REFRESH"])
+    expect status("ann", "NEXT") == "ERR mode"
   })
 }
 
@@ -1067,7 +1111,7 @@ test "a connection has a draft or a refresh, and never both" {
   with_three_jobs(() => {
     take_friday_off()
     send_all("ann", ["OPEN pay"])
-    expect status("ann", "REFRESH") == "ERR mode"
+    for request in ["REFRESH", "VIEW pay"] { expect status("ann", request) == "ERR mode" }
     send_all("ann", ["CLOSE", "REFRESH"])
     expect status("ann", "REFRESH pay nosuch") == "ERR missing"
     for request in ["OPEN pay", "SHOW", "SET DURATION 1h", "ADD AVOID pay", "PREVIEW", "NEXT"] {

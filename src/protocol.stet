@@ -49,6 +49,7 @@ pub type DraftCommand =
   | preview
   | turn(Turn)
   | refresh(List<Name>)
+  | view(Name)
 
 pub type Turn = next | back | to_page(Int) | to_listing(Listing)
 
@@ -86,6 +87,7 @@ pub fn parse(line: [u8]) -> Request {
     ["drop", ..] => :draft(:change(:drop(schedule_text.parse_part(words[1..]))))
     ["preview"] => :draft(:preview)
     ["refresh", ..] => :draft(:refresh(words[1..].map(name => arguments.name(name))))
+    ["view", name] => :draft(:view(arguments.name(name)))
     ["next"] => :draft(:turn(:next))
     ["back"] => :draft(:turn(:back))
     ["page", number] => :draft(:turn(:to_page(arguments.number(number))))

@@ -9,6 +9,7 @@ const commands: List<Str> = [
   "ADD RULE every 14 days from 2027-01-04 AT 09:00",
   "PAGE 2",
   "REFRESH a b",
+  "VIEW a",
 ]
 
 test "a damaged command is read or refused, and never panics" (

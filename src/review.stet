@@ -1,7 +1,10 @@
 // The refresh that an operator has open, in place of a draft.
 part of editor
 
-type Review { refresh: Frozen<Refresh> }
+type Review {
+  refresh: Frozen<Refresh>,
+  viewer: Viewer? = none,  // For the job that was viewed last.
+}
 
 // Replaces the open refresh, unless this one is refused.
 fn Editor.start_refresh(edit self, state: State, names: [Name]) -> Text {
@@ -15,3 +18,18 @@ fn Editor.start_refresh(edit self, state: State, names: [Name]) -> Text {
   @review = if refresh.jobs.is_empty() { none } else { Review { refresh } }
   refresh_pages.overview(refresh.value)
 }
+
+fn Review.view(edit self, name: Name) -> Text {
+  job = @refresh.jobs.get(name) else fail Refusal(:missing, "{name} isn't in the refresh")
+  var viewer = Viewer { preview: job.preview }
+  text = note_lines(job.notes) + viewer.turn(:to_listing(:runs))
+  @viewer = viewer
+  text
+}
+
+fn Review.turn(edit self, turn: Turn) -> Text {
+  edit viewer = @viewer else fail Refusal(:mode, "VIEW a job first")
+  viewer.turn(turn)
+}
+
+fn no_refresh() -> Refusal { Refusal(:mode, "REFRESH first") }
