@@ -66,6 +66,10 @@ pub fn Editor.run(edit self, state: State, command: DraftCommand) -> Text {
       edit review = @review else fail no_refresh()
       review.view(name)
     }
+    :list_changes => {
+      edit review = @review else fail no_refresh()
+      review.show_changes(1)
+    }
   }
 }
 

@@ -24,4 +24,5 @@ ACCEPT [ANYWAY]    publishes what was previewed, and closes the draft
 -- Operators: a refresh, in place of a draft
 REFRESH [name]...    previews these schedules together, or all that are outdated
 VIEW name            one job's preview, for NEXT, BACK, PAGE and LIST
+LIST changes         every job's added and removed runs, for NEXT, BACK and PAGE
 CLOSE                discards it

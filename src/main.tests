@@ -124,6 +124,7 @@ test "only an operator can change anything" {
       "OPEN job",
       "REFRESH",
       "VIEW job",
+      "LIST changes",
       "ACCEPT",
     ] {
       expect status("stranger", request) == "ERR denied"
@@ -994,6 +995,14 @@ const three_jobs_refreshed = """
   OK jobs=3 changed=2
   """
 
+const friday_changes = """
+  ADDED ledger 2030-05-29T18:00Z
+  REMOVED ledger 2030-05-30T18:00Z
+  ADDED pay 2030-05-30T18:00Z
+  REMOVED pay 2030-05-31T18:00Z
+  OK list=changes page=1/1 added=2 removed=2
+  """
+
 test "REFRESH previews the outdated jobs together, and saves nothing" {
   with_three_jobs(() => {
     expect send("ann", "REFRESH") == "OK jobs=0 changed=0"
@@ -1002,6 +1011,7 @@ test "REFRESH previews the outdated jobs together, and saves nothing" {
     take_friday_off()
     before = send("reader", "SCHEDULES")
     expect send("ann", "REFRESH") == three_jobs_refreshed
+    expect send("ann", "LIST changes") == friday_changes
     expect send("reader", "SCHEDULES") == before
   })
 }
@@ -1010,6 +1020,7 @@ test "REFRESH takes each named job once, and judges any other by its published r
   with_three_jobs(() => {
     expect send("ann", "REFRESH report")
       == "JOB report added=0 removed=0 new-overlaps=0 notes=0\nOK jobs=1 changed=0"
+    expect send("ann", "LIST changes") == "OK list=changes page=1/1 added=0 removed=0"
 
     take_friday_off()
     expect send("ann", "REFRESH pay pay")
@@ -1107,17 +1118,51 @@ test "a viewed job keeps its page through a refusal, until another REFRESH repla
   })
 }
 
+test "pages turn in the list that was shown last, and other lists are of the job viewed last" {
+  with_three_jobs(() => {
+    publish_for_summer("daily", "daily AT 06:00")
+    set_clock("2030-05-15T12:00:00Z")
+    send_all("bob", ["ZONE utc +01:00"])
+    expect status("ann", "LIST changes") == "ERR mode"
+    send_all("ann", ["REFRESH"])
+    first = send("ann", "LIST changes")
+    expect first.ends_with("\nOK list=changes page=1/6 added=56 removed=56")
+    expect status("ann", "LIST runs") == "ERR mode"
+    for request in ["BACK", "PAGE 0", "PAGE 7", "VIEW nosuch"] {
+      expect status("ann", request) == "ERR missing"
+    }
+
+    for (request, shown) in [
+      ("NEXT", "changes page=2/6"),
+      ("PAGE 6", "changes page=6/6"),
+      ("BACK", "changes page=5/6"),
+      ("VIEW daily", "runs page=1/3"),
+      ("NEXT", "runs page=2/3"),
+      ("LIST changes", "changes page=1/6"),
+      ("NEXT", "changes page=2/6"),
+      ("LIST removed", "removed page=1/3"),
+      ("NEXT", "removed page=2/3"),
+    ] {
+      expect send("ann", request).contains("\nOK list={shown} ")
+    }
+  })
+}
+
 test "a connection has a draft or a refresh, and never both" {
   with_three_jobs(() => {
     take_friday_off()
     send_all("ann", ["OPEN pay"])
-    for request in ["REFRESH", "VIEW pay"] { expect status("ann", request) == "ERR mode" }
+    for request in ["REFRESH", "VIEW pay", "LIST changes"] {
+      expect status("ann", request) == "ERR mode"
+    }
+
     send_all("ann", ["CLOSE", "REFRESH"])
     expect status("ann", "REFRESH pay nosuch") == "ERR missing"
     for request in ["OPEN pay", "SHOW", "SET DURATION 1h", "ADD AVOID pay", "PREVIEW", "NEXT"] {
       expect (request, status("ann", request)) == (request, "ERR mode")
     }
 
+    expect send("ann", "LIST changes") == friday_changes
     if each(true, false) {
       send_all("ann", ["CLOSE"])
     } else {

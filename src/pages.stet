@@ -6,7 +6,7 @@ import ./preview { Preview }
 import ./refusal { Refusal }
 import ./reply
 
-const page_size = 20
+pub const page_size = 20
 
 // The lists that a preview has.
 pub type Listing = runs | overlaps | dropped | removed
@@ -54,8 +54,7 @@ pub fn render(preview: Preview, listing: Listing, page: Int) -> Text {
     timetable.are_lines_for(reply.data_lines(result), page_of(preview.overlapping, page))
   }
 
-  page_count = max(size_of(preview, listing).ceil_div(page_size), 1)
-  if page < 1 or page > page_count { fail Refusal(:missing, "the pages are 1 to {page_count}") }
+  page_count = count_pages(size_of(preview, listing), page)
   lines = match listing {
     :runs => run_lines(preview, on_page(preview.timetable.starts, page))
     :overlaps => run_lines(preview, on_page(preview.overlapping, page))
@@ -64,6 +63,13 @@ pub fn render(preview: Preview, listing: Listing, page: Int) -> Text {
   }
 
   reply.listing(lines, summary(preview, listing, page, page_count))
+}
+
+// Returns how many pages a list has, unless the one that's wanted isn't among them.
+pub fn count_pages(size: Size, wanted: Int) -> Int {
+  count = max(size.ceil_div(page_size), 1)
+  if wanted < 1 or wanted > count { fail Refusal(:missing, "the pages are 1 to {count}") }
+  count
 }
 
 fn summary(preview: Preview, listing: Listing, page: Int, page_count: Int) -> Text {

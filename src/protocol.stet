@@ -50,6 +50,7 @@ pub type DraftCommand =
   | turn(Turn)
   | refresh(List<Name>)
   | view(Name)
+  | list_changes
 
 pub type Turn = next | back | to_page(Int) | to_listing(Listing)
 
@@ -91,6 +92,7 @@ pub fn parse(line: [u8]) -> Request {
     ["next"] => :draft(:turn(:next))
     ["back"] => :draft(:turn(:back))
     ["page", number] => :draft(:turn(:to_page(arguments.number(number))))
+    ["list", "changes"] => :draft(:list_changes)
     ["list", which] => :draft(:turn(:to_listing(parse_listing(which))))
     ["accept"] => :accept(false)
     ["accept", "anyway"] => :accept(true)
@@ -109,5 +111,5 @@ fn parse_window(words: [Str]) -> Window {
 
 fn parse_listing(word: Str) -> Listing {
   Listing.from_name(word)
-    else fail arguments.expected("one of {Listing.all.map(each => each.name).join(", ")}")
+    else fail arguments.expected("one of {Listing.all.map(each => each.name).join(", ")}, changes")
 }

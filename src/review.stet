@@ -3,7 +3,8 @@ part of editor
 
 type Review {
   refresh: Frozen<Refresh>,
-  viewer: Viewer? = none,  // For the job that was viewed last.
+  viewer: Viewer? = none,     // For the job that was viewed last.
+  changes_page: Int? = none,  // Set while the changes are shown in place of that job.
 }
 
 // Replaces the open refresh, unless this one is refused.
@@ -24,12 +25,30 @@ fn Review.view(edit self, name: Name) -> Text {
   var viewer = Viewer { preview: job.preview }
   text = note_lines(job.notes) + viewer.turn(:to_listing(:runs))
   @viewer = viewer
+  @changes_page = none
   text
 }
 
 fn Review.turn(edit self, turn: Turn) -> Text {
+  if @changes_page is some(page) {
+    match turn {
+      :next => return @show_changes(page + 1)
+      :back => return @show_changes(page - 1)
+      :to_page(number) => return @show_changes(number)
+      :to_listing(_) => {}
+    }
+  }
+
   edit viewer = @viewer else fail Refusal(:mode, "VIEW a job first")
-  viewer.turn(turn)
+  text = viewer.turn(turn)
+  @changes_page = none
+  text
+}
+
+fn Review.show_changes(edit self, page: Int) -> Text {
+  text = refresh_pages.changes(@refresh.value, page)
+  @changes_page = page
+  text
 }
 
 fn no_refresh() -> Refusal { Refusal(:mode, "REFRESH first") }
