@@ -25,4 +25,5 @@ ACCEPT [ANYWAY]    publishes what was previewed, and closes the draft
 REFRESH [name]...    previews these schedules together, or all that are outdated
 VIEW name            one job's preview, for NEXT, BACK, PAGE and LIST
 LIST changes         every job's added and removed runs, for NEXT, BACK and PAGE
+ACCEPT [ANYWAY]      publishes all of it, with a new version for each job that has changed
 CLOSE                discards it

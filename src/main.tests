@@ -1045,6 +1045,8 @@ test "an overlap is new for both jobs if either of its runs is added" {
       JOB report added=0 removed=0 new-overlaps=0 notes=0
       OK jobs=4 changed={2 + moved}
       """
+    expect refusal_of("ACCEPT") == "ERR overlaps audit"
+    expect outdated_jobs() == ["audit", "ledger", "pay", "report"]
   })
 }
 
@@ -1055,6 +1057,7 @@ test "an overlap that's already published isn't new" {
     expect send("ann", "REFRESH") == three_jobs_refreshed
     expect send("ann", "VIEW report")
       .ends_with("\nOK list=runs page=1/1 runs=6 overlaps=6 dropped=0 removed=0")
+    expect send("ann", "ACCEPT") == "OK jobs=3 changed=2"
   })
 }
 
@@ -1078,6 +1081,8 @@ test "a refresh says which jobs would lose a run" {
       OK jobs=3 changed=1
       """
     expect send("ann", "VIEW pay").starts_with("{thursday_passed}\n")
+    expect refusal_of("ACCEPT") == "ERR misses pay"
+    expect send("ann", "ACCEPT ANYWAY") == "OK jobs=3 changed=1"
   })
 }
 
@@ -1181,6 +1186,148 @@ test "a REFRESH that finds nothing outdated discards the one that was open" {
     send_all("ann", ["REFRESH pay"])
     expect send("ann", "REFRESH") == "OK jobs=0 changed=0"
     expect status("ann", "CLOSE") == "ERR mode"
+  })
+}
+
+// ## Accepting a refresh
+
+// Returns the start of a refusal, as in "ERR stale pay", and checks that it changed nothing.
+fn refusal_of(request: Str) -> Text {
+  before = [send("reader", "SCHEDULES"), send("ann", "LIST changes")]
+  reply = send("ann", request)
+  expect [send("reader", "SCHEDULES"), send("ann", "LIST changes")] == before
+  reply.words().list()[..3].join(" ")
+}
+
+fn schedule_line(name: Str) -> Text { lines_of(send("reader", "SCHEDULES"), "SCHEDULE {name}")[0] }
+
+fn restart() {
+  power_loss()
+  start([])
+  for connection in ["ann", "bob", "reader"] { close(connection) }
+  for operator in ["ann", "bob"] { log_in(operator) }
+}
+
+test "a refresh gives changed jobs new versions, and the others just stop being outdated" {
+  with_three_jobs(() => {
+    report = [schedule_line("report"), send("reader", "TIMETABLE report")]
+    expect send("pay-follower", "WATCH pay 3") == ""
+    expect send("report-follower", "WATCH report 5") == ""
+    take_friday_off()
+    expect send("bob", "REFRESH") == three_jobs_refreshed
+    expect send("bob", "ACCEPT") == "OK jobs=3 changed=2"
+    expect status("bob", "LIST changes") == "ERR mode"
+    expect receive("pay-follower") == "OK version=8\n" and receive("report-follower") == ""
+
+    if each(true, false) { restart() }
+    expect schedule_line("pay")
+      == "SCHEDULE pay version=8 runs=2 through=2030-06-30 accepted=2030-05-15T12:00Z by=bob"
+    expect published_starts("pay") == ["2030-05-30T18:00Z", "2030-06-28T18:00Z"]
+    expect published_starts("ledger") == ["2030-05-29T18:00Z", "2030-06-27T18:00Z"]
+    expect [schedule_line("report"), send("reader", "TIMETABLE report")] == report
+    expect published_starts("report")[0] == "2030-05-06T09:00Z"
+    expect outdated_jobs() == [] and send("ann", "REFRESH") == "OK jobs=0 changed=0"
+
+    send_all("bob", [each("HOLIDAY uk 2030-06-03", "ZONE utc +01:00")])
+    expect outdated_jobs() == ["ledger", "pay", "report"]
+  })
+}
+
+test "a refresh of one job needs ANYWAY to overlap another, and leaves the others outdated" {
+  with_three_jobs(() => {
+    take_friday_off()
+    send_all("ann", ["REFRESH pay pay"])
+    expect refusal_of("ACCEPT") == "ERR overlaps pay"
+    expect send("ann", "ACCEPT ANYWAY") == "OK jobs=1 changed=1"
+    expect outdated_jobs() == ["ledger", "report"]
+    expect published_starts("pay")[0] == published_starts("ledger")[0]
+  })
+}
+
+test "a refresh is refused once a colleague has changed what it used, or one of its jobs" {
+  with_three_jobs(() => {
+    take_friday_off()
+    send_all("ann", ["REFRESH"])
+    send_all("bob", ["HOLIDAY uk 2030-06-03"])
+    expect refusal_of("ACCEPT ANYWAY") == "ERR stale ledger"
+    send_all("bob", ["OPEN report", "PREVIEW", "ACCEPT"])
+    expect refusal_of("ACCEPT ANYWAY") == "ERR conflict report"
+    expect published_starts("pay")[0] == "2030-05-31T18:00Z"
+  })
+}
+
+test "a refresh is refused once even an unchanged job has a new rival, or is deleted" {
+  with_three_jobs(() => {
+    publish_for_summer("spare", "once 2030-01-01 AT 09:00")
+    take_friday_off()
+    send_all("bob", ["REFRESH", "ACCEPT"])
+    send_all("ann", ["REFRESH report spare"])
+    publish("bob", "backup", ["ADD AVOID report"])
+    expect refusal_of("ACCEPT ANYWAY") == "ERR stale report"
+    send_all("bob", ["DELETE SCHEDULE spare"])
+    expect refusal_of("ACCEPT ANYWAY") == "ERR conflict spare"
+  })
+}
+
+test "a colleague's draft only conflicts with a refresh that changed its job" {
+  with_three_jobs(() => {
+    take_friday_off()
+    (name, expected) = each(("report", "OK"), ("pay", "ERR conflict"))
+    send_all("ann", ["REFRESH"])
+    send_all("bob", ["OPEN {name}", "PREVIEW"])
+    expect send("ann", "ACCEPT") == "OK jobs=3 changed=2"
+    expect status("bob", "ACCEPT") == expected
+  })
+}
+
+test "an unchanged job's run may begin before a refresh is accepted" {
+  with_three_jobs(() => {
+    take_friday_off(at: "2030-05-20T08:59")
+    send_all("ann", ["REFRESH"])
+    set_clock("2030-05-20T09:01:00Z")
+    expect send("ann", "ACCEPT") == "OK jobs=3 changed=2"
+  })
+}
+
+test "a refresh is stale once a changed job's run has begun, whether it's added, kept or removed" {
+  with_three_jobs(() => {
+    (holiday, day, hour, job) = each(
+      ("05-31", "05-29", 18, "ledger"),
+      ("06-03", "05-20", 9, "report"),
+      ("05-20", "05-20", 9, "report"),
+    )
+    set_clock("2030-{day}T{(hour - 1).zero_pad(2)}:59:00Z")
+    send_all("ann", ["HOLIDAY uk 2030-{holiday}", "REFRESH"])
+    set_clock("2030-{day}T{hour.zero_pad(2)}:00:00Z")
+    expect refusal_of("ACCEPT") == "ERR stale {job}"
+  })
+}
+
+test "a refresh's refusals come in order of kind, and only then of name" {
+  with_three_jobs(() => {
+    publish_for_summer("rent", "monthly last workday AT 12:00", [
+      "HOLIDAY bank 2030-05-31",
+      "DROP CALENDAR uk",
+      "ADD CALENDAR bank",
+    ])
+    publish_for_summer("scan", "once 2030-05-31 AT 09:00 OR next", ["ADD AVOID report"])
+    take_friday_off(at: "2030-05-30T20:00")
+    send_all("bob", ["DELETE HOLIDAY bank 2030-05-31"])
+    expect send("ann", "REFRESH rent")
+      .starts_with("JOB rent added=1 removed=0 new-overlaps=0 notes=2 repeats\n")
+
+    for (names, expected) in [
+      ("pay rent scan", "ERR overlaps scan"),
+      ("pay rent", "ERR repeats rent"),
+      ("pay", "ERR misses pay"),
+    ] {
+      send_all("ann", ["REFRESH {names}"])
+      expect refusal_of("ACCEPT") == expected
+    }
+
+    send_all("ann", ["REFRESH"])
+    send_all("bob", ["HOLIDAY bank 2030-12-25"])
+    expect refusal_of("ACCEPT") == "ERR stale rent"
   })
 }
 
@@ -1435,10 +1582,7 @@ fn Office.act(edit self, action: Action) {
       expect status(operator.name, if anyway { "ACCEPT ANYWAY" } else { "ACCEPT" }) == expected
     }
     :lose_power => {
-      power_loss()
-      start([])
-      for connection in ["ann", "bob", "reader"] { close(connection) }
-      for operator in Operator.all { log_in(operator.name) }
+      restart()
       @previews.clear()
     }
   }

@@ -41,7 +41,7 @@ pub fn memory_for(state: State, query: Query) -> Size {
 fn schedule_line(state: State, name: Name) -> Text {
   published = state.published(name)
   accepted = "accepted={format_instant(published.accepted_at)} by={published.accepted_by}"
-  flag = if state.is_outdated(published) { " outdated" } else { "" }
+  flag = if state.is_outdated(name) { " outdated" } else { "" }
   "SCHEDULE {name} {describe(published)} {accepted}{flag}"
 }
 

@@ -8,7 +8,7 @@ pub type Code =
   | missing     // What the command names doesn't exist.
   | incomplete  // The draft lacks a setting that a preview needs.
   | stale       // The preview is out of date.
-  | conflict    // Somebody else has changed the schedule since the draft was opened.
+  | conflict    // Somebody else has changed the schedule since the OPEN or the REFRESH.
   | overlaps    // The preview has overlaps, and the operator didn't say ANYWAY.
   | repeats     // The draft may run the job a second time, and the operator didn't say ANYWAY.
   | misses      // The draft may lose a run, and the operator didn't say ANYWAY.

@@ -20,6 +20,8 @@ fn Editor.start_refresh(edit self, state: State, names: [Name]) -> Text {
   refresh_pages.overview(refresh.value)
 }
 
+pub fn Editor.open_refresh(self) -> Frozen<Refresh>? { @review?.refresh }
+
 fn Review.view(edit self, name: Name) -> Text {
   job = @refresh.jobs.get(name) else fail Refusal(:missing, "{name} isn't in the refresh")
   var viewer = Viewer { preview: job.preview }

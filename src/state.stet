@@ -7,8 +7,8 @@ import ./calendars { Calendar, Label }
 import ./dates { Day, Instant }
 import ./names { Name }
 import ./preview { Preview, Revisions, Rival, Sources }
-import ./refresh { Subject }
-import ./refusal { Refusal }
+import ./refresh { Refresh, Renewal, Subject }
+import ./refusal { Code, Refusal }
 import ./schedules { Schedule }
 import ./timetables { Timetable }
 import ./zones { Zone }
@@ -37,6 +37,10 @@ pub type State {
   pub readonly zones: store.Table<Name, SavedZone> = store.Table(max_rows: max_zones),
   pub readonly calendars: store.Table<Name, SavedCalendar> = store.Table(max_rows: max_calendars),
   pub readonly schedules: store.Table<Name, Published> = store.Table(max_rows: max_schedules),
+
+  // The revision at which a refresh last found a schedule's timetable to need no change. It's kept
+  // apart from the schedule's row, which only ever changes along with its version.
+  pub readonly confirmed: store.Table<Name, Revision> = store.Table(max_rows: max_schedules),
 }
 
 pub State is store.Tables
@@ -223,6 +227,7 @@ pub fn State.delete_schedule(edit self, name: Name, now: Instant) {
 
   if not timetable.is_over(now) { fail Refusal(:busy, "{name} has a run that's still going") }
   @schedules.remove(name)
+  @confirmed.remove(name)
 }
 
 // Whether a published job mustn't run with this draft, because either of them says so.
@@ -323,11 +328,13 @@ pub fn State.published(self, name: Name) -> Published {
 // Returns 0 for a schedule that isn't published.
 pub fn State.version_of(self, name: Name) -> Revision { @schedules.get(name)?.version else 0 }
 
-// Whether a schedule's zone or one of its calendars has changed since it was accepted.
-pub fn State.is_outdated(self, published: Published) -> Bool {
-  schedule = published.schedule
-  schedule.calendars.any(name => @calendar(name).revision > published.version)
-    or (schedule.zone is some(name) and @zone(name).revision > published.version)
+// Whether a schedule's zone or one of its calendars has changed since it was last accepted, whether
+// or not that gave it a new version.
+pub fn State.is_outdated(self, name: Name) -> Bool {
+  Published { version, schedule, .. } = @published(name)
+  checked = max(version, @confirmed.get(name) else version)
+  schedule.calendars.any(calendar => @calendar(calendar).revision > checked)
+    or (schedule.zone is some(zone) and @zone(zone).revision > checked)
 }
 
 // An operator's request to publish a preview. `base` is the version that the draft was opened from.
@@ -397,6 +404,10 @@ pub fn State.publish(edit self, acceptance: Acceptance, now: Instant) -> Revisio
     fail Refusal(:full, "there can be at most {max_schedules} schedules")
   }
 
+  @put_version(preview.value, operator, now)
+}
+
+fn State.put_version(edit self, preview: Preview, operator: Str, now: Instant) -> Revision {
   version = @next_revision()
   @schedules.put(preview.name, Published {
     version,
@@ -410,20 +421,31 @@ pub fn State.publish(edit self, acceptance: Acceptance, now: Instant) -> Revisio
 }
 
 fn State.check_current(self, preview: Preview, now: Instant) {
-  changed = Refusal(:stale, "something that the preview used has changed, so PREVIEW again")
+  if (@changed_source(preview) else begun_run(preview, now)) is some(reason) {
+    fail Refusal(:stale, "{reason}, so PREVIEW again")
+  }
+}
+
+// These two each return a reason why a preview is out of date, if it is.
+fn State.changed_source(self, preview: Preview) -> Text? {
+  changed = "something that the preview used has changed"
   sources = @sources_for(preview.name, preview.schedule) catch Refusal { code: :missing, .. } {
-    fail changed
+    return changed
   }
 
-  if sources.revisions != preview.revisions { fail changed }
+  if sources.revisions != preview.revisions { changed } else { none }
+}
 
+fn begun_run(preview: Preview, now: Instant) -> Text? {
   if preview.timetable.starts.first() is some(start) and start <= now {
-    fail Refusal(:stale, "the first run's time has passed, so PREVIEW again")
+    return "the first run's time has passed"
   }
 
   if preview.removed.any(start => start <= now) {
-    fail Refusal(:stale, "a run that this would take away has begun, so PREVIEW again")
+    return "a run that this would take away has begun"
   }
+
+  none
 }
 
 // Refuses what an operator has to say ANYWAY to.

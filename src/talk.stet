@@ -11,6 +11,7 @@ import ./editor { Editor }
 import ./names { Name }
 import ./protocol { Request, Update }
 import ./queries
+import ./refresh_pages
 import ./refusal { Refusal }
 import ./reply
 import ./state { State, database }
@@ -87,6 +88,16 @@ fn Session.respond(
       _ = @require_operator()
       connection.flush()
       @editor.run(database.state(), command)
+    }
+    :accept(said_anyway) if @editor.open_refresh() is some(refresh) => {
+      operator = @require_operator()
+      connection.flush()
+      database.change(rules.no_caller(), (state, tx) => {
+        state.publish_refresh(refresh.value, operator, said_anyway, dates.instant_of(tx.now))
+      })
+
+      @editor = Editor()
+      reply.ok(refresh_pages.totals(refresh.value))
     }
     :accept(said_anyway) => {
       acceptance = @editor.acceptance(@require_operator(), said_anyway)
