@@ -1331,6 +1331,91 @@ test "a refresh's refusals come in order of kind, and only then of name" {
   })
 }
 
+fn three_timetables(reader: Str) -> List<Text> {
+  ["ledger", "pay", "report"].map(name => send(reader, "TIMETABLE {name}"))
+}
+
+test "whatever fails, a refresh is published whole or not at all, and a confirmed one is kept" {
+  with_three_jobs(() => {
+    take_friday_off()
+    before = three_timetables("reader")
+    send_all("ann", ["REFRESH"])
+    after = ["ledger", "pay"].map(name => {
+      lines_of(send("ann", "VIEW {name}"), "RUN").map(line => Text(line[..39]))
+    })
+
+    reply = simulate(() => status("ann", "ACCEPT"))
+    close("reader")
+    found = three_timetables("reader")
+    is_published = found != before
+    if reply == "OK" { expect is_published }
+    if reply == "ERR down" { expect not is_published }
+    if is_published {
+      expect found[..2].map(text => lines_of(text, "RUN")) == after and found[2] == before[2]
+    }
+
+    expect outdated_jobs().size == if is_published { 0 } else { 3 }
+  })
+}
+
+test "a refresh that can't be saved changes nothing, and stays open" {
+  with_three_jobs(() => {
+    take_friday_off()
+    send_all("ann", ["REFRESH"])
+    set_disk_fault(:full)
+    expect refusal_of("ACCEPT") == "ERR down nothing"
+  })
+}
+
+test "when two operators accept a refresh at once, one wins, and a reader sees all of it or none" {
+  with_three_jobs(() => {
+    take_friday_off()
+    for operator in ["ann", "bob"] { send_all(operator, ["REFRESH"]) }
+    before = send("reader", "SCHEDULES")
+    (ann, bob, seen) = simulate(
+      only: [],
+      () => tasks.all(
+        () => status("ann", "ACCEPT"),
+        () => status("bob", "ACCEPT"),
+        () => send("reader", "SCHEDULES"),
+      ),
+    )
+
+    expect [ann, bob].sorted() == ["ERR conflict", "OK"] and outdated_jobs() == []
+    expect seen == before or seen == send("reader", "SCHEDULES")
+  })
+}
+
+test "a holiday that's saved during a REFRESH is in every job's preview, or in none" {
+  with_three_jobs(() => {
+    take_friday_off()
+    (reply, saved) = simulate(
+      only: [],
+      () => tasks.all(() => send("ann", "REFRESH"), () => status("bob", "HOLIDAY uk 2030-06-28")),
+    )
+
+    expect saved == "OK"
+    if reply == three_jobs_refreshed {
+      expect refusal_of("ACCEPT") == "ERR stale ledger"
+    } else {
+      expect reply == three_jobs_refreshed.replace("added=1 removed=1", "added=2 removed=2")
+      expect status("ann", "ACCEPT") == "OK"
+    }
+  })
+}
+
+test "when a refresh and a rival's draft take the same time at once, only one is accepted" {
+  with_three_jobs(() => {
+    take_friday_off()
+    draft_in_2030("backup", ["SET SPAN 2030-05-01 2030-06-30", "ADD AVOID ledger"])
+    send_all("ann", ["ADD RULE once 2030-05-29 AT 18:00", "PREVIEW"])
+    send_all("bob", ["REFRESH"])
+    operators: List<Text> = ["ann", "bob"]
+    replies = simulate(only: [], () => tasks.map(operators, operator => status(operator, "ACCEPT")))
+    expect replies.sorted() == ["ERR stale", "OK"]
+  })
+}
+
 // ## Following a timetable
 
 fn receive(connection: Str) -> Text { write_bytes(connection, "", 1s).bytes().utf8_lossy() }
@@ -1787,6 +1872,154 @@ test "however its holidays change, a plain ACCEPT never repeats or loses a month
         expect notes
           == ["NOTE the run at {payroll.in_utc(drafted)}Z has passed, and the job didn't run then"]
         expect status("ann", "ACCEPT") == "ERR misses"
+      }
+    }
+  })
+}
+
+// ## A plain refresh
+// Four weekly jobs are refreshed as holidays come and go, and the days pass. The model keeps every
+// run that has begun or is published, and compares each with every other. Its times are in hours
+// since 2027 began, which was on a Friday.
+
+type JanuaryDay = Int where 3 <= it < 17
+type WeekdayNumber = Int where 0 <= it < 7
+type ShortWait = Int where 0 <= it <= 20
+
+data Weekly { weekday: WeekdayNumber, at: Hour, hours: RunHours, moves: Bool, avoids: [Bool; 3] }
+data Booking { job: Int, start: Int, end: Int }
+
+// A day is made a holiday or stops being one, and then the named jobs are refreshed.
+data Pass { day: JanuaryDay, named: [Bool; 4]?, waits: [ShortWait; 2], anyway: Bool }
+
+data Rota {
+  jobs: [Weekly; 4],
+  now: Int = 0,
+  holidays: Set<Int> = Set(),
+  outdated: Set<Int> = Set(),
+  bookings: List<Booking> = [],
+}
+
+fn Rota.wait(edit self, hours: Int) {
+  @now += hours
+  set_clock("{timestamp(@now)}:30Z")
+}
+
+fn Rota.planned(self, job: Int) -> List<Booking> {
+  Weekly { weekday, at, hours, moves, .. } = @jobs[job]
+  var found = List<Booking>()
+  for due in weekday..21 by 7 {
+    var day = due
+    while moves and (@holidays.has(day) or day % 7 is 1 | 2) { day += 1 }
+    first = day * 24 + at
+    if first > @now and day < 21 and not @holidays.has(day) {
+      found.push_unique(Booking { job, start: first, end: first + hours })
+    }
+  }
+
+  found
+}
+
+fn Rota.clashes(self, a: Booking, b: Booking) -> Bool {
+  a.job != b.job
+    and @jobs[max(a.job, b.job)].avoids[min(a.job, b.job)]
+    and max(a.start, b.start) < min(a.end, b.end)
+}
+
+fn Rota.publish_jobs(edit self) {
+  send_all("ann", ["ZONE utc +00:00", "HOLIDAY uk 2027-12-27"])
+  for job, weekly in @jobs {
+    weekday = "frisatsunmontuewedthu"[weekly.weekday * 3..][..3]
+    move = if weekly.moves { " OR next" } else { "" }
+    avoided = [0, 1, 2].filter(other => other < job and weekly.avoids[other])
+    draft("ann", "job{job}", ["SET ZONE utc", "SET SPAN 2027-01-01 2027-01-21", "ADD CALENDAR uk"])
+    send_all("ann", avoided.map(other => "ADD AVOID job{other}").map(line => line[..]))
+    send_all("ann", [
+      "SET DURATION {weekly.hours}h",
+      "ADD RULE weekly {weekday} AT {weekly.at.zero_pad(2)}:00{move}",
+      "PREVIEW",
+      "ACCEPT ANYWAY",
+    ])
+    @bookings.append(@planned(job))
+  }
+}
+
+// Checks a refresh's reply and its list of changes, tries to accept it, and returns which jobs that
+// gave a new version.
+fn Rota.refresh(edit self, pass: Pass) -> List<Int> {
+  named = [0, 1, 2, 3].filter(job => pass.named is some(is_named) and is_named[job])
+  chosen = if named.is_empty() { @outdated.keys().sorted() } else { named }
+  before = copy @bookings
+  after = before.filter(run => run.start <= @now or not chosen.has(run.job))
+    + chosen.flat_map(job => @planned(job))
+  added = after.filter(run => not before.has(run))
+  removed = before.filter(run => not after.has(run))
+  changed = chosen.filter(job => (added + removed).any(run => run.job == job))
+  clashing = after.filter(run => {
+    run.start > @now
+      and chosen.has(run.job)
+      and after.any(other => @clashes(run, other) and (added.has(run) or added.has(other)))
+  })
+
+  reply = send("ann", "REFRESH{named.map(job => " job{job}").join("")}")
+  lines = lines_of(reply, "JOB")
+  expect reply.ends_with("OK jobs={chosen.size} changed={changed.size}")
+  expect lines.map(line => Text(line.cut_text(" notes=").0)) == chosen.map(job => {
+    counts = [added, removed, clashing].map(runs => runs.count(run => run.job == job))
+    "JOB job{job} added={counts[0]} removed={counts[1]} new-overlaps={counts[2]}"
+  })
+
+  listed = (added + removed).sorted_by(run => (run.start, run.job)).map(run => {
+    "{if added.has(run) { "ADDED" } else { "REMOVED" }} job{run.job} {timestamp(run.start)}Z"
+  })
+
+  expect send("ann", "LIST changes")
+    .starts_with("{listed.first_items(20).map(line => "{line}\n").join("")}OK ")
+
+  previewed_at = @now
+  @wait(pass.waits[1])
+  begun = (before + after).filter(run => changed.has(run.job) and previewed_at < run.start <= @now)
+  var refusals = begun.map(run => "stale job{run.job}").sorted()
+  if not pass.anyway {
+    refusals.append(clashing.map(run => "overlaps job{run.job}").sorted())
+    for flag in ["repeats", "misses"] {
+      refusals.append(lines.filter(line => line.contains(flag)).map(line => "{flag} {line[4..8]}"))
+    }
+  }
+
+  answer = send("ann", if pass.anyway { "ACCEPT ANYWAY" } else { "ACCEPT" })
+  if refusals.first() is some(refusal) {
+    expect answer.starts_with("ERR {refusal} ")
+    return []
+  }
+
+  expect answer == "OK jobs={chosen.size} changed={changed.size}"
+  @bookings = after
+  @outdated.retain(job => not chosen.has(job))
+  changed
+}
+
+test "a refresh agrees with a plain model" (jobs: [Weekly; 4], passes: [Pass; 6]) {
+  with_server(() => {
+    var rota = Rota { jobs }
+    rota.publish_jobs()
+    for pass in passes {
+      rota.wait(pass.waits[0])
+      holiday = "HOLIDAY uk {timestamp(pass.day * 24)[..10]}"
+      is_new = rota.holidays.add(pass.day)
+      if not is_new { rota.holidays.swap_remove(pass.day) }
+      send_all("bob", [if is_new { holiday } else { "DELETE {holiday}" }])
+      rota.outdated = Set.of([0, 1, 2, 3])
+
+      before = [0, 1, 2, 3].map(job => send("reader", "TIMETABLE job{job}"))
+      changed = rota.refresh(pass)
+      expect outdated_jobs() == rota.outdated.keys().sorted().map(job => "job{job}")
+      for job, was in before {
+        expect (send("reader", "TIMETABLE job{job}") != was) == changed.has(job)
+        if changed.has(job) {
+          expect published_starts("job{job}")
+            == rota.planned(job).map(run => "{timestamp(run.start)}Z")
+        }
       }
     }
   })
