@@ -78,6 +78,8 @@ fn Editor.check_no_draft(self) {
 }
 
 fn Editor.open(edit self, state: State, name: Name) -> Text {
+  proved require @review is none
+
   @check_no_draft()
   published = state.schedules.get(name) else {
     @draft = Draft { name, base: none, schedule: Schedule {} }

@@ -26,6 +26,7 @@ pub type Renewal {
 }
 
 pub type Refresh { pub readonly jobs: Map<Name, Renewal> }
+  claim every name, job in @jobs { job.preview.name == name }
 
 // The jobs keep the order of their subjects.
 pub fn Refresh.new(subjects: Map<Name, Subject>, now: Instant) -> Refresh {
@@ -38,6 +39,11 @@ pub fn Refresh.new(subjects: Map<Name, Subject>, now: Instant) -> Refresh {
 pub fn Refresh.changed_count(self) -> Size { @jobs.count((_, job) => job.is_changed()) }
 
 pub fn Renewal.is_changed(self) -> Bool { not @added.is_empty() or not @preview.removed.is_empty() }
+
+// Whether it can be accepted without ANYWAY.
+pub spec fn Renewal.is_harmless(self) -> Bool {
+  @new_overlaps == 0 and @preview.repeat is none and @preview.miss?.is_lost != true
+}
 
 fn propose_all(subjects: Map<Name, Subject>, now: Instant) -> Map<Name, Proposal> {
   var proposals = Map<Name, Proposal>(), runs = 0

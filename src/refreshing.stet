@@ -18,6 +18,29 @@ pub fn State.subjects(self, names: [Name]) -> Map<Name, Subject> {
   subjects
 }
 
+// Whether a job's preview still holds. It's only a changed job whose runs have to be still to come.
+spec fn State.is_up_to_date(self, job: Renewal, now: Instant) -> Bool {
+  @schedules.row(job.preview.name)?.version == job.base
+    and @is_current(job.preview.value)
+    and if job.is_changed() {
+      (every start in job.preview.timetable.starts { start > now })
+        and every start in job.preview.removed { start > now }
+    }
+}
+
+// Whether a job has a new version that's just what it previewed, or is unchanged and as it was.
+spec fn State.has_renewed(self, before: State, job: Renewal) -> Bool {
+  name = job.preview.name
+  if job.is_changed() {
+    @schedules.row(name) is some(row)
+      and identical(row.timetable, job.preview.timetable)
+      and identical(row.schedule.value, job.preview.schedule)
+      and before.revision < row.version <= @revision
+  } else {
+    identical(@schedules.row(name), before.schedules.row(name))
+  }
+}
+
 pub fn State.publish_refresh(
   edit self,
   refresh: Refresh,
@@ -25,10 +48,36 @@ pub fn State.publish_refresh(
   said_anyway: Bool,
   now: Instant,
 ) {
+  // It's published whole or not at all, and no other schedule is touched.
+  claim if succeeds {
+    every _, job in refresh.jobs { @has_renewed(old self, job) }
+  } else {
+    identical(self, old self)
+  }
+
+  claim every name: Name {
+    refresh.jobs.has(name) or identical(@schedules.row(name), (old @schedules).row(name))
+  }
+
+  // It's refused just when a job is out of date, or needs an ANYWAY that wasn't said.
+  claim succeeds == every _, job in refresh.jobs {
+    (old self).is_up_to_date(job, now) and (job.is_harmless() or said_anyway)
+  }
+
   // Every job is checked before any is saved, or one's new version would make its rivals stale.
   @check_refresh_current(refresh, now)
   if not said_anyway { check_refresh_harmless(refresh) }
   for name, job in refresh.jobs {
+    invariant @revision >= old @revision
+    invariant every done, renewed in refresh.jobs {
+      _rest.has(done) or @has_renewed(old self, renewed)
+    }
+
+    invariant every other: Name {
+      (refresh.jobs.has(other) and not _rest.has(other))
+        or identical(@schedules.row(other), (old @schedules).row(other))
+    }
+
     if job.is_changed() {
       _ = @put_version(job.preview.value, operator, now)
     } else {
@@ -38,6 +87,8 @@ pub fn State.publish_refresh(
 }
 
 fn State.check_refresh_current(self, refresh: Refresh, now: Instant) {
+  claim succeeds == every _, job in refresh.jobs { @is_up_to_date(job, now) }
+
   for name, job in refresh.jobs {
     if @schedules.get(name)?.version != job.base {
       fail Refusal(:conflict, "{name} has been accepted or deleted since, so REFRESH again")
@@ -55,6 +106,8 @@ fn State.check_refresh_current(self, refresh: Refresh, now: Instant) {
 
 // Refuses what an operator has to say ANYWAY to.
 fn check_refresh_harmless(refresh: Refresh) {
+  claim succeeds == every _, job in refresh.jobs { job.is_harmless() }
+
   refuse_any(refresh, :overlaps, "has a new overlap", job => job.new_overlaps > 0)
   refuse_any(refresh, :repeats, "may repeat a run", job => job.preview.repeat is not none)
   refuse_any(refresh, :misses, "may lose a run", job => job.preview.miss?.is_lost == true)
