@@ -18,7 +18,7 @@ pub fn totals(refresh: Refresh) -> Text {
 
 fn job_line(name: Name, job: Renewal) -> Text {
   var line = "JOB {name} added={job.added.size} removed={job.preview.removed.size}"
-  line.add(" new-overlaps={job.new_overlaps} notes={job.notes.size}")
+  line.add(" new-overlaps={job.new_overlaps.size} notes={job.notes.size}")
   if job.preview.repeat is not none { line.add(" repeats") }
   if job.preview.miss?.is_lost == true { line.add(" misses") }
   line

@@ -1,8 +1,22 @@
 // What a refresh reads from the store, and what it saves.
 part of state
 
+spec fn State.supplies_subject(self, name: Name, subject: Subject) -> Bool {
+  @schedules.row(name) is some(row)
+    and subject.version == row.version
+    and identical(subject.schedule, row.schedule)
+    and identical(subject.sources.replaced, some(row.timetable))
+    and @supplies_zone(row.schedule.value, subject.sources)
+    and @supplies_calendars(row.schedule.value, subject.sources)
+    and @supplies_rivals(name, row.schedule.value, subject.sources)
+}
+
 // Reads the named schedules, or else all that are outdated, in order of name.
 pub fn State.subjects(self, names: [Name]) -> Map<Name, Subject> {
+  claim if succeeds {
+    every name, subject in result { @supplies_subject(name, subject) }
+  }
+
   chosen = if names.is_empty() {
     @schedules.all().keys().filter(name => @is_outdated(name))
   } else {
@@ -108,7 +122,7 @@ fn State.check_refresh_current(self, refresh: Refresh, now: Instant) {
 fn check_refresh_harmless(refresh: Refresh) {
   claim succeeds == every _, job in refresh.jobs { job.is_harmless() }
 
-  refuse_any(refresh, :overlaps, "has a new overlap", job => job.new_overlaps > 0)
+  refuse_any(refresh, :overlaps, "has a new overlap", job => not job.new_overlaps.is_empty())
   refuse_any(refresh, :repeats, "may repeat a run", job => job.preview.repeat is not none)
   refuse_any(refresh, :misses, "may lose a run", job => job.preview.miss?.is_lost == true)
 }
