@@ -2,12 +2,14 @@
 // and these proofs carry what it promised across to the later one. None of this runs.
 part of state
 
-// No row has a revision that's still to be given out.
+// No row has a revision that's still to be given out, and runs take as long as their schedule says.
 spec fn State.is_valid(self) -> Bool {
   every name: Name {
     (@zones.row(name) is not some(zone) or zone.revision <= @revision)
       and (@calendars.row(name) is not some(calendar) or calendar.revision <= @revision)
-      and (@schedules.row(name) is not some(published) or published.version <= @revision)
+      and (@schedules.row(name) is not some(published)
+        or (published.version <= @revision
+          and published.timetable.duration == published.schedule.duration))
   }
 }
 
@@ -155,4 +157,131 @@ pub fn new_preview_is_accepted(
   acceptance = Acceptance { preview: Frozen.of(preview), base, operator: "", said_anyway }
   _ = state.publish(acceptance, now) catch _ { return proof_only(has_excuse) }
   proof_only(true)
+}
+
+// ## Refreshes
+
+// Whether a job has a run that it didn't have before, which shares some time with a rival's run.
+spec fn State.has_new_overlap(self, before: State, name: Name, other: Name) -> Bool {
+  @schedules.row(name) is some(row)
+    and @schedules.row(other) is some(rival)
+    and @is_rival(other, name, row.schedule.value)
+    and any start in row.timetable.starts {
+      before.schedules.row(name)?.timetable.starts.has(start) != true
+        and rival.timetable.is_busy(start, start + row.timetable.duration)
+    }
+}
+
+// Whether a job's published runs after an instant are just those of a preview.
+spec fn State.publishes(self, preview: Preview, after: Instant) -> Bool {
+  @schedules.row(preview.name) is some(row)
+    and row.timetable.duration == preview.timetable.duration
+    and every start: Instant {
+      preview.timetable.starts.has(start) == (start > after and row.timetable.starts.has(start))
+    }
+}
+
+// What holds of one job once its refresh has been accepted.
+fn renewed_job_follows_preview(
+  earlier: State,
+  found: State,
+  after: State,
+  subject: Subject,
+  job: Renewal,
+  previewed_at: Instant,
+  accepted_at: Instant,
+) fails nothing {
+  spec name = job.preview.name
+  spec shown = job.preview.timetable
+
+  proved require earlier.is_valid() and found.follows(earlier)
+  proved require earlier.supplies_subject(name, subject) and job.is_made_from(subject, previewed_at)
+  proved require found.is_up_to_date(job, accepted_at) and after.has_renewed(found, job)
+
+  claim found.supplies_subject(name, subject)
+  claim after.publishes(job.preview.value, previewed_at)
+  claim not found.has_run_on_holiday(job.preview.value)
+  claim after.schedules.row(name) is some(row)
+    and identical(row.schedule, subject.schedule)
+    and identical(job.preview.schedule, subject.schedule.value)
+    and shown.duration == subject.sources.replaced?.duration
+
+  // An unchanged job keeps its old timetable, which is no busier than the one that was previewed.
+  claim after.schedules.row(name) is some(row) and every from: Int, until: Int {
+    if previewed_at < from < until and row.timetable.is_busy(from, until) {
+      shown.is_busy(from, until)
+    }
+  }
+
+  claim every start in shown.starts, rival in job.preview.rivals {
+    if rival.timetable.is_busy(start, start + shown.duration) { job.preview.overlapping.has(start) }
+  }
+
+  // A proof only knows what a function promises if that's called here.
+  (schedule, given) = (subject.schedule.value, subject.sources)
+  judged = Sources { ..given, rivals: job.preview.rivals }
+  _ = Preview(job.preview.name, schedule, judged, previewed_at) catch _ { return }
+  current = found.sources_for(job.preview.name, schedule) catch _ { return }
+  proof same_version_same_schedule(earlier, found, name)
+  proof same_revisions_same_sources(earlier, found, name, schedule, given, current)
+  if not job.is_changed() and given.replaced is some(kept) {
+    prove every start in kept.starts { start <= previewed_at or shown.starts.has(start) }
+    prove every from: Int, until: Int {
+      if previewed_at < from < until and kept.is_busy(from, until) { shown.is_busy(from, until) }
+    } by {
+      timetables.successor_is_as_busy(kept.value, shown.value, previewed_at, from, until)
+    }
+  }
+}
+
+// Previews a refresh in one state and accepts it in a later one, whatever has been saved in
+// between. `name` and `other` stand for any two jobs.
+pub fn accepted_refresh_is_current(
+  earlier: State,
+  edit later: State,
+  names: [Name],
+  previewed_at: Instant,
+  accepted_at: Instant,
+  said_anyway: Bool,
+  name: Name,
+  other: Name,
+) -> ProofOnly<Bool> fails nothing {
+  proved require earlier.is_valid() and later.follows(earlier)
+  claim result
+
+  subjects = earlier.subjects(names) catch _ { return proof_only(true) }
+  refresh = Refresh(subjects, previewed_at) catch _ { return proof_only(true) }
+  found = copy later
+  later.publish_refresh(refresh, "", said_anyway, accepted_at) catch _ { return proof_only(true) }
+  job = refresh.jobs.get(name) else return proof_only(not later.has_new_overlap(found, name, other))
+  renewed_job_follows_preview(earlier, found, later, subjects[name], job, previewed_at, accepted_at)
+  if refresh.jobs.get(other) is some(rival) {
+    subject = subjects[other]
+    renewed_job_follows_preview(earlier, found, later, subject, rival, previewed_at, accepted_at)
+  }
+
+  spec duration = job.preview.timetable.duration
+  if not said_anyway and later.schedules.get(other) is some(row) {
+    spec is_rival = later.is_rival(other, name, job.preview.schedule)
+    spec judged = refresh.jobs.get(other)?.preview.timetable else row.timetable
+    prove if is_rival { found.is_rival(other, name, subjects[name].schedule.value) }
+    prove if is_rival {
+      any rival in job.preview.rivals { identical(rival.timetable, judged) }
+    }
+
+    prove every start in job.added { not job.preview.overlapping.has(start) }
+    prove if is_rival {
+      every start in job.added {
+        start > previewed_at and not judged.is_busy(start, start + duration)
+      }
+    }
+  }
+
+  prove said_anyway or not later.has_new_overlap(found, name, other)
+  proof_only(
+    later.publishes(job.preview.value, previewed_at)
+      and found.schedules.row(name)?.timetable.duration == duration
+      and not found.has_run_on_holiday(job.preview.value)
+      and (said_anyway or not later.has_new_overlap(found, name, other))
+  )
 }

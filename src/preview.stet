@@ -40,6 +40,7 @@ pub type Preview {
   pub readonly miss: Miss?,
   pub readonly revisions: Revisions,
 }
+  claim @timetable.duration == @schedule.duration
 
 pub fn Preview.new(name: Name, schedule: Schedule, sources: Sources, now: Instant) -> Preview {
   claim if succeeds {

@@ -109,3 +109,24 @@ pub fn Timetable.has_start(self, instant: Instant) -> Bool {
 
   @starts.get(@starts.partition_point(start => start < instant)) == instant
 }
+
+// A new version that keeps the upcoming runs is busy whenever the old one is, from now on.
+pub proof fn successor_is_as_busy(
+  was: Timetable,
+  next: Timetable,
+  now: Instant,
+  from: Int,
+  until: Int,
+) {
+  require next.earlier_runs == was.runs_begun_by(now), next.duration == was.duration
+  require every start in was.starts { start <= now or next.starts.has(start) }
+
+  claim if now < from < until and was.is_busy(from, until) { next.is_busy(from, until) }
+
+  // A run that has begun is remembered for as long as it's going at `from`.
+  if now < from < until
+      and was.starts.first_where(start => start <= now and from < start + was.duration)
+        is some(start) {
+    prove any run in next.earlier_runs { run.start <= from < run.end() }
+  }
+}
