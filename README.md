@@ -47,7 +47,7 @@ A request is one line, and only tokens and labels keep their case. A reply is an
 |-|-|
 | `HELP`, `QUIT`, `LOGIN token` | |
 | `ZONES`, `ZONE name`, `CALENDARS`, `CALENDAR name` | List them, or show one. |
-| `SCHEDULES` | Lists what's published. One is `outdated` if its zone or a calendar has changed since. |
+| `SCHEDULES` | Lists what's published. One is `outdated` if its zone or a calendar has changed since a draft or a refresh of it was accepted. |
 | `TIMETABLE name [after [count]]` | The published runs, all from one version. |
 | `WATCH name version` | Replies with the version once it's different, or when you send another line. Version 0 means that it isn't published. |
 
@@ -67,6 +67,7 @@ A request is one line, and only tokens and labels keep their case. A reply is an
 | `PREVIEW`, `NEXT`, `BACK`, `PAGE n` | Page through the upcoming runs. `NOTE` lines warn of gaps, such as a calendar that has run out. Any edit ends the preview. |
 | `LIST runs\|overlaps\|dropped\|removed` | Page through all runs, those that overlap, those that won't happen, or the published ones that the draft takes away. |
 | `ACCEPT [ANYWAY]` | Publishes the preview and closes the draft. With an overlap, a repeat or a lost run, it needs `ANYWAY`. |
+| `REFRESH [name…]`, `VIEW name`, `LIST changes` | Preview several published schedules together, in place of a draft. `ACCEPT` publishes them all, and `CLOSE` discards them. See below. |
 
 The patterns are `daily`, `workdays`, `weekly mon,thu`, `every 14 days from DATE`, `once DATE` and `monthly N KIND`. N is 1 to 31, `last`, or negative to count from the end, and KIND is `day`, `workday` or a day of the week.
 
@@ -92,6 +93,37 @@ These checks are simple, and have limits:
 - They can miss a case in a job with several rules, or several times a day. Another run can be the last, the first or the latest to have passed, or can fill the day that a run has left. So read `LIST removed` as well.
 - A run that's moved back to the day of the last run or before it, as by a whole month of holidays, is only listed as removed.
 - Deleting a schedule forgets its last run.
+
+## Refreshing outdated jobs
+`REFRESH` previews every outdated schedule as it's published, with the saved zones and calendars, all at one moment. `REFRESH name…` takes just those, outdated or not. Nothing is saved yet. After a new holiday on Friday 31 May, it might reply:
+
+    JOB ledger added=1 removed=1 new-overlaps=0 notes=0
+    JOB pay added=1 removed=1 new-overlaps=0 notes=0
+    JOB report added=0 removed=0 new-overlaps=0 notes=0
+    OK jobs=3 changed=2
+
+- `added` counts the upcoming runs that the published timetable lacks, and `removed` those that it would lose. A job is *changed* if it has either.
+- `new-overlaps` counts its upcoming runs that overlap a rival's, where at least one of the two is added. A rival in the refresh is judged by its previewed runs, and any other by its published ones. Runs that have begun still count.
+- `notes` counts its preview's notes. The line ends with `repeats`, `misses` or both, where the checks above would refuse it.
+
+`VIEW name` gives one job's notes and first page, with every overlap flagged, new or not. `NEXT`, `BACK`, `PAGE` and `LIST` then work as for a draft. `LIST changes` pages through all the jobs' changes:
+
+    ADDED ledger 2030-05-29T18:00Z
+    REMOVED ledger 2030-05-30T18:00Z
+    ADDED pay 2030-05-30T18:00Z
+    REMOVED pay 2030-05-31T18:00Z
+    OK list=changes page=1/1 added=2 removed=2
+
+`ACCEPT` publishes the whole refresh and closes it. A changed job gets a new version. An unchanged one only stops being outdated, so its `WATCH` keeps waiting, and a colleague's draft of it gets no conflict. A refusal changes nothing and leaves the refresh open. It's the first of these that applies to any job, and its message begins with the first such job by name:
+
+| `ERR` | When | `ANYWAY` gets past it |
+|-|-|-|
+| `conflict` | The job has another version since the `REFRESH`, or is deleted | no |
+| `stale` | Its preview is out of date, as for a draft, except that an unchanged job's runs may begin | no |
+| `overlaps` | It has a new overlap | yes |
+| `repeats`, then `misses` | As for a draft | yes |
+
+A connection has a draft or a refresh, and never both. Another `REFRESH` replaces the open one unless it's refused, and leaves none open if nothing is outdated. Over 50,000 upcoming runs in a job, or 1,000,000 in all, is `ERR full`.
 
 ## Clock changes and followers
 The console can't know whether a table of clock changes is complete. The preview notes a year of the span that has no change, or only one, unless the table has none at all. Neither note stops an `ACCEPT`. Check the table against its source.
@@ -124,6 +156,12 @@ Other repeats and lost runs are only tested, and so is that a harmless change is
 - A preview isn't accepted if one of the job's published runs has begun since it was made.
 - A preview is accepted if it has the same rivals, none of those rows has a new revision, its schedule's version is the same, its runs and those that it takes away are all to come, and there's room. If it has found an overlap, a repeat or a lost run, it's only accepted with `ANYWAY`. A refusal changes nothing.
 
+**Refreshing:**
+- Each job in a refresh has the preview that a draft of its published schedule would have, except that a rival in the refresh is given its previewed runs. A run counts as added, and an overlap as new, exactly as described above.
+- An accepted refresh gives each changed job a new version with the very timetable that its preview holds, and leaves every other schedule as it was. A refusal changes nothing.
+- It's accepted exactly when each job has the same version, rivals and revisions, each changed job's runs and those that it takes away are all to come, and either no job has a new overlap, a repeat or a lost run, or you say `ANYWAY`.
+- Whatever was saved since the `REFRESH`, once it's accepted each of its jobs, changed or not, has just the previewed runs after that moment. They take as long as before, and none is on a saved holiday. Without `ANYWAY`, no job has gained a run that shares time with a rival's published run, even one that has begun (src/freshness.stet).
+
 **What people read:**
 - The pages of `LIST runs`, taken together, have one `RUN` line for each run, in order, whose text gives its start and its end. Those of `LIST overlaps` do the same for the overlapping runs. The rest of each line is only tested.
 - `TIMETABLE` has one such line for each published run, or for each in its window, and no other line of data.
@@ -131,12 +169,13 @@ Other repeats and lost runs are only tested, and so is that a harmless change is
 **What's saved:**
 - Only a connection that gave a valid token saves anything, and it gets `OK` only once the store has confirmed the change.
 - Saving or deleting a zone, a holiday or a calendar leaves every published timetable as it was.
-- Whatever changes gets a new revision. A published schedule's zone and calendars exist, and a schedule isn't deleted until all of its runs, under any version, are over. These rules and the one above are also checked on every change.
+- A zone, a calendar or a schedule that changes gets a new revision. A published schedule's zone and calendars exist, and a schedule isn't deleted until all of its runs, under any version, are over. These rules and the one above are also checked on every change.
 - A holiday stays in its calendar when others are saved or deleted. An excluded day, a calendar or a job to avoid stays in a draft until it's dropped, and an edit that's refused changes nothing.
 
 ## What's only tested
 - Reading commands, the other edits of a draft, and passing each request and its reply between the connection and the proved functions. That includes the time now, and the version that `OPEN` remembers.
 - A run's local time and flags, the counts after `OK`, the list of dropped runs, the `REMOVED` lines, the notes, `outdated`, `SHOW` and `WATCH`.
+- Which jobs a `REFRESH` takes, its limits, its `JOB` lines, `VIEW`, `LIST changes`, which refusal comes first, and that an accepted job stops being outdated.
 - Surviving a crash or a full disk, operators who act at the same time, and that a stranger learns nothing of a token or a draft.
 
-src/pages.tests compares every page of a preview with a slow model. src/main.tests compares the server with a plain one, with a diary of runs as the days pass, and with a month-end job whose holidays come and go. test/run.py runs the built server with the largest schedule, and slow/full_store.py fills the whole store.
+src/pages.tests compares every page of a preview with a slow model. src/main.tests compares the server with a plain one, with a diary of runs as the days pass, with a month-end job whose holidays come and go, and with a plain refresh. test/run.py and test/largest_refresh.py run the built server with the largest schedule and the largest refresh. slow/full_store.py and slow/full_refresh.py fill the whole store.
