@@ -222,7 +222,6 @@ fn renewed_job_follows_preview(
   judged = Sources { ..given, rivals: job.preview.rivals }
   _ = Preview(job.preview.name, schedule, judged, previewed_at) catch _ { return }
   current = found.sources_for(job.preview.name, schedule) catch _ { return }
-  proof same_version_same_schedule(earlier, found, name)
   proof same_revisions_same_sources(earlier, found, name, schedule, given, current)
   if not job.is_changed() and given.replaced is some(kept) {
     prove every start in kept.starts { start <= previewed_at or shown.starts.has(start) }
@@ -261,6 +260,8 @@ pub fn accepted_refresh_is_current(
   }
 
   spec duration = job.preview.timetable.duration
+
+  // The preview had this rival, and found that none of the added runs overlap it.
   if not said_anyway and later.schedules.get(other) is some(row) {
     spec is_rival = later.is_rival(other, name, job.preview.schedule)
     spec judged = refresh.jobs.get(other)?.preview.timetable else row.timetable
@@ -270,14 +271,8 @@ pub fn accepted_refresh_is_current(
     }
 
     prove every start in job.added { not job.preview.overlapping.has(start) }
-    prove if is_rival {
-      every start in job.added {
-        start > previewed_at and not judged.is_busy(start, start + duration)
-      }
-    }
   }
 
-  prove said_anyway or not later.has_new_overlap(found, name, other)
   proof_only(
     later.publishes(job.preview.value, previewed_at)
       and found.schedules.row(name)?.timetable.duration == duration

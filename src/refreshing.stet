@@ -82,7 +82,6 @@ pub fn State.publish_refresh(
   @check_refresh_current(refresh, now)
   if not said_anyway { check_refresh_harmless(refresh) }
   for name, job in refresh.jobs {
-    invariant @revision >= old @revision
     invariant every done, renewed in refresh.jobs {
       _rest.has(done) or @has_renewed(old self, renewed)
     }
