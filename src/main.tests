@@ -1389,9 +1389,16 @@ test "when two operators accept a refresh at once, one wins, and a reader sees a
 test "a holiday that's saved during a REFRESH is in every job's preview, or in none" {
   with_three_jobs(() => {
     take_friday_off()
+    delay = each(0ms, 1ms, 50ms)  // Saving takes a while, so the holiday needs a start to be first.
     (reply, saved) = simulate(
       only: [],
-      () => tasks.all(() => send("ann", "REFRESH"), () => status("bob", "HOLIDAY uk 2030-06-28")),
+      () => tasks.all(
+        () => {
+          _ = tasks.sleep(delay)
+          send("ann", "REFRESH")
+        },
+        () => status("bob", "HOLIDAY uk 2030-06-28"),
+      ),
     )
 
     expect saved == "OK"
