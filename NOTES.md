@@ -1,7 +1,10 @@
 # Notes
 
 ## Open questions
-None.
+The delay's ticket doesn't say what happens past midnight. Such a run starts on the next day, except where that would break rule 3 or 4. Are these the answers that you want?
+- **Should a delay that takes a month-end run past midnight be refused?** It is, for rule 4, so `pay` at 18:00 can have 359m and not 6h. It could instead start at 23:59, sooner than you asked.
+- **Should a run that's delayed onto an excluded day be moved or dropped, like one that's due on it?** It is, for rule 3. So a `daily` job with no `OR` loses two runs to a holiday: the holiday's own, and the one from the night before.
+- **Should the span and the canceled days go by a run's day before the delay?** They do, so that a delay neither revives a canceled run nor loses the span's last one. But a run can then start early on a canceled day, or on the day after the span.
 
 ## Rules that must always hold
 1. The times that are published are exactly the times that I previewed.
@@ -16,8 +19,14 @@ None.
 10. A run that has begun counts for overlaps until it ends.
 11. A refresh is published whole or not at all, for any reader and after any crash, with just the times that it previewed.
 12. A refresh never makes two rivals newly overlap, unless I say `ANYWAY`.
+13. A job with no delay has just the runs that its rules give, at the times that I typed.
+14. A job keeps its delay until I change it, through any refresh or restart.
 
 ## Other rules
+- A run that a delay takes past midnight starts on the next day, even at the weekend. Its pattern, `IN`, the span, the canceled days and `LIST dropped` go by its day before the delay.
+- If that next day is excluded, the run moves as its `OR` says, until neither day is. With no `OR` it's dropped, unless its pattern is `monthly N workday`, which never loses a run to a holiday. That moves later if N counts from the month's start, and earlier if from its end.
+- A `SET DELAY` or an `ADD RULE` is `ERR bad` if a rule for the last working day would then start after midnight. That's `monthly last workday`, or `monthly last day` with `OR previous`.
+- A draft's first run may be a repeat if it's new, a delay takes it past midnight, and the job has run since its typed time.
 - A job whose time the clocks skip runs as soon as they've changed, so 02:30 becomes 03:00. If they jump into the next day, it runs in the minute before they do. A repeated time runs the first time round.
 - The weekend isn't excluded. A daily job runs then, but a run is never moved onto it, and it has no working days.
 - Editing takes an operator's token, and anyone who can connect may read.
