@@ -29,39 +29,63 @@ pub fn Rule.applies_in(self, day: Day) -> Bool {
   @months is not some(months) or months.has(dates.month_of(day))
 }
 
+// No holiday takes away a run that's counted in working days of the month. So if it would start on
+// one overnight, it moves the way that it's counted, even with no OR.
+pub fn Rule.move_for(self, is_overnight: Bool) -> Move {
+  claim if not is_overnight or @move is not :stay { result == @move }
+
+  if is_overnight and @move is :stay and @pattern is :monthly(position, :workday) {
+    return if position > 0 { :next } else { :previous }
+  }
+
+  @move
+}
+
 // Whether a run that's due on one day belongs on another.
-pub spec fn lands_on(move: Move, due: Day, day: Day, workdays: Workdays) -> Bool {
-  match move {
-    :stay => due == day and not workdays.excluded.has(day)
-    :previous => day <= due and workdays.is_working(day) and are_off(day + 1, due + 1, workdays)
-    :next => due <= day and workdays.is_working(day) and are_off(due, day, workdays)
+pub spec fn Rule.lands_on(
+  self,
+  due: Day,
+  day: Day,
+  workdays: Workdays,
+  is_overnight: Bool,
+) -> Bool {
+  is_suited = workdays.suits(day, is_overnight)
+  match @move_for(is_overnight) {
+    :stay => due == day and workdays.allows(day, is_overnight)
+    :previous => day <= due and is_suited and are_off(day + 1, due + 1, workdays, is_overnight)
+    :next => due <= day and is_suited and are_off(due, day, workdays, is_overnight)
   }
 }
 
-spec fn are_off(from: Int, until: Int, workdays: Workdays) -> Bool {
+spec fn are_off(from: Int, until: Int, workdays: Workdays, is_overnight: Bool) -> Bool {
   every day: Day {
-    if from <= day < until { not workdays.is_working(day) }
+    if from <= day < until { not workdays.suits(day, is_overnight) }
   }
 }
 
-pub fn Rule.fires_on(self, day: Day, workdays: Workdays) -> Bool {
+// An overnight run fires on the day before it starts.
+pub fn Rule.fires_on(self, day: Day, workdays: Workdays, is_overnight: Bool = false) -> Bool {
   // Each run lands where its rule says, and nothing else does.
   claim result == any due: Day {
-    @is_due(due, workdays) and lands_on(@move, due, day, workdays)
+    @is_due(due, workdays) and @lands_on(due, day, workdays, is_overnight)
   }
 
   // No run is on an excluded day, however it got there.
   claim if result { not workdays.excluded.has(day) }
+  claim if result and is_overnight {
+    every off in workdays.excluded { off != day + 1 }
+  }
 
-  @fires_unmoved(day, workdays) or @moved_from(day, workdays) is not none
+  @fires_unmoved(day, workdays, is_overnight)
+    or @moved_from(day, workdays, is_overnight) is not none
 }
 
 // Whether a run is due on this day and stays there.
-pub fn Rule.fires_unmoved(self, day: Day, workdays: Workdays) -> Bool {
-  is_allowed = if @move is :stay {
-    not workdays.excluded.has(day)
+pub fn Rule.fires_unmoved(self, day: Day, workdays: Workdays, is_overnight: Bool) -> Bool {
+  is_allowed = if @move_for(is_overnight) is :stay {
+    workdays.allows(day, is_overnight)
   } else {
-    workdays.is_working(day)
+    workdays.suits(day, is_overnight)
   }
 
   is_allowed and @is_due(day, workdays)
@@ -69,35 +93,35 @@ pub fn Rule.fires_unmoved(self, day: Day, workdays: Workdays) -> Bool {
 
 // Returns the nearest other day whose run is moved to this one. Working from the day that it lands
 // on means that a run can come from outside a schedule's span, however far that is.
-pub fn Rule.moved_from(self, day: Day, workdays: Workdays) -> Day? {
+pub fn Rule.moved_from(self, day: Day, workdays: Workdays, is_overnight: Bool = false) -> Day? {
   claim if result is some(due) {
-    due != day and @is_due(due, workdays) and lands_on(@move, due, day, workdays)
+    due != day and @is_due(due, workdays) and @lands_on(due, day, workdays, is_overnight)
   }
 
   claim if result is none {
     every due: Day {
-      if due != day and @is_due(due, workdays) { not lands_on(@move, due, day, workdays) }
+      if due != day and @is_due(due, workdays) { not @lands_on(due, day, workdays, is_overnight) }
     }
   }
 
-  step = match @move {
+  step = match @move_for(is_overnight) {
     :stay => return none
     :previous => 1
     :next => -1
   }
 
-  if not workdays.is_working(day) { return none }
+  if not workdays.suits(day, is_overnight) { return none }
   var reached = day
   loop {
     invariant (reached - day) * step >= 0
     invariant every passed: Day {
       if day < passed <= reached or reached <= passed < day {
-        not workdays.is_working(passed) and not @is_due(passed, workdays)
+        not workdays.suits(passed, is_overnight) and not @is_due(passed, workdays)
       }
     }
 
     reached = try Day.of(reached + step)
-    if workdays.is_working(reached) { return none }
+    if workdays.suits(reached, is_overnight) { return none }
     if @is_due(reached, workdays) { return reached }
   }
 }

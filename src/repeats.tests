@@ -31,3 +31,29 @@ test "the search stops at the ends of the calendar" {
   expect not rule_of(:once(100), :next).fires_on(0, office([]))
   expect not rule_of(:once(100), :previous).fires_on(dates.last_day, office([]))
 }
+
+// Wednesday 12 May is excluded, and so is Saturday the 15th.
+fn overnight_days(pattern: Pattern, move: Move) -> Text {
+  workdays = office(["2027-05-12", "2027-05-15"])
+  days_where(span("2027-05-10", "2027-05-17"), each_day => {
+    rule_of(pattern, move).fires_on(each_day, workdays, is_overnight: true)
+  })
+}
+
+test "an overnight run that stays is dropped on a holiday, and on the night before one" {
+  expect overnight_days(:daily, :stay) == "05-10 05-13 05-16 05-17"
+}
+
+test "an overnight run moves until neither of its days is excluded" {
+  due = each(11, 12)
+  expect overnight_days(:monthly(due, :day), :previous) == "05-10"
+  expect overnight_days(:monthly(due, :day), :next) == "05-13"
+  expect overnight_days(:monthly(14, :day), :next) == "05-17"
+}
+
+test "an overnight run that's counted in working days moves that way, unless it has an OR" {
+  // Both positions are Tuesday the 11th.
+  expect overnight_days(:monthly(7, :workday), :stay) == "05-13"
+  expect overnight_days(:monthly(-14, :workday), :stay) == "05-10"
+  expect overnight_days(:monthly(-14, :workday), :next) == "05-13"
+}

@@ -10,3 +10,19 @@ pub fn Workdays.is_working(self, day: Day) -> Bool {
 
   not @excluded.has(day) and not @weekend.has(dates.weekday_of(day))
 }
+
+// Whether a day may have a run. An overnight one is delayed past midnight, so it starts on the next
+// day, and that mustn't be excluded either.
+pub fn Workdays.allows(self, day: Day, is_overnight: Bool) -> Bool {
+  claim result == not any off in @excluded { off == day or (is_overnight and off == day + 1) }
+
+  starts_on_excluded = is_overnight and Day.of(day + 1) is some(next) and @excluded.has(next)
+  not @excluded.has(day) and not starts_on_excluded
+}
+
+// Whether a run that can move may stop on a day.
+pub fn Workdays.suits(self, day: Day, is_overnight: Bool) -> Bool {
+  claim result == (@is_working(day) and @allows(day, is_overnight))
+
+  @is_working(day) and (not is_overnight or @allows(day, is_overnight))
+}
