@@ -33,12 +33,18 @@ fn moved_after_running(job: Job, draft: Timetable, published: Timetable) -> Repe
   first = try draft.starts.first()
   last = try draft.earlier_runs.last()
   if published.has_start(first) { return none }
-  if Day.of(job.zone.day_at(last.start)) is some(day)
-      and job.rules.any(rule => rule.fires_on(day, job.workdays)) {
+  day = job.zone.day_at(last.start)
+  if has_rule_for(job, day, is_overnight: false) or has_rule_for(job, day - 1, is_overnight: true) {
     return none
   }
 
   Repeat { start: first, earlier: last.start, is_today: false }
+}
+
+fn has_rule_for(job: Job, day: Int, is_overnight: Bool) -> Bool {
+  Day.of(day) is some(own) and job.rules.any(rule => {
+    job.has_times(rule, is_overnight) and rule.fires_on(own, job.workdays, is_overnight)
+  })
 }
 
 pub fn find_miss(job: Job, draft: Timetable, next_published: Instant?, now: Instant) -> Miss? {

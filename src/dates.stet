@@ -11,6 +11,9 @@ pub type TimeOfDay = Int where 0 <= it < minutes_per_day        // Minutes since
 pub type Offset = Int where -18 * 60 <= it <= 18 * 60           // Minutes ahead of UTC.
 pub type Instant = Int where -1_000_000 <= it <= 4_223_000_000  // Minutes since 1970, in UTC.
 
+// A run that's delayed past midnight can start on the day after the last.
+pub type StartDay = Int where 0 <= it <= last_day + 1
+
 pub type Weekday = mon | tue | wed | thu | fri | sat | sun
 pub type Month = jan | feb | mar | apr | may | jun | jul | aug | sep | oct | nov | dec
 
@@ -26,7 +29,7 @@ pub fn date_of(day: time.DayNumber) -> time.Date { time.Date.from_day_number(day
 // The minute that a moment is in.
 pub fn instant_of(moment: Moment) -> Instant { moment.seconds().floor_div(60) }
 
-pub fn weekday_of(day: Day) -> Weekday {
+pub fn weekday_of(day: StartDay) -> Weekday {
   // Day 0 was a Thursday.
   claim Int(result) == (Int(Weekday.thu) + day) % 7
 

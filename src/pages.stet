@@ -1,5 +1,5 @@
 // Writes a preview a page at a time.
-import ./dates { Day, Instant, date_of, minutes_per_day }
+import ./dates { Instant, StartDay, date_of, minutes_per_day }
 import ./dropped { Dropped }
 import ./planner { Job }
 import ./preview { Preview }
@@ -110,7 +110,7 @@ fn run_line(preview: Preview, start: Instant) -> Text {
   claim preview.timetable.is_line_for(result, start) and not result.has('\n')
 
   zone = preview.job.zone
-  day: Day = zone.day_at(start)
+  day: StartDay = zone.day_at(start)
   local =
     "{dates.format_reading(zone.reading_at(start))}{dates.format_offset(zone.offset_at(start))}"
   var line = "{preview.timetable.format_run(start)} {dates.weekday_of(day).name} {local}"
@@ -137,18 +137,22 @@ fn overlap_flags(preview: Preview, start: Instant) -> List<Text> {
 }
 
 // Says why a run isn't simply where its rule puts it.
-fn timing_flags(job: Job, day: Day, start: Instant) -> List<Text> {
+fn timing_flags(job: Job, day: StartDay, start: Instant) -> List<Text> {
   claim every flag in result { not flag.has('\n') }
 
   var flags = List<Text>()
-  times = job.times_on(day).filter(time => job.zone.resolve(day, time) == start)
+  times = job.times_at(start)
+  slots = times.map(time => job.slot_for(day, time))
   for rule in job.rules {
-    if not rule.times.any(time => times.has(time)) { continue }
-    if rule.moved_from(day, job.workdays) is some(due) {
+    var its_slots = slots.filter(slot => rule.times.has(slot.time))
+    its_slots.dedup_by(slot => slot.day)
+    for slot in its_slots {
+      due = rule.moved_from(slot.day, job.workdays, slot.is_overnight) else continue
       flags.push_unique("moved-from={date_of(due)}")
     }
   }
 
+  if job.delay > 0 { flags.push("delayed={job.delay}m") }
   for time in times {
     is_skipped = job.zone.reading_at(start) != day * minutes_per_day + time
     if is_skipped { flags.push("skipped-time={dates.format_time(time)}") }

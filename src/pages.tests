@@ -2,7 +2,7 @@
 // pushes each run from its due day a day at a time, and then watches a clock until the run is due.
 import time
 import ./calendars { Calendar }
-import ./dates { Month, Span, Weekday }
+import ./dates { Day, Month, Span, Weekday }
 import ./helpers { day }
 import ./patterns { Kind, Pattern, Position }
 import ./preview { Revisions, Rival, Sources }
@@ -27,6 +27,7 @@ const span_days = 40
 type Nearby = Int where -6 <= it < span_days + 6  // A day, counting from the span's first.
 type HalfHour = Int where 0 <= it < 48
 type HalfHours = Int where -23 <= it <= 23
+type DrawnDelay = Int where 0 <= it <= 12  // In half hours.
 type Length = Int where 1 <= it <= 60
 type Nth = Int where -5 <= it <= 5 and it != 0
 type Times = List<HalfHour> where 1 <= it.size <= 3
@@ -49,6 +50,7 @@ data Neighbor { first: HalfHour, gap: Length, duration: Length, extra_minute: Bo
 data Sample {
   season: Season,
   rules: DrawnRules,
+  delay: DrawnDelay?,
   weekend: List<Weekday>,
   excluded: List<Nearby>,
   holidays: [List<Nearby>; 2],
@@ -63,6 +65,8 @@ data Sample {
 }
 
 fn Sample.first(self) -> Int { day(@season.first) }
+
+fn Sample.delay_minutes(self) -> Int { (@delay else 0) * 30 }
 
 fn Sample.instant(self, at: (Nearby, HalfHour)) -> Int { (@first() + at.0) * 1_440 + at.1 * 30 }
 
@@ -86,7 +90,7 @@ fn Neighbor.minutes(self) -> Int {
 data Model { sample: Sample, first: Int, days: List<ModelDay> }
 data ModelDay { date: time.Date, is_excluded: Bool, is_working: Bool }
 
-// One run that a rule calls for.
+// One run that a rule calls for. Its minutes include the delay, so they can run into the next day.
 data Call { rule: Int, due: Int, landed: Int, minutes: Int, start: Int }
 
 const margin = 60
@@ -140,12 +144,29 @@ fn Model.is_due(self, rule: DrawnRule, n: Int) -> Bool {
   }
 }
 
+// A rule's delayed times, in minutes since the start of the day that it lands on.
+fn Model.times(self, rule: DrawnRule) -> List<Int> {
+  rule.times.map(half_hour => half_hour * 30 + @sample.delay_minutes())
+}
+
+// Whether a run's own day is excluded, or the one that it would start on.
+fn Model.is_barred(self, n: Int, minutes: Int) -> Bool {
+  @on(n).is_excluded or @on(n + minutes / 1_440).is_excluded
+}
+
 // Returns none if the run is pushed far outside the span.
-fn Model.push(self, due: Int, move: Move) -> Int? {
+fn Model.push(self, rule: DrawnRule, due: Int, minutes: Int) -> Int? {
+  step = match (rule.move, rule.repeat) {
+    (:next, _) => 1
+    (:previous, _) => -1
+    (:stay, :monthly(position, :workday)) => position.sign()
+    else => return due
+  }
+
   var landed = due
-  while move is not :stay and not @on(landed).is_working {
-    landed += if move is :next { 1 } else { -1 }
-    if landed.abs() >= margin { return none }
+  while not @on(landed).is_working or @is_barred(landed, minutes) {
+    landed += step
+    if landed.abs() >= margin - 1 { return none }
   }
 
   landed
@@ -162,39 +183,38 @@ fn Model.watch_clock(self, n: Int, minutes: Int) -> Int {
 // Returns the runs that the rules call for, past or to come, and the lines for the runs that are
 // dropped.
 fn Model.plan(self) -> (List<Call>, List<Text>) {
-  var calls = List<Call>(), dropped = Set<(Int, Text)>()
+  today = @day_at(@sample.now_instant())
+  var calls = List<Call>(), lines = Set<Text>()
   for index, rule in @sample.rules {
-    for due in -14..span_days + 14 {
-      if @ends_month_with_no_run(rule, due) { dropped.add((due, "no-such-day-this-month")) }
-      if not @is_due(rule, due) { continue }
-      landed = @push(due, rule.move) else -margin
-      if landed < 0 or landed >= span_days {
-        dropped.add((due, "moved-out-of-span"))
-      } else if @on(landed).is_excluded {
-        dropped.add((due, "excluded-day"))
-      } else if @sample.canceled.any(n => n == landed) {
-        dropped.add((landed, "canceled"))
-      } else {
-        for half_hour in rule.times {
-          minutes = half_hour * 30
-          calls.push(Call {
-            rule: index,
-            due,
-            landed,
-            minutes,
-            start: @watch_clock(landed, minutes),
-          })
+    for minutes in @times(rule) {
+      var dropped = List<(Int, Text)>()
+      for due in -14..span_days + 14 {
+        if @ends_month_with_no_run(rule, due) { dropped.push((due, "no-such-day-this-month")) }
+        if not @is_due(rule, due) { continue }
+        landed = @push(rule, due, minutes) else -margin
+        if landed < 0 or landed >= span_days {
+          dropped.push((due, "moved-out-of-span"))
+        } else if @on(landed).is_excluded {
+          dropped.push((due, "excluded-day"))
+        } else if @is_barred(landed, minutes) {
+          dropped.push((due, "delayed-onto-excluded-day"))
+        } else if @sample.canceled.any(n => n == landed) {
+          dropped.push((landed, "canceled"))
+        } else {
+          start = @watch_clock(landed + minutes / 1_440, minutes % 1_440)
+          calls.push(Call { rule: index, due, landed, minutes, start })
+        }
+      }
+
+      for (n, why) in dropped {
+        if 0 <= n < span_days and n + minutes / 1_440 >= today {
+          lines.add("DROPPED {@on(n).date} {@weekday(n)} {why}")
         }
       }
     }
   }
 
-  today = @day_at(@sample.now_instant())
-  lines = dropped.keys()
-    .filter(((n, _)) => max(today, 0) <= n < span_days)
-    .map(((n, why)) => { "DROPPED {@on(n).date} {@weekday(n)} {why}" })
-
-  (calls, lines)
+  (calls, lines.keys())
 }
 
 fn Model.day_at(self, instant: Int) -> Int { @clock(instant).floor_div(1_440) - @first }
@@ -205,17 +225,24 @@ fn Model.last_run(self) -> Int? {
 
 // Returns the latest run whose time has passed, if the job hasn't run on its day or since.
 fn Model.missed(self, calls: [Call]) -> Call? {
-  latest = try calls.filter(call => call.start <= @sample.now_instant()).max_by(call => call.start)
-  if @last_run() is some(last) and latest.landed <= @day_at(last) { none } else { latest }
+  passed = calls.filter(call => call.start <= @sample.now_instant())
+  latest = try passed.max_by(call => (call.start, call.landed))
+  if @last_run() is some(last) and @day_at(latest.start) <= @day_at(last) { none } else { latest }
 }
 
-// Whether the rules give a run on a day, which may be canceled or outside the span.
+// Whether the rules start a run on a day, which may be canceled or outside the span.
 fn Model.has_rule_for(self, n: Int) -> Bool {
-  not @on(n).is_excluded and @sample.rules.any(rule => {
-    List
-      .filled_by(span_days + 28, i => i - 14)
-      .any(due => @is_due(rule, due) and @push(due, rule.move) == n)
-  })
+  for rule in @sample.rules {
+    for due in -14..span_days + 14 {
+      if not @is_due(rule, due) { continue }
+      for minutes in @times(rule) {
+        landed = @push(rule, due, minutes) else continue
+        if landed + minutes / 1_440 == n and not @is_barred(landed, minutes) { return true }
+      }
+    }
+  }
+
+  false
 }
 
 // Returns the note of a run that may be a repeat. `starts` are the draft's upcoming runs.
@@ -255,16 +282,19 @@ fn Model.weekday(self, n: Int) -> Text {
 fn Model.flags(self, start: Int, calls: [Call], starts: [Int]) -> List<Text> {
   var flags = Set<Text>()
   for call in calls {
-    moved = calls.filter(other => other.rule == call.rule and other.due != other.landed)
+    moved = calls.filter(
+      other => other.rule == call.rule and other.landed == call.landed and other.due != other.landed
+    )
     if moved.min_by(other => (other.due - other.landed).abs()) is some(nearest) {
       flags.add("moved-from={@on(nearest.due).date}")
     }
 
-    if @clock(start).floor_mod(1_440) != call.minutes {
-      flags.add("skipped-time={hours_and_minutes(call.minutes)}")
+    if @clock(start).floor_mod(1_440) != call.minutes % 1_440 {
+      flags.add("skipped-time={hours_and_minutes(call.minutes % 1_440)}")
     }
   }
 
+  if @sample.delay_minutes() > 0 { flags.add("delayed={@sample.delay_minutes()}m") }
   for i in 1..=48 {
     if @clock(start + i * 30) == @clock(start) { flags.add("repeated-time") }
   }
@@ -293,7 +323,7 @@ fn Model.run_line(self, start: Int, calls: [Call], starts: [Int]) -> Text {
   local =
     "{reading(@clock(start))}{if offset < 0 { "-" } else { "+" }}{hours_and_minutes(offset.abs())}"
   end = start + @sample.duration * 30
-  line = "RUN {reading(start)}Z {reading(end)}Z {@weekday(calls[0].landed)} {local}"
+  line = "RUN {reading(start)}Z {reading(end)}Z {@weekday(@day_at(start))} {local}"
   line + @flags(start, calls, starts).map(flag => " {flag}").join("")
 }
 
@@ -353,6 +383,7 @@ fn Sample.preview(self) -> Preview {
     span: @span(),
     duration: @duration * 30,
     weekend: @weekend,
+    delay: @delay_minutes(),
     rules: @rules.map(drawn => @rule(drawn)),
     calendars: ["uk", "us"],
     excluded: Set.of(@days(@excluded)),

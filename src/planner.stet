@@ -1,26 +1,55 @@
 // Works out when a job's runs start.
-import ./dates { Day, Instant, Span, TimeOfDay, minutes_per_day }
+import ./dates { Day, Instant, Span, StartDay, TimeOfDay, minutes_per_day }
 import ./patterns { is_last_workday }
 import ./refusal { Refusal }
 import ./repeats { Rule }
+import ./schedules { Delay }
 import ./workdays { Workdays }
 import ./zones { Zone }
 
 pub const max_runs = 50_000
 
 // A schedule with its zone and its calendars looked up.
-pub data Job { rules: List<Rule>, span: Span, canceled: Set<Day>, workdays: Workdays, zone: Zone }
+pub data Job {
+  rules: List<Rule>,
+  delay: Delay,
+  span: Span,
+  canceled: Set<Day>,
+  workdays: Workdays,
+  zone: Zone,
+}
 
-// Whether a rule calls for a run on this day, at this time.
-pub spec fn Job.calls_for(self, day: Day, time: TimeOfDay) -> Bool {
-  @span.first <= day <= @span.last
-    and not @canceled.has(day)
-    and any rule in @rules { rule.times.has(time) and rule.fires_on(day, @workdays) }
+// Where a rule puts a run, before the delay. It's overnight if the delay takes it past midnight.
+pub data Slot { day: Int, time: TimeOfDay, is_overnight: Bool }
+
+// Returns the slot that the delay takes to this day and time.
+pub fn Job.slot_for(self, day: StartDay, time: TimeOfDay) -> Slot {
+  claim result.day * 1_440 + result.time + @delay == day * 1_440 + time
+  claim result.is_overnight == (result.day != day)
+
+  if time < @delay {
+    Slot { day: day - 1, time: time - @delay + minutes_per_day, is_overnight: true }
+  } else {
+    Slot { day, time: time - @delay, is_overnight: false }
+  }
+}
+
+// Whether a rule has any overnight times, or else any others.
+pub fn Job.has_times(self, rule: Rule, is_overnight: Bool) -> Bool {
+  rule.times.any(typed => (typed + @delay >= minutes_per_day) == is_overnight)
+}
+
+// Whether a rule calls for a run that the delay takes to this day and time.
+pub spec fn Job.calls_for(self, day: StartDay, time: TimeOfDay) -> Bool {
+  slot = @slot_for(day, time)
+  @span.first <= slot.day <= @span.last and not @canceled.has(slot.day) and any rule in @rules {
+    rule.times.has(slot.time) and rule.fires_on(slot.day, @workdays, slot.is_overnight)
+  }
 }
 
 // Whether this is the start of a run that a rule calls for.
 pub spec fn Job.is_start(self, start: Instant) -> Bool {
-  any day: Day, time: TimeOfDay { @calls_for(day, time) and start == @zone.resolve(day, time) }
+  any day: StartDay, time: TimeOfDay { @calls_for(day, time) and start == @zone.resolve(day, time) }
 }
 
 // Whether these are upcoming runs, in order and each once.
@@ -48,7 +77,7 @@ pub fn Job.starts_after(self, now: Instant) -> List<Instant> {
   }
 
   claim if succeeds {
-    every day: Day, time: TimeOfDay {
+    every day: StartDay, time: TimeOfDay {
       if @calls_for(day, time) and @zone.resolve(day, time) > now {
         result.has(@zone.resolve(day, time))
       }
@@ -60,11 +89,12 @@ pub fn Job.starts_after(self, now: Instant) -> List<Instant> {
     every start in result, day in @workdays.excluded { @zone.day_at(start) != day }
   }
 
+  // The last day's overnight runs start on the day after the span.
   var starts = List<Instant>()
-  for day in @span.first..@span.last + 1 {
+  for day in @span.first..@span.last + 2 {
     invariant starts.size <= max_runs and @are_upcoming(starts, now)
     invariant every start in starts { @zone.day_at(start) < day }
-    invariant every done: Day, time: TimeOfDay {
+    invariant every done: StartDay, time: TimeOfDay {
       if done < day and @calls_for(done, time) and @zone.resolve(done, time) > now {
         starts.has(@zone.resolve(done, time))
       }
@@ -80,7 +110,7 @@ pub fn Job.starts_after(self, now: Instant) -> List<Instant> {
   starts
 }
 
-fn Job.starts_on(self, day: Day, now: Instant) -> List<Instant> {
+fn Job.starts_on(self, day: StartDay, now: Instant) -> List<Instant> {
   claim @are_upcoming(result, now)
   claim every start in result { @zone.day_at(start) == day }
   claim every time: TimeOfDay {
@@ -100,14 +130,14 @@ fn Job.starts_on(self, day: Day, now: Instant) -> List<Instant> {
 // Returns the start of the latest run whose time has passed.
 pub fn Job.latest_start_by(self, now: Instant) -> Instant? {
   claim if result is some(start) { start <= now and @is_start(start) }
-  claim every day: Day, time: TimeOfDay {
+  claim every day: StartDay, time: TimeOfDay {
     if @calls_for(day, time) and @zone.resolve(day, time) <= now {
       result is some(start) and @zone.resolve(day, time) <= start
     }
   }
 
-  for day in reverse @span.first..@span.last + 1 {
-    invariant every done: Day, time: TimeOfDay {
+  for day in reverse @span.first..@span.last + 2 {
+    invariant every done: StartDay, time: TimeOfDay {
       if done >= day and @calls_for(done, time) { @zone.resolve(done, time) > now }
     }
 
@@ -120,19 +150,31 @@ pub fn Job.latest_start_by(self, now: Instant) -> Instant? {
   none
 }
 
-// Returns the times that the rules call for on a day, before the clocks have had their say.
-pub fn Job.times_on(self, day: Day) -> List<TimeOfDay> {
+// Returns the delayed times that the rules call for on a day, before the clocks have had their say.
+fn Job.times_on(self, day: StartDay) -> List<TimeOfDay> {
   claim every time: TimeOfDay { result.has(time) == @calls_for(day, time) }
 
-  if not @span.has(day) or @canceled.has(day) { return [] }
+  @delayed_times(day - 1, is_overnight: true) + @delayed_times(day, is_overnight: false)
+}
+
+// Returns the delayed times of a day's overnight runs, or else of its others.
+fn Job.delayed_times(self, day: Int, is_overnight: Bool) -> List<TimeOfDay> {
+  if (is_overnight and @delay == 0) or not @span.has(day) or @canceled.has(day) { return [] }
   var times = List<TimeOfDay>()
   for rule in @rules {
-    if rule.fires_on(day, @workdays) { times.extend(rule.times) }
+    if rule.fires_on(day, @workdays, is_overnight) { times.extend(rule.times) }
   }
 
   times.sort()
   times.dedup()
-  times
+  shift = if is_overnight { @delay - minutes_per_day } else { @delay }
+  times.filter_map(typed => TimeOfDay.of(typed + shift))
+}
+
+// Returns the delayed times that a run stands for. It has several if the clocks skip them.
+pub fn Job.times_at(self, start: Instant) -> List<TimeOfDay> {
+  day: StartDay = @zone.day_at(start)
+  @times_on(day).filter(time => @zone.resolve(day, time) == start)
 }
 
 // ## What an operator can count on

@@ -4,7 +4,7 @@ import ./zones { Change }
 const utc = Zone { first_offset: 0, changes: [] }
 
 fn job_of(rules: List<Rule>, days: Span) -> Job {
-  Job { rules, span: days, canceled: Set(), workdays: office([]), zone: utc }
+  Job { rules, delay: 0, span: days, canceled: Set(), workdays: office([]), zone: utc }
 }
 
 fn printed(starts: [Instant]) -> Text { starts.map(start => dates.format_instant(start)).join(" ") }
@@ -38,4 +38,15 @@ test "runs that the clocks merge count once toward the limit" {
   zone = Zone { first_offset: 0, changes: [Change { at: 201 * 1_440, offset: 300 }] }
   job = Job { ..job_of([rule], Span { first: 1, last: 201 }), zone }
   expect job.starts_after(1_440).size == max_runs
+}
+
+test "a delay takes a run past midnight, and the span and canceled days go by its own day" {
+  job = Job {
+    ..job_of([Rule { pattern: :daily, times: [1_379, 1_380] }], span("2027-01-08", "2027-01-10")),
+    delay: 60,
+    canceled: Set.of([day("2027-01-09")]),
+  }
+
+  expect printed(job.starts_after(0))
+    == "2027-01-08T23:59Z 2027-01-09T00:00Z 2027-01-10T23:59Z 2027-01-11T00:00Z"
 }

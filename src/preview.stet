@@ -55,7 +55,7 @@ pub fn Preview.new(name: Name, schedule: Schedule, sources: Sources, now: Instan
     job_for(schedule, span, sources).is_too_large(now)
   }
 
-  // The timetable is the plan for this draft's own rules, span, zone and days off.
+  // The timetable is the plan for this draft's own rules, delay, span, zone and days off.
   claim if succeeds {
     result.timetable.starts == result.job.starts_after(now)
       and result.timetable.duration == schedule.duration
@@ -64,6 +64,7 @@ pub fn Preview.new(name: Name, schedule: Schedule, sources: Sources, now: Instan
 
   claim if succeeds {
     result.job.rules == schedule.rules
+      and result.job.delay == schedule.delay
       and result.job.span == schedule.span
       and result.job.zone == sources.zone
       and identical(result.job.canceled, schedule.canceled)
@@ -181,6 +182,7 @@ pub fn plan(schedule: Schedule, sources: Sources, now: Instant) -> (Job, Timetab
 fn job_for(schedule: Schedule, span: Span, sources: Sources) -> Job {
   Job {
     rules: schedule.rules,
+    delay: schedule.delay,
     span,
     canceled: schedule.canceled,
     workdays: Workdays {

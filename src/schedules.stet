@@ -13,6 +13,9 @@ const max_exception_days = 4_000
 // How long a run takes, in minutes, up to 31 days.
 pub type RunTime = Int where 1 <= it <= 31 * dates.minutes_per_day
 
+// How much later than its rules' times a job starts, in minutes by the local clock.
+pub type Delay = Int where 0 <= it <= 6 * 60
+
 // The first three have no default, since a wrong guess would give a preview that looks right.
 pub data Schedule {
   zone: Name? = none,
@@ -24,6 +27,7 @@ pub data Schedule {
   avoided: List<Name> = [],    // The jobs that shouldn't run at the same time as this one.
   excluded: Set<Day> = Set(),  // These count as holidays, so runs move off them.
   canceled: Set<Day> = Set(),  // Runs that land on these are dropped, and nothing moves.
+  delay: Delay = 0,
 }
 
 // Something that a schedule can have several of.

@@ -1,5 +1,5 @@
 // A zone is a table of clock changes that an operator supplied.
-import ./dates { Day, Instant, Offset, TimeOfDay, minutes_per_day }
+import ./dates { Instant, Offset, StartDay, TimeOfDay, minutes_per_day }
 
 pub const max_changes = 200
 
@@ -51,7 +51,7 @@ pub fn Zone.is_shown_again(self, instant: Instant) -> Bool {
 // Returns the one instant at which a job that's set for this day and time runs. That's the first
 // time that the clocks reach it, even if they do so by jumping past it. But if they jump into the
 // next day, it's the minute before the jump.
-pub fn Zone.resolve(self, day: Day, time: TimeOfDay) -> Instant {
+pub fn Zone.resolve(self, day: StartDay, time: TimeOfDay) -> Instant {
   // Whatever the clocks do, the job runs on its own day.
   claim @day_at(result) == day
 
@@ -68,7 +68,7 @@ pub fn Zone.resolve(self, day: Day, time: TimeOfDay) -> Instant {
 }
 
 // Returns the first instant at which the clocks show this day and time, or any later one.
-fn Zone.first_to_reach(self, day: Day, time: TimeOfDay) -> Instant {
+fn Zone.first_to_reach(self, day: StartDay, time: TimeOfDay) -> Instant {
   spec target = day * minutes_per_day + time
   claim @reading_at(result) >= target
   claim every earlier: Instant {
