@@ -5,7 +5,7 @@ import ./calendars { Label }
 import ./dates { Day, Instant, Offset, Span, Weekday }
 import ./names { Name }
 import ./refusal { Refusal }
-import ./schedules { RunTime }
+import ./schedules { Delay, RunTime }
 import ./zones { Change, Zone }
 
 pub fn expected(what: Str) -> Refusal { Refusal(:bad, "expected {what}") }
@@ -45,10 +45,19 @@ pub fn weekdays(list: Str) -> List<Weekday> {
 
 pub fn run_time(word: Str) -> RunTime {
   problem = expected("whole minutes, such as 45m or 1h30m, from 1m to 744h")
-  length = time.parse_duration(word) else fail problem
-  minutes = RunTime.of(length.seconds() / 60) else fail problem
-  if length != 1m * minutes { fail problem }
-  minutes
+  RunTime.of(whole_minutes(word) else fail problem) else fail problem
+}
+
+pub fn delay(word: Str) -> Delay {
+  problem = expected("whole minutes, such as 30m or 1h30m, from 0m to 6h")
+  Delay.of(whole_minutes(word) else fail problem) else fail problem
+}
+
+fn whole_minutes(word: Str) -> Int? {
+  if word.to_int() is not none { return none }  // Even 0 needs its unit.
+  length = try time.parse_duration(word)
+  minutes = length.seconds() / 60
+  if length == 1m * minutes { minutes } else { none }
 }
 
 pub fn instant(word: Str) -> Instant {

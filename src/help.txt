@@ -10,6 +10,7 @@ DELETE HOLIDAY calendar 2027-12-25, DELETE ZONE|CALENDAR|SCHEDULE name
 -- Operators: the draft
 OPEN name, SHOW, CLOSE
 SET ZONE name, SET SPAN first last, SET DURATION 1h30m, SET WEEKEND sat,sun|none
+SET DELAY 30m    starts every run that much later by the local clock, from 0m to 6h
 ADD|DROP RULE pattern [IN mar,sep] AT 09:00,17:30 [OR previous|next]
   daily, workdays, weekly mon,thu, every 14 days from 2027-01-04, once 2027-03-05,
   monthly 25 day, monthly last workday, monthly -2 workday, monthly 2 tue

@@ -176,6 +176,7 @@ test "HELP lists the commands" {
   with_server(() => {
     expect send("stranger", "HELP").contains("\n# ADD|DROP RULE")
     expect send("stranger", "HELP").contains("\n# REFRESH [name]")
+    expect send("stranger", "HELP").contains("\n# SET DELAY 30m")
   })
 }
 
@@ -262,6 +263,7 @@ test "SHOW lists the commands that rebuild a draft" {
       "ADD EXCLUDED 2027-08-01 2027-08-09",
       "DROP EXCLUDED 2027-08-08",
       "ADD CANCELED 2027-06-30",
+      "SET DELAY 2h",
     ])
 
     shown = send("ann", "SHOW")
@@ -270,6 +272,7 @@ test "SHOW lists the commands that rebuild a draft" {
       SET SPAN 2027-01-01 2027-12-31
       SET DURATION 90m
       SET WEEKEND fri,sat
+      SET DELAY 120m
       ADD RULE monthly last workday AT 18:00
       ADD CALENDAR uk
       ADD EXCLUDED 2027-08-01 2027-08-07
@@ -1420,6 +1423,156 @@ test "when a refresh and a rival's draft take the same time at once, only one is
     operators: List<Text> = ["ann", "bob"]
     replies = simulate(only: [], () => tasks.map(operators, operator => status(operator, "ACCEPT")))
     expect replies.sorted() == ["ERR stale", "OK"]
+  })
+}
+
+// ## Delays
+
+// Starts the server on 1 March 2030, and publishes backup, and pay, which overlaps it.
+fn with_pay_and_backup(scenario: fn()) {
+  with_server(() => {
+    set_clock("2030-03-01T12:00:00Z")
+    publish_for_summer("backup", "weekly fri AT 17:45", ["DROP CALENDAR uk"])
+    publish_for_summer("pay", "monthly last workday AT 18:00", ["ADD AVOID backup"])
+    scenario()
+  })
+}
+
+fn shown_delay() -> List<Text> { lines_of(send("ann", "SHOW"), "SET DELAY") }
+
+test "a delay takes a job clear of its rival, and one that's a minute shorter doesn't" {
+  with_pay_and_backup(() => {
+    send_all("ann", ["OPEN pay", "SET DELAY 29m"])
+    expect previewed("ann", "RUN")[0].ends_with(" delayed=29m overlaps=backup@2030-05-31T17:45Z")
+    expect status("ann", "ACCEPT") == "ERR overlaps"
+
+    send_all("ann", ["SET DELAY 30m"])
+    expect send("ann", "PREVIEW") == """
+      RUN 2030-05-31T18:30Z 2030-05-31T19:15Z fri 2030-05-31T18:30+00:00 delayed=30m
+      RUN 2030-06-28T18:30Z 2030-06-28T19:15Z fri 2030-06-28T18:30+00:00 delayed=30m
+      OK list=runs page=1/1 runs=2 overlaps=0 dropped=0 removed=2
+      """
+
+    send_all("ann", ["ACCEPT"])
+    expect published_times("pay")[0] == "RUN 2030-05-31T18:30Z 2030-05-31T19:15Z"
+  })
+}
+
+test "a job keeps its delay through a restart and a refresh" {
+  with_pay_and_backup(() => {
+    send_all("ann", ["OPEN pay", "SET DELAY 30m", "PREVIEW", "ACCEPT"])
+    accepted = published_times("pay")
+    restart()
+    expect published_times("pay") == accepted
+
+    send_all("bob", [friday_off])
+    expect lines_of(send("ann", "REFRESH"), "JOB")
+      == ["JOB pay added=1 removed=1 new-overlaps=0 notes=0"]
+    expect send("ann", "LIST changes")
+      .starts_with("ADDED pay 2030-05-30T18:30Z\nREMOVED pay 2030-05-31T18:30Z\nOK ")
+
+    send_all("ann", ["ACCEPT"])
+    if each(true, false) { restart() }
+    send_all("ann", ["OPEN pay"])
+    expect send("ann", "SHOW").contains("\nSET DELAY 30m\nADD RULE monthly last workday AT 18:00\n")
+  })
+}
+
+test "a delay replaces the one before it and ends the preview, and 0m is none" {
+  with_pay_and_backup(() => {
+    send_all("ann", ["OPEN pay", "SET DELAY 30m", "SET DELAY 1h30m"])
+    expect shown_delay() == ["SET DELAY 90m"]
+    expect previewed_times("ann")
+      == ["RUN 2030-05-31T19:30Z 2030-05-31T20:15Z", "RUN 2030-06-28T19:30Z 2030-06-28T20:15Z"]
+
+    send_all("ann", ["SET DELAY 0m"])
+    expect status("ann", "ACCEPT") == "ERR mode" and shown_delay() == []
+    expect send("ann", "PREVIEW") == """
+      RUN 2030-05-31T18:00Z 2030-05-31T18:45Z fri 2030-05-31T18:00+00:00 overlaps=backup@2030-05-31T17:45Z
+      RUN 2030-06-28T18:00Z 2030-06-28T18:45Z fri 2030-06-28T18:00+00:00 overlaps=backup@2030-06-28T17:45Z
+      OK list=runs page=1/1 runs=2 overlaps=2 dropped=0 removed=0
+      """
+  })
+}
+
+test "a delay applies to rules that are added after it, and to runs that are moved" {
+  with_pay_and_backup(() => {
+    draft_in_2030("job", [
+      "SET SPAN 2030-05-01 2030-05-31",
+      "SET DELAY 6h",
+      "ADD EXCLUDED 2030-05-27",
+      "ADD RULE monthly 27 day AT 09:00 OR next",
+      "ADD RULE once 2030-05-04 AT 07:15",
+    ])
+    expect previewed("ann", "RUN") == [
+      "RUN 2030-05-04T13:15Z 2030-05-04T14:00Z sat 2030-05-04T13:15+00:00 delayed=360m",
+      "RUN 2030-05-28T15:00Z 2030-05-28T15:45Z tue 2030-05-28T15:00+00:00 moved-from=2030-05-27 delayed=360m",
+    ]
+  })
+}
+
+const london_2030 = "ZONE london +00:00 2030-03-31T01:00Z +01:00 2030-10-27T01:00Z +00:00"
+
+test "it's the delayed time that the clocks skip or repeat" {
+  with_pay_and_backup(() => {
+    draft_in_2030("job", [london_2030, "SET ZONE london", "SET SPAN 2030-03-02 2030-10-31"])
+    send_all("ann", ["ADD RULE monthly last sun IN mar,oct AT 00:30,01:30", "SET DELAY 1h"])
+    expect previewed("ann", "RUN") == [
+      "RUN 2030-03-31T01:00Z 2030-03-31T01:45Z sun 2030-03-31T02:00+01:00 delayed=60m skipped-time=01:30",
+      "RUN 2030-03-31T01:30Z 2030-03-31T02:15Z sun 2030-03-31T02:30+01:00 delayed=60m previous-still-running",
+      "RUN 2030-10-27T00:30Z 2030-10-27T01:15Z sun 2030-10-27T01:30+01:00 delayed=60m repeated-time",
+      "RUN 2030-10-27T02:30Z 2030-10-27T03:15Z sun 2030-10-27T02:30+00:00 delayed=60m",
+    ]
+  })
+}
+
+test "delaying a run that has begun needs ANYWAY" {
+  with_pay_and_backup(() => {
+    set_clock("2030-05-31T18:10:00Z")
+    send_all("ann", ["OPEN pay", "SET DELAY 1h"])
+    expect previewed("ann", "NOTE") == [
+      "NOTE today's run at 2030-05-31T19:00Z is new, and the job already had one at 2030-05-31T18:00Z",
+    ]
+
+    expect status("ann", "ACCEPT") == "ERR repeats"
+  })
+}
+
+test "a delay that's refused changes nothing, and leaves the preview open" {
+  with_pay_and_backup(() => {
+    send_all("ann", ["OPEN pay", "SET DELAY 30m", "PREVIEW"])
+    for length in ["361m", "-5m", "30", "", "0", "90s", "1ms", "1h 30m"] {
+      expect (length, status("ann", "SET DELAY {length}")) == (length, "ERR bad")
+    }
+
+    send_all("ann", ["ACCEPT"])
+    expect published_starts("pay") == ["2030-05-31T18:30Z", "2030-06-28T18:30Z"]
+  })
+}
+
+test "a delay needs an operator and a draft" {
+  with_pay_and_backup(() => {
+    expect status("stranger", "SET DELAY 30m") == "ERR denied"
+    expect status("ann", "SET DELAY 30m") == "ERR mode"
+    send_all("ann", ["REFRESH pay"])
+    expect status("ann", "SET DELAY 30m") == "ERR mode"
+  })
+}
+
+test "no edit delays a run for the last working day of the month past midnight" {
+  with_pay_and_backup(() => {
+    send_all("ann", ["OPEN pay", "SET DELAY 359m", "ADD RULE once 2030-05-31 AT 20:01", "PREVIEW"])
+    for request in [
+      "SET DELAY 6h",
+      "ADD RULE monthly last workday AT 09:00,18:01 OR next",
+      "ADD RULE monthly last day AT 18:01 OR previous",
+    ] {
+      expect (request, status("ann", request)) == (request, "ERR bad")
+    }
+
+    send_all("ann", ["ACCEPT"])
+    expect published_starts("pay")
+      == ["2030-05-31T23:59Z", "2030-06-01T02:00Z", "2030-06-28T23:59Z"]
   })
 }
 

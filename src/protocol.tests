@@ -4,6 +4,7 @@ const commands: List<Str> = [
   "TIMETABLE a 2027-03-28T01:00Z 5",
   "WATCH a 1",
   "SET DURATION 1h",
+  "SET DELAY 30m",
   "SET SPAN 2027-01-01 2027-12-31",
   "ADD RULE monthly -2 workday IN jan AT 09:00 OR next",
   "ADD RULE every 14 days from 2027-01-04 AT 09:00",

@@ -29,6 +29,13 @@ pub fn Rule.applies_in(self, day: Day) -> Bool {
   @months is not some(months) or months.has(dates.month_of(day))
 }
 
+// A run for the last working day of the month has to start on that day, so before midnight.
+pub fn Rule.allows_delay(self, minutes: TimeOfDay) -> Bool {
+  is_month_end =
+    @pattern is :monthly(-1, :workday) or (@pattern is :monthly(-1, :day) and @move is :previous)
+  not is_month_end or @times.all(time => time + minutes < dates.minutes_per_day)
+}
+
 // No holiday takes away a run that's counted in working days of the month. So if it would start on
 // one overnight, it moves the way that it's counted, even with no OR.
 pub fn Rule.move_for(self, is_overnight: Bool) -> Move {

@@ -15,7 +15,9 @@ pub fn parse_setting(words: [Str]) -> Edit {
     ["duration", length] => :set_duration(arguments.run_time(length))
     ["weekend", "none"] => :set_weekend([])
     ["weekend", list] => :set_weekend(arguments.weekdays(list))
-    else => fail expected("ZONE name, SPAN first last, DURATION length or WEEKEND days")
+    ["delay", length] => :set_delay(arguments.delay(length))
+    else =>
+      fail expected("ZONE name, SPAN first last, DURATION length, WEEKEND days or DELAY length")
   }
 }
 
@@ -42,6 +44,7 @@ pub fn commands_for(schedule: Schedule) -> List<Text> {
   if schedule.duration is some(minutes) { lines.push("SET DURATION {minutes}m") }
   weekend = schedule.weekend.map(weekday => weekday.name).join(",")
   lines.push("SET WEEKEND {if weekend.is_empty() { "none" } else { weekend }}")
+  if schedule.delay > 0 { lines.push("SET DELAY {schedule.delay}m") }
   for rule in schedule.rules { lines.push("ADD RULE {rule_text.format(rule)}") }
   for name in schedule.calendars { lines.push("ADD CALENDAR {name}") }
   for name in schedule.avoided { lines.push("ADD AVOID {name}") }

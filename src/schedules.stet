@@ -28,7 +28,7 @@ pub data Schedule {
   excluded: Set<Day> = Set(),  // These count as holidays, so runs move off them.
   canceled: Set<Day> = Set(),  // Runs that land on these are dropped, and nothing moves.
   delay: Delay = 0,
-}
+} where rules.all(rule => rule.allows_delay(delay))
 
 // Something that a schedule can have several of.
 pub type Part = rule(Rule) | calendar(Name) | avoid(Name) | excluded(Span) | canceled(Span)
@@ -38,11 +38,20 @@ pub type Edit =
   | set_span(Span)
   | set_duration(RunTime)
   | set_weekend(List<Weekday>)
+  | set_delay(Delay)
   | add(Part)
   | drop(Part)
 
 pub fn Schedule.apply(edit self, change: Edit) {
   claim if fails { identical(self, old self) }
+
+  // A delay replaces the one before it, leaves the rules as typed, and outlasts any other edit.
+  claim if succeeds {
+    match change {
+      :set_delay(minutes) => identical(self, Schedule { ..old self, delay: minutes })
+      else => @delay == old @delay
+    }
+  }
 
   // An excluded day, a calendar or a job to avoid stays in the draft until it's dropped.
   claim if succeeds {
@@ -79,6 +88,10 @@ pub fn Schedule.apply(edit self, change: Edit) {
     }
     :set_duration(minutes) => @duration = minutes
     :set_weekend(weekdays) => @weekend = weekdays
+    :set_delay(minutes) => {
+      if not @rules.all(rule => rule.allows_delay(minutes)) { fail past_month_end() }
+      @delay = minutes
+    }
     :add(part) => @add(part)
     :drop(part) => @drop(part)
   }
@@ -87,7 +100,10 @@ pub fn Schedule.apply(edit self, change: Edit) {
 // Adding what's already there does nothing.
 fn Schedule.add(edit self, part: Part) {
   match part {
-    :rule(rule) => add_item(edit @rules, rule, max_rules, "rules")
+    :rule(rule) => {
+      if not rule.allows_delay(@delay) { fail past_month_end() }
+      add_item(edit @rules, rule, max_rules, "rules")
+    }
     :calendar(name) => add_item(edit @calendars, name, max_calendars, "calendars")
     :avoid(name) => add_item(edit @avoided, name, max_avoided, "jobs to avoid")
     :excluded(span) => add_days(edit @excluded, span, "excluded days")
@@ -130,6 +146,10 @@ fn drop_days(edit days: Set<Day>, span: Span) {
 
 fn too_many(limit: Size, what: Str) -> Refusal {
   Refusal(:full, "a schedule can have at most {limit} {what}")
+}
+
+fn past_month_end() -> Refusal {
+  Refusal(:bad, "the delay would take a run for the month's last working day past midnight")
 }
 
 fn not_in_draft() -> Refusal { Refusal(:missing, "the draft doesn't have that") }
