@@ -1,6 +1,6 @@
 // What can go wrong where a draft takes over from the runs that its job has already had. Days are
 // those of the draft's zone.
-import ./dates { Day, Instant, TimeOfDay }
+import ./dates { Day, Instant, StartDay, TimeOfDay }
 import ./patterns { is_last_workday }
 import ./planner { Job }
 import ./timetables { Timetable }
@@ -34,16 +34,25 @@ fn moved_after_running(job: Job, draft: Timetable, published: Timetable) -> Repe
   last = try draft.earlier_runs.last()
   if published.has_start(first) { return none }
   day = job.zone.day_at(last.start)
-  if has_rule_for(job, day, is_overnight: false) or has_rule_for(job, day - 1, is_overnight: true) {
-    return none
-  }
-
+  keeps_day =
+    has_rule_for(job, day, is_overnight: false) or has_rule_for(job, day - 1, is_overnight: true)
+  if keeps_day and not was_due_last_night(job, first, last.start) { return none }
   Repeat { start: first, earlier: last.start, is_today: false }
 }
 
 fn has_rule_for(job: Job, day: Int, is_overnight: Bool) -> Bool {
   Day.of(day) is some(own) and job.rules.any(rule => {
     job.has_times(rule, is_overnight) and rule.fires_on(own, job.workdays, is_overnight)
+  })
+}
+
+// Whether a run is delayed past midnight from a time that had come by the job's last run. That
+// repeats it even if its day still has a run, from the night before.
+fn was_due_last_night(job: Job, start: Instant, last_run: Instant) -> Bool {
+  day: StartDay = job.zone.day_at(start)
+  job.times_at(start).any(time => {
+    slot = job.slot_for(day, time)
+    slot.is_overnight and job.zone.resolve(slot.day, slot.time) <= last_run
   })
 }
 
@@ -61,10 +70,11 @@ pub fn find_miss(job: Job, draft: Timetable, next_published: Instant?, now: Inst
 
 // ## What an operator can count on
 
-// Whether a job's only run is at this time on the last working day of the month.
+// Whether a job's only run is at this time, with its delay, on the last working day of the month.
 spec fn is_month_end(job: Job, time: TimeOfDay) -> Bool {
   job.rules.size == 1
-    and job.rules[0].times == [time]
+    and job.rules[0].times is [typed]
+    and typed + job.delay == time
     and job.rules[0].pattern is :monthly(-1, :workday)
 }
 
@@ -112,7 +122,7 @@ pub proof fn run_moved_into_past_is_found(
   draft: Timetable,
   next_published: Instant,
   now: Instant,
-  day: Day,
+  day: StartDay,
   time: TimeOfDay,
 ) {
   require job.starts_after(now) returns starts and draft.starts == starts

@@ -1576,6 +1576,99 @@ test "no edit delays a run for the last working day of the month past midnight" 
   })
 }
 
+// ## Delays past midnight
+
+test "a daily job that's delayed past midnight runs once when its hour is skipped or repeated" {
+  with_pay_and_backup(() => {
+    draft_in_2030("job", [london_2030, "SET ZONE london", "SET SPAN 2030-03-30 2030-03-31"])
+    send_all("ann", ["ADD RULE daily AT 23:30", "SET DELAY 2h"])
+    expect previewed("ann", "RUN") == [
+      "RUN 2030-03-31T01:00Z 2030-03-31T01:45Z sun 2030-03-31T02:00+01:00 delayed=120m skipped-time=01:30",
+      "RUN 2030-04-01T00:30Z 2030-04-01T01:15Z mon 2030-04-01T01:30+01:00 delayed=120m",
+    ]
+
+    send_all("ann", ["SET SPAN 2030-10-26 2030-10-27"])
+    expect previewed("ann", "RUN") == [
+      "RUN 2030-10-27T00:30Z 2030-10-27T01:15Z sun 2030-10-27T01:30+01:00 delayed=120m repeated-time",
+      "RUN 2030-10-28T01:30Z 2030-10-28T02:15Z mon 2030-10-28T01:30+00:00 delayed=120m",
+    ]
+  })
+}
+
+test "a refresh moves or drops a run that's delayed onto a new holiday" {
+  with_pay_and_backup(() => {
+    for (name, rule) in [
+      ("back", "monthly 15 day AT 23:00 OR previous"),
+      ("counted", "monthly 11 workday AT 23:00"),
+      ("on", "monthly 15 day AT 23:00 OR next"),
+      ("stays", "monthly 15 day AT 09:00,23:00"),
+    ] {
+      publish_for_summer(name, rule, ["SET DELAY 2h"])
+    }
+
+    send_all("ann", ["HOLIDAY uk 2030-05-16", "REFRESH"])
+    expect lines_of(send("ann", "VIEW back"), "RUN")[0]
+      .ends_with(" moved-from=2030-05-15 delayed=120m")
+    send_all("ann", ["VIEW stays"])
+    expect dropped_lines() == ["DROPPED 2030-05-15 wed delayed-onto-excluded-day"]
+
+    send_all("ann", ["ACCEPT"])
+    expect published_starts("back")[0] == "2030-05-15T01:00Z"
+    expect published_starts("counted")[0] == "2030-05-18T01:00Z"
+    expect published_starts("on")[0] == "2030-05-18T01:00Z"
+    expect published_starts("stays")
+      == ["2030-05-15T11:00Z", "2030-06-15T11:00Z", "2030-06-16T01:00Z"]
+  })
+}
+
+test "delaying a run past midnight needs ANYWAY once it has begun" {
+  with_pay_and_backup(() => {
+    publish_for_summer("job", "{each("daily", "weekly wed")} AT 23:30")
+    set_clock(each("2030-05-15T23:40:00Z", "2030-05-16T00:10:00Z"))
+    send_all("ann", ["OPEN job", "SET DELAY 1h"])
+    expect previewed("ann", "NOTE")
+      == ["NOTE the run at 2030-05-16T00:30Z may repeat the one at 2030-05-15T23:30Z"]
+    expect status("ann", "ACCEPT") == "ERR repeats"
+  })
+}
+
+test "a run that's still to come can be delayed further past midnight" {
+  with_pay_and_backup(() => {
+    publish_for_summer("job", "{each("daily", "weekly tue")} AT 23:30", ["SET DELAY 1h"])
+    set_clock("2030-05-15T23:29:00Z")
+    send_all("ann", ["OPEN job", "SET DELAY 2h"])
+    expect previewed("ann", "NOTE") == [] and status("ann", "ACCEPT") == "OK"
+  })
+}
+
+test "a miss goes by the delayed starts, so leaving today with no run needs ANYWAY" {
+  with_pay_and_backup(() => {
+    publish_for_summer("job", "daily AT 23:30")
+    set_clock("2030-05-15T23:29:00Z")
+    send_all("ann", ["OPEN job", "SET DELAY 2h"])
+    expect previewed("ann", "NOTE")
+      == ["NOTE the run at 2030-05-15T01:30Z has passed, and the job didn't run then"]
+    expect status("ann", "ACCEPT") == "ERR misses"
+
+    send_all("ann", ["ADD CANCELED 2030-05-14", "PREVIEW", "ACCEPT"])
+    expect published_starts("job")[0] == "2030-05-16T01:30Z"
+  })
+}
+
+test "a run can be delayed past the last day, and none comes from before the first" {
+  with_server(() => {
+    draft("ann", "job", ["ZONE far -18:00", "SET ZONE far", "SET SPAN 9998-12-31 9998-12-31"])
+    send_all("ann", ["SET DURATION 744h", "ADD RULE daily AT 23:59 OR previous", "SET DELAY 6h"])
+    expect previewed("ann", "RUN")
+      == ["RUN 9999-01-01T23:59Z 9999-02-01T23:59Z fri 9999-01-01T05:59-18:00 delayed=360m"]
+
+    send_all("ann", ["SET SPAN 1970-01-01 1970-01-01"])
+    expect previewed("ann", "NOTE")
+      == ["NOTE the run at 1970-01-02T23:59Z has passed, and the job didn't run then"]
+    expect dropped_lines() == ["DROPPED 1970-01-01 thu time-passed"]
+  })
+}
+
 // ## Following a timetable
 
 fn receive(connection: Str) -> Text { write_bytes(connection, "", 1s).bytes().utf8_lossy() }
@@ -1960,12 +2053,18 @@ table MonthEnd | pattern: Str           | move: Str {
 
 type LateMayDay = Int where 29 <= it <= 31
 type HoursAhead = Int where -11 <= it <= 13
+type HoursLate = Int where 0 <= it <= 6
 type Wait = Int where 0 <= it <= 40
 
 // After a wait, a day is made a holiday, or stops being one.
 data Toggle { wait: Wait, day: LateMayDay }
 
-data Payroll { rule: MonthEnd, at: Hour, ahead: HoursAhead }
+data Payroll { rule: MonthEnd, at: Hour, ahead: HoursAhead, wanted_delay: HoursLate }
+
+// A run for the last working day can't be delayed past midnight.
+fn Payroll.delay(self) -> Int {
+  if @rule is :last_workday | :moved_back { min(@wanted_delay, 23 - @at) } else { @wanted_delay }
+}
 
 fn Payroll.in_utc(self, hour: Int) -> Text {
   monday = time.parse("2030-05-27T00:00:00Z") else panic("bad time")
@@ -1974,13 +2073,15 @@ fn Payroll.in_utc(self, hour: Int) -> Text {
 
 fn Payroll.may_run(self, holidays: Set<Int>) -> Int {
   working = [27, 28, 29, 30, 31].filter(day => not holidays.has(day))
+  nights = (@at + @delay()) / 24
   day = match @rule {
     :last_workday | :moved_back => working[working.size - 1]
-    :day_before => working[working.size - 2]
+    :day_before => working[..working.size - 1].last_where(own => not holidays.has(own + nights))
+      else panic("the 28th is never a holiday")
     :moved_on => if holidays.has(31) { 34 } else { 31 }  // That's Monday 3 June.
   }
 
-  (day - 27) * 24 + @at
+  (day - 27) * 24 + @at + @delay()
 }
 
 test "however its holidays change, a plain ACCEPT never repeats or loses a month-end run" (
@@ -1998,6 +2099,7 @@ test "however its holidays change, a plain ACCEPT never repeats or loses a month
       "SET SPAN 2030-04-02 2030-07-31",  // March's run can move to 1 April.
       "DROP RULE monthly last workday AT 18:00",
       "ADD RULE {payroll.rule.pattern} AT {payroll.at.zero_pad(2)}:00{payroll.rule.move}",
+      "SET DELAY {payroll.delay()}h",
     ])
 
     var now = 24, published = payroll.may_run(holidays)

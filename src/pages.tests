@@ -246,7 +246,7 @@ fn Model.has_rule_for(self, n: Int) -> Bool {
 }
 
 // Returns the note of a run that may be a repeat. `starts` are the draft's upcoming runs.
-fn Model.repeat_note(self, starts: [Int]) -> Text? {
+fn Model.repeat_note(self, calls: [Call], starts: [Int]) -> Text? {
   today = @day_at(@sample.now_instant())
   published = @sample.starts_of(@sample.replaced)
   added = starts.filter(start => not published.has(start))
@@ -256,7 +256,13 @@ fn Model.repeat_note(self, starts: [Int]) -> Text? {
   }
 
   first = try starts.first()
-  if not added.has(first) or @has_rule_for(@day_at(last)) { return none }
+  was_due = calls.any(call => {
+    call.start == first
+      and call.minutes >= 1_440
+      and @watch_clock(call.landed, call.minutes - @sample.delay_minutes()) <= last
+  })
+
+  if not added.has(first) or (@has_rule_for(@day_at(last)) and not was_due) { return none }
   "the run at {reading(first)}Z may repeat the one at {reading(last)}Z"
 }
 
@@ -443,7 +449,7 @@ test "the notes of a repeated or a missed run agree with the slow model" (
   model = Model(sample)
   (calls, _) = model.plan()
   starts = calls.map(call => call.start).filter(start => start > sample.now_instant()).sorted()
-  repeat = model.repeat_note(starts)
+  repeat = model.repeat_note(calls, starts)
   missed = model.missed(calls)
     .map(call => "the run at {reading(call.start)}Z has passed, and the job didn't run then")
 

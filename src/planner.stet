@@ -17,7 +17,7 @@ pub data Job {
   canceled: Set<Day>,
   workdays: Workdays,
   zone: Zone,
-}
+} where rules.all(rule => rule.allows_delay(delay))
 
 // Where a rule puts a run, before the delay. It's overnight if the delay takes it past midnight.
 pub data Slot { day: Int, time: TimeOfDay, is_overnight: Bool }
@@ -179,40 +179,69 @@ pub fn Job.times_at(self, start: Instant) -> List<TimeOfDay> {
 
 // ## What an operator can count on
 
-// A job with one rule and one time runs exactly once on each upcoming day that the rule fires on,
-// and on no other, whatever the clocks do that day.
+// With no delay, the rules call for their own times on their own days.
+pub proof fn no_delay_changes_nothing(job: Job, day: StartDay, time: TimeOfDay) {
+  require job.delay == 0
+
+  claim job.calls_for(day, time)
+    == (job.span.has(day)
+      and not job.canceled.has(day)
+      and any rule in job.rules { rule.times.has(time) and rule.fires_on(day, job.workdays) })
+}
+
+// A delay makes a run just that much later by the clock, and neither adds one nor takes one away.
+// Past midnight, that holds for a job with no excluded days.
+pub proof fn delay_only_shifts_runs(
+  job: Job,
+  day: Day,
+  typed: TimeOfDay,
+  start_day: StartDay,
+  time: TimeOfDay,
+) {
+  require start_day * 1_440 + time == day * 1_440 + typed + job.delay
+  require start_day == day or job.workdays.excluded.is_empty()
+
+  claim job.calls_for(start_day, time) == Job { ..job, delay: 0 }.calls_for(day, typed)
+}
+
+// A job with one rule and one time runs exactly once for each upcoming day that the rule fires on,
+// and for no other, whatever the clocks do that day.
 pub proof fn job_runs_once(job: Job, now: Instant, day: Day, time: TimeOfDay) {
   require job.has_one_time(time), job.is_open(day, time, now), job.starts_after(now) succeeds
 
   spec starts = job.starts_after(now)
-  claim job.runs_on(starts, day) == job.rules[0].fires_on(day, job.workdays)
-  claim job.runs_at_most_once_on(starts, day)
+  spec start_day = job.start_day(day, time)
+  spec fires = job.rules[0].fires_on(day, job.workdays, is_overnight: start_day != day)
+  claim job.runs_on(starts, start_day) == fires
+  claim job.runs_at_most_once_on(starts, start_day)
 
-  if job.rules[0].fires_on(day, job.workdays) {
-    prove job.calls_for(day, time)
-    prove starts.has(job.zone.resolve(day, time))
+  if fires {
+    prove job.calls_for(start_day, job.start_time(time))
+    prove starts.has(job.zone.resolve(start_day, job.start_time(time)))
   }
 }
 
-// A `daily` or `workdays` job runs once on each working day of its months, even if runs from the
+// A `daily` or `workdays` job runs once for each working day of its months, even if runs from the
 // days off around it are moved there too. A daily one that stays put runs at the weekend as well.
 pub proof fn daily_job_runs_once(job: Job, now: Instant, day: Day, time: TimeOfDay) {
   require job.has_one_time(time), job.is_open(day, time, now), job.starts_after(now) succeeds
 
   spec rule = job.rules[0]
+  spec start_day = job.start_day(day, time)
 
   require rule.pattern is :daily | :workdays, rule.applies_in(day)
   require job.workdays.is_working(day)
     or (rule.pattern is :daily and rule.move is :stay and not job.workdays.excluded.has(day))
+  require every off in job.workdays.excluded { off != start_day }
 
   spec starts = job.starts_after(now)
-  claim job.runs_on(starts, day) and job.runs_at_most_once_on(starts, day)
+  claim job.runs_on(starts, start_day) and job.runs_at_most_once_on(starts, start_day)
 
   job_runs_once(job, now, day, time)
 }
 
-// A job for the last working day of the month runs once on that day, and on no other, whichever way
-// it would be moved.
+// A job for the last working day of the month runs once on that day, and on no other, whatever its
+// delay and whichever way it would be moved.
 pub proof fn month_end_job_runs_once(job: Job, now: Instant, day: Day, time: TimeOfDay) {
   require job.has_one_time(time), job.is_open(day, time, now), job.starts_after(now) succeeds
 
@@ -223,6 +252,7 @@ pub proof fn month_end_job_runs_once(job: Job, now: Instant, day: Day, time: Tim
   spec starts = job.starts_after(now)
   claim job.runs_on(starts, day) == (rule.applies_in(day) and is_last_workday(day, job.workdays))
   claim job.runs_at_most_once_on(starts, day)
+  claim every start in starts { job.span.has(job.zone.day_at(start)) }
 
   job_runs_once(job, now, day, time)
 
@@ -234,16 +264,23 @@ spec fn Job.has_one_time(self, time: TimeOfDay) -> Bool {
   @rules.size == 1 and @rules[0].times == [time]
 }
 
-// Whether a run on this day, at this time, would be upcoming, in the span and not canceled.
+// These two say where the delay takes a run with this typed time.
+spec fn Job.start_day(self, day: Day, time: TimeOfDay) -> StartDay { day + (time + @delay) / 1_440 }
+
+spec fn Job.start_time(self, time: TimeOfDay) -> TimeOfDay { (time + @delay) % 1_440 }
+
+// Whether a run for this day and typed time would be upcoming, in the span and not canceled.
 spec fn Job.is_open(self, day: Day, time: TimeOfDay, now: Instant) -> Bool {
-  @span.has(day) and not @canceled.has(day) and @zone.resolve(day, time) > now
+  @span.has(day)
+    and not @canceled.has(day)
+    and @zone.resolve(@start_day(day, time), @start_time(time)) > now
 }
 
-spec fn Job.runs_on(self, starts: [Instant], day: Day) -> Bool {
+spec fn Job.runs_on(self, starts: [Instant], day: StartDay) -> Bool {
   any start in starts { @zone.day_at(start) == day }
 }
 
-spec fn Job.runs_at_most_once_on(self, starts: [Instant], day: Day) -> Bool {
+spec fn Job.runs_at_most_once_on(self, starts: [Instant], day: StartDay) -> Bool {
   every i, a in starts, j, b in starts {
     if @zone.day_at(a) == day and @zone.day_at(b) == day { i == j }
   }
