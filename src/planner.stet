@@ -42,8 +42,12 @@ pub fn Job.has_times(self, rule: Rule, is_overnight: Bool) -> Bool {
 // Whether a rule calls for a run that the delay takes to this day and time.
 pub spec fn Job.calls_for(self, day: StartDay, time: TimeOfDay) -> Bool {
   slot = @slot_for(day, time)
-  @span.first <= slot.day <= @span.last and not @canceled.has(slot.day) and any rule in @rules {
-    rule.times.has(slot.time) and rule.fires_on(slot.day, @workdays, slot.is_overnight)
+  @has_slot(slot.day, slot.time, slot.is_overnight)
+}
+
+spec fn Job.has_slot(self, day: Int, time: TimeOfDay, is_overnight: Bool) -> Bool {
+  @span.first <= day <= @span.last and not @canceled.has(day) and any rule in @rules {
+    rule.times.has(time) and rule.fires_on(day, @workdays, is_overnight)
   }
 }
 
@@ -154,12 +158,16 @@ pub fn Job.latest_start_by(self, now: Instant) -> Instant? {
 fn Job.times_on(self, day: StartDay) -> List<TimeOfDay> {
   claim every time: TimeOfDay { result.has(time) == @calls_for(day, time) }
 
-  @delayed_times(day - 1, is_overnight: true) + @delayed_times(day, is_overnight: false)
+  times = shifted(@typed_times(day, is_overnight: false), @delay)
+  if @delay == 0 { return times }
+  shifted(@typed_times(day - 1, is_overnight: true), @delay - minutes_per_day) + times
 }
 
-// Returns the delayed times of a day's overnight runs, or else of its others.
-fn Job.delayed_times(self, day: Int, is_overnight: Bool) -> List<TimeOfDay> {
-  if (is_overnight and @delay == 0) or not @span.has(day) or @canceled.has(day) { return [] }
+// Returns all the times of the rules that fire on a day.
+fn Job.typed_times(self, day: Int, is_overnight: Bool) -> List<TimeOfDay> {
+  claim every time: TimeOfDay { result.has(time) == @has_slot(day, time, is_overnight) }
+
+  if not @span.has(day) or @canceled.has(day) { return [] }
   var times = List<TimeOfDay>()
   for rule in @rules {
     if rule.fires_on(day, @workdays, is_overnight) { times.extend(rule.times) }
@@ -167,8 +175,16 @@ fn Job.delayed_times(self, day: Int, is_overnight: Bool) -> List<TimeOfDay> {
 
   times.sort()
   times.dedup()
-  shift = if is_overnight { @delay - minutes_per_day } else { @delay }
-  times.filter_map(typed => TimeOfDay.of(typed + shift))
+  times
+}
+
+// Leaves out the times that are shifted into another day.
+fn shifted(times: [TimeOfDay], minutes: Int) -> List<TimeOfDay> {
+  claim every time: TimeOfDay {
+    result.has(time) == (0 <= time - minutes < 1_440 and times.has(time - minutes))
+  }
+
+  times.filter_map(time => TimeOfDay.of(time + minutes))
 }
 
 // Returns the delayed times that a run stands for. It has several if the clocks skip them.
@@ -179,14 +195,17 @@ pub fn Job.times_at(self, start: Instant) -> List<TimeOfDay> {
 
 // ## What an operator can count on
 
-// With no delay, the rules call for their own times on their own days.
+// Whether the rules give a run on this day at this time, as they're typed.
+spec fn Job.has_typed_run(self, day: StartDay, time: TimeOfDay) -> Bool {
+  @span.first <= day <= @span.last
+    and not @canceled.has(day)
+    and any rule in @rules { rule.times.has(time) and rule.fires_on(day, @workdays) }
+}
+
 pub proof fn no_delay_changes_nothing(job: Job, day: StartDay, time: TimeOfDay) {
   require job.delay == 0
 
-  claim job.calls_for(day, time)
-    == (job.span.has(day)
-      and not job.canceled.has(day)
-      and any rule in job.rules { rule.times.has(time) and rule.fires_on(day, job.workdays) })
+  claim job.calls_for(day, time) == job.has_typed_run(day, time)
 }
 
 // A delay makes a run just that much later by the clock, and neither adds one nor takes one away.
@@ -201,7 +220,17 @@ pub proof fn delay_only_shifts_runs(
   require start_day * 1_440 + time == day * 1_440 + typed + job.delay
   require start_day == day or job.workdays.excluded.is_empty()
 
-  claim job.calls_for(start_day, time) == Job { ..job, delay: 0 }.calls_for(day, typed)
+  claim job.calls_for(start_day, time) == job.has_typed_run(day, typed)
+
+  if start_day != day {
+    prove every rule in job.rules {
+      rule.fires_on(day, job.workdays, is_overnight: true) == rule.fires_on(day, job.workdays)
+    } by {
+      repeats.only_holidays_move_overnight_runs(rule, day, job.workdays)
+    }
+
+    prove job.has_slot(day, typed, true) == job.has_slot(day, typed, false)
+  }
 }
 
 // A job with one rule and one time runs exactly once for each upcoming day that the rule fires on,

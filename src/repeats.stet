@@ -72,6 +72,9 @@ spec fn are_off(from: Int, until: Int, workdays: Workdays, is_overnight: Bool) -
 
 // An overnight run fires on the day before it starts.
 pub fn Rule.fires_on(self, day: Day, workdays: Workdays, is_overnight: Bool = false) -> Bool {
+  claim never panics
+  claim terminates
+
   // Each run lands where its rule says, and nothing else does.
   claim result == any due: Day {
     @is_due(due, workdays) and @lands_on(due, day, workdays, is_overnight)
@@ -120,6 +123,7 @@ pub fn Rule.moved_from(self, day: Day, workdays: Workdays, is_overnight: Bool = 
   if not workdays.suits(day, is_overnight) { return none }
   var reached = day
   loop {
+    decreases if step > 0 { dates.last_day - reached } else { reached }
     invariant (reached - day) * step >= 0
     invariant every passed: Day {
       if day < passed <= reached or reached <= passed < day {
@@ -130,5 +134,18 @@ pub fn Rule.moved_from(self, day: Day, workdays: Workdays, is_overnight: Bool = 
     reached = try Day.of(reached + step)
     if workdays.suits(reached, is_overnight) { return none }
     if @is_due(reached, workdays) { return reached }
+  }
+}
+
+pub proof fn only_holidays_move_overnight_runs(rule: Rule, day: Day, workdays: Workdays) {
+  require workdays.excluded.is_empty()
+
+  claim rule.fires_on(day, workdays, is_overnight: true) == rule.fires_on(day, workdays)
+
+  prove every each: Day { workdays.suits(each, true) == workdays.suits(each, false) }
+  prove every due: Day {
+    if rule.is_due(due, workdays) {
+      rule.lands_on(due, day, workdays, true) == rule.lands_on(due, day, workdays, false)
+    }
   }
 }
