@@ -107,8 +107,6 @@ pub proof fn second_run_in_month_is_found(
   }
 
   prove not rule.fires_on(ran_on, job.workdays)
-  prove not job.has_times(rule, is_overnight: true)
-  prove not has_rule_for(job, ran_on, false) and not has_rule_for(job, ran_on - 1, true)
   spec first = draft.starts[0]
   prove job.is_start(first)
   prove ran_on <= job.zone.day_at(first) <= day

@@ -96,6 +96,7 @@ pub fn Job.starts_after(self, now: Instant) -> List<Instant> {
   // The last day's overnight runs start on the day after the span.
   var starts = List<Instant>()
   for day in @span.first..@span.last + 2 {
+    // So far, it has just the upcoming runs that start on earlier days.
     invariant starts.size <= max_runs and @are_upcoming(starts, now)
     invariant every start in starts { @zone.day_at(start) < day }
     invariant every done: StartDay, time: TimeOfDay {
@@ -126,6 +127,7 @@ fn Job.starts_on(self, day: StartDay, now: Instant) -> List<Instant> {
   // This saves work on a span that began long ago. No zone is as much as a day behind UTC.
   if (day + 2) * minutes_per_day <= now { return [] }
   var starts = @times_on(day).map(time => @zone.resolve(day, time)).filter(start => start > now)
+  prove every start in starts { @is_start(start) }  // Sorting makes up no run.
   starts.sort()
   starts.dedup()  // The times that a clock change skips all run at once.
   starts
@@ -228,8 +230,6 @@ pub proof fn delay_only_shifts_runs(
     } by {
       repeats.only_holidays_move_overnight_runs(rule, day, job.workdays)
     }
-
-    prove job.has_slot(day, typed, true) == job.has_slot(day, typed, false)
   }
 }
 

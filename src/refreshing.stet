@@ -82,6 +82,7 @@ pub fn State.publish_refresh(
   @check_refresh_current(refresh, now)
   if not said_anyway { check_refresh_harmless(refresh) }
   for name, job in refresh.jobs {
+    // The jobs that are done are renewed, and every other schedule is as it was.
     invariant every done, renewed in refresh.jobs {
       _rest.has(done) or @has_renewed(old self, renewed)
     }

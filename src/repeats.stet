@@ -142,7 +142,6 @@ pub proof fn only_holidays_move_overnight_runs(rule: Rule, day: Day, workdays: W
 
   claim rule.fires_on(day, workdays, is_overnight: true) == rule.fires_on(day, workdays)
 
-  prove every each: Day { workdays.suits(each, true) == workdays.suits(each, false) }
   prove every due: Day {
     if rule.is_due(due, workdays) {
       rule.lands_on(due, day, workdays, true) == rule.lands_on(due, day, workdays, false)
