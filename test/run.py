@@ -1,6 +1,6 @@
 #!/usr/bin/env python3
-# Runs the built server: the largest schedule, many readers during a republish, a kill and a SIGTERM.
-# The test runner sets PROGRAM and PORT.
+# Runs the built server: the largest schedule, many readers during a republish, the longest delay, a
+# kill and a SIGTERM. The test runner sets PROGRAM and PORT.
 import datetime
 import os
 import socket
@@ -104,6 +104,25 @@ def check_readers_during_republish(operator, before):
     assert Client().ask("TIMETABLE largest")[0] == after
 
 
+def publish_delayed(operator):
+    """Every run starts 6 hours later by the clock, a quarter of them past midnight."""
+    # The last day with runs mustn't be followed by an excluded one, or its late runs would be lost.
+    for request in [
+        "OPEN largest",
+        f"DROP EXCLUDED {day(3400)}",
+        f"SET SPAN {day(-260)} {day(3399)}",
+        # This rule is for the last working day, so it can't be delayed past midnight.
+        f"DROP RULE monthly -1 day AT {times(16, 90)} OR previous",
+        f"ADD RULE monthly -1 day AT {times(16, 90)} OR next",
+        "SET DELAY 6h",
+    ]:
+        operator.ask(request)
+    previewed = previewed_times(operator)
+    assert previewed[-1] == f"RUN {day(3400)}T03:30Z {day(3400)}T03:31Z", previewed[-1]
+    operator.ask("ACCEPT")
+    return previewed
+
+
 def main():
     server = start_server()
     try:
@@ -117,6 +136,13 @@ def main():
         server = start_server()
         assert Client().ask("TIMETABLE largest")[0] == previewed
         check_readers_during_republish(Client(log_in=True), previewed)
+
+        delayed = publish_delayed(Client(log_in=True))
+        server.kill()
+        server.wait()
+        server = start_server()
+        assert Client().ask("TIMETABLE largest")[0] == delayed
+        assert Client(log_in=True).ask("REFRESH largest")[1] == "OK jobs=1 changed=0"
 
         server.terminate()
         assert server.wait(timeout=20) == 0
