@@ -27,8 +27,9 @@ The delay's ticket doesn't say what happens past midnight. Such a run starts on 
 - If that next day is excluded, the run moves as its `OR` says, until neither day is. With no `OR` it's dropped, unless its pattern is `monthly N workday`, which never loses a run to a holiday. That moves later if N counts from the month's start, and earlier if from its end.
 - A `SET DELAY` or an `ADD RULE` is `ERR bad` if a rule for the last working day would then start after midnight. That's `monthly last workday`, or `monthly last day` with `OR previous`.
 - A draft's first run may be a repeat if it's new, a delay takes it past midnight, and the job has run since its typed time.
+- The checks for a repeat and a lost run go by the days on which runs start. So a delay that first takes a job past midnight, or brings it back, can need `ANYWAY` though it's harmless. And a daily run that a shorter delay brings back to a time that has passed is only listed as removed, if the job ran early that day.
 - A job whose time the clocks skip runs as soon as they've changed, so 02:30 becomes 03:00. If they jump into the next day, it runs in the minute before they do. A repeated time runs the first time round.
-- The weekend isn't excluded. A daily job runs then, but a run is never moved onto it, and it has no working days.
+- The weekend isn't excluded. A daily job runs then, but an `OR` never moves a run onto it, and it has no working days.
 - Editing takes an operator's token, and anyone who can connect may read.
 - An overlap stops a plain `ACCEPT`, and `ACCEPT ANYWAY` goes through.
 - The refusals of an `ACCEPT` come in this order: `conflict`, `stale`, `overlaps`, `repeats`, `misses` and `full`. Each changes nothing, and leaves the preview open.
@@ -46,7 +47,7 @@ The delay's ticket doesn't say what happens past midnight. Such a run starts on 
 - Runs that fall on the same minute become one, and count once toward the limit.
 - The dropped runs are listed from today on, apart from the one that's `time-passed`.
 - A month that has no 31st, or no fifth Friday, has no run. The preview lists it as dropped.
-- A run belongs to the span that it lands in. `IN` names the months in which it's due, before it's moved.
+- A run belongs to the span that it lands in, before any delay. `IN` names the months in which it's due, before it's moved.
 - A run is over at its end, so one that starts as another ends doesn't overlap it. Durations are real time, whatever the clocks do.
 - A schedule can only be deleted once it has no upcoming runs and every run that has begun, under any version, is over, and a zone or a calendar once no published schedule uses it.
 - The notes on a zone's table are for each year that's left of the span. A change belongs to its year in UTC, and a table with no changes at all gets no note.

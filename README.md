@@ -59,6 +59,7 @@ A request is one line, and only tokens and labels keep their case. A reply is an
 | `OPEN name`, `SHOW`, `CLOSE` | Start a draft, print the commands that rebuild it, or discard it. |
 | `SET ZONE name`, `SET SPAN first last`, `SET DURATION 1h30m` | A preview needs all three. |
 | `SET WEEKEND fri,sat\|none` | It's `sat,sun` at first. |
+| `SET DELAY 30m` | Starts every run that much later, from `0m` to `6h`. See below. |
 | `ADD\|DROP RULE pattern [IN mar,sep] AT 09:00,17:30 [OR previous\|next]` | See below. |
 | `ADD\|DROP CALENDAR name` | Its holidays are excluded days. |
 | `ADD\|DROP EXCLUDED first [last]` | More excluded days, for this job alone. |
@@ -73,7 +74,14 @@ The patterns are `daily`, `workdays`, `weekly mon,thu`, `every 14 days from DATE
 
 A working day is one that's neither excluded nor at the weekend. With `OR previous` or `OR next`, a run that's due on any other day moves to the nearest working day in that direction. Without it, the run stays put at the weekend, and is dropped on an excluded day.
 
-A run's flags are `moved-from=DATE`, `skipped-time=HH:MM`, `repeated-time`, `overlaps=JOB@START` and `previous-still-running`.
+A run's flags are `moved-from=DATE`, `delayed=90m`, `skipped-time=HH:MM`, `repeated-time`, `overlaps=JOB@START` and `previous-still-running`.
+
+## Starting a job later
+`SET DELAY 30m` adds that much, by the local clock, to the times of all the draft's rules, which keep the times that you typed. It replaces the delay before it, and `0m` means none. It's saved with the schedule, so `OPEN` and `REFRESH` use it. The flags for clock changes, overlaps and the checks below all go by the delayed starts.
+
+A run that's delayed past midnight starts on the next day, even if that's at the weekend, canceled or after the span. Its pattern, the span, `ADD CANCELED` and `LIST dropped` go by its *own day*, which is the one before the delay. There are two exceptions:
+- **No run starts on an excluded day.** It moves as its `OR` says, to the nearest working day that isn't followed by one. With no `OR`, it's dropped as `delayed-onto-excluded-day`. But a `monthly N workday` run moves even then: later if N is positive, and otherwise earlier.
+- **A run for the last working day of the month starts on that day.** `SET DELAY` or `ADD RULE` is `ERR bad` if it would take `monthly last workday`, or `monthly last day` with `OR previous`, past midnight.
 
 ## Changing a job that has run
 A changed holiday can move a run that has happened to a later day, or one that's still to come into the past. So a preview compares the draft with the job's *last run*, which is its latest that has begun, under any version. A run is *new* if the published timetable lacks it, and days are those of the draft's zone.
@@ -81,15 +89,16 @@ A changed holiday can move a run that has happened to a later day, or one that's
 | When | The `NOTE` | A plain `ACCEPT` gets |
 |-|-|-|
 | The job has run today, and the draft has a new run today | `today's run at START is new, and the job already had one at LAST` | `ERR repeats` |
-| Otherwise, the draft's first run is new, and its rules give no run on the day of the last run, whatever its span and its canceled days | `the run at START may repeat the one at LAST` | `ERR repeats` |
+| Otherwise, the draft's first run is new, and its rules give no run on the day of the last run, whatever its span and its canceled days. Or it's new and delayed past midnight, and the job has run since its typed time | `the run at START may repeat the one at LAST` | `ERR repeats` |
 | The draft's latest run whose time has passed is on a later day than the last run, or the job has never run. `LIST dropped` has it as `time-passed` | `the run at START has passed, and the job didn't run then` | `ERR misses`, if the draft also has no upcoming run on the day of the next published one |
 
 `ACCEPT ANYWAY` publishes just the previewed runs, so it doesn't make up for a lost one. There are two cures:
-- To skip a repeat, cancel its day, as in `ADD CANCELED 2030-05-31`. Canceling the day of a run that has passed says that you don't want it.
+- To skip a repeat, cancel its own day, as in `ADD CANCELED 2030-05-31`. Canceling the day of a run that has passed says that you don't want it.
 - To make up for a lost run, add a `once` rule for a time that's still to come, on a day that isn't excluded, as in `ADD RULE once 2030-05-30 AT 21:00`. That still needs `ANYWAY` if the next published run's day is left empty.
 
 These checks are simple, and have limits:
-- They sometimes warn of a harmless change of rules, such as moving a weekly job from Monday to Tuesday.
+- They sometimes warn of a harmless change of rules, such as moving a weekly job from Monday to Tuesday, or delaying a job past midnight.
+- If a daily job has run today after midnight, and you shorten its delay so that tonight's run has passed, that run is only listed as removed.
 - They can miss a case in a job with several rules, or several times a day. Another run can be the last, the first or the latest to have passed, or can fill the day that a run has left. So read `LIST removed` as well.
 - A run that's moved back to the day of the last run or before it, as by a whole month of holidays, is only listed as removed.
 - Deleting a schedule forgets its last run.
@@ -134,16 +143,17 @@ The console can't know whether a table of clock changes is complete. The preview
 The proofs cover calls that return, and take the store's word for what its tables do.
 
 **When runs start,** for every table of clock changes:
-- A run starts on its own local day, when the clocks first reach its time. If they jump from before that time into the next day, it starts in the minute before the jump.
-- Each pattern, with or without `IN`, is due on just the days that it names. A moved run lands on the nearest working day in its direction.
+- A run starts on the local day of its delayed time, when the clocks first reach that time. If they jump from before that time into the next day, it starts in the minute before the jump.
+- Each pattern, with or without `IN`, is due on just the days that it names. A moved run lands on the nearest working day in its direction, or if it's delayed past midnight, the nearest that isn't followed by an excluded day.
+- With no delay, the rules call for just their typed times. A delay makes each run that much later by the clock, and neither adds one nor takes one away. For a run that it takes past midnight, that's proved of a job with no excluded days.
 - A preview's timetable has every upcoming run that its rules call for, once each and in order, and no others. None starts on an excluded day.
-- Take a job with one rule and one time, and a day in its span that isn't canceled and whose time is still to come. The job never has two runs that day, and in the rule's months:
-  - a `daily` or `workdays` job has one run on each working day, whatever its `OR` says
-  - a `daily` job with no `OR` also has one at the weekend, unless that day is excluded
-  - a `monthly last workday` job has one on the month's last working day, and none on any other.
+- Take a job with one rule and one time, and a day in its span that isn't canceled and whose delayed time is still to come. The job never has two runs on the day of that time, and in the rule's months:
+  - a `daily` or `workdays` job has one run for each working day, whatever its `OR` says, unless it's delayed onto an excluded day
+  - a `daily` job with no `OR` also has one for a day at the weekend, unless that day or the one that it's delayed onto is excluded
+  - a `monthly last workday` job has one on the month's last working day, and none on any other, with any delay that it may have. That no schedule has a longer one is checked on every edit.
 
 Those are about one timetable. **From one version to the next,** whatever the holidays are now:
-- Take a job whose one rule is `monthly last workday` at one time, and whose last run was at that time in the same zone. If a draft has a new run in the month of that run, a repeat is found.
+- Take a job whose one rule is `monthly last workday` at one time, and whose last run was at that time, with the draft's delay, in the same zone. If a draft has a new run in the month of that run, a repeat is found.
 - If the day of the next published run is now excluded, and the draft calls for a run whose time has passed, on a later day than the last run or with no last run, a lost run is found. That holds for any rules.
 
 Other repeats and lost runs are only tested, and so is that a harmless change isn't taken for one.
@@ -171,9 +181,11 @@ Other repeats and lost runs are only tested, and so is that a harmless change is
 - Saving or deleting a zone, a holiday or a calendar leaves every published timetable as it was.
 - A zone, a calendar or a schedule that changes gets a new revision. A published schedule's zone and calendars exist, and a schedule isn't deleted until all of its runs, under any version, are over. These rules and the one above are also checked on every change.
 - A holiday stays in its calendar when others are saved or deleted. An excluded day, a calendar or a job to avoid stays in a draft until it's dropped, and an edit that's refused changes nothing.
+- `SET DELAY` changes nothing in a schedule but its delay, and no other edit changes that. Accepting a draft saves its delay, and accepting a refresh keeps each job's.
 
 ## What's only tested
 - Reading commands, the other edits of a draft, and passing each request and its reply between the connection and the proved functions. That includes the time now, and the version that `OPEN` remembers.
+- Which way a `monthly N workday` run with no `OR` moves when it's delayed onto an excluded day, and that any other with no `OR` is dropped.
 - A run's local time and flags, the counts after `OK`, the list of dropped runs, the `REMOVED` lines, the notes, `outdated`, `SHOW` and `WATCH`.
 - Which jobs a `REFRESH` takes, its limits, its `JOB` lines, `VIEW`, `LIST changes`, which refusal comes first, and that an accepted job stops being outdated.
 - Surviving a crash or a full disk, operators who act at the same time, and that a stranger learns nothing of a token or a draft.
