@@ -53,7 +53,7 @@ def main():
         operator.ask(f"ADD RULE weekly {working} AT {times(288, 5)}")
         for position in range(1, 32):
             operator.ask(f"ADD RULE monthly {position} workday AT {times(288, 5)} OR previous")
-        for request in ["PREVIEW", "NEXT"]:
+        for request in ["PREVIEW", "NEXT", "SET DELAY 6h", "PREVIEW", "PAGE 14"]:
             timed(operator, request)
 
         print([line for line in open(f"/proc/{server.pid}/status") if line.startswith("VmHWM")])
