@@ -145,9 +145,9 @@ The proofs cover calls that return, and take the store's word for what its table
 **When runs start,** for every table of clock changes:
 - A run starts on the local day of its delayed time, when the clocks first reach that time. If they jump from before that time into the next day, it starts in the minute before the jump.
 - Each pattern, with or without `IN`, is due on just the days that it names. A moved run lands on the nearest working day in its direction, or if it's delayed past midnight, the nearest that isn't followed by an excluded day.
-- With no delay, the rules call for just their typed times. A delay makes each run that much later by the clock, and neither adds one nor takes one away. For a run that it takes past midnight, that's proved of a job with no excluded days.
-- A preview's timetable has every upcoming run that its rules call for, once each and in order, and no others. None starts on an excluded day.
-- Take a job with one rule and one time, and a day in its span that isn't canceled and whose delayed time is still to come. The job never has two runs on the day of that time, and in the rule's months:
+- With no delay, the rules call for just their typed times. A delay makes each of those times that much later by the clock, and neither adds a time nor takes one away. Past midnight, that's proved only of a job with no excluded days, since one can move or drop the run.
+- A preview's timetable has every upcoming run that its rules call for, once each and in order, and no others. None starts on an excluded day. Times that fall on the same minute are one run, so a delay into a skipped hour can turn two runs into one.
+- A job with one rule and one time has at most one run for each day. That covers each day of its span that isn't canceled, and whose delayed time is still to come. For those days, in the rule's months:
   - a `daily` or `workdays` job has one run for each working day, whatever its `OR` says, unless it's delayed onto an excluded day
   - a `daily` job with no `OR` also has one for a day at the weekend, unless that day or the one that it's delayed onto is excluded
   - a `monthly last workday` job has one on the month's last working day, and none on any other, with any delay that it may have. That no schedule has a longer one is checked on every edit.
@@ -164,7 +164,7 @@ Other repeats and lost runs are only tested, and so is that a harmless change is
 - An accepted draft stores the very timetable that its preview holds, with no run that's already past, and changes no other schedule. It only replaces the version that it was opened from.
 - Whatever was saved since the preview, it's only accepted if its zone, calendars and rivals are still those that it was given. So no run is then on a saved holiday, and an overlap with a saved rival needs `ANYWAY` (src/freshness.stet).
 - A preview isn't accepted if one of the job's published runs has begun since it was made.
-- A preview is accepted if it has the same rivals, none of those rows has a new revision, its schedule's version is the same, its runs and those that it takes away are all to come, and there's room. If it has found an overlap, a repeat or a lost run, it's only accepted with `ANYWAY`. A refusal changes nothing.
+- A preview is accepted if it has the same rivals, no change has been saved to them or to its zone, calendars or schedule, its runs and those that it takes away are all to come, and there's room. If it has found an overlap, a repeat or a lost run, it's only accepted with `ANYWAY`. A refusal changes nothing.
 
 **Refreshing:**
 - Each job in a refresh has the preview that a draft of its published schedule would have, except that a rival in the refresh is given its previewed runs. A run counts as added, and an overlap as new, exactly as described above.
@@ -179,12 +179,15 @@ Other repeats and lost runs are only tested, and so is that a harmless change is
 **What's saved:**
 - Only a connection that gave a valid token saves anything, and it gets `OK` only once the store has confirmed the change.
 - Saving or deleting a zone, a holiday or a calendar leaves every published timetable as it was.
-- A zone, a calendar or a schedule that changes gets a new revision. A published schedule's zone and calendars exist, and a schedule isn't deleted until all of its runs, under any version, are over. These rules and the one above are also checked on every change.
+- A zone, a calendar or a schedule that changes gets a new revision.
+- A schedule is only published if its zone and calendars exist. They aren't deleted while a published schedule is found to use them. Finding such a schedule is only tested.
+- A schedule isn't deleted until all of its runs, under any version, are over. This rule and the three above are also checked on every change.
 - A holiday stays in its calendar when others are saved or deleted. An excluded day, a calendar or a job to avoid stays in a draft until it's dropped, and an edit that's refused changes nothing.
 - `SET DELAY` changes nothing in a schedule but its delay, and no other edit changes that. Accepting a draft saves its delay, and accepting a refresh keeps each job's.
 
 ## What's only tested
-- Reading commands, the other edits of a draft, and passing each request and its reply between the connection and the proved functions. That includes the time now, and the version that `OPEN` remembers.
+- Reading commands, the other edits of a draft, and passing each request and its reply between the connection and the proved functions. That includes the time now, and that `OPEN` starts from the saved schedule, with its delay and its version.
+- That `SET DELAY` takes every delay that it should, and that no delay takes `monthly last day` with `OR previous` past midnight.
 - Which way a `monthly N workday` run with no `OR` moves when it's delayed onto an excluded day, and that any other with no `OR` is dropped.
 - A run's local time and flags, the counts after `OK`, the list of dropped runs, the `REMOVED` lines, the notes, `outdated`, `SHOW` and `WATCH`.
 - Which jobs a `REFRESH` takes, its limits, its `JOB` lines, `VIEW`, `LIST changes`, which refusal comes first, and that an accepted job stops being outdated.
