@@ -1669,6 +1669,53 @@ test "a run can be delayed past the last day, and none comes from before the fir
   })
 }
 
+// ## Changing a delay
+// 25 December 2030 is a Wednesday.
+
+// Starts the server on 1 March 2030, with Christmas Day and the next New Year's Day in uk.
+fn with_winter_holidays(scenario: fn()) {
+  with_server(() => {
+    set_clock("2030-03-01T12:00:00Z")
+    send_all("ann", ["ZONE utc +00:00", "HOLIDAY uk 2030-12-25", "HOLIDAY uk 2031-01-01"])
+    scenario()
+  })
+}
+
+// Opens a schedule of half-hour runs in UTC.
+fn draft_in_utc(name: Str, span: Str, rule: Str, edits: [Str] = []) {
+  send_all("ann", ["OPEN {name}", "SET ZONE utc", "SET DURATION 30m", "SET SPAN {span}"])
+  send_all("ann", ["ADD RULE {rule}"])
+  send_all("ann", edits)
+}
+
+fn publish_in_utc(name: Str, span: Str, rule: Str, edits: [Str] = []) {
+  draft_in_utc(name, span, rule, edits + ["PREVIEW", "ACCEPT"])
+}
+
+const christmas_weeks = "2030-12-16 2030-12-30"
+const tuesday_repeated = "NOTE the run at 2030-12-27T01:00Z may repeat the one at 2030-12-24T23:00Z"
+
+test "a run that has begun needs ANYWAY to be delayed onto a holiday and moved past it" {
+  with_winter_holidays(() => {
+    days = each("mon,tue", "mon,tue,wed")
+    publish_in_utc("job", christmas_weeks, "weekly {days} AT 23:00 OR next", ["ADD CALENDAR uk"])
+    set_clock("2030-12-24T23:10:00Z")
+    send_all("ann", ["OPEN job", "SET DELAY 2h"])
+    expect previewed_times("ann")
+      == ["RUN 2030-12-27T01:00Z 2030-12-27T01:30Z", "RUN 2030-12-31T01:00Z 2030-12-31T01:30Z"]
+    expect previewed("ann", "NOTE") == [tuesday_repeated]
+    expect status("ann", "ACCEPT") == "ERR repeats"
+
+    set_clock("2030-12-26T09:00:00Z")
+    expect previewed("ann", "NOTE") == [tuesday_repeated]
+    expect status("ann", "ACCEPT") == "ERR repeats"
+
+    send_all("ann", ["ADD CANCELED 2030-12-26"])
+    expect previewed("ann", "NOTE") == [] and status("ann", "ACCEPT") == "OK"
+    expect published_starts("job") == ["2030-12-31T01:00Z"]
+  })
+}
+
 // ## Following a timetable
 
 fn receive(connection: Str) -> Text { write_bytes(connection, "", 1s).bytes().utf8_lossy() }
