@@ -257,9 +257,11 @@ fn Model.repeat_note(self, calls: [Call], starts: [Int]) -> Text? {
 
   first = try starts.first()
   was_due = calls.any(call => {
+    typed = call.minutes - @sample.delay_minutes()
     call.start == first
       and call.minutes >= 1_440
-      and @watch_clock(call.landed, call.minutes - @sample.delay_minutes()) <= last
+      and @push(@sample.rules[call.rule], call.due, typed) is some(undelayed)
+      and @watch_clock(undelayed, typed) <= last
   })
 
   if not added.has(first) or (@has_rule_for(@day_at(last)) and not was_due) { return none }
