@@ -26,7 +26,7 @@ The delay's ticket doesn't say what happens past midnight. Such a run starts on 
 - A run that a delay takes past midnight starts on the next day, even at the weekend. Its pattern, `IN`, the span, the canceled days and `LIST dropped` go by its day before the delay.
 - If that next day is excluded, the run moves as its `OR` says, until neither day is. With no `OR` it's dropped, unless its pattern is `monthly N workday`, which never loses a run to a holiday. That moves later if N counts from the month's start, and earlier if from its end.
 - A `SET DELAY` or an `ADD RULE` is `ERR bad` if a rule for the last working day would then start after midnight. That's `monthly last workday`, or `monthly last day` with `OR previous`.
-- A draft's first run may be a repeat if it's new, a delay takes it past midnight, and the job has run since its typed time.
+- A draft's first run may be a repeat if it's new, a delay takes it past midnight, and the job has run since its typed time, on the day that it would have with no delay. If several days' runs are moved together, that's the earliest of them.
 - The checks for a repeat and a lost run go by the days on which runs start. So a delay that first takes a job past midnight, or brings it back, can need `ANYWAY` though it's harmless. And a daily run that a shorter delay brings back to a time that has passed is only listed as removed, if the job ran early that day.
 - A job whose time the clocks skip runs as soon as they've changed, so 02:30 becomes 03:00. If they jump into the next day, it runs in the minute before they do. A repeated time runs the first time round.
 - The weekend isn't excluded. A daily job runs then, but an `OR` never moves a run onto it, and it has no working days.

@@ -89,7 +89,7 @@ A changed holiday can move a run that has happened to a later day, or one that's
 | When | The `NOTE` | A plain `ACCEPT` gets |
 |-|-|-|
 | The job has run today, and the draft has a new run today | `today's run at START is new, and the job already had one at LAST` | `ERR repeats` |
-| Otherwise, the draft's first run is new, and its rules give no run on the day of the last run, whatever its span and its canceled days. Or it's new and delayed past midnight, and the job has run since its typed time | `the run at START may repeat the one at LAST` | `ERR repeats` |
+| Otherwise, the draft's first run is new, and its rules give no run on the day of the last run, whatever its span and its canceled days. Or it's new and delayed past midnight, and the job has run since its typed time, on the day that it would have with no delay | `the run at START may repeat the one at LAST` | `ERR repeats` |
 | The draft's latest run whose time has passed is on a later day than the last run, or the job has never run. `LIST dropped` has it as `time-passed` | `the run at START has passed, and the job didn't run then` | `ERR misses`, if the draft also has no upcoming run on the day of the next published one |
 
 `ACCEPT ANYWAY` publishes just the previewed runs, so it doesn't make up for a lost one. There are two cures:

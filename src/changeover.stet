@@ -36,7 +36,7 @@ fn moved_after_running(job: Job, draft: Timetable, published: Timetable) -> Repe
   day = job.zone.day_at(last.start)
   keeps_day =
     has_rule_for(job, day, is_overnight: false) or has_rule_for(job, day - 1, is_overnight: true)
-  if keeps_day and not was_due_last_night(job, first, last.start) { return none }
+  if keeps_day and not was_due_by(job, first, last.start) { return none }
   Repeat { start: first, earlier: last.start, is_today: false }
 }
 
@@ -46,13 +46,15 @@ fn has_rule_for(job: Job, day: Int, is_overnight: Bool) -> Bool {
   })
 }
 
-// Whether a run is delayed past midnight from a time that had come by the job's last run. That
-// repeats it even if its day still has a run, from the night before.
-fn was_due_last_night(job: Job, start: Instant, last_run: Instant) -> Bool {
+// Whether a run is delayed past midnight, and with no delay would have started by the job's last
+// run. That repeats it even if its day still has a run, from the night before.
+fn was_due_by(job: Job, start: Instant, last_run: Instant) -> Bool {
   day: StartDay = job.zone.day_at(start)
-  job.times_at(start).any(time => {
-    slot = job.slot_for(day, time)
-    slot.is_overnight and job.zone.resolve(slot.day, slot.time) <= last_run
+  slots = job.times_at(start).map(time => job.slot_for(day, time))
+  job.rules.any(rule => {
+    slots.first_where(each => each.is_overnight and rule.times.has(each.time)) is some(slot)
+      and rule.first_undelayed_day(slot.day, job.workdays) is some(undelayed)
+      and job.zone.resolve(undelayed, slot.time) <= last_run
   })
 }
 

@@ -137,6 +137,22 @@ pub fn Rule.moved_from(self, day: Day, workdays: Workdays, is_overnight: Bool = 
   }
 }
 
+// Returns the earliest day, up to this one, that has a run with no delay which fires on this day
+// once it's overnight.
+pub fn Rule.first_undelayed_day(self, day: Day, workdays: Workdays) -> Day? {
+  if not @fires_on(day, workdays, is_overnight: true) { return none }
+  var from = day
+  if @move_for(is_overnight: true) is :next {
+    while from > 0 and not workdays.suits(from - 1, is_overnight: true) { from -= 1 }
+  }
+
+  for undelayed in from..=day {
+    if @fires_on(undelayed, workdays) { return undelayed }
+  }
+
+  none
+}
+
 pub proof fn only_holidays_move_overnight_runs(rule: Rule, day: Day, workdays: Workdays) {
   require workdays.excluded.is_empty()
 
