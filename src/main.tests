@@ -1716,6 +1716,61 @@ test "a run that has begun needs ANYWAY to be delayed onto a holiday and moved p
   })
 }
 
+const all_of_may = "2030-05-01 2030-05-31"
+
+fn passed_note(start: Str) -> Text {
+  "NOTE the run at {start} has passed, and the job didn't run then"
+}
+
+// Publishes a job for May with a delay of an hour. At a later time, opens it and takes that off.
+fn take_delay_off(rule: Str, at: Str) {
+  publish_in_utc("job", all_of_may, rule, ["SET DELAY 1h"])
+  set_clock("2030-{at}:00Z")
+  send_all("ann", ["OPEN job", "SET DELAY 0m"])
+}
+
+test "a shorter delay needs ANYWAY to lose tonight's run, unless that's canceled" {
+  with_winter_holidays(() => {
+    take_delay_off("daily AT 23:30", at: each("05-15T23:45", "05-16T00:10"))
+    expect notes_and_counts()
+      == [passed_note("2030-05-15T23:30Z"), "runs=16 overlaps=0 dropped=1 removed=17"]
+    expect dropped_lines() == ["DROPPED 2030-05-15 wed time-passed"]
+    expect status("ann", "ACCEPT") == "ERR misses"
+
+    if each(true, false) {
+      send_all("ann", ["ACCEPT ANYWAY"])
+    } else {
+      send_all("ann", ["ADD CANCELED 2030-05-15"])
+      expect previewed("ann", "NOTE") == [] and status("ann", "ACCEPT") == "OK"
+    }
+
+    expect published_starts("job").size == 16
+  })
+}
+
+test "a shorter delay needs ANYWAY to lose a run, whatever other runs its day has" {
+  with_winter_holidays(() => {
+    (times, now, named) = each(
+      ("09:00,18:00", "18:30", "18:00"),
+      ("09:00,18:00", "09:00", "09:00"),
+      ("09:00,09:15", "09:30", "09:15"),
+      ("09:00,10:00", "09:30", "09:00"),  // The second run takes the first one's place.
+    )
+    take_delay_off("daily AT {times}", at: "05-15T{now}")
+    expect previewed("ann", "NOTE") == [passed_note("2030-05-15T{named}Z")]
+    expect status("ann", "ACCEPT") == "ERR misses"
+  })
+}
+
+test "a shorter delay that leaves the next run still to come is just published" {
+  with_winter_holidays(() => {
+    (now, runs) = each(("08:00", 34), ("08:59", 34), ("19:00", 32))
+    take_delay_off("daily AT 09:00,18:00", at: "05-15T{now}")
+    expect previewed("ann", "NOTE") == [] and status("ann", "ACCEPT") == "OK"
+    expect published_starts("job").size == runs
+  })
+}
+
 // ## Following a timetable
 
 fn receive(connection: Str) -> Text { write_bytes(connection, "", 1s).bytes().utf8_lossy() }
