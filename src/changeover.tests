@@ -7,8 +7,9 @@ import ./repeats { Move, Rule }
 import ./schedules { Schedule }
 import ./zones { Zone }
 
-type Nearby = Int where 0 <= it < 14    // A day, counting from Monday 16 December 2030.
-type Evening = Int where 36 <= it < 48  // This and the delays are in half hours.
+type Nearby = Int where 0 <= it < 14  // A day, counting from Monday 16 December 2030.
+type HalfHour = Int where 0 <= it < 48
+type Evening = HalfHour where it >= 36
 type HalfHours = Int where 0 <= it <= 12
 type HoursAhead = Int where -11 <= it <= 13
 
@@ -90,6 +91,24 @@ test "however long a delay becomes, a run that has begun is only new again as a 
       run.was <= now < run.becomes and not published.timetable.has_start(run.becomes)
     }) {
       expect fortnight.preview([time], to, published, now).repeat is not none
+    }
+  }
+}
+
+test "a shorter delay that brings a run to a time that has passed is found to lose it" (
+  fortnight: Fortnight,
+  time: Evening,
+  other: HalfHour?,
+  delays: [HalfHours; 2],
+) {
+  (from, to) = (max(delays[0], delays[1]), min(delays[0], delays[1]))
+  times = Set.of([Int(time), other else time]).keys()
+  published = fortnight.preview(times, from, none, 0)
+  shifts = fortnight.shifts(times, from, to)
+  for half_hours in 0..15 * 48 {
+    now = fortnight.instant(0, half_hours)
+    if shifts.any(run => run.becomes <= now < run.was) {
+      expect fortnight.preview(times, to, published, now).miss?.is_lost == true
     }
   }
 }
