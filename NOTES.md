@@ -21,19 +21,21 @@ The delay's ticket doesn't say what happens past midnight. Such a run starts on 
 12. A refresh never makes two rivals newly overlap, unless I say `ANYWAY`.
 13. A job with no delay has just the runs that its rules give, at the times that I typed.
 14. A job keeps its delay until I change it, through any refresh or restart.
+15. A shorter delay never takes my next run into the past and loses it, unless I say `ANYWAY`.
 
 ## Other rules
 - A run that a delay takes past midnight starts on the next day, even at the weekend. Its pattern, `IN`, the span, the canceled days and `LIST dropped` go by its day before the delay.
 - If that next day is excluded, the run moves as its `OR` says, until neither day is. With no `OR` it's dropped, unless its pattern is `monthly N workday`, which never loses a run to a holiday. That moves later if N counts from the month's start, and earlier if from its end.
 - A `SET DELAY` or an `ADD RULE` is `ERR bad` if a rule for the last working day would then start after midnight. That's `monthly last workday`, or `monthly last day` with `OR previous`.
 - A draft's first run may be a repeat if it's new, a delay takes it past midnight, and the job has run since its typed time, on the day that it would have with no delay. If several days' runs are moved together, that's the earliest of them.
-- The checks for a repeat and a lost run go by the days on which runs start. So a delay that first takes a job past midnight, or brings it back, can need `ANYWAY` though it's harmless. And a daily run that a shorter delay brings back to a time that has passed is only listed as removed, if the job ran early that day.
+- The checks for a repeat and a lost run go by the days on which runs start. So a delay that first takes a job past midnight, or brings it back, can need `ANYWAY` though it's harmless.
+- A shorter delay needs `ANYWAY` if it brings any published run that's still to come to a time that has passed, even one that a holiday had moved, or one whose place another run takes. It doesn't if the draft keeps every published time. The run is cured by canceling its own day in the draft.
 - A job whose time the clocks skip runs as soon as they've changed, so 02:30 becomes 03:00. If they jump into the next day, it runs in the minute before they do. A repeated time runs the first time round.
 - The weekend isn't excluded. A daily job runs then, but an `OR` never moves a run onto it, and it has no working days.
 - Editing takes an operator's token, and anyone who can connect may read.
 - An overlap stops a plain `ACCEPT`, and `ACCEPT ANYWAY` goes through.
 - The refusals of an `ACCEPT` come in this order: `conflict`, `stale`, `overlaps`, `repeats`, `misses` and `full`. Each changes nothing, and leaves the preview open.
-- The check for a lost run goes by days. A run that's moved back to the day of the last run, or before it, is listed as removed, with no note, and a plain `ACCEPT` goes through. That happens if Friday is made a holiday between a month-end job's 09:00 run and its 18:00 one, or if a whole month is holidays.
+- Any other check for a lost run goes by days. A run that's moved back to the day of the last run, or before it, is listed as removed, with no note, and a plain `ACCEPT` goes through. That happens if Friday is made a holiday between a month-end job's 09:00 run and its 18:00 one, or if a whole month is holidays.
 - A deleted schedule's last run isn't remembered, so a new schedule of the same name can repeat it with no note.
 - `TIMETABLE` has just the previewed runs, so it lacks one that began in the minute of the `ACCEPT`.
 - Accepting a draft replaces the whole timetable with the draft's upcoming runs. A run that began under an earlier version leaves `TIMETABLE`, but still counts for overlaps and `previous-still-running`, and as the job's last run.

@@ -91,6 +91,7 @@ A changed holiday can move a run that has happened to a later day, or one that's
 | The job has run today, and the draft has a new run today | `today's run at START is new, and the job already had one at LAST` | `ERR repeats` |
 | Otherwise, the draft's first run is new, and its rules give no run on the day of the last run, whatever its span and its canceled days. Or it's new and delayed past midnight, and the job has run since its typed time, on the day that it would have with no delay | `the run at START may repeat the one at LAST` | `ERR repeats` |
 | The draft's latest run whose time has passed is on a later day than the last run, or the job has never run. `LIST dropped` has it as `time-passed` | `the run at START has passed, and the job didn't run then` | `ERR misses`, if the draft also has no upcoming run on the day of the next published one |
+| A shorter delay brings a published run that's still to come to a time that has passed, whatever other runs the job has | The same, with its `time-passed` line. They name the draft's latest run whose time has passed | `ERR misses` |
 
 `ACCEPT ANYWAY` publishes just the previewed runs, so it doesn't make up for a lost one. There are two cures:
 - To skip a repeat, cancel its own day, as in `ADD CANCELED 2030-05-31`. Canceling the day of a run that has passed says that you don't want it.
@@ -98,7 +99,6 @@ A changed holiday can move a run that has happened to a later day, or one that's
 
 These checks are simple, and have limits:
 - They sometimes warn of a harmless change of rules, such as moving a weekly job from Monday to Tuesday, or delaying a job past midnight.
-- If a daily job has run today after midnight, and you shorten its delay so that tonight's run has passed, that run is only listed as removed.
 - They can miss a case in a job with several rules, or several times a day. Another run can be the last, the first or the latest to have passed, or can fill the day that a run has left. So read `LIST removed` as well.
 - A run that's moved back to the day of the last run or before it, as by a whole month of holidays, is only listed as removed.
 - Deleting a schedule forgets its last run.

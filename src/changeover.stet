@@ -1,8 +1,10 @@
 // What can go wrong where a draft takes over from the runs that its job has already had. Days are
 // those of the draft's zone.
-import ./dates { Day, Instant, StartDay, TimeOfDay }
+import ./dates { Day, Instant, StartDay, TimeOfDay, minutes_per_day }
 import ./patterns { is_last_workday }
 import ./planner { Job }
+import ./repeats { Rule }
+import ./schedules { Delay }
 import ./timetables { Timetable }
 
 // A new run that may do the work of an earlier one again.
@@ -10,6 +12,7 @@ pub data Repeat { start: Instant, earlier: Instant, is_today: Bool }
 
 // A run of the draft whose time has passed, with no run of the job on that day or since. It's lost
 // if the draft also has nothing on the day of the next published run, which it may have come from.
+// If a shorter delay loses a run, there's always a miss, and it's lost.
 pub data Miss { start: Instant, is_lost: Bool }
 
 pub fn find_repeat(job: Job, draft: Timetable, published: Timetable, now: Instant) -> Repeat? {
@@ -58,16 +61,84 @@ fn was_due_by(job: Job, start: Instant, last_run: Instant) -> Bool {
   })
 }
 
-pub fn find_miss(job: Job, draft: Timetable, next_published: Instant?, now: Instant) -> Miss? {
+pub fn find_miss(
+  job: Job,
+  draft: Timetable,
+  published: Frozen<Timetable>?,
+  published_delay: Delay,
+  now: Instant,
+) -> Miss? {
   zone = job.zone
   start = try job.latest_start_by(now)
+  if published is some(was)
+      and shorter_delay_loses_run(job, draft, was.value, published_delay, now) {
+    return Miss { start, is_lost: true }
+  }
+
   if draft.earlier_runs.last() is some(last) and zone.day_at(start) <= zone.day_at(last.start) {
     return none
   }
 
-  is_lost = next_published is some(next)
+  is_lost = published?.starts_after(now).first() is some(next)
     and not draft.starts.any(upcoming => zone.day_at(upcoming) == zone.day_at(next))
   Miss { start, is_lost }
+}
+
+// Whether one of the draft's runs has passed, and is published for a time that's still to come.
+fn shorter_delay_loses_run(
+  job: Job,
+  draft: Timetable,
+  published: Timetable,
+  published_delay: Delay,
+  now: Instant,
+) -> Bool {
+  upcoming = published.starts_after(now)
+  if job.delay >= published_delay or upcoming.all(start => draft.has_start(start)) { return false }
+
+  var moved_to: Day? = none  // Where a run goes from this day, if it's overnight and moves on.
+  for day in reverse job.span.first..max(job.span.last, published.span.last) + 1 {
+    if job.workdays.suits(day, is_overnight: true) { moved_to = day }
+
+    // These two save work. No zone is as much as a day from UTC.
+    if (day - 1) * minutes_per_day > now { continue }
+    if ((moved_to else day) + 3) * minutes_per_day <= now { break }
+    for rule in job.rules {
+      for typed in rule.times {
+        if not job.has_passed(rule, day, typed, now) { continue }
+
+        // Its own day is tried too, since the holiday that would move it may be new.
+        landed = if rule.moves_on(typed, published_delay) { moved_to else day } else { day }
+        for own in [day, landed] {
+          was = job.start_with(published_delay, own, typed)
+          if was <= now { continue }
+          if published.has_start(was)
+              or may_be_next(job, rule, typed, upcoming[0], published_delay, now) {
+            return true
+          }
+        }
+      }
+    }
+  }
+
+  false
+}
+
+// Whether a passed run with this rule and typed time may be the next published one, though other
+// changes have given it another start. Either the shorter delay would lose that one anyway, or it
+// looks to have been moved on by a holiday that's now deleted.
+fn may_be_next(
+  job: Job,
+  rule: Rule,
+  typed: TimeOfDay,
+  next: Instant,
+  published_delay: Delay,
+  now: Instant,
+) -> Bool {
+  if next - published_delay + job.delay <= now { return true }
+  rule.moves_on(typed, published_delay)
+    and Day.of(job.zone.day_at(next) - 1) is some(own)
+    and job.start_with(published_delay, own, typed) == next
+    and not rule.fires_on(own, job.workdays)
 }
 
 // ## What an operator can count on
@@ -122,17 +193,19 @@ pub proof fn second_run_in_month_is_found(
 pub proof fn run_moved_into_past_is_found(
   job: Job,
   draft: Timetable,
-  next_published: Instant,
+  published: Frozen<Timetable>,
+  published_delay: Delay,
   now: Instant,
   day: StartDay,
   time: TimeOfDay,
 ) {
   require job.starts_after(now) returns starts and draft.starts == starts
-  require any holiday in job.workdays.excluded { job.zone.day_at(next_published) == holiday }
+  require published.starts_after(now).first() is some(next)
+    and any holiday in job.workdays.excluded { job.zone.day_at(next) == holiday }
   require job.calls_for(day, time), job.zone.resolve(day, time) <= now
   require draft.earlier_runs.last() is not some(last) or job.zone.day_at(last.start) < day
 
-  claim find_miss(job, draft, next_published, now) is some(miss)
+  claim find_miss(job, draft, published, published_delay, now) is some(miss)
     and miss.is_lost
     and job.zone.resolve(day, time) <= miss.start <= now
 }

@@ -1762,6 +1762,79 @@ test "a shorter delay needs ANYWAY to lose a run, whatever other runs its day ha
   })
 }
 
+test "a shorter delay loses a run even if a holiday has moved it, or is about to" {
+  with_winter_holidays(() => {
+    (rule, is_known) = each(("OR next", true), ("OR next", false), ("", false))
+    edits: List<Str> = if is_known { ["ADD CALENDAR uk"] } else { [] }
+    publish_in_utc(
+      "job",
+      christmas_weeks,
+      "weekly mon,tue AT 23:00 {rule}",
+      edits + ["SET DELAY 2h"],
+    )
+    set_clock(if is_known { "2030-12-26T09:00:00Z" } else { "2030-12-24T23:10:00Z" })
+    send_all("ann", ["OPEN job", "ADD CALENDAR uk", "SET DELAY 0m"])
+    expect previewed("ann", "NOTE") == [passed_note("2030-12-24T23:00Z")]
+    expect status("ann", "ACCEPT") == "ERR misses"
+  })
+}
+
+test "a shorter delay loses a run even if the holiday that moved it is deleted" {
+  with_winter_holidays(() => {
+    edits: List<Str> = ["ADD CALENDAR uk", "SET DELAY 2h"]
+    publish_in_utc("job", christmas_weeks, "weekly mon,tue AT 23:00 OR next", edits)
+    set_clock("2030-12-24T23:10:00Z")
+    send_all("ann", ["OPEN job", "DROP CALENDAR uk", "SET DELAY 0m"])
+    expect previewed("ann", "NOTE") == [passed_note("2030-12-24T23:00Z")]
+    expect status("ann", "ACCEPT") == "ERR misses"
+  })
+}
+
+test "a shorter delay doesn't lose a run that the longer one had dropped" {
+  with_winter_holidays(() => {
+    publish_in_utc("job", christmas_weeks, "daily AT 23:00", ["ADD CALENDAR uk", "SET DELAY 2h"])
+    set_clock("2030-12-24T23:10:00Z")
+    send_all("ann", ["OPEN job", "SET DELAY 0m"])
+    expect previewed("ann", "NOTE") == [] and status("ann", "ACCEPT") == "OK"
+  })
+}
+
+test "a shorter delay goes by the local clock on the night that it's put back" {
+  with_winter_holidays(() => {
+    edits: List<Str> = [london_2030, "SET ZONE london", "SET DELAY 3h"]
+    publish_in_utc("job", "2030-10-01 2030-10-31", "daily AT 23:30", edits)
+    set_clock("2030-10-26T22:30:00Z")
+    send_all("ann", ["OPEN job", "SET DELAY 0m"])
+    expect previewed("ann", "NOTE") == [passed_note("2030-10-26T22:30Z")]
+    expect status("ann", "ACCEPT") == "ERR misses"
+  })
+}
+
+test "a shorter delay that keeps every published time is just published" {
+  with_winter_holidays(() => {
+    // The longer delay had dropped the later run, which now takes the earlier one's place.
+    edits: List<Str> = ["ADD CALENDAR uk", "SET DELAY 4h"]
+    publish_in_utc("job", "2030-12-23 2030-12-24", "daily AT 18:00,20:00", edits)
+    set_clock("2030-12-24T20:30:00Z")
+    send_all("ann", ["OPEN job", "SET DELAY 2h"])
+    expect notes_and_counts() == ["runs=1 overlaps=0 dropped=0 removed=0"]
+    expect status("ann", "ACCEPT") == "OK"
+  })
+}
+
+test "retyping a rule along with a shorter delay only needs ANYWAY if the next run is lost" {
+  with_winter_holidays(() => {
+    (typed, retyped, now, expected) = each(
+      ("23:30", "23:15", "23:45", "ERR misses"),
+      ("09:00", "09:45", "10:30", "OK"),
+      ("09:00,10:00", "10:00,11:00", "10:30", "OK"),
+    )
+    take_delay_off("daily AT {typed}", at: "05-15T{now}")
+    send_all("ann", ["DROP RULE daily AT {typed}", "ADD RULE daily AT {retyped}", "PREVIEW"])
+    expect status("ann", "ACCEPT") == expected
+  })
+}
+
 test "a shorter delay that leaves the next run still to come is just published" {
   with_winter_holidays(() => {
     (now, runs) = each(("08:00", 34), ("08:59", 34), ("19:00", 32))

@@ -62,6 +62,7 @@ data Sample {
   now: (Nearby, HalfHour)?,
   rivals: [Neighbor; 2],
   replaced: Neighbor,
+  replaced_delay: DrawnDelay,
 }
 
 fn Sample.first(self) -> Int { day(@season.first) }
@@ -154,15 +155,19 @@ fn Model.is_barred(self, n: Int, minutes: Int) -> Bool {
   @on(n).is_excluded or @on(n + minutes / 1_440).is_excluded
 }
 
-// Returns none if the run is pushed far outside the span.
-fn Model.push(self, rule: DrawnRule, due: Int, minutes: Int) -> Int? {
-  step = match (rule.move, rule.repeat) {
+// Which way a run is pushed, if it is.
+fn DrawnRule.step(self) -> Int? {
+  match (@move, @repeat) {
     (:next, _) => 1
     (:previous, _) => -1
     (:stay, :monthly(position, :workday)) => position.sign()
-    else => return due
+    else => none
   }
+}
 
+// Returns none if the run is pushed far outside the span.
+fn Model.push(self, rule: DrawnRule, due: Int, minutes: Int) -> Int? {
+  step = rule.step() else return due
   var landed = due
   while not @on(landed).is_working or @is_barred(landed, minutes) {
     landed += step
@@ -223,10 +228,45 @@ fn Model.last_run(self) -> Int? {
   @sample.starts_of(@sample.replaced).filter(start => start <= @sample.now_instant()).max()
 }
 
-// Returns the latest run whose time has passed, if the job hasn't run on its day or since.
+// Whether a run has passed that the published timetable, with its longer delay, has still to come.
+fn Model.loses_to_delay(self, calls: [Call]) -> Bool {
+  now = @sample.now_instant()
+  shortened_by = @sample.replaced_delay * 30 - @sample.delay_minutes()
+  upcoming = @sample.starts_of(@sample.replaced).filter(start => start > now)
+  if shortened_by <= 0 or upcoming.all(start => calls.any(call => call.start == start)) {
+    return false
+  }
+
+  next = upcoming[0]
+  calls.filter(call => call.start <= now).any(call => {
+    rule = @sample.rules[call.rule]
+    minutes = call.minutes + shortened_by
+    pushed = @push(rule, call.due, minutes) else call.landed
+    may_be_next = next - shortened_by <= now or @looks_moved_on(rule, minutes, next)
+    [call.landed, if call.landed < pushed < span_days { pushed } else { call.landed }].any(n => {
+      was = @watch_clock(n + minutes / 1_440, minutes % 1_440)
+      was > now and (upcoming.has(was) or may_be_next)
+    })
+  })
+}
+
+// Whether a start is at a rule's overnight time, after a day on which the rule now gives no run.
+fn Model.looks_moved_on(self, rule: DrawnRule, minutes: Int, start: Int) -> Bool {
+  n = @day_at(start)
+  rule.step() == 1
+    and minutes >= 1_440
+    and @watch_clock(n, minutes - 1_440) == start
+    and not List.filled_by(40, i => n - 1 - i).any(due => {
+      due >= -30 and @is_due(rule, due) and @push(rule, due, 0) == n - 1
+    })
+}
+
+// Returns the latest run whose time has passed, if the job hasn't run on its day or since, or if a
+// shorter delay loses a run.
 fn Model.missed(self, calls: [Call]) -> Call? {
   passed = calls.filter(call => call.start <= @sample.now_instant())
   latest = try passed.max_by(call => (call.start, call.landed))
+  if @loses_to_delay(calls) { return latest }
   if @last_run() is some(last) and @day_at(latest.start) <= @day_at(last) { none } else { latest }
 }
 
@@ -382,6 +422,7 @@ fn Sample.sources(self) -> Sources {
     }),
     rivals: List.filled_by(2, i => Rival { name: "rival{i}", timetable: @timetable(@rivals[i]) }),
     replaced: @timetable(@replaced),
+    replaced_delay: @replaced_delay * 30,
     revisions: Revisions { zone: 0, calendars: [], rivals: [] },
   }
 }
@@ -459,5 +500,6 @@ test "the notes of a repeated or a missed run agree with the slow model" (
   notes = warnings.find(preview, sample.sources(), sample.now_instant())
   expect notes.filter(note => note.contains("run at ")) == [repeat, missed].filter_map(note => note)
   expect (preview.repeat is none) == (repeat is none)
-  expect preview.miss?.is_lost == missed.map(_ => model.empties_next_day(starts))
+  expect preview.miss?.is_lost
+    == missed.map(_ => model.empties_next_day(starts) or model.loses_to_delay(calls))
 }

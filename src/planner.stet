@@ -195,6 +195,19 @@ pub fn Job.times_at(self, start: Instant) -> List<TimeOfDay> {
   @times_on(day).filter(time => @zone.resolve(day, time) == start)
 }
 
+// Returns when a run with this own day and typed time would start, given a delay.
+pub fn Job.start_with(self, delay: Delay, day: Day, typed: TimeOfDay) -> Instant {
+  @zone.resolve(day + (typed + delay) / minutes_per_day, (typed + delay) % minutes_per_day)
+}
+
+// Whether a rule gives the job a run with this own day and typed time, whose start has passed.
+pub fn Job.has_passed(self, rule: Rule, day: Day, typed: TimeOfDay, now: Instant) -> Bool {
+  @span.has(day)
+    and not @canceled.has(day)
+    and @start_with(@delay, day, typed) <= now
+    and rule.fires_on(day, @workdays, is_overnight: typed + @delay >= minutes_per_day)
+}
+
 // ## What an operator can count on
 
 // Whether the rules give a run on this day at this time, as they're typed.

@@ -7,7 +7,7 @@ import ./dropped { Dropped }
 import ./names { Name }
 import ./planner { Job }
 import ./refusal { Refusal }
-import ./schedules { Schedule }
+import ./schedules { Delay, Schedule }
 import ./timetables { Timetable }
 import ./workdays { Workdays }
 import ./zones { Zone }
@@ -24,6 +24,7 @@ pub data Sources {
   calendars: List<Frozen<Calendar>>,
   rivals: List<Rival>,
   replaced: Frozen<Timetable>?,  // The timetable that's published now.
+  replaced_delay: Delay,         // The delay that it was made with, or 0 if there's none.
   revisions: Revisions,
 }
 
@@ -93,10 +94,7 @@ pub fn Preview.new(name: Name, schedule: Schedule, sources: Sources, now: Instan
 
   claim if succeeds {
     result.miss == changeover.find_miss(
-      result.job,
-      result.timetable.value,
-      sources.replaced?.starts_after(now).first(),
-      now,
+      result.job, result.timetable.value, sources.replaced, sources.replaced_delay, now,
     )
   }
 
@@ -143,7 +141,7 @@ pub fn Preview.new(name: Name, schedule: Schedule, sources: Sources, now: Instan
     none => none
   }
 
-  miss = changeover.find_miss(job, timetable, sources.replaced?.starts_after(now).first(), now)
+  miss = changeover.find_miss(job, timetable, sources.replaced, sources.replaced_delay, now)
   Preview {
     name,
     schedule,

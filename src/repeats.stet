@@ -48,6 +48,11 @@ pub fn Rule.move_for(self, is_overnight: Bool) -> Move {
   @move
 }
 
+// Whether a delay takes a typed time past midnight, where a holiday would move it to a later day.
+pub fn Rule.moves_on(self, typed: TimeOfDay, delay: TimeOfDay) -> Bool {
+  typed + delay >= dates.minutes_per_day and @move_for(is_overnight: true) is :next
+}
+
 // Whether a run that's due on one day belongs on another.
 pub spec fn Rule.lands_on(
   self,

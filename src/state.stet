@@ -285,6 +285,9 @@ pub fn State.sources_for(self, name: Name, schedule: Schedule) -> Sources {
   claim if succeeds { @supplies_calendars(schedule, result) }
   claim if succeeds { @supplies_rivals(name, schedule, result) }
   claim if succeeds { identical(result.replaced, @schedules.row(name)?.timetable) }
+  claim if succeeds {
+    result.replaced_delay == (@schedules.row(name)?.schedule.delay else 0)
+  }
 
   zone = @zone(schedule.zone else fail Refusal(:incomplete, "SET ZONE first"))
   calendars = schedule.calendars.map(calendar => @calendar(calendar))
@@ -297,6 +300,7 @@ pub fn State.sources_for(self, name: Name, schedule: Schedule) -> Sources {
       timetable: published.timetable,
     }),
     replaced: @schedules.get(name)?.timetable,
+    replaced_delay: @schedules.get(name)?.schedule.delay else 0,
     revisions: Revisions {
       zone: zone.revision,
       calendars: calendars.map(saved => saved.revision),
