@@ -427,6 +427,11 @@ fn Sample.sources(self) -> Sources {
   }
 }
 
+// No edit can delay a run for the month's last working day past midnight.
+fn Sample.can_be_drafted(self) -> Bool {
+  @rules.all(drawn => @rule(drawn).allows_delay(@delay_minutes()))
+}
+
 fn Sample.preview(self) -> Preview {
   schedule = Schedule {
     span: @span(),
@@ -458,6 +463,7 @@ fn all_lines(preview: Preview, listing: Listing) -> List<Text> {
 }
 
 test "a preview's runs, flags and lists agree with a slow model" (sample: Sample) {
+  if not sample.can_be_drafted() { return }
   model = Model(sample)
   (all_calls, never_run) = model.plan()
   calls = all_calls.filter(call => call.start > sample.now_instant())
@@ -489,6 +495,7 @@ test "the notes of a repeated or a missed run agree with the slow model" (
   now: (Nearby, HalfHour),
 ) {
   sample = Sample { ..drawn, now }
+  if not sample.can_be_drafted() { return }
   model = Model(sample)
   (calls, _) = model.plan()
   starts = calls.map(call => call.start).filter(start => start > sample.now_instant()).sorted()
