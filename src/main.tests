@@ -1844,6 +1844,82 @@ test "a shorter delay that leaves the next run still to come is just published" 
   })
 }
 
+// ## Runs in progress
+
+const may_and_june = "2030-05-01 2030-06-30"
+
+// Publishes pay, which runs from 18:00 to 02:00 on 31 May, and backup, which is due at 23:00 then.
+// Neither avoids the other.
+fn with_long_pay(scenario: fn()) {
+  with_winter_holidays(() => {
+    publish_in_utc("pay", may_and_june, "monthly last workday AT 18:00", ["SET DURATION 8h"])
+    publish_in_utc("backup", may_and_june, "once 2030-05-31 AT 23:00")
+    scenario()
+  })
+}
+
+fn overlap_note(since: Str, rival: Str, start: Str) -> Text {
+  "NOTE the run in progress since {since} overlaps {rival}@{start}"
+}
+
+const pay_meets_backup = overlap_note("2030-05-31T18:00Z", "backup", "2030-05-31T23:00Z")
+
+test "a job's run in progress needs ANYWAY to overlap a rival's, until that's over" {
+  with_long_pay(() => {
+    (now, is_over) = each(("18:05", false), ("23:29", false), ("23:30", true))
+    set_clock("2030-05-31T{now}:00Z")
+    send_all("ann", ["OPEN pay", "ADD AVOID backup"])
+    page = """
+      RUN 2030-06-28T18:00Z 2030-06-29T02:00Z fri 2030-06-28T18:00+00:00
+      OK list=runs page=1/1 runs=1 overlaps=0 dropped=0 removed=0
+      """
+    expect send("ann", "PREVIEW") == if is_over { page } else { "{pay_meets_backup}\n{page}" }
+    expect lines_of(send("ann", "LIST overlaps"), "RUN") == []
+    if not is_over {
+      expect send("ann", "ACCEPT")
+        == "ERR overlaps see the preview's NOTE, and then edit the draft or ACCEPT ANYWAY"
+    }
+
+    send_all("ann", [if is_over { "ACCEPT" } else { "ACCEPT ANYWAY" }])
+    expect published_starts("pay") == ["2030-06-28T18:00Z"]
+  })
+}
+
+test "the overlap outlasts an ACCEPT, and a refresh only notes it" {
+  with_long_pay(() => {
+    set_clock("2030-05-31T18:05:00Z")
+    send_all("ann", ["OPEN pay", "ADD AVOID backup", "PREVIEW", "ACCEPT ANYWAY"])
+    expect send("ann", "REFRESH pay")
+      == "JOB pay added=0 removed=0 new-overlaps=0 notes=1\nOK jobs=1 changed=0"
+    expect lines_of(send("ann", "VIEW pay"), "NOTE") == [pay_meets_backup]
+    send_all("ann", ["ACCEPT", "OPEN pay", "SET DURATION 1m"])
+    expect previewed("ann", "NOTE") == [pay_meets_backup]
+    expect status("ann", "ACCEPT") == "ERR overlaps"
+  })
+}
+
+test "each rival has a note, by name, with the earliest runs even after both are accepted again" {
+  with_long_pay(() => {
+    publish_in_utc("job", may_and_june, "once 2030-05-31 AT 17:00,17:30,18:30", ["SET DURATION 6h"])
+    publish_in_utc("audit", may_and_june, "once 2030-05-31 AT 18:10,18:40,18:50,19:30")
+    set_clock("2030-05-31T19:00:00Z")
+    send_all("ann", ["OPEN job", "ADD AVOID pay", "ADD AVOID backup", "ADD AVOID audit"])
+    notes = [
+      overlap_note("2030-05-31T17:00Z", "audit", "2030-05-31T18:40Z"),
+      overlap_note("2030-05-31T17:30Z", "backup", "2030-05-31T23:00Z"),
+      overlap_note("2030-05-31T17:00Z", "pay", "2030-05-31T18:00Z"),
+    ]
+    expect previewed("ann", "NOTE") == notes
+
+    send_all("ann", ["ACCEPT ANYWAY", "REFRESH audit job"])
+    expect lines_of(send("ann", "VIEW job"), "NOTE") == notes
+    send_all("ann", ["CLOSE", "OPEN audit", "PREVIEW", "ACCEPT ANYWAY"])
+    restart()
+    send_all("ann", ["OPEN job"])
+    expect previewed("ann", "NOTE") == notes
+  })
+}
+
 // ## Following a timetable
 
 fn receive(connection: Str) -> Text { write_bytes(connection, "", 1s).bytes().utf8_lossy() }
