@@ -2229,6 +2229,26 @@ fn Diary.wait(edit self, hours: Int) {
   set_clock("{timestamp(@now)}:30Z")
 }
 
+// Returns the note of the earliest runs of a job and a rival that meet, if the job's has begun and
+// neither is over. Each run is a start and an end, in hours.
+fn notes_of_overlap(now: Int, own: [(Int, Int)], rival: Str, theirs: [(Int, Int)]) -> List<Text> {
+  var met = List<(Int, Int)>()
+  for (from, until) in own {
+    for (other_from, other_until) in theirs {
+      if from <= now and max(now, other_from) < min(until, other_until) {
+        met.push((from, other_from))
+      }
+    }
+  }
+
+  (since, first) = met.min() else return []
+  [overlap_note("{timestamp(since)}Z", rival, "{timestamp(first)}Z")]
+}
+
+fn Diary.runs_of(self, job: JobName) -> List<(Int, Int)> {
+  @entries.filter(entry => entry.job == job).map(entry => (entry.start, entry.end))
+}
+
 // Previews the new draft, checks what it says, and returns its runs.
 fn Diary.preview(self, rewrite: Rewrite) -> List<Entry> {
   job = rewrite.job
@@ -2265,6 +2285,11 @@ fn Diary.preview(self, rewrite: Rewrite) -> List<Entry> {
   })
 
   expect page.contains("NOTE today's run") == is_second_today
+
+  rival: JobName = if job is :payroll { :backup } else { :payroll }
+  notes = notes_of_overlap(@now, @runs_of(job), rival.name, @runs_of(rival))
+  expect lines_of(page, "NOTE the run in progress") == notes
+  if not notes.is_empty() { expect status("ann", "ACCEPT") == "ERR overlaps" }
   runs
 }
 
@@ -2433,10 +2458,10 @@ fn Rota.planned(self, job: Int) -> List<Booking> {
   found
 }
 
+fn Rota.are_rivals(self, a: Int, b: Int) -> Bool { a != b and @jobs[max(a, b)].avoids[min(a, b)] }
+
 fn Rota.clashes(self, a: Booking, b: Booking) -> Bool {
-  a.job != b.job
-    and @jobs[max(a.job, b.job)].avoids[min(a.job, b.job)]
-    and max(a.start, b.start) < min(a.end, b.end)
+  @are_rivals(a.job, b.job) and max(a.start, b.start) < min(a.end, b.end)
 }
 
 fn Rota.publish_jobs(edit self) {
@@ -2488,6 +2513,15 @@ fn Rota.refresh(edit self, pass: Pass) -> List<Int> {
 
   expect send("ann", "LIST changes")
     .starts_with("{listed.first_items(20).map(line => "{line}\n").join("")}OK ")
+
+  runs =
+    [0, 1, 2, 3].map(job => after.filter(run => run.job == job).map(run => (run.start, run.end)))
+  for job in chosen {
+    expect lines_of(send("ann", "VIEW job{job}"), "NOTE the run in progress")
+      == [0, 1, 2, 3]
+        .filter(other => @are_rivals(job, other))
+        .flat_map(other => notes_of_overlap(@now, runs[job], "job{other}", runs[other]))
+  }
 
   previewed_at = @now
   @wait(pass.waits[1])
