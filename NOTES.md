@@ -16,7 +16,7 @@ The delay's ticket doesn't say what happens past midnight. Such a run starts on 
 7. Once I'm told that a timetable is published, it survives a crash, and nobody ever reads half of it.
 8. No change of holidays gives my month-end job a second run in a month, unless I say `ANYWAY`.
 9. If a new holiday moves my month-end run to a time in the span that has passed, on a later day than the job's last run or before it has ever run, the preview says so, and I must say `ANYWAY`. With several rules, another run can hide it.
-10. A run that has begun counts for overlaps until it ends.
+10. A run that has begun counts for overlaps until it ends, in either job's preview.
 11. A refresh is published whole or not at all, for any reader and after any crash, with just the times that it previewed.
 12. A refresh never makes two rivals newly overlap, unless I say `ANYWAY`.
 13. A job with no delay has just the runs that its rules give, at the times that I typed.
@@ -34,6 +34,7 @@ The delay's ticket doesn't say what happens past midnight. Such a run starts on 
 - The weekend isn't excluded. A daily job runs then, but an `OR` never moves a run onto it, and it has no working days.
 - Editing takes an operator's token, and anyone who can connect may read.
 - An overlap stops a plain `ACCEPT`, and `ACCEPT ANYWAY` goes through.
+- An overlap of a run in progress is judged when the preview is made. If either run ends after that, a plain `ACCEPT` is still refused until you `PREVIEW` again.
 - The refusals of an `ACCEPT` come in this order: `conflict`, `stale`, `overlaps`, `repeats`, `misses` and `full`. Each changes nothing, and leaves the preview open.
 - Any other check for a lost run goes by days. A run that's moved back to the day of the last run, or before it, is listed as removed, with no note, and a plain `ACCEPT` goes through. That happens if Friday is made a holiday between a month-end job's 09:00 run and its 18:00 one, or if a whole month is holidays.
 - A deleted schedule's last run isn't remembered, so a new schedule of the same name can repeat it with no note.

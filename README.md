@@ -103,6 +103,13 @@ These checks are simple, and have limits:
 - A run that's moved back to the day of the last run or before it, as by a whole month of holidays, is only listed as removed.
 - Deleting a schedule forgets its last run.
 
+## A run in progress
+If the job's run in progress shares time with a rival's run that isn't over, the preview says so, and a draft's plain `ACCEPT` gets `ERR overlaps`:
+
+    NOTE the run in progress since 2030-05-31T18:00Z overlaps backup@2030-05-31T23:00Z
+
+There's one note for each such rival, in order of name. It gives the job's earliest such run, and then the rival's. No edit shortens a run that has begun, so move the rival's run, or say `ANYWAY`. `overlaps=` and `LIST overlaps` cover only upcoming runs. A refresh has the note too, but isn't refused for it.
+
 ## Refreshing outdated jobs
 `REFRESH` previews every outdated schedule as it's published, with the saved zones and calendars, all at one moment. `REFRESH name…` takes just those, outdated or not. Nothing is saved yet. After a new holiday on Friday 31 May, it might reply:
 

@@ -142,8 +142,10 @@ pub fn new_preview_is_accepted(
   sources = state.sources_for(name, schedule) catch _ { return proof_only(true) }
   preview = Preview(name, schedule, sources, now) catch _ { return proof_only(true) }
   base = state.schedules.get(name)?.version
-  spec needs_anyway =
-    state.has_overlap(preview) or preview.repeat is not none or preview.miss?.is_lost == true
+  spec needs_anyway = state.has_overlap(preview)
+    or not preview.running_overlaps.is_empty()
+    or preview.repeat is not none
+    or preview.miss?.is_lost == true
   spec has_excuse =
     (needs_anyway and not said_anyway) or (base is none and state.schedules.size() >= 1_000)
   prove every start in preview.timetable.starts { start > now }

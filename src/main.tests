@@ -1529,7 +1529,9 @@ test "it's the delayed time that the clocks skip or repeat" {
 test "delaying a run that has begun needs ANYWAY" {
   with_pay_and_backup(() => {
     set_clock("2030-05-31T18:10:00Z")
-    send_all("ann", ["OPEN pay", "SET DELAY 1h"])
+    send_all("ann", ["OPEN pay", "SET DELAY 1h", "PREVIEW"])
+    expect status("ann", "ACCEPT") == "ERR overlaps"  // It's still running, and so is backup.
+    send_all("ann", ["DROP AVOID backup"])
     expect previewed("ann", "NOTE") == [
       "NOTE today's run at 2030-05-31T19:00Z is new, and the job already had one at 2030-05-31T18:00Z",
     ]
@@ -1898,6 +1900,21 @@ test "the overlap outlasts an ACCEPT, and a refresh only notes it" {
   })
 }
 
+test "the refusal points to the list too if an upcoming run also overlaps" {
+  with_long_pay(() => {
+    set_clock("2030-05-31T18:05:00Z")
+    send_all("ann", ["OPEN pay", "ADD AVOID backup", "ADD RULE once 2030-05-31 AT 22:00"])
+    expect notes_and_counts() == [
+      "NOTE today's run at 2030-05-31T22:00Z is new, and the job already had one at 2030-05-31T18:00Z",
+      pay_meets_backup,
+      "runs=2 overlaps=1 dropped=0 removed=0",
+    ]
+
+    expect send("ann", "ACCEPT")
+      .starts_with("ERR overlaps see the preview's NOTE and LIST OVERLAPS,")
+  })
+}
+
 test "each rival has a note, by name, with the earliest runs even after both are accepted again" {
   with_long_pay(() => {
     publish_in_utc("job", may_and_june, "once 2030-05-31 AT 17:00,17:30,18:30", ["SET DURATION 6h"])
@@ -1914,6 +1931,7 @@ test "each rival has a note, by name, with the earliest runs even after both are
     send_all("ann", ["ACCEPT ANYWAY", "REFRESH audit job"])
     expect lines_of(send("ann", "VIEW job"), "NOTE") == notes
     send_all("ann", ["CLOSE", "OPEN audit", "PREVIEW", "ACCEPT ANYWAY"])
+    expect published_starts("audit") == ["2030-05-31T19:30Z"]
     restart()
     send_all("ann", ["OPEN job"])
     expect previewed("ann", "NOTE") == notes

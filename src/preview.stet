@@ -15,6 +15,10 @@ import ./zones { Zone }
 // A published job that shouldn't run at the same time as the draft.
 pub data Rival { name: Name, timetable: Frozen<Timetable> }
 
+// The job's run that has been in progress `since` some time, and a rival's that it shares time
+// with.
+pub data RunningOverlap { since: Instant, rival: Name, start: Instant }
+
 // The revision of each saved row that a preview depends on.
 pub data Revisions { zone: Int, calendars: List<Int>, rivals: List<(Name, Int)> }
 
@@ -35,6 +39,7 @@ pub type Preview {
   pub readonly timetable: Frozen<Timetable>,
   pub readonly rivals: List<Rival>,
   pub readonly overlapping: List<Instant>,  // The starts of the runs that overlap a rival's.
+  pub readonly running_overlaps: List<RunningOverlap>,  // At most one for each rival.
   pub readonly dropped: List<Dropped>,
   pub readonly removed: List<Instant>,  // The published runs that accepting would take away.
   pub readonly repeat: Repeat?,
@@ -131,6 +136,12 @@ pub fn Preview.new(name: Name, schedule: Schedule, sources: Sources, now: Instan
 
   (job, timetable) = plan(schedule, sources, now)
   overlapping = overlapping_starts(timetable, sources.rivals)
+  running_overlaps: List<RunningOverlap> = match sources.replaced {
+    some(replaced) =>
+      sources.rivals.filter_map(rival => running_overlap(replaced.value, rival, now))
+    none => []
+  }
+
   removed: List<Instant> = match sources.replaced {
     some(replaced) => replaced.starts_after(now).filter(start => not timetable.has_start(start))
     none => []
@@ -153,13 +164,17 @@ pub fn Preview.new(name: Name, schedule: Schedule, sources: Sources, now: Instan
     timetable: Frozen.of(timetable),
     rivals: sources.rivals,
     overlapping,
+    running_overlaps,
     revisions: sources.revisions,
   }
 }
 
 // Whether it can be accepted without ANYWAY.
 pub spec fn Preview.is_harmless(self) -> Bool {
-  @overlapping.is_empty() and @repeat is none and @miss?.is_lost != true
+  @overlapping.is_empty()
+    and @running_overlaps.is_empty()
+    and @repeat is none
+    and @miss?.is_lost != true
 }
 
 // Works out the runs that a preview would have, which don't depend on its rivals.
@@ -172,6 +187,7 @@ pub fn plan(schedule: Schedule, sources: Sources, now: Instant) -> (Job, Timetab
     duration,
     starts: job.starts_after(now),
     earlier_runs: sources.replaced?.runs_begun_by(now) else [],
+    outlasted_runs: sources.replaced?.runs_outlasted_at(now) else [],
   }
 
   (job, timetable)
@@ -219,6 +235,14 @@ pub fn overlapping_starts(timetable: Timetable, rivals: [Rival]) -> List<Instant
 
   clear_set = Set.of(clear)
   timetable.starts.filter(start => not clear_set.has(start))
+}
+
+// A run in progress that meets any of a rival's runs that aren't over meets the earliest of them.
+fn running_overlap(published: Timetable, rival: Rival, now: Instant) -> RunningOverlap? {
+  theirs = try rival.timetable.first_run_ending_after(now)
+  own = try published.first_run_ending_after(max(now, theirs.start))
+  if own.start > now { return none }
+  RunningOverlap { since: own.start, rival: rival.name, start: theirs.start }
 }
 
 spec fn is_excluded(day: Day, schedule: Schedule, calendars: [Frozen<Calendar>]) -> Bool {

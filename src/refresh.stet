@@ -160,6 +160,8 @@ fn propose(subject: Subject, now: Instant) -> Proposal {
     span: timetable.span,
     duration: timetable.duration,
     starts: timetable.starts.filter(start => subject.sources.replaced?.has_start(start) != true),
+    earlier_runs: [],
+    outlasted_runs: [],
   }
 
   Proposal { timetable: Frozen.of(timetable), added: Frozen.of(added) }

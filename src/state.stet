@@ -454,6 +454,14 @@ fn begun_run(preview: Preview, now: Instant) -> Text? {
 
 // Refuses what an operator has to say ANYWAY to.
 fn check_harmless(preview: Preview) {
+  if not preview.running_overlaps.is_empty() {
+    also = if preview.overlapping.is_empty() { "" } else { " and LIST OVERLAPS" }
+    fail Refusal(
+      :overlaps,
+      "see the preview's NOTE{also}, and then edit the draft or ACCEPT ANYWAY",
+    )
+  }
+
   if not preview.overlapping.is_empty() {
     fail Refusal(:overlaps, "see LIST OVERLAPS, and then edit the draft or ACCEPT ANYWAY")
   }

@@ -12,9 +12,20 @@ pub data Timetable {
   // Of the runs that began under earlier versions, the latest and any that outlast it. Followers
   // aren't given these, but previews have to allow for them.
   earlier_runs: List<Run> = [],
+
+  // The rest of those that were still in progress. They take up no time that the earlier runs
+  // don't, so they're only kept for a note to name.
+  outlasted_runs: List<Run> = [],
 } where every i in 1..starts.size { starts[i - 1] < starts[i] }
 
-fn Run.end(self) -> Int { @start + @duration }
+pub fn Run.end(self) -> Int { @start + @duration }
+
+// Whether this is a run of this version, or one that it remembers from an earlier version.
+pub spec fn Timetable.has_run(self, run: Run) -> Bool {
+  (@starts.has(run.start) and run.duration == @duration)
+    or @earlier_runs.has(run)
+    or @outlasted_runs.has(run)
+}
 
 // Whether any run, of this version or an earlier one, is in progress at some time from `from` until
 // `until`.
@@ -74,6 +85,30 @@ pub fn Timetable.runs_begun_by(self, now: Instant) -> List<Run> {
   begun = @starts[..@starts.partition_point(start => start <= now)]
   latest = Run { start: begun.last() else return @earlier_runs, duration: @duration }
   @earlier_runs.filter(run => run.end() > latest.end()) + [latest]
+}
+
+// Returns what the next version keeps as its outlasted runs.
+pub fn Timetable.runs_outlasted_at(self, now: Instant) -> List<Run> {
+  kept = @runs_begun_by(now)
+  going = @starts
+    .filter(start => start <= now < start + @duration)
+    .map(start => Run { start, duration: @duration })
+  (@outlasted_runs + @earlier_runs + going).filter(run => run.end() > now and not kept.has(run))
+}
+
+// Returns the earliest run, of any version, that isn't over at an instant.
+pub fn Timetable.first_run_ending_after(self, instant: Instant) -> Run? {
+  var first = @starts.get(@starts.partition_point(start => start + @duration <= instant))
+    .map(start => Run { start, duration: @duration })
+  for runs in [@earlier_runs[..], @outlasted_runs[..]] {
+    for run in runs {
+      if run.end() > instant and (first is not some(found) or run.start < found.start) {
+        first = run
+      }
+    }
+  }
+
+  first
 }
 
 // Returns the start of the first run that's in progress at any time from `from` until `until`. A

@@ -7,6 +7,7 @@ pub fn find(preview: Preview, sources: Sources, now: Instant) -> List<Text> {
     + unchecked_rivals(preview)
     + repeated_run(preview)
     + missed_run(preview)
+    + running_overlaps(preview)
 }
 
 // A calendar or a table of clock changes that has run out looks just like a year with none.
@@ -66,4 +67,11 @@ fn repeated_run(preview: Preview) -> List<Text> {
 fn missed_run(preview: Preview) -> List<Text> {
   miss = preview.miss else return []
   ["the run at {format_instant(miss.start)} has passed, and the job didn't run then"]
+}
+
+fn running_overlaps(preview: Preview) -> List<Text> {
+  preview.running_overlaps.map(overlap => {
+    (since, start) = (format_instant(overlap.since), format_instant(overlap.start))
+    "the run in progress since {since} overlaps {overlap.rival}@{start}"
+  })
 }
