@@ -1938,6 +1938,67 @@ test "each rival has a note, by name, with the earliest runs even after both are
   })
 }
 
+// ## Holding what's open
+
+test "after a refused OPEN or REFRESH, pasted lines don't edit or publish the open draft" {
+  with_long_pay(() => {
+    send_all("ann", ["OPEN pay", "ADD AVOID backup", "PREVIEW"])
+    expect status("ann", "ACCEPT") == "ERR overlaps"
+    before = [send("ann", "SHOW"), send("reader", "TIMETABLE pay")]
+    (request, refusal) = each(
+      ("OPEN report", "ERR mode CLOSE the draft of pay first"),
+      ("REFRESH", "ERR mode CLOSE the draft of pay first"),
+      ("OPEN b!d", "ERR bad expected a name of up to 64 letters, digits and - _ . /"),
+      ("REFRESH b!d", "ERR bad expected a name of up to 64 letters, digits and - _ . /"),
+      (" open my report", "ERR unknown that isn't a command"),
+    )
+    expect send("ann", request) == refusal
+    for pasted in [
+      "SET SPAN 2030-05-01 2030-05-15",
+      "ADD RULE weekly mon AT 07:00",
+      "DROP AVOID backup",
+      "ACCEPT ANYWAY",
+    ] {
+      expect send("ann", pasted)
+        == "ERR mode the draft of pay is held, so OPEN pay to go back to it, or CLOSE it"
+    }
+
+    expect [send("ann", "SHOW"), send("reader", "TIMETABLE pay")] == before
+    expect send("ann", "OPEN pay") == "OK resumed"
+    expect send("ann", "ACCEPT ANYWAY") == "OK version=6 runs=2"
+    expect published_starts("pay") == ["2030-05-31T18:00Z", "2030-06-28T18:00Z"]
+  })
+}
+
+test "an OPEN whose name isn't UTF-8 holds the draft too" {
+  with_long_pay(() => {
+    send_all("ann", ["OPEN pay"])
+    reply = write_bytes("ann", concat(["OPEN caf", [0xe9], "\n"]), 1s)
+    expect reply.bytes() == "ERR unknown that isn't UTF-8\n"
+    expect status("ann", "SET DURATION 1m") == "ERR mode"
+  })
+}
+
+test "after a refused OPEN, the open refresh can't be accepted until it's replaced" {
+  with_long_pay(() => {
+    send_all("ann", ["REFRESH pay"])
+    expect status("ann", "OPEN report") == "ERR mode"
+    for request in ["ACCEPT ANYWAY", "SET DURATION 1m"] {
+      expect send("ann", request) == "ERR mode the refresh is held, so REFRESH again, or CLOSE it"
+    }
+
+    send_all("ann", ["VIEW pay"])
+    if each(true, false) {
+      send_all("ann", ["REFRESH pay"])
+      expect send("ann", "ACCEPT") == "OK jobs=1 changed=0"
+    } else {
+      send_all("ann", ["CLOSE"])
+      expect send("ann", "OPEN report") == "OK new"
+      send_all("ann", ["SET DURATION 1m"])
+    }
+  })
+}
+
 // ## Following a timetable
 
 fn receive(connection: Str) -> Text { write_bytes(connection, "", 1s).bytes().utf8_lossy() }
