@@ -22,6 +22,7 @@ The delay's ticket doesn't say what happens past midnight. Such a run starts on 
 13. A job with no delay has just the runs that its rules give, at the times that I typed.
 14. A job keeps its delay until I change it, through any refresh or restart.
 15. A shorter delay never takes my next run into the past and loses it, unless I say `ANYWAY`.
+16. After a refused `OPEN`, nothing edits or publishes what was open, until I go back to it.
 
 ## Other rules
 - A run that a delay takes past midnight starts on the next day, even at the weekend. Its pattern, `IN`, the span, the canceled days and `LIST dropped` go by its day before the delay.
@@ -46,6 +47,7 @@ The delay's ticket doesn't say what happens past midnight. Such a run starts on 
 - A `REFRESH` that finds nothing outdated also discards the refresh that was open.
 - In a refresh, `NEXT`, `BACK` and `PAGE` turn whichever list was shown last. `LIST runs`, `overlaps`, `dropped` and `removed` are of the job that was viewed last, even after `LIST changes`, and are `ERR mode` until one has been.
 - Zones and holidays can be saved while a refresh is open, as they can with a draft.
+- Any refused line whose first word is `OPEN` or `REFRESH` counts for a hold, even with no name, several, or one that isn't UTF-8. A `SET`, `ADD` or `DROP` that can't be read still gets its own refusal during a hold.
 - A draft or a refresh is lost when its connection closes, which it does after an hour of silence. So does a connection that's waiting in `WATCH`.
 - Runs that fall on the same minute become one, and count once toward the limit.
 - The dropped runs are listed from today on, apart from the one that's `time-passed`.

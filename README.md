@@ -56,7 +56,7 @@ A request is one line, and only tokens and labels keep their case. A reply is an
 | `ZONE name offset [time offset]…` | Saves a whole table: the first offset, and then each change, in UTC. `ZONE utc +00:00` has none. |
 | `HOLIDAY calendar date [label]` | Saves a holiday, and creates the calendar if it's new. |
 | `DELETE HOLIDAY calendar date`, `DELETE ZONE\|CALENDAR\|SCHEDULE name` | A schedule is `busy` until all of its runs are over. |
-| `OPEN name`, `SHOW`, `CLOSE` | Start a draft, print the commands that rebuild it, or discard it. |
+| `OPEN name`, `SHOW`, `CLOSE` | Start a draft or go back to it, print the commands that rebuild it, or discard it. |
 | `SET ZONE name`, `SET SPAN first last`, `SET DURATION 1h30m` | A preview needs all three. |
 | `SET WEEKEND fri,sat\|none` | It's `sat,sun` at first. |
 | `SET DELAY 30m` | Starts every run that much later, from `0m` to `6h`. See below. |
@@ -75,6 +75,11 @@ The patterns are `daily`, `workdays`, `weekly mon,thu`, `every 14 days from DATE
 A working day is one that's neither excluded nor at the weekend. With `OR previous` or `OR next`, a run that's due on any other day moves to the nearest working day in that direction. Without it, the run stays put at the weekend, and is dropped on an excluded day.
 
 A run's flags are `moved-from=DATE`, `delayed=90m`, `skipped-time=HH:MM`, `repeated-time`, `overlaps=JOB@START` and `previous-still-running`.
+
+## After a refused `OPEN`
+If you paste several jobs' commands and one `ACCEPT` is refused, the next `OPEN` is too. So that the lines after it don't change the wrong job, a refused `OPEN` *holds* the open draft or refresh, even if its name was bad. A refused `REFRESH` holds an open draft.
+
+While it's held, `SET`, `ADD`, `DROP` and `ACCEPT` get `ERR mode` and change nothing. Other commands still work, including those that save a zone or a holiday. `OPEN` with the draft's own name replies `OK resumed` and ends the hold, keeping its edits and its preview. `CLOSE` ends it too, and so does a `REFRESH` that replaces the held one.
 
 ## Starting a job later
 `SET DELAY 30m` adds that much, by the local clock, to the times of all the draft's rules, which keep the times that you typed. It replaces the delay before it, and `0m` means none. It's saved with the schedule, so `OPEN` and `REFRESH` use it. The flags for clock changes, overlaps and the checks below all go by the delayed starts.

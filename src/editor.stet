@@ -7,7 +7,7 @@ import ./dates { Instant }
 import ./names { Name }
 import ./pages { Listing }
 import ./preview { Preview, Sources }
-import ./protocol { DraftCommand, Turn }
+import ./protocol { DraftCommand, Opening, Turn }
 import ./refresh { Refresh }
 import ./refresh_pages
 import ./refusal { Refusal }
@@ -17,7 +17,13 @@ import ./schedules { Edit, Schedule }
 import ./state { Acceptance, Revision, State }
 import ./warnings
 
-type Draft { name: Name, base: Revision?, schedule: Schedule, viewer: Viewer? = none }
+type Draft {
+  name: Name,
+  base: Revision?,
+  schedule: Schedule,
+  viewer: Viewer? = none,
+  is_held: Bool = false,
+}
   // The preview that's shown, and so the one that's accepted, is of the draft as it is now.
   claim if @viewer is some(viewer) {
     viewer.preview.name == @name and identical(viewer.preview.schedule, @schedule)
@@ -32,6 +38,7 @@ pub type Editor { draft: Draft? = none, review: Review? = none }
 pub fn Editor.new() -> Editor { Editor {} }
 
 pub fn Editor.run(edit self, state: State, command: DraftCommand) -> Text {
+  if command is :change(_) { @check_not_held() }
   if @review is not none and command is :open(_) | :show | :change(_) | :preview {
     fail Refusal(:mode, "ACCEPT or CLOSE the refresh first")
   }
@@ -73,12 +80,35 @@ pub fn Editor.run(edit self, state: State, command: DraftCommand) -> Text {
   }
 }
 
+// The lines after a refused OPEN or REFRESH were meant for something else, so what's open is held
+// until the operator goes back to it. A refused REFRESH leaves an open refresh free.
+pub fn Editor.hold(edit self, refused: Opening) {
+  if edit @draft is some(draft) { draft.is_held = true }
+  if refused is :open and edit @review is some(review) { review.is_held = true }
+}
+
+fn Editor.check_not_held(self) {
+  if @draft is some(draft) and draft.is_held {
+    name = draft.name
+    fail Refusal(:mode, "the draft of {name} is held, so OPEN {name} to go back to it, or CLOSE it")
+  }
+
+  if @review?.is_held == true {
+    fail Refusal(:mode, "the refresh is held, so REFRESH again, or CLOSE it")
+  }
+}
+
 fn Editor.check_no_draft(self) {
   if @draft is some(draft) { fail Refusal(:mode, "CLOSE the draft of {draft.name} first") }
 }
 
 fn Editor.open(edit self, state: State, name: Name) -> Text {
   proved require @review is none
+
+  if edit @draft is some(draft) and draft.name == name {
+    draft.is_held = false
+    return reply.ok("resumed")
+  }
 
   @check_no_draft()
   published = state.schedules.get(name) else {
@@ -91,13 +121,14 @@ fn Editor.open(edit self, state: State, name: Name) -> Text {
 }
 
 pub fn Editor.acceptance(self, operator: Str, said_anyway: Bool) -> Acceptance {
-  claim succeeds == (@draft?.viewer is not none)
+  claim succeeds == (@draft?.viewer is not none and @draft?.is_held == false)
   claim if succeeds and @draft is some(draft) and draft.viewer is some(viewer) {
     identical(result.preview, viewer.preview)
       and result.base == draft.base
       and result.said_anyway == said_anyway
   }
 
+  @check_not_held()
   draft = @draft else fail no_draft()
   viewer = draft.viewer else fail no_preview()
   Acceptance { preview: viewer.preview, base: draft.base, operator, said_anyway }

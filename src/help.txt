@@ -9,6 +9,7 @@ HOLIDAY calendar 2027-12-25 [label]
 DELETE HOLIDAY calendar 2027-12-25, DELETE ZONE|CALENDAR|SCHEDULE name
 -- Operators: the draft
 OPEN name, SHOW, CLOSE
+  a refused OPEN or REFRESH holds the draft against edits and ACCEPT, until you OPEN it again
 SET ZONE name, SET SPAN first last, SET DURATION 1h30m, SET WEEKEND sat,sun|none
 SET DELAY 30m    starts every run that much later by the local clock, from 0m to 6h
 ADD|DROP RULE pattern [IN mar,sep] AT 09:00,17:30 [OR previous|next]
@@ -28,3 +29,4 @@ VIEW name            one job's preview, for NEXT, BACK, PAGE and LIST
 LIST changes         every job's added and removed runs, for NEXT, BACK and PAGE
 ACCEPT [ANYWAY]      publishes all of it, with a new version for each job that has changed
 CLOSE                discards it
+  a refused OPEN holds the refresh against ACCEPT, until you REFRESH again

@@ -300,7 +300,6 @@ test "an edit that's refused leaves the draft as it was" {
     expect status("ann", "SET DURATION 5m") == "ERR mode"
     expect send("ann", "OPEN job") == "OK new"
     for (request, code) in [
-      ("OPEN other", "mode"),
       ("SET ZONE nowhere", "missing"),
       ("ADD CALENDAR nowhere", "missing"),
       ("ADD AVOID nothing", "missing"),
@@ -313,6 +312,7 @@ test "an edit that's refused leaves the draft as it was" {
       ("SET DURATION 745h", "bad"),
       ("SET WEEKEND sat,", "bad"),
       ("ADD EXCLUDED 1970-01-01 9998-12-31", "full"),
+      ("OPEN other", "mode"),
     ] {
       expect (request, status("ann", request)) == (request, "ERR {code}")
     }

@@ -54,6 +54,15 @@ pub type DraftCommand =
 
 pub type Turn = next | back | to_page(Int) | to_listing(Listing)
 
+// The commands that ask for a draft or a refresh.
+pub type Opening = open | refresh
+
+// This goes by a line's first word alone, so it works on one that `parse` refuses.
+pub fn opening_of(line: [u8]) -> Opening? {
+  first = try line.words().first()
+  Opening.all.first_where(opening => first.equals_no_case_ascii(opening.name))
+}
+
 pub fn parse(line: [u8]) -> Request {
   text = line.utf8() else fail Refusal(:unknown, "that isn't UTF-8")
   lower = text.lower_ascii()

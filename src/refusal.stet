@@ -4,7 +4,7 @@ pub type Code =
   | unknown     // There's no such command.
   | denied      // The client has not logged in.
   | bad         // An argument is malformed or out of range.
-  | mode        // The command needs a draft, a preview or a refresh, or needs there to be none.
+  | mode        // The command needs a draft, a preview or a refresh, or none, or one is held.
   | missing     // What the command names doesn't exist.
   | incomplete  // The draft lacks a setting that a preview needs.
   | stale       // The preview is out of date.

@@ -5,6 +5,7 @@ type Review {
   refresh: Frozen<Refresh>,
   viewer: Viewer? = none,     // For the job that was viewed last.
   changes_page: Int? = none,  // Set while the changes are shown in place of that job.
+  is_held: Bool = false,
 }
 
 // Replaces the open refresh, unless this one is refused.
@@ -20,7 +21,10 @@ fn Editor.start_refresh(edit self, state: State, names: [Name]) -> Text {
   refresh_pages.overview(refresh.value)
 }
 
-pub fn Editor.open_refresh(self) -> Frozen<Refresh>? { @review?.refresh }
+pub fn Editor.refresh_to_accept(self) -> Frozen<Refresh>? {
+  @check_not_held()
+  @review?.refresh
+}
 
 fn Review.view(edit self, name: Name) -> Text {
   job = @refresh.jobs.get(name) else fail Refusal(:missing, "{name} isn't in the refresh")

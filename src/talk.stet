@@ -40,7 +40,7 @@ pub fn handle_connection(edit connection: listener.Connection, tokens: config.To
     if line.trim().is_empty() { continue }
     text = session.respond(edit connection, tokens, protocol.parse(line)) catch e {
       match e {
-        Refusal(refusal) => session.refuse(refusal)
+        Refusal(refusal) => session.refuse(line, refusal)
         error.Error(failure) => unsaved(failure)
         listener.EndReason(reason) => fail reason
       }
@@ -89,7 +89,7 @@ fn Session.respond(
       connection.flush()
       @editor.run(database.state(), command)
     }
-    :accept(said_anyway) if @editor.open_refresh() is some(refresh) => {
+    :accept(said_anyway) if @editor.refresh_to_accept() is some(refresh) => {
       operator = @require_operator()
       connection.flush()
       database.change(rules.no_caller(), (state, tx) => {
@@ -143,7 +143,9 @@ fn Session.log_in(edit self, socket: net.Conn, token: Str, tokens: config.Tokens
 
 fn Session.require_operator(self) -> Text { @operator else fail Refusal(:denied, "LOGIN first") }
 
-fn Session.refuse(edit self, refusal: Refusal) -> Text {
+fn Session.refuse(edit self, line: [u8], refusal: Refusal) -> Text {
+  if protocol.opening_of(line) is some(refused) { @editor.hold(refused) }
+
   // A stranger may be speaking another protocol, so its later lines mustn't run. An operator has
   // only made a typing mistake.
   if refusal.code is :unknown and @operator is none { @is_over = true }
