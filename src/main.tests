@@ -1705,7 +1705,7 @@ test "a run that has begun needs ANYWAY to be delayed onto a holiday and moved p
     send_all("ann", ["OPEN job", "SET DELAY 2h"])
     expect previewed_times("ann")
       == ["RUN 2030-12-27T01:00Z 2030-12-27T01:30Z", "RUN 2030-12-31T01:00Z 2030-12-31T01:30Z"]
-    expect previewed("ann", "NOTE") == [tuesday_repeated]
+    expect previewed("ann", "NOTE") == [tuesday_repeated, delay_note(1, "2030-12-24")]
     expect status("ann", "ACCEPT") == "ERR repeats"
 
     set_clock("2030-12-26T09:00:00Z")
@@ -1843,6 +1843,37 @@ test "a shorter delay that leaves the next run still to come is just published" 
     take_delay_off("daily AT 09:00,18:00", at: "05-15T{now}")
     expect previewed("ann", "NOTE") == [] and status("ann", "ACCEPT") == "OK"
     expect published_starts("job").size == runs
+  })
+}
+
+fn delay_note(days: Int, first: Str) -> Text {
+  "NOTE the delay drops or moves runs before excluded days: days={days} first={first}"
+}
+
+const all_of_december = "2030-12-01 2030-12-31"
+
+test "the preview counts the days whose runs a delay takes onto an excluded day" {
+  with_winter_holidays(() => {
+    draft_in_utc("job", all_of_december, "workdays AT 23:30", ["ADD CALENDAR uk", "SET DELAY 29m"])
+    expect notes_and_counts() == ["runs=21 overlaps=0 dropped=0 removed=0"]
+    send_all("ann", ["SET DELAY 1h"])
+    expect notes_and_counts()
+      == [delay_note(2, "2030-12-24"), "runs=19 overlaps=0 dropped=2 removed=0"]
+
+    send_all("ann", ["ACCEPT", "REFRESH job"])
+    expect lines_of(send("ann", "VIEW job"), "NOTE") == [delay_note(2, "2030-12-24")]
+    send_all("ann", ["ACCEPT", "OPEN job", "ADD CANCELED 2030-12-24"])
+    expect previewed("ann", "NOTE") == [delay_note(1, "2030-12-31")]
+  })
+}
+
+test "the preview says when a delay moves a run to an earlier time" {
+  with_winter_holidays(() => {
+    rule = "monthly 25 day AT 18:00 OR previous"
+    draft_in_utc("job", all_of_december, rule, ["ADD CALENDAR uk", "SET DELAY 6h"])
+    expect previewed_times("ann") == ["RUN 2030-12-24T00:00Z 2030-12-24T00:30Z"]
+    expect previewed("ann", "NOTE") == [delay_note(1, "2030-12-24")]
+    expect status("ann", "ACCEPT") == "OK"
   })
 }
 
