@@ -510,3 +510,31 @@ test "the notes of a repeated or a missed run agree with the slow model" (
   expect preview.miss?.is_lost
     == missed.map(_ => model.empties_next_day(starts) or model.loses_to_delay(calls))
 }
+
+// It compares the draft with the same one with no delay. Few samples have a run that's delayed past
+// midnight, so each is given one.
+test "the note of runs that a delay drops or moves agrees with the slow model" (
+  drawn: Sample,
+  delay: DrawnDelay,
+  move: Move,
+) {
+  late = DrawnRule { repeat: :weekly([:mon, :fri]), move, times: [47], months_off: none }
+  sample = Sample { ..drawn, delay, rules: drawn.rules.first_items(2) + [late] }
+  if not sample.can_be_drafted() { return }
+  model = Model(sample)
+  (undelayed, _) = Model(Sample { ..sample, delay: none }).plan()
+  days = undelayed
+    .filter(call => call.landed >= model.day_at(sample.now_instant()))
+    .filter(call => model.is_barred(call.landed, call.minutes + sample.delay_minutes()))
+    .map(call => call.landed)
+
+  var expected = List<Text>()
+  if days.min() is some(first) {
+    counts = "days={Set.of(days).size} first={model.on(first).date}"
+    expected.push("the delay drops or moves runs before excluded days: {counts}")
+  }
+
+  notes = warnings.find(sample.preview(), sample.sources(), sample.now_instant())
+  expect notes.filter(note => note.starts_with("the delay ")) == expected
+  expect notes.last_items(expected.size) == expected
+}
