@@ -27,6 +27,7 @@ The delay's ticket doesn't say what happens past midnight. Such a run starts on 
 ## Other rules
 - A run that a delay takes past midnight starts on the next day, even at the weekend. Its pattern, `IN`, the span, the canceled days and `LIST dropped` go by its day before the delay.
 - If that next day is excluded, the run moves as its `OR` says, until neither day is. With no `OR` it's dropped, unless its pattern is `monthly N workday`, which never loses a run to a holiday. That moves later if N counts from the month's start, and earlier if from its end.
+- The note of runs that a delay drops or moves counts today even if that run's time has passed. It doesn't count a day that's canceled or outside the span, and a refresh has it too.
 - A `SET DELAY` or an `ADD RULE` is `ERR bad` if a rule for the last working day would then start after midnight. That's `monthly last workday`, or `monthly last day` with `OR previous`.
 - A draft's first run may be a repeat if it's new, a delay takes it past midnight, and the job has run since its typed time, on the day that it would have with no delay. If several days' runs are moved together, that's the earliest of them.
 - The checks for a repeat and a lost run go by the days on which runs start. So a delay that first takes a job past midnight, or brings it back, can need `ANYWAY` though it's harmless.

@@ -88,6 +88,10 @@ A run that's delayed past midnight starts on the next day, even if that's at the
 - **No run starts on an excluded day.** It moves as its `OR` says, to the nearest working day that isn't followed by one. With no `OR`, it's dropped as `delayed-onto-excluded-day`. But a `monthly N workday` run moves even then: later if N is positive, and otherwise earlier.
 - **A run for the last working day of the month starts on that day.** `SET DELAY` or `ADD RULE` is `ERR bad` if it would take `monthly last workday`, or `monthly last day` with `OR previous`, past midnight.
 
+A run that's moved off an excluded day can even start earlier than it would with no delay. So the preview counts the days, from today on, on which the draft would have a run with no delay, but the delay takes that run onto an excluded day. The note doesn't stop an `ACCEPT`:
+
+    NOTE the delay drops or moves runs before excluded days: days=2 first=2030-12-24
+
 ## Changing a job that has run
 A changed holiday can move a run that has happened to a later day, or one that's still to come into the past. So a preview compares the draft with the job's *last run*, which is its latest that has begun, under any version. A run is *new* if the published timetable lacks it, and days are those of the draft's zone.
 

@@ -2470,6 +2470,13 @@ fn Payroll.may_run(self, holidays: Set<Int>) -> Int {
   (day - 27) * 24 + @at + @delay()
 }
 
+// Returns the note, if the delay takes May's run onto a holiday and its day isn't over.
+fn Payroll.delay_notes(self, holidays: Set<Int>, now: Int) -> List<Text> {
+  day = 27 + Payroll { ..self, wanted_delay: 0 }.may_run(holidays) / 24
+  is_noted = @at + @delay() >= 24 and holidays.has(day + 1) and day >= 27 + now / 24
+  if is_noted { [delay_note(1, "2030-05-{day}")] } else { [] }
+}
+
 test "however its holidays change, a plain ACCEPT never repeats or loses a month-end run" (
   payroll: Payroll,
   first_holidays: List<LateMayDay>,
@@ -2504,21 +2511,22 @@ test "however its holidays change, a plain ACCEPT never repeats or loses a month
       send_all("ann", ["OPEN pay"])
       notes = previewed("ann", "NOTE")
       drafted = payroll.may_run(holidays)
+      last_notes = payroll.delay_notes(holidays, now)
       if published <= now < drafted {
-        expect notes == [
-          "NOTE the run at {payroll.in_utc(drafted)}Z may repeat the one at {payroll.in_utc(published)}Z",
-        ]
+        expect notes
+          == [
+            "NOTE the run at {payroll.in_utc(drafted)}Z may repeat the one at {payroll.in_utc(published)}Z",
+          ] + last_notes
 
         expect status("ann", "ACCEPT") == "ERR repeats"
       } else if published <= now {
         expect status("ann", "ACCEPT") == "OK"
       } else if now < drafted {
-        expect notes == [] and status("ann", "ACCEPT") == "OK"
+        expect notes == last_notes and status("ann", "ACCEPT") == "OK"
         expect published_starts("pay")[0] == "{payroll.in_utc(drafted)}Z"
         published = drafted
       } else {
-        expect notes
-          == ["NOTE the run at {payroll.in_utc(drafted)}Z has passed, and the job didn't run then"]
+        expect notes == [passed_note("{payroll.in_utc(drafted)}Z")] + last_notes
         expect status("ann", "ACCEPT") == "ERR misses"
       }
     }

@@ -195,6 +195,19 @@ pub fn Job.times_at(self, start: Instant) -> List<TimeOfDay> {
   @times_on(day).filter(time => @zone.resolve(day, time) == start)
 }
 
+// Returns the days, from `today` on, that would have a run with no delay which the delay takes onto
+// an excluded day.
+pub fn Job.days_displaced(self, today: Int) -> List<Day> {
+  late_rules = @rules.filter(rule => @has_times(rule, is_overnight: true))
+  if late_rules.is_empty() { return [] }
+  List.filled_by(@span.size(), i => Day(@span.first + i)).filter(day => {
+    day >= today
+      and not @workdays.allows(day, is_overnight: true)
+      and not @canceled.has(day)
+      and late_rules.any(rule => rule.fires_on(day, @workdays))
+  })
+}
+
 // Returns when a run with this own day and typed time would start, given a delay.
 pub fn Job.start_with(self, delay: Delay, day: Day, typed: TimeOfDay) -> Instant {
   @zone.resolve(day + (typed + delay) / minutes_per_day, (typed + delay) % minutes_per_day)

@@ -8,6 +8,7 @@ pub fn find(preview: Preview, sources: Sources, now: Instant) -> List<Text> {
     + repeated_run(preview)
     + missed_run(preview)
     + running_overlaps(preview)
+    + displaced_runs(preview, now)
 }
 
 // A calendar or a table of clock changes that has run out looks just like a year with none.
@@ -74,4 +75,10 @@ fn running_overlaps(preview: Preview) -> List<Text> {
     (since, start) = (format_instant(overlap.since), format_instant(overlap.start))
     "the run in progress since {since} overlaps {overlap.rival}@{start}"
   })
+}
+
+fn displaced_runs(preview: Preview, now: Instant) -> List<Text> {
+  days = preview.job.days_displaced(preview.job.zone.day_at(now))
+  first = date_of(days.first() else return [])
+  ["the delay drops or moves runs before excluded days: days={days.size} first={first}"]
 }
