@@ -2141,6 +2141,28 @@ test "the longest run can start in the last minute of the last day, in the furth
   })
 }
 
+test "a job can have a run in progress from each minute of 31 days, and remembers them all" {
+  set_time_limit(120s)
+  with_long_pay(() => {
+    draft_in_utc("job", "2030-04-30 2030-06-02", "once 2030-05-01 AT 00:00", ["SET DURATION 744h"])
+    for rule in 0..5 {
+      times = List
+        .filled_by(288, i => rule * 288 + i)
+        .map(minute => "{(minute / 60).zero_pad(2)}:{(minute % 60).zero_pad(2)}")
+      send_all("ann", ["ADD RULE daily AT {times.join(",")}"])
+    }
+
+    send_all("ann", ["PREVIEW", "ACCEPT"])
+    set_clock("2030-05-31T12:00:00Z")
+    send_all("ann", ["OPEN job", "PREVIEW"])
+    expect send("ann", "ACCEPT").ends_with(" runs=3599") and published_starts("backup").size == 1
+    restart()
+    send_all("ann", ["OPEN job", "ADD AVOID backup"])
+    expect previewed("ann", "NOTE")
+      == [overlap_note("2030-04-30T23:01Z", "backup", "2030-05-31T23:00Z")]
+  })
+}
+
 test "a rule can have 288 times, and a line 8,192 bytes" {
   with_server(() => {
     times = List.filled_by(289, i => "0{i / 60}:{(i % 60).zero_pad(2)}")

@@ -1,6 +1,6 @@
 #!/usr/bin/env python3
-# Runs the built server: the largest schedule, many readers during a republish, the longest delay, a
-# kill and a SIGTERM. The test runner sets PROGRAM and PORT.
+# Runs the built server: the largest schedule, many readers during a republish, the longest delay and
+# a shorter one, a kill and a SIGTERM. The test runner sets PROGRAM and PORT.
 import datetime
 import os
 import socket
@@ -123,6 +123,18 @@ def publish_delayed(operator):
     return previewed
 
 
+def check_shorter_delay(operator):
+    """The last day's late runs are noted once the next is excluded, and a shorter delay saves them."""
+    for request in ["OPEN largest", f"ADD EXCLUDED {day(3400)}"]:
+        operator.ask(request)
+    note = f"NOTE the delay drops or moves runs before excluded days: days=1 first={day(3399)}"
+    assert note in operator.ask("PREVIEW")[0]
+    operator.ask("SET DELAY 1m")
+    lines, summary = operator.ask("PREVIEW")
+    assert note not in lines and " runs=50000 " in summary, summary
+    operator.ask("ACCEPT")
+
+
 def main():
     server = start_server()
     try:
@@ -143,6 +155,7 @@ def main():
         server = start_server()
         assert Client().ask("TIMETABLE largest")[0] == delayed
         assert Client(log_in=True).ask("REFRESH largest")[1] == "OK jobs=1 changed=0"
+        check_shorter_delay(Client(log_in=True))
 
         server.terminate()
         assert server.wait(timeout=20) == 0
