@@ -84,6 +84,21 @@ pub fn find_miss(
   Miss { start, is_lost }
 }
 
+// Whether a run with this own day has passed, and with the published delay is published and to
+// come.
+spec fn is_brought_past(
+  job: Job,
+  day: Day,
+  published: Timetable,
+  delay: Delay,
+  now: Instant,
+) -> Bool {
+  any rule in job.rules, typed in rule.times {
+    was = job.start_with(delay, day, typed)
+    job.has_passed(rule, day, typed, now) and was > now and published.starts.has(was)
+  }
+}
+
 // Whether one of the draft's runs has passed, and is published for a time that's still to come.
 fn shorter_delay_loses_run(
   job: Job,
@@ -92,32 +107,42 @@ fn shorter_delay_loses_run(
   published_delay: Delay,
   now: Instant,
 ) -> Bool {
+  claim if job.delay < published_delay
+      and any start in published.starts { start > now and not draft.starts.has(start) } {
+    result or every day: Day {
+      not is_brought_past(job, day, published, published_delay, now)
+    }
+  }
+
   upcoming = published.starts_after(now)
   if job.delay >= published_delay or upcoming.all(start => draft.has_start(start)) { return false }
 
   var moved_to: Day? = none  // Where a run goes from this day, if it's overnight and moves on.
   for day in reverse job.span.first..max(job.span.last, published.span.last) + 1 {
+    invariant if moved_to is some(later) { later >= day }
+    invariant every done: Day {
+      if done >= day {
+        not is_brought_past(job, done, published, published_delay, now)
+      }
+    }
+
     if job.workdays.suits(day, is_overnight: true) { moved_to = day }
 
     // These two save work. No zone is as much as a day from UTC.
     if (day - 1) * minutes_per_day > now { continue }
     if ((moved_to else day) + 3) * minutes_per_day <= now { break }
-    for rule in job.rules {
-      for typed in rule.times {
-        if not job.has_passed(rule, day, typed, now) { continue }
+    is_lost = job.rules.any(rule => rule.times.any(typed => {
+      // Its own day is tried too, since the holiday that would move it may be new.
+      landed = if rule.moves_on(typed, published_delay) { moved_to else day } else { day }
+      job.has_passed(rule, day, typed, now) and [day, landed].any(own => {
+        was = job.start_with(published_delay, own, typed)
+        was > now
+          and (published.has_start(was)
+            or may_be_next(job, rule, typed, upcoming[0], published_delay, now))
+      })
+    }))
 
-        // Its own day is tried too, since the holiday that would move it may be new.
-        landed = if rule.moves_on(typed, published_delay) { moved_to else day } else { day }
-        for own in [day, landed] {
-          was = job.start_with(published_delay, own, typed)
-          if was <= now { continue }
-          if published.has_start(was)
-              or may_be_next(job, rule, typed, upcoming[0], published_delay, now) {
-            return true
-          }
-        }
-      }
-    }
+    if is_lost { return true }
   }
 
   false
@@ -208,4 +233,27 @@ pub proof fn run_moved_into_past_is_found(
   claim find_miss(job, draft, published, published_delay, now) is some(miss)
     and miss.is_lost
     and job.zone.resolve(day, time) <= miss.start <= now
+}
+
+// If a shorter delay brings a run to a time that has passed, and so takes away its published start,
+// it's found to be lost. That holds whatever other runs the job has.
+pub proof fn run_lost_to_shorter_delay_is_found(
+  job: Job,
+  draft: Timetable,
+  published: Frozen<Timetable>,
+  published_delay: Delay,
+  now: Instant,
+  day: StartDay,
+  time: TimeOfDay,
+  was_day: StartDay,
+  was_time: TimeOfDay,
+) {
+  spec was = job.zone.resolve(was_day, was_time)
+
+  require job.delay < published_delay
+  require was_day * 1_440 + was_time - published_delay == day * 1_440 + time - job.delay
+  require job.calls_for(day, time), job.zone.resolve(day, time) <= now
+  require was > now, published.starts.has(was), not draft.starts.has(was)
+
+  claim find_miss(job, draft, published, published_delay, now) is some(miss) and miss.is_lost
 }

@@ -38,6 +38,19 @@ pub type Editor { draft: Draft? = none, review: Review? = none }
 pub fn Editor.new() -> Editor { Editor {} }
 
 pub fn Editor.run(edit self, state: State, command: DraftCommand) -> Text {
+  // A held draft keeps its schedule, and stays held until it's closed or opened by its own name.
+  claim if old @draft is some(was) and was.is_held and command is not :close {
+    @draft is some(draft)
+      and draft.name == was.name
+      and identical(draft.schedule, was.schedule)
+      and (draft.is_held or command == :open(was.name))
+  }
+
+  // A held refresh stays held until it's closed or replaced.
+  claim if (old @review)?.is_held == true and @review?.is_held != true {
+    succeeds and command is :close | :refresh(_)
+  }
+
   if command is :change(_) { @check_not_held() }
   if @review is not none and command is :open(_) | :show | :change(_) | :preview {
     fail Refusal(:mode, "ACCEPT or CLOSE the refresh first")

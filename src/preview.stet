@@ -8,7 +8,7 @@ import ./names { Name }
 import ./planner { Job }
 import ./refusal { Refusal }
 import ./schedules { Delay, Schedule }
-import ./timetables { Timetable }
+import ./timetables { Run, Timetable }
 import ./workdays { Workdays }
 import ./zones { Zone }
 
@@ -121,6 +121,13 @@ pub fn Preview.new(name: Name, schedule: Schedule, sources: Sources, now: Instan
 
   claim if succeeds {
     every i in 1..result.overlapping.size { result.overlapping[i - 1] < result.overlapping[i] }
+  }
+
+  // It finds an overlap exactly when a run in progress shares time with a rival's that isn't over.
+  claim if succeeds {
+    result.running_overlaps.is_empty() == not any rival in sources.rivals {
+      sources.replaced is some(replaced) and meets_while_running(replaced.value, rival, now)
+    }
   }
 
   // It lists just the upcoming published runs that it doesn't have.
@@ -237,8 +244,19 @@ pub fn overlapping_starts(timetable: Timetable, rivals: [Rival]) -> List<Instant
   timetable.starts.filter(start => not clear_set.has(start))
 }
 
+spec fn meets_while_running(published: Timetable, rival: Rival, now: Instant) -> Bool {
+  any own: Run, theirs: Run {
+    published.has_run(own)
+      and rival.timetable.has_run(theirs)
+      and own.start <= now
+      and max(now, theirs.start) < min(own.end(), theirs.end())
+  }
+}
+
 // A run in progress that meets any of a rival's runs that aren't over meets the earliest of them.
 fn running_overlap(published: Timetable, rival: Rival, now: Instant) -> RunningOverlap? {
+  claim (result is not none) == meets_while_running(published, rival, now)
+
   theirs = try rival.timetable.first_run_ending_after(now)
   own = try published.first_run_ending_after(max(now, theirs.start))
   if own.start > now { return none }

@@ -22,6 +22,8 @@ fn Editor.start_refresh(edit self, state: State, names: [Name]) -> Text {
 }
 
 pub fn Editor.refresh_to_accept(self) -> Frozen<Refresh>? {
+  claim if @review is some(review) { fails == review.is_held }
+
   @check_not_held()
   @review?.refresh
 }

@@ -89,6 +89,13 @@ pub fn Timetable.runs_begun_by(self, now: Instant) -> List<Run> {
 
 // Returns what the next version keeps as its outlasted runs.
 pub fn Timetable.runs_outlasted_at(self, now: Instant) -> List<Run> {
+  // No run in progress is forgotten.
+  claim every run: Run {
+    if @has_run(run) and run.start <= now < run.end() {
+      @runs_begun_by(now).has(run) or result.has(run)
+    }
+  }
+
   kept = @runs_begun_by(now)
   going = @starts
     .filter(start => start <= now < start + @duration)
@@ -98,13 +105,28 @@ pub fn Timetable.runs_outlasted_at(self, now: Instant) -> List<Run> {
 
 // Returns the earliest run, of any version, that isn't over at an instant.
 pub fn Timetable.first_run_ending_after(self, instant: Instant) -> Run? {
-  var first = @starts.get(@starts.partition_point(start => start + @duration <= instant))
+  claim if result is some(first) { @has_run(first) and first.end() > instant }
+  claim every run: Run {
+    if @has_run(run) and run.end() > instant { result is some(first) and first.start <= run.start }
+  }
+
+  own = @starts.get(@starts.partition_point(start => start + @duration <= instant))
     .map(start => Run { start, duration: @duration })
-  for runs in [@earlier_runs[..], @outlasted_runs[..]] {
-    for run in runs {
-      if run.end() > instant and (first is not some(found) or run.start < found.start) {
-        first = run
-      }
+  earliest_of(earliest_of(own, @earlier_runs, instant), @outlasted_runs, instant)
+}
+
+// Returns the earliest of a run and those others that end after an instant.
+fn earliest_of(run: Run?, others: [Run], instant: Instant) -> Run? {
+  var first = run
+  for done, other in others {
+    invariant first == run or (first is some(found) and others.has(found) and found.end() > instant)
+    invariant if run is some(given) { first is some(found) and found.start <= given.start }
+    invariant every seen in others[..done] {
+      if seen.end() > instant { first is some(found) and found.start <= seen.start }
+    }
+
+    if other.end() > instant and (first is not some(found) or other.start < found.start) {
+      first = other
     }
   }
 
