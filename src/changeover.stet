@@ -84,22 +84,22 @@ pub fn find_miss(
   Miss { start, is_lost }
 }
 
-// Whether a run with this own day has passed, and with the published delay is published and to
-// come.
+// Whether a rule's run with this own day has passed, and is published for a time that's to come.
 spec fn is_brought_past(
   job: Job,
+  rule: Rule,
   day: Day,
   published: Timetable,
-  delay: Delay,
+  published_delay: Delay,
   now: Instant,
 ) -> Bool {
-  any rule in job.rules, typed in rule.times {
-    was = job.start_with(delay, day, typed)
+  any typed: TimeOfDay {
+    was = job.start_with(published_delay, day, typed)
     job.has_passed(rule, day, typed, now) and was > now and published.starts.has(was)
   }
 }
 
-// Whether one of the draft's runs has passed, and is published for a time that's still to come.
+// Follows each of the draft's runs that has passed to the start that the published delay gives it.
 fn shorter_delay_loses_run(
   job: Job,
   draft: Timetable,
@@ -109,43 +109,61 @@ fn shorter_delay_loses_run(
 ) -> Bool {
   claim if job.delay < published_delay
       and any start in published.starts { start > now and not draft.starts.has(start) } {
-    result or every day: Day {
-      not is_brought_past(job, day, published, published_delay, now)
+    result or every rule in job.rules, day: Day {
+      not is_brought_past(job, rule, day, published, published_delay, now)
     }
   }
 
   upcoming = published.starts_after(now)
   if job.delay >= published_delay or upcoming.all(start => draft.has_start(start)) { return false }
 
-  var moved_to: Day? = none  // Where a run goes from this day, if it's overnight and moves on.
+  var suited: Day? = none  // The first day, from this one on, that suits an overnight run.
   for day in reverse job.span.first..max(job.span.last, published.span.last) + 1 {
-    invariant if moved_to is some(later) { later >= day }
-    invariant every done: Day {
+    invariant if suited is some(later) { later >= day }
+    invariant every rule in job.rules, done: Day {
       if done >= day {
-        not is_brought_past(job, done, published, published_delay, now)
+        not is_brought_past(job, rule, done, published, published_delay, now)
       }
     }
 
-    if job.workdays.suits(day, is_overnight: true) { moved_to = day }
+    if job.workdays.suits(day, is_overnight: true) { suited = day }
+    moved_to = suited else day
 
     // These two save work. No zone is as much as a day from UTC.
     if (day - 1) * minutes_per_day > now { continue }
-    if ((moved_to else day) + 3) * minutes_per_day <= now { break }
-    is_lost = job.rules.any(rule => rule.times.any(typed => {
-      // Its own day is tried too, since the holiday that would move it may be new.
-      landed = if rule.moves_on(typed, published_delay) { moved_to else day } else { day }
-      job.has_passed(rule, day, typed, now) and [day, landed].any(own => {
-        was = job.start_with(published_delay, own, typed)
-        was > now
-          and (published.has_start(was)
-            or may_be_next(job, rule, typed, upcoming[0], published_delay, now))
-      })
-    }))
-
-    if is_lost { return true }
+    if (moved_to + 3) * minutes_per_day <= now { break }
+    if job.rules.any(
+      rule => loses_run_of(job, rule, day, moved_to, published, published_delay, now)
+    ) {
+      return true
+    }
   }
 
   false
+}
+
+// Looks at one rule's runs with this own day. An overnight one that moves on goes to `moved_to`.
+fn loses_run_of(
+  job: Job,
+  rule: Rule,
+  day: Day,
+  moved_to: Day,
+  published: Timetable,
+  published_delay: Delay,
+  now: Instant,
+) -> Bool {
+  claim result or not is_brought_past(job, rule, day, published, published_delay, now)
+
+  next = published.starts_after(now).first() else return false
+  job.passed_times(rule, day, now).any(typed => {
+    // Its own day is tried too, since the holiday that would move it may be new.
+    landed = if rule.moves_on(typed, published_delay) { moved_to } else { day }
+    [day, landed].any(own => {
+      was = job.start_with(published_delay, own, typed)
+      was > now
+        and (published.has_start(was) or may_be_next(job, rule, typed, next, published_delay, now))
+    })
+  })
 }
 
 // Whether a passed run with this rule and typed time may be the next published one, though other

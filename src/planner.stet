@@ -214,11 +214,26 @@ pub fn Job.start_with(self, delay: Delay, day: Day, typed: TimeOfDay) -> Instant
 }
 
 // Whether a rule gives the job a run with this own day and typed time, whose start has passed.
-pub fn Job.has_passed(self, rule: Rule, day: Day, typed: TimeOfDay, now: Instant) -> Bool {
+pub spec fn Job.has_passed(self, rule: Rule, day: Day, typed: TimeOfDay, now: Instant) -> Bool {
   @span.has(day)
     and not @canceled.has(day)
-    and @start_with(@delay, day, typed) <= now
+    and rule.times.has(typed)
     and rule.fires_on(day, @workdays, is_overnight: typed + @delay >= minutes_per_day)
+    and @start_with(@delay, day, typed) <= now
+}
+
+// Returns the typed times of a rule's runs with this own day whose starts have passed.
+pub fn Job.passed_times(self, rule: Rule, day: Day, now: Instant) -> List<TimeOfDay> {
+  claim every typed: TimeOfDay { result.has(typed) == @has_passed(rule, day, typed, now) }
+
+  if not @span.has(day) or @canceled.has(day) { return [] }
+
+  // Each of these can mean searching a long stretch of holidays, so they're only asked once.
+  fires = rule.fires_on(day, @workdays)
+  fires_overnight = rule.fires_on(day, @workdays, is_overnight: true)
+  rule.times
+    .filter(typed => if typed + @delay >= minutes_per_day { fires_overnight } else { fires })
+    .filter(typed => @start_with(@delay, day, typed) <= now)
 }
 
 // ## What an operator can count on
