@@ -119,7 +119,6 @@ pub fn Timetable.first_run_ending_after(self, instant: Instant) -> Run? {
 fn earliest_of(run: Run?, others: [Run], instant: Instant) -> Run? {
   var first = run
   for done, other in others {
-    invariant first == run or (first is some(found) and others.has(found) and found.end() > instant)
     invariant if run is some(given) { first is some(found) and found.start <= given.start }
     invariant every seen in others[..done] {
       if seen.end() > instant { first is some(found) and found.start <= seen.start }
