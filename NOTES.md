@@ -1,10 +1,8 @@
 # Notes
 
 ## Open questions
-The delay's ticket doesn't say what happens past midnight. Such a run starts on the next day, except where that would break rule 3 or 4. Are these the answers that you want?
-- **Should a delay that takes a month-end run past midnight be refused?** It is, for rule 4, so `pay` at 18:00 can have 359m and not 6h. It could instead start at 23:59, sooner than you asked.
-- **Should a run that's delayed onto an excluded day be moved or dropped, like one that's due on it?** It is, for rule 3. So a `daily` job with no `OR` loses two runs to a holiday: the holiday's own, and the one from the night before.
-- **Should the span and the canceled days go by a run's day before the delay?** They do, so that a delay neither revives a canceled run nor loses the span's last one. But a run can then start early on a canceled day, or on the day after the span.
+- **Should a shorter delay also need `ANYWAY` if the run that it loses isn't the next one?** It does. That can happen once the next run is canceled, or if a holiday had moved the lost one behind it.
+- **If a holiday merges a delayed run with another day's, is it still that run?** It is. So with `daily AT 23:00 OR next`, the run after a holiday can be a repeat of the eve's, or be lost to a shorter delay, though its own day has a run either way.
 
 ## Rules that must always hold
 1. The times that are published are exactly the times that I previewed.
@@ -14,7 +12,7 @@ The delay's ticket doesn't say what happens past midnight. Such a run starts on 
 5. If my job would run at the same time as one that it must avoid, the preview says so.
 6. I can't accept a preview that's out of date, or overwrite a colleague's work without knowing.
 7. Once I'm told that a timetable is published, it survives a crash, and nobody ever reads half of it.
-8. No change of holidays gives my month-end job a second run in a month, unless I say `ANYWAY`.
+8. No change of holidays gives my month-end job a second run in a month, unless I say `ANYWAY`. With several rules, another run can hide it. That includes a `once` rule that made up for a lost run.
 9. If a new holiday moves my month-end run to a time in the span that has passed, on a later day than the job's last run or before it has ever run, the preview says so, and I must say `ANYWAY`. With several rules, another run can hide it.
 10. A run that has begun counts for overlaps until it ends, in either job's preview.
 11. A refresh is published whole or not at all, for any reader and after any crash, with just the times that it previewed.
@@ -31,7 +29,8 @@ The delay's ticket doesn't say what happens past midnight. Such a run starts on 
 - A `SET DELAY` or an `ADD RULE` is `ERR bad` if a rule for the last working day would then start after midnight. That's `monthly last workday`, or `monthly last day` with `OR previous`.
 - A draft's first run may be a repeat if it's new, a delay takes it past midnight, and the job has run since its typed time, on the day that it would have with no delay. If several days' runs are moved together, that's the earliest of them.
 - The checks for a repeat and a lost run go by the days on which runs start. So a delay that first takes a job past midnight, or brings it back, can need `ANYWAY` though it's harmless.
-- A shorter delay needs `ANYWAY` if it brings any published run that's still to come to a time that has passed, even one that a holiday had moved, or one whose place another run takes. It doesn't if the draft keeps every published time. The run is cured by canceling its own day in the draft.
+- A shorter delay needs `ANYWAY` if it brings any published run that's still to come to a time that has passed, even one that a holiday had moved, or one whose place another run takes. It doesn't if the draft keeps every published time. Canceling the run's own day in the draft says that you don't want it.
+- If the same draft also retypes a rule, changes the zone or loses a holiday, a passed run can't be matched with its published start. It counts as lost if the published delay would leave it still to come, and the next published run either would have passed with the shorter delay, or looks to be that run moved on.
 - A job whose time the clocks skip runs as soon as they've changed, so 02:30 becomes 03:00. If they jump into the next day, it runs in the minute before they do. A repeated time runs the first time round.
 - The weekend isn't excluded. A daily job runs then, but an `OR` never moves a run onto it, and it has no working days.
 - Editing takes an operator's token, and anyone who can connect may read.

@@ -107,10 +107,13 @@ A changed holiday can move a run that has happened to a later day, or one that's
 - To make up for a lost run, add a `once` rule for a time that's still to come, on a day that isn't excluded, as in `ADD RULE once 2030-05-30 AT 21:00`. That still needs `ANYWAY` if the next published run's day is left empty.
 
 These checks are simple, and have limits:
-- They sometimes warn of a harmless change of rules, such as moving a weekly job from Monday to Tuesday, or delaying a job past midnight.
-- They can miss a case in a job with several rules, or several times a day. Another run can be the last, the first or the latest to have passed, or can fill the day that a run has left. So read `LIST removed` as well.
-- A run that's moved back to the day of the last run or before it, as by a whole month of holidays, is only listed as removed.
-- Deleting a schedule forgets its last run.
+- They sometimes warn of a harmless change of rules, such as moving a weekly job from Monday to Tuesday, or delaying a job past midnight. So a weekly job that has just run and is delayed past midnight can still get `ERR repeats`, for next week's run, after you cancel the repeat.
+- Apart from the check of a shorter delay, they can miss a case in a job with several rules, or several times a day. Another run can be the last, the first or the latest to have passed, or can fill the day that a run has left. A run that's lost that way is in `LIST removed`, but a repeat is only among the runs.
+- A `once` rule that makes up for a lost run is such a second rule. If the holiday is deleted after it has run, the month-end run comes back with no note, so cancel its day.
+- A run that's moved back to the day of the last run or before it, as by a whole month of holidays, is only listed as removed. So is the 18:00 run of `monthly last workday AT 09:00,18:00`, if its day is excluded at noon.
+- A new span that starts today leaves out a run that was delayed from yesterday. That's only listed as removed.
+- Correcting a zone can put the last run on another day. A job at 00:30 that ran an hour early, before midnight by the new table, then runs again with no note.
+- Deleting a schedule forgets its last run, so a new one of the same name can repeat it.
 
 ## A run in progress
 If the job's run in progress shares time with a rival's run that isn't over, the preview says so, and a draft's plain `ACCEPT` gets `ERR overlaps`:
@@ -155,6 +158,15 @@ The console can't know whether a table of clock changes is complete. The preview
 
 `TIMETABLE` has only the previewed runs, so a new version lacks those that began before it was accepted. A follower should read ahead, and start any run that fell due before it saw the new version.
 
+## Other limits
+- Only `monthly last workday`, and `monthly last day` with `OR previous`, are kept from being delayed past midnight. `monthly 31 day IN dec` with `OR previous` isn't, and can start in January.
+- Canceling goes by a run's own day. With `daily AT 18:00` and a delay of 6h, canceling the 25th leaves a run at 00:00 on the 25th, and none on the 26th.
+- A canceled day only drops the runs that land on it. If it then becomes a holiday, its month-end run moves to the day before, and a refresh only lists that as added.
+- If a holiday takes a `monthly last workday` run to before the span's first day, it's only listed as removed. A `once` rule for a day outside the span gives no run. Neither is in `LIST dropped`.
+- A calendar is only checked for the years of the span. If that ends on 31 December, no note says that New Year's Day is missing, though it could move a run into the span, or a run could be delayed onto it.
+- `HOLIDAY` saves one day, and takes a second date as its label.
+- `ZONE` replaces the saved table with no conflict, even one that a colleague has just saved.
+
 ## What's proved
 The proofs cover calls that return, and take the store's word for what its tables do.
 
@@ -171,16 +183,19 @@ The proofs cover calls that return, and take the store's word for what its table
 Those are about one timetable. **From one version to the next,** whatever the holidays are now:
 - Take a job whose one rule is `monthly last workday` at one time, and whose last run was at that time, with the draft's delay, in the same zone. If a draft has a new run in the month of that run, a repeat is found.
 - If the day of the next published run is now excluded, and the draft calls for a run whose time has passed, on a later day than the last run or with no last run, a lost run is found. That holds for any rules.
+- If a shorter delay brings a run to a time that has passed, and the draft lacks the upcoming start that it was published with, a lost run is found. That holds whatever other runs the job has. It's proved of a run whose published start is its own day and typed time plus the published delay, in the draft's zone, and only tested of one that a holiday had moved or that's retyped.
 
 Other repeats and lost runs are only tested, and so is that a harmless change isn't taken for one.
 
 **Previewing and accepting:**
 - A preview is of the draft as it is now. It's given the saved zone, each of the draft's calendars and each rival, whichever of the two jobs names the other. It's only refused if its zone, its span, its duration or a calendar is missing, or it has over 50,000 runs.
-- A run counts as an overlap exactly when it shares time with a rival's run, even one that began before that rival was last accepted. A published run counts as removed exactly when it's upcoming and the draft lacks it.
+- An upcoming run counts as an overlap exactly when it shares time with a rival's run, even one that began before that rival was last accepted. A published run counts as removed exactly when it's upcoming and the draft lacks it.
+- An overlap of a run in progress is found exactly when such a run shares time with a rival's run that isn't over, among the runs that the two timetables have or remember. Which runs and rivals the notes name is only tested.
 - An accepted draft stores the very timetable that its preview holds, with no run that's already past, and changes no other schedule. It only replaces the version that it was opened from.
-- Whatever was saved since the preview, it's only accepted if its zone, calendars and rivals are still those that it was given. So no run is then on a saved holiday, and an overlap with a saved rival needs `ANYWAY` (src/freshness.stet).
+- Whatever was saved since the preview, it's only accepted if its zone, calendars and rivals are still those that it was given. So no run is then on a saved holiday, and an upcoming run's overlap with a saved rival needs `ANYWAY` (src/freshness.stet).
 - A preview isn't accepted if one of the job's published runs has begun since it was made.
 - A preview is accepted if it has the same rivals, no change has been saved to them or to its zone, calendars or schedule, its runs and those that it takes away are all to come, and there's room. If it has found an overlap, a repeat or a lost run, it's only accepted with `ANYWAY`. A refusal changes nothing.
+- A held draft keeps its schedule, and stays held until it's closed or opened by its own name. A held refresh stays held until it's closed or replaced. Neither is handed over to be published. That a refused `OPEN` or `REFRESH` starts the hold is only tested.
 
 **Refreshing:**
 - Each job in a refresh has the preview that a draft of its published schedule would have, except that a rival in the refresh is given its previewed runs. A run counts as added, and an overlap as new, exactly as described above.
@@ -209,4 +224,4 @@ Other repeats and lost runs are only tested, and so is that a harmless change is
 - Which jobs a `REFRESH` takes, its limits, its `JOB` lines, `VIEW`, `LIST changes`, which refusal comes first, and that an accepted job stops being outdated.
 - Surviving a crash or a full disk, operators who act at the same time, and that a stranger learns nothing of a token or a draft.
 
-src/pages.tests compares every page of a preview with a slow model. src/main.tests compares the server with a plain one, with a diary of runs as the days pass, with a month-end job whose holidays come and go, and with a plain refresh. test/run.py and test/largest_refresh.py run the built server with the largest schedule and the largest refresh. slow/full_store.py and slow/full_refresh.py fill the whole store.
+src/pages.tests compares every page of a preview with a slow model. src/main.tests compares the server with a plain one, with a diary of runs as the days pass, with a month-end job whose holidays come and go, with a plain refresh, and with a model of pasted lines. src/changeover.tests follows each run of a job from one delay to another. test/run.py and test/largest_refresh.py run the built server with the largest schedule and the largest refresh. slow/full_store.py and slow/full_refresh.py fill the whole store.
