@@ -2,7 +2,7 @@
 import tasks
 import time
 import server/scenarios {
-  checkpoint, close, move_clock, power_loss, send_sigterm, set_disk_fault, start, write_bytes,
+  checkpoint, close, move_clock, power_loss, send_sigterm, set_disk_fault, start, wait, write_bytes,
 }
 
 with scenarios
@@ -1338,7 +1338,7 @@ fn three_timetables(reader: Str) -> List<Text> {
   ["ledger", "pay", "report"].map(name => send(reader, "TIMETABLE {name}"))
 }
 
-test "whatever fails, a refresh is published whole or not at all, and a confirmed one is kept" {
+fn check_refresh_is_whole(accept: fn() -> Text) {
   with_three_jobs(() => {
     take_friday_off()
     before = three_timetables("reader")
@@ -1347,7 +1347,8 @@ test "whatever fails, a refresh is published whole or not at all, and a confirme
       lines_of(send("ann", "VIEW {name}"), "RUN").map(line => Text(line[..39]))
     })
 
-    reply = simulate(() => status("ann", "ACCEPT"))
+    reply = accept()
+    wait(10s)  // A save can outlast its connection, and mustn't end between the three reads.
     close("reader")
     found = three_timetables("reader")
     is_published = found != before
@@ -1359,6 +1360,19 @@ test "whatever fails, a refresh is published whole or not at all, and a confirme
 
     expect outdated_jobs().size == if is_published { 0 } else { 3 }
   })
+}
+
+test "whatever fails, a refresh is published whole or not at all, and a confirmed one is kept" {
+  check_refresh_is_whole(() => simulate(() => status("ann", "ACCEPT")))
+}
+
+test "a refresh is published whole if its connection is reset during a slow save" {
+  check_refresh_is_whole(
+    () => simulate(
+      replay: "random_fault(step, 1), random_fault(step, 2), random_fault(step, 9), order(3586053824), dice(628078)",
+      () => status("ann", "ACCEPT"),
+    )
+  )
 }
 
 test "a refresh that can't be saved changes nothing, and stays open" {
