@@ -172,6 +172,24 @@ test "a stranger learns nothing of a token or a draft" {
     == seen_by_stranger("Quite-Another-Token-Altogether", [])
 }
 
+test "an hour of silence closes a connection, even a watcher's, and its draft is lost" {
+  with_winter_holidays(() => {
+    send_all("ann", ["OPEN job", "SET DURATION 5m"])
+    expect send("follower", "WATCH job 0") == ""
+    wait(58m)
+    expect receive("ann") == "" and receive("follower") == ""
+    wait(2m + 50s)  // With the seconds spent listening, that's just under 61 minutes.
+    for connection in ["ann", "follower"] {
+      expect receive(connection) == "BYE idle for too long\n"
+    }
+
+    close("ann")
+    log_in("ann")
+    expect status("ann", "SHOW") == "ERR mode"
+    expect send("ann", "OPEN job") == "OK new"
+  })
+}
+
 test "HELP lists the commands" {
   with_server(() => {
     expect send("stranger", "HELP").contains("\n# ADD|DROP RULE")
@@ -1074,6 +1092,20 @@ test "a rival's run that has begun counts in a refresh, even one of an earlier v
   })
 }
 
+test "a refresh brings back a canceled month-end run if its day becomes a holiday" {
+  with_winter_holidays(() => {
+    edits: List<Str> = ["ADD CALENDAR uk", "ADD CANCELED 2030-05-31"]
+    publish_in_utc("pay", may_and_june, "monthly last workday AT 18:00", edits)
+    expect published_starts("pay") == ["2030-06-28T18:00Z"]
+
+    send_all("ann", [friday_off])
+    expect send("ann", "REFRESH")
+      == "JOB pay added=1 removed=0 new-overlaps=0 notes=0\nOK jobs=1 changed=1"
+    expect send("ann", "LIST changes").starts_with("ADDED pay 2030-05-30T18:00Z\nOK ")
+    expect status("ann", "ACCEPT") == "OK"
+  })
+}
+
 test "a refresh says which jobs would lose a run" {
   with_three_jobs(() => {
     take_friday_off(at: "2030-05-30T20:00")
@@ -1732,6 +1764,18 @@ test "a run that has begun needs ANYWAY to be delayed onto a holiday and moved p
   })
 }
 
+test "a delayed run that a holiday merges with another day's can still be a repeat" {
+  with_winter_holidays(() => {
+    publish_in_utc("job", christmas_weeks, "daily AT 23:00 OR next", ["ADD CALENDAR uk"])
+    set_clock("2030-12-24T23:10:00Z")
+    send_all("ann", ["OPEN job", "SET DELAY 2h"])
+    expect previewed("ann", "RUN").map(line => Text(line[4..21]))
+      == ["2030-12-27T01:00Z", "2030-12-28T01:00Z", "2030-12-31T01:00Z"]
+    expect previewed("ann", "NOTE") == [tuesday_repeated, delay_note(1, "2030-12-24")]
+    expect status("ann", "ACCEPT") == "ERR repeats"
+  })
+}
+
 const all_of_may = "2030-05-01 2030-05-31"
 
 fn passed_note(start: Str) -> Text {
@@ -1775,6 +1819,21 @@ test "a shorter delay needs ANYWAY to lose a run, whatever other runs its day ha
     take_delay_off("daily AT {times}", at: "05-15T{now}")
     expect previewed("ann", "NOTE") == [passed_note("2030-05-15T{named}Z")]
     expect status("ann", "ACCEPT") == "ERR misses"
+  })
+}
+
+test "a shorter delay that loses runs of two days needs both days to be canceled" {
+  with_winter_holidays(() => {
+    take_delay_off("daily AT 00:10,23:50", at: "05-16T00:20")
+    send_all("ann", ["ADD CANCELED 2030-05-15"])
+    expect notes_and_counts()
+      == [passed_note("2030-05-16T00:10Z"), "runs=31 overlaps=0 dropped=1 removed=33"]
+    expect dropped_lines() == ["DROPPED 2030-05-16 thu time-passed"]
+    expect status("ann", "ACCEPT") == "ERR misses"
+
+    send_all("ann", ["ADD CANCELED 2030-05-16"])
+    expect previewed("ann", "NOTE") == [] and status("ann", "ACCEPT") == "OK"
+    expect published_starts("job").size == 30
   })
 }
 
@@ -1891,6 +1950,21 @@ test "the preview says when a delay moves a run to an earlier time" {
   })
 }
 
+test "a run for 31 December can be delayed into January, until New Year's Day is excluded" {
+  with_winter_holidays(() => {
+    rule = "monthly 31 day IN dec AT 18:00 OR previous"
+    draft_in_utc("job", all_of_december, rule, ["SET DELAY 6h"])
+    expect previewed_times("ann") == ["RUN 2031-01-01T00:00Z 2031-01-01T00:30Z"]
+    expect previewed("ann", "NOTE") == []
+
+    send_all("ann", ["ADD CALENDAR uk"])
+    expect previewed("ann", "NOTE") == [delay_note(1, "2030-12-31")]
+    expect previewed("ann", "RUN") == [
+      "RUN 2030-12-31T00:00Z 2030-12-31T00:30Z tue 2030-12-31T00:00+00:00 moved-from=2030-12-31 delayed=360m",
+    ]
+  })
+}
+
 // ## Runs in progress
 
 const may_and_june = "2030-05-01 2030-06-30"
@@ -1929,6 +2003,17 @@ test "a job's run in progress needs ANYWAY to overlap a rival's, until that's ov
 
     send_all("ann", [if is_over { "ACCEPT" } else { "ACCEPT ANYWAY" }])
     expect published_starts("pay") == ["2030-06-28T18:00Z"]
+  })
+}
+
+test "an overlap that ends after the preview needs ANYWAY until there's a new preview" {
+  with_long_pay(() => {
+    set_clock("2030-05-31T23:29:00Z")
+    send_all("ann", ["OPEN pay", "ADD AVOID backup"])
+    expect previewed("ann", "NOTE") == [pay_meets_backup]
+    set_clock("2030-05-31T23:31:00Z")
+    expect status("ann", "ACCEPT") == "ERR overlaps"
+    expect previewed("ann", "NOTE") == [] and status("ann", "ACCEPT") == "OK"
   })
 }
 
@@ -2012,6 +2097,23 @@ test "after a refused OPEN or REFRESH, pasted lines don't edit or publish the op
     expect send("ann", "OPEN pay") == "OK resumed"
     expect send("ann", "ACCEPT ANYWAY") == "OK version=6 runs=2"
     expect published_starts("pay") == ["2030-05-31T18:00Z", "2030-06-28T18:00Z"]
+  })
+}
+
+test "a held draft's pages still turn, and its preview can go out of date" {
+  with_winter_holidays(() => {
+    draft_in_utc("job", all_of_may, "daily AT 09:00", ["ADD CALENDAR uk", "PREVIEW"])
+    expect status("ann", "OPEN other") == "ERR mode"
+    expect status("ann", "SET DURATION soon") == "ERR bad"
+    expect send("ann", "NEXT").contains("\nOK list=runs page=2/2 ")
+    expect send("ann", "HOLIDAY uk 2030-05-06") == "OK"
+    expect status("ann", "ACCEPT") == "ERR mode"
+
+    expect send("ann", "OPEN JOB") == "OK resumed"
+    expect send("ann", "BACK").contains("\nOK list=runs page=1/2 runs=31 ")
+    expect status("ann", "ACCEPT") == "ERR stale"
+    send_all("ann", ["PREVIEW", "ACCEPT"])
+    expect published_starts("job").size == 30
   })
 }
 
@@ -2114,6 +2216,21 @@ test "a schedule can't be deleted while a run is going, even one of an earlier v
     expect status("bob", "DELETE SCHEDULE backup") == "ERR busy"
     set_clock("2030-05-15T09:00:00Z")
     expect status("bob", "DELETE SCHEDULE backup") == "OK"
+  })
+}
+
+test "a deleted schedule conflicts with its draft, and its last run is forgotten" {
+  with_winter_holidays(() => {
+    publish_in_utc("job", all_of_may, "once 2030-05-15 AT 09:00")
+    set_clock("2030-05-15T12:00:00Z")
+    send_all("ann", ["OPEN job", "ADD RULE once 2030-05-15 AT 18:00", "PREVIEW"])
+    expect status("ann", "ACCEPT") == "ERR repeats"
+    expect send("bob", "DELETE SCHEDULE job") == "OK"
+    expect status("ann", "ACCEPT ANYWAY") == "ERR conflict"
+
+    send_all("ann", ["CLOSE"])
+    draft_in_utc("job", all_of_may, "once 2030-05-15 AT 18:00")
+    expect previewed("ann", "NOTE") == [] and status("ann", "ACCEPT") == "OK"
   })
 }
 
