@@ -4,54 +4,15 @@ import time
 import server/scenarios {
   checkpoint, close, move_clock, power_loss, send_sigterm, set_disk_fault, start, wait, write_bytes,
 }
+import ./scenes/console {
+  delay_note, dropped_lines, lines_of, log_in, notes_and_counts, outdated_jobs, overlap_note,
+  passed_note, previewed, previewed_times, published_starts, published_times, receive, repeat_note,
+  restart, second_run_note, send, send_all, set_clock, status, token_of, with_server,
+}
 
 with scenarios
 
 const london = "ZONE london +00:00 2027-03-28T01:00Z +01:00 2027-10-31T01:00Z +00:00"
-
-// Starts the server at the beginning of 2027, and logs in on the connections "ann" and "bob".
-fn with_server(scenario: fn()) {
-  operators = "OPERATORS=ann:{token_of("ann")},bob:{token_of("bob")}"
-  scenarios.run(main, settings: ["--listen", "127.0.0.1:8090", operators], () => {
-    set_clock("2027-01-01T00:00:00Z")
-    for operator in ["ann", "bob"] { log_in(operator) }
-    scenario()
-  })
-}
-
-fn set_clock(text: Str) {
-  wanted = time.parse(text) else panic("bad time")
-  move_clock(wanted - Moment.from_ms(checkpoint().at))
-}
-
-fn token_of(operator: Str) -> Text { "Token-For-Tests-{operator}" }
-
-fn log_in(operator: Str) {
-  expect send(operator, "LOGIN {token_of(operator)}") == "OK {operator}"
-}
-
-// Sends a request on the named connection, which stays open. Returns the reply, which is empty if
-// there wasn't one.
-fn send(connection: Str, request: Str) -> Text {
-  write_bytes(connection, "{request}\n", 10s).bytes().utf8_lossy().trim_end()
-}
-
-// Returns the start of the reply's last line, such as "OK" or "ERR bad".
-fn status(connection: Str, request: Str) -> Text {
-  reply = send(connection, request)
-  match (reply.lines().last() else "").words().list() {
-    ["OK", ..] => "OK"
-    ["ERR", code, ..] => "ERR {code}"
-    else => reply
-  }
-}
-
-// Sends requests that must all succeed.
-fn send_all(connection: Str, requests: [Str]) {
-  for request in requests {
-    expect (request, status(connection, request)) == (request, "OK")
-  }
-}
 
 // Opens a schedule of half-hour runs in London, for 2027 unless the edits say otherwise.
 fn draft(operator: Str, name: Str, edits: [Str]) {
@@ -60,31 +21,10 @@ fn draft(operator: Str, name: Str, edits: [Str]) {
   send_all(operator, edits)
 }
 
-// Returns the lines of a reply that begin with a word.
-fn lines_of(reply: Str, word: Str) -> List<Text> {
-  reply.lines().filter(line => line.starts_with("{word} ")).map(line => Text(line))
-}
-
-// Returns the lines that begin with a word, from the first page of a new preview.
-fn previewed(operator: Str, word: Str) -> List<Text> { lines_of(send(operator, "PREVIEW"), word) }
-
 fn publish(operator: Str, name: Str, edits: [Str]) {
   draft(operator, name, edits)
   send_all(operator, ["PREVIEW", "ACCEPT"])
 }
-
-// Pages through a new preview, and returns each run's line as far as its start and its end.
-fn previewed_times(operator: Str) -> List<Text> {
-  var lines = List<Text>(), page = send(operator, "PREVIEW")
-  while not page.starts_with("ERR") {
-    for line in lines_of(page, "RUN") { lines.push(line.words().list()[..3].join(" ")) }
-    page = send(operator, "NEXT")
-  }
-
-  lines
-}
-
-fn published_times(name: Str) -> List<Text> { lines_of(send("reader", "TIMETABLE {name}"), "RUN") }
 
 // ## Connections
 
@@ -203,8 +143,7 @@ test "HELP lists the commands" {
 test "a zone survives a power failure" {
   with_server(() => {
     expect send("ann", london) == "OK"
-    power_loss()
-    start([])
+    restart()
     expect send("reader", "zones") == "ZONE london\nOK"
     expect send("reader", "zone London") == """
       OFFSET +00:00
@@ -420,9 +359,7 @@ test "the published times are exactly those previewed, even after a power failur
     expect send("ann", "ACCEPT") == "OK version=2 runs=377"
     expect status("ann", "SHOW") == "ERR mode"
 
-    power_loss()
-    start([])
-    close("reader")  // That connection died with the old process.
+    restart()
     expect times.size == 377 and published_times("job") == times
     expect send("reader", "TIMETABLE job 2027-01-29T01:30Z 2") == """
       RUN 2027-01-29T18:00Z 2027-01-29T18:30Z
@@ -488,9 +425,7 @@ test "a preview can't be accepted once a run that it would take away has begun" 
 
     set_clock("2027-01-01T01:30:00Z")
     expect status("ann", "ACCEPT") == "ERR stale"
-    expect previewed("ann", "NOTE") == [
-      "NOTE today's run at 2027-01-01T03:00Z is new, and the job already had one at 2027-01-01T01:30Z",
-    ]
+    expect previewed("ann", "NOTE") == [second_run_note("2027-01-01T03:00Z", "2027-01-01T01:30Z")]
 
     expect status("ann", "ACCEPT") == "ERR repeats"
     expect status("ann", "ACCEPT ANYWAY") == "OK"
@@ -619,10 +554,7 @@ test "a run that's in progress still counts once its schedule is accepted again"
     publish("bob", "backup", ["ADD RULE daily AT 01:00", "SET DURATION 8h"])
     set_clock("2027-01-01T02:00:00Z")
     send_all("bob", ["OPEN backup", "SET DURATION 1h", "PREVIEW", "ACCEPT"])
-    power_loss()
-    start([])
-    close("ann")
-    log_in("ann")
+    restart()
 
     draft("ann", "job", ["ADD AVOID backup", "ADD RULE once 2027-01-01 AT 08:30,09:00"])
     expect previewed("ann", "RUN") == [
@@ -768,9 +700,7 @@ test "the preview says when a job that has run today would run again" {
     expect previewed("ann", "NOTE") == []
 
     send_all("ann", ["DROP RULE daily AT 09:00,21:00", "ADD RULE daily AT 10:00,21:00"])
-    expect previewed("ann", "NOTE") == [
-      "NOTE today's run at 2027-01-05T10:00Z is new, and the job already had one at 2027-01-05T09:00Z",
-    ]
+    expect previewed("ann", "NOTE") == [second_run_note("2027-01-05T10:00Z", "2027-01-05T09:00Z")]
   })
 }
 
@@ -780,9 +710,7 @@ test "the preview still says so if the job has been accepted again since it ran"
     set_clock("2027-01-05T09:45:00Z")
     send_all("ann", ["OPEN job", "ADD EXCLUDED 2027-05-03", "PREVIEW", "ACCEPT"])
     send_all("bob", ["OPEN job", "DROP RULE daily AT 09:00", "ADD RULE daily AT 10:00"])
-    expect previewed("bob", "NOTE") == [
-      "NOTE today's run at 2027-01-05T10:00Z is new, and the job already had one at 2027-01-05T09:00Z",
-    ]
+    expect previewed("bob", "NOTE") == [second_run_note("2027-01-05T10:00Z", "2027-01-05T09:00Z")]
   })
 }
 
@@ -813,32 +741,19 @@ fn move_daily_job(at: Str, to: Str) {
   send_all("ann", ["OPEN job", "DROP RULE daily AT 09:00", "ADD RULE daily AT {to}"])
 }
 
-// Returns a new preview's notes, and then its counts.
-fn notes_and_counts() -> List<Text> {
-  page = send("ann", "PREVIEW")
-  lines_of(page, "NOTE") + lines_of(page, "OK").map(line => line.words().list()[3..].join(" "))
-}
-
-fn published_starts(name: Str) -> List<Text> {
-  published_times(name).map(line => Text(line[4..21]))
-}
-
 test "a month-end job that has run needs ANYWAY to run again when its holiday is deleted" {
   with_server(() => {
     publish_pay([friday_off])
     if each(false, true) {
       set_clock("2030-05-30T19:00:00Z")
       send_all("ann", ["OPEN pay", "PREVIEW", "ACCEPT"])
-      power_loss()
-      start([])
-      close("ann")
-      log_in("ann")
+      restart()
     }
 
     set_clock("2030-05-30T20:00:00Z")
     send_all("ann", ["DELETE {friday_off}", "OPEN pay"])
     expect notes_and_counts() == [
-      "NOTE the run at 2030-05-31T18:00Z may repeat the one at 2030-05-30T18:00Z",
+      repeat_note("2030-05-31T18:00Z", "2030-05-30T18:00Z"),
       "runs=2 overlaps=0 dropped=0 removed=0",
     ]
 
@@ -866,9 +781,7 @@ test "canceling the day of a repeated run cures it" {
 test "a second run today needs ANYWAY, and has just its own note" {
   with_server(() => {
     move_daily_job("10:00", "15:00")
-    expect previewed("ann", "NOTE") == [
-      "NOTE today's run at 2030-05-15T15:00Z is new, and the job already had one at 2030-05-15T09:00Z",
-    ]
+    expect previewed("ann", "NOTE") == [second_run_note("2030-05-15T15:00Z", "2030-05-15T09:00Z")]
 
     expect status("ann", "ACCEPT") == "ERR repeats"
     expect status("ann", "ACCEPT ANYWAY") == "OK"
@@ -895,10 +808,6 @@ test "a new span, or canceling the day of the last run, repeats nothing" {
   })
 }
 
-const thursday_passed = "NOTE the run at 2030-05-30T18:00Z has passed, and the job didn't run then"
-
-fn dropped_lines() -> List<Text> { lines_of(send("ann", "LIST dropped"), "DROPPED") }
-
 test "a month-end run that a new holiday moves to a time that has passed needs ANYWAY to be lost" {
   with_server(() => {
     publish_pay([])
@@ -907,7 +816,8 @@ test "a month-end run that a new holiday moves to a time that has passed needs A
     before = send("reader", "TIMETABLE pay")
     for now in ["2030-05-30T20:00:00Z", "2030-05-31T09:00:00Z"] {
       set_clock(now)
-      expect notes_and_counts() == [thursday_passed, "runs=1 overlaps=0 dropped=1 removed=1"]
+      expect notes_and_counts()
+        == [passed_note("2030-05-30T18:00Z"), "runs=1 overlaps=0 dropped=1 removed=1"]
       expect status("ann", "ACCEPT") == "ERR misses"
       expect dropped_lines() == ["DROPPED 2030-05-30 thu time-passed"]
       expect send("reader", "TIMETABLE pay") == before
@@ -934,7 +844,8 @@ test "a new job's run that's moved to a time that has passed is listed, and need
     set_clock("2030-05-30T20:00:00Z")
     draft_in_2030("job", [friday_off, "SET SPAN 2030-05-01 2030-05-31"])
     send_all("ann", ["ADD RULE monthly 31 day AT 18:00 OR previous"])
-    expect notes_and_counts() == [thursday_passed, "runs=0 overlaps=0 dropped=1 removed=0"]
+    expect notes_and_counts()
+      == [passed_note("2030-05-30T18:00Z"), "runs=0 overlaps=0 dropped=1 removed=0"]
     expect dropped_lines() == ["DROPPED 2030-05-30 thu time-passed"]
     expect status("ann", "ACCEPT") == "OK"
   })
@@ -943,8 +854,7 @@ test "a new job's run that's moved to a time that has passed is listed, and need
 test "moving today's run to an hour that has passed needs ANYWAY" {
   with_server(() => {
     move_daily_job("08:00", "07:00")
-    expect previewed("ann", "NOTE")
-      == ["NOTE the run at 2030-05-15T07:00Z has passed, and the job didn't run then"]
+    expect previewed("ann", "NOTE") == [passed_note("2030-05-15T07:00Z")]
     expect dropped_lines() == ["DROPPED 2030-05-15 wed time-passed"]
     expect status("ann", "ACCEPT") == "ERR misses"
   })
@@ -961,10 +871,8 @@ test "the refusals come in order: stale, overlaps, repeats and then misses" {
     send_all("ann", ["OPEN pay", "ADD EXCLUDED 2030-04-30", "ADD AVOID backup"])
     send_all("ann", ["ADD RULE once 2030-06-03 AT 09:00", "PREVIEW", friday_off])
     expect status("ann", "ACCEPT") == "ERR stale"
-    expect previewed("ann", "NOTE") == [
-      "NOTE the run at 2030-06-03T09:00Z may repeat the one at 2030-04-30T18:00Z",
-      thursday_passed,
-    ]
+    expect previewed("ann", "NOTE")
+      == [repeat_note("2030-06-03T09:00Z", "2030-04-30T18:00Z"), passed_note("2030-05-30T18:00Z")]
 
     for (code, cure) in [
       ("overlaps", "DROP AVOID backup"),
@@ -1001,12 +909,6 @@ fn with_three_jobs(scenario: fn()) {
 fn take_friday_off(at: Str = "2030-05-15T12:00") {
   set_clock("{at}:00Z")
   send_all("bob", [friday_off])
-}
-
-fn outdated_jobs() -> List<Text> {
-  lines_of(send("reader", "SCHEDULES"), "SCHEDULE")
-    .filter(line => line.ends_with(" outdated"))
-    .map(line => Text(line.words().list()[1]))
 }
 
 const three_jobs_refreshed = """
@@ -1115,7 +1017,7 @@ test "a refresh says which jobs would lose a run" {
       JOB report added=0 removed=0 new-overlaps=0 notes=0
       OK jobs=3 changed=1
       """
-    expect send("ann", "VIEW pay").starts_with("{thursday_passed}\n")
+    expect send("ann", "VIEW pay").starts_with("{passed_note("2030-05-30T18:00Z")}\n")
     expect refusal_of("ACCEPT") == "ERR misses pay"
     expect send("ann", "ACCEPT ANYWAY") == "OK jobs=3 changed=1"
   })
@@ -1235,13 +1137,6 @@ fn refusal_of(request: Str) -> Text {
 }
 
 fn schedule_line(name: Str) -> Text { lines_of(send("reader", "SCHEDULES"), "SCHEDULE {name}")[0] }
-
-fn restart() {
-  power_loss()
-  start([])
-  for connection in ["ann", "bob", "reader"] { close(connection) }
-  for operator in ["ann", "bob"] { log_in(operator) }
-}
 
 test "a refresh gives changed jobs new versions, and the others just stop being outdated" {
   with_three_jobs(() => {
@@ -1578,9 +1473,7 @@ test "delaying a run that has begun needs ANYWAY" {
     send_all("ann", ["OPEN pay", "SET DELAY 1h", "PREVIEW"])
     expect status("ann", "ACCEPT") == "ERR overlaps"  // It's still running, and so is backup.
     send_all("ann", ["DROP AVOID backup"])
-    expect previewed("ann", "NOTE") == [
-      "NOTE today's run at 2030-05-31T19:00Z is new, and the job already had one at 2030-05-31T18:00Z",
-    ]
+    expect previewed("ann", "NOTE") == [second_run_note("2030-05-31T19:00Z", "2030-05-31T18:00Z")]
 
     expect status("ann", "ACCEPT") == "ERR repeats"
   })
@@ -1674,8 +1567,7 @@ test "delaying a run past midnight needs ANYWAY once it has begun" {
     publish_for_summer("job", "{each("daily", "weekly wed")} AT 23:30")
     set_clock(each("2030-05-15T23:40:00Z", "2030-05-16T00:10:00Z"))
     send_all("ann", ["OPEN job", "SET DELAY 1h"])
-    expect previewed("ann", "NOTE")
-      == ["NOTE the run at 2030-05-16T00:30Z may repeat the one at 2030-05-15T23:30Z"]
+    expect previewed("ann", "NOTE") == [repeat_note("2030-05-16T00:30Z", "2030-05-15T23:30Z")]
     expect status("ann", "ACCEPT") == "ERR repeats"
   })
 }
@@ -1694,8 +1586,7 @@ test "a miss goes by the delayed starts, so leaving today with no run needs ANYW
     publish_for_summer("job", "daily AT 23:30")
     set_clock("2030-05-15T23:29:00Z")
     send_all("ann", ["OPEN job", "SET DELAY 2h"])
-    expect previewed("ann", "NOTE")
-      == ["NOTE the run at 2030-05-15T01:30Z has passed, and the job didn't run then"]
+    expect previewed("ann", "NOTE") == [passed_note("2030-05-15T01:30Z")]
     expect status("ann", "ACCEPT") == "ERR misses"
 
     send_all("ann", ["ADD CANCELED 2030-05-14", "PREVIEW", "ACCEPT"])
@@ -1711,8 +1602,7 @@ test "a run can be delayed past the last day, and none comes from before the fir
       == ["RUN 9999-01-01T23:59Z 9999-02-01T23:59Z fri 9999-01-01T05:59-18:00 delayed=360m"]
 
     send_all("ann", ["SET SPAN 1970-01-01 1970-01-01"])
-    expect previewed("ann", "NOTE")
-      == ["NOTE the run at 1970-01-02T23:59Z has passed, and the job didn't run then"]
+    expect previewed("ann", "NOTE") == [passed_note("1970-01-02T23:59Z")]
     expect dropped_lines() == ["DROPPED 1970-01-01 thu time-passed"]
   })
 }
@@ -1741,7 +1631,7 @@ fn publish_in_utc(name: Str, span: Str, rule: Str, edits: [Str] = []) {
 }
 
 const christmas_weeks = "2030-12-16 2030-12-30"
-const tuesday_repeated = "NOTE the run at 2030-12-27T01:00Z may repeat the one at 2030-12-24T23:00Z"
+const tuesday_repeated = repeat_note("2030-12-27T01:00Z", "2030-12-24T23:00Z")
 
 test "a run that has begun needs ANYWAY to be delayed onto a holiday and moved past it" {
   with_winter_holidays(() => {
@@ -1777,10 +1667,6 @@ test "a delayed run that a holiday merges with another day's can still be a repe
 }
 
 const all_of_may = "2030-05-01 2030-05-31"
-
-fn passed_note(start: Str) -> Text {
-  "NOTE the run at {start} has passed, and the job didn't run then"
-}
 
 // Publishes a job for May with a delay of an hour. At a later time, opens it and takes that off.
 fn take_delay_off(rule: Str, at: Str) {
@@ -1919,10 +1805,6 @@ test "a shorter delay that leaves the next run still to come is just published" 
   })
 }
 
-fn delay_note(days: Int, first: Str) -> Text {
-  "NOTE the delay drops or moves runs before excluded days: days={days} first={first}"
-}
-
 const all_of_december = "2030-12-01 2030-12-31"
 
 test "the preview counts the days whose runs a delay takes onto an excluded day" {
@@ -1979,10 +1861,6 @@ fn with_long_pay(scenario: fn()) {
   })
 }
 
-fn overlap_note(since: Str, rival: Str, start: Str) -> Text {
-  "NOTE the run in progress since {since} overlaps {rival}@{start}"
-}
-
 const pay_meets_backup = overlap_note("2030-05-31T18:00Z", "backup", "2030-05-31T23:00Z")
 
 test "a job's run in progress needs ANYWAY to overlap a rival's, until that's over" {
@@ -2035,7 +1913,7 @@ test "the refusal points to the list too if an upcoming run also overlaps" {
     set_clock("2030-05-31T18:05:00Z")
     send_all("ann", ["OPEN pay", "ADD AVOID backup", "ADD RULE once 2030-05-31 AT 22:00"])
     expect notes_and_counts() == [
-      "NOTE today's run at 2030-05-31T22:00Z is new, and the job already had one at 2030-05-31T18:00Z",
+      second_run_note("2030-05-31T22:00Z", "2030-05-31T18:00Z"),
       pay_meets_backup,
       "runs=2 overlaps=1 dropped=0 removed=0",
     ]
@@ -2147,8 +2025,6 @@ test "after a refused OPEN, the open refresh can't be accepted until it's replac
 }
 
 // ## Following a timetable
-
-fn receive(connection: Str) -> Text { write_bytes(connection, "", 1s).bytes().utf8_lossy() }
 
 test "a watcher is told when its schedule is published, and not about other changes" {
   with_server(() => {
@@ -2307,10 +2183,7 @@ test "a rule can have 288 times, and a line 8,192 bytes" {
 test "a span that's over, or has no working day, has no runs" {
   with_server(() => {
     (edit_to_try, note) = each(
-      (
-        "SET SPAN 1970-01-01 1970-01-31",
-        "NOTE the run at 1970-01-30T00:00Z has passed, and the job didn't run then\n",
-      ),
+      ("SET SPAN 1970-01-01 1970-01-31", passed_note("1970-01-30T00:00Z") + "\n"),
       ("SET WEEKEND mon,tue,wed,thu,fri,sat,sun", ""),
     )
     draft("ann", "job", ["ADD RULE daily AT 00:00 OR next", edit_to_try])
@@ -2667,9 +2540,8 @@ test "however its holidays change, a plain ACCEPT never repeats or loses a month
       last_notes = payroll.delay_notes(holidays, now)
       if published <= now < drafted {
         expect notes
-          == [
-            "NOTE the run at {payroll.in_utc(drafted)}Z may repeat the one at {payroll.in_utc(published)}Z",
-          ] + last_notes
+          == [repeat_note("{payroll.in_utc(drafted)}Z", "{payroll.in_utc(published)}Z")]
+            + last_notes
 
         expect status("ann", "ACCEPT") == "ERR repeats"
       } else if published <= now {
