@@ -5,26 +5,14 @@ import server/scenarios {
   checkpoint, close, move_clock, power_loss, send_sigterm, set_disk_fault, start, wait, write_bytes,
 }
 import ./scenes/console {
-  delay_note, dropped_lines, lines_of, log_in, notes_and_counts, outdated_jobs, overlap_note,
-  passed_note, previewed, previewed_times, published_starts, published_times, receive, repeat_note,
-  restart, second_run_note, send, send_all, set_clock, status, token_of, with_server,
+  draft, publish, with_winter_holidays, utc, london, london_2030, all_of_2027, all_of_may,
+  may_and_june, all_of_december, christmas_weeks, friday_off, delay_note, dropped_lines, lines_of,
+  log_in, notes_and_counts, outdated_jobs, overlap_note, passed_note, previewed, previewed_times,
+  published_starts, published_times, receive, repeat_note, restart, second_run_note, send, send_all,
+  set_clock, status, token_of, with_server,
 }
 
 with scenarios
-
-const london = "ZONE london +00:00 2027-03-28T01:00Z +01:00 2027-10-31T01:00Z +00:00"
-
-// Opens a schedule of half-hour runs in London, for 2027 unless the edits say otherwise.
-fn draft(operator: Str, name: Str, edits: [Str]) {
-  send_all(operator, [london, "OPEN {name}", "SET ZONE london"])
-  send_all(operator, ["SET SPAN 2027-01-01 2027-12-31", "SET DURATION 30m"])
-  send_all(operator, edits)
-}
-
-fn publish(operator: Str, name: Str, edits: [Str]) {
-  draft(operator, name, edits)
-  send_all(operator, ["PREVIEW", "ACCEPT"])
-}
 
 // ## Connections
 
@@ -80,7 +68,7 @@ fn seen_by_stranger(token: Str, edits: [Str]) -> List<Text> {
   scenarios.run(main, settings: ["--listen", "127.0.0.1:8090", "OPERATORS=ann:{token}"], () => {
     set_clock("2027-01-01T00:00:00Z")
     send_all("ann", ["LOGIN {token}"])
-    publish("ann", "job", ["ADD RULE once 2027-03-01 AT 09:00"])
+    publish("ann", "job", london, all_of_2027, ["ADD RULE once 2027-03-01 AT 09:00"])
     send_all("ann", edits)
     for i, request in [
       "HELP",
@@ -246,7 +234,7 @@ test "SHOW lists the commands that rebuild a draft" {
 
 test "SHOW lists the jobs to avoid, and a week with no weekend" {
   with_server(() => {
-    publish("bob", "backup", [])
+    publish("bob", "backup", london, all_of_2027)
     send_all("ann", ["OPEN job", "SET WEEKEND none", "ADD AVOID backup"])
     expect send("ann", "SHOW") == "SET WEEKEND none\nADD AVOID backup\nOK job"
   })
@@ -283,7 +271,7 @@ test "an edit that's refused leaves the draft as it was" {
 
 test "a daily job runs once on the days when its hour is skipped and repeated" {
   with_server(() => {
-    draft("ann", "job", ["ADD RULE daily AT 01:30", "SET SPAN 2027-03-27 2027-03-29"])
+    draft("ann", "job", london, "2027-03-27 2027-03-29", ["ADD RULE daily AT 01:30"])
     expect previewed("ann", "RUN") == [
       "RUN 2027-03-27T01:30Z 2027-03-27T02:00Z sat 2027-03-27T01:30+00:00",
       "RUN 2027-03-28T01:00Z 2027-03-28T01:30Z sun 2027-03-28T02:00+01:00 skipped-time=01:30",
@@ -301,7 +289,7 @@ test "a daily job runs once on the days when its hour is skipped and repeated" {
 
 test "a moved run passes the weekend, both calendars' holidays and the draft's own exceptions" {
   with_server(() => {
-    draft("ann", "job", [
+    draft("ann", "job", london, all_of_2027, [
       "HOLIDAY uk 2027-12-24",
       "HOLIDAY bank 2027-12-27",
       "ADD CALENDAR uk",
@@ -320,7 +308,7 @@ test "a moved run passes the weekend, both calendars' holidays and the draft's o
 
 test "the pages go forward and back, and stop at each end" {
   with_server(() => {
-    draft("ann", "job", ["ADD RULE weekly mon AT 09:00"])
+    draft("ann", "job", london, all_of_2027, ["ADD RULE weekly mon AT 09:00"])
     first = send("ann", "PREVIEW")
     expect lines_of(first, "RUN").size == 20 and first.contains("page=1/3 runs=52")
     expect status("ann", "BACK") == "ERR missing"
@@ -352,7 +340,10 @@ test "a preview needs a zone, a span and a duration" {
 
 test "the published times are exactly those previewed, even after a power failure" {
   with_server(() => {
-    draft("ann", "job", ["ADD RULE daily AT 01:30", "ADD RULE monthly last workday AT 18:00"])
+    draft("ann", "job", london, all_of_2027, [
+      "ADD RULE daily AT 01:30",
+      "ADD RULE monthly last workday AT 18:00",
+    ])
     expect status("ann", "ACCEPT") == "ERR mode"
     times = previewed_times("ann")
     expect status("reader", "TIMETABLE job") == "ERR missing"
@@ -371,7 +362,7 @@ test "the published times are exactly those previewed, even after a power failur
 
 test "a follower that asks for a few runs at a time gets each run once" {
   with_server(() => {
-    publish("ann", "job", ["ADD RULE monthly last sun AT 01:30,01:31"])
+    publish("ann", "job", london, all_of_2027, ["ADD RULE monthly last sun AT 01:30,01:31"])
     count = each(1, 5, 23, 24)
     var found = List<Text>(), after = "1970-01-01T00:00Z"
     loop {
@@ -389,7 +380,11 @@ test "a follower that asks for a few runs at a time gets each run once" {
 
 test "a preview can't be accepted once its zone or its calendar has changed" {
   with_server(() => {
-    draft("ann", "job", ["HOLIDAY uk 2027-12-27", "ADD CALENDAR uk", "ADD RULE daily AT 09:00"])
+    draft("ann", "job", london, all_of_2027, [
+      "HOLIDAY uk 2027-12-27",
+      "ADD CALENDAR uk",
+      "ADD RULE daily AT 09:00",
+    ])
     send_all("ann", ["PREVIEW"])
     send_all("bob", [
       each("HOLIDAY uk 2027-05-03", "DELETE HOLIDAY uk 2027-12-27", "ZONE london +01:00"),
@@ -406,7 +401,11 @@ test "a preview can't be accepted once its zone or its calendar has changed" {
 
 test "a preview can't be accepted once its first run has passed, or after an edit" {
   with_server(() => {
-    draft("ann", "job", ["ADD RULE daily AT 00:30", "PREVIEW", "ADD CANCELED 2027-06-01"])
+    draft("ann", "job", london, all_of_2027, [
+      "ADD RULE daily AT 00:30",
+      "PREVIEW",
+      "ADD CANCELED 2027-06-01",
+    ])
     expect status("ann", "ACCEPT") == "ERR mode"
     send_all("ann", ["PREVIEW"])
     set_clock("2027-01-01T00:30:00Z")
@@ -418,7 +417,7 @@ test "a preview can't be accepted once its first run has passed, or after an edi
 
 test "a preview can't be accepted once a run that it would take away has begun" {
   with_server(() => {
-    publish("ann", "job", ["ADD RULE daily AT 01:30"])
+    publish("ann", "job", london, all_of_2027, ["ADD RULE daily AT 01:30"])
     set_clock("2027-01-01T00:55:00Z")
     send_all("ann", ["OPEN job", "DROP RULE daily AT 01:30", "ADD RULE daily AT 03:00"])
     expect previewed("ann", "NOTE") == []
@@ -434,7 +433,11 @@ test "a preview can't be accepted once a run that it would take away has begun" 
 
 test "a new holiday leaves a timetable as it was published, and marks it outdated" {
   with_server(() => {
-    publish("ann", "job", ["HOLIDAY uk 2027-12-27", "ADD CALENDAR uk", "ADD RULE daily AT 09:00"])
+    publish("ann", "job", london, all_of_2027, [
+      "HOLIDAY uk 2027-12-27",
+      "ADD CALENDAR uk",
+      "ADD RULE daily AT 09:00",
+    ])
     line = "SCHEDULE job version=3 runs=364 through=2027-12-31 accepted=2027-01-01T00:00Z by=ann"
     expect send("reader", "SCHEDULES") == "{line}\nOK"
     times = published_times("job")
@@ -452,11 +455,11 @@ test "a new holiday leaves a timetable as it was published, and marks it outdate
 
 test "when two operators accept the same schedule at once, one wins and the other is told" {
   with_server(() => {
-    if each(true, false) { publish("ann", "job", []) }
+    if each(true, false) { publish("ann", "job", london, all_of_2027) }
     operators: List<Text> = ["ann", "bob"]
     var previews = List<List<Text>>()
     for i, operator in operators {
-      draft(operator, "job", ["ADD RULE once 2027-03-0{i + 1} AT 09:00"])
+      draft(operator, "job", london, all_of_2027, ["ADD RULE once 2027-03-0{i + 1} AT 09:00"])
       previews.push(previewed_times(operator))
     }
 
@@ -468,7 +471,11 @@ test "when two operators accept the same schedule at once, one wins and the othe
 
 test "when a holiday is saved during an ACCEPT, the timetable is refused or marked outdated" {
   with_server(() => {
-    draft("ann", "job", ["HOLIDAY uk 2027-12-27", "ADD CALENDAR uk", "ADD RULE daily AT 09:00"])
+    draft("ann", "job", london, all_of_2027, [
+      "HOLIDAY uk 2027-12-27",
+      "ADD CALENDAR uk",
+      "ADD RULE daily AT 09:00",
+    ])
     times = previewed_times("ann")
     (accepted, saved) = simulate(
       only: [],
@@ -487,7 +494,7 @@ test "when a holiday is saved during an ACCEPT, the timetable is refused or mark
 
 test "whatever fails, a timetable is replaced whole or not at all, and a confirmed one is kept" {
   with_server(() => {
-    publish("ann", "job", ["ADD RULE monthly 1 day AT 09:00"])
+    publish("ann", "job", london, all_of_2027, ["ADD RULE monthly 1 day AT 09:00"])
     before = published_times("job")
     send_all("ann", ["OPEN job", "ADD RULE once 2027-03-05 AT 09:00"])
     after = previewed_times("ann")
@@ -506,9 +513,9 @@ test "whatever fails, a timetable is replaced whole or not at all, and a confirm
 
 test "runs that share any time are flagged, and runs that only touch aren't" {
   with_server(() => {
-    publish("bob", "backup", ["ADD RULE once 2027-01-05 AT 00:00"])
-    publish("bob", "unrelated", ["ADD RULE daily AT 00:00"])
-    draft("ann", "job", [
+    publish("bob", "backup", london, all_of_2027, ["ADD RULE once 2027-01-05 AT 00:00"])
+    publish("bob", "unrelated", london, all_of_2027, ["ADD RULE daily AT 00:00"])
+    draft("ann", "job", london, all_of_2027, [
       "ADD AVOID backup",
       "ADD RULE once 2027-01-04 AT 23:30,23:31",
       "ADD RULE once 2027-01-05 AT 00:29,00:30",
@@ -529,12 +536,13 @@ test "runs that share any time are flagged, and runs that only touch aren't" {
 
 test "an overlap is found in the weeks when only one zone has changed its clocks" {
   with_server(() => {
-    publish("bob", "backup", [
-      "ZONE new-york -05:00 2027-03-14T07:00Z -04:00 2027-11-07T06:00Z -05:00",
-      "SET ZONE new-york",
-      "ADD RULE daily AT 09:00",
+    new_york = "ZONE new-york -05:00 2027-03-14T07:00Z -04:00 2027-11-07T06:00Z -05:00"
+    publish("bob", "backup", new_york, all_of_2027, ["ADD RULE daily AT 09:00"])
+    draft("ann", "job", london, all_of_2027, [
+      "ADD AVOID backup",
+      "ADD RULE weekly mon AT 13:00",
+      "PREVIEW",
     ])
-    draft("ann", "job", ["ADD AVOID backup", "ADD RULE weekly mon AT 13:00", "PREVIEW"])
     expect lines_of(send("ann", "LIST overlaps"), "RUN").map(line => Text(line[4..14]))
       == ["2027-03-15", "2027-03-22", "2027-11-01"]
   })
@@ -542,8 +550,11 @@ test "an overlap is found in the weeks when only one zone has changed its clocks
 
 test "a job is checked against those that avoid it, too" {
   with_server(() => {
-    publish("bob", "backup", ["ADD RULE daily AT 01:00"])
-    publish("ann", "job", ["ADD AVOID backup", "ADD RULE once 2027-02-01 AT 09:00"])
+    publish("bob", "backup", london, all_of_2027, ["ADD RULE daily AT 01:00"])
+    publish("ann", "job", london, all_of_2027, [
+      "ADD AVOID backup",
+      "ADD RULE once 2027-02-01 AT 09:00",
+    ])
     send_all("bob", ["OPEN backup", "ADD RULE daily AT 09:15", "PREVIEW"])
     expect send("bob", "LIST overlaps").contains(" overlaps=job@2027-02-01T09:00Z\nOK")
   })
@@ -551,12 +562,15 @@ test "a job is checked against those that avoid it, too" {
 
 test "a run that's in progress still counts once its schedule is accepted again" {
   with_server(() => {
-    publish("bob", "backup", ["ADD RULE daily AT 01:00", "SET DURATION 8h"])
+    publish("bob", "backup", london, all_of_2027, ["ADD RULE daily AT 01:00", "SET DURATION 8h"])
     set_clock("2027-01-01T02:00:00Z")
     send_all("bob", ["OPEN backup", "SET DURATION 1h", "PREVIEW", "ACCEPT"])
     restart()
 
-    draft("ann", "job", ["ADD AVOID backup", "ADD RULE once 2027-01-01 AT 08:30,09:00"])
+    draft("ann", "job", london, all_of_2027, [
+      "ADD AVOID backup",
+      "ADD RULE once 2027-01-01 AT 08:30,09:00",
+    ])
     expect previewed("ann", "RUN") == [
       "RUN 2027-01-01T08:30Z 2027-01-01T09:00Z fri 2027-01-01T08:30+00:00"
         + " overlaps=backup@2027-01-01T01:00Z",
@@ -569,7 +583,10 @@ test "a run that's in progress still counts once its schedule is accepted again"
 
 test "a run is flagged if one of the published version is still going" {
   with_server(() => {
-    publish("ann", "job", ["ADD RULE once 2027-01-01 AT 23:00", "SET DURATION 8h"])
+    publish("ann", "job", london, all_of_2027, [
+      "ADD RULE once 2027-01-01 AT 23:00",
+      "SET DURATION 8h",
+    ])
     set_clock("2027-01-02T01:00:00Z")
     send_all("ann", ["OPEN job", "ADD RULE once 2027-01-02 AT 03:00"])
     expect previewed("ann", "RUN") == [
@@ -580,10 +597,13 @@ test "a run is flagged if one of the published version is still going" {
 
 test "when two rivals are moved to the same time at once, only one is accepted" {
   with_server(() => {
-    publish("bob", "backup", [])
+    publish("bob", "backup", london, all_of_2027)
     send_all("bob", ["OPEN backup"])
-    if each(true, false) { publish("ann", "job", ["ADD AVOID backup"]) }
-    draft("ann", "job", ["ADD AVOID backup"])
+    if each(true, false) {
+      publish("ann", "job", london, all_of_2027, ["ADD AVOID backup"])
+    }
+
+    draft("ann", "job", london, all_of_2027, ["ADD AVOID backup"])
     operators: List<Text> = ["ann", "bob"]
     for operator in operators {
       send_all(operator, ["ADD RULE once 2027-02-01 AT 09:00", "PREVIEW"])
@@ -602,8 +622,7 @@ test "when two rivals are moved to the same time at once, only one is accepted" 
 
 test "the preview lists each run that's dropped, and why" {
   with_server(() => {
-    draft("ann", "job", [
-      "SET SPAN 2027-01-02 2027-07-31",
+    draft("ann", "job", london, "2027-01-02 2027-07-31", [
       "ADD RULE monthly 31 day IN feb,mar,may,jul AT 09:00 OR next",
       "ADD RULE once 2027-01-03 AT 09:00 OR previous",
       "ADD RULE weekly tue AT 12:00",
@@ -625,7 +644,7 @@ test "the preview lists each run that's dropped, and why" {
 
 test "the preview lists the upcoming published runs that a draft would take away" {
   with_server(() => {
-    publish("ann", "job", ["ADD RULE monthly last workday AT 18:00"])
+    publish("ann", "job", london, all_of_2027, ["ADD RULE monthly last workday AT 18:00"])
     set_clock("2027-10-30T00:00:00Z")
     send_all("ann", ["OPEN job", "SET SPAN 2027-12-01 2028-01-31", "PREVIEW"])
     expect send("ann", "LIST removed") == """
@@ -639,8 +658,12 @@ test "the preview lists the upcoming published runs that a draft would take away
 
 test "the preview says when a zone, a calendar or a rival runs out before the span does" {
   with_server(() => {
-    publish("bob", "backup", [])
-    draft("ann", "job", ["HOLIDAY uk 2027-12-27", "ADD CALENDAR uk", "ADD AVOID backup"])
+    publish("bob", "backup", london, all_of_2027)
+    draft("ann", "job", london, all_of_2027, [
+      "HOLIDAY uk 2027-12-27",
+      "ADD CALENDAR uk",
+      "ADD AVOID backup",
+    ])
     expect previewed("ann", "NOTE") == []
 
     send_all("ann", ["SET SPAN 2026-01-01 2028-01-01"])
@@ -655,7 +678,7 @@ test "the preview says when a zone, a calendar or a rival runs out before the sp
 test "the preview says when a zone has only one of a year's clock changes" {
   with_server(() => {
     half = "ZONE half +00:00 2030-03-31T01:00Z +01:00"
-    draft_in_2030("job", [half, "SET ZONE half", "SET SPAN 2030-04-01 2030-06-30"])
+    draft("ann", "job", half, "2030-04-01 2030-06-30")
     expect previewed("ann", "NOTE") == ["NOTE the zone has only one clock change in 2030"]
     expect status("ann", "ACCEPT") == "OK"
 
@@ -686,7 +709,7 @@ test "each year that's left of the span gets a note unless it has two or more cl
       }
     }
 
-    draft("ann", "job", [table, "SET ZONE drawn", "SET SPAN 2026-06-01 2028-06-01"])
+    draft("ann", "job", table, "2026-06-01 2028-06-01")
     expect previewed("ann", "NOTE") == notes
     expect status("ann", "ACCEPT") == "OK"
   })
@@ -694,7 +717,7 @@ test "each year that's left of the span gets a note unless it has two or more cl
 
 test "the preview says when a job that has run today would run again" {
   with_server(() => {
-    publish("ann", "job", ["ADD RULE daily AT 09:00,21:00"])
+    publish("ann", "job", london, all_of_2027, ["ADD RULE daily AT 09:00,21:00"])
     set_clock("2027-01-05T09:30:00Z")
     send_all("ann", ["OPEN job"])
     expect previewed("ann", "NOTE") == []
@@ -706,7 +729,7 @@ test "the preview says when a job that has run today would run again" {
 
 test "the preview still says so if the job has been accepted again since it ran" {
   with_server(() => {
-    publish("ann", "job", ["ADD RULE daily AT 09:00"])
+    publish("ann", "job", london, all_of_2027, ["ADD RULE daily AT 09:00"])
     set_clock("2027-01-05T09:45:00Z")
     send_all("ann", ["OPEN job", "ADD EXCLUDED 2027-05-03", "PREVIEW", "ACCEPT"])
     send_all("bob", ["OPEN job", "DROP RULE daily AT 09:00", "ADD RULE daily AT 10:00"])
@@ -717,33 +740,20 @@ test "the preview still says so if the job has been accepted again since it ran"
 // ## Runs that a draft would repeat or miss
 // 31 May 2030 is a Friday.
 
-const friday_off = "HOLIDAY uk 2030-05-31"
-
-// Opens a schedule of 45-minute runs in UTC, with the calendar uk.
-fn draft_in_2030(name: Str, edits: [Str]) {
-  send_all("ann", ["ZONE utc +00:00", "HOLIDAY uk 2030-12-25", "OPEN {name}", "SET ZONE utc"])
-  send_all("ann", ["SET DURATION 45m", "ADD CALENDAR uk"])
-  send_all("ann", edits)
-}
-
-fn publish_pay(edits: [Str]) {
-  set_clock("2030-04-01T00:00:00Z")
-  draft_in_2030("pay", ["SET SPAN 2030-04-01 2030-06-30", "ADD RULE monthly last workday AT 18:00"])
-  send_all("ann", edits + ["PREVIEW", "ACCEPT"])
-}
+const april_to_june = "2030-04-01 2030-06-30"
+const month_end_in_uk: List<Str> = ["ADD CALENDAR uk", "ADD RULE monthly last workday AT 18:00"]
 
 // Publishes a job for 09:00 each day in May. At a time on the 15th, opens it and changes its hour.
 fn move_daily_job(at: Str, to: Str) {
-  set_clock("2030-05-01T00:00:00Z")
-  draft_in_2030("job", ["SET SPAN 2030-05-01 2030-05-31", "ADD RULE daily AT 09:00"])
-  send_all("ann", ["PREVIEW", "ACCEPT"])
+  publish("ann", "job", utc, all_of_may, ["ADD RULE daily AT 09:00"])
   set_clock("2030-05-15T{at}:00Z")
   send_all("ann", ["OPEN job", "DROP RULE daily AT 09:00", "ADD RULE daily AT {to}"])
 }
 
 test "a month-end job that has run needs ANYWAY to run again when its holiday is deleted" {
-  with_server(() => {
-    publish_pay([friday_off])
+  with_winter_holidays(() => {
+    send_all("ann", [friday_off])
+    publish("ann", "pay", utc, april_to_june, month_end_in_uk)
     if each(false, true) {
       set_clock("2030-05-30T19:00:00Z")
       send_all("ann", ["OPEN pay", "PREVIEW", "ACCEPT"])
@@ -768,8 +778,9 @@ test "a month-end job that has run needs ANYWAY to run again when its holiday is
 }
 
 test "canceling the day of a repeated run cures it" {
-  with_server(() => {
-    publish_pay([friday_off])
+  with_winter_holidays(() => {
+    send_all("ann", [friday_off])
+    publish("ann", "pay", utc, april_to_june, month_end_in_uk)
     set_clock("2030-05-30T20:00:00Z")
     send_all("ann", ["DELETE {friday_off}", "OPEN pay", "ADD CANCELED 2030-05-31"])
     expect notes_and_counts() == ["runs=1 overlaps=0 dropped=1 removed=0"]
@@ -779,7 +790,7 @@ test "canceling the day of a repeated run cures it" {
 }
 
 test "a second run today needs ANYWAY, and has just its own note" {
-  with_server(() => {
+  with_winter_holidays(() => {
     move_daily_job("10:00", "15:00")
     expect previewed("ann", "NOTE") == [second_run_note("2030-05-15T15:00Z", "2030-05-15T09:00Z")]
 
@@ -789,7 +800,7 @@ test "a second run today needs ANYWAY, and has just its own note" {
 }
 
 test "a run that's still to come can be moved to later in its day" {
-  with_server(() => {
+  with_winter_holidays(() => {
     move_daily_job("08:00", "15:00")
     expect notes_and_counts() == ["runs=17 overlaps=0 dropped=0 removed=17"]
     expect status("ann", "ACCEPT") == "OK"
@@ -797,8 +808,8 @@ test "a run that's still to come can be moved to later in its day" {
 }
 
 test "a new span, or canceling the day of the last run, repeats nothing" {
-  with_server(() => {
-    publish_pay([])
+  with_winter_holidays(() => {
+    publish("ann", "pay", utc, april_to_june, month_end_in_uk)
     set_clock("2030-07-01T09:00:00Z")
     send_all("ann", ["OPEN pay", "SET SPAN 2030-07-01 2030-07-31"])
     if each(false, true) { send_all("ann", ["ADD CANCELED 2030-06-28"]) }
@@ -809,8 +820,8 @@ test "a new span, or canceling the day of the last run, repeats nothing" {
 }
 
 test "a month-end run that a new holiday moves to a time that has passed needs ANYWAY to be lost" {
-  with_server(() => {
-    publish_pay([])
+  with_winter_holidays(() => {
+    publish("ann", "pay", utc, april_to_june, month_end_in_uk)
     set_clock("2030-05-30T20:00:00Z")
     send_all("ann", [friday_off, "OPEN pay"])
     before = send("reader", "TIMETABLE pay")
@@ -829,8 +840,8 @@ test "a month-end run that a new holiday moves to a time that has passed needs A
 }
 
 test "a month-end run that's moved to a time that's still to come is just published" {
-  with_server(() => {
-    publish_pay([])
+  with_winter_holidays(() => {
+    publish("ann", "pay", utc, april_to_june, month_end_in_uk)
     set_clock("2030-05-30T17:00:00Z")
     send_all("ann", [friday_off, "OPEN pay"])
     expect notes_and_counts() == ["runs=2 overlaps=0 dropped=0 removed=1"]
@@ -840,9 +851,9 @@ test "a month-end run that's moved to a time that's still to come is just publis
 }
 
 test "a new job's run that's moved to a time that has passed is listed, and needs no ANYWAY" {
-  with_server(() => {
+  with_winter_holidays(() => {
     set_clock("2030-05-30T20:00:00Z")
-    draft_in_2030("job", [friday_off, "SET SPAN 2030-05-01 2030-05-31"])
+    draft("ann", "job", utc, all_of_may, [friday_off, "ADD CALENDAR uk"])
     send_all("ann", ["ADD RULE monthly 31 day AT 18:00 OR previous"])
     expect notes_and_counts()
       == [passed_note("2030-05-30T18:00Z"), "runs=0 overlaps=0 dropped=1 removed=0"]
@@ -852,7 +863,7 @@ test "a new job's run that's moved to a time that has passed is listed, and need
 }
 
 test "moving today's run to an hour that has passed needs ANYWAY" {
-  with_server(() => {
+  with_winter_holidays(() => {
     move_daily_job("08:00", "07:00")
     expect previewed("ann", "NOTE") == [passed_note("2030-05-15T07:00Z")]
     expect dropped_lines() == ["DROPPED 2030-05-15 wed time-passed"]
@@ -861,10 +872,9 @@ test "moving today's run to an hour that has passed needs ANYWAY" {
 }
 
 test "the refusals come in order: stale, overlaps, repeats and then misses" {
-  with_server(() => {
-    publish_pay([])
-    draft_in_2030("backup", ["SET SPAN 2030-04-01 2030-06-30", "ADD RULE once 2030-06-28 AT 18:00"])
-    send_all("ann", ["PREVIEW", "ACCEPT"])
+  with_winter_holidays(() => {
+    publish("ann", "pay", utc, april_to_june, month_end_in_uk)
+    publish("ann", "backup", utc, april_to_june, ["ADD RULE once 2030-06-28 AT 18:00"])
 
     // April's run was on what's now a holiday, May's is moved into the past, and one is added.
     set_clock("2030-05-30T20:00:00Z")
@@ -889,19 +899,21 @@ test "the refusals come in order: stale, overlaps, repeats and then misses" {
 
 // ## Refreshing
 
-// Publishes a job for May and June 2030, which uses uk unless the edits say otherwise.
-fn publish_for_summer(name: Str, rule: Str, edits: [Str] = []) {
-  draft_in_2030(name, ["SET SPAN 2030-05-01 2030-06-30", "ADD RULE {rule}"])
-  send_all("ann", edits + ["PREVIEW", "ACCEPT ANYWAY"])
-}
-
-// Starts the server on 30 April 2030, and publishes pay, ledger and report.
+// Starts the server on 30 April 2030, and publishes pay, ledger and report. Each uses uk and takes
+// 45 minutes, and ledger avoids pay.
 fn with_three_jobs(scenario: fn()) {
-  with_server(() => {
+  with_winter_holidays(() => {
     set_clock("2030-04-30T12:00:00Z")
-    publish_for_summer("pay", "monthly last workday AT 18:00")
-    publish_for_summer("ledger", "monthly -2 workday AT 18:00", ["ADD AVOID pay"])
-    publish_for_summer("report", "weekly mon AT 09:00")
+    for (name, rule) in [
+      ("pay", "monthly last workday AT 18:00"),
+      ("ledger", "monthly -2 workday AT 18:00"),
+      ("report", "weekly mon AT 09:00"),
+    ] {
+      draft("ann", name, utc, may_and_june, ["ADD RULE {rule}", "ADD CALENDAR uk"])
+      if name == "ledger" { send_all("ann", ["ADD AVOID pay"]) }
+      send_all("ann", ["SET DURATION 45m", "PREVIEW", "ACCEPT"])
+    }
+
     scenario()
   })
 }
@@ -957,7 +969,11 @@ test "REFRESH takes each named job once, and judges any other by its published r
 
 test "an overlap is new for both jobs if either of its runs is added" {
   with_three_jobs(() => {
-    publish_for_summer("audit", "weekly thu AT 18:30 OR previous", ["ADD AVOID pay"])
+    publish("ann", "audit", utc, may_and_june, [
+      "ADD CALENDAR uk",
+      "ADD RULE weekly thu AT 18:30 OR previous",
+      "ADD AVOID pay",
+    ])
     take_friday_off()
     moved = each(0, 1)
     if moved == 1 { send_all("bob", ["HOLIDAY uk 2030-05-30"]) }
@@ -975,7 +991,8 @@ test "an overlap is new for both jobs if either of its runs is added" {
 
 test "an overlap that's already published isn't new" {
   with_three_jobs(() => {
-    publish_for_summer("sweep", "weekly mon AT 09:30", ["DROP CALENDAR uk", "ADD AVOID report"])
+    draft("ann", "sweep", utc, may_and_june, ["ADD RULE weekly mon AT 09:30", "ADD AVOID report"])
+    send_all("ann", ["PREVIEW", "ACCEPT ANYWAY"])
     take_friday_off()
     expect send("ann", "REFRESH") == three_jobs_refreshed
     expect send("ann", "VIEW report")
@@ -986,7 +1003,12 @@ test "an overlap that's already published isn't new" {
 
 test "a rival's run that has begun counts in a refresh, even one of an earlier version" {
   with_three_jobs(() => {
-    publish_for_summer("backup", "once 2030-05-29 AT 20:00", ["SET DURATION 24h", "ADD AVOID pay"])
+    publish("ann", "backup", utc, may_and_june, [
+      "ADD CALENDAR uk",
+      "ADD RULE once 2030-05-29 AT 20:00",
+      "SET DURATION 24h",
+      "ADD AVOID pay",
+    ])
     take_friday_off(at: "2030-05-29T21:00")
     if each(true, false) { send_all("ann", ["OPEN backup", "PREVIEW", "ACCEPT"]) }
     expect send("ann", "REFRESH backup ledger pay").lines()[2]
@@ -996,8 +1018,11 @@ test "a rival's run that has begun counts in a refresh, even one of an earlier v
 
 test "a refresh brings back a canceled month-end run if its day becomes a holiday" {
   with_winter_holidays(() => {
-    edits: List<Str> = ["ADD CALENDAR uk", "ADD CANCELED 2030-05-31"]
-    publish_in_utc("pay", may_and_june, "monthly last workday AT 18:00", edits)
+    publish("ann", "pay", utc, may_and_june, [
+      "ADD RULE monthly last workday AT 18:00",
+      "ADD CALENDAR uk",
+      "ADD CANCELED 2030-05-31",
+    ])
     expect published_starts("pay") == ["2030-06-28T18:00Z"]
 
     send_all("ann", [friday_off])
@@ -1045,7 +1070,7 @@ test "VIEW shows a job as the REFRESH worked it out, whatever has happened since
 
 test "a viewed job keeps its page through a refusal, until another REFRESH replaces it" {
   with_three_jobs(() => {
-    publish_for_summer("daily", "daily AT 06:00")
+    publish("ann", "daily", utc, may_and_june, ["ADD CALENDAR uk", "ADD RULE daily AT 06:00"])
     take_friday_off()
     send_all("ann", ["REFRESH"])
     first = send("ann", "VIEW daily")
@@ -1062,7 +1087,7 @@ test "a viewed job keeps its page through a refusal, until another REFRESH repla
 
 test "pages turn in the list that was shown last, and other lists are of the job viewed last" {
   with_three_jobs(() => {
-    publish_for_summer("daily", "daily AT 06:00")
+    publish("ann", "daily", utc, may_and_june, ["ADD CALENDAR uk", "ADD RULE daily AT 06:00"])
     set_clock("2030-05-15T12:00:00Z")
     send_all("bob", ["ZONE utc +01:00"])
     expect status("ann", "LIST changes") == "ERR mode"
@@ -1141,17 +1166,17 @@ fn schedule_line(name: Str) -> Text { lines_of(send("reader", "SCHEDULES"), "SCH
 test "a refresh gives changed jobs new versions, and the others just stop being outdated" {
   with_three_jobs(() => {
     report = [schedule_line("report"), send("reader", "TIMETABLE report")]
-    expect send("pay-follower", "WATCH pay 3") == ""
-    expect send("report-follower", "WATCH report 5") == ""
+    expect send("pay-follower", "WATCH pay 4") == ""
+    expect send("report-follower", "WATCH report 6") == ""
     take_friday_off()
     expect send("bob", "REFRESH") == three_jobs_refreshed
     expect send("bob", "ACCEPT") == "OK jobs=3 changed=2"
     expect status("bob", "LIST changes") == "ERR mode"
-    expect receive("pay-follower") == "OK version=8\n" and receive("report-follower") == ""
+    expect receive("pay-follower") == "OK version=9\n" and receive("report-follower") == ""
 
     if each(true, false) { restart() }
     expect schedule_line("pay")
-      == "SCHEDULE pay version=8 runs=2 through=2030-06-30 accepted=2030-05-15T12:00Z by=bob"
+      == "SCHEDULE pay version=9 runs=2 through=2030-06-30 accepted=2030-05-15T12:00Z by=bob"
     expect published_starts("pay") == ["2030-05-30T18:00Z", "2030-06-28T18:00Z"]
     expect published_starts("ledger") == ["2030-05-29T18:00Z", "2030-06-27T18:00Z"]
     expect [schedule_line("report"), send("reader", "TIMETABLE report")] == report
@@ -1188,11 +1213,14 @@ test "a refresh is refused once a colleague has changed what it used, or one of 
 
 test "a refresh is refused once even an unchanged job has a new rival, or is deleted" {
   with_three_jobs(() => {
-    publish_for_summer("spare", "once 2030-01-01 AT 09:00")
+    publish("ann", "spare", utc, may_and_june, [
+      "ADD CALENDAR uk",
+      "ADD RULE once 2030-01-01 AT 09:00",
+    ])
     take_friday_off()
     send_all("bob", ["REFRESH", "ACCEPT"])
     send_all("ann", ["REFRESH report spare"])
-    publish("bob", "backup", ["ADD AVOID report"])
+    publish("bob", "backup", london, all_of_2027, ["ADD AVOID report"])
     expect refusal_of("ACCEPT ANYWAY") == "ERR stale report"
     send_all("bob", ["DELETE SCHEDULE spare"])
     expect refusal_of("ACCEPT ANYWAY") == "ERR conflict spare"
@@ -1235,12 +1263,16 @@ test "a refresh is stale once a changed job's run has begun, whether it's added,
 
 test "a refresh's refusals come in order of kind, and only then of name" {
   with_three_jobs(() => {
-    publish_for_summer("rent", "monthly last workday AT 12:00", [
+    publish("ann", "rent", utc, may_and_june, [
+      "ADD RULE monthly last workday AT 12:00",
       "HOLIDAY bank 2030-05-31",
-      "DROP CALENDAR uk",
       "ADD CALENDAR bank",
     ])
-    publish_for_summer("scan", "once 2030-05-31 AT 09:00 OR next", ["ADD AVOID report"])
+    publish("ann", "scan", utc, may_and_june, [
+      "ADD CALENDAR uk",
+      "ADD RULE once 2030-05-31 AT 09:00 OR next",
+      "ADD AVOID report",
+    ])
     take_friday_off(at: "2030-05-30T20:00")
     send_all("bob", ["DELETE HOLIDAY bank 2030-05-31"])
     expect send("ann", "REFRESH rent")
@@ -1358,7 +1390,7 @@ test "a holiday that's saved during a REFRESH is in every job's preview, or in n
 test "when a refresh and a rival's draft take the same time at once, only one is accepted" {
   with_three_jobs(() => {
     take_friday_off()
-    draft_in_2030("backup", ["SET SPAN 2030-05-01 2030-06-30", "ADD AVOID ledger"])
+    draft("ann", "backup", utc, may_and_june, ["ADD CALENDAR uk", "ADD AVOID ledger"])
     send_all("ann", ["ADD RULE once 2030-05-29 AT 18:00", "PREVIEW"])
     send_all("bob", ["REFRESH"])
     operators: List<Text> = ["ann", "bob"]
@@ -1371,10 +1403,16 @@ test "when a refresh and a rival's draft take the same time at once, only one is
 
 // Starts the server on 1 March 2030, and publishes backup, and pay, which overlaps it.
 fn with_pay_and_backup(scenario: fn()) {
-  with_server(() => {
-    set_clock("2030-03-01T12:00:00Z")
-    publish_for_summer("backup", "weekly fri AT 17:45", ["DROP CALENDAR uk"])
-    publish_for_summer("pay", "monthly last workday AT 18:00", ["ADD AVOID backup"])
+  with_winter_holidays(() => {
+    publish("ann", "backup", utc, may_and_june, [
+      "ADD RULE weekly fri AT 17:45",
+      "SET DURATION 45m",
+    ])
+    draft("ann", "pay", utc, may_and_june, [
+      "ADD RULE monthly last workday AT 18:00",
+      "SET DURATION 45m",
+    ])
+    send_all("ann", ["ADD CALENDAR uk", "ADD AVOID backup", "PREVIEW", "ACCEPT ANYWAY"])
     scenario()
   })
 }
@@ -1438,8 +1476,8 @@ test "a delay replaces the one before it and ends the preview, and 0m is none" {
 
 test "a delay applies to rules that are added after it, and to runs that are moved" {
   with_pay_and_backup(() => {
-    draft_in_2030("job", [
-      "SET SPAN 2030-05-01 2030-05-31",
+    draft("ann", "job", utc, all_of_may, [
+      "SET DURATION 45m",
       "SET DELAY 6h",
       "ADD EXCLUDED 2030-05-27",
       "ADD RULE monthly 27 day AT 09:00 OR next",
@@ -1452,11 +1490,9 @@ test "a delay applies to rules that are added after it, and to runs that are mov
   })
 }
 
-const london_2030 = "ZONE london +00:00 2030-03-31T01:00Z +01:00 2030-10-27T01:00Z +00:00"
-
 test "it's the delayed time that the clocks skip or repeat" {
   with_pay_and_backup(() => {
-    draft_in_2030("job", [london_2030, "SET ZONE london", "SET SPAN 2030-03-02 2030-10-31"])
+    draft("ann", "job", london_2030, "2030-03-02 2030-10-31", ["SET DURATION 45m"])
     send_all("ann", ["ADD RULE monthly last sun IN mar,oct AT 00:30,01:30", "SET DELAY 1h"])
     expect previewed("ann", "RUN") == [
       "RUN 2030-03-31T01:00Z 2030-03-31T01:45Z sun 2030-03-31T02:00+01:00 delayed=60m skipped-time=01:30",
@@ -1521,7 +1557,7 @@ test "no edit delays a run for the last working day of the month past midnight" 
 
 test "a daily job that's delayed past midnight runs once when its hour is skipped or repeated" {
   with_pay_and_backup(() => {
-    draft_in_2030("job", [london_2030, "SET ZONE london", "SET SPAN 2030-03-30 2030-03-31"])
+    draft("ann", "job", london_2030, "2030-03-30 2030-03-31", ["SET DURATION 45m"])
     send_all("ann", ["ADD RULE daily AT 23:30", "SET DELAY 2h"])
     expect previewed("ann", "RUN") == [
       "RUN 2030-03-31T01:00Z 2030-03-31T01:45Z sun 2030-03-31T02:00+01:00 delayed=120m skipped-time=01:30",
@@ -1544,7 +1580,11 @@ test "a refresh moves or drops a run that's delayed onto a new holiday" {
       ("on", "monthly 15 day AT 23:00 OR next"),
       ("stays", "monthly 15 day AT 09:00,23:00"),
     ] {
-      publish_for_summer(name, rule, ["SET DELAY 2h"])
+      publish("ann", name, utc, may_and_june, [
+        "ADD CALENDAR uk",
+        "ADD RULE {rule}",
+        "SET DELAY 2h",
+      ])
     }
 
     send_all("ann", ["HOLIDAY uk 2030-05-16", "REFRESH"])
@@ -1564,7 +1604,7 @@ test "a refresh moves or drops a run that's delayed onto a new holiday" {
 
 test "delaying a run past midnight needs ANYWAY once it has begun" {
   with_pay_and_backup(() => {
-    publish_for_summer("job", "{each("daily", "weekly wed")} AT 23:30")
+    publish("ann", "job", utc, may_and_june, ["ADD RULE {each("daily", "weekly wed")} AT 23:30"])
     set_clock(each("2030-05-15T23:40:00Z", "2030-05-16T00:10:00Z"))
     send_all("ann", ["OPEN job", "SET DELAY 1h"])
     expect previewed("ann", "NOTE") == [repeat_note("2030-05-16T00:30Z", "2030-05-15T23:30Z")]
@@ -1574,7 +1614,10 @@ test "delaying a run past midnight needs ANYWAY once it has begun" {
 
 test "a run that's still to come can be delayed further past midnight" {
   with_pay_and_backup(() => {
-    publish_for_summer("job", "{each("daily", "weekly tue")} AT 23:30", ["SET DELAY 1h"])
+    publish("ann", "job", utc, may_and_june, [
+      "ADD RULE {each("daily", "weekly tue")} AT 23:30",
+      "SET DELAY 1h",
+    ])
     set_clock("2030-05-15T23:29:00Z")
     send_all("ann", ["OPEN job", "SET DELAY 2h"])
     expect previewed("ann", "NOTE") == [] and status("ann", "ACCEPT") == "OK"
@@ -1583,7 +1626,7 @@ test "a run that's still to come can be delayed further past midnight" {
 
 test "a miss goes by the delayed starts, so leaving today with no run needs ANYWAY" {
   with_pay_and_backup(() => {
-    publish_for_summer("job", "daily AT 23:30")
+    publish("ann", "job", utc, may_and_june, ["ADD RULE daily AT 23:30"])
     set_clock("2030-05-15T23:29:00Z")
     send_all("ann", ["OPEN job", "SET DELAY 2h"])
     expect previewed("ann", "NOTE") == [passed_note("2030-05-15T01:30Z")]
@@ -1596,7 +1639,7 @@ test "a miss goes by the delayed starts, so leaving today with no run needs ANYW
 
 test "a run can be delayed past the last day, and none comes from before the first" {
   with_server(() => {
-    draft("ann", "job", ["ZONE far -18:00", "SET ZONE far", "SET SPAN 9998-12-31 9998-12-31"])
+    draft("ann", "job", "ZONE far -18:00", "9998-12-31 9998-12-31")
     send_all("ann", ["SET DURATION 744h", "ADD RULE daily AT 23:59 OR previous", "SET DELAY 6h"])
     expect previewed("ann", "RUN")
       == ["RUN 9999-01-01T23:59Z 9999-02-01T23:59Z fri 9999-01-01T05:59-18:00 delayed=360m"]
@@ -1610,33 +1653,15 @@ test "a run can be delayed past the last day, and none comes from before the fir
 // ## Changing a delay
 // 25 December 2030 is a Wednesday.
 
-// Starts the server on 1 March 2030, with Christmas Day and the next New Year's Day in uk.
-fn with_winter_holidays(scenario: fn()) {
-  with_server(() => {
-    set_clock("2030-03-01T12:00:00Z")
-    send_all("ann", ["ZONE utc +00:00", "HOLIDAY uk 2030-12-25", "HOLIDAY uk 2031-01-01"])
-    scenario()
-  })
-}
-
-// Opens a schedule of half-hour runs in UTC.
-fn draft_in_utc(name: Str, span: Str, rule: Str, edits: [Str] = []) {
-  send_all("ann", ["OPEN {name}", "SET ZONE utc", "SET DURATION 30m", "SET SPAN {span}"])
-  send_all("ann", ["ADD RULE {rule}"])
-  send_all("ann", edits)
-}
-
-fn publish_in_utc(name: Str, span: Str, rule: Str, edits: [Str] = []) {
-  draft_in_utc(name, span, rule, edits + ["PREVIEW", "ACCEPT"])
-}
-
-const christmas_weeks = "2030-12-16 2030-12-30"
 const tuesday_repeated = repeat_note("2030-12-27T01:00Z", "2030-12-24T23:00Z")
 
 test "a run that has begun needs ANYWAY to be delayed onto a holiday and moved past it" {
   with_winter_holidays(() => {
     days = each("mon,tue", "mon,tue,wed")
-    publish_in_utc("job", christmas_weeks, "weekly {days} AT 23:00 OR next", ["ADD CALENDAR uk"])
+    publish("ann", "job", utc, christmas_weeks, [
+      "ADD RULE weekly {days} AT 23:00 OR next",
+      "ADD CALENDAR uk",
+    ])
     set_clock("2030-12-24T23:10:00Z")
     send_all("ann", ["OPEN job", "SET DELAY 2h"])
     expect previewed_times("ann")
@@ -1656,7 +1681,10 @@ test "a run that has begun needs ANYWAY to be delayed onto a holiday and moved p
 
 test "a delayed run that a holiday merges with another day's can still be a repeat" {
   with_winter_holidays(() => {
-    publish_in_utc("job", christmas_weeks, "daily AT 23:00 OR next", ["ADD CALENDAR uk"])
+    publish("ann", "job", utc, christmas_weeks, [
+      "ADD RULE daily AT 23:00 OR next",
+      "ADD CALENDAR uk",
+    ])
     set_clock("2030-12-24T23:10:00Z")
     send_all("ann", ["OPEN job", "SET DELAY 2h"])
     expect previewed("ann", "RUN").map(line => Text(line[4..21]))
@@ -1666,11 +1694,9 @@ test "a delayed run that a holiday merges with another day's can still be a repe
   })
 }
 
-const all_of_may = "2030-05-01 2030-05-31"
-
 // Publishes a job for May with a delay of an hour. At a later time, opens it and takes that off.
 fn take_delay_off(rule: Str, at: Str) {
-  publish_in_utc("job", all_of_may, rule, ["SET DELAY 1h"])
+  publish("ann", "job", utc, all_of_may, ["ADD RULE {rule}", "SET DELAY 1h"])
   set_clock("2030-{at}:00Z")
   send_all("ann", ["OPEN job", "SET DELAY 0m"])
 }
@@ -1726,13 +1752,9 @@ test "a shorter delay that loses runs of two days needs both days to be canceled
 test "a shorter delay loses a run even if a holiday has moved it, or is about to" {
   with_winter_holidays(() => {
     (rule, is_known) = each(("OR next", true), ("OR next", false), ("", false))
-    edits: List<Str> = if is_known { ["ADD CALENDAR uk"] } else { [] }
-    publish_in_utc(
-      "job",
-      christmas_weeks,
-      "weekly mon,tue AT 23:00 {rule}",
-      edits + ["SET DELAY 2h"],
-    )
+    draft("ann", "job", utc, christmas_weeks, ["ADD RULE weekly mon,tue AT 23:00 {rule}"])
+    if is_known { send_all("ann", ["ADD CALENDAR uk"]) }
+    send_all("ann", ["SET DELAY 2h", "PREVIEW", "ACCEPT"])
     set_clock(if is_known { "2030-12-26T09:00:00Z" } else { "2030-12-24T23:10:00Z" })
     send_all("ann", ["OPEN job", "ADD CALENDAR uk", "SET DELAY 0m"])
     expect previewed("ann", "NOTE") == [passed_note("2030-12-24T23:00Z")]
@@ -1742,8 +1764,11 @@ test "a shorter delay loses a run even if a holiday has moved it, or is about to
 
 test "a shorter delay loses a run even if the holiday that moved it is deleted" {
   with_winter_holidays(() => {
-    edits: List<Str> = ["ADD CALENDAR uk", "SET DELAY 2h"]
-    publish_in_utc("job", christmas_weeks, "weekly mon,tue AT 23:00 OR next", edits)
+    publish("ann", "job", utc, christmas_weeks, [
+      "ADD RULE weekly mon,tue AT 23:00 OR next",
+      "ADD CALENDAR uk",
+      "SET DELAY 2h",
+    ])
     set_clock("2030-12-24T23:10:00Z")
     send_all("ann", ["OPEN job", "DROP CALENDAR uk", "SET DELAY 0m"])
     expect previewed("ann", "NOTE") == [passed_note("2030-12-24T23:00Z")]
@@ -1753,7 +1778,11 @@ test "a shorter delay loses a run even if the holiday that moved it is deleted" 
 
 test "a shorter delay doesn't lose a run that the longer one had dropped" {
   with_winter_holidays(() => {
-    publish_in_utc("job", christmas_weeks, "daily AT 23:00", ["ADD CALENDAR uk", "SET DELAY 2h"])
+    publish("ann", "job", utc, christmas_weeks, [
+      "ADD RULE daily AT 23:00",
+      "ADD CALENDAR uk",
+      "SET DELAY 2h",
+    ])
     set_clock("2030-12-24T23:10:00Z")
     send_all("ann", ["OPEN job", "SET DELAY 0m"])
     expect previewed("ann", "NOTE") == [] and status("ann", "ACCEPT") == "OK"
@@ -1762,8 +1791,10 @@ test "a shorter delay doesn't lose a run that the longer one had dropped" {
 
 test "a shorter delay goes by the local clock on the night that it's put back" {
   with_winter_holidays(() => {
-    edits: List<Str> = [london_2030, "SET ZONE london", "SET DELAY 3h"]
-    publish_in_utc("job", "2030-10-01 2030-10-31", "daily AT 23:30", edits)
+    publish("ann", "job", london_2030, "2030-10-01 2030-10-31", [
+      "ADD RULE daily AT 23:30",
+      "SET DELAY 3h",
+    ])
     set_clock("2030-10-26T22:30:00Z")
     send_all("ann", ["OPEN job", "SET DELAY 0m"])
     expect previewed("ann", "NOTE") == [passed_note("2030-10-26T22:30Z")]
@@ -1774,8 +1805,11 @@ test "a shorter delay goes by the local clock on the night that it's put back" {
 test "a shorter delay that keeps every published time is just published" {
   with_winter_holidays(() => {
     // The longer delay had dropped the later run, which now takes the earlier one's place.
-    edits: List<Str> = ["ADD CALENDAR uk", "SET DELAY 4h"]
-    publish_in_utc("job", "2030-12-23 2030-12-24", "daily AT 18:00,20:00", edits)
+    publish("ann", "job", utc, "2030-12-23 2030-12-24", [
+      "ADD RULE daily AT 18:00,20:00",
+      "ADD CALENDAR uk",
+      "SET DELAY 4h",
+    ])
     set_clock("2030-12-24T20:30:00Z")
     send_all("ann", ["OPEN job", "SET DELAY 2h"])
     expect notes_and_counts() == ["runs=1 overlaps=0 dropped=0 removed=0"]
@@ -1805,11 +1839,13 @@ test "a shorter delay that leaves the next run still to come is just published" 
   })
 }
 
-const all_of_december = "2030-12-01 2030-12-31"
-
 test "the preview counts the days whose runs a delay takes onto an excluded day" {
   with_winter_holidays(() => {
-    draft_in_utc("job", all_of_december, "workdays AT 23:30", ["ADD CALENDAR uk", "SET DELAY 29m"])
+    draft("ann", "job", utc, all_of_december, [
+      "ADD RULE workdays AT 23:30",
+      "ADD CALENDAR uk",
+      "SET DELAY 29m",
+    ])
     expect notes_and_counts() == ["runs=21 overlaps=0 dropped=0 removed=0"]
     send_all("ann", ["SET DELAY 1h"])
     expect notes_and_counts()
@@ -1824,8 +1860,11 @@ test "the preview counts the days whose runs a delay takes onto an excluded day"
 
 test "the preview says when a delay moves a run to an earlier time" {
   with_winter_holidays(() => {
-    rule = "monthly 25 day AT 18:00 OR previous"
-    draft_in_utc("job", all_of_december, rule, ["ADD CALENDAR uk", "SET DELAY 6h"])
+    draft("ann", "job", utc, all_of_december, [
+      "ADD RULE monthly 25 day AT 18:00 OR previous",
+      "ADD CALENDAR uk",
+      "SET DELAY 6h",
+    ])
     expect previewed_times("ann") == ["RUN 2030-12-24T00:00Z 2030-12-24T00:30Z"]
     expect previewed("ann", "NOTE") == [delay_note(1, "2030-12-24")]
     expect status("ann", "ACCEPT") == "OK"
@@ -1834,8 +1873,10 @@ test "the preview says when a delay moves a run to an earlier time" {
 
 test "a run for 31 December can be delayed into January, until New Year's Day is excluded" {
   with_winter_holidays(() => {
-    rule = "monthly 31 day IN dec AT 18:00 OR previous"
-    draft_in_utc("job", all_of_december, rule, ["SET DELAY 6h"])
+    draft("ann", "job", utc, all_of_december, [
+      "ADD RULE monthly 31 day IN dec AT 18:00 OR previous",
+      "SET DELAY 6h",
+    ])
     expect previewed_times("ann") == ["RUN 2031-01-01T00:00Z 2031-01-01T00:30Z"]
     expect previewed("ann", "NOTE") == []
 
@@ -1849,14 +1890,15 @@ test "a run for 31 December can be delayed into January, until New Year's Day is
 
 // ## Runs in progress
 
-const may_and_june = "2030-05-01 2030-06-30"
-
 // Publishes pay, which runs from 18:00 to 02:00 on 31 May, and backup, which is due at 23:00 then.
 // Neither avoids the other.
 fn with_long_pay(scenario: fn()) {
   with_winter_holidays(() => {
-    publish_in_utc("pay", may_and_june, "monthly last workday AT 18:00", ["SET DURATION 8h"])
-    publish_in_utc("backup", may_and_june, "once 2030-05-31 AT 23:00")
+    publish("ann", "pay", utc, may_and_june, [
+      "ADD RULE monthly last workday AT 18:00",
+      "SET DURATION 8h",
+    ])
+    publish("ann", "backup", utc, may_and_june, ["ADD RULE once 2030-05-31 AT 23:00"])
     scenario()
   })
 }
@@ -1925,8 +1967,13 @@ test "the refusal points to the list too if an upcoming run also overlaps" {
 
 test "each rival has a note, by name, with the earliest runs even after both are accepted again" {
   with_long_pay(() => {
-    publish_in_utc("job", may_and_june, "once 2030-05-31 AT 17:00,17:30,18:30", ["SET DURATION 6h"])
-    publish_in_utc("audit", may_and_june, "once 2030-05-31 AT 18:10,18:40,18:50,19:30")
+    publish("ann", "job", utc, may_and_june, [
+      "ADD RULE once 2030-05-31 AT 17:00,17:30,18:30",
+      "SET DURATION 6h",
+    ])
+    publish("ann", "audit", utc, may_and_june, [
+      "ADD RULE once 2030-05-31 AT 18:10,18:40,18:50,19:30",
+    ])
     set_clock("2030-05-31T19:00:00Z")
     send_all("ann", ["OPEN job", "ADD AVOID pay", "ADD AVOID backup", "ADD AVOID audit"])
     notes = [
@@ -1980,7 +2027,7 @@ test "after a refused OPEN or REFRESH, pasted lines don't edit or publish the op
 
 test "a held draft's pages still turn, and its preview can go out of date" {
   with_winter_holidays(() => {
-    draft_in_utc("job", all_of_may, "daily AT 09:00", ["ADD CALENDAR uk", "PREVIEW"])
+    draft("ann", "job", utc, all_of_may, ["ADD RULE daily AT 09:00", "ADD CALENDAR uk", "PREVIEW"])
     expect status("ann", "OPEN other") == "ERR mode"
     expect status("ann", "SET DURATION soon") == "ERR bad"
     expect send("ann", "NEXT").contains("\nOK list=runs page=2/2 ")
@@ -2029,9 +2076,9 @@ test "after a refused OPEN, the open refresh can't be accepted until it's replac
 test "a watcher is told when its schedule is published, and not about other changes" {
   with_server(() => {
     expect send("follower", "WATCH job 0") == ""
-    publish("bob", "other", [])
+    publish("bob", "other", london, all_of_2027)
     expect receive("follower") == ""
-    publish("ann", "job", [])
+    publish("ann", "job", london, all_of_2027)
     expect receive("follower") == "OK version=3\n"
 
     // One that has fallen behind is told at once.
@@ -2062,7 +2109,11 @@ test "a shutdown doesn't wait for a watcher or an open draft" {
 
 test "nothing can be deleted while it's in use" {
   with_server(() => {
-    publish("ann", "job", ["HOLIDAY uk 2027-12-27", "ADD CALENDAR uk", "ADD RULE daily AT 09:00"])
+    publish("ann", "job", london, all_of_2027, [
+      "HOLIDAY uk 2027-12-27",
+      "ADD CALENDAR uk",
+      "ADD RULE daily AT 09:00",
+    ])
     deletions: List<Str> = ["DELETE SCHEDULE job", "DELETE CALENDAR uk", "DELETE ZONE london"]
     for request in deletions { expect status("bob", request) == "ERR busy" }
 
@@ -2076,9 +2127,10 @@ test "nothing can be deleted while it's in use" {
 
 test "a schedule can't be deleted while a run is going, even one of an earlier version" {
   with_server(() => {
-    set_clock("2030-05-15T00:00:00Z")
-    draft_in_2030("backup", ["SET SPAN 2030-05-15 2030-05-15", "SET DURATION 8h"])
-    send_all("ann", ["ADD RULE once 2030-05-15 AT 01:00", "PREVIEW", "ACCEPT"])
+    publish("ann", "backup", utc, "2030-05-15 2030-05-15", [
+      "ADD RULE once 2030-05-15 AT 01:00",
+      "SET DURATION 8h",
+    ])
     set_clock("2030-05-15T02:00:00Z")
     expect status("bob", "DELETE SCHEDULE backup") == "ERR busy"
 
@@ -2097,7 +2149,7 @@ test "a schedule can't be deleted while a run is going, even one of an earlier v
 
 test "a deleted schedule conflicts with its draft, and its last run is forgotten" {
   with_winter_holidays(() => {
-    publish_in_utc("job", all_of_may, "once 2030-05-15 AT 09:00")
+    publish("ann", "job", utc, all_of_may, ["ADD RULE once 2030-05-15 AT 09:00"])
     set_clock("2030-05-15T12:00:00Z")
     send_all("ann", ["OPEN job", "ADD RULE once 2030-05-15 AT 18:00", "PREVIEW"])
     expect status("ann", "ACCEPT") == "ERR repeats"
@@ -2105,14 +2157,18 @@ test "a deleted schedule conflicts with its draft, and its last run is forgotten
     expect status("ann", "ACCEPT ANYWAY") == "ERR conflict"
 
     send_all("ann", ["CLOSE"])
-    draft_in_utc("job", all_of_may, "once 2030-05-15 AT 18:00")
+    draft("ann", "job", utc, all_of_may, ["ADD RULE once 2030-05-15 AT 18:00"])
     expect previewed("ann", "NOTE") == [] and status("ann", "ACCEPT") == "OK"
   })
 }
 
 test "a preview can't be accepted once its calendar is deleted, even if the name is used again" {
   with_server(() => {
-    draft("ann", "job", ["HOLIDAY uk 2027-12-27", "ADD CALENDAR uk", "PREVIEW"])
+    draft("ann", "job", london, all_of_2027, [
+      "HOLIDAY uk 2027-12-27",
+      "ADD CALENDAR uk",
+      "PREVIEW",
+    ])
     send_all("bob", ["DELETE CALENDAR uk"])
     expect status("ann", "ACCEPT") == "ERR stale"
     send_all("bob", ["HOLIDAY uk 2027-12-28"])
@@ -2122,8 +2178,8 @@ test "a preview can't be accepted once its calendar is deleted, even if the name
 
 test "the preview says when a job to avoid has been deleted" {
   with_server(() => {
-    publish("bob", "backup", [])
-    draft("ann", "job", ["ADD AVOID backup", "DELETE SCHEDULE backup"])
+    publish("bob", "backup", london, all_of_2027)
+    draft("ann", "job", london, all_of_2027, ["ADD AVOID backup", "DELETE SCHEDULE backup"])
     expect previewed("ann", "NOTE")
       == ["NOTE backup isn't published, so overlaps with it aren't checked"]
   })
@@ -2133,10 +2189,7 @@ test "the preview says when a job to avoid has been deleted" {
 
 test "the longest run can start in the last minute of the last day, in the furthest zone" {
   with_server(() => {
-    draft("ann", "job", [
-      "ZONE far +05:00 9998-12-31T23:59Z -18:00",
-      "SET ZONE far",
-      "SET SPAN 9998-12-31 9998-12-31",
+    draft("ann", "job", "ZONE far +05:00 9998-12-31T23:59Z -18:00", "9998-12-31 9998-12-31", [
       "SET DURATION 744h",
       "ADD RULE daily AT 23:59 OR previous",
     ])
@@ -2151,7 +2204,10 @@ test "the longest run can start in the last minute of the last day, in the furth
 test "a job can have a run in progress from each minute of 31 days, and remembers them all" {
   set_time_limit(120s)
   with_long_pay(() => {
-    draft_in_utc("job", "2030-04-30 2030-06-02", "once 2030-05-01 AT 00:00", ["SET DURATION 744h"])
+    draft("ann", "job", utc, "2030-04-30 2030-06-02", [
+      "ADD RULE once 2030-05-01 AT 00:00",
+      "SET DURATION 744h",
+    ])
     for rule in 0..5 {
       times = List
         .filled_by(288, i => rule * 288 + i)
@@ -2186,7 +2242,7 @@ test "a span that's over, or has no working day, has no runs" {
       ("SET SPAN 1970-01-01 1970-01-31", passed_note("1970-01-30T00:00Z") + "\n"),
       ("SET WEEKEND mon,tue,wed,thu,fri,sat,sun", ""),
     )
-    draft("ann", "job", ["ADD RULE daily AT 00:00 OR next", edit_to_try])
+    draft("ann", "job", london, all_of_2027, ["ADD RULE daily AT 00:00 OR next", edit_to_try])
     expect send("ann", "PREVIEW").starts_with("{note}OK list=runs page=1/1 runs=0 ")
   })
 }
@@ -2220,6 +2276,10 @@ data Office {
   published: Map<JobName, Plan> = Map(),
 }
 
+fn zone_here(is_ahead: Bool) -> Text {
+  if is_ahead { "ZONE here +01:00" } else { "ZONE here +00:00" }
+}
+
 fn Choices.has(self, calendar: CalendarName) -> Bool {
   if calendar is :uk { @uses_uk } else { @uses_us }
 }
@@ -2241,8 +2301,8 @@ fn Office.preview(edit self, operator: Operator, wanted: Choices) {
 
   who = operator.name
   _ = send(who, "CLOSE")
-  send_all(who, ["OPEN {choices.job.name}", "SET ZONE here", "SET SPAN 2027-03-01 2027-03-03"])
-  send_all(who, ["SET DURATION 30m", "ADD RULE daily AT 09:00"])
+  draft(who, choices.job.name, zone_here(@is_ahead), "2027-03-01 2027-03-03")
+  send_all(who, ["ADD RULE daily AT 09:00"])
   for (is_wanted, part) in [
     (choices.uses_uk, "CALENDAR uk"),
     (choices.uses_us, "CALENDAR us"),
@@ -2297,7 +2357,7 @@ fn Office.act(edit self, action: Action) {
       @holidays.swap_remove((calendar, day))
     }
     :save_zone(is_ahead) => {
-      send_all("bob", ["ZONE here {if is_ahead { "+01:00" } else { "+00:00" }}"])
+      send_all("bob", [zone_here(is_ahead)])
       if is_ahead != @is_ahead { @mark_stale(_ => true) }
       @is_ahead = is_ahead
     }
@@ -2318,7 +2378,7 @@ data Round { drafts: [Choices; 2], between: Actions, anyway: [Bool; 2] }
 
 test "the server agrees with a plain model" (rounds: [Round; 3]) {
   with_server(() => {
-    send_all("ann", ["ZONE here +00:00", "HOLIDAY uk 2027-12-27", "HOLIDAY us 2027-07-05"])
+    send_all("ann", [zone_here(false), "HOLIDAY uk 2027-12-27", "HOLIDAY us 2027-07-05"])
     var office = Office {}
     for round in rounds {
       previews = Operator.all.map(who => Action.preview(who, round.drafts[Int(who)]))
@@ -2433,9 +2493,9 @@ test "however often jobs are accepted, a preview allows for every run that has b
   rewrites: [Rewrite; 8],
 ) {
   with_server(() => {
-    setup: List<Str> = ["ZONE west -05:00", "SET ZONE west", "SET SPAN 2027-01-01 2027-01-10"]
-    publish("ann", "backup", setup)
-    publish("ann", "payroll", setup + ["ADD AVOID backup"])
+    (west, ten_days) = ("ZONE west -05:00", "2027-01-01 2027-01-10")
+    publish("ann", "backup", west, ten_days)
+    publish("ann", "payroll", west, ten_days, ["ADD AVOID backup"])
     var diary = Diary {}
     for rewrite in rewrites {
       diary.wait(rewrite.pauses[0])
@@ -2508,15 +2568,14 @@ test "however its holidays change, a plain ACCEPT never repeats or loses a month
   first_holidays: List<LateMayDay>,
   toggles: [Toggle; 8],
 ) {
-  with_server(() => {
+  with_winter_holidays(() => {
     var holidays = Set.of(first_holidays.map(day => Int(day)))
     for day in holidays { send_all("ann", ["HOLIDAY uk 2030-05-{day}"]) }
     sign = if payroll.ahead < 0 { "-" } else { "+" }
-    publish_pay([
-      "ZONE here {sign}{payroll.ahead.abs().zero_pad(2)}:00",
-      "SET ZONE here",
-      "SET SPAN 2030-04-02 2030-07-31",  // March's run can move to 1 April.
-      "DROP RULE monthly last workday AT 18:00",
+    zone = "ZONE here {sign}{payroll.ahead.abs().zero_pad(2)}:00"
+    span = "2030-04-02 2030-07-31"  // March's run can move to 1 April.
+    publish("ann", "pay", zone, span, [
+      "ADD CALENDAR uk",
       "ADD RULE {payroll.rule.pattern} AT {payroll.at.zero_pad(2)}:00{payroll.rule.move}",
       "SET DELAY {payroll.delay()}h",
     ])
@@ -2608,12 +2667,12 @@ fn Rota.clashes(self, a: Booking, b: Booking) -> Bool {
 }
 
 fn Rota.publish_jobs(edit self) {
-  send_all("ann", ["ZONE utc +00:00", "HOLIDAY uk 2027-12-27"])
+  send_all("ann", ["HOLIDAY uk 2027-12-27"])
   for job, weekly in @jobs {
     weekday = "frisatsunmontuewedthu"[weekly.weekday * 3..][..3]
     move = if weekly.moves { " OR next" } else { "" }
     avoided = [0, 1, 2].filter(other => other < job and weekly.avoids[other])
-    draft("ann", "job{job}", ["SET ZONE utc", "SET SPAN 2027-01-01 2027-01-21", "ADD CALENDAR uk"])
+    draft("ann", "job{job}", utc, "2027-01-01 2027-01-21", ["ADD CALENDAR uk"])
     send_all("ann", avoided.map(other => "ADD AVOID job{other}").map(line => line[..]))
     send_all("ann", [
       "SET DURATION {weekly.hours}h",

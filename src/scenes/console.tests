@@ -16,6 +16,15 @@ pub fn with_server(scenario: fn()) {
   })
 }
 
+// Starts the server on 1 March 2030, with Christmas Day and the next New Year's Day in uk.
+pub fn with_winter_holidays(scenario: fn()) {
+  with_server(() => {
+    set_clock("2030-03-01T12:00:00Z")
+    send_all("ann", [utc, "HOLIDAY uk 2030-12-25", "HOLIDAY uk 2031-01-01"])
+    scenario()
+  })
+}
+
 pub fn set_clock(text: Str) {
   wanted = time.parse(text) else panic("bad time")
   move_clock(wanted - Moment.from_ms(checkpoint().at))
@@ -63,6 +72,33 @@ pub fn send_all(connection: Str, requests: [Str]) {
 
 // Returns what has arrived on a connection, without sending anything.
 pub fn receive(connection: Str) -> Text { write_bytes(connection, "", 1s).bytes().utf8_lossy() }
+
+// ## Setting up a job
+
+pub const utc = "ZONE utc +00:00"
+pub const london = "ZONE london +00:00 2027-03-28T01:00Z +01:00 2027-10-31T01:00Z +00:00"
+pub const london_2030 = "ZONE london +00:00 2030-03-31T01:00Z +01:00 2030-10-27T01:00Z +00:00"
+
+pub const all_of_2027 = "2027-01-01 2027-12-31"
+pub const all_of_may = "2030-05-01 2030-05-31"
+pub const may_and_june = "2030-05-01 2030-06-30"
+pub const all_of_december = "2030-12-01 2030-12-31"
+pub const christmas_weeks = "2030-12-16 2030-12-30"  // The 25th is a Wednesday.
+
+pub const friday_off = "HOLIDAY uk 2030-05-31"
+
+// Saves a zone, which is given as its ZONE command, and opens a job in it. Its runs take half an
+// hour. Anything else that it has, such as a rule or a calendar, is in the edits.
+pub fn draft(operator: Str, name: Str, zone: Str, span: Str, edits: [Str] = []) {
+  send_all(operator, [zone, "OPEN {name}", "SET ZONE {zone.words().list()[1]}"])
+  send_all(operator, ["SET SPAN {span}", "SET DURATION 30m"])
+  send_all(operator, edits)
+}
+
+// Makes that draft, and publishes it with a plain ACCEPT.
+pub fn publish(operator: Str, name: Str, zone: Str, span: Str, edits: [Str] = []) {
+  draft(operator, name, zone, span, edits + ["PREVIEW", "ACCEPT"])
+}
 
 // ## Reading replies
 
