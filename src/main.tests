@@ -11,6 +11,7 @@ import ./scenes/console {
   published_starts, published_times, receive, repeat_note, restart, second_run_note, send, send_all,
   set_clock, status, token_of, with_server,
 }
+import ./scenes/models/diary { Diary, Entry, Hour, RunHours, timestamp }
 
 with scenarios
 
@@ -2397,66 +2398,30 @@ test "the server agrees with a plain model" (rounds: [Round; 3]) {
   })
 }
 
-// ## A diary of runs
-// Two rivals are accepted again and again as the days pass. The diary is what a follower would have
-// kept: each run that has begun, under whatever version, and each that's to come. Its times are in
-// hours since 2027 began in UTC, and the jobs' clocks are five hours behind that.
+// ## Runs that have begun
+// Two rivals are accepted again and again as the days pass, and each preview is checked against a
+// diary of their runs. The jobs' clocks are five hours behind the diary's.
 
-type Hour = Int where 0 <= it < 24
-type RunHours = Int where 1 <= it <= 60
+type JobNumber = Int where 0 <= it <= 1
 type Pause = Int where 0 <= it <= 12
 
-data Entry { job: JobName, start: Int, end: Int }
-data Diary { now: Int = 0, entries: List<Entry> = [] }
-
 // A job is given one daily run, or none. The pauses come before the preview and before the ACCEPT.
-data Rewrite { job: JobName, at: Hour?, hours: RunHours, pauses: [Pause; 2] }
-
-fn timestamp(hour: Int) -> Text {
-  "2027-01-{(hour / 24 + 1).zero_pad(2)}T{(hour % 24).zero_pad(2)}:00"
-}
+data Rewrite { job: JobNumber, at: Hour?, hours: RunHours, pauses: [Pause; 2] }
 
 fn local_day(hour: Int) -> Int { (hour - 5).floor_div(24) }
 
-fn Entry.meets(self, other: Entry) -> Bool { @start < other.end and other.start < @end }
-
-fn Diary.wait(edit self, hours: Int) {
-  @now += hours
-  set_clock("{timestamp(@now)}:30Z")
-}
-
-// Returns the note of the earliest runs of a job and a rival that meet, if the job's has begun and
-// neither is over. Each run is a start and an end, in hours.
-fn notes_of_overlap(now: Int, own: [(Int, Int)], rival: Str, theirs: [(Int, Int)]) -> List<Text> {
-  var met = List<(Int, Int)>()
-  for (from, until) in own {
-    for (other_from, other_until) in theirs {
-      if from <= now and max(now, other_from) < min(until, other_until) {
-        met.push((from, other_from))
-      }
-    }
-  }
-
-  (since, first) = met.min() else return []
-  [overlap_note("{timestamp(since)}Z", rival, "{timestamp(first)}Z")]
-}
-
-fn Diary.runs_of(self, job: JobName) -> List<(Int, Int)> {
-  @entries.filter(entry => entry.job == job).map(entry => (entry.start, entry.end))
-}
-
 // Previews the new draft, checks what it says, and returns its runs.
-fn Diary.preview(self, rewrite: Rewrite) -> List<Entry> {
+fn check_preview(diary: Diary, rewrite: Rewrite) -> List<Entry> {
   job = rewrite.job
   _ = send("ann", "CLOSE")
-  send_all("ann", ["OPEN {job.name}", "SET DURATION {rewrite.hours}h"])
+  send_all("ann", ["OPEN job{job}", "SET DURATION {rewrite.hours}h"])
   for line in lines_of(send("ann", "SHOW"), "ADD RULE") { send_all("ann", ["DROP{line[3..]}"]) }
   var runs = List<Entry>()
   if rewrite.at is some(hour) {
     send_all("ann", ["ADD RULE daily AT {hour.zero_pad(2)}:00"])
     for day in 0..10 {
       first = day * 24 + hour + 5
-      if first > @now {
+      if first > diary.now {
         runs.push(Entry { job, start: first, end: first + rewrite.hours })
       }
     }
@@ -2464,10 +2429,10 @@ fn Diary.preview(self, rewrite: Rewrite) -> List<Entry> {
 
   page = send("ann", "PREVIEW")
   lines = lines_of(page, "RUN")
-  begun = @entries.filter(entry => entry.job == job and entry.start <= @now)
+  begun = diary.runs_of(job).filter(entry => entry.start <= diary.now)
   expect lines.map(line => Text(line[4..20])) == runs.map(run => timestamp(run.start))
   for i, run in runs {
-    met = @entries.filter(entry => entry.job != job and entry.meets(run))
+    met = diary.entries.filter(entry => entry.job != job and entry.meets(run))
     expect lines[i].contains(" overlaps=") == not met.is_empty()
     expect met.is_empty() or met.any(entry => lines[i].contains("@{timestamp(entry.start)}Z"))
     expect lines[i].contains(" previous-still-running")
@@ -2477,13 +2442,12 @@ fn Diary.preview(self, rewrite: Rewrite) -> List<Entry> {
   expect page.contains(" overlaps={lines.count(line => line.contains(" overlaps="))} ")
   is_second_today = runs.any(run => {
     begun.any(entry => local_day(entry.start) == local_day(run.start))
-      and not @entries.any(entry => entry.job == job and entry.start == run.start)
+      and not diary.runs_of(job).any(entry => entry.start == run.start)
   })
 
   expect page.contains("NOTE today's run") == is_second_today
 
-  rival: JobName = if job is :payroll { :backup } else { :payroll }
-  notes = notes_of_overlap(@now, @runs_of(job), rival.name, @runs_of(rival))
+  notes = diary.overlap_notes(job, rival: 1 - job)
   expect lines_of(page, "NOTE the run in progress") == notes
   if not notes.is_empty() { expect status("ann", "ACCEPT") == "ERR overlaps" }
   runs
@@ -2494,13 +2458,13 @@ test "however often jobs are accepted, a preview allows for every run that has b
 ) {
   with_server(() => {
     (west, ten_days) = ("ZONE west -05:00", "2027-01-01 2027-01-10")
-    publish("ann", "backup", west, ten_days)
-    publish("ann", "payroll", west, ten_days, ["ADD AVOID backup"])
+    publish("ann", "job0", west, ten_days)
+    publish("ann", "job1", west, ten_days, ["ADD AVOID job0"])
     var diary = Diary {}
     for rewrite in rewrites {
       diary.wait(rewrite.pauses[0])
-      runs = diary.preview(rewrite)
-      replaced = diary.entries.filter(entry => entry.job == rewrite.job and entry.start > diary.now)
+      runs = check_preview(diary, rewrite)
+      replaced = diary.runs_of(rewrite.job).filter(entry => entry.start > diary.now)
       diary.wait(rewrite.pauses[1])
       is_stale = (runs + replaced).any(entry => entry.start <= diary.now)
       expect status("ann", "ACCEPT ANYWAY") == if is_stale { "ERR stale" } else { "OK" }
@@ -2524,6 +2488,7 @@ table MonthEnd | pattern: Str           | move: Str {
 }
 
 type LateMayDay = Int where 29 <= it <= 31
+type HourOfDay = Int where 0 <= it < 24
 type HoursAhead = Int where -11 <= it <= 13
 type HoursLate = Int where 0 <= it <= 6
 type Wait = Int where 0 <= it <= 40
@@ -2531,7 +2496,7 @@ type Wait = Int where 0 <= it <= 40
 // After a wait, a day is made a holiday, or stops being one.
 data Toggle { wait: Wait, day: LateMayDay }
 
-data Payroll { rule: MonthEnd, at: Hour, ahead: HoursAhead, wanted_delay: HoursLate }
+data Payroll { rule: MonthEnd, at: HourOfDay, ahead: HoursAhead, wanted_delay: HoursLate }
 
 // A run for the last working day can't be delayed past midnight.
 fn Payroll.delay(self) -> Int {
@@ -2618,42 +2583,34 @@ test "however its holidays change, a plain ACCEPT never repeats or loses a month
 }
 
 // ## A plain refresh
-// Four weekly jobs are refreshed as holidays come and go, and the days pass. The model keeps every
-// run that has begun or is published, and compares each with every other. Its times are in hours
-// since 2027 began, which was on a Friday.
+// Four weekly jobs are refreshed as holidays come and go, and the days pass. The model keeps a
+// diary of their runs, and compares each with every other.
 
 type JanuaryDay = Int where 3 <= it < 17
 type WeekdayNumber = Int where 0 <= it < 7
 type ShortWait = Int where 0 <= it <= 20
 
 data Weekly { weekday: WeekdayNumber, at: Hour, hours: RunHours, moves: Bool, avoids: [Bool; 3] }
-data Booking { job: Int, start: Int, end: Int }
 
 // A day is made a holiday or stops being one, and then the named jobs are refreshed.
 data Pass { day: JanuaryDay, named: [Bool; 4]?, waits: [ShortWait; 2], anyway: Bool }
 
 data Rota {
   jobs: [Weekly; 4],
-  now: Int = 0,
+  diary: Diary = Diary {},
   holidays: Set<Int> = Set(),
   outdated: Set<Int> = Set(),
-  bookings: List<Booking> = [],
 }
 
-fn Rota.wait(edit self, hours: Int) {
-  @now += hours
-  set_clock("{timestamp(@now)}:30Z")
-}
-
-fn Rota.planned(self, job: Int) -> List<Booking> {
+fn Rota.planned(self, job: Int) -> List<Entry> {
   Weekly { weekday, at, hours, moves, .. } = @jobs[job]
-  var found = List<Booking>()
+  var found = List<Entry>()
   for due in weekday..21 by 7 {
     var day = due
     while moves and (@holidays.has(day) or day % 7 is 1 | 2) { day += 1 }
     first = day * 24 + at
-    if first > @now and day < 21 and not @holidays.has(day) {
-      found.push_unique(Booking { job, start: first, end: first + hours })
+    if first > @diary.now and day < 21 and not @holidays.has(day) {
+      found.push_unique(Entry { job, start: first, end: first + hours })
     }
   }
 
@@ -2662,9 +2619,7 @@ fn Rota.planned(self, job: Int) -> List<Booking> {
 
 fn Rota.are_rivals(self, a: Int, b: Int) -> Bool { a != b and @jobs[max(a, b)].avoids[min(a, b)] }
 
-fn Rota.clashes(self, a: Booking, b: Booking) -> Bool {
-  @are_rivals(a.job, b.job) and max(a.start, b.start) < min(a.end, b.end)
-}
+fn Rota.clashes(self, a: Entry, b: Entry) -> Bool { @are_rivals(a.job, b.job) and a.meets(b) }
 
 fn Rota.publish_jobs(edit self) {
   send_all("ann", ["HOLIDAY uk 2027-12-27"])
@@ -2680,7 +2635,7 @@ fn Rota.publish_jobs(edit self) {
       "PREVIEW",
       "ACCEPT ANYWAY",
     ])
-    @bookings.append(@planned(job))
+    @diary.entries.append(@planned(job))
   }
 }
 
@@ -2689,14 +2644,14 @@ fn Rota.publish_jobs(edit self) {
 fn Rota.refresh(edit self, pass: Pass) -> List<Int> {
   named = [0, 1, 2, 3].filter(job => pass.named is some(is_named) and is_named[job])
   chosen = if named.is_empty() { @outdated.keys().sorted() } else { named }
-  before = copy @bookings
-  after = before.filter(run => run.start <= @now or not chosen.has(run.job))
+  before = copy @diary.entries
+  after = before.filter(run => run.start <= @diary.now or not chosen.has(run.job))
     + chosen.flat_map(job => @planned(job))
   added = after.filter(run => not before.has(run))
   removed = before.filter(run => not after.has(run))
   changed = chosen.filter(job => (added + removed).any(run => run.job == job))
   clashing = after.filter(run => {
-    run.start > @now
+    run.start > @diary.now
       and chosen.has(run.job)
       and after.any(other => @clashes(run, other) and (added.has(run) or added.has(other)))
   })
@@ -2716,18 +2671,18 @@ fn Rota.refresh(edit self, pass: Pass) -> List<Int> {
   expect send("ann", "LIST changes")
     .starts_with("{listed.first_items(20).map(line => "{line}\n").join("")}OK ")
 
-  runs =
-    [0, 1, 2, 3].map(job => after.filter(run => run.job == job).map(run => (run.start, run.end)))
+  refreshed = Diary { ..@diary, entries: after }
   for job in chosen {
     expect lines_of(send("ann", "VIEW job{job}"), "NOTE the run in progress")
       == [0, 1, 2, 3]
         .filter(other => @are_rivals(job, other))
-        .flat_map(other => notes_of_overlap(@now, runs[job], "job{other}", runs[other]))
+        .flat_map(other => refreshed.overlap_notes(job, other))
   }
 
-  previewed_at = @now
-  @wait(pass.waits[1])
-  begun = (before + after).filter(run => changed.has(run.job) and previewed_at < run.start <= @now)
+  previewed_at = @diary.now
+  @diary.wait(pass.waits[1])
+  begun =
+    (before + after).filter(run => changed.has(run.job) and previewed_at < run.start <= @diary.now)
   var refusals = begun.map(run => "stale job{run.job}").sorted()
   if not pass.anyway {
     refusals.append(clashing.map(run => "overlaps job{run.job}").sorted())
@@ -2743,7 +2698,7 @@ fn Rota.refresh(edit self, pass: Pass) -> List<Int> {
   }
 
   expect answer == "OK jobs={chosen.size} changed={changed.size}"
-  @bookings = after
+  @diary.entries = after
   @outdated.retain(job => not chosen.has(job))
   changed
 }
@@ -2753,7 +2708,7 @@ test "a refresh agrees with a plain model" (jobs: [Weekly; 4], passes: [Pass; 6]
     var rota = Rota { jobs }
     rota.publish_jobs()
     for pass in passes {
-      rota.wait(pass.waits[0])
+      rota.diary.wait(pass.waits[0])
       holiday = "HOLIDAY uk {timestamp(pass.day * 24)[..10]}"
       is_new = rota.holidays.add(pass.day)
       if not is_new { rota.holidays.swap_remove(pass.day) }
