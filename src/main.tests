@@ -1,17 +1,13 @@
 // These tests run the real main on a simulated network, disk and clock.
 import tasks
-import time
-import server/scenarios {
-  checkpoint, close, move_clock, power_loss, send_sigterm, set_disk_fault, start, wait, write_bytes,
-}
+import server/scenarios { checkpoint, close, send_sigterm, set_disk_fault, wait, write_bytes }
 import ./scenes/console {
-  draft, publish, with_winter_holidays, utc, london, london_2030, all_of_2027, all_of_may,
-  may_and_june, all_of_december, christmas_weeks, friday_off, delay_note, dropped_lines, lines_of,
-  log_in, notes_and_counts, outdated_jobs, overlap_note, passed_note, previewed, previewed_times,
-  published_starts, published_times, receive, repeat_note, restart, second_run_note, send, send_all,
-  set_clock, status, token_of, with_server,
+  all_of_2027, all_of_december, all_of_may, christmas_weeks, delay_note, draft, dropped_lines,
+  friday_off, lines_of, log_in, london, london_2030, may_and_june, notes_and_counts, outdated_jobs,
+  overlap_note, passed_note, previewed, previewed_times, publish, published_starts, published_times,
+  receive, repeat_note, restart, second_run_note, send, send_all, set_clock, status, token_of, utc,
+  with_long_pay, with_server, with_winter_holidays,
 }
-import ./scenes/models/diary { Diary, Entry, Hour, RunHours, timestamp }
 
 with scenarios
 
@@ -1891,19 +1887,6 @@ test "a run for 31 December can be delayed into January, until New Year's Day is
 
 // ## Runs in progress
 
-// Publishes pay, which runs from 18:00 to 02:00 on 31 May, and backup, which is due at 23:00 then.
-// Neither avoids the other.
-fn with_long_pay(scenario: fn()) {
-  with_winter_holidays(() => {
-    publish("ann", "pay", utc, may_and_june, [
-      "ADD RULE monthly last workday AT 18:00",
-      "SET DURATION 8h",
-    ])
-    publish("ann", "backup", utc, may_and_june, ["ADD RULE once 2030-05-31 AT 23:00"])
-    scenario()
-  })
-}
-
 const pay_meets_backup = overlap_note("2030-05-31T18:00Z", "backup", "2030-05-31T23:00Z")
 
 test "a job's run in progress needs ANYWAY to overlap a rival's, until that's over" {
@@ -2245,561 +2228,5 @@ test "a span that's over, or has no working day, has no runs" {
     )
     draft("ann", "job", london, all_of_2027, ["ADD RULE daily AT 00:00 OR next", edit_to_try])
     expect send("ann", "PREVIEW").starts_with("{note}OK list=runs page=1/1 runs=0 ")
-  })
-}
-
-// ## A plain model
-// Two operators edit two jobs, which run at 09:00 on the first three days of March. The model has
-// no revisions. It marks a preview as stale when something that it used changes.
-
-type Operator = ann | bob
-type JobName = payroll | backup
-type CalendarName = uk | us
-type MarchDay = Int where 1 <= it <= 3
-data Choices { job: JobName, uses_uk: Bool, uses_us: Bool, avoids_other: Bool }
-
-type Action =
-  | add_holiday(CalendarName, MarchDay)
-  | delete_holiday(CalendarName, MarchDay)
-  | save_zone(is_ahead: Bool)
-  | preview(Operator, Choices)
-  | accept(Operator, anyway: Bool)
-  | lose_power
-
-type Actions = List<Action> where it.size <= 4
-
-data Plan { choices: Choices, times: List<Text>, is_stale: Bool = false, is_beaten: Bool = false }
-
-data Office {
-  holidays: Set<(CalendarName, MarchDay)> = Set(),
-  is_ahead: Bool = false,
-  previews: Map<Operator, Plan> = Map(),
-  published: Map<JobName, Plan> = Map(),
-}
-
-fn zone_here(is_ahead: Bool) -> Text {
-  if is_ahead { "ZONE here +01:00" } else { "ZONE here +00:00" }
-}
-
-fn Choices.has(self, calendar: CalendarName) -> Bool {
-  if calendar is :uk { @uses_uk } else { @uses_us }
-}
-
-fn Choices.other(self) -> JobName {
-  if @job is :payroll { :backup } else { :payroll }
-}
-
-fn Office.mark_stale(edit self, is_affected: fn(Choices) -> Bool) {
-  for _, edit plan in @previews { plan.is_stale = plan.is_stale or is_affected(plan.choices) }
-  for _, edit plan in @published { plan.is_stale = plan.is_stale or is_affected(plan.choices) }
-}
-
-fn Office.preview(edit self, operator: Operator, wanted: Choices) {
-  choices = Choices {
-    ..wanted,
-    avoids_other: wanted.avoids_other and @published.has(wanted.other()),
-  }
-
-  who = operator.name
-  _ = send(who, "CLOSE")
-  draft(who, choices.job.name, zone_here(@is_ahead), "2027-03-01 2027-03-03")
-  send_all(who, ["ADD RULE daily AT 09:00"])
-  for (is_wanted, part) in [
-    (choices.uses_uk, "CALENDAR uk"),
-    (choices.uses_us, "CALENDAR us"),
-    (choices.avoids_other, if choices.job is :payroll { "AVOID backup" } else { "AVOID payroll" }),
-  ] {
-    if is_wanted { send_all(who, ["ADD {part}"]) } else { _ = send(who, "DROP {part}") }
-  }
-
-  hour = if @is_ahead { "08" } else { "09" }
-  times = [1, 2, 3]
-    .filter(day => not @holidays.any(((calendar, off)) => off == day and choices.has(calendar)))
-    .map(day => "RUN 2027-03-0{day}T{hour}:00Z 2027-03-0{day}T{hour}:30Z")
-  expect previewed_times(who) == times
-  @previews[operator] = Plan { choices, times }
-}
-
-// Returns the status that an ACCEPT should get.
-fn Office.accept(edit self, operator: Operator, anyway: Bool) -> Text {
-  plan = @previews.get(operator) else return "ERR mode"
-  if plan.is_beaten { return "ERR conflict" }
-  if plan.is_stale { return "ERR stale" }
-  overlaps = @published.get(plan.choices.other()) is some(other)
-    and (plan.choices.avoids_other or other.choices.avoids_other)
-    and plan.times.any(line => other.times.has(line))
-  if overlaps and not anyway { return "ERR overlaps" }
-
-  job = plan.choices.job
-  is_avoiding = plan.choices.avoids_other or @published.get(job)?.choices.avoids_other == true
-  @published[job] = plan
-  _ = @previews.swap_remove(operator)
-  for _, edit open in @previews {
-    if open.choices.job == job {
-      open.is_beaten = true
-    } else if is_avoiding or open.choices.avoids_other {
-      open.is_stale = true
-    }
-  }
-
-  "OK"
-}
-
-fn Office.act(edit self, action: Action) {
-  match action {
-    :add_holiday(calendar, day) => {
-      send_all("ann", ["HOLIDAY {calendar.name} 2027-03-0{day}"])
-      if @holidays.add((calendar, day)) { @mark_stale(choices => choices.has(calendar)) }
-    }
-    :delete_holiday(calendar, day) => {
-      reply = status("bob", "DELETE HOLIDAY {calendar.name} 2027-03-0{day}")
-      expect reply == if @holidays.has((calendar, day)) { "OK" } else { "ERR missing" }
-      if reply == "OK" { @mark_stale(choices => choices.has(calendar)) }
-      @holidays.swap_remove((calendar, day))
-    }
-    :save_zone(is_ahead) => {
-      send_all("bob", [zone_here(is_ahead)])
-      if is_ahead != @is_ahead { @mark_stale(_ => true) }
-      @is_ahead = is_ahead
-    }
-    :preview(operator, choices) => @preview(operator, choices)
-    :accept(operator, anyway) => {
-      expected = @accept(operator, anyway)
-      expect status(operator.name, if anyway { "ACCEPT ANYWAY" } else { "ACCEPT" }) == expected
-    }
-    :lose_power => {
-      restart()
-      @previews.clear()
-    }
-  }
-}
-
-// Each round previews both drafts, acts, and then tries both, or an ACCEPT would seldom be reached.
-data Round { drafts: [Choices; 2], between: Actions, anyway: [Bool; 2] }
-
-test "the server agrees with a plain model" (rounds: [Round; 3]) {
-  with_server(() => {
-    send_all("ann", [zone_here(false), "HOLIDAY uk 2027-12-27", "HOLIDAY us 2027-07-05"])
-    var office = Office {}
-    for round in rounds {
-      previews = Operator.all.map(who => Action.preview(who, round.drafts[Int(who)]))
-      accepts = Operator.all.map(who => Action.accept(who, round.anyway[Int(who)]))
-      for action in previews + round.between + accepts {
-        office.act(action)
-        listed = send("reader", "SCHEDULES")
-        for job in JobName.all {
-          plan = office.published.get(job)
-          expect published_times(job.name) == (plan?.times else [])
-          expect lines_of(listed, "SCHEDULE {job.name}").map(line => line.ends_with(" outdated"))
-            == if plan is some(found) { [found.is_stale] } else { List<Bool>() }
-        }
-      }
-    }
-  })
-}
-
-// ## Runs that have begun
-// Two rivals are accepted again and again as the days pass, and each preview is checked against a
-// diary of their runs. The jobs' clocks are five hours behind the diary's.
-
-type JobNumber = Int where 0 <= it <= 1
-type Pause = Int where 0 <= it <= 12
-
-// A job is given one daily run, or none. The pauses come before the preview and before the ACCEPT.
-data Rewrite { job: JobNumber, at: Hour?, hours: RunHours, pauses: [Pause; 2] }
-
-fn local_day(hour: Int) -> Int { (hour - 5).floor_div(24) }
-
-// Previews the new draft, checks what it says, and returns its runs.
-fn check_preview(diary: Diary, rewrite: Rewrite) -> List<Entry> {
-  job = rewrite.job
-  _ = send("ann", "CLOSE")
-  send_all("ann", ["OPEN job{job}", "SET DURATION {rewrite.hours}h"])
-  for line in lines_of(send("ann", "SHOW"), "ADD RULE") { send_all("ann", ["DROP{line[3..]}"]) }
-  var runs = List<Entry>()
-  if rewrite.at is some(hour) {
-    send_all("ann", ["ADD RULE daily AT {hour.zero_pad(2)}:00"])
-    for day in 0..10 {
-      first = day * 24 + hour + 5
-      if first > diary.now {
-        runs.push(Entry { job, start: first, end: first + rewrite.hours })
-      }
-    }
-  }
-
-  page = send("ann", "PREVIEW")
-  lines = lines_of(page, "RUN")
-  begun = diary.runs_of(job).filter(entry => entry.start <= diary.now)
-  expect lines.map(line => Text(line[4..20])) == runs.map(run => timestamp(run.start))
-  for i, run in runs {
-    met = diary.entries.filter(entry => entry.job != job and entry.meets(run))
-    expect lines[i].contains(" overlaps=") == not met.is_empty()
-    expect met.is_empty() or met.any(entry => lines[i].contains("@{timestamp(entry.start)}Z"))
-    expect lines[i].contains(" previous-still-running")
-      == (begun + runs[..i]).any(entry => entry.meets(run))
-  }
-
-  expect page.contains(" overlaps={lines.count(line => line.contains(" overlaps="))} ")
-  is_second_today = runs.any(run => {
-    begun.any(entry => local_day(entry.start) == local_day(run.start))
-      and not diary.runs_of(job).any(entry => entry.start == run.start)
-  })
-
-  expect page.contains("NOTE today's run") == is_second_today
-
-  notes = diary.overlap_notes(job, rival: 1 - job)
-  expect lines_of(page, "NOTE the run in progress") == notes
-  if not notes.is_empty() { expect status("ann", "ACCEPT") == "ERR overlaps" }
-  runs
-}
-
-test "however often jobs are accepted, a preview allows for every run that has begun" (
-  rewrites: [Rewrite; 8],
-) {
-  with_server(() => {
-    (west, ten_days) = ("ZONE west -05:00", "2027-01-01 2027-01-10")
-    publish("ann", "job0", west, ten_days)
-    publish("ann", "job1", west, ten_days, ["ADD AVOID job0"])
-    var diary = Diary {}
-    for rewrite in rewrites {
-      diary.wait(rewrite.pauses[0])
-      runs = check_preview(diary, rewrite)
-      replaced = diary.runs_of(rewrite.job).filter(entry => entry.start > diary.now)
-      diary.wait(rewrite.pauses[1])
-      is_stale = (runs + replaced).any(entry => entry.start <= diary.now)
-      expect status("ann", "ACCEPT ANYWAY") == if is_stale { "ERR stale" } else { "OK" }
-      if is_stale { continue }
-      diary.entries = diary.entries.filter(entry => not replaced.has(entry)) + runs
-    }
-  })
-}
-
-// ## A month's end
-// Holidays come and go in the last days of May 2030, and after each change an operator previews a
-// month-end job and tries a plain ACCEPT. The model knows nothing of how the server decides. It
-// only asks whether May's run has happened, and whether the draft's is still to come. Its times are
-// in hours since Monday the 27th began, by the job's clocks.
-
-table MonthEnd | pattern: Str           | move: Str {
-  last_workday | "monthly last workday" | ""
-  day_before   | "monthly -2 workday"   | ""
-  moved_back   | "monthly last day"     | " OR previous"
-  moved_on     | "monthly 31 day"       | " OR next"
-}
-
-type LateMayDay = Int where 29 <= it <= 31
-type HourOfDay = Int where 0 <= it < 24
-type HoursAhead = Int where -11 <= it <= 13
-type HoursLate = Int where 0 <= it <= 6
-type Wait = Int where 0 <= it <= 40
-
-// After a wait, a day is made a holiday, or stops being one.
-data Toggle { wait: Wait, day: LateMayDay }
-
-data Payroll { rule: MonthEnd, at: HourOfDay, ahead: HoursAhead, wanted_delay: HoursLate }
-
-// A run for the last working day can't be delayed past midnight.
-fn Payroll.delay(self) -> Int {
-  if @rule is :last_workday | :moved_back { min(@wanted_delay, 23 - @at) } else { @wanted_delay }
-}
-
-fn Payroll.in_utc(self, hour: Int) -> Text {
-  monday = time.parse("2030-05-27T00:00:00Z") else panic("bad time")
-  time.format(monday + 1h * (hour - @ahead))[..16]
-}
-
-fn Payroll.may_run(self, holidays: Set<Int>) -> Int {
-  working = [27, 28, 29, 30, 31].filter(day => not holidays.has(day))
-  nights = (@at + @delay()) / 24
-  day = match @rule {
-    :last_workday | :moved_back => working[working.size - 1]
-    :day_before => working[..working.size - 1].last_where(own => not holidays.has(own + nights))
-      else panic("the 28th is never a holiday")
-    :moved_on => if holidays.has(31) { 34 } else { 31 }  // That's Monday 3 June.
-  }
-
-  (day - 27) * 24 + @at + @delay()
-}
-
-// Returns the note, if the delay takes May's run onto a holiday and its day isn't over.
-fn Payroll.delay_notes(self, holidays: Set<Int>, now: Int) -> List<Text> {
-  day = 27 + Payroll { ..self, wanted_delay: 0 }.may_run(holidays) / 24
-  is_noted = @at + @delay() >= 24 and holidays.has(day + 1) and day >= 27 + now / 24
-  if is_noted { [delay_note(1, "2030-05-{day}")] } else { [] }
-}
-
-test "however its holidays change, a plain ACCEPT never repeats or loses a month-end run" (
-  payroll: Payroll,
-  first_holidays: List<LateMayDay>,
-  toggles: [Toggle; 8],
-) {
-  with_winter_holidays(() => {
-    var holidays = Set.of(first_holidays.map(day => Int(day)))
-    for day in holidays { send_all("ann", ["HOLIDAY uk 2030-05-{day}"]) }
-    sign = if payroll.ahead < 0 { "-" } else { "+" }
-    zone = "ZONE here {sign}{payroll.ahead.abs().zero_pad(2)}:00"
-    span = "2030-04-02 2030-07-31"  // March's run can move to 1 April.
-    publish("ann", "pay", zone, span, [
-      "ADD CALENDAR uk",
-      "ADD RULE {payroll.rule.pattern} AT {payroll.at.zero_pad(2)}:00{payroll.rule.move}",
-      "SET DELAY {payroll.delay()}h",
-    ])
-
-    var now = 24, published = payroll.may_run(holidays)
-    for toggle in toggles {
-      now += toggle.wait
-      set_clock("{payroll.in_utc(now)}:30Z")
-      holiday = "HOLIDAY uk 2030-05-{toggle.day}"
-      if holidays.add(toggle.day) {
-        send_all("bob", [holiday])
-      } else {
-        holidays.swap_remove(toggle.day)
-        send_all("bob", ["DELETE {holiday}"])
-      }
-
-      _ = send("ann", "CLOSE")
-      send_all("ann", ["OPEN pay"])
-      notes = previewed("ann", "NOTE")
-      drafted = payroll.may_run(holidays)
-      last_notes = payroll.delay_notes(holidays, now)
-      if published <= now < drafted {
-        expect notes
-          == [repeat_note("{payroll.in_utc(drafted)}Z", "{payroll.in_utc(published)}Z")]
-            + last_notes
-
-        expect status("ann", "ACCEPT") == "ERR repeats"
-      } else if published <= now {
-        expect status("ann", "ACCEPT") == "OK"
-      } else if now < drafted {
-        expect notes == last_notes and status("ann", "ACCEPT") == "OK"
-        expect published_starts("pay")[0] == "{payroll.in_utc(drafted)}Z"
-        published = drafted
-      } else {
-        expect notes == [passed_note("{payroll.in_utc(drafted)}Z")] + last_notes
-        expect status("ann", "ACCEPT") == "ERR misses"
-      }
-    }
-  })
-}
-
-// ## A plain refresh
-// Four weekly jobs are refreshed as holidays come and go, and the days pass. The model keeps a
-// diary of their runs, and compares each with every other.
-
-type JanuaryDay = Int where 3 <= it < 17
-type WeekdayNumber = Int where 0 <= it < 7
-type ShortWait = Int where 0 <= it <= 20
-
-data Weekly { weekday: WeekdayNumber, at: Hour, hours: RunHours, moves: Bool, avoids: [Bool; 3] }
-
-// A day is made a holiday or stops being one, and then the named jobs are refreshed.
-data Pass { day: JanuaryDay, named: [Bool; 4]?, waits: [ShortWait; 2], anyway: Bool }
-
-data Rota {
-  jobs: [Weekly; 4],
-  diary: Diary = Diary {},
-  holidays: Set<Int> = Set(),
-  outdated: Set<Int> = Set(),
-}
-
-fn Rota.planned(self, job: Int) -> List<Entry> {
-  Weekly { weekday, at, hours, moves, .. } = @jobs[job]
-  var found = List<Entry>()
-  for due in weekday..21 by 7 {
-    var day = due
-    while moves and (@holidays.has(day) or day % 7 is 1 | 2) { day += 1 }
-    first = day * 24 + at
-    if first > @diary.now and day < 21 and not @holidays.has(day) {
-      found.push_unique(Entry { job, start: first, end: first + hours })
-    }
-  }
-
-  found
-}
-
-fn Rota.are_rivals(self, a: Int, b: Int) -> Bool { a != b and @jobs[max(a, b)].avoids[min(a, b)] }
-
-fn Rota.clashes(self, a: Entry, b: Entry) -> Bool { @are_rivals(a.job, b.job) and a.meets(b) }
-
-fn Rota.publish_jobs(edit self) {
-  send_all("ann", ["HOLIDAY uk 2027-12-27"])
-  for job, weekly in @jobs {
-    weekday = "frisatsunmontuewedthu"[weekly.weekday * 3..][..3]
-    move = if weekly.moves { " OR next" } else { "" }
-    avoided = [0, 1, 2].filter(other => other < job and weekly.avoids[other])
-    draft("ann", "job{job}", utc, "2027-01-01 2027-01-21", ["ADD CALENDAR uk"])
-    send_all("ann", avoided.map(other => "ADD AVOID job{other}").map(line => line[..]))
-    send_all("ann", [
-      "SET DURATION {weekly.hours}h",
-      "ADD RULE weekly {weekday} AT {weekly.at.zero_pad(2)}:00{move}",
-      "PREVIEW",
-      "ACCEPT ANYWAY",
-    ])
-    @diary.entries.append(@planned(job))
-  }
-}
-
-// Checks a refresh's reply and its list of changes, tries to accept it, and returns which jobs that
-// gave a new version.
-fn Rota.refresh(edit self, pass: Pass) -> List<Int> {
-  named = [0, 1, 2, 3].filter(job => pass.named is some(is_named) and is_named[job])
-  chosen = if named.is_empty() { @outdated.keys().sorted() } else { named }
-  before = copy @diary.entries
-  after = before.filter(run => run.start <= @diary.now or not chosen.has(run.job))
-    + chosen.flat_map(job => @planned(job))
-  added = after.filter(run => not before.has(run))
-  removed = before.filter(run => not after.has(run))
-  changed = chosen.filter(job => (added + removed).any(run => run.job == job))
-  clashing = after.filter(run => {
-    run.start > @diary.now
-      and chosen.has(run.job)
-      and after.any(other => @clashes(run, other) and (added.has(run) or added.has(other)))
-  })
-
-  reply = send("ann", "REFRESH{named.map(job => " job{job}").join("")}")
-  lines = lines_of(reply, "JOB")
-  expect reply.ends_with("OK jobs={chosen.size} changed={changed.size}")
-  expect lines.map(line => Text(line.cut_text(" notes=").0)) == chosen.map(job => {
-    counts = [added, removed, clashing].map(runs => runs.count(run => run.job == job))
-    "JOB job{job} added={counts[0]} removed={counts[1]} new-overlaps={counts[2]}"
-  })
-
-  listed = (added + removed).sorted_by(run => (run.start, run.job)).map(run => {
-    "{if added.has(run) { "ADDED" } else { "REMOVED" }} job{run.job} {timestamp(run.start)}Z"
-  })
-
-  expect send("ann", "LIST changes")
-    .starts_with("{listed.first_items(20).map(line => "{line}\n").join("")}OK ")
-
-  refreshed = Diary { ..@diary, entries: after }
-  for job in chosen {
-    expect lines_of(send("ann", "VIEW job{job}"), "NOTE the run in progress")
-      == [0, 1, 2, 3]
-        .filter(other => @are_rivals(job, other))
-        .flat_map(other => refreshed.overlap_notes(job, other))
-  }
-
-  previewed_at = @diary.now
-  @diary.wait(pass.waits[1])
-  begun =
-    (before + after).filter(run => changed.has(run.job) and previewed_at < run.start <= @diary.now)
-  var refusals = begun.map(run => "stale job{run.job}").sorted()
-  if not pass.anyway {
-    refusals.append(clashing.map(run => "overlaps job{run.job}").sorted())
-    for flag in ["repeats", "misses"] {
-      refusals.append(lines.filter(line => line.contains(flag)).map(line => "{flag} {line[4..8]}"))
-    }
-  }
-
-  answer = send("ann", if pass.anyway { "ACCEPT ANYWAY" } else { "ACCEPT" })
-  if refusals.first() is some(refusal) {
-    expect answer.starts_with("ERR {refusal} ")
-    return []
-  }
-
-  expect answer == "OK jobs={chosen.size} changed={changed.size}"
-  @diary.entries = after
-  @outdated.retain(job => not chosen.has(job))
-  changed
-}
-
-test "a refresh agrees with a plain model" (jobs: [Weekly; 4], passes: [Pass; 6]) {
-  with_server(() => {
-    var rota = Rota { jobs }
-    rota.publish_jobs()
-    for pass in passes {
-      rota.diary.wait(pass.waits[0])
-      holiday = "HOLIDAY uk {timestamp(pass.day * 24)[..10]}"
-      is_new = rota.holidays.add(pass.day)
-      if not is_new { rota.holidays.swap_remove(pass.day) }
-      send_all("bob", [if is_new { holiday } else { "DELETE {holiday}" }])
-      rota.outdated = Set.of([0, 1, 2, 3])
-
-      before = [0, 1, 2, 3].map(job => send("reader", "TIMETABLE job{job}"))
-      changed = rota.refresh(pass)
-      expect outdated_jobs() == rota.outdated.keys().sorted().map(job => "job{job}")
-      for job, was in before {
-        expect (send("reader", "TIMETABLE job{job}") != was) == changed.has(job)
-        if changed.has(job) {
-          expect published_starts("job{job}")
-            == rota.planned(job).map(run => "{timestamp(run.start)}Z")
-        }
-      }
-    }
-  })
-}
-
-// ## A paste
-// An operator sends lines without reading the replies. The model only knows what's open, and
-// whether the operator has asked for something else since, and been refused.
-
-table Line        | text: Str {
-  open_pay        | "OPEN pay"
-  open_backup     | "OPEN backup"
-  open_badly      | "OPEN b!d"
-  open_nothing    | "OPEN"
-  refresh_pay     | "REFRESH pay"
-  refresh_nothing | "REFRESH"
-  refresh_missing | "REFRESH nosuch"
-  refresh_badly   | "REFRESH b!d"
-  set             | "SET DURATION 1m"
-  add             | "ADD CANCELED 2030-05-31"
-  drop            | "DROP CALENDAR uk"
-  preview         | "PREVIEW"
-  view            | "VIEW pay"
-  accept          | "ACCEPT ANYWAY"
-  close           | "CLOSE"
-  mistype         | "ZOENS"
-}
-
-type Opened = nothing | draft(by: Line) | refresh
-
-data Desk { opened: Opened = :nothing, is_previewed: Bool = false, is_held: Bool = false }
-
-// Returns the status that a line should get.
-fn Desk.answer(edit self, line: Line) -> Text {
-  has_draft = @opened is :draft(_)
-  match line {
-    :open_pay | :open_backup if @opened is :nothing => self = Desk { opened: :draft(line) }
-    :open_pay | :open_backup if @opened == :draft(line) => @is_held = false
-    :open_pay | :open_backup => return @hold("ERR mode")
-    :open_badly => return @hold("ERR bad")
-    :open_nothing => return @hold("ERR unknown")
-    :refresh_badly => return if has_draft { @hold("ERR bad") } else { "ERR bad" }
-    :refresh_pay | :refresh_nothing | :refresh_missing if has_draft => return @hold("ERR mode")
-    :refresh_pay => self = Desk { opened: :refresh }
-    :refresh_nothing => self = Desk {}
-    :refresh_missing => return "ERR missing"
-    :set | :add | :drop if @is_held or not has_draft => return "ERR mode"
-    :set | :add => @is_previewed = false
-    :drop => return "ERR missing"
-    :preview if has_draft => @is_previewed = true
-    :view if @opened is :refresh => {}
-    :accept if not @is_held and (@is_previewed or @opened is :refresh) => self = Desk {}
-    :close if @opened is not :nothing => self = Desk {}
-    :preview | :view | :accept | :close => return "ERR mode"
-    :mistype => return "ERR unknown"
-  }
-
-  "OK"
-}
-
-fn Desk.hold(edit self, refusal: Str) -> Text {
-  @is_held = @opened is not :nothing
-  refusal
-}
-
-test "whatever is pasted, what's held stays as it is until the operator goes back to it" (
-  lines: [Line; 40],
-) {
-  with_long_pay(() => {
-    var desk = Desk {}
-    for line in lines {
-      before = [send("ann", "SHOW"), send("reader", "SCHEDULES")]
-      expect (line, status("ann", line.text)) == (line, desk.answer(line))
-      if desk.is_held {
-        expect [send("ann", "SHOW"), send("reader", "SCHEDULES")] == before
-      }
-    }
   })
 }

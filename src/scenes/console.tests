@@ -100,6 +100,19 @@ pub fn publish(operator: Str, name: Str, zone: Str, span: Str, edits: [Str] = []
   draft(operator, name, zone, span, edits + ["PREVIEW", "ACCEPT"])
 }
 
+// Starts as with_winter_holidays does, and publishes pay, which runs from 18:00 to 02:00 on
+// 31 May, and backup, which is due at 23:00 then. Neither avoids the other.
+pub fn with_long_pay(scenario: fn()) {
+  with_winter_holidays(() => {
+    publish("ann", "pay", utc, may_and_june, [
+      "ADD RULE monthly last workday AT 18:00",
+      "SET DURATION 8h",
+    ])
+    publish("ann", "backup", utc, may_and_june, ["ADD RULE once 2030-05-31 AT 23:00"])
+    scenario()
+  })
+}
+
 // ## Reading replies
 
 // Returns the lines of a reply that begin with a word.
