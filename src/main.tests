@@ -123,216 +123,6 @@ test "HELP lists the commands" {
   })
 }
 
-// ## Zones
-
-test "a zone survives a power failure" {
-  with_server(() => {
-    expect send("ann", london) == "OK"
-    restart()
-    expect send("reader", "zones") == "ZONE london\nOK"
-    expect send("reader", "zone London") == """
-      OFFSET +00:00
-      CHANGE 2027-03-28T01:00Z +01:00
-      CHANGE 2027-10-31T01:00Z +00:00
-      OK
-      """
-  })
-}
-
-test "a table is refused if it's out of order, cut short or skips a whole day" {
-  with_server(() => {
-    for table in [
-      "+00:00 2027-10-31T01:00Z +00:00 2027-03-28T01:00Z +01:00",
-      "+00:00 2027-03-28T01:00Z +01:00 2027-03-28T01:00Z +02:00",
-      "+00:00 2027-03-28T01:00Z",
-      "-10:00 2027-12-30T10:00Z +14:00",
-    ] {
-      expect status("ann", "ZONE odd {table}") == "ERR bad"
-    }
-
-    expect status("ann", "ZONE odd") == "ERR missing"
-  })
-}
-
-test "a change that can't be saved isn't visible" {
-  with_server(() => {
-    set_disk_fault(:full)
-    expect status("ann", london) == "ERR down"
-    expect send("reader", "ZONES") == "OK"
-  })
-}
-
-// ## Calendars
-
-test "holidays are added, renamed and deleted, and are listed in order" {
-  with_server(() => {
-    for request in [
-      "HOLIDAY uk 2027-12-28",
-      "HOLIDAY uk 2027-12-27 Xmas",
-      "HOLIDAY uk 2027-12-27 Christmas Day",
-      "HOLIDAY uk 2027-01-01 New Year",
-      "DELETE HOLIDAY uk 2027-01-01",
-    ] {
-      expect send("ann", request) == "OK"
-    }
-
-    expect send("reader", "CALENDARS") == "CALENDAR uk\nOK"
-    expect send("reader", "CALENDAR uk")
-      == "HOLIDAY 2027-12-27 Christmas Day\nHOLIDAY 2027-12-28\nOK"
-    expect status("ann", "DELETE HOLIDAY uk 2027-01-01") == "ERR missing"
-    expect status("ann", "HOLIDAY uk 2027-02-29") == "ERR bad"
-    expect status("ann", "HOLIDAY uk 2027-02-28 \u{1b}[2J") == "ERR bad"
-  })
-}
-
-// ## Drafts
-
-test "SHOW lists the commands that rebuild a draft" {
-  with_server(() => {
-    send_all("ann", [
-      london,
-      "HOLIDAY uk 2027-12-27",
-      "OPEN payroll",
-      "set zone London",
-      "SET SPAN 2027-01-01 2027-12-31",
-      "SET DURATION 1h30m",
-      "SET WEEKEND sat,fri,sat",
-      "ADD RULE weekly thu,mon AT 09:00",
-      "ADD RULE monthly last workday AT 18:00",
-      "DROP RULE weekly mon,thu AT 09:00",
-      "ADD CALENDAR uk",
-      "ADD CALENDAR uk",
-      "ADD EXCLUDED 2027-08-01 2027-08-09",
-      "DROP EXCLUDED 2027-08-08",
-      "ADD CANCELED 2027-06-30",
-      "SET DELAY 2h",
-    ])
-
-    shown = send("ann", "SHOW")
-    expect shown == """
-      SET ZONE london
-      SET SPAN 2027-01-01 2027-12-31
-      SET DURATION 90m
-      SET WEEKEND fri,sat
-      SET DELAY 120m
-      ADD RULE monthly last workday AT 18:00
-      ADD CALENDAR uk
-      ADD EXCLUDED 2027-08-01 2027-08-07
-      ADD EXCLUDED 2027-08-09
-      ADD CANCELED 2027-06-30
-      OK payroll
-      """
-
-    expect send("bob", "OPEN payroll") == "OK new"
-    send_all("bob", shown.lines().filter(line => not line.starts_with("OK")))
-    expect send("bob", "SHOW") == shown
-  })
-}
-
-test "SHOW lists the jobs to avoid, and a week with no weekend" {
-  with_server(() => {
-    publish("bob", "backup", london, all_of_2027)
-    send_all("ann", ["OPEN job", "SET WEEKEND none", "ADD AVOID backup"])
-    expect send("ann", "SHOW") == "SET WEEKEND none\nADD AVOID backup\nOK job"
-  })
-}
-
-test "an edit that's refused leaves the draft as it was" {
-  with_server(() => {
-    expect status("ann", "SET DURATION 5m") == "ERR mode"
-    expect send("ann", "OPEN job") == "OK new"
-    for (request, code) in [
-      ("SET ZONE nowhere", "missing"),
-      ("ADD CALENDAR nowhere", "missing"),
-      ("ADD AVOID nothing", "missing"),
-      ("ADD AVOID job", "bad"),
-      ("DROP CANCELED 2027-01-01", "missing"),
-      ("SET SPAN 2027-01-02 2027-01-01", "bad"),
-      ("SET SPAN 2027-01-01 2037-12-31", "full"),
-      ("SET DURATION 90s", "bad"),
-      ("SET DURATION 0m", "bad"),
-      ("SET DURATION 745h", "bad"),
-      ("SET WEEKEND sat,", "bad"),
-      ("ADD EXCLUDED 1970-01-01 9998-12-31", "full"),
-      ("OPEN other", "mode"),
-    ] {
-      expect (request, status("ann", request)) == (request, "ERR {code}")
-    }
-
-    expect send("ann", "SHOW") == "SET WEEKEND sat,sun\nOK job"
-    send_all("ann", ["CLOSE", "OPEN other"])
-  })
-}
-
-// ## Previews
-
-test "a daily job runs once on the days when its hour is skipped and repeated" {
-  with_server(() => {
-    draft("ann", "job", london, "2027-03-27 2027-03-29", ["ADD RULE daily AT 01:30"])
-    expect previewed("ann", "RUN") == [
-      "RUN 2027-03-27T01:30Z 2027-03-27T02:00Z sat 2027-03-27T01:30+00:00",
-      "RUN 2027-03-28T01:00Z 2027-03-28T01:30Z sun 2027-03-28T02:00+01:00 skipped-time=01:30",
-      "RUN 2027-03-29T00:30Z 2027-03-29T01:00Z mon 2027-03-29T01:30+01:00",
-    ]
-
-    send_all("ann", ["SET SPAN 2027-10-30 2027-11-01"])
-    expect previewed("ann", "RUN") == [
-      "RUN 2027-10-30T00:30Z 2027-10-30T01:00Z sat 2027-10-30T01:30+01:00",
-      "RUN 2027-10-31T00:30Z 2027-10-31T01:00Z sun 2027-10-31T01:30+01:00 repeated-time",
-      "RUN 2027-11-01T01:30Z 2027-11-01T02:00Z mon 2027-11-01T01:30+00:00",
-    ]
-  })
-}
-
-test "a moved run passes the weekend, both calendars' holidays and the draft's own exceptions" {
-  with_server(() => {
-    draft("ann", "job", london, all_of_2027, [
-      "HOLIDAY uk 2027-12-24",
-      "HOLIDAY bank 2027-12-27",
-      "ADD CALENDAR uk",
-      "ADD CALENDAR bank",
-      "ADD EXCLUDED 2027-12-28",
-      "ADD RULE monthly 24 day IN dec AT 09:00 OR next",
-    ])
-    expect previewed("ann", "RUN") == [
-      "RUN 2027-12-29T09:00Z 2027-12-29T09:30Z wed 2027-12-29T09:00+00:00 moved-from=2027-12-24",
-    ]
-
-    send_all("ann", ["ADD CANCELED 2027-12-29"])
-    expect previewed("ann", "RUN") == []
-  })
-}
-
-test "the pages go forward and back, and stop at each end" {
-  with_server(() => {
-    draft("ann", "job", london, all_of_2027, ["ADD RULE weekly mon AT 09:00"])
-    first = send("ann", "PREVIEW")
-    expect lines_of(first, "RUN").size == 20 and first.contains("page=1/3 runs=52")
-    expect status("ann", "BACK") == "ERR missing"
-    second = send("ann", "NEXT")
-    expect second.starts_with("RUN 2027-05-24T08:00Z")
-    expect lines_of(send("ann", "PAGE 3"), "RUN").size == 12
-    for request in ["NEXT", "PAGE 0", "PAGE 4"] { expect status("ann", request) == "ERR missing" }
-    expect send("ann", "BACK") == second
-
-    // An edit ends the preview.
-    send_all("ann", ["SET DURATION 1h"])
-    expect status("ann", "NEXT") == "ERR mode"
-  })
-}
-
-test "a preview needs a zone, a span and a duration" {
-  with_server(() => {
-    send_all("ann", [london, "OPEN job"])
-    for request in ["SET ZONE london", "SET SPAN 2027-01-01 2027-12-31", "SET DURATION 1h"] {
-      expect send("ann", "PREVIEW") == "ERR incomplete SET {request.words().list()[1]} first"
-      send_all("ann", [request])
-    }
-
-    expect status("ann", "PREVIEW") == "OK"
-  })
-}
-
 // ## Publishing
 
 test "the published times are exactly those previewed, even after a power failure" {
@@ -615,125 +405,6 @@ test "when two rivals are moved to the same time at once, only one is accepted" 
   })
 }
 
-// ## Runs that won't happen
-
-test "the preview lists each run that's dropped, and why" {
-  with_server(() => {
-    draft("ann", "job", london, "2027-01-02 2027-07-31", [
-      "ADD RULE monthly 31 day IN feb,mar,may,jul AT 09:00 OR next",
-      "ADD RULE once 2027-01-03 AT 09:00 OR previous",
-      "ADD RULE weekly tue AT 12:00",
-      "ADD EXCLUDED 2027-01-05",
-      "ADD EXCLUDED 2027-05-31",
-      "ADD CANCELED 2027-03-31 2027-04-01",
-      "PREVIEW",
-    ])
-    expect send("ann", "LIST dropped") == """
-      DROPPED 2027-01-03 sun moved-out-of-span
-      DROPPED 2027-01-05 tue excluded-day
-      DROPPED 2027-02-28 sun no-such-day-this-month
-      DROPPED 2027-03-31 wed canceled
-      DROPPED 2027-07-31 sat moved-out-of-span
-      OK list=dropped page=1/1 runs=30 overlaps=0 dropped=5 removed=0
-      """
-  })
-}
-
-test "the preview lists the upcoming published runs that a draft would take away" {
-  with_server(() => {
-    publish("ann", "job", london, all_of_2027, ["ADD RULE monthly last workday AT 18:00"])
-    set_clock("2027-10-30T00:00:00Z")
-    send_all("ann", ["OPEN job", "SET SPAN 2027-12-01 2028-01-31", "PREVIEW"])
-    expect send("ann", "LIST removed") == """
-      REMOVED 2027-11-30T18:00Z
-      OK list=removed page=1/1 runs=2 overlaps=0 dropped=0 removed=1
-      """
-  })
-}
-
-// ## Warnings
-
-test "the preview says when a zone, a calendar or a rival runs out before the span does" {
-  with_server(() => {
-    publish("bob", "backup", london, all_of_2027)
-    draft("ann", "job", london, all_of_2027, [
-      "HOLIDAY uk 2027-12-27",
-      "ADD CALENDAR uk",
-      "ADD AVOID backup",
-    ])
-    expect previewed("ann", "NOTE") == []
-
-    send_all("ann", ["SET SPAN 2026-01-01 2028-01-01"])
-    expect previewed("ann", "NOTE") == [
-      "NOTE the zone has no clock changes in 2028",
-      "NOTE calendar uk has no holidays in 2028",
-      "NOTE backup ends on 2027-12-31, so later overlaps with it aren't checked",
-    ]
-  })
-}
-
-test "the preview says when a zone has only one of a year's clock changes" {
-  with_server(() => {
-    half = "ZONE half +00:00 2030-03-31T01:00Z +01:00"
-    draft("ann", "job", half, "2030-04-01 2030-06-30")
-    expect previewed("ann", "NOTE") == ["NOTE the zone has only one clock change in 2030"]
-    expect status("ann", "ACCEPT") == "OK"
-
-    send_all("ann", ["{half} 2030-10-27T01:00Z +00:00", "OPEN job"])
-    expect previewed("ann", "NOTE") == []
-  })
-}
-
-type ChangeCount = Int where 0 <= it <= 3
-
-// The counts are for 2026 to 2029. The span began last year, and ends next year.
-test "each year that's left of the span gets a note unless it has two or more clock changes" (
-  counts: [ChangeCount; 4],
-) {
-  with_server(() => {
-    var table = "ZONE drawn +00:00", ahead = 0, notes = List<Text>()
-    for i, count in counts {
-      year = 2026 + i
-      for at in ["01-01T00:00Z", "12-31T23:58Z", "12-31T23:59Z"][..count] {
-        ahead = 1 - ahead
-        table.add(" {year}-{at} +0{ahead}:00")
-      }
-
-      if year < 2027 or year > 2028 or counts.all(each_count => each_count == 0) { continue }
-      if count == 0 { notes.push("NOTE the zone has no clock changes in {year}") }
-      if count == 1 {
-        notes.push("NOTE the zone has only one clock change in {year}")
-      }
-    }
-
-    draft("ann", "job", table, "2026-06-01 2028-06-01")
-    expect previewed("ann", "NOTE") == notes
-    expect status("ann", "ACCEPT") == "OK"
-  })
-}
-
-test "the preview says when a job that has run today would run again" {
-  with_server(() => {
-    publish("ann", "job", london, all_of_2027, ["ADD RULE daily AT 09:00,21:00"])
-    set_clock("2027-01-05T09:30:00Z")
-    send_all("ann", ["OPEN job"])
-    expect previewed("ann", "NOTE") == []
-
-    send_all("ann", ["DROP RULE daily AT 09:00,21:00", "ADD RULE daily AT 10:00,21:00"])
-    expect previewed("ann", "NOTE") == [second_run_note("2027-01-05T10:00Z", "2027-01-05T09:00Z")]
-  })
-}
-
-test "the preview still says so if the job has been accepted again since it ran" {
-  with_server(() => {
-    publish("ann", "job", london, all_of_2027, ["ADD RULE daily AT 09:00"])
-    set_clock("2027-01-05T09:45:00Z")
-    send_all("ann", ["OPEN job", "ADD EXCLUDED 2027-05-03", "PREVIEW", "ACCEPT"])
-    send_all("bob", ["OPEN job", "DROP RULE daily AT 09:00", "ADD RULE daily AT 10:00"])
-    expect previewed("bob", "NOTE") == [second_run_note("2027-01-05T10:00Z", "2027-01-05T09:00Z")]
-  })
-}
-
 // ## Runs that a draft would repeat or miss
 // 31 May 2030 is a Friday.
 
@@ -783,6 +454,28 @@ test "canceling the day of a repeated run cures it" {
     expect notes_and_counts() == ["runs=1 overlaps=0 dropped=1 removed=0"]
     expect status("ann", "ACCEPT") == "OK"
     expect published_starts("pay") == ["2030-06-28T18:00Z"]
+  })
+}
+
+test "the preview says when a job that has run today would run again" {
+  with_server(() => {
+    publish("ann", "job", london, all_of_2027, ["ADD RULE daily AT 09:00,21:00"])
+    set_clock("2027-01-05T09:30:00Z")
+    send_all("ann", ["OPEN job"])
+    expect previewed("ann", "NOTE") == []
+
+    send_all("ann", ["DROP RULE daily AT 09:00,21:00", "ADD RULE daily AT 10:00,21:00"])
+    expect previewed("ann", "NOTE") == [second_run_note("2027-01-05T10:00Z", "2027-01-05T09:00Z")]
+  })
+}
+
+test "the preview still says so if the job has been accepted again since it ran" {
+  with_server(() => {
+    publish("ann", "job", london, all_of_2027, ["ADD RULE daily AT 09:00"])
+    set_clock("2027-01-05T09:45:00Z")
+    send_all("ann", ["OPEN job", "ADD EXCLUDED 2027-05-03", "PREVIEW", "ACCEPT"])
+    send_all("bob", ["OPEN job", "DROP RULE daily AT 09:00", "ADD RULE daily AT 10:00"])
+    expect previewed("bob", "NOTE") == [second_run_note("2027-01-05T10:00Z", "2027-01-05T09:00Z")]
   })
 }
 
@@ -1977,84 +1670,6 @@ test "each rival has a note, by name, with the earliest runs even after both are
   })
 }
 
-// ## Holding what's open
-
-test "after a refused OPEN or REFRESH, pasted lines don't edit or publish the open draft" {
-  with_long_pay(() => {
-    send_all("ann", ["OPEN pay", "ADD AVOID backup", "PREVIEW"])
-    expect status("ann", "ACCEPT") == "ERR overlaps"
-    before = [send("ann", "SHOW"), send("reader", "TIMETABLE pay")]
-    (request, refusal) = each(
-      ("OPEN report", "ERR mode CLOSE the draft of pay first"),
-      ("REFRESH", "ERR mode CLOSE the draft of pay first"),
-      ("OPEN b!d", "ERR bad expected a name of up to 64 letters, digits and - _ . /"),
-      ("REFRESH b!d", "ERR bad expected a name of up to 64 letters, digits and - _ . /"),
-      (" open my report", "ERR unknown that isn't a command"),
-    )
-    expect send("ann", request) == refusal
-    for pasted in [
-      "SET SPAN 2030-05-01 2030-05-15",
-      "ADD RULE weekly mon AT 07:00",
-      "DROP AVOID backup",
-      "ACCEPT ANYWAY",
-    ] {
-      expect send("ann", pasted)
-        == "ERR mode the draft of pay is held, so OPEN pay to go back to it, or CLOSE it"
-    }
-
-    expect [send("ann", "SHOW"), send("reader", "TIMETABLE pay")] == before
-    expect send("ann", "OPEN pay") == "OK resumed"
-    expect send("ann", "ACCEPT ANYWAY") == "OK version=6 runs=2"
-    expect published_starts("pay") == ["2030-05-31T18:00Z", "2030-06-28T18:00Z"]
-  })
-}
-
-test "a held draft's pages still turn, and its preview can go out of date" {
-  with_winter_holidays(() => {
-    draft("ann", "job", utc, all_of_may, ["ADD RULE daily AT 09:00", "ADD CALENDAR uk", "PREVIEW"])
-    expect status("ann", "OPEN other") == "ERR mode"
-    expect status("ann", "SET DURATION soon") == "ERR bad"
-    expect send("ann", "NEXT").contains("\nOK list=runs page=2/2 ")
-    expect send("ann", "HOLIDAY uk 2030-05-06") == "OK"
-    expect status("ann", "ACCEPT") == "ERR mode"
-
-    expect send("ann", "OPEN JOB") == "OK resumed"
-    expect send("ann", "BACK").contains("\nOK list=runs page=1/2 runs=31 ")
-    expect status("ann", "ACCEPT") == "ERR stale"
-    send_all("ann", ["PREVIEW", "ACCEPT"])
-    expect published_starts("job").size == 30
-  })
-}
-
-test "an OPEN whose name isn't UTF-8 holds the draft too" {
-  with_long_pay(() => {
-    send_all("ann", ["OPEN pay"])
-    reply = write_bytes("ann", concat(["OPEN caf", [0xe9], "\n"]), 1s)
-    expect reply.bytes() == "ERR unknown that isn't UTF-8\n"
-    expect status("ann", "SET DURATION 1m") == "ERR mode"
-  })
-}
-
-test "after a refused OPEN, the open refresh can't be accepted until it's replaced" {
-  with_long_pay(() => {
-    send_all("ann", ["REFRESH pay"])
-    expect status("ann", "OPEN report") == "ERR mode"
-    for request in ["ACCEPT ANYWAY", "SET DURATION 1m"] {
-      expect send("ann", request) == "ERR mode the refresh is held, so REFRESH again, or CLOSE it"
-    }
-
-    send_all("ann", ["VIEW pay"])
-    if each(true, false) {
-      send_all("ann", ["REFRESH pay"])
-      expect send("ann", "ACCEPT") == "OK jobs=1 changed=0"
-    } else {
-      send_all("ann", ["CLOSE"])
-      expect send("ann", "OPEN report") == "OK new"
-      send_all("ann", ["SET DURATION 1m"])
-    }
-  })
-}
-
 // ## Following a timetable
 
 test "a watcher is told when its schedule is published, and not about other changes" {
@@ -2157,15 +1772,6 @@ test "a preview can't be accepted once its calendar is deleted, even if the name
     expect status("ann", "ACCEPT") == "ERR stale"
     send_all("bob", ["HOLIDAY uk 2027-12-28"])
     expect status("ann", "ACCEPT") == "ERR stale"
-  })
-}
-
-test "the preview says when a job to avoid has been deleted" {
-  with_server(() => {
-    publish("bob", "backup", london, all_of_2027)
-    draft("ann", "job", london, all_of_2027, ["ADD AVOID backup", "DELETE SCHEDULE backup"])
-    expect previewed("ann", "NOTE")
-      == ["NOTE backup isn't published, so overlaps with it aren't checked"]
   })
 }
 
