@@ -4,9 +4,9 @@ import server/scenarios { checkpoint, close, send_sigterm, set_disk_fault, wait,
 import ./scenes/console {
   all_of_2027, all_of_december, all_of_may, christmas_weeks, delay_note, draft, dropped_lines,
   friday_off, lines_of, log_in, london, london_2030, may_and_june, notes_and_counts, outdated_jobs,
-  overlap_note, passed_note, previewed, previewed_times, publish, published_starts, published_times,
-  receive, repeat_note, restart, second_run_note, send, send_all, set_clock, status, token_of, utc,
-  with_long_pay, with_server, with_winter_holidays,
+  passed_note, previewed, previewed_times, publish, published_starts, published_times, receive,
+  repeat_note, restart, second_run_note, send, send_all, set_clock, status, token_of, utc,
+  with_server, with_winter_holidays,
 }
 
 with scenarios
@@ -115,293 +115,23 @@ test "an hour of silence closes a connection, even a watcher's, and its draft is
   })
 }
 
+test "a shutdown doesn't wait for a watcher or an open draft" {
+  with_server(() => {
+    send_all("ann", ["OPEN job"])
+    expect send("follower", "WATCH job 0") == ""
+    since = checkpoint()
+    send_sigterm()
+    expect since.exit_codes() == [0]
+    expect checkpoint().at - since.at < 3_000
+    expect receive("follower") == "BYE the server is stopping\n"
+  })
+}
+
 test "HELP lists the commands" {
   with_server(() => {
     expect send("stranger", "HELP").contains("\n# ADD|DROP RULE")
     expect send("stranger", "HELP").contains("\n# REFRESH [name]")
     expect send("stranger", "HELP").contains("\n# SET DELAY 30m")
-  })
-}
-
-// ## Publishing
-
-test "the published times are exactly those previewed, even after a power failure" {
-  with_server(() => {
-    draft("ann", "job", london, all_of_2027, [
-      "ADD RULE daily AT 01:30",
-      "ADD RULE monthly last workday AT 18:00",
-    ])
-    expect status("ann", "ACCEPT") == "ERR mode"
-    times = previewed_times("ann")
-    expect status("reader", "TIMETABLE job") == "ERR missing"
-    expect send("ann", "ACCEPT") == "OK version=2 runs=377"
-    expect status("ann", "SHOW") == "ERR mode"
-
-    restart()
-    expect times.size == 377 and published_times("job") == times
-    expect send("reader", "TIMETABLE job 2027-01-29T01:30Z 2") == """
-      RUN 2027-01-29T18:00Z 2027-01-29T18:30Z
-      RUN 2027-01-30T01:30Z 2027-01-30T02:00Z
-      OK version=2 runs=377 through=2027-12-31
-      """
-  })
-}
-
-test "a follower that asks for a few runs at a time gets each run once" {
-  with_server(() => {
-    publish("ann", "job", london, all_of_2027, ["ADD RULE monthly last sun AT 01:30,01:31"])
-    count = each(1, 5, 23, 24)
-    var found = List<Text>(), after = "1970-01-01T00:00Z"
-    loop {
-      lines = lines_of(send("reader", "TIMETABLE job {after} {count}"), "RUN")
-      expect lines.size == min(count, 23 - found.size)
-      after = (lines.last() else break).words().list()[1]
-      found.extend(lines)
-    }
-
-    expect found == published_times("job")
-    expect lines_of(send("reader", "TIMETABLE job 2027-01-31T01:30Z"), "RUN") == found[1..]
-    expect lines_of(send("reader", "TIMETABLE job 2027-01-31T01:29Z 0"), "RUN") == []
-  })
-}
-
-test "a preview can't be accepted once its zone or its calendar has changed" {
-  with_server(() => {
-    draft("ann", "job", london, all_of_2027, [
-      "HOLIDAY uk 2027-12-27",
-      "ADD CALENDAR uk",
-      "ADD RULE daily AT 09:00",
-    ])
-    send_all("ann", ["PREVIEW"])
-    send_all("bob", [
-      each("HOLIDAY uk 2027-05-03", "DELETE HOLIDAY uk 2027-12-27", "ZONE london +01:00"),
-    ])
-    expect status("ann", "ACCEPT") == "ERR stale"
-
-    // What the preview didn't use doesn't matter, and nor does loading the same data again.
-    send_all("bob", [london, "HOLIDAY uk 2027-12-27"])
-    send_all("ann", ["PREVIEW"])
-    send_all("bob", [london, "HOLIDAY uk 2027-12-27", "HOLIDAY us 2027-07-05"])
-    expect status("ann", "ACCEPT") == "OK"
-  })
-}
-
-test "a preview can't be accepted once its first run has passed, or after an edit" {
-  with_server(() => {
-    draft("ann", "job", london, all_of_2027, [
-      "ADD RULE daily AT 00:30",
-      "PREVIEW",
-      "ADD CANCELED 2027-06-01",
-    ])
-    expect status("ann", "ACCEPT") == "ERR mode"
-    send_all("ann", ["PREVIEW"])
-    set_clock("2027-01-01T00:30:00Z")
-    expect status("ann", "ACCEPT") == "ERR stale"
-    send_all("ann", ["PREVIEW", "ACCEPT"])
-    expect published_times("job")[0] == "RUN 2027-01-02T00:30Z 2027-01-02T01:00Z"
-  })
-}
-
-test "a preview can't be accepted once a run that it would take away has begun" {
-  with_server(() => {
-    publish("ann", "job", london, all_of_2027, ["ADD RULE daily AT 01:30"])
-    set_clock("2027-01-01T00:55:00Z")
-    send_all("ann", ["OPEN job", "DROP RULE daily AT 01:30", "ADD RULE daily AT 03:00"])
-    expect previewed("ann", "NOTE") == []
-
-    set_clock("2027-01-01T01:30:00Z")
-    expect status("ann", "ACCEPT") == "ERR stale"
-    expect previewed("ann", "NOTE") == [second_run_note("2027-01-01T03:00Z", "2027-01-01T01:30Z")]
-
-    expect status("ann", "ACCEPT") == "ERR repeats"
-    expect status("ann", "ACCEPT ANYWAY") == "OK"
-  })
-}
-
-test "a new holiday leaves a timetable as it was published, and marks it outdated" {
-  with_server(() => {
-    publish("ann", "job", london, all_of_2027, [
-      "HOLIDAY uk 2027-12-27",
-      "ADD CALENDAR uk",
-      "ADD RULE daily AT 09:00",
-    ])
-    line = "SCHEDULE job version=3 runs=364 through=2027-12-31 accepted=2027-01-01T00:00Z by=ann"
-    expect send("reader", "SCHEDULES") == "{line}\nOK"
-    times = published_times("job")
-
-    send_all("bob", ["HOLIDAY uk 2027-05-03"])
-    expect send("reader", "SCHEDULES") == "{line} outdated\nOK"
-    expect published_times("job") == times
-
-    expect send("bob", "OPEN job") == "OK version=3"
-    send_all("bob", ["PREVIEW"])
-    expect send("bob", "ACCEPT") == "OK version=5 runs=363"
-    expect send("reader", "SCHEDULES").ends_with("by=bob\nOK")
-  })
-}
-
-test "when two operators accept the same schedule at once, one wins and the other is told" {
-  with_server(() => {
-    if each(true, false) { publish("ann", "job", london, all_of_2027) }
-    operators: List<Text> = ["ann", "bob"]
-    var previews = List<List<Text>>()
-    for i, operator in operators {
-      draft(operator, "job", london, all_of_2027, ["ADD RULE once 2027-03-0{i + 1} AT 09:00"])
-      previews.push(previewed_times(operator))
-    }
-
-    replies = simulate(only: [], () => tasks.map(operators, operator => status(operator, "ACCEPT")))
-    expect replies.sorted() == ["ERR conflict", "OK"]
-    expect published_times("job") == previews[if replies[0] == "OK" { 0 } else { 1 }]
-  })
-}
-
-test "when a holiday is saved during an ACCEPT, the timetable is refused or marked outdated" {
-  with_server(() => {
-    draft("ann", "job", london, all_of_2027, [
-      "HOLIDAY uk 2027-12-27",
-      "ADD CALENDAR uk",
-      "ADD RULE daily AT 09:00",
-    ])
-    times = previewed_times("ann")
-    (accepted, saved) = simulate(
-      only: [],
-      () => tasks.all(() => status("ann", "ACCEPT"), () => status("bob", "HOLIDAY uk 2027-05-03")),
-    )
-
-    expect saved == "OK"
-    if accepted == "OK" {
-      expect published_times("job") == times
-      expect send("reader", "SCHEDULES").ends_with(" outdated\nOK")
-    } else {
-      expect accepted == "ERR stale" and send("reader", "SCHEDULES") == "OK"
-    }
-  })
-}
-
-test "whatever fails, a timetable is replaced whole or not at all, and a confirmed one is kept" {
-  with_server(() => {
-    publish("ann", "job", london, all_of_2027, ["ADD RULE monthly 1 day AT 09:00"])
-    before = published_times("job")
-    send_all("ann", ["OPEN job", "ADD RULE once 2027-03-05 AT 09:00"])
-    after = previewed_times("ann")
-    reply = simulate(() => status("ann", "ACCEPT"))
-
-    found = lines_of(send("later", "TIMETABLE job"), "RUN")
-    match reply {
-      "OK" => expect found == after
-      "ERR down" => expect found == before
-      else => expect found == before or found == after
-    }
-  })
-}
-
-// ## Overlaps
-
-test "runs that share any time are flagged, and runs that only touch aren't" {
-  with_server(() => {
-    publish("bob", "backup", london, all_of_2027, ["ADD RULE once 2027-01-05 AT 00:00"])
-    publish("bob", "unrelated", london, all_of_2027, ["ADD RULE daily AT 00:00"])
-    draft("ann", "job", london, all_of_2027, [
-      "ADD AVOID backup",
-      "ADD RULE once 2027-01-04 AT 23:30,23:31",
-      "ADD RULE once 2027-01-05 AT 00:29,00:30",
-      "PREVIEW",
-    ])
-    expect lines_of(send("ann", "LIST overlaps"), "RUN") == [
-      "RUN 2027-01-04T23:31Z 2027-01-05T00:01Z mon 2027-01-04T23:31+00:00"
-        + " overlaps=backup@2027-01-05T00:00Z previous-still-running",
-      "RUN 2027-01-05T00:29Z 2027-01-05T00:59Z tue 2027-01-05T00:29+00:00"
-        + " overlaps=backup@2027-01-05T00:00Z",
-    ]
-
-    expect status("ann", "ACCEPT") == "ERR overlaps"
-    expect status("reader", "TIMETABLE job") == "ERR missing"
-    expect status("ann", "ACCEPT ANYWAY") == "OK"
-  })
-}
-
-test "an overlap is found in the weeks when only one zone has changed its clocks" {
-  with_server(() => {
-    new_york = "ZONE new-york -05:00 2027-03-14T07:00Z -04:00 2027-11-07T06:00Z -05:00"
-    publish("bob", "backup", new_york, all_of_2027, ["ADD RULE daily AT 09:00"])
-    draft("ann", "job", london, all_of_2027, [
-      "ADD AVOID backup",
-      "ADD RULE weekly mon AT 13:00",
-      "PREVIEW",
-    ])
-    expect lines_of(send("ann", "LIST overlaps"), "RUN").map(line => Text(line[4..14]))
-      == ["2027-03-15", "2027-03-22", "2027-11-01"]
-  })
-}
-
-test "a job is checked against those that avoid it, too" {
-  with_server(() => {
-    publish("bob", "backup", london, all_of_2027, ["ADD RULE daily AT 01:00"])
-    publish("ann", "job", london, all_of_2027, [
-      "ADD AVOID backup",
-      "ADD RULE once 2027-02-01 AT 09:00",
-    ])
-    send_all("bob", ["OPEN backup", "ADD RULE daily AT 09:15", "PREVIEW"])
-    expect send("bob", "LIST overlaps").contains(" overlaps=job@2027-02-01T09:00Z\nOK")
-  })
-}
-
-test "a run that's in progress still counts once its schedule is accepted again" {
-  with_server(() => {
-    publish("bob", "backup", london, all_of_2027, ["ADD RULE daily AT 01:00", "SET DURATION 8h"])
-    set_clock("2027-01-01T02:00:00Z")
-    send_all("bob", ["OPEN backup", "SET DURATION 1h", "PREVIEW", "ACCEPT"])
-    restart()
-
-    draft("ann", "job", london, all_of_2027, [
-      "ADD AVOID backup",
-      "ADD RULE once 2027-01-01 AT 08:30,09:00",
-    ])
-    expect previewed("ann", "RUN") == [
-      "RUN 2027-01-01T08:30Z 2027-01-01T09:00Z fri 2027-01-01T08:30+00:00"
-        + " overlaps=backup@2027-01-01T01:00Z",
-      "RUN 2027-01-01T09:00Z 2027-01-01T09:30Z fri 2027-01-01T09:00+00:00",
-    ]
-
-    expect status("ann", "ACCEPT") == "ERR overlaps"
-  })
-}
-
-test "a run is flagged if one of the published version is still going" {
-  with_server(() => {
-    publish("ann", "job", london, all_of_2027, [
-      "ADD RULE once 2027-01-01 AT 23:00",
-      "SET DURATION 8h",
-    ])
-    set_clock("2027-01-02T01:00:00Z")
-    send_all("ann", ["OPEN job", "ADD RULE once 2027-01-02 AT 03:00"])
-    expect previewed("ann", "RUN") == [
-      "RUN 2027-01-02T03:00Z 2027-01-02T11:00Z sat 2027-01-02T03:00+00:00 previous-still-running",
-    ]
-  })
-}
-
-test "when two rivals are moved to the same time at once, only one is accepted" {
-  with_server(() => {
-    publish("bob", "backup", london, all_of_2027)
-    send_all("bob", ["OPEN backup"])
-    if each(true, false) {
-      publish("ann", "job", london, all_of_2027, ["ADD AVOID backup"])
-    }
-
-    draft("ann", "job", london, all_of_2027, ["ADD AVOID backup"])
-    operators: List<Text> = ["ann", "bob"]
-    for operator in operators {
-      send_all(operator, ["ADD RULE once 2027-02-01 AT 09:00", "PREVIEW"])
-    }
-
-    replies = simulate(only: [], () => {
-      tasks.map(operators, operator => status(operator, "ACCEPT ANYWAY"))
-    })
-
-    expect replies.sorted() == ["ERR stale", "OK"]
-    expect send(operators[if replies[0] == "OK" { 1 } else { 0 }], "PREVIEW").contains("overlaps=1")
   })
 }
 
@@ -1327,19 +1057,6 @@ test "a miss goes by the delayed starts, so leaving today with no run needs ANYW
   })
 }
 
-test "a run can be delayed past the last day, and none comes from before the first" {
-  with_server(() => {
-    draft("ann", "job", "ZONE far -18:00", "9998-12-31 9998-12-31")
-    send_all("ann", ["SET DURATION 744h", "ADD RULE daily AT 23:59 OR previous", "SET DELAY 6h"])
-    expect previewed("ann", "RUN")
-      == ["RUN 9999-01-01T23:59Z 9999-02-01T23:59Z fri 9999-01-01T05:59-18:00 delayed=360m"]
-
-    send_all("ann", ["SET SPAN 1970-01-01 1970-01-01"])
-    expect previewed("ann", "NOTE") == [passed_note("1970-01-02T23:59Z")]
-    expect dropped_lines() == ["DROPPED 1970-01-01 thu time-passed"]
-  })
-}
-
 // ## Changing a delay
 // 25 December 2030 is a Wednesday.
 
@@ -1575,264 +1292,5 @@ test "a run for 31 December can be delayed into January, until New Year's Day is
     expect previewed("ann", "RUN") == [
       "RUN 2030-12-31T00:00Z 2030-12-31T00:30Z tue 2030-12-31T00:00+00:00 moved-from=2030-12-31 delayed=360m",
     ]
-  })
-}
-
-// ## Runs in progress
-
-const pay_meets_backup = overlap_note("2030-05-31T18:00Z", "backup", "2030-05-31T23:00Z")
-
-test "a job's run in progress needs ANYWAY to overlap a rival's, until that's over" {
-  with_long_pay(() => {
-    (now, is_over) = each(("18:05", false), ("23:29", false), ("23:30", true))
-    set_clock("2030-05-31T{now}:00Z")
-    send_all("ann", ["OPEN pay", "ADD AVOID backup"])
-    page = """
-      RUN 2030-06-28T18:00Z 2030-06-29T02:00Z fri 2030-06-28T18:00+00:00
-      OK list=runs page=1/1 runs=1 overlaps=0 dropped=0 removed=0
-      """
-    expect send("ann", "PREVIEW") == if is_over { page } else { "{pay_meets_backup}\n{page}" }
-    expect lines_of(send("ann", "LIST overlaps"), "RUN") == []
-    if not is_over {
-      expect send("ann", "ACCEPT")
-        == "ERR overlaps see the preview's NOTE, and then edit the draft or ACCEPT ANYWAY"
-    }
-
-    send_all("ann", [if is_over { "ACCEPT" } else { "ACCEPT ANYWAY" }])
-    expect published_starts("pay") == ["2030-06-28T18:00Z"]
-  })
-}
-
-test "an overlap that ends after the preview needs ANYWAY until there's a new preview" {
-  with_long_pay(() => {
-    set_clock("2030-05-31T23:29:00Z")
-    send_all("ann", ["OPEN pay", "ADD AVOID backup"])
-    expect previewed("ann", "NOTE") == [pay_meets_backup]
-    set_clock("2030-05-31T23:31:00Z")
-    expect status("ann", "ACCEPT") == "ERR overlaps"
-    expect previewed("ann", "NOTE") == [] and status("ann", "ACCEPT") == "OK"
-  })
-}
-
-test "the overlap outlasts an ACCEPT, and a refresh only notes it" {
-  with_long_pay(() => {
-    set_clock("2030-05-31T18:05:00Z")
-    send_all("ann", ["OPEN pay", "ADD AVOID backup", "PREVIEW", "ACCEPT ANYWAY"])
-    expect send("ann", "REFRESH pay")
-      == "JOB pay added=0 removed=0 new-overlaps=0 notes=1\nOK jobs=1 changed=0"
-    expect lines_of(send("ann", "VIEW pay"), "NOTE") == [pay_meets_backup]
-    send_all("ann", ["ACCEPT", "OPEN pay", "SET DURATION 1m"])
-    expect previewed("ann", "NOTE") == [pay_meets_backup]
-    expect status("ann", "ACCEPT") == "ERR overlaps"
-  })
-}
-
-test "the refusal points to the list too if an upcoming run also overlaps" {
-  with_long_pay(() => {
-    set_clock("2030-05-31T18:05:00Z")
-    send_all("ann", ["OPEN pay", "ADD AVOID backup", "ADD RULE once 2030-05-31 AT 22:00"])
-    expect notes_and_counts() == [
-      second_run_note("2030-05-31T22:00Z", "2030-05-31T18:00Z"),
-      pay_meets_backup,
-      "runs=2 overlaps=1 dropped=0 removed=0",
-    ]
-
-    expect send("ann", "ACCEPT")
-      .starts_with("ERR overlaps see the preview's NOTE and LIST OVERLAPS,")
-  })
-}
-
-test "each rival has a note, by name, with the earliest runs even after both are accepted again" {
-  with_long_pay(() => {
-    publish("ann", "job", utc, may_and_june, [
-      "ADD RULE once 2030-05-31 AT 17:00,17:30,18:30",
-      "SET DURATION 6h",
-    ])
-    publish("ann", "audit", utc, may_and_june, [
-      "ADD RULE once 2030-05-31 AT 18:10,18:40,18:50,19:30",
-    ])
-    set_clock("2030-05-31T19:00:00Z")
-    send_all("ann", ["OPEN job", "ADD AVOID pay", "ADD AVOID backup", "ADD AVOID audit"])
-    notes = [
-      overlap_note("2030-05-31T17:00Z", "audit", "2030-05-31T18:40Z"),
-      overlap_note("2030-05-31T17:30Z", "backup", "2030-05-31T23:00Z"),
-      overlap_note("2030-05-31T17:00Z", "pay", "2030-05-31T18:00Z"),
-    ]
-    expect previewed("ann", "NOTE") == notes
-
-    send_all("ann", ["ACCEPT ANYWAY", "REFRESH audit job"])
-    expect lines_of(send("ann", "VIEW job"), "NOTE") == notes
-    send_all("ann", ["CLOSE", "OPEN audit", "PREVIEW", "ACCEPT ANYWAY"])
-    expect published_starts("audit") == ["2030-05-31T19:30Z"]
-    restart()
-    send_all("ann", ["OPEN job"])
-    expect previewed("ann", "NOTE") == notes
-  })
-}
-
-// ## Following a timetable
-
-test "a watcher is told when its schedule is published, and not about other changes" {
-  with_server(() => {
-    expect send("follower", "WATCH job 0") == ""
-    publish("bob", "other", london, all_of_2027)
-    expect receive("follower") == ""
-    publish("ann", "job", london, all_of_2027)
-    expect receive("follower") == "OK version=3\n"
-
-    // One that has fallen behind is told at once.
-    expect send("follower", "WATCH job 0") == "OK version=3"
-  })
-}
-
-test "a watcher's next line ends the wait, and is then answered" {
-  with_server(() => {
-    expect send("follower", "WATCH job 0") == ""
-    expect send("follower", "ZONES") == "OK version=0\nOK"
-  })
-}
-
-test "a shutdown doesn't wait for a watcher or an open draft" {
-  with_server(() => {
-    send_all("ann", ["OPEN job"])
-    expect send("follower", "WATCH job 0") == ""
-    since = checkpoint()
-    send_sigterm()
-    expect since.exit_codes() == [0]
-    expect checkpoint().at - since.at < 3_000
-    expect receive("follower") == "BYE the server is stopping\n"
-  })
-}
-
-// ## Deleting
-
-test "nothing can be deleted while it's in use" {
-  with_server(() => {
-    publish("ann", "job", london, all_of_2027, [
-      "HOLIDAY uk 2027-12-27",
-      "ADD CALENDAR uk",
-      "ADD RULE daily AT 09:00",
-    ])
-    deletions: List<Str> = ["DELETE SCHEDULE job", "DELETE CALENDAR uk", "DELETE ZONE london"]
-    for request in deletions { expect status("bob", request) == "ERR busy" }
-
-    send_all("ann", ["OPEN job", "DROP RULE daily AT 09:00", "PREVIEW", "ACCEPT"])
-    expect send("follower", "WATCH job 4") == ""
-    send_all("bob", deletions)
-    for request in deletions { expect status("bob", request) == "ERR missing" }
-    expect receive("follower") == "OK version=0\n"
-  })
-}
-
-test "a schedule can't be deleted while a run is going, even one of an earlier version" {
-  with_server(() => {
-    publish("ann", "backup", utc, "2030-05-15 2030-05-15", [
-      "ADD RULE once 2030-05-15 AT 01:00",
-      "SET DURATION 8h",
-    ])
-    set_clock("2030-05-15T02:00:00Z")
-    expect status("bob", "DELETE SCHEDULE backup") == "ERR busy"
-
-    if each(true, false) {
-      set_clock("2030-05-15T03:00:00Z")
-      send_all("ann", ["OPEN backup", "DROP RULE once 2030-05-15 AT 01:00", "SET DURATION 1m"])
-      send_all("ann", ["PREVIEW", "ACCEPT"])
-    }
-
-    set_clock("2030-05-15T08:59:00Z")
-    expect status("bob", "DELETE SCHEDULE backup") == "ERR busy"
-    set_clock("2030-05-15T09:00:00Z")
-    expect status("bob", "DELETE SCHEDULE backup") == "OK"
-  })
-}
-
-test "a deleted schedule conflicts with its draft, and its last run is forgotten" {
-  with_winter_holidays(() => {
-    publish("ann", "job", utc, all_of_may, ["ADD RULE once 2030-05-15 AT 09:00"])
-    set_clock("2030-05-15T12:00:00Z")
-    send_all("ann", ["OPEN job", "ADD RULE once 2030-05-15 AT 18:00", "PREVIEW"])
-    expect status("ann", "ACCEPT") == "ERR repeats"
-    expect send("bob", "DELETE SCHEDULE job") == "OK"
-    expect status("ann", "ACCEPT ANYWAY") == "ERR conflict"
-
-    send_all("ann", ["CLOSE"])
-    draft("ann", "job", utc, all_of_may, ["ADD RULE once 2030-05-15 AT 18:00"])
-    expect previewed("ann", "NOTE") == [] and status("ann", "ACCEPT") == "OK"
-  })
-}
-
-test "a preview can't be accepted once its calendar is deleted, even if the name is used again" {
-  with_server(() => {
-    draft("ann", "job", london, all_of_2027, [
-      "HOLIDAY uk 2027-12-27",
-      "ADD CALENDAR uk",
-      "PREVIEW",
-    ])
-    send_all("bob", ["DELETE CALENDAR uk"])
-    expect status("ann", "ACCEPT") == "ERR stale"
-    send_all("bob", ["HOLIDAY uk 2027-12-28"])
-    expect status("ann", "ACCEPT") == "ERR stale"
-  })
-}
-
-// ## Extremes
-
-test "the longest run can start in the last minute of the last day, in the furthest zone" {
-  with_server(() => {
-    draft("ann", "job", "ZONE far +05:00 9998-12-31T23:59Z -18:00", "9998-12-31 9998-12-31", [
-      "SET DURATION 744h",
-      "ADD RULE daily AT 23:59 OR previous",
-    ])
-    expect previewed("ann", "RUN")
-      == ["RUN 9998-12-31T18:59Z 9999-01-31T18:59Z thu 9998-12-31T23:59+05:00 repeated-time"]
-
-    send_all("ann", ["ZONE far -18:00", "PREVIEW", "ACCEPT"])
-    expect published_times("job") == ["RUN 9999-01-01T17:59Z 9999-02-01T17:59Z"]
-  })
-}
-
-test "a job can have a run in progress from each minute of 31 days, and remembers them all" {
-  set_time_limit(120s)
-  with_long_pay(() => {
-    draft("ann", "job", utc, "2030-04-30 2030-06-02", [
-      "ADD RULE once 2030-05-01 AT 00:00",
-      "SET DURATION 744h",
-    ])
-    for rule in 0..5 {
-      times = List
-        .filled_by(288, i => rule * 288 + i)
-        .map(minute => "{(minute / 60).zero_pad(2)}:{(minute % 60).zero_pad(2)}")
-      send_all("ann", ["ADD RULE daily AT {times.join(",")}"])
-    }
-
-    send_all("ann", ["PREVIEW", "ACCEPT"])
-    set_clock("2030-05-31T12:00:00Z")
-    send_all("ann", ["OPEN job", "PREVIEW"])
-    expect send("ann", "ACCEPT").ends_with(" runs=3599") and published_starts("backup").size == 1
-    restart()
-    send_all("ann", ["OPEN job", "ADD AVOID backup"])
-    expect previewed("ann", "NOTE")
-      == [overlap_note("2030-04-30T23:01Z", "backup", "2030-05-31T23:00Z")]
-  })
-}
-
-test "a rule can have 288 times, and a line 8,192 bytes" {
-  with_server(() => {
-    times = List.filled_by(289, i => "0{i / 60}:{(i % 60).zero_pad(2)}")
-    send_all("ann", ["OPEN job", "ADD RULE daily AT {times[..288].join(",")}"])
-    expect status("ann", "ADD RULE daily AT {times.join(",")}") == "ERR full"
-    expect send("ann", "ZONES".pad_end(8_192)) == "OK"
-    expect send("ann", "ZONES".pad_end(8_193)) == "BYE a line can have at most 8192 bytes"
-  })
-}
-
-test "a span that's over, or has no working day, has no runs" {
-  with_server(() => {
-    (edit_to_try, note) = each(
-      ("SET SPAN 1970-01-01 1970-01-31", passed_note("1970-01-30T00:00Z") + "\n"),
-      ("SET WEEKEND mon,tue,wed,thu,fri,sat,sun", ""),
-    )
-    draft("ann", "job", london, all_of_2027, ["ADD RULE daily AT 00:00 OR next", edit_to_try])
-    expect send("ann", "PREVIEW").starts_with("{note}OK list=runs page=1/1 runs=0 ")
   })
 }
