@@ -5,15 +5,16 @@ import ./patterns { is_last_workday }
 import ./planner { Job }
 import ./repeats { Rule }
 import ./schedules { Delay }
-import ./timetables { Timetable }
+import ./timetables { Replaced, Timetable }
 
 // A new run that may do the work of an earlier one again.
 pub data Repeat { start: Instant, earlier: Instant, is_today: Bool }
 
-// A run of the draft whose time has passed, with no run of the job on that day or since. It's lost
-// if the draft also has nothing on the day of the next published run, which it may have come from.
-// If a shorter delay loses a run, there's always a miss, and it's lost.
+// The draft's latest run whose time has passed, which the job didn't have. It's always noted, but
+// only needs ANYWAY if a published run is lost with it.
 pub data Miss { start: Instant, is_lost: Bool }
+
+// ## Repeats
 
 pub fn find_repeat(job: Job, draft: Timetable, published: Timetable, now: Instant) -> Repeat? {
   second_run_today(job, draft, published, now) else moved_after_running(job, draft, published)
@@ -61,25 +62,45 @@ fn was_due_by(job: Job, start: Instant, last_run: Instant) -> Bool {
   })
 }
 
-pub fn find_miss(
+// ## Misses
+
+pub fn find_miss(job: Job, draft: Timetable, replaced: Replaced?, now: Instant) -> Miss? {
+  start = try job.latest_start_by(now)
+  miss_by_delay(job, draft, replaced, start, now)
+    else miss_by_days(job, draft, replaced, start, now)
+}
+
+// A run that a shorter delay brings into the past is lost, whatever other runs the job has.
+fn miss_by_delay(
   job: Job,
   draft: Timetable,
-  published: Frozen<Timetable>?,
-  published_delay: Delay,
+  replaced: Replaced?,
+  start: Instant,
+  now: Instant,
+) -> Miss? {
+  was = try replaced
+  if shorter_delay_loses_run(job, draft, was.timetable.value, was.delay, now) {
+    Miss { start, is_lost: true }
+  } else {
+    none
+  }
+}
+
+// A run is missed if the job hasn't run on its day or since. It's lost if the draft also has
+// nothing on the day of the next published run, which it may have come from.
+fn miss_by_days(
+  job: Job,
+  draft: Timetable,
+  replaced: Replaced?,
+  start: Instant,
   now: Instant,
 ) -> Miss? {
   zone = job.zone
-  start = try job.latest_start_by(now)
-  if published is some(was)
-      and shorter_delay_loses_run(job, draft, was.value, published_delay, now) {
-    return Miss { start, is_lost: true }
-  }
-
   if draft.earlier_runs.last() is some(last) and zone.day_at(start) <= zone.day_at(last.start) {
     return none
   }
 
-  is_lost = published?.starts_after(now).first() is some(next)
+  is_lost = replaced?.timetable.starts_after(now).first() is some(next)
     and not draft.starts.any(upcoming => zone.day_at(upcoming) == zone.day_at(next))
   Miss { start, is_lost }
 }
@@ -236,19 +257,18 @@ pub proof fn second_run_in_month_is_found(
 pub proof fn run_moved_into_past_is_found(
   job: Job,
   draft: Timetable,
-  published: Frozen<Timetable>,
-  published_delay: Delay,
+  replaced: Replaced,
   now: Instant,
   day: StartDay,
   time: TimeOfDay,
 ) {
   require job.starts_after(now) returns starts and draft.starts == starts
-  require published.starts_after(now).first() is some(next)
+  require replaced.timetable.starts_after(now).first() is some(next)
     and any holiday in job.workdays.excluded { job.zone.day_at(next) == holiday }
   require job.calls_for(day, time), job.zone.resolve(day, time) <= now
   require draft.earlier_runs.last() is not some(last) or job.zone.day_at(last.start) < day
 
-  claim find_miss(job, draft, published, published_delay, now) is some(miss)
+  claim find_miss(job, draft, replaced, now) is some(miss)
     and miss.is_lost
     and job.zone.resolve(day, time) <= miss.start <= now
 }
@@ -258,8 +278,7 @@ pub proof fn run_moved_into_past_is_found(
 pub proof fn run_lost_to_shorter_delay_is_found(
   job: Job,
   draft: Timetable,
-  published: Frozen<Timetable>,
-  published_delay: Delay,
+  replaced: Replaced,
   now: Instant,
   day: StartDay,
   time: TimeOfDay,
@@ -268,10 +287,10 @@ pub proof fn run_lost_to_shorter_delay_is_found(
 ) {
   spec was = job.zone.resolve(was_day, was_time)
 
-  require job.delay < published_delay
-  require was_day * 1_440 + was_time - published_delay == day * 1_440 + time - job.delay
+  require job.delay < replaced.delay
+  require was_day * 1_440 + was_time - replaced.delay == day * 1_440 + time - job.delay
   require job.calls_for(day, time), job.zone.resolve(day, time) <= now
-  require was > now, published.starts.has(was), not draft.starts.has(was)
+  require was > now, replaced.timetable.starts.has(was), not draft.starts.has(was)
 
-  claim find_miss(job, draft, published, published_delay, now) is some(miss) and miss.is_lost
+  claim find_miss(job, draft, replaced, now) is some(miss) and miss.is_lost
 }

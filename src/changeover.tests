@@ -70,8 +70,10 @@ fn Fortnight.preview(self, times: [Int], delay: Int, published: Preview?, now: I
     zone: Zone { first_offset: @ahead * 60, changes: [] },
     calendars: [],
     rivals: [],
-    replaced: published?.timetable,
-    replaced_delay: published?.schedule.delay else 0,
+    replaced: published.map(was => Replaced {
+      timetable: was.timetable,
+      delay: was.schedule.delay,
+    }),
     revisions: Revisions { zone: 0, calendars: [], rivals: [] },
   }
 

@@ -206,7 +206,7 @@ fn renewed_job_follows_preview(
   claim after.schedules.row(name) is some(row)
     and identical(row.schedule, subject.schedule)
     and identical(job.preview.schedule, subject.schedule.value)
-    and shown.duration == subject.sources.replaced?.duration
+    and shown.duration == subject.sources.replaced?.timetable.duration
 
   // An unchanged job keeps its old timetable, which is no busier than the one that was previewed.
   claim after.schedules.row(name) is some(row) and every from: Int, until: Int {
@@ -225,7 +225,7 @@ fn renewed_job_follows_preview(
   _ = Preview(job.preview.name, schedule, judged, previewed_at) catch _ { return }
   current = found.sources_for(job.preview.name, schedule) catch _ { return }
   proof same_revisions_same_sources(earlier, found, name, schedule, given, current)
-  if not job.is_changed() and given.replaced is some(kept) {
+  if not job.is_changed() and given.replaced?.timetable is some(kept) {
     prove every start in kept.starts { start <= previewed_at or shown.starts.has(start) }
     prove every from: Int, until: Int {
       if previewed_at < from < until and kept.is_busy(from, until) { shown.is_busy(from, until) }

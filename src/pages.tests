@@ -8,7 +8,7 @@ import ./patterns { Kind, Pattern, Position }
 import ./preview { Revisions, Rival, Sources }
 import ./repeats { Move, Rule }
 import ./schedules { Schedule }
-import ./timetables { Timetable }
+import ./timetables { Replaced, Timetable }
 import ./warnings
 import ./zones { Change, Zone }
 
@@ -421,8 +421,7 @@ fn Sample.sources(self) -> Sources {
       Frozen.of(calendar)
     }),
     rivals: List.filled_by(2, i => Rival { name: "rival{i}", timetable: @timetable(@rivals[i]) }),
-    replaced: @timetable(@replaced),
-    replaced_delay: @replaced_delay * 30,
+    replaced: Replaced { timetable: @timetable(@replaced), delay: @replaced_delay * 30 },
     revisions: Revisions { zone: 0, calendars: [], rivals: [] },
   }
 }

@@ -7,8 +7,8 @@ import ./dropped { Dropped }
 import ./names { Name }
 import ./planner { Job }
 import ./refusal { Refusal }
-import ./schedules { Delay, Schedule }
-import ./timetables { Run, Timetable }
+import ./schedules { Schedule }
+import ./timetables { Replaced, Run, Timetable }
 import ./workdays { Workdays }
 import ./zones { Zone }
 
@@ -27,8 +27,7 @@ pub data Sources {
   zone: Zone,
   calendars: List<Frozen<Calendar>>,
   rivals: List<Rival>,
-  replaced: Frozen<Timetable>?,  // The timetable that's published now.
-  replaced_delay: Delay,         // The delay that it was made with, or 0 if there's none.
+  replaced: Replaced?,  // This is none if the job isn't published.
   revisions: Revisions,
 }
 
@@ -85,22 +84,20 @@ pub fn Preview.new(name: Name, schedule: Schedule, sources: Sources, now: Instan
 
   // It remembers the job's runs that have begun.
   claim if succeeds {
-    result.timetable.earlier_runs == (sources.replaced?.runs_begun_by(now) else [])
+    result.timetable.earlier_runs == (sources.replaced?.timetable.runs_begun_by(now) else [])
   }
 
   // It's checked against those runs and the published ones.
   claim if succeeds {
     result.repeat == match sources.replaced {
       some(replaced) =>
-        changeover.find_repeat(result.job, result.timetable.value, replaced.value, now)
+        changeover.find_repeat(result.job, result.timetable.value, replaced.timetable.value, now)
       none => none
     }
   }
 
   claim if succeeds {
-    result.miss == changeover.find_miss(
-      result.job, result.timetable.value, sources.replaced, sources.replaced_delay, now,
-    )
+    result.miss == changeover.find_miss(result.job, result.timetable.value, sources.replaced, now)
   }
 
   // No run starts on a holiday in any of the calendars, or on a day that the draft excludes.
@@ -126,7 +123,8 @@ pub fn Preview.new(name: Name, schedule: Schedule, sources: Sources, now: Instan
   // It finds an overlap exactly when a run in progress shares time with a rival's that isn't over.
   claim if succeeds {
     result.running_overlaps.is_empty() == not any rival in sources.rivals {
-      sources.replaced is some(replaced) and meets_while_running(replaced.value, rival, now)
+      sources.replaced is some(replaced)
+        and meets_while_running(replaced.timetable.value, rival, now)
     }
   }
 
@@ -136,7 +134,7 @@ pub fn Preview.new(name: Name, schedule: Schedule, sources: Sources, now: Instan
       result.removed.has(start)
         == (start > now
           and sources.replaced is some(replaced)
-          and replaced.starts.has(start)
+          and replaced.timetable.starts.has(start)
           and not result.timetable.starts.has(start))
     }
   }
@@ -145,21 +143,22 @@ pub fn Preview.new(name: Name, schedule: Schedule, sources: Sources, now: Instan
   overlapping = overlapping_starts(timetable, sources.rivals)
   running_overlaps: List<RunningOverlap> = match sources.replaced {
     some(replaced) =>
-      sources.rivals.filter_map(rival => running_overlap(replaced.value, rival, now))
+      sources.rivals.filter_map(rival => running_overlap(replaced.timetable.value, rival, now))
     none => []
   }
 
   removed: List<Instant> = match sources.replaced {
-    some(replaced) => replaced.starts_after(now).filter(start => not timetable.has_start(start))
+    some(replaced) =>
+      replaced.timetable.starts_after(now).filter(start => not timetable.has_start(start))
     none => []
   }
 
   repeat: Repeat? = match sources.replaced {
-    some(replaced) => changeover.find_repeat(job, timetable, replaced.value, now)
+    some(replaced) => changeover.find_repeat(job, timetable, replaced.timetable.value, now)
     none => none
   }
 
-  miss = changeover.find_miss(job, timetable, sources.replaced, sources.replaced_delay, now)
+  miss = changeover.find_miss(job, timetable, sources.replaced, now)
   Preview {
     name,
     schedule,
@@ -193,8 +192,8 @@ pub fn plan(schedule: Schedule, sources: Sources, now: Instant) -> (Job, Timetab
     span,
     duration,
     starts: job.starts_after(now),
-    earlier_runs: sources.replaced?.runs_begun_by(now) else [],
-    outlasted_runs: sources.replaced?.runs_outlasted_at(now) else [],
+    earlier_runs: sources.replaced?.timetable.runs_begun_by(now) else [],
+    outlasted_runs: sources.replaced?.timetable.runs_outlasted_at(now) else [],
   }
 
   (job, timetable)

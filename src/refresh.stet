@@ -102,7 +102,8 @@ pub spec fn Renewal.is_made_from(self, subject: Subject, now: Instant) -> Bool {
     and identical(@preview.value, previewed)
     and every start: Instant {
       @added.has(start)
-        == (@preview.timetable.starts.has(start) and given.replaced?.starts.has(start) != true)
+        == (@preview.timetable.starts.has(start)
+          and given.replaced?.timetable.starts.has(start) != true)
     }
 }
 
@@ -122,7 +123,8 @@ spec fn Proposal.is_for(self, subject: Subject, now: Instant) -> Bool {
     and @added.earlier_runs.is_empty()
     and every start: Instant {
       @added.starts.has(start)
-        == (@timetable.starts.has(start) and subject.sources.replaced?.starts.has(start) != true)
+        == (@timetable.starts.has(start)
+          and subject.sources.replaced?.timetable.starts.has(start) != true)
     }
 }
 
@@ -159,7 +161,9 @@ fn propose(subject: Subject, now: Instant) -> Proposal {
   added = Timetable {
     span: timetable.span,
     duration: timetable.duration,
-    starts: timetable.starts.filter(start => subject.sources.replaced?.has_start(start) != true),
+    starts: timetable.starts.filter(
+      start => subject.sources.replaced?.timetable.has_start(start) != true
+    ),
     earlier_runs: [],
     outlasted_runs: [],
   }

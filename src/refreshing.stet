@@ -5,7 +5,7 @@ spec fn State.supplies_subject(self, name: Name, subject: Subject) -> Bool {
   @schedules.row(name) is some(row)
     and subject.version == row.version
     and identical(subject.schedule, row.schedule)
-    and identical(subject.sources.replaced, some(row.timetable))
+    and identical(subject.sources.replaced?.timetable, some(row.timetable))
     and @supplies_zone(row.schedule.value, subject.sources)
     and @supplies_calendars(row.schedule.value, subject.sources)
     and @supplies_rivals(name, row.schedule.value, subject.sources)

@@ -10,7 +10,7 @@ import ./preview { Preview, Revisions, Rival, Sources }
 import ./refresh { Refresh, Renewal, Subject }
 import ./refusal { Code, Refusal }
 import ./schedules { Schedule }
-import ./timetables { Timetable }
+import ./timetables { Replaced, Timetable }
 import ./zones { Zone }
 
 const max_zones = 1_000
@@ -284,9 +284,12 @@ pub fn State.sources_for(self, name: Name, schedule: Schedule) -> Sources {
   claim if succeeds { @supplies_zone(schedule, result) }
   claim if succeeds { @supplies_calendars(schedule, result) }
   claim if succeeds { @supplies_rivals(name, schedule, result) }
-  claim if succeeds { identical(result.replaced, @schedules.row(name)?.timetable) }
   claim if succeeds {
-    result.replaced_delay == (@schedules.row(name)?.schedule.delay else 0)
+    identical(result.replaced?.timetable, @schedules.row(name)?.timetable)
+  }
+
+  claim if succeeds {
+    result.replaced?.delay == @schedules.row(name)?.schedule.delay
   }
 
   zone = @zone(schedule.zone else fail Refusal(:incomplete, "SET ZONE first"))
@@ -299,8 +302,10 @@ pub fn State.sources_for(self, name: Name, schedule: Schedule) -> Sources {
       name: other,
       timetable: published.timetable,
     }),
-    replaced: @schedules.get(name)?.timetable,
-    replaced_delay: @schedules.get(name)?.schedule.delay else 0,
+    replaced: @schedules.get(name).map(published => Replaced {
+      timetable: published.timetable,
+      delay: published.schedule.delay,
+    }),
     revisions: Revisions {
       zone: zone.revision,
       calendars: calendars.map(saved => saved.revision),

@@ -1,6 +1,6 @@
 // The times that a preview shows and that other software follows.
 import ./dates { Instant, Span, format_instant }
-import ./schedules { RunTime }
+import ./schedules { Delay, RunTime }
 
 pub data Run { start: Instant, duration: RunTime }
 
@@ -17,6 +17,9 @@ pub data Timetable {
   // don't, so they're only kept for a note to name.
   outlasted_runs: List<Run> = [],
 } where every i in 1..starts.size { starts[i - 1] < starts[i] }
+
+// The published timetable that a draft would replace, and the delay that it was made with.
+pub data Replaced { timetable: Frozen<Timetable>, delay: Delay }
 
 pub fn Run.end(self) -> Int { @start + @duration }
 
