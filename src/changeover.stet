@@ -1,10 +1,9 @@
 // What can go wrong where a draft takes over from the runs that its job has already had. Days are
 // those of the draft's zone.
-import ./dates { Day, Instant, StartDay, TimeOfDay, minutes_per_day }
+import ./dates { Day, Instant, StartDay, TimeOfDay }
 import ./patterns { is_last_workday }
 import ./planner { Job }
-import ./repeats { Rule }
-import ./schedules { Delay }
+import ./shorter_delay
 import ./timetables { Replaced, Timetable }
 
 // A new run that may do the work of an earlier one again.
@@ -78,12 +77,8 @@ fn miss_by_delay(
   start: Instant,
   now: Instant,
 ) -> Miss? {
-  was = try replaced
-  if shorter_delay_loses_run(job, draft, was.timetable.value, was.delay, now) {
-    Miss { start, is_lost: true }
-  } else {
-    none
-  }
+  if not shorter_delay.loses_run(job, draft, try replaced, now) { return none }
+  Miss { start, is_lost: true }
 }
 
 // A run is missed if the job hasn't run on its day or since. It's lost if the draft also has
@@ -103,106 +98,6 @@ fn miss_by_days(
   is_lost = replaced?.timetable.starts_after(now).first() is some(next)
     and not draft.starts.any(upcoming => zone.day_at(upcoming) == zone.day_at(next))
   Miss { start, is_lost }
-}
-
-// Whether a rule's run with this own day has passed, and is published for a time that's to come.
-spec fn is_brought_past(
-  job: Job,
-  rule: Rule,
-  day: Day,
-  published: Timetable,
-  published_delay: Delay,
-  now: Instant,
-) -> Bool {
-  any typed: TimeOfDay {
-    was = job.start_with(published_delay, day, typed)
-    job.has_passed(rule, day, typed, now) and was > now and published.starts.has(was)
-  }
-}
-
-// Follows each of the draft's runs that has passed to the start that the published delay gives it.
-fn shorter_delay_loses_run(
-  job: Job,
-  draft: Timetable,
-  published: Timetable,
-  published_delay: Delay,
-  now: Instant,
-) -> Bool {
-  claim if job.delay < published_delay
-      and any start in published.starts { start > now and not draft.starts.has(start) } {
-    result or every rule in job.rules, day: Day {
-      not is_brought_past(job, rule, day, published, published_delay, now)
-    }
-  }
-
-  upcoming = published.starts_after(now)
-  if job.delay >= published_delay or upcoming.all(start => draft.has_start(start)) { return false }
-
-  var suited: Day? = none  // The first day, from this one on, that suits an overnight run.
-  for day in reverse job.span.first..max(job.span.last, published.span.last) + 1 {
-    invariant if suited is some(later) { later >= day }
-    invariant every rule in job.rules, done: Day {
-      if done >= day {
-        not is_brought_past(job, rule, done, published, published_delay, now)
-      }
-    }
-
-    if job.workdays.suits(day, is_overnight: true) { suited = day }
-    moved_to = suited else day
-
-    // These two save work. No zone is as much as a day from UTC.
-    if (day - 1) * minutes_per_day > now { continue }
-    if (moved_to + 3) * minutes_per_day <= now { break }
-    if job.rules.any(
-      rule => loses_run_of(job, rule, day, moved_to, published, published_delay, now)
-    ) {
-      return true
-    }
-  }
-
-  false
-}
-
-// Looks at one rule's runs with this own day. An overnight one that moves on goes to `moved_to`.
-fn loses_run_of(
-  job: Job,
-  rule: Rule,
-  day: Day,
-  moved_to: Day,
-  published: Timetable,
-  published_delay: Delay,
-  now: Instant,
-) -> Bool {
-  claim result or not is_brought_past(job, rule, day, published, published_delay, now)
-
-  next = published.starts_after(now).first() else return false
-  job.passed_times(rule, day, now).any(typed => {
-    // Its own day is tried too, since the holiday that would move it may be new.
-    landed = if rule.moves_on(typed, published_delay) { moved_to } else { day }
-    [day, landed].any(own => {
-      was = job.start_with(published_delay, own, typed)
-      was > now
-        and (published.has_start(was) or may_be_next(job, rule, typed, next, published_delay, now))
-    })
-  })
-}
-
-// Whether a passed run with this rule and typed time may be the next published one, though other
-// changes have given it another start. Either the shorter delay would lose that one anyway, or it
-// looks to have been moved on by a holiday that's now deleted.
-fn may_be_next(
-  job: Job,
-  rule: Rule,
-  typed: TimeOfDay,
-  next: Instant,
-  published_delay: Delay,
-  now: Instant,
-) -> Bool {
-  if next - published_delay + job.delay <= now { return true }
-  rule.moves_on(typed, published_delay)
-    and Day.of(job.zone.day_at(next) - 1) is some(own)
-    and job.start_with(published_delay, own, typed) == next
-    and not rule.fires_on(own, job.workdays)
 }
 
 // ## What an operator can count on

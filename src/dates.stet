@@ -29,6 +29,16 @@ pub fn date_of(day: time.DayNumber) -> time.Date { time.Date.from_day_number(day
 // The minute that a moment is in.
 pub fn instant_of(moment: Moment) -> Instant { moment.seconds().floor_div(60) }
 
+// These two judge a local day with no zone, since no zone is as much as a day from UTC. Near `now`,
+// neither holds.
+pub fn is_over_everywhere(day: StartDay, now: Instant) -> Bool {
+  (day + 2) * minutes_per_day <= now
+}
+
+pub fn is_to_come_everywhere(day: StartDay, now: Instant) -> Bool {
+  (day - 1) * minutes_per_day > now
+}
+
 pub fn weekday_of(day: StartDay) -> Weekday {
   // Day 0 was a Thursday.
   claim Int(result) == (Int(Weekday.thu) + day) % 7

@@ -124,8 +124,8 @@ fn Job.starts_on(self, day: StartDay, now: Instant) -> List<Instant> {
     }
   }
 
-  // This saves work on a span that began long ago. No zone is as much as a day behind UTC.
-  if (day + 2) * minutes_per_day <= now { return [] }
+  // This saves work on a span that began long ago.
+  if dates.is_over_everywhere(day, now) { return [] }
   var starts = @times_on(day).map(time => @zone.resolve(day, time)).filter(start => start > now)
   prove every start in starts { @is_start(start) }  // Sorting makes up no run.
   starts.sort()
@@ -147,8 +147,7 @@ pub fn Job.latest_start_by(self, now: Instant) -> Instant? {
       if done >= day and @calls_for(done, time) { @zone.resolve(done, time) > now }
     }
 
-    // This saves work on the days to come. No zone is as much as a day ahead of UTC.
-    if (day - 1) * minutes_per_day > now { continue }
+    if dates.is_to_come_everywhere(day, now) { continue }  // This only saves work.
     passed = @times_on(day).map(time => @zone.resolve(day, time)).filter(start => start <= now)
     if passed.max() is some(start) { return start }
   }
@@ -206,34 +205,6 @@ pub fn Job.days_displaced(self, today: Int) -> List<Day> {
       and not @canceled.has(day)
       and late_rules.any(rule => rule.fires_on(day, @workdays))
   })
-}
-
-// Returns when a run with this own day and typed time would start, given a delay.
-pub fn Job.start_with(self, delay: Delay, day: Day, typed: TimeOfDay) -> Instant {
-  @zone.resolve(day + (typed + delay) / minutes_per_day, (typed + delay) % minutes_per_day)
-}
-
-// Whether a rule gives the job a run with this own day and typed time, whose start has passed.
-pub spec fn Job.has_passed(self, rule: Rule, day: Day, typed: TimeOfDay, now: Instant) -> Bool {
-  @span.has(day)
-    and not @canceled.has(day)
-    and rule.times.has(typed)
-    and rule.fires_on(day, @workdays, is_overnight: typed + @delay >= minutes_per_day)
-    and @start_with(@delay, day, typed) <= now
-}
-
-// Returns the typed times of a rule's runs with this own day whose starts have passed.
-pub fn Job.passed_times(self, rule: Rule, day: Day, now: Instant) -> List<TimeOfDay> {
-  claim every typed: TimeOfDay { result.has(typed) == @has_passed(rule, day, typed, now) }
-
-  if not @span.has(day) or @canceled.has(day) { return [] }
-
-  // Each of these can mean searching a long stretch of holidays, so they're only asked once.
-  fires = rule.fires_on(day, @workdays)
-  fires_overnight = rule.fires_on(day, @workdays, is_overnight: true)
-  rule.times
-    .filter(typed => if typed + @delay >= minutes_per_day { fires_overnight } else { fires })
-    .filter(typed => @start_with(@delay, day, typed) <= now)
 }
 
 // ## What an operator can count on
