@@ -3,9 +3,10 @@
 import time
 import ./calendars { Label }
 import ./dates { Day, Instant, Offset, Span, Weekday }
+import ./delays { Delay }
 import ./names { Name }
 import ./refusal { Refusal }
-import ./schedules { Delay, RunTime }
+import ./schedules { RunTime }
 import ./zones { Change, Zone }
 
 pub fn expected(what: Str) -> Refusal { Refusal(:bad, "expected {what}") }

@@ -1,6 +1,7 @@
 // What can go wrong where a draft takes over from the runs that its job has already had. Days are
 // those of the draft's zone.
 import ./dates { Day, Instant, StartDay, TimeOfDay }
+import ./delays
 import ./patterns { is_last_workday }
 import ./planner { Job }
 import ./shorter_delay
@@ -45,7 +46,7 @@ fn moved_after_running(job: Job, draft: Timetable, published: Timetable) -> Repe
 
 fn has_rule_for(job: Job, day: Int, is_overnight: Bool) -> Bool {
   Day.of(day) is some(own) and job.rules.any(rule => {
-    job.has_times(rule, is_overnight) and rule.fires_on(own, job.workdays, is_overnight)
+    rule.has_times(job.delay, is_overnight) and rule.fires_on(own, job.workdays, is_overnight)
   })
 }
 
@@ -53,7 +54,7 @@ fn has_rule_for(job: Job, day: Int, is_overnight: Bool) -> Bool {
 // run. That repeats it even if its day still has a run, from the night before.
 fn was_due_by(job: Job, start: Instant, last_run: Instant) -> Bool {
   day: StartDay = job.zone.day_at(start)
-  slots = job.times_at(start).map(time => job.slot_for(day, time))
+  slots = job.times_at(start).map(time => delays.slot_for(day, time, job.delay))
   job.rules.any(rule => {
     slots.first_where(each => each.is_overnight and rule.times.has(each.time)) is some(slot)
       and rule.first_undelayed_day(slot.day, job.workdays) is some(undelayed)

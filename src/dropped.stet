@@ -1,5 +1,6 @@
 // Finds the runs that an operator might expect and won't get, so that a preview can list them.
 import ./dates { Day, Instant }
+import ./delays
 import ./planner { Job }
 import ./repeats { Rule }
 
@@ -37,7 +38,7 @@ pub fn find(job: Job, today: Int, missed: Instant?) -> List<Dropped> {
 
 fn own_day(job: Job, start: Instant) -> Int {
   time = job.times_at(start).last() else panic("a missed run is one that the rules call for")
-  job.slot_for(job.zone.day_at(start), time).day
+  delays.slot_for(job.zone.day_at(start), time, job.delay).day
 }
 
 // A job's overnight runs, or its others, and the first and last days that they can be moved to.
@@ -46,7 +47,7 @@ data Group { is_overnight: Bool, rules: List<Rule>, first: Day?, last: Day? }
 fn Group.new(job: Job, days: [Day], is_overnight: Bool) -> Group {
   Group {
     is_overnight,
-    rules: job.rules.filter(rule => job.has_times(rule, is_overnight)),
+    rules: job.rules.filter(rule => rule.has_times(job.delay, is_overnight)),
     first: days.first_where(day => job.workdays.suits(day, is_overnight)),
     last: days.last_where(day => job.workdays.suits(day, is_overnight)),
   }

@@ -1,5 +1,6 @@
 // Writes a preview a page at a time.
 import ./dates { Instant, StartDay, date_of, minutes_per_day }
+import ./delays
 import ./dropped { Dropped }
 import ./planner { Job }
 import ./preview { Preview }
@@ -142,7 +143,7 @@ fn timing_flags(job: Job, day: StartDay, start: Instant) -> List<Text> {
 
   var flags = List<Text>()
   times = job.times_at(start)
-  slots = times.map(time => job.slot_for(day, time))
+  slots = times.map(time => delays.slot_for(day, time, job.delay))
   for rule in job.rules {
     var its_slots = slots.filter(slot => rule.times.has(slot.time))
     its_slots.dedup_by(slot => slot.day)

@@ -517,8 +517,8 @@ test "the note of runs that a delay drops or moves agrees with the slow model" (
   delay: DrawnDelay,
   move: Move,
 ) {
-  late = DrawnRule { repeat: :weekly([:mon, :fri]), move, times: [47], months_off: none }
-  sample = Sample { ..drawn, delay, rules: drawn.rules.first_items(2) + [late] }
+  overnight = DrawnRule { repeat: :weekly([:mon, :fri]), move, times: [47], months_off: none }
+  sample = Sample { ..drawn, delay, rules: drawn.rules.first_items(2) + [overnight] }
   if not sample.can_be_drafted() { return }
   model = Model(sample)
   (undelayed, _) = Model(Sample { ..sample, delay: none }).plan()

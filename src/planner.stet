@@ -1,9 +1,9 @@
 // Works out when a job's runs start.
-import ./dates { Day, Instant, Span, StartDay, TimeOfDay, minutes_per_day }
+import ./dates { Day, Instant, Span, StartDay, TimeOfDay }
+import ./delays { Delay }
 import ./patterns { is_last_workday }
 import ./refusal { Refusal }
 import ./repeats { Rule }
-import ./schedules { Delay }
 import ./workdays { Workdays }
 import ./zones { Zone }
 
@@ -19,29 +19,9 @@ pub data Job {
   zone: Zone,
 } where rules.all(rule => rule.allows_delay(delay))
 
-// Where a rule puts a run, before the delay. It's overnight if the delay takes it past midnight.
-pub data Slot { day: Int, time: TimeOfDay, is_overnight: Bool }
-
-// Returns the slot that the delay takes to this day and time.
-pub fn Job.slot_for(self, day: StartDay, time: TimeOfDay) -> Slot {
-  claim result.day * 1_440 + result.time + @delay == day * 1_440 + time
-  claim result.is_overnight == (result.day != day)
-
-  if time < @delay {
-    Slot { day: day - 1, time: time - @delay + minutes_per_day, is_overnight: true }
-  } else {
-    Slot { day, time: time - @delay, is_overnight: false }
-  }
-}
-
-// Whether a rule has any overnight times, or else any others.
-pub fn Job.has_times(self, rule: Rule, is_overnight: Bool) -> Bool {
-  rule.times.any(typed => (typed + @delay >= minutes_per_day) == is_overnight)
-}
-
 // Whether a rule calls for a run that the delay takes to this day and time.
 pub spec fn Job.calls_for(self, day: StartDay, time: TimeOfDay) -> Bool {
-  slot = @slot_for(day, time)
+  slot = delays.slot_for(day, time, @delay)
   @has_slot(slot.day, slot.time, slot.is_overnight)
 }
 
@@ -159,9 +139,23 @@ pub fn Job.latest_start_by(self, now: Instant) -> Instant? {
 fn Job.times_on(self, day: StartDay) -> List<TimeOfDay> {
   claim every time: TimeOfDay { result.has(time) == @calls_for(day, time) }
 
-  times = shifted(@typed_times(day, is_overnight: false), @delay)
+  times = @start_times(day, is_overnight: false)
   if @delay == 0 { return times }
-  shifted(@typed_times(day - 1, is_overnight: true), @delay - minutes_per_day) + times
+  @start_times(day - 1, is_overnight: true) + times
+}
+
+// Returns the delayed times of the runs with this own day that are overnight, or else of the
+// others.
+fn Job.start_times(self, day: Int, is_overnight: Bool) -> List<TimeOfDay> {
+  claim every time: TimeOfDay {
+    typed = time - @delay + if is_overnight { 1_440 } else { 0 }
+    result.has(time) == (0 <= typed < 1_440 and @has_slot(day, typed, is_overnight))
+  }
+
+  @typed_times(day, is_overnight).filter_map(typed => {
+    if delays.is_overnight(typed, @delay) != is_overnight { return none }
+    delays.start_time(typed, @delay)
+  })
 }
 
 // Returns all the times of the rules that fire on a day.
@@ -179,15 +173,6 @@ fn Job.typed_times(self, day: Int, is_overnight: Bool) -> List<TimeOfDay> {
   times
 }
 
-// Leaves out the times that are shifted into another day.
-fn shifted(times: [TimeOfDay], minutes: Int) -> List<TimeOfDay> {
-  claim every time: TimeOfDay {
-    result.has(time) == (0 <= time - minutes < 1_440 and times.has(time - minutes))
-  }
-
-  times.filter_map(time => TimeOfDay.of(time + minutes))
-}
-
 // Returns the delayed times that a run stands for. It has several if the clocks skip them.
 pub fn Job.times_at(self, start: Instant) -> List<TimeOfDay> {
   day: StartDay = @zone.day_at(start)
@@ -197,13 +182,13 @@ pub fn Job.times_at(self, start: Instant) -> List<TimeOfDay> {
 // Returns the days, from `today` on, that would have a run with no delay which the delay takes onto
 // an excluded day.
 pub fn Job.days_displaced(self, today: Int) -> List<Day> {
-  late_rules = @rules.filter(rule => @has_times(rule, is_overnight: true))
-  if late_rules.is_empty() { return [] }
+  overnight_rules = @rules.filter(rule => rule.has_times(@delay, is_overnight: true))
+  if overnight_rules.is_empty() { return [] }
   List.filled_by(@span.size(), i => Day(@span.first + i)).filter(day => {
     day >= today
       and not @workdays.allows(day, is_overnight: true)
       and not @canceled.has(day)
-      and late_rules.any(rule => rule.fires_on(day, @workdays))
+      and overnight_rules.any(rule => rule.fires_on(day, @workdays))
   })
 }
 
@@ -305,7 +290,8 @@ spec fn Job.has_one_time(self, time: TimeOfDay) -> Bool {
   @rules.size == 1 and @rules[0].times == [time]
 }
 
-// These two say where the delay takes a run with this typed time.
+// These two say where the delay takes a run with this typed time. They don't call delays.stet, so
+// that a slip there breaks the proofs.
 spec fn Job.start_day(self, day: Day, time: TimeOfDay) -> StartDay { day + (time + @delay) / 1_440 }
 
 spec fn Job.start_time(self, time: TimeOfDay) -> TimeOfDay { (time + @delay) % 1_440 }

@@ -1,5 +1,6 @@
 // A repeat rule, and the days on which it fires once its runs have been moved.
 import ./dates { Day, Month, TimeOfDay }
+import ./delays { Delay }
 import ./patterns { Pattern }
 import ./workdays { Workdays }
 
@@ -29,11 +30,16 @@ pub fn Rule.applies_in(self, day: Day) -> Bool {
   @months is not some(months) or months.has(dates.month_of(day))
 }
 
+// Whether a delay makes any of its times overnight, or else leaves any on their own day.
+pub fn Rule.has_times(self, delay: Delay, is_overnight: Bool) -> Bool {
+  @times.any(typed => delays.is_overnight(typed, delay) == is_overnight)
+}
+
 // A run for the last working day of the month has to start on that day, so before midnight.
-pub fn Rule.allows_delay(self, minutes: TimeOfDay) -> Bool {
+pub fn Rule.allows_delay(self, delay: Delay) -> Bool {
   is_month_end =
     @pattern is :monthly(-1, :workday) or (@pattern is :monthly(-1, :day) and @move is :previous)
-  not is_month_end or @times.all(time => time + minutes < dates.minutes_per_day)
+  not is_month_end or not @has_times(delay, is_overnight: true)
 }
 
 // No holiday takes away a run that's counted in working days of the month. So if it would start on
@@ -49,8 +55,8 @@ pub fn Rule.move_for(self, is_overnight: Bool) -> Move {
 }
 
 // Whether a delay takes a typed time past midnight, where a holiday would move it to a later day.
-pub fn Rule.moves_on(self, typed: TimeOfDay, delay: TimeOfDay) -> Bool {
-  typed + delay >= dates.minutes_per_day and @move_for(is_overnight: true) is :next
+pub fn Rule.moves_on(self, typed: TimeOfDay, delay: Delay) -> Bool {
+  delays.is_overnight(typed, delay) and @move_for(is_overnight: true) is :next
 }
 
 // Whether a run that's due on one day belongs on another.

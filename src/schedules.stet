@@ -1,5 +1,6 @@
 // What an operator builds, and the edits that build it.
 import ./dates { Day, Span, Weekday }
+import ./delays { Delay }
 import ./names { Name }
 import ./refusal { Refusal }
 import ./repeats { Rule }
@@ -12,9 +13,6 @@ const max_exception_days = 4_000
 
 // How long a run takes, in minutes, up to 31 days.
 pub type RunTime = Int where 1 <= it <= 31 * dates.minutes_per_day
-
-// How much later than its rules' times a job starts, in minutes by the local clock.
-pub type Delay = Int where 0 <= it <= 6 * 60
 
 // The first three have no default, since a wrong guess would give a preview that looks right.
 pub data Schedule {

@@ -5,9 +5,9 @@
 // that's still to come, the run is lost. If the draft has other changes too, that match can fail,
 // and there's a guess to fall back on.
 import ./dates { Day, Instant, TimeOfDay, minutes_per_day }
+import ./delays { Delay }
 import ./planner { Job }
 import ./repeats { Rule }
-import ./schedules { Delay }
 import ./timetables { Replaced, Timetable }
 
 // What each passed run is judged by. `next` is the first published run that's still to come.
@@ -104,7 +104,7 @@ fn Search.next_looks_moved_on(self, rule: Rule, typed: TimeOfDay) -> Bool {
 
 // Returns when a run with this own day and typed time would start, given a delay.
 fn start_with(job: Job, delay: Delay, day: Day, typed: TimeOfDay) -> Instant {
-  job.zone.resolve(day + (typed + delay) / minutes_per_day, (typed + delay) % minutes_per_day)
+  job.zone.resolve(delays.start_day(day, typed, delay), delays.start_time(typed, delay))
 }
 
 // Whether a rule gives the job a run with this own day and typed time, whose start has passed.
@@ -126,6 +126,6 @@ fn passed_times(job: Job, rule: Rule, day: Day, now: Instant) -> List<TimeOfDay>
   fires = rule.fires_on(day, job.workdays)
   fires_overnight = rule.fires_on(day, job.workdays, is_overnight: true)
   rule.times
-    .filter(typed => if typed + job.delay >= minutes_per_day { fires_overnight } else { fires })
+    .filter(typed => if delays.is_overnight(typed, job.delay) { fires_overnight } else { fires })
     .filter(typed => start_with(job, job.delay, day, typed) <= now)
 }

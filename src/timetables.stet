@@ -1,6 +1,7 @@
 // The times that a preview shows and that other software follows.
 import ./dates { Instant, Span, format_instant }
-import ./schedules { Delay, RunTime }
+import ./delays { Delay }
+import ./schedules { RunTime }
 
 pub data Run { start: Instant, duration: RunTime }
 
