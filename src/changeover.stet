@@ -65,9 +65,32 @@ fn was_due_by(job: Job, start: Instant, last_run: Instant) -> Bool {
 // ## Misses
 
 pub fn find_miss(job: Job, draft: Timetable, replaced: Replaced?, now: Instant) -> Miss? {
-  start = try job.latest_start_by(now)
+  start = try latest_start_by(job, now)
   miss_by_delay(job, draft, replaced, start, now)
     else miss_by_days(job, draft, replaced, start, now)
+}
+
+// Returns the start of the latest run whose time has passed.
+fn latest_start_by(job: Job, now: Instant) -> Instant? {
+  claim if result is some(start) { start <= now and job.is_start(start) }
+  claim every day: StartDay, time: TimeOfDay {
+    if job.calls_for(day, time) and job.zone.resolve(day, time) <= now {
+      result is some(start) and job.zone.resolve(day, time) <= start
+    }
+  }
+
+  for day in reverse job.span.first..job.span.last + 2 {
+    invariant every done: StartDay, time: TimeOfDay {
+      if done >= day and job.calls_for(done, time) { job.zone.resolve(done, time) > now }
+    }
+
+    if dates.is_to_come_everywhere(day, now) { continue }  // This only saves work.
+    passed =
+      job.times_on(day).map(time => job.zone.resolve(day, time)).filter(start => start <= now)
+    if passed.max() is some(start) { return start }
+  }
+
+  none
 }
 
 // A run that a shorter delay brings into the past is lost, whatever other runs the job has.

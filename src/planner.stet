@@ -113,30 +113,8 @@ fn Job.starts_on(self, day: StartDay, now: Instant) -> List<Instant> {
   starts
 }
 
-// Returns the start of the latest run whose time has passed.
-pub fn Job.latest_start_by(self, now: Instant) -> Instant? {
-  claim if result is some(start) { start <= now and @is_start(start) }
-  claim every day: StartDay, time: TimeOfDay {
-    if @calls_for(day, time) and @zone.resolve(day, time) <= now {
-      result is some(start) and @zone.resolve(day, time) <= start
-    }
-  }
-
-  for day in reverse @span.first..@span.last + 2 {
-    invariant every done: StartDay, time: TimeOfDay {
-      if done >= day and @calls_for(done, time) { @zone.resolve(done, time) > now }
-    }
-
-    if dates.is_to_come_everywhere(day, now) { continue }  // This only saves work.
-    passed = @times_on(day).map(time => @zone.resolve(day, time)).filter(start => start <= now)
-    if passed.max() is some(start) { return start }
-  }
-
-  none
-}
-
 // Returns the delayed times that the rules call for on a day, before the clocks have had their say.
-fn Job.times_on(self, day: StartDay) -> List<TimeOfDay> {
+pub fn Job.times_on(self, day: StartDay) -> List<TimeOfDay> {
   claim every time: TimeOfDay { result.has(time) == @calls_for(day, time) }
 
   times = @start_times(day, is_overnight: false)
@@ -177,19 +155,6 @@ fn Job.typed_times(self, day: Int, is_overnight: Bool) -> List<TimeOfDay> {
 pub fn Job.times_at(self, start: Instant) -> List<TimeOfDay> {
   day: StartDay = @zone.day_at(start)
   @times_on(day).filter(time => @zone.resolve(day, time) == start)
-}
-
-// Returns the days, from `today` on, that would have a run with no delay which the delay takes onto
-// an excluded day.
-pub fn Job.days_displaced(self, today: Int) -> List<Day> {
-  overnight_rules = @rules.filter(rule => rule.has_times(@delay, is_overnight: true))
-  if overnight_rules.is_empty() { return [] }
-  List.filled_by(@span.size(), i => Day(@span.first + i)).filter(day => {
-    day >= today
-      and not @workdays.allows(day, is_overnight: true)
-      and not @canceled.has(day)
-      and overnight_rules.any(rule => rule.fires_on(day, @workdays))
-  })
 }
 
 // ## What an operator can count on

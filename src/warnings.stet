@@ -1,5 +1,6 @@
 // Writes a preview's notes, which point out what its runs alone don't show.
-import ./dates { Instant, date_of, format_instant, minutes_per_day }
+import ./dates { Day, Instant, date_of, format_instant, minutes_per_day }
+import ./planner { Job }
 import ./preview { Preview, Sources }
 
 pub fn find(preview: Preview, sources: Sources, now: Instant) -> List<Text> {
@@ -78,7 +79,20 @@ fn running_overlaps(preview: Preview) -> List<Text> {
 }
 
 fn displaced_runs(preview: Preview, now: Instant) -> List<Text> {
-  days = preview.job.days_displaced(preview.job.zone.day_at(now))
+  days = days_displaced(preview.job, preview.job.zone.day_at(now))
   first = date_of(days.first() else return [])
   ["the delay drops or moves runs before excluded days: days={days.size} first={first}"]
+}
+
+// Returns the days, from `today` on, that would have a run with no delay which the delay takes onto
+// an excluded day.
+fn days_displaced(job: Job, today: Int) -> List<Day> {
+  overnight_rules = job.rules.filter(rule => rule.has_times(job.delay, is_overnight: true))
+  if overnight_rules.is_empty() { return [] }
+  List.filled_by(job.span.size(), i => Day(job.span.first + i)).filter(day => {
+    day >= today
+      and not job.workdays.allows(day, is_overnight: true)
+      and not job.canceled.has(day)
+      and overnight_rules.any(rule => rule.fires_on(day, job.workdays))
+  })
 }
