@@ -3,7 +3,7 @@
 import ./dates { Span, Weekday }
 import ./helpers
 import ./preview { Preview, Revisions, Sources }
-import ./repeats { Move, Rule }
+import ./rules { Move, Rule }
 import ./schedules { Schedule }
 import ./zones { Zone }
 

@@ -2,7 +2,7 @@
 import ./dates { Day, Instant }
 import ./delays
 import ./planner { Job }
-import ./repeats { Rule }
+import ./rules { Rule }
 
 pub table Reason | word: Str {
   excluded       | "excluded-day"

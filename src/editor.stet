@@ -5,9 +5,10 @@ import cores
 import server/listener
 import ./dates { Instant }
 import ./names { Name }
+import ./notes
 import ./pages { Listing }
 import ./preview { Preview, Sources }
-import ./protocol { DraftCommand, Opening, Turn }
+import ./protocol { EditorCommand, Opening, Turn }
 import ./refresh { Refresh }
 import ./refresh_pages
 import ./refusal { Refusal }
@@ -15,7 +16,6 @@ import ./reply
 import ./schedule_text
 import ./schedules { Edit, Schedule }
 import ./state { Acceptance, Revision, State }
-import ./warnings
 
 type Draft {
   name: Name,
@@ -37,7 +37,7 @@ pub type Editor { draft: Draft? = none, review: Review? = none }
 
 pub fn Editor.new() -> Editor { Editor {} }
 
-pub fn Editor.run(edit self, state: State, command: DraftCommand) -> Text {
+pub fn Editor.run(edit self, state: State, command: EditorCommand) -> Text {
   // A held draft keeps its schedule, and stays held until it's closed or opened by its own name.
   claim if old @draft is some(was) and was.is_held and command is not :close {
     @draft is some(draft)
@@ -190,11 +190,11 @@ fn first_page(
   }
 
   preview = Preview(name, schedule, sources, now)
-  text = note_lines(warnings.find(preview, sources, now)) + pages.render(preview, :runs, 1)
+  text = note_lines(notes.for_preview(preview, sources, now)) + pages.render(preview, :runs, 1)
   (Frozen.of(preview), text)
 }
 
-fn note_lines(notes: [Text]) -> Text { notes.map(note => "NOTE {note}\n").join("") }
+fn note_lines(texts: [Text]) -> Text { texts.map(note => "NOTE {note}\n").join("") }
 
 fn Viewer.turn(edit self, turn: Turn) -> Text {
   // Turning a page shows that page of the same preview, and a turn that's refused stays put.

@@ -4,12 +4,12 @@ import time
 import ./calendars { Calendar }
 import ./dates { Day, Month, Span, Weekday }
 import ./helpers { day }
+import ./notes
 import ./patterns { Kind, Pattern, Position }
 import ./preview { Revisions, Rival, Sources }
-import ./repeats { Move, Rule }
+import ./rules { Move, Rule }
 import ./schedules { Schedule }
 import ./timetables { Replaced, Timetable }
-import ./warnings
 import ./zones { Change, Zone }
 
 // ## What's drawn
@@ -32,7 +32,7 @@ type Length = Int where 1 <= it <= 60
 type Nth = Int where -5 <= it <= 5 and it != 0
 type Times = List<HalfHour> where 1 <= it.size <= 3
 
-type Repeat =
+type DrawnPattern =
   | daily
   | workdays
   | weekly(List<Weekday>)
@@ -41,7 +41,7 @@ type Repeat =
   | spaced(Length, Nearby)
   | once(Nearby)
 
-data DrawnRule { repeat: Repeat, move: Move, times: Times, months_off: List<Month>? }
+data DrawnRule { pattern: DrawnPattern, move: Move, times: Times, months_off: List<Month>? }
 type DrawnRules = List<DrawnRule> where 1 <= it.size <= 3
 
 // A published job that starts at even intervals. It's in half hours, apart from `extra_minute`.
@@ -134,7 +134,7 @@ fn Model.pick(self, position: Int, kind: Kind, n: Int) -> Int? {
 }
 
 fn Model.is_due(self, rule: DrawnRule, n: Int) -> Bool {
-  @applies(rule, n) and match rule.repeat {
+  @applies(rule, n) and match rule.pattern {
     :daily => true
     :workdays => @on(n).is_working
     :weekly(weekdays) => weekdays.any(weekday => Int(weekday) + 1 == @on(n).date.weekday())
@@ -157,7 +157,7 @@ fn Model.is_barred(self, n: Int, minutes: Int) -> Bool {
 
 // Which way a run is pushed, if it is.
 fn DrawnRule.step(self) -> Int? {
-  match (@move, @repeat) {
+  match (@move, @pattern) {
     (:next, _) => 1
     (:previous, _) => -1
     (:stay, :monthly(position, :workday)) => position.sign()
@@ -315,7 +315,7 @@ fn Model.empties_next_day(self, starts: [Int]) -> Bool {
 }
 
 fn Model.ends_month_with_no_run(self, rule: DrawnRule, n: Int) -> Bool {
-  @on(n + 1).date.day == 1 and @applies(rule, n) and match rule.repeat {
+  @on(n + 1).date.day == 1 and @applies(rule, n) and match rule.pattern {
     :monthly(position, kind) => @pick(position, kind, n) is none
     :nth_weekday(position, weekday) => @pick(position, :weekday(weekday), n) is none
     else => false
@@ -386,7 +386,7 @@ fn Sample.days(self, nearby: [Nearby]) -> List<Day> { nearby.map(n => Day(@first
 fn Sample.span(self) -> Span { Span { first: @first(), last: @first() + span_days - 1 } }
 
 fn Sample.rule(self, drawn: DrawnRule) -> Rule {
-  pattern: Pattern = match drawn.repeat {
+  pattern: Pattern = match drawn.pattern {
     :daily => :daily
     :workdays => :workdays
     :weekly(weekdays) => :weekly(weekdays)
@@ -503,8 +503,8 @@ test "the notes of a repeated or a missed run agree with the slow model" (
     .map(call => "the run at {reading(call.start)}Z has passed, and the job didn't run then")
 
   preview = sample.preview()
-  notes = warnings.find(preview, sample.sources(), sample.now_instant())
-  expect notes.filter(note => note.contains("run at ")) == [repeat, missed].filter_map(note => note)
+  noted = notes.for_preview(preview, sample.sources(), sample.now_instant())
+  expect noted.filter(note => note.contains("run at ")) == [repeat, missed].filter_map(note => note)
   expect (preview.repeat is none) == (repeat is none)
   expect preview.miss?.is_lost
     == missed.map(_ => model.empties_next_day(starts) or model.loses_to_delay(calls))
@@ -517,7 +517,7 @@ test "the note of runs that a delay drops or moves agrees with the slow model" (
   delay: DrawnDelay,
   move: Move,
 ) {
-  overnight = DrawnRule { repeat: :weekly([:mon, :fri]), move, times: [47], months_off: none }
+  overnight = DrawnRule { pattern: :weekly([:mon, :fri]), move, times: [47], months_off: none }
   sample = Sample { ..drawn, delay, rules: drawn.rules.first_items(2) + [overnight] }
   if not sample.can_be_drafted() { return }
   model = Model(sample)
@@ -533,7 +533,7 @@ test "the note of runs that a delay drops or moves agrees with the slow model" (
     expected.push("the delay drops or moves runs before excluded days: {counts}")
   }
 
-  notes = warnings.find(sample.preview(), sample.sources(), sample.now_instant())
-  expect notes.filter(note => note.starts_with("the delay ")) == expected
-  expect notes.last_items(expected.size) == expected
+  noted = notes.for_preview(sample.preview(), sample.sources(), sample.now_instant())
+  expect noted.filter(note => note.starts_with("the delay ")) == expected
+  expect noted.last_items(expected.size) == expected
 }

@@ -1,4 +1,4 @@
-// The days on which a repeat rule is due, before any run is moved or dropped.
+// The days on which a rule is due, before any run is moved or dropped.
 import ./dates { Day, Span, Weekday }
 import ./workdays { Workdays }
 

@@ -3,11 +3,11 @@ import ./dates { Day, Instant, Span, StartDay, TimeOfDay }
 import ./delays { Delay }
 import ./patterns { is_last_workday }
 import ./refusal { Refusal }
-import ./repeats { Rule }
+import ./rules { Rule }
 import ./workdays { Workdays }
 import ./zones { Zone }
 
-pub const max_runs = 50_000
+pub const max_runs_per_job = 50_000
 
 // A schedule with its zone and its calendars looked up.
 pub data Job {
@@ -77,7 +77,7 @@ pub fn Job.starts_after(self, now: Instant) -> List<Instant> {
   var starts = List<Instant>()
   for day in @span.first..@span.last + 2 {
     // So far, it has just the upcoming runs that start on earlier days.
-    invariant starts.size <= max_runs and @are_upcoming(starts, now)
+    invariant starts.size <= max_runs_per_job and @are_upcoming(starts, now)
     invariant every start in starts { @zone.day_at(start) < day }
     invariant every done: StartDay, time: TimeOfDay {
       if done < day and @calls_for(done, time) and @zone.resolve(done, time) > now {
@@ -87,8 +87,11 @@ pub fn Job.starts_after(self, now: Instant) -> List<Instant> {
 
     starts.append(@starts_on(day, now))
     prove @are_upcoming(starts, now)
-    if starts.size > max_runs {
-      fail Refusal(:full, "a timetable can have at most {max_runs} runs, so shorten the span")
+    if starts.size > max_runs_per_job {
+      fail Refusal(
+        :full,
+        "a timetable can have at most {max_runs_per_job} runs, so shorten the span",
+      )
     }
   }
 
@@ -190,7 +193,7 @@ pub proof fn delay_only_shifts_runs(
     prove every rule in job.rules {
       rule.fires_on(day, job.workdays, is_overnight: true) == rule.fires_on(day, job.workdays)
     } by {
-      repeats.only_holidays_move_overnight_runs(rule, day, job.workdays)
+      rules.only_holidays_move_overnight_runs(rule, day, job.workdays)
     }
   }
 }

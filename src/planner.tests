@@ -25,7 +25,7 @@ test "a run that starts in the current minute isn't upcoming" {
 
 test "a job can have as many runs as the limit, and no more" {
   rule = Rule { pattern: :daily, times: List.filled_by(250, i => i) }
-  expect job_of([rule], Span { first: 1, last: 200 }).starts_after(0).size == max_runs
+  expect job_of([rule], Span { first: 1, last: 200 }).starts_after(0).size == max_runs_per_job
   expect job_of([rule], Span { first: 1, last: 201 }).starts_after(0) fails Refusal {
     code: :full,
     ..,
@@ -37,7 +37,7 @@ test "runs that the clocks merge count once toward the limit" {
   rule = Rule { pattern: :daily, times: List.filled_by(250, i => i) }
   zone = Zone { first_offset: 0, changes: [Change { at: 201 * 1_440, offset: 300 }] }
   job = Job { ..job_of([rule], Span { first: 1, last: 201 }), zone }
-  expect job.starts_after(1_440).size == max_runs
+  expect job.starts_after(1_440).size == max_runs_per_job
 }
 
 test "a delay takes a run past midnight, and the span and canceled days go by its own day" {

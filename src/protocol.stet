@@ -15,7 +15,7 @@ pub type Request =
   | watch(Name, known_version: Size)
   | query(Query)
   | update(Update)
-  | draft(DraftCommand)
+  | editor(EditorCommand)
   | accept(said_anyway: Bool)
 
 // Reads what's saved.
@@ -41,7 +41,7 @@ pub type Update =
   | delete_schedule(Name)
 
 // Works on this connection's draft, or its refresh.
-pub type DraftCommand =
+pub type EditorCommand =
   | open(Name)
   | close
   | show
@@ -89,20 +89,20 @@ pub fn parse(line: [u8]) -> Request {
     ["delete", "zone", name] => :update(:delete_zone(arguments.name(name)))
     ["delete", "calendar", name] => :update(:delete_calendar(arguments.name(name)))
     ["delete", "schedule", name] => :update(:delete_schedule(arguments.name(name)))
-    ["open", name] => :draft(:open(arguments.name(name)))
-    ["close"] => :draft(:close)
-    ["show"] => :draft(:show)
-    ["set", ..] => :draft(:change(schedule_text.parse_setting(words[1..])))
-    ["add", ..] => :draft(:change(:add(schedule_text.parse_part(words[1..]))))
-    ["drop", ..] => :draft(:change(:drop(schedule_text.parse_part(words[1..]))))
-    ["preview"] => :draft(:preview)
-    ["refresh", ..] => :draft(:refresh(words[1..].map(name => arguments.name(name))))
-    ["view", name] => :draft(:view(arguments.name(name)))
-    ["next"] => :draft(:turn(:next))
-    ["back"] => :draft(:turn(:back))
-    ["page", number] => :draft(:turn(:to_page(arguments.number(number))))
-    ["list", "changes"] => :draft(:list_changes)
-    ["list", which] => :draft(:turn(:to_listing(parse_listing(which))))
+    ["open", name] => :editor(:open(arguments.name(name)))
+    ["close"] => :editor(:close)
+    ["show"] => :editor(:show)
+    ["set", ..] => :editor(:change(schedule_text.parse_setting(words[1..])))
+    ["add", ..] => :editor(:change(:add(schedule_text.parse_part(words[1..]))))
+    ["drop", ..] => :editor(:change(:drop(schedule_text.parse_part(words[1..]))))
+    ["preview"] => :editor(:preview)
+    ["refresh", ..] => :editor(:refresh(words[1..].map(name => arguments.name(name))))
+    ["view", name] => :editor(:view(arguments.name(name)))
+    ["next"] => :editor(:turn(:next))
+    ["back"] => :editor(:turn(:back))
+    ["page", number] => :editor(:turn(:to_page(arguments.number(number))))
+    ["list", "changes"] => :editor(:list_changes)
+    ["list", which] => :editor(:turn(:to_listing(parse_listing(which))))
     ["accept"] => :accept(false)
     ["accept", "anyway"] => :accept(true)
     else => fail Refusal(:unknown, "that isn't a command")

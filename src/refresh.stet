@@ -2,13 +2,13 @@
 // about to have. Like a draft's preview, it's worked out once and then fixed.
 import ./dates { Instant }
 import ./names { Name }
+import ./notes
 import ./preview { Preview, Rival, Sources }
 import ./refusal { Refusal }
 import ./schedules { Schedule }
 import ./timetables { Timetable }
-import ./warnings
 
-const max_runs = 1_000_000
+const max_runs_per_refresh = 1_000_000
 
 // What a refresh reads from the store for one job.
 pub data Subject { version: Int, schedule: Frozen<Schedule>, sources: Sources }
@@ -144,8 +144,11 @@ fn propose_all(subjects: Map<Name, Subject>, now: Instant) -> Map<Name, Proposal
     }
 
     runs += proposal.timetable.starts.size
-    if runs > max_runs {
-      fail Refusal(:full, "a refresh can have at most {max_runs} runs, so name fewer schedules")
+    if runs > max_runs_per_refresh {
+      fail Refusal(
+        :full,
+        "a refresh can have at most {max_runs_per_refresh} runs, so name fewer schedules",
+      )
     }
 
     proposals[name] = proposal
@@ -217,7 +220,7 @@ fn renew(name: Name, subject: Subject, proposals: Map<Name, Proposal>, now: Inst
     base: subject.version,
     added: added.starts,
     new_overlaps: newly_overlapping(previewed, added.value, proposals),
-    notes: warnings.find(previewed, sources, now),
+    notes: notes.for_preview(previewed, sources, now),
     preview: Frozen.of(previewed),
   }
 }

@@ -1,15 +1,15 @@
-// Reads and writes a repeat rule: PATTERN [IN months] AT times [OR previous|next]
+// Reads and writes a rule: PATTERN [IN months] AT times [OR previous|next]
 import ./arguments { expected }
 import ./dates { Month, TimeOfDay, Weekday, date_of }
 import ./patterns { Interval, Kind, Pattern, Position }
 import ./refusal { Refusal }
-import ./repeats { Move, Rule }
+import ./rules { Move, Rule }
 
 const max_times = 288  // That's every five minutes.
 
 // ## Reading
 
-// Lists are sorted and lose their repeats, so that DROP RULE finds a rule however it's written.
+// Lists are sorted and lose their duplicates, so that DROP RULE finds a rule however it's written.
 pub fn parse(words: [Str]) -> Rule {
   at = words.find_where(word => word == "at") else fail expected("AT and a time after the pattern")
   (times, move) = match words[at + 1..] {

@@ -3,7 +3,7 @@ import ./dates { Day, Span, Weekday }
 import ./delays { Delay }
 import ./names { Name }
 import ./refusal { Refusal }
-import ./repeats { Rule }
+import ./rules { Rule }
 
 pub const max_span_days = 3_660
 const max_rules = 32

@@ -7,7 +7,7 @@
 import ./dates { Day, Instant, TimeOfDay, minutes_per_day }
 import ./delays { Delay }
 import ./planner { Job }
-import ./repeats { Rule }
+import ./rules { Rule }
 import ./timetables { Replaced, Timetable }
 
 // What each passed run is judged by. `next` is the first published run that's still to come.

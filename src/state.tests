@@ -1,6 +1,6 @@
 // Most of these tests break a rule in `State.rules` on purpose, which the commands never do.
 import ./helpers { day, span }
-import ./repeats { Rule }
+import ./rules { Rule }
 
 const utc = Zone { first_offset: 0, changes: [] }
 

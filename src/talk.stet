@@ -84,7 +84,7 @@ fn Session.respond(
       database.change(rules.no_caller(), (state, tx) => apply(edit state, update, tx.now))
       reply.ok()
     }
-    :draft(command) => {
+    :editor(command) => {
       _ = @require_operator()
       connection.flush()
       @editor.run(database.state(), command)

@@ -1,4 +1,4 @@
-// A repeat rule, and the days on which it fires once its runs have been moved.
+// A rule, and the days on which it fires once its runs have been moved.
 import ./dates { Day, Month, TimeOfDay }
 import ./delays { Delay }
 import ./patterns { Pattern }

@@ -3,7 +3,7 @@ import ./dates { Day, Instant, date_of, format_instant, minutes_per_day }
 import ./planner { Job }
 import ./preview { Preview, Sources }
 
-pub fn find(preview: Preview, sources: Sources, now: Instant) -> List<Text> {
+pub fn for_preview(preview: Preview, sources: Sources, now: Instant) -> List<Text> {
   missing_years(preview, sources, now)
     + unchecked_rivals(preview)
     + repeated_run(preview)
@@ -14,46 +14,44 @@ pub fn find(preview: Preview, sources: Sources, now: Instant) -> List<Text> {
 
 // A calendar or a table of clock changes that has run out looks just like a year with none.
 fn missing_years(preview: Preview, sources: Sources, now: Instant) -> List<Text> {
-  var warnings = List<Text>()
+  var notes = List<Text>()
   span = preview.timetable.span
   for year in year_of(max(span.first, sources.zone.day_at(now)))..=year_of(span.last) {
     changes = sources.zone.changes
     match changes.count(change => year_of(change.at.floor_div(minutes_per_day)) == year) {
-      0 if not changes.is_empty() => warnings.push("the zone has no clock changes in {year}")
-      1 => warnings.push("the zone has only one clock change in {year}")
+      0 if not changes.is_empty() => notes.push("the zone has no clock changes in {year}")
+      1 => notes.push("the zone has only one clock change in {year}")
       else => {}
     }
 
     for i, calendar in sources.calendars {
       if not calendar.holidays.any((day, _) => year_of(day) == year) {
-        warnings.push("calendar {preview.schedule.calendars[i]} has no holidays in {year}")
+        notes.push("calendar {preview.schedule.calendars[i]} has no holidays in {year}")
       }
     }
   }
 
-  warnings
+  notes
 }
 
 fn year_of(day: Int) -> Int { date_of(day).year }
 
 fn unchecked_rivals(preview: Preview) -> List<Text> {
-  var warnings = List<Text>()
+  var notes = List<Text>()
   for name in preview.schedule.avoided {
     if not preview.rivals.any(rival => rival.name == name) {
-      warnings.push("{name} isn't published, so overlaps with it aren't checked")
+      notes.push("{name} isn't published, so overlaps with it aren't checked")
     }
   }
 
   for rival in preview.rivals {
     last = rival.timetable.span.last
     if last < preview.timetable.span.last {
-      warnings.push(
-        "{rival.name} ends on {date_of(last)}, so later overlaps with it aren't checked"
-      )
+      notes.push("{rival.name} ends on {date_of(last)}, so later overlaps with it aren't checked")
     }
   }
 
-  warnings
+  notes
 }
 
 fn repeated_run(preview: Preview) -> List<Text> {
