@@ -1,5 +1,5 @@
 // One operator's draft or refresh. It belongs to their connection, and nobody else sees it.
-part review
+part refresh_editor
 
 import cores
 import server/listener
@@ -32,8 +32,8 @@ type Draft {
 // A draft is in preview mode while it has one of these.
 type Viewer { preview: Frozen<Preview>, listing: Listing = :runs, page: Int = 1 }
 
-pub type Editor { draft: Draft? = none, review: Review? = none }
-  claim @draft is none or @review is none
+pub type Editor { draft: Draft? = none, open_refresh: OpenRefresh? = none }
+  claim @draft is none or @open_refresh is none
 
 pub fn Editor.new() -> Editor { Editor {} }
 
@@ -47,19 +47,19 @@ pub fn Editor.run(edit self, state: State, command: EditorCommand) -> Text {
   }
 
   // A held refresh stays held until it's closed or replaced.
-  claim if (old @review)?.is_held == true and @review?.is_held != true {
+  claim if (old @open_refresh)?.is_held == true and @open_refresh?.is_held != true {
     succeeds and command is :close | :refresh(_)
   }
 
   if command is :change(_) { @check_not_held() }
-  if @review is not none and command is :open(_) | :show | :change(_) | :preview {
+  if @open_refresh is not none and command is :open(_) | :show | :change(_) | :preview {
     fail Refusal(:mode, "ACCEPT or CLOSE the refresh first")
   }
 
   match command {
     :open(name) => @open(state, name)
     :close => {
-      if @draft.take() is none and @review.take() is none { fail no_draft() }
+      if @draft.take() is none and @open_refresh.take() is none { fail no_draft() }
       reply.ok()
     }
     :show => {
@@ -76,19 +76,19 @@ pub fn Editor.run(edit self, state: State, command: EditorCommand) -> Text {
       draft.start_preview(state)
     }
     :turn(turn) => {
-      if edit @review is some(review) { return review.turn(turn) }
+      if edit @open_refresh is some(open) { return open.turn(turn) }
       edit draft = @draft else fail no_draft()
       edit viewer = draft.viewer else fail no_preview()
       viewer.turn(turn)
     }
     :refresh(names) => @start_refresh(state, names)
     :view(name) => {
-      edit review = @review else fail no_refresh()
-      review.view(name)
+      edit open = @open_refresh else fail no_refresh()
+      open.view(name)
     }
     :list_changes => {
-      edit review = @review else fail no_refresh()
-      review.show_changes(1)
+      edit open = @open_refresh else fail no_refresh()
+      open.show_changes(1)
     }
   }
 }
@@ -97,7 +97,7 @@ pub fn Editor.run(edit self, state: State, command: EditorCommand) -> Text {
 // until the operator goes back to it. A refused REFRESH leaves an open refresh free.
 pub fn Editor.hold(edit self, refused: Opening) {
   if edit @draft is some(draft) { draft.is_held = true }
-  if refused is :open and edit @review is some(review) { review.is_held = true }
+  if refused is :open and edit @open_refresh is some(open) { open.is_held = true }
 }
 
 fn Editor.check_not_held(self) {
@@ -106,7 +106,7 @@ fn Editor.check_not_held(self) {
     fail Refusal(:mode, "the draft of {name} is held, so OPEN {name} to go back to it, or CLOSE it")
   }
 
-  if @review?.is_held == true {
+  if @open_refresh?.is_held == true {
     fail Refusal(:mode, "the refresh is held, so REFRESH again, or CLOSE it")
   }
 }
@@ -116,7 +116,7 @@ fn Editor.check_no_draft(self) {
 }
 
 fn Editor.open(edit self, state: State, name: Name) -> Text {
-  proved require @review is none
+  proved require @open_refresh is none
 
   if edit @draft is some(draft) and draft.name == name {
     draft.is_held = false

@@ -184,12 +184,12 @@ spec fn State.publishes(self, preview: Preview, after: Instant) -> Bool {
 }
 
 // What holds of one job once its refresh has been accepted.
-fn renewed_job_follows_preview(
+fn refreshed_job_follows_preview(
   earlier: State,
   found: State,
   after: State,
-  subject: Subject,
-  job: Renewal,
+  saved: SavedJob,
+  job: PreviewedJob,
   previewed_at: Instant,
   accepted_at: Instant,
 ) fails nothing {
@@ -197,16 +197,16 @@ fn renewed_job_follows_preview(
   spec shown = job.preview.timetable
 
   proved require earlier.is_valid() and found.follows(earlier)
-  proved require earlier.supplies_subject(name, subject) and job.is_made_from(subject, previewed_at)
-  proved require found.is_up_to_date(job, accepted_at) and after.has_renewed(found, job)
+  proved require earlier.supplies_job(name, saved) and job.is_made_from(saved, previewed_at)
+  proved require found.is_up_to_date(job, accepted_at) and after.has_refreshed(found, job)
 
-  claim found.supplies_subject(name, subject)
+  claim found.supplies_job(name, saved)
   claim after.publishes(job.preview.value, previewed_at)
   claim not found.has_run_on_holiday(job.preview.value)
   claim after.schedules.row(name) is some(row)
-    and identical(row.schedule, subject.schedule)
-    and identical(job.preview.schedule, subject.schedule.value)
-    and shown.duration == subject.sources.replaced?.timetable.duration
+    and identical(row.schedule, saved.schedule)
+    and identical(job.preview.schedule, saved.schedule.value)
+    and shown.duration == saved.sources.replaced?.timetable.duration
 
   // An unchanged job keeps its old timetable, which is no busier than the one that was previewed.
   claim after.schedules.row(name) is some(row) and every from: Int, until: Int {
@@ -220,7 +220,7 @@ fn renewed_job_follows_preview(
   }
 
   // A proof only knows what a function promises if that's called here.
-  (schedule, given) = (subject.schedule.value, subject.sources)
+  (schedule, given) = (saved.schedule.value, saved.sources)
   judged = Sources { ..given, rivals: job.preview.rivals }
   _ = Preview(job.preview.name, schedule, judged, previewed_at) catch _ { return }
   current = found.sources_for(job.preview.name, schedule) catch _ { return }
@@ -250,15 +250,23 @@ pub fn accepted_refresh_is_current(
   proved require earlier.is_valid() and later.follows(earlier)
   claim result
 
-  subjects = earlier.subjects(names) catch _ { return proof_only(true) }
-  refresh = Refresh(subjects, previewed_at) catch _ { return proof_only(true) }
+  saved_jobs = earlier.saved_jobs(names) catch _ { return proof_only(true) }
+  refresh = Refresh(saved_jobs, previewed_at) catch _ { return proof_only(true) }
   found = copy later
   later.publish_refresh(refresh, "", said_anyway, accepted_at) catch _ { return proof_only(true) }
   job = refresh.jobs.get(name) else return proof_only(not later.has_new_overlap(found, name, other))
-  renewed_job_follows_preview(earlier, found, later, subjects[name], job, previewed_at, accepted_at)
+  refreshed_job_follows_preview(
+    earlier,
+    found,
+    later,
+    saved_jobs[name],
+    job,
+    previewed_at,
+    accepted_at,
+  )
   if refresh.jobs.get(other) is some(rival) {
-    subject = subjects[other]
-    renewed_job_follows_preview(earlier, found, later, subject, rival, previewed_at, accepted_at)
+    saved = saved_jobs[other]
+    refreshed_job_follows_preview(earlier, found, later, saved, rival, previewed_at, accepted_at)
   }
 
   spec duration = job.preview.timetable.duration
@@ -267,7 +275,7 @@ pub fn accepted_refresh_is_current(
   if not said_anyway and later.schedules.get(other) is some(row) {
     spec is_rival = later.is_rival(other, name, job.preview.schedule)
     spec judged = refresh.jobs.get(other)?.preview.timetable else row.timetable
-    prove if is_rival { found.is_rival(other, name, subjects[name].schedule.value) }
+    prove if is_rival { found.is_rival(other, name, saved_jobs[name].schedule.value) }
     prove if is_rival {
       any rival in job.preview.rivals { identical(rival.timetable, judged) }
     }

@@ -1,5 +1,8 @@
 // Previews several published jobs together, so that each is judged by the runs that the others are
 // about to have. Like a draft's preview, it's worked out once and then fixed.
+//
+// Each job goes through three stages. A SavedJob is read from the store, a PlannedJob has its new
+// timetable, and once all are planned, a PreviewedJob has been judged against the others.
 import ./dates { Instant }
 import ./names { Name }
 import ./notes
@@ -11,13 +14,13 @@ import ./timetables { Timetable }
 const max_runs_per_refresh = 1_000_000
 
 // What a refresh reads from the store for one job.
-pub data Subject { version: Int, schedule: Frozen<Schedule>, sources: Sources }
+pub data SavedJob { version: Int, schedule: Frozen<Schedule>, sources: Sources }
 
 // The timetable that a job is about to have, and another with just the runs that are added.
-data Proposal { timetable: Frozen<Timetable>, added: Frozen<Timetable> }
+data PlannedJob { timetable: Frozen<Timetable>, added: Frozen<Timetable> }
 
-// One job's part of a refresh.
-pub type Renewal {
+// One job's part of a refresh, which is what's shown and then published.
+pub type PreviewedJob {
   pub readonly base: Int,  // The version that was published at the time.
   pub readonly preview: Frozen<Preview>,
   pub readonly added: List<Instant>,  // The upcoming runs that the published timetable lacks.
@@ -25,17 +28,17 @@ pub type Renewal {
   pub readonly notes: List<Text>,
 }
 
-pub type Refresh { pub readonly jobs: Map<Name, Renewal> }
+pub type Refresh { pub readonly jobs: Map<Name, PreviewedJob> }
   claim every name, job in @jobs { job.preview.name == name }
 
-// The jobs keep the order of their subjects.
-pub fn Refresh.new(subjects: Map<Name, Subject>, now: Instant) -> Refresh {
+// The jobs keep their order.
+pub fn Refresh.new(saved_jobs: Map<Name, SavedJob>, now: Instant) -> Refresh {
   claim if succeeds {
-    every name: Name { result.jobs.has(name) == subjects.has(name) }
+    every name: Name { result.jobs.has(name) == saved_jobs.has(name) }
   }
 
   claim if succeeds {
-    every name, job in result.jobs { job.is_made_from(subjects[name], now) }
+    every name, job in result.jobs { job.is_made_from(saved_jobs[name], now) }
   }
 
   // A rival in the refresh is judged by its previewed runs, and any other by its published ones.
@@ -44,7 +47,7 @@ pub fn Refresh.new(subjects: Map<Name, Subject>, now: Instant) -> Refresh {
       identical(
         rival.timetable,
         result.jobs.get(rival.name)?.preview.timetable
-          else subjects[name].sources.rivals[i].timetable,
+          else saved_jobs[name].sources.rivals[i].timetable,
       )
     }
   }
@@ -61,23 +64,23 @@ pub fn Refresh.new(subjects: Map<Name, Subject>, now: Instant) -> Refresh {
     }
   }
 
-  proposals = propose_all(subjects, now)
-  var jobs = Map<Name, Renewal>()
-  for name, subject in subjects {
+  plans = plan_jobs(saved_jobs, now)
+  var jobs = Map<Name, PreviewedJob>()
+  for name, saved in saved_jobs {
     invariant every done, job in jobs {
       job.preview.name == done
-        and subjects.has(done)
-        and job.is_made_from(subjects[done], now)
-        and job.agrees_with(subjects[done], proposals)
+        and saved_jobs.has(done)
+        and job.is_made_from(saved_jobs[done], now)
+        and job.agrees_with(saved_jobs[done], plans)
     }
 
-    jobs[name] = renew(name, subject, proposals, now)
+    jobs[name] = preview_job(name, saved, plans, now)
   }
 
-  prove every name: Name { jobs.has(name) == proposals.has(name) }
-  prove every name, job in jobs { identical(job.preview.timetable, proposals[name].timetable) }
+  prove every name: Name { jobs.has(name) == plans.has(name) }
+  prove every name, job in jobs { identical(job.preview.timetable, plans[name].timetable) }
   prove every name, job in jobs, from: Int, until: Int {
-    job.adds_run_during(from, until) == proposals[name].added.is_busy(from, until)
+    job.adds_run_during(from, until) == plans[name].added.is_busy(from, until)
   }
 
   Refresh { jobs }
@@ -85,17 +88,19 @@ pub fn Refresh.new(subjects: Map<Name, Subject>, now: Instant) -> Refresh {
 
 pub fn Refresh.changed_count(self) -> Size { @jobs.count((_, job) => job.is_changed()) }
 
-pub fn Renewal.is_changed(self) -> Bool { not @added.is_empty() or not @preview.removed.is_empty() }
+pub fn PreviewedJob.is_changed(self) -> Bool {
+  not @added.is_empty() or not @preview.removed.is_empty()
+}
 
-// Whether this is an ordinary preview of a subject, apart from its rivals' timetables.
-pub spec fn Renewal.is_made_from(self, subject: Subject, now: Instant) -> Bool {
-  given = subject.sources
-  @base == subject.version
+// Whether this is an ordinary preview of a saved job, apart from its rivals' timetables.
+pub spec fn PreviewedJob.is_made_from(self, saved: SavedJob, now: Instant) -> Bool {
+  given = saved.sources
+  @base == saved.version
     and @preview.rivals.size == given.rivals.size
     and (every i, rival in @preview.rivals { rival.name == given.rivals[i].name })
     and Preview(
       @preview.name,
-      subject.schedule.value,
+      saved.schedule.value,
       Sources { ..given, rivals: @preview.rivals },
       now,
     ) returns previewed
@@ -107,43 +112,43 @@ pub spec fn Renewal.is_made_from(self, subject: Subject, now: Instant) -> Bool {
     }
 }
 
-spec fn Renewal.adds_run_during(self, from: Int, until: Int) -> Bool {
+spec fn PreviewedJob.adds_run_during(self, from: Int, until: Int) -> Bool {
   any start in @added { start < until and from < start + @preview.timetable.duration }
 }
 
 // Whether it can be accepted without ANYWAY.
-pub spec fn Renewal.is_harmless(self) -> Bool {
+pub spec fn PreviewedJob.is_harmless(self) -> Bool {
   @new_overlaps.is_empty() and @preview.repeat is none and @preview.miss?.is_lost != true
 }
 
-spec fn Proposal.is_for(self, subject: Subject, now: Instant) -> Bool {
-  preview.plan(subject.schedule.value, subject.sources, now) returns planned
+spec fn PlannedJob.is_for(self, saved: SavedJob, now: Instant) -> Bool {
+  preview.plan(saved.schedule.value, saved.sources, now) returns planned
     and identical(@timetable.value, planned.1)
     and @added.duration == @timetable.duration
     and @added.earlier_runs.is_empty()
     and every start: Instant {
       @added.starts.has(start)
         == (@timetable.starts.has(start)
-          and subject.sources.replaced?.timetable.starts.has(start) != true)
+          and saved.sources.replaced?.timetable.starts.has(start) != true)
     }
 }
 
-fn propose_all(subjects: Map<Name, Subject>, now: Instant) -> Map<Name, Proposal> {
+fn plan_jobs(saved_jobs: Map<Name, SavedJob>, now: Instant) -> Map<Name, PlannedJob> {
   claim if succeeds {
-    every name: Name { result.has(name) == subjects.has(name) }
+    every name: Name { result.has(name) == saved_jobs.has(name) }
   }
 
   claim if succeeds {
-    every name, proposal in result { proposal.is_for(subjects[name], now) }
+    every name, plan in result { plan.is_for(saved_jobs[name], now) }
   }
 
-  var proposals = Map<Name, Proposal>(), runs = 0
-  for name, subject in subjects {
-    proposal = propose(subject, now) catch refusal {
+  var plans = Map<Name, PlannedJob>(), runs = 0
+  for name, saved in saved_jobs {
+    plan = plan_job(saved, now) catch refusal {
       fail Refusal(refusal.code, "{name} can't be previewed, since {refusal.message}")
     }
 
-    runs += proposal.timetable.starts.size
+    runs += plan.timetable.starts.size
     if runs > max_runs_per_refresh {
       fail Refusal(
         :full,
@@ -151,75 +156,80 @@ fn propose_all(subjects: Map<Name, Subject>, now: Instant) -> Map<Name, Proposal
       )
     }
 
-    proposals[name] = proposal
+    plans[name] = plan
   }
 
-  proposals
+  plans
 }
 
-fn propose(subject: Subject, now: Instant) -> Proposal {
-  claim if succeeds { result.is_for(subject, now) }
+fn plan_job(saved: SavedJob, now: Instant) -> PlannedJob {
+  claim if succeeds { result.is_for(saved, now) }
 
-  (_, timetable) = preview.plan(subject.schedule.value, subject.sources, now)
+  (_, timetable) = preview.plan(saved.schedule.value, saved.sources, now)
   added = Timetable {
     span: timetable.span,
     duration: timetable.duration,
     starts: timetable.starts.filter(
-      start => subject.sources.replaced?.timetable.has_start(start) != true
+      start => saved.sources.replaced?.timetable.has_start(start) != true
     ),
     earlier_runs: [],
     outlasted_runs: [],
   }
 
-  Proposal { timetable: Frozen.of(timetable), added: Frozen.of(added) }
+  PlannedJob { timetable: Frozen.of(timetable), added: Frozen.of(added) }
 }
 
-spec fn meets_added(previewed: Preview, start: Instant, proposals: Map<Name, Proposal>) -> Bool {
+spec fn meets_added(previewed: Preview, start: Instant, plans: Map<Name, PlannedJob>) -> Bool {
   any rival in previewed.rivals {
-    proposals.get(rival.name) is some(other)
+    plans.get(rival.name) is some(other)
       and other.added.is_busy(start, start + previewed.timetable.duration)
   }
 }
 
-// Whether a job has the runs that were proposed for it, and is judged by those of the others.
-spec fn Renewal.agrees_with(self, subject: Subject, proposals: Map<Name, Proposal>) -> Bool {
-  proposals.get(@preview.name) is some(own)
+// Whether a job has the runs that were planned for it, and is judged by those of the others.
+spec fn PreviewedJob.agrees_with(self, saved: SavedJob, plans: Map<Name, PlannedJob>) -> Bool {
+  plans.get(@preview.name) is some(own)
     and identical(@preview.timetable, own.timetable)
     and @added == own.added.starts
-    and @preview.rivals.size == subject.sources.rivals.size
+    and @preview.rivals.size == saved.sources.rivals.size
     and (every i, rival in @preview.rivals {
       identical(
         rival.timetable,
-        proposals.get(rival.name)?.timetable else subject.sources.rivals[i].timetable,
+        plans.get(rival.name)?.timetable else saved.sources.rivals[i].timetable,
       )
     })
     and every start: Instant {
       @new_overlaps.has(start)
         == (@preview.overlapping.has(start)
-          and (@added.has(start) or meets_added(@preview.value, start, proposals)))
+          and (@added.has(start) or meets_added(@preview.value, start, plans)))
     }
 }
 
-fn renew(name: Name, subject: Subject, proposals: Map<Name, Proposal>, now: Instant) -> Renewal {
-  proved require proposals.get(name) is some(proposal) and proposal.is_for(subject, now)
+fn preview_job(
+  name: Name,
+  saved: SavedJob,
+  plans: Map<Name, PlannedJob>,
+  now: Instant,
+) -> PreviewedJob {
+  proved require plans.get(name) is some(plan) and plan.is_for(saved, now)
   claim if succeeds {
-    result.preview.name == name and result.is_made_from(subject, now)
+    result.preview.name == name and result.is_made_from(saved, now)
   }
 
-  claim if succeeds { result.agrees_with(subject, proposals) }
+  claim if succeeds { result.agrees_with(saved, plans) }
 
-  rivals = subject.sources.rivals.map(rival => Rival {
+  rivals = saved.sources.rivals.map(rival => Rival {
     name: rival.name,
-    timetable: proposals.get(rival.name)?.timetable else rival.timetable,
+    timetable: plans.get(rival.name)?.timetable else rival.timetable,
   })
 
-  sources = Sources { ..subject.sources, rivals }
-  previewed = Preview(name, subject.schedule.value, sources, now)
-  added = proposals[name].added
-  Renewal {
-    base: subject.version,
+  sources = Sources { ..saved.sources, rivals }
+  previewed = Preview(name, saved.schedule.value, sources, now)
+  added = plans[name].added
+  PreviewedJob {
+    base: saved.version,
     added: added.starts,
-    new_overlaps: newly_overlapping(previewed, added.value, proposals),
+    new_overlaps: newly_overlapping(previewed, added.value, plans),
     notes: notes.for_preview(previewed, sources, now),
     preview: Frozen.of(previewed),
   }
@@ -229,18 +239,18 @@ fn renew(name: Name, subject: Subject, proposals: Map<Name, Proposal>, now: Inst
 fn newly_overlapping(
   previewed: Preview,
   added: Timetable,
-  proposals: Map<Name, Proposal>,
+  plans: Map<Name, PlannedJob>,
 ) -> List<Instant> {
   proved require every start in previewed.overlapping { previewed.timetable.starts.has(start) }
   claim every start: Instant {
     result.has(start)
       == (previewed.overlapping.has(start)
-        and (added.starts.has(start) or meets_added(previewed, start, proposals)))
+        and (added.starts.has(start) or meets_added(previewed, start, plans)))
   }
 
   if previewed.overlapping.is_empty() { return [] }
   additions = previewed.rivals.filter_map(rival => {
-    Rival { name: rival.name, timetable: (try proposals.get(rival.name)).added }
+    Rival { name: rival.name, timetable: (try plans.get(rival.name)).added }
   })
 
   met = Set.of(preview.overlapping_starts(previewed.timetable.value, additions))

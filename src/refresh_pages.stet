@@ -2,7 +2,7 @@
 import ./dates { Instant, format_instant }
 import ./names { Name }
 import ./pages { page_size }
-import ./refresh { Refresh, Renewal }
+import ./refresh { PreviewedJob, Refresh }
 import ./reply
 
 // One job's added runs, or its removed ones, in order.
@@ -16,7 +16,7 @@ pub fn totals(refresh: Refresh) -> Text {
   "jobs={refresh.jobs.size} changed={refresh.changed_count()}"
 }
 
-fn job_line(name: Name, job: Renewal) -> Text {
+fn job_line(name: Name, job: PreviewedJob) -> Text {
   var line = "JOB {name} added={job.added.size} removed={job.preview.removed.size}"
   line.add(" new-overlaps={job.new_overlaps.size} notes={job.notes.size}")
   if job.preview.repeat is not none { line.add(" repeats") }

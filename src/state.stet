@@ -1,5 +1,5 @@
 // What's saved, and the changes that can be made to it.
-part freshness, refreshing
+part freshness, refresh_state
 
 import server/saved_state
 import server/store
@@ -7,7 +7,7 @@ import ./calendars { Calendar, Label }
 import ./dates { Day, Instant }
 import ./names { Name }
 import ./preview { Preview, Revisions, Rival, Sources }
-import ./refresh { Refresh, Renewal, Subject }
+import ./refresh { PreviewedJob, Refresh, SavedJob }
 import ./refusal { Code, Refusal }
 import ./schedules { Schedule }
 import ./timetables { Replaced, Timetable }

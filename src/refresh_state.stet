@@ -1,20 +1,20 @@
 // What a refresh reads from the store, and what it saves.
 part of state
 
-spec fn State.supplies_subject(self, name: Name, subject: Subject) -> Bool {
+spec fn State.supplies_job(self, name: Name, saved: SavedJob) -> Bool {
   @schedules.row(name) is some(row)
-    and subject.version == row.version
-    and identical(subject.schedule, row.schedule)
-    and identical(subject.sources.replaced?.timetable, some(row.timetable))
-    and @supplies_zone(row.schedule.value, subject.sources)
-    and @supplies_calendars(row.schedule.value, subject.sources)
-    and @supplies_rivals(name, row.schedule.value, subject.sources)
+    and saved.version == row.version
+    and identical(saved.schedule, row.schedule)
+    and identical(saved.sources.replaced?.timetable, some(row.timetable))
+    and @supplies_zone(row.schedule.value, saved.sources)
+    and @supplies_calendars(row.schedule.value, saved.sources)
+    and @supplies_rivals(name, row.schedule.value, saved.sources)
 }
 
 // Reads the named schedules, or else all that are outdated, in order of name.
-pub fn State.subjects(self, names: [Name]) -> Map<Name, Subject> {
+pub fn State.saved_jobs(self, names: [Name]) -> Map<Name, SavedJob> {
   claim if succeeds {
-    every name, subject in result { @supplies_subject(name, subject) }
+    every name, saved in result { @supplies_job(name, saved) }
   }
 
   chosen = if names.is_empty() {
@@ -23,17 +23,17 @@ pub fn State.subjects(self, names: [Name]) -> Map<Name, Subject> {
     Set.of(names).keys()
   }
 
-  var subjects = Map<Name, Subject>()
+  var saved_jobs = Map<Name, SavedJob>()
   for name in chosen.sorted() {
     Published { version, schedule, .. } = @published(name)
-    subjects[name] = Subject { version, schedule, sources: @sources_for(name, schedule.value) }
+    saved_jobs[name] = SavedJob { version, schedule, sources: @sources_for(name, schedule.value) }
   }
 
-  subjects
+  saved_jobs
 }
 
 // Whether a job's preview still holds. It's only a changed job whose runs have to be still to come.
-spec fn State.is_up_to_date(self, job: Renewal, now: Instant) -> Bool {
+spec fn State.is_up_to_date(self, job: PreviewedJob, now: Instant) -> Bool {
   @schedules.row(job.preview.name)?.version == job.base
     and @is_current(job.preview.value)
     and if job.is_changed() {
@@ -43,7 +43,7 @@ spec fn State.is_up_to_date(self, job: Renewal, now: Instant) -> Bool {
 }
 
 // Whether a job has a new version that's just what it previewed, or is unchanged and as it was.
-spec fn State.has_renewed(self, before: State, job: Renewal) -> Bool {
+spec fn State.has_refreshed(self, before: State, job: PreviewedJob) -> Bool {
   name = job.preview.name
   if job.is_changed() {
     @schedules.row(name) is some(row)
@@ -64,7 +64,7 @@ pub fn State.publish_refresh(
 ) {
   // It's published whole or not at all, and no other schedule is touched.
   claim if succeeds {
-    every _, job in refresh.jobs { @has_renewed(old self, job) }
+    every _, job in refresh.jobs { @has_refreshed(old self, job) }
   } else {
     identical(self, old self)
   }
@@ -82,9 +82,9 @@ pub fn State.publish_refresh(
   @check_refresh_current(refresh, now)
   if not said_anyway { check_refresh_harmless(refresh) }
   for name, job in refresh.jobs {
-    // The jobs that are done are renewed, and every other schedule is as it was.
-    invariant every done, renewed in refresh.jobs {
-      _rest.has(done) or @has_renewed(old self, renewed)
+    // The jobs that are done are refreshed, and every other schedule is as it was.
+    invariant every done, refreshed in refresh.jobs {
+      _rest.has(done) or @has_refreshed(old self, refreshed)
     }
 
     invariant every other: Name {
@@ -127,7 +127,7 @@ fn check_refresh_harmless(refresh: Refresh) {
   refuse_any(refresh, :misses, "may lose a run", job => job.preview.miss?.is_lost == true)
 }
 
-fn refuse_any(refresh: Refresh, code: Code, problem: Str, has_problem: fn(Renewal) -> Bool) {
+fn refuse_any(refresh: Refresh, code: Code, problem: Str, has_problem: fn(PreviewedJob) -> Bool) {
   for name, job in refresh.jobs {
     if has_problem(job) {
       fail Refusal(code, "{name} {problem}, so VIEW it, and then CLOSE or ACCEPT ANYWAY")

@@ -1,7 +1,7 @@
 // The refresh that an operator has open, in place of a draft.
 part of editor
 
-type Review {
+type OpenRefresh {
   refresh: Frozen<Refresh>,
   viewer: Viewer? = none,     // For the job that was viewed last.
   changes_page: Int? = none,  // Set while the changes are shown in place of that job.
@@ -14,21 +14,21 @@ fn Editor.start_refresh(edit self, state: State, names: [Name]) -> Text {
   now = dates.instant_of(Clock.now())
 
   // Other connections mustn't wait for either step. Only the second can leave this core.
-  subjects = cores.compute(() => state.subjects(names)) else fail listener.EndReason.aborted
+  saved_jobs = cores.compute(() => state.saved_jobs(names)) else fail listener.EndReason.aborted
   refresh =
-    cores.compute(() => Frozen.of(Refresh(subjects, now))) else fail listener.EndReason.aborted
-  @review = if refresh.jobs.is_empty() { none } else { Review { refresh } }
+    cores.compute(() => Frozen.of(Refresh(saved_jobs, now))) else fail listener.EndReason.aborted
+  @open_refresh = if refresh.jobs.is_empty() { none } else { OpenRefresh { refresh } }
   refresh_pages.overview(refresh.value)
 }
 
 pub fn Editor.refresh_to_accept(self) -> Frozen<Refresh>? {
-  claim if @review is some(review) { fails == review.is_held }
+  claim if @open_refresh is some(open) { fails == open.is_held }
 
   @check_not_held()
-  @review?.refresh
+  @open_refresh?.refresh
 }
 
-fn Review.view(edit self, name: Name) -> Text {
+fn OpenRefresh.view(edit self, name: Name) -> Text {
   job = @refresh.jobs.get(name) else fail Refusal(:missing, "{name} isn't in the refresh")
   var viewer = Viewer { preview: job.preview }
   text = note_lines(job.notes) + viewer.turn(:to_listing(:runs))
@@ -37,7 +37,7 @@ fn Review.view(edit self, name: Name) -> Text {
   text
 }
 
-fn Review.turn(edit self, turn: Turn) -> Text {
+fn OpenRefresh.turn(edit self, turn: Turn) -> Text {
   if @changes_page is some(page) {
     match turn {
       :next => return @show_changes(page + 1)
@@ -53,7 +53,7 @@ fn Review.turn(edit self, turn: Turn) -> Text {
   text
 }
 
-fn Review.show_changes(edit self, page: Int) -> Text {
+fn OpenRefresh.show_changes(edit self, page: Int) -> Text {
   text = refresh_pages.changes(@refresh.value, page)
   @changes_page = page
   text
