@@ -126,13 +126,11 @@ fn overlap_flags(preview: Preview, start: Instant) -> List<Text> {
   var flags = List<Text>()
   end: Instant = start + preview.timetable.duration
   for rival in preview.rivals {
-    other = rival.timetable.first_run_during(start, end) else continue
+    other = rival.timetable.busy_run_during(start, end) else continue
     flags.push("overlaps={rival.name}@{dates.format_instant(other)}")
   }
 
-  if preview.timetable.first_run_during(start, end) != start {
-    flags.push("previous-still-running")
-  }
+  if preview.timetable.busy_run_during(start, end) != start { flags.push("previous-still-running") }
 
   flags
 }

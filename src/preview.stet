@@ -84,7 +84,7 @@ pub fn Preview.new(name: Name, schedule: Schedule, sources: Sources, now: Instan
 
   // It remembers the job's runs that have begun.
   claim if succeeds {
-    result.timetable.earlier_runs == (sources.replaced?.timetable.runs_begun_by(now) else [])
+    result.timetable.earlier_runs == (sources.replaced?.timetable.next_earlier_runs(now) else [])
   }
 
   // It's checked against those runs and the published ones.
@@ -192,8 +192,8 @@ pub fn plan(schedule: Schedule, sources: Sources, now: Instant) -> (Job, Timetab
     span,
     duration,
     starts: job.starts_after(now),
-    earlier_runs: sources.replaced?.timetable.runs_begun_by(now) else [],
-    outlasted_runs: sources.replaced?.timetable.runs_outlasted_at(now) else [],
+    earlier_runs: sources.replaced?.timetable.next_earlier_runs(now) else [],
+    outlasted_runs: sources.replaced?.timetable.next_outlasted_runs(now) else [],
   }
 
   (job, timetable)
@@ -235,7 +235,7 @@ pub fn overlapping_starts(timetable: Timetable, rivals: [Rival]) -> List<Instant
     }
 
     clear.retain(
-      start => rival.timetable.first_run_during(start, start + timetable.duration) is none
+      start => rival.timetable.busy_run_during(start, start + timetable.duration) is none
     )
   }
 

@@ -5,17 +5,19 @@ import ./schedules { RunTime }
 
 pub data Run { start: Instant, duration: RunTime }
 
+// Followers are only given `starts`. But previews have to allow for the runs that began under
+// earlier versions, so the job's last run and any in progress are remembered too, in two lists.
 pub data Timetable {
   span: Span,
   duration: RunTime,
   starts: List<Instant>,
 
-  // Of the runs that began under earlier versions, the latest and any that outlast it. Followers
-  // aren't given these, but previews have to allow for them.
+  // The last run, and any before it that end later. These few keep the job busy for as long as all
+  // the remembered runs do.
   earlier_runs: List<Run> = [],
 
-  // The rest of those that were still in progress. They take up no time that the earlier runs
-  // don't, so they're only kept for a note to name.
+  // The other runs in progress, each of which ends no later than one of those. There can be tens of
+  // thousands, so they're kept out of the search that's made for each run of a preview.
   outlasted_runs: List<Run> = [],
 } where every i in 1..starts.size { starts[i - 1] < starts[i] }
 
@@ -24,18 +26,18 @@ pub data Replaced { timetable: Frozen<Timetable>, delay: Delay }
 
 pub fn Run.end(self) -> Int { @start + @duration }
 
-// Whether this is a run of this version, or one that it remembers from an earlier version.
-pub spec fn Timetable.has_run(self, run: Run) -> Bool {
-  (@starts.has(run.start) and run.duration == @duration)
-    or @earlier_runs.has(run)
-    or @outlasted_runs.has(run)
+// ## This version's runs
+
+pub fn Timetable.starts_after(self, instant: Instant) -> [Instant] {
+  claim result == @starts.filter(start => start > instant)
+
+  @starts[@starts.partition_point(start => start <= instant)..]
 }
 
-// Whether any run, of this version or an earlier one, is in progress at some time from `from` until
-// `until`.
-pub spec fn Timetable.is_busy(self, from: Int, until: Int) -> Bool {
-  (any start in @starts { start < until and from < start + @duration })
-    or any run in @earlier_runs { run.start < until and from < run.start + run.duration }
+pub fn Timetable.has_start(self, instant: Instant) -> Bool {
+  claim result == @starts.has(instant)
+
+  @starts.get(@starts.partition_point(start => start < instant)) == instant
 }
 
 // Whether a line is RUN, this run's start and its end, with any other words after those.
@@ -60,54 +62,57 @@ pub fn Timetable.format_run(self, start: Instant) -> Text {
   "RUN {format_instant(start)} {format_instant(start + @duration)}"
 }
 
-pub fn Timetable.starts_after(self, instant: Instant) -> [Instant] {
-  claim result == @starts.filter(start => start > instant)
+// ## When the job is busy
+// Ask these whether a time is taken. They skip the outlasted runs, which is enough for any time
+// since this version was previewed. By then, each of those and an earlier run that ends no sooner
+// had both begun.
 
-  @starts[@starts.partition_point(start => start <= instant)..]
+// Whether the job is running at some time from `from` until `until`.
+pub spec fn Timetable.is_busy(self, from: Int, until: Int) -> Bool {
+  (any start in @starts { start < until and from < start + @duration })
+    or any run in @earlier_runs { run.start < until and from < run.start + run.duration }
 }
 
-// Returns what the next version keeps as its earlier runs.
-pub fn Timetable.runs_begun_by(self, now: Instant) -> List<Run> {
-  // From now on, they take up just the time that all the runs that have begun do.
-  claim every minute: Instant {
-    if minute >= now {
-      (any run in result { run.start <= minute < run.start + run.duration })
-        == ((any start in @starts { start <= now and minute < start + @duration })
-          or any run in @earlier_runs { run.start <= minute < run.start + run.duration })
-    }
+// Returns the start of a run that keeps the job busy at some time from `from` until `until`. A run
+// is over at its end, so one can start as another ends.
+pub fn Timetable.busy_run_during(self, from: Instant, until: Instant) -> Instant? {
+  claim (result is not none) == @is_busy(from, until)
+  claim if result is some(start) {
+    start < until
+      and ((@starts.has(start) and from < start + @duration)
+        or any run in @earlier_runs { run.start == start and from < start + run.duration })
   }
 
-  // The last of them is the job's last run.
-  claim every start in @starts {
-    if start <= now {
-      result.last() is some(last) and @starts.has(last.start) and start <= last.start <= now
-    }
+  if @earlier_runs.first_where(run => run.start < until and from < run.end()) is some(run) {
+    return run.start
   }
 
-  claim if @starts.all(start => start > now) { result == @earlier_runs }
-
-  begun = @starts[..@starts.partition_point(start => start <= now)]
-  latest = Run { start: begun.last() else return @earlier_runs, duration: @duration }
-  @earlier_runs.filter(run => run.end() > latest.end()) + [latest]
+  start = try @starts.get(@starts.partition_point(each => each + @duration <= from))
+  if start < until { start } else { none }
 }
 
-// Returns what the next version keeps as its outlasted runs.
-pub fn Timetable.runs_outlasted_at(self, now: Instant) -> List<Run> {
-  // No run in progress is forgotten.
-  claim every run: Run {
-    if @has_run(run) and run.start <= now < run.end() {
-      @runs_begun_by(now).has(run) or result.has(run)
-    }
-  }
+// Whether the job is never busy again.
+pub fn Timetable.is_over(self, now: Instant) -> Bool {
+  // Nothing that starts from now on could overlap it.
+  claim result == every until: Int { not @is_busy(now, until) }
 
-  kept = @runs_begun_by(now)
-  going = @starts
-    .filter(start => start <= now < start + @duration)
-    .map(start => Run { start, duration: @duration })
-  (@outlasted_runs + @earlier_runs + going).filter(run => run.end() > now and not kept.has(run))
+  prove every start in @starts { start + @duration <= now or @is_busy(now, start + 1) }
+  prove every run in @earlier_runs { run.end() <= now or @is_busy(now, run.start + 1) }
+  @starts.all(start => start + @duration <= now) and @earlier_runs.all(run => run.end() <= now)
 }
 
-// Returns the earliest run, of any version, that isn't over at an instant.
+// ## Which runs the job has
+// Ask these to name the earliest run in progress. That may be an outlasted one, so they read both
+// lists.
+
+// Whether this is a run of this version, or of either list that it remembers.
+pub spec fn Timetable.has_run(self, run: Run) -> Bool {
+  (@starts.has(run.start) and run.duration == @duration)
+    or @earlier_runs.has(run)
+    or @outlasted_runs.has(run)
+}
+
+// Returns the earliest such run that isn't over at an instant.
 pub fn Timetable.first_run_ending_after(self, instant: Instant) -> Run? {
   claim if result is some(first) { @has_run(first) and first.end() > instant }
   claim every run: Run {
@@ -136,38 +141,60 @@ fn earliest_of(run: Run?, others: [Run], instant: Instant) -> Run? {
   first
 }
 
-// Returns the start of the first run that's in progress at any time from `from` until `until`. A
-// run is over at its end, so one can start as another ends.
-pub fn Timetable.first_run_during(self, from: Instant, until: Instant) -> Instant? {
-  claim (result is not none) == @is_busy(from, until)
-  claim if result is some(start) {
-    start < until
-      and ((@starts.has(start) and from < start + @duration)
-        or any run in @earlier_runs { run.start == start and from < start + run.duration })
+// ## What the next version remembers
+
+// Returns the earlier runs of a version that's previewed `now`. Of all the runs that have begun by
+// then, they're just the last, and any that end later.
+pub fn Timetable.next_earlier_runs(self, now: Instant) -> List<Run> {
+  // From now on, they take up just the time that all the runs that have begun do.
+  claim every minute: Instant {
+    if minute >= now {
+      (any run in result { run.start <= minute < run.start + run.duration })
+        == ((any start in @starts { start <= now and minute < start + @duration })
+          or any run in @earlier_runs { run.start <= minute < run.start + run.duration })
+    }
   }
 
-  if @earlier_runs.first_where(run => run.start < until and from < run.end()) is some(run) {
-    return run.start
+  // The last of them is the job's last run.
+  claim every start in @starts {
+    if start <= now {
+      result.last() is some(last) and @starts.has(last.start) and start <= last.start <= now
+    }
   }
 
-  start = try @starts.get(@starts.partition_point(each => each + @duration <= from))
-  if start < until { start } else { none }
+  claim if @starts.all(start => start > now) { result == @earlier_runs }
+
+  begun = @starts[..@starts.partition_point(start => start <= now)]
+  latest = Run { start: begun.last() else return @earlier_runs, duration: @duration }
+  @earlier_runs.filter(run => run.end() > latest.end()) + [latest]
 }
 
-// Whether every run, of this version or an earlier one, has ended.
-pub fn Timetable.is_over(self, now: Instant) -> Bool {
-  // Nothing that starts from now on could overlap it.
-  claim result == every until: Int { not @is_busy(now, until) }
+// Returns that version's outlasted runs, which are the rest of those in progress.
+pub fn Timetable.next_outlasted_runs(self, now: Instant) -> List<Run> {
+  // No run in progress is forgotten.
+  claim every run: Run {
+    if @has_run(run) and run.start <= now < run.end() {
+      @next_earlier_runs(now).has(run) or result.has(run)
+    }
+  }
 
-  prove every start in @starts { start + @duration <= now or @is_busy(now, start + 1) }
-  prove every run in @earlier_runs { run.end() <= now or @is_busy(now, run.start + 1) }
-  @starts.all(start => start + @duration <= now) and @earlier_runs.all(run => run.end() <= now)
+  // Its earlier runs end last, as this version's do.
+  claim if all_end_by(@outlasted_runs, @earlier_runs) {
+    all_end_by(result, @next_earlier_runs(now))
+  }
+
+  kept = @next_earlier_runs(now)
+  going = @starts
+    .filter(start => start <= now < start + @duration)
+    .map(start => Run { start, duration: @duration })
+  (@outlasted_runs + @earlier_runs + going).filter(run => run.end() > now and not kept.has(run))
 }
 
-pub fn Timetable.has_start(self, instant: Instant) -> Bool {
-  claim result == @starts.has(instant)
-
-  @starts.get(@starts.partition_point(start => start < instant)) == instant
+// Whether each run ends no later than one of the others.
+spec fn all_end_by(runs: [Run], others: [Run]) -> Bool {
+  every run in runs {
+    any other in others { run.end() <= other.end() }
+  }
 }
 
 // A new version that keeps the upcoming runs is busy whenever the old one is, from now on.
@@ -178,7 +205,7 @@ pub proof fn successor_is_as_busy(
   from: Int,
   until: Int,
 ) {
-  require next.earlier_runs == was.runs_begun_by(now), next.duration == was.duration
+  require next.earlier_runs == was.next_earlier_runs(now), next.duration == was.duration
   require every start in was.starts { start <= now or next.starts.has(start) }
 
   claim if now < from < until and was.is_busy(from, until) { next.is_busy(from, until) }
