@@ -175,6 +175,10 @@ pub fn Preview.new(name: Name, schedule: Schedule, sources: Sources, now: Instan
   }
 }
 
+pub fn Preview.may_repeat_run(self) -> Bool { @repeat is not none }
+
+pub fn Preview.may_lose_run(self) -> Bool { @miss is some(miss) and miss.is_lost }
+
 // Whether it can be accepted without ANYWAY.
 pub spec fn Preview.is_harmless(self) -> Bool {
   @overlapping.is_empty()

@@ -19,8 +19,8 @@ pub fn totals(refresh: Refresh) -> Text {
 fn job_line(name: Name, job: PreviewedJob) -> Text {
   var line = "JOB {name} added={job.added.size} removed={job.preview.removed.size}"
   line.add(" new-overlaps={job.new_overlaps.size} notes={job.notes.size}")
-  if job.preview.repeat is not none { line.add(" repeats") }
-  if job.preview.miss?.is_lost == true { line.add(" misses") }
+  if job.preview.may_repeat_run() { line.add(" repeats") }
+  if job.preview.may_lose_run() { line.add(" misses") }
   line
 }
 

@@ -123,8 +123,8 @@ fn check_refresh_harmless(refresh: Refresh) {
   claim succeeds == every _, job in refresh.jobs { job.is_harmless() }
 
   refuse_any(refresh, :overlaps, "has a new overlap", job => not job.new_overlaps.is_empty())
-  refuse_any(refresh, :repeats, "may repeat a run", job => job.preview.repeat is not none)
-  refuse_any(refresh, :misses, "may lose a run", job => job.preview.miss?.is_lost == true)
+  refuse_any(refresh, :repeats, "may repeat a run", job => job.preview.may_repeat_run())
+  refuse_any(refresh, :misses, "may lose a run", job => job.preview.may_lose_run())
 }
 
 fn refuse_any(refresh: Refresh, code: Code, problem: Str, has_problem: fn(PreviewedJob) -> Bool) {

@@ -459,23 +459,24 @@ fn begun_run(preview: Preview, now: Instant) -> Text? {
 
 // Refuses what an operator has to say ANYWAY to.
 fn check_harmless(preview: Preview) {
-  if not preview.running_overlaps.is_empty() {
-    also = if preview.overlapping.is_empty() { "" } else { " and LIST OVERLAPS" }
-    fail Refusal(
-      :overlaps,
-      "see the preview's NOTE{also}, and then edit the draft or ACCEPT ANYWAY",
-    )
+  is_running = not preview.running_overlaps.is_empty()
+  is_upcoming = not preview.overlapping.is_empty()
+  if overlaps_shown_in(is_running, is_upcoming) is some(place) {
+    fail needs_anyway(:overlaps, place)
   }
 
-  if not preview.overlapping.is_empty() {
-    fail Refusal(:overlaps, "see LIST OVERLAPS, and then edit the draft or ACCEPT ANYWAY")
-  }
+  if preview.may_repeat_run() { fail needs_anyway(:repeats, "the preview's NOTE") }
+  if preview.may_lose_run() { fail needs_anyway(:misses, "LIST DROPPED") }
+}
 
-  if preview.repeat is not none {
-    fail Refusal(:repeats, "see the preview's NOTE, and then edit the draft or ACCEPT ANYWAY")
-  }
+// An overlap of a run in progress has a note, and one of an upcoming run is listed.
+table overlaps_shown_in(is_running: Bool, is_upcoming: Bool) -> Str? {
+  true  | true  => "the preview's NOTE and LIST OVERLAPS"
+  true  | false => "the preview's NOTE"
+  false | true  => "LIST OVERLAPS"
+  false | false => none
+}
 
-  if preview.miss?.is_lost == true {
-    fail Refusal(:misses, "see LIST DROPPED, and then edit the draft or ACCEPT ANYWAY")
-  }
+fn needs_anyway(code: Code, place: Str) -> Refusal {
+  Refusal(code, "see {place}, and then edit the draft or ACCEPT ANYWAY")
 }

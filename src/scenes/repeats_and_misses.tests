@@ -179,12 +179,12 @@ test "the refusals come in order: stale, overlaps, repeats and then misses" {
     expect previewed("ann", "NOTE")
       == [repeat_note("2030-06-03T09:00Z", "2030-04-30T18:00Z"), passed_note("2030-05-30T18:00Z")]
 
-    for (code, cure) in [
-      ("overlaps", "DROP AVOID backup"),
-      ("repeats", "DROP EXCLUDED 2030-04-30"),
-      ("misses", "ADD CANCELED 2030-05-30"),
+    for (refusal, cure) in [
+      ("overlaps see LIST OVERLAPS", "DROP AVOID backup"),
+      ("repeats see the preview's NOTE", "DROP EXCLUDED 2030-04-30"),
+      ("misses see LIST DROPPED", "ADD CANCELED 2030-05-30"),
     ] {
-      expect status("ann", "ACCEPT") == "ERR {code}"
+      expect send("ann", "ACCEPT") == "ERR {refusal}, and then edit the draft or ACCEPT ANYWAY"
       send_all("ann", [cure, "PREVIEW"])
     }
 
