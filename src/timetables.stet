@@ -178,11 +178,6 @@ pub fn Timetable.next_outlasted_runs(self, now: Instant) -> List<Run> {
     }
   }
 
-  // Its earlier runs end last, as this version's do.
-  claim if all_end_by(@outlasted_runs, @earlier_runs) {
-    all_end_by(result, @next_earlier_runs(now))
-  }
-
   kept = @next_earlier_runs(now)
   going = @starts
     .filter(start => start <= now < start + @duration)
@@ -194,6 +189,23 @@ pub fn Timetable.next_outlasted_runs(self, now: Instant) -> List<Run> {
 spec fn all_end_by(runs: [Run], others: [Run]) -> Bool {
   every run in runs {
     any other in others { run.end() <= other.end() }
+  }
+}
+
+// A first version has no outlasted runs. So by this, no version has one that ends after all of its
+// earlier runs.
+pub proof fn earlier_runs_end_last(was: Timetable, now: Instant) {
+  require all_end_by(was.outlasted_runs, was.earlier_runs)
+
+  spec kept = was.next_earlier_runs(now)
+  claim all_end_by(was.next_outlasted_runs(now), kept)
+
+  prove all_end_by(was.earlier_runs, kept)
+  prove all_end_by(was.outlasted_runs, kept)
+  prove every start in was.starts {
+    if start <= now {
+      kept.last() is some(last) and start + was.duration <= last.end()
+    }
   }
 }
 
