@@ -224,4 +224,4 @@ Other repeats and lost runs are only tested, and so is that a harmless change is
 - Which jobs a `REFRESH` takes, its limits, its `JOB` lines, `VIEW`, `LIST changes`, which refusal comes first, and that an accepted job stops being outdated.
 - Surviving a crash or a full disk, operators who act at the same time, and that a stranger learns nothing of a token or a draft.
 
-src/pages.tests compares every page of a preview with a slow model. src/scenes/models/ compares the server with a plain one, with a diary of runs as the days pass, with a month-end job whose holidays come and go, with a plain refresh, and with a model of pasted lines. src/changeover.tests follows each run of a job from one delay to another. test/run.py and test/largest_refresh.py run the built server with the largest schedule and the largest refresh. slow/full_store.py and slow/full_refresh.py fill the whole store.
+src/pages.tests compares every page of a preview with a slow model. src/scenes/models/ compares the server with a plain one, with a diary of runs as the days pass, with a month-end job whose holidays come and go, with a plain refresh, and with a model of pasted lines. src/changeover.tests follows each run of a job from one delay to another. test/largest_schedule.py and test/largest_refresh.py run the built server with the largest schedule and the largest refresh. slow/full_store.py and slow/full_refresh.py fill the whole store.

@@ -1,6 +1,6 @@
 #!/usr/bin/env python3
 # Refreshes a full store in three ways, and prints how long that takes and how long a reader waits.
-# Run it in an empty folder, with PROGRAM and PORT set as for test/run.py.
+# Run it in an empty folder, with PROGRAM and PORT set as test/console.py says.
 import os
 import shutil
 import sys
@@ -8,7 +8,7 @@ import threading
 import time
 
 sys.path.insert(0, os.path.join(os.path.dirname(os.path.abspath(__file__)), "..", "test"))
-from run import Client, day, start_server, times
+from console import Client, Server, day, times
 
 
 def timed(operator, request):
@@ -25,12 +25,6 @@ def timed(operator, request):
     print(f"{took:6.2f} s, a reader {longest_wait:.2f} s  {request[:20]}: {replies[0][1]}", flush=True)
 
 
-def publish(operator, name, days, edits):
-    setup = [f"OPEN {name}", "SET ZONE here", f"SET SPAN {day(0)} {day(days - 1)}", "SET DURATION 1m"]
-    for request in setup + edits + ["PREVIEW", "ACCEPT ANYWAY"]:
-        operator.ask(request)
-
-
 def largest_schedules(operator):
     """1,000 jobs of 1,000 runs, with every quota of a schedule filled. Every run moves."""
     for number in range(16_000):
@@ -41,7 +35,7 @@ def largest_schedules(operator):
     for number in range(1000):
         avoided = [f"ADD AVOID job{other}" for other in range(max(number - 64, 0), number)]
         rule = f"ADD RULE daily AT {number // 60:02}:{number % 60:02}"
-        publish(operator, f"job{number}", 3660, edits + avoided + [rule])
+        operator.publish(f"job{number}", "here", range(3660), edits + avoided + [rule])
     operator.ask("ZONE here +00:01")
     return "REFRESH"
 
@@ -50,10 +44,10 @@ def most_rivals(operator):
     """20 jobs of 50,000 runs, each with 980 rivals as large that it never meets."""
     hubs = [f"hub{number}" for number in range(20)]
     for hub in hubs:
-        publish(operator, hub, 3125, [f"ADD RULE daily AT {times(16, 90)}"])
+        operator.publish(hub, "here", range(3125), [f"ADD RULE daily AT {times(16, 90)}"])
     edits = [f"ADD AVOID {hub}" for hub in hubs] + [f"ADD RULE daily AT {times(16, 90)}"]
     for number in range(980):
-        publish(operator, f"job{number}", 3125, edits)
+        operator.publish(f"job{number}", "here", range(3125), edits, anyway=True)
     operator.ask("ZONE here +00:01")
     return f"REFRESH {' '.join(hubs)}"
 
@@ -61,8 +55,9 @@ def most_rivals(operator):
 def most_changes(operator):
     """1,000 jobs that each lose all of their 50,000 runs."""
     operator.ask(f"HOLIDAY uk {day(9000)}")
+    edits = ["ADD CALENDAR uk", f"ADD RULE daily AT {times(250, 5)}"]
     for number in range(1000):
-        publish(operator, f"job{number}", 200, ["ADD CALENDAR uk", f"ADD RULE daily AT {times(250, 5)}"])
+        operator.publish(f"job{number}", "here", range(200), edits)
     for number in range(200):
         operator.ask(f"HOLIDAY uk {day(number)}")
     return "REFRESH"
@@ -71,8 +66,7 @@ def most_changes(operator):
 def main():
     for fill in [largest_schedules, most_rivals, most_changes]:
         print(fill.__doc__, flush=True)
-        server = start_server()
-        try:
+        with Server() as server:
             operator = Client(log_in=True)
             operator.socket.settimeout(300)
             operator.ask("ZONE here +00:00")
@@ -80,15 +74,10 @@ def main():
             viewed = "VIEW hub0" if "hub0" in refresh else "VIEW job500"
             for request in [refresh, viewed, "LIST changes", "PAGE 50000", "ACCEPT ANYWAY"]:
                 timed(operator, request)
-            print([line for line in open(f"/proc/{server.pid}/status") if line.startswith("VmHWM")])
+            print(server.peak_memory())
             saved = operator.ask("SCHEDULES")
-            server.kill()
-            server.wait()
-            server = start_server()
+            server.restart()
             assert Client().ask("SCHEDULES") == saved
-        finally:
-            server.kill()
-            server.wait()
         shutil.rmtree("data")
 
 

@@ -1,12 +1,14 @@
 #!/usr/bin/env python3
 # Fills the store with the largest timetables and calendars, and prints how long the slowest commands
-# take. Run it in an empty folder, with PROGRAM and PORT set as for test/run.py.
+# take. Run it in an empty folder, with PROGRAM and PORT set as test/console.py says.
 import os
 import sys
 import time
 
 sys.path.insert(0, os.path.join(os.path.dirname(os.path.abspath(__file__)), "..", "test"))
-from run import Client, day, start_server, times
+from console import Client, Server, day, times
+
+DAYS = range(3125)  # With 16 runs on each, that's the most that a timetable can have.
 
 
 def timed(client, request):
@@ -15,16 +17,8 @@ def timed(client, request):
     print(f"{time.monotonic() - began:6.2f} s  {request}: {summary}", flush=True)
 
 
-def draft(operator, name, edits):
-    for request in [f"OPEN {name}", "SET ZONE utc", f"SET SPAN {day(0)} {day(3124)}", "SET DURATION 1m"]:
-        operator.ask(request)
-    for request in edits:
-        operator.ask(request)
-
-
 def main():
-    server = start_server()
-    try:
+    with Server() as server:
         operator = Client(log_in=True)
         operator.ask("ZONE utc +00:00")
         for number in range(16_000):
@@ -33,22 +27,22 @@ def main():
 
         # Every job avoids the hub, and none overlaps it, so no search ends early.
         hub_rule = f"ADD RULE daily AT {times(16, 90).replace('0,', '5,')[:-1]}5"
-        draft(operator, "hub", ["PREVIEW", "ACCEPT"])
+        operator.publish("hub", "utc", DAYS)
         for number in range(999):
             rule = f"ADD RULE daily AT {times(16, 90)}"
-            draft(operator, f"job{number}", calendars + [rule, "ADD AVOID hub", "PREVIEW", "ACCEPT"])
-        draft(operator, "extra", ["PREVIEW"])
+            operator.publish(f"job{number}", "utc", DAYS, calendars + [rule, "ADD AVOID hub"])
+        operator.draft("extra", "utc", DAYS, ["PREVIEW"])
         operator.ask("ACCEPT", "ERR full")
         operator.ask("CLOSE")
 
-        draft(operator, "hub", [hub_rule])
+        operator.draft("hub", "utc", DAYS, [hub_rule])
         for request in ["PREVIEW", "NEXT", "ACCEPT", "SCHEDULES", "TIMETABLE hub", "CALENDAR c0"]:
             timed(operator, request)
 
         # The only working day of each week is a holiday for 300 years, so runs move a long way.
         working = day(4000).strftime("%a").lower()
         weekend = ",".join(name for name in "mon tue wed thu fri sat sun".split() if name != working)
-        draft(operator, "hub", calendars + [f"SET WEEKEND {weekend}", f"SET SPAN {day(3993)} {day(4100)}"])
+        operator.draft("hub", "utc", range(3993, 4101), calendars + [f"SET WEEKEND {weekend}"])
         operator.ask(hub_rule.replace("ADD", "DROP"))
         operator.ask(f"ADD RULE weekly {working} AT {times(288, 5)}")
         for position in range(1, 32):
@@ -56,15 +50,9 @@ def main():
         for request in ["PREVIEW", "NEXT", "SET DELAY 6h", "PREVIEW", "PAGE 14"]:
             timed(operator, request)
 
-        print([line for line in open(f"/proc/{server.pid}/status") if line.startswith("VmHWM")])
-        server.kill()
-        server.wait()
-        began = time.monotonic()
-        server = start_server()
-        print(f"{time.monotonic() - began:6.2f} s  restart")
+        print(server.peak_memory())
+        print(f"{server.restart():6.2f} s  restart")
         assert len(Client().ask("SCHEDULES")[0]) == 1000
-    finally:
-        server.kill()
 
 
 if __name__ == "__main__":

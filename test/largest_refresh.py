@@ -2,22 +2,9 @@
 # Refreshes 1,000,000 runs in the built server, while a reader carries on, and then kills it.
 import threading
 
-from run import Client, day, start_server, times
+from console import Client, Server, day, times
 
 JOBS = [f"job{number:02}" for number in range(20)]
-
-
-def publish(operator, name, days, edits):
-    for request in [
-        f"OPEN {name}",
-        "SET ZONE here",
-        f"SET SPAN {day(1)} {day(days)}",
-        "SET DURATION 1m",
-        *edits,
-        "PREVIEW",
-        "ACCEPT ANYWAY",
-    ]:
-        operator.ask(request)
 
 
 def ask_while_reading(operator, request):
@@ -31,16 +18,15 @@ def ask_while_reading(operator, request):
 
 
 def main():
-    server = start_server()
-    try:
+    with Server() as server:
         operator = Client(log_in=True)
         operator.ask("ZONE here +00:00")
         operator.ask(f"HOLIDAY uk {day(1)}")
         rule = f"ADD RULE daily AT {times(16, 90)}"
         for number, name in enumerate(JOBS):
             avoided = [f"ADD AVOID {other}" for other in JOBS[:number]]
-            publish(operator, name, 3126, ["ADD CALENDAR uk", rule, *avoided])
-        publish(operator, "one-more", 1, ["ADD RULE daily AT 09:00"])
+            operator.publish(name, "here", range(1, 3127), ["ADD CALENDAR uk", rule, *avoided], anyway=True)
+        operator.publish("one-more", "here", range(1, 2), ["ADD RULE daily AT 09:00"])
 
         # Without its holiday, each job has 50,016 runs.
         operator.ask(f"DELETE HOLIDAY uk {day(1)}")
@@ -63,15 +49,11 @@ def main():
         (_, summary), counts = ask_while_reading(operator, "ACCEPT ANYWAY")
         assert summary == "OK jobs=20 changed=20" and set(counts) <= {21, 1}, (summary, set(counts))
 
-        server.kill()
-        server.wait()
-        server = start_server()
+        server.restart()
         for name in JOBS:
             lines = Client().ask(f"TIMETABLE {name}")[0]
             assert len(lines) == 50_000 and lines[-1] == f"RUN {day(3126)}T22:29Z {day(3126)}T22:30Z"
         assert Client(log_in=True).ask("REFRESH")[1] == "OK jobs=1 changed=1"
-    finally:
-        server.kill()
 
 
 if __name__ == "__main__":

@@ -1,52 +1,9 @@
 #!/usr/bin/env python3
 # Runs the built server: the largest schedule, many readers during a republish, the longest delay and
-# a shorter one, a kill and a SIGTERM. The test runner sets PROGRAM and PORT.
-import datetime
-import os
-import socket
-import subprocess
+# a shorter one, a kill and a SIGTERM.
 import threading
 
-PORT = int(os.environ["PORT"])
-TOKEN = "token-for-the-test-script"
-FIRST = datetime.date(3000, 1, 1)  # The real clock is running, so everything is far ahead.
-
-
-class Client:
-    def __init__(self, log_in=False):
-        self.socket = socket.create_connection(("127.0.0.1", PORT), timeout=50)
-        self.lines = self.socket.makefile("r")
-        if log_in:
-            self.ask(f"LOGIN {TOKEN}")
-
-    def ask(self, request, status="OK"):
-        """Returns the reply's lines of data, and its last line."""
-        self.socket.sendall(f"{request}\n".encode())
-        data = []
-        for line in self.lines:
-            if line.startswith(("OK", "ERR")):
-                assert line.startswith(status), f"{request[:80]}: {line}"
-                return data, line.strip()
-            data.append(line.strip())
-        raise AssertionError(f"{request[:80]}: the connection closed")
-
-
-def start_server():
-    server = subprocess.Popen(
-        [os.environ["PROGRAM"], "--listen", f"127.0.0.1:{PORT}", "--data", "data"],
-        env={**os.environ, "OPERATORS": f"ann:{TOKEN}"},
-        stdout=subprocess.PIPE,
-    )
-    assert server.stdout.readline().startswith(b"listening")
-    return server
-
-
-def day(number):
-    return FIRST + datetime.timedelta(days=number)
-
-
-def times(count, step):
-    return ",".join(f"{i * step // 60:02}:{i * step % 60:02}" for i in range(count))
+from console import Client, Server, day, times
 
 
 def draft_largest(operator):
@@ -58,9 +15,7 @@ def draft_largest(operator):
         operator.ask(f"HOLIDAY c0 {day(4000 + number)} {'x' * 100}")
     operator.ask(f"HOLIDAY c0 {day(9000)}", "ERR full")
 
-    operator.ask("OPEN largest")
-    for request in ["SET ZONE busy", f"SET SPAN {day(0)} {day(3659)}", "SET DURATION 744h"]:
-        operator.ask(request)
+    operator.draft("largest", "busy", range(3660), ["SET DURATION 744h"])
     for number in range(17):
         operator.ask(f"HOLIDAY c{number} {day(4000)}")
         operator.ask(f"ADD CALENDAR c{number}", "OK" if number < 16 else "ERR full")
@@ -84,8 +39,7 @@ def previewed_times(operator):
 
 def check_readers_during_republish(operator, before):
     """Each reader gets all of one version or all of the other."""
-    for request in ["OPEN largest", "SET DURATION 1m"]:
-        operator.ask(request)
+    operator.ask_all(["OPEN largest", "SET DURATION 1m"])
     after = previewed_times(operator)
     verdicts = []
 
@@ -107,7 +61,7 @@ def check_readers_during_republish(operator, before):
 def publish_delayed(operator):
     """Every run starts 6 hours later by the clock, a quarter of them past midnight."""
     # The last day with runs mustn't be followed by an excluded one, or its late runs would be lost.
-    for request in [
+    operator.ask_all([
         "OPEN largest",
         f"DROP EXCLUDED {day(3400)}",
         f"SET SPAN {day(-260)} {day(3399)}",
@@ -115,8 +69,7 @@ def publish_delayed(operator):
         f"DROP RULE monthly -1 day AT {times(16, 90)} OR previous",
         f"ADD RULE monthly -1 day AT {times(16, 90)} OR next",
         "SET DELAY 6h",
-    ]:
-        operator.ask(request)
+    ])
     previewed = previewed_times(operator)
     assert previewed[-1] == f"RUN {day(3400)}T03:30Z {day(3400)}T03:31Z", previewed[-1]
     operator.ask("ACCEPT")
@@ -125,8 +78,7 @@ def publish_delayed(operator):
 
 def check_shorter_delay(operator):
     """The last day's late runs are noted once the next is excluded, and a shorter delay saves them."""
-    for request in ["OPEN largest", f"ADD EXCLUDED {day(3400)}"]:
-        operator.ask(request)
+    operator.ask_all(["OPEN largest", f"ADD EXCLUDED {day(3400)}"])
     note = f"NOTE the delay drops or moves runs before excluded days: days=1 first={day(3399)}"
     assert note in operator.ask("PREVIEW")[0]
     operator.ask("SET DELAY 1m")
@@ -136,31 +88,23 @@ def check_shorter_delay(operator):
 
 
 def main():
-    server = start_server()
-    try:
+    with Server() as server:
         operator = Client(log_in=True)
         draft_largest(operator)
         previewed = previewed_times(operator)
         operator.ask("ACCEPT")
 
-        server.kill()
-        server.wait()
-        server = start_server()
+        server.restart()
         assert Client().ask("TIMETABLE largest")[0] == previewed
         check_readers_during_republish(Client(log_in=True), previewed)
 
         delayed = publish_delayed(Client(log_in=True))
-        server.kill()
-        server.wait()
-        server = start_server()
+        server.restart()
         assert Client().ask("TIMETABLE largest")[0] == delayed
         assert Client(log_in=True).ask("REFRESH largest")[1] == "OK jobs=1 changed=0"
         check_shorter_delay(Client(log_in=True))
 
-        server.terminate()
-        assert server.wait(timeout=20) == 0
-    finally:
-        server.kill()
+        assert server.stop() == 0
 
 
 if __name__ == "__main__":
