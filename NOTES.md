@@ -27,14 +27,12 @@ These are the ones that neither SPEC.md nor README.md gives.
 - A delayed run that a holiday merges with another day's is still that run. So with `daily AT 23:00 OR next`, the run after a holiday can be a repeat of the eve's, or be lost to a shorter delay, though its own day has a run either way. If several days' runs are merged, the check for a repeat goes by the earliest.
 - A shorter delay needs `ANYWAY` for any published run that it loses, and not just the next one. That includes one that a holiday had moved, and one whose place another run takes. It doesn't if the draft keeps every published time.
 - If the same draft also retypes a rule, changes the zone or loses a holiday, a passed run can't be matched with its published start. It counts as lost if the published delay would leave it still to come, and the next published run either would have passed with the shorter delay, or looks to be that run moved on.
-- The other checks go by the days on which runs start. So a delay that brings a job back from past midnight can need `ANYWAY` though it's harmless.
 
 **Previews**
 - The dropped runs are listed from today on, apart from the one that's `time-passed`.
 - The note of runs that a delay drops or moves counts today even if that run's time has passed. It doesn't count a day that's canceled or outside the span, and a refresh has it too.
 - The notes on a zone's table are for each year that's left of the span. A change belongs to its year in UTC.
 - An overlap of a run in progress is judged when the preview is made. If either run ends after that, a plain `ACCEPT` is still refused until you `PREVIEW` again.
-- The refusals of a draft's `ACCEPT` come in this order: `conflict`, `stale`, `overlaps`, `repeats`, `misses` and `full`. Each leaves the preview open.
 
 **Published timetables**
 - A run that began under an earlier version, even in the minute of the `ACCEPT`, leaves `TIMETABLE`, but still counts for `previous-still-running`.
@@ -48,8 +46,3 @@ These are the ones that neither SPEC.md nor README.md gives.
 - Any refused line whose first word is `OPEN` or `REFRESH` counts for a hold, even with no name, several, or one that isn't UTF-8. A `SET`, `ADD` or `DROP` that can't be read still gets its own refusal during a hold.
 - A connection closes after an hour of silence, even one that's waiting in `WATCH`. A draft or a refresh is lost when its connection closes.
 - A wrong token closes the connection. So does an unknown command, before logging in.
-
-**Sizes**
-- A clock change moves the clocks by less than 24 hours, so no date is skipped. Offsets are within 18 hours of UTC, and dates are from 1970 to 9998.
-- The server has room for 1,000 each of schedules, zones and calendars. A zone has up to 200 changes, a calendar 1,000 holidays, and a line 8,192 bytes.
-- A schedule has up to 3,660 days, 50,000 runs, 32 rules of 288 times, 16 calendars, 64 jobs to avoid, 4,000 excluded days and 4,000 canceled ones. A run takes up to 31 days.
