@@ -15,7 +15,23 @@ pub fn start_day(day: Day, typed: TimeOfDay, delay: Delay) -> StartDay {
 }
 
 pub fn start_time(typed: TimeOfDay, delay: Delay) -> TimeOfDay {
-  if is_overnight(typed, delay) { typed + delay - minutes_per_day } else { typed + delay }
+  typed + shift(delay, is_overnight(typed, delay))
+}
+
+// Returns the start times of the typed times that are overnight, or else of the others.
+pub fn start_times(typed: [TimeOfDay], delay: Delay, is_overnight: Bool) -> List<TimeOfDay> {
+  spec added = if is_overnight { delay - 1_440 } else { delay }
+  claim every time: TimeOfDay {
+    result.has(time) == (0 <= time - added < 1_440 and typed.has(time - added))
+  }
+
+  minutes = shift(delay, is_overnight)
+  typed.filter_map(time => TimeOfDay.of(time + minutes))
+}
+
+// What a delay adds to a time of day, which starts again at midnight.
+fn shift(delay: Delay, is_overnight: Bool) -> Int {
+  if is_overnight { delay - minutes_per_day } else { delay }
 }
 
 // Goes the other way, and returns the slot that the delay takes to this day and time.
@@ -24,8 +40,8 @@ pub fn slot_for(day: StartDay, time: TimeOfDay, delay: Delay) -> Slot {
   claim result.is_overnight == (result.day != day)
 
   if time < delay {
-    Slot { day: day - 1, time: time - delay + minutes_per_day, is_overnight: true }
+    Slot { day: day - 1, time: time - shift(delay, is_overnight: true), is_overnight: true }
   } else {
-    Slot { day, time: time - delay, is_overnight: false }
+    Slot { day, time: time - shift(delay, is_overnight: false), is_overnight: false }
   }
 }

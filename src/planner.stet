@@ -120,23 +120,10 @@ fn Job.starts_on(self, day: StartDay, now: Instant) -> List<Instant> {
 pub fn Job.times_on(self, day: StartDay) -> List<TimeOfDay> {
   claim every time: TimeOfDay { result.has(time) == @calls_for(day, time) }
 
-  times = @start_times(day, is_overnight: false)
+  times = delays.start_times(@typed_times(day, is_overnight: false), @delay, is_overnight: false)
   if @delay == 0 { return times }
-  @start_times(day - 1, is_overnight: true) + times
-}
-
-// Returns the delayed times of the runs with this own day that are overnight, or else of the
-// others.
-fn Job.start_times(self, day: Int, is_overnight: Bool) -> List<TimeOfDay> {
-  claim every time: TimeOfDay {
-    typed = time - @delay + if is_overnight { 1_440 } else { 0 }
-    result.has(time) == (0 <= typed < 1_440 and @has_slot(day, typed, is_overnight))
-  }
-
-  @typed_times(day, is_overnight).filter_map(typed => {
-    if delays.is_overnight(typed, @delay) != is_overnight { return none }
-    delays.start_time(typed, @delay)
-  })
+  night_before = @typed_times(day - 1, is_overnight: true)
+  delays.start_times(night_before, @delay, is_overnight: true) + times
 }
 
 // Returns all the times of the rules that fire on a day.
