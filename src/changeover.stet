@@ -155,13 +155,13 @@ pub proof fn second_run_in_month_is_found(
 
   claim find_repeat(job, draft, published, now) is not none
 
-  // The month has one last working day. So the rules no longer give the last run, and the new one
-  // is the draft's first.
+  // The month has one last working day.
   spec rule = job.rules[0]
   prove every other: Day {
     if rule.fires_on(other, job.workdays) { is_last_workday(other, job.workdays) }
   }
 
+  // So the rules no longer give the last run, and the new one is the draft's first.
   prove not rule.fires_on(ran_on, job.workdays)
   spec first = draft.starts[0]
   prove job.is_start(first)

@@ -79,6 +79,8 @@ pub fn Job.starts_after(self, now: Instant) -> List<Instant> {
     // So far, it has just the upcoming runs that start on earlier days.
     invariant starts.size <= max_runs_per_job and @are_upcoming(starts, now)
     invariant every start in starts { @zone.day_at(start) < day }
+
+    // None of those is left out.
     invariant every done: StartDay, time: TimeOfDay {
       if done < day and @calls_for(done, time) and @zone.resolve(done, time) > now {
         starts.has(@zone.resolve(done, time))
